@@ -1,0 +1,65 @@
+fn passes(condition: Condition, value: Value) -> Bool {
+  Test { field: "x", condition }.passes(Map.of_pairs([("x", value)]))
+}
+
+test "values are equal only if they are of the same kind" {
+  expect passes(:equals(:number(1)), :number(1))
+  expect not passes(:equals(:number(1)), each(:number(2), :text("1"), :flag(true)))
+  expect passes(:one_of([:text("a"), :flag(true)]), each(:text("a"), :flag(true)))
+  expect not passes(:one_of([:text("a"), :flag(true)]), each(:text("A"), :flag(false)))
+  expect not passes(:one_of([]), :text(""))
+}
+
+test "a bound includes its own number" {
+  expect passes(:at_least(5), :number(each(5, 6, Int.max_value())))
+  expect not passes(:at_least(5), :number(each(4, Int.min_value())))
+  expect passes(:at_most(5), :number(each(5, 4, Int.min_value())))
+  expect not passes(:at_most(5), :number(each(6, Int.max_value())))
+}
+
+test "a part of a text is matched exactly" {
+  expect passes(
+    each(:contains("fé m"), :contains(""), :starts_with("Café"), :ends_with("menu")),
+    :text("Café menu"),
+  )
+  expect not passes(
+    each(:contains("café"), :starts_with("menu"), :ends_with("Café")),
+    :text("Café menu"),
+  )
+}
+
+test "a tag is matched whole" {
+  expect passes(:has_tag(each("red", "big")), :tags(["red", "big"]))
+  expect not passes(:has_tag(each("re", "")), :tags(["red", "big"]))
+}
+
+test "a condition is false of a value of another kind" {
+  expect not passes(each(:at_least(0), :at_most(9), :has_tag("5")), :text("5"))
+  expect not passes(
+    each(:contains("5"), :starts_with("5"), :ends_with("5")),
+    each(:number(5), :tags(["5"])),
+  )
+}
+
+test "any value exists" (value: Value) { expect passes(:exists, value) }
+
+test "a missing field passes only a negated test" (condition: Condition, is_negated: Bool) {
+  expect Test { field: "x", condition, is_negated }.passes(Map()) == is_negated
+}
+
+test "a negated test passes just what the plain one fails" (condition: Condition, value: Value) {
+  negated = Test { field: "x", condition, is_negated: true }
+  expect negated.passes(Map.of_pairs([("x", value)])) != passes(condition, value)
+}
+
+test "a rule names the first test that fails" {
+  tests: List<Test> = [
+    Test { field: "a", condition: :exists },
+    Test { field: "b", condition: :exists },
+  ]
+  rule = Rule { name: "both", bucket: "Both", tests }
+  expect rule.evaluate(Map()) == :failed(0)
+  expect rule.evaluate(Map.of_pairs([("a", :flag(false))])) == :failed(1)
+  expect rule.evaluate(Map.of_pairs([("a", :flag(false)), ("b", :number(0))])) == :matched
+  expect Rule { ..rule, tests: [] }.evaluate(Map()) == :matched
+}
