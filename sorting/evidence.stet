@@ -1,0 +1,40 @@
+// What's remembered about one rule: the items that it won, and for each of its tests, the items
+// that are known to fail it. These sets are both the items' evidence and the index on it, so the
+// two can't disagree. An item is named by its slot, which is its position in the list of items.
+
+import bitset { BitSet }
+import ./matching { Verdict }
+
+// A slot is in at most one of the sets, and in none if its item never gets as far as this rule.
+internal type Evidence { internal readonly won: BitSet, failed: List<BitSet> }
+
+internal fn Evidence.new(test_count: Size) -> Evidence {
+  Evidence { won: BitSet.new(), failed: List.filled(test_count, BitSet.new()) }
+}
+
+internal fn Evidence.recall(self, slot: Size) -> Verdict? {
+  if @won.has(slot) { return :matched }
+  :failed(try @failed.find_where(slots => slots.has(slot)))
+}
+
+internal fn Evidence.has_rejected(self, slot: Size) -> Bool {
+  @failed.any(slots => slots.has(slot))
+}
+
+// Replaces whatever was remembered about the slot.
+internal fn Evidence.remember(edit self, slot: Size, verdict: Verdict) {
+  _ = @forget(slot)
+  match verdict {
+    :matched => @won.add(slot)
+    :failed(test) => @failed[test].add(slot)
+  }
+}
+
+// Returns false if there was nothing to forget.
+internal fn Evidence.forget(edit self, slot: Size) -> Bool {
+  match @recall(slot) {
+    some(:matched) => @won.remove(slot)
+    some(:failed(test)) => @failed[test].remove(slot)
+    none => false
+  }
+}
