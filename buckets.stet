@@ -4,6 +4,7 @@
 pub module
 
 import ./sorting/matching
+import ./sorting/sieve { Item, Placement, Sieve }
 
 pub type Value = matching.Value
 pub type Fields = matching.Fields
@@ -17,4 +18,107 @@ pub fn must(field: Str, take condition: Condition) -> Test { Test { field, condi
 // The opposite of `must`, so an item that lacks the field passes it.
 pub fn must_not(field: Str, take condition: Condition) -> Test {
   Test { field, condition, is_negated: true }
+}
+
+// An edit, which a Sorter can preview or apply.
+pub type Change<K> =
+  | put_item(K, Fields)  // Adds an item, or replaces all of its fields.
+  | set_field(K, Text, Value)
+  | clear_field(K, Text)
+
+// Why a change can't be made.
+pub type Refusal = no_such_item | duplicate_rule(Text)
+
+Refusal is Shown {
+  fn text(self) -> Text {
+    match self {
+      :no_such_item => "there is no item with that key"
+      :duplicate_rule(name) => "two rules would be named {name}"
+    }
+  }
+}
+
+// An item that changes buckets. `from` is none for an item that's added.
+pub data Move<K> { key: K, from: Text?, to: Text? }
+
+// What a change does. `rules_evaluated` counts each time that a rule is tried on an item.
+pub data Outcome<K> { moves: List<Move<K>>, rules_evaluated: Size }
+
+// Items with keys of type K, each of which sits in the bucket of the first rule that it matches.
+// A key's position in `keys` is its item's slot in the sieve.
+pub type Sorter<K: Key + Copy + Owned> { keys: Set<K>, sieve: Sieve }
+
+// What's left to do for a change once its outcome is known.
+type Plan<K> = place(K, Placement)
+
+// Items that match no rule go in the fallback bucket.
+pub fn Sorter.new(fallback: Str, take rules: List<Rule> = []) -> Sorter<K> fails Refusal {
+  check_names(rules)
+  Sorter { keys: Set(), sieve: Sieve.new(fallback, rules) }
+}
+
+// Returns what `apply` would, and changes nothing.
+pub fn Sorter.preview(self, take change: Change<K>) -> Outcome<K> fails Refusal {
+  (_, outcome) = @plan(change)
+  outcome
+}
+
+// Makes a change, and returns the items that it moved. A change that's refused does nothing.
+pub fn Sorter.apply(edit self, take change: Change<K>) -> ignorable Outcome<K> fails Refusal {
+  (plan, outcome) = @plan(change)
+  match take plan {
+    :place(key, placement) => {
+      @keys.put(key)
+      @sieve.place(placement)
+    }
+  }
+
+  outcome
+}
+
+// The number of items.
+pub fn Sorter.size(self) -> Size { @keys.size }
+
+pub fn Sorter.rules(self) -> [Rule] { @sieve.rules }
+
+pub fn Sorter.bucket_of(self, key: K) -> Str? { @sieve.bucket_of(try @keys.position(key)) }
+
+pub fn Sorter.fields_of(self, key: K) -> read Fields? {
+  @sieve.items[try @keys.position(key)].fields
+}
+
+fn Sorter.plan(self, take change: Change<K>) -> (Plan<K>, Outcome<K>) fails Refusal {
+  match take change {
+    :put_item(key, fields) => @plan_item(key, Item { fields })
+    :set_field(key, name, value) => {
+      var item = copy @item(key)
+      item.fields[name] = value
+      @plan_item(key, item)
+    }
+    :clear_field(key, name) => {
+      var item = copy @item(key)
+      item.fields.swap_remove(name)
+      @plan_item(key, item)
+    }
+  }
+}
+
+fn Sorter.item(self, key: K) -> read Item fails Refusal {
+  @sieve.items[@keys.position(key) else fail :no_such_item]
+}
+
+fn Sorter.plan_item(self, take key: K, take item: Item) -> (Plan<K>, Outcome<K>) {
+  placement = @sieve.plan_placement(@keys.position(key) else @keys.size, item)
+  from = @bucket_of(key)
+  to = @sieve.bucket_after(placement)
+  moves: List<Move<K>> = if from == to { [] } else { [Move { key, from, to }] }
+  outcome = Outcome { moves, rules_evaluated: placement.rules_evaluated() }
+  (:place(key, placement), outcome)
+}
+
+fn check_names(rules: [Rule]) fails Refusal {
+  var names = Set<Text>()
+  for rule in rules {
+    if not names.add(rule.name) { fail :duplicate_rule(rule.name) }
+  }
 }

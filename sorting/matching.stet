@@ -53,3 +53,12 @@ internal fn Rule.evaluate(self, fields: Fields) -> Verdict {
     none => :matched
   }
 }
+
+// Whether a change of these fields could overturn a verdict. A match rests on all of the rule's
+// tests, but a failure on just one.
+internal fn Rule.rests_on(self, verdict: Verdict, changed: [Text]) -> Bool {
+  match verdict {
+    :matched => @tests.any(test => changed.has(test.field))
+    :failed(position) => changed.has(@tests[position].field)
+  }
+}

@@ -1,0 +1,117 @@
+// Items, rules, and the evidence of how the rules sort the items. An item passes down the rules
+// until one wins it, and leaves a failed test behind at each of the others.
+//
+// Each edit has two halves. Planning it only reads, and does all of the evaluating. Committing the
+// plan only writes. So a preview is just a plan that's thrown away.
+
+import ./evidence { Evidence }
+import ./matching { Fields, Rule, Verdict }
+
+pub data Item { fields: Fields }
+
+pub type Sieve {
+  pub readonly fallback: Text,
+  pub readonly rules: List<Rule>,
+  pub readonly items: List<Item>,
+  evidence: List<Evidence>,  // There is one for each rule.
+}
+
+// An item's way down the rules. It has a failed test for each rule that turns the item down, so the
+// rule after those is the winner, if there is one.
+type Route { failed_tests: List<u32> = [], rules_evaluated: Size = 0 }
+
+// The plan for adding an item, or for replacing one.
+pub type Placement { slot: Size, item: Item, route: Route }
+
+pub fn Sieve.new(take fallback: Text, take rules: List<Rule>) -> Sieve {
+  evidence = rules.map(rule => Evidence.new(rule.tests.size))
+  Sieve { fallback, rules, items: [], evidence }
+}
+
+pub fn Sieve.bucket_of(self, slot: Size) -> Str { @bucket_at(@winner_of(slot)) }
+
+// The position of the rule that won an item, or the number of rules if none did. Just the rules
+// before that one have rejected it, so a binary search finds it, and no item has to store a
+// position that an edit of the rules would shift.
+fn Sieve.winner_of(self, slot: Size) -> Size {
+  @evidence.partition_point(each => each.has_rejected(slot))
+}
+
+fn Sieve.bucket_at(self, winner: Size) -> Str {
+  if winner < @rules.size { @rules[winner].bucket } else { @fallback }
+}
+
+// Plans to put an item in a slot. For a new item, that's the slot after the last.
+pub fn Sieve.plan_placement(self, slot: Size, take item: Item) -> Placement {
+  changed = if @items.get(slot) is some(before) {
+    changed_fields(before.fields, item.fields)
+  } else {
+    []
+  }
+
+  route = @route(slot, item.fields, changed)
+  Placement { slot, item, route }
+}
+
+pub fn Placement.rules_evaluated(self) -> Size { @route.rules_evaluated }
+
+pub fn Sieve.bucket_after(self, placement: Placement) -> Str {
+  @bucket_at(placement.route.failed_tests.size)
+}
+
+pub fn Sieve.place(edit self, take placement: Placement) {
+  Placement { slot, item, route } = take placement
+  record(edit @evidence, slot, route.failed_tests)
+  if slot < @items.size { @items[slot] = item } else { @items.push(item) }
+}
+
+// Evaluates a rule only if no verdict is remembered, or the verdict rests on a changed field.
+fn Sieve.route(self, slot: Size, fields: Fields, changed: [Text]) -> Route {
+  var route = Route {}
+  for position, rule in @rules {
+    verdict = if @evidence[position].recall(slot) is some(known)
+        and not rule.rests_on(known, changed) {
+      known
+    } else {
+      route.rules_evaluated += 1
+      rule.evaluate(fields)
+    }
+
+    :failed(test) = verdict else break
+    route.failed_tests.push(u32(test))
+  }
+
+  route
+}
+
+// Replaces what's remembered about a slot with a route's verdicts.
+fn record(edit evidence: [Evidence], slot: Size, failed_tests: [u32]) {
+  for position, test in failed_tests { evidence[position].remember(slot, :failed(test)) }
+
+  winner = failed_tests.size
+  if winner < evidence.size {
+    evidence[winner].remember(slot, :matched)
+    forget(edit evidence[winner + 1..], slot)
+  }
+}
+
+// An item that didn't get as far as one rule didn't get to the later ones, so this stops there.
+fn forget(edit evidence: [Evidence], slot: Size) {
+  for edit each in evidence {
+    if not each.forget(slot) { break }
+  }
+}
+
+// The names of the fields that were added, removed or given another value.
+fn changed_fields(before: Fields, after: Fields) -> List<Text> {
+  var changed = List<Text>()
+  for name, value in after {
+    if before.get(name) != value { changed.push(name) }
+  }
+
+  for name, _ in before {
+    if not after.has(name) { changed.push(name) }
+  }
+
+  changed
+}
