@@ -44,6 +44,24 @@ pub data Move<K> { key: K, from: Text?, to: Text? }
 // What a change does. `rules_evaluated` counts each time that a rule is tried on an item.
 pub data Outcome<K> { moves: List<Move<K>>, rules_evaluated: Size }
 
+// The evidence for an item's bucket.
+pub data Explanation {
+  bucket: Text,
+  reason: Reason,
+  rejections: List<Rejection>,  // There is one for each rule before the winner, in their order.
+}
+
+pub type Reason = won_by(Rule) | fallback
+
+// A rule that turned an item down, and a test of that rule which the item fails.
+pub data Rejection { rule: Text, failed: Test }
+
+// If this is false, changing the field evaluates no rules and leaves the item where it is.
+pub fn Explanation.mentions(self, field: Str) -> Bool {
+  @rejections.any(rejection => rejection.failed.field == field)
+    or @reason is :won_by(rule) and rule.tests.any(test => test.field == field)
+}
+
 // Items with keys of type K, each of which sits in the bucket of the first rule that it matches.
 // A key's position in `keys` is its item's slot in the sieve.
 pub type Sorter<K: Key + Copy + Owned> { keys: Set<K>, sieve: Sieve }
@@ -85,6 +103,32 @@ pub fn Sorter.bucket_of(self, key: K) -> Str? { @sieve.bucket_of(try @keys.posit
 
 pub fn Sorter.fields_of(self, key: K) -> read Fields? {
   @sieve.items[try @keys.position(key)].fields
+}
+
+// The keys of a bucket's items, in no particular order.
+pub fn Sorter.items_in(self, bucket: Str) -> List<K> {
+  @sieve.slots_in(bucket).map(slot => copy @keys.key_at(slot))
+}
+
+// How many items each bucket has, including the empty buckets of rules and the fallback.
+pub fn Sorter.counts(self) -> Map<Text, Int> { @sieve.counts() }
+
+// Returns what's remembered about an item, without evaluating any rule.
+pub fn Sorter.explain(self, key: K) -> Explanation? {
+  slot = try @keys.position(key)
+  var rejections = List<Rejection>()
+  for position, test in @sieve.failed_tests(slot) {
+    rule = @sieve.rules[position]
+    rejections.push(Rejection { rule: rule.name, failed: rule.tests[test] })
+  }
+
+  reason: Reason = if @sieve.rules.get(rejections.size) is some(rule) {
+    :won_by(rule)
+  } else {
+    :fallback
+  }
+
+  Explanation { bucket: @sieve.bucket_of(slot), reason, rejections }
 }
 
 fn Sorter.plan(self, take change: Change<K>) -> (Plan<K>, Outcome<K>) fails Refusal {

@@ -21,6 +21,13 @@ internal fn Evidence.has_rejected(self, slot: Size) -> Bool {
   @failed.any(slots => slots.has(slot))
 }
 
+// The items that fail the rule, and so go on to the next one.
+internal fn Evidence.rejected(self) -> BitSet {
+  var all = BitSet.new()
+  for slots in @failed { all.add_all(slots) }
+  all
+}
+
 // Replaces whatever was remembered about the slot.
 internal fn Evidence.remember(edit self, slot: Size, verdict: Verdict) {
   _ = @forget(slot)

@@ -20,6 +20,7 @@ test "it recalls the latest verdict on each slot" (steps: List<Step>) {
 
   for slot in 0..70 {
     expect evidence.recall(slot) == model.get(slot)
+    expect evidence.rejected().has(slot) == evidence.has_rejected(slot)
     expect evidence.has_rejected(slot) == (model.get(slot) is some(:failed(_)))
   }
 }

@@ -4,6 +4,7 @@
 // Each edit has two halves. Planning it only reads, and does all of the evaluating. Committing the
 // plan only writes. So a preview is just a plan that's thrown away.
 
+import bitset { BitSet }
 import ./evidence { Evidence }
 import ./matching { Fields, Rule, Verdict }
 
@@ -39,6 +40,45 @@ fn Sieve.winner_of(self, slot: Size) -> Size {
 
 fn Sieve.bucket_at(self, winner: Size) -> Str {
   if winner < @rules.size { @rules[winner].bucket } else { @fallback }
+}
+
+pub fn Sieve.slots_in(self, bucket: Str) -> List<Size> {
+  var slots = if bucket == @fallback { @reaching(@rules.size) } else { BitSet.new() }
+  for position, rule in @rules {
+    if rule.bucket == bucket { slots.add_all(@evidence[position].won) }
+  }
+
+  slots.list()
+}
+
+pub fn Sieve.counts(self) -> Map<Text, Int> {
+  var counts = Map<Text, Int>()
+  for position, rule in @rules {
+    counts.get_or_insert(rule.bucket, 0) += @evidence[position].won.count()
+  }
+
+  counts.get_or_insert(@fallback, 0) += @reaching(@rules.size).count()
+  counts
+}
+
+// The items that no rule before this position wins.
+fn Sieve.reaching(self, position: Size) -> BitSet {
+  if position == 0 {
+    BitSet.new().complement(@items.size)
+  } else {
+    @evidence[position - 1].rejected()
+  }
+}
+
+// The position of the test that an item is remembered to fail, for each rule before its winner.
+pub fn Sieve.failed_tests(self, slot: Size) -> List<Size> {
+  var failed_tests = List<Size>()
+  for each in @evidence {
+    some(:failed(test)) = each.recall(slot) else break
+    failed_tests.push(test)
+  }
+
+  failed_tests
 }
 
 // Plans to put an item in a slot. For a new item, that's the slot after the last.

@@ -1,0 +1,48 @@
+import buckets { Explanation, Rejection, Rule, Sorter }
+import ./mailbox { large, mail, mailbox, urgent, work }
+
+test "a bucket lists its items" {
+  sorter = mailbox()
+  expect sorter.items_in("Work").sorted() == ["memo", "slides"]
+  expect sorter.items_in("Inbox") == ["note"]
+  expect sorter.items_in("Nowhere") == []
+  expect sorter.counts() == Map.of_pairs([("Urgent", 1), ("Work", 2), ("Large", 1), ("Inbox", 1)])
+}
+
+test "several rules and the fallback can share a bucket" {
+  var sorter = Sorter<Int>.new("Work", [work(), Rule { ..large(), bucket: "Work" }, urgent()])
+  sorter.apply(:put_item(1, mail("ann@work.example", 1)))
+  sorter.apply(:put_item(2, mail("mum@home.example", 900)))
+  sorter.apply(:put_item(3, mail("mum@home.example", 1)))
+  expect sorter.items_in("Work").sorted() == [1, 2, 3]
+  expect sorter.counts() == Map.of_pairs([("Work", 3), ("Urgent", 0)])
+
+  // It has another winner, but the same bucket.
+  expect sorter.apply(:set_field(3, "size", :number(900))).moves == []
+}
+
+test "with no rules, everything is in the fallback" {
+  var sorter = Sorter<Int>.new("Inbox")
+  sorter.apply(:put_item(7, Map()))
+  expect sorter.items_in("Inbox") == [7]
+  expect sorter.explain(7) == Explanation { bucket: "Inbox", reason: :fallback, rejections: [] }
+}
+
+test "an explanation has the winner, and a failed test for each earlier rule" {
+  expect mailbox().explain("memo") == Explanation {
+    bucket: "Work",
+    reason: :won_by(work()),
+    rejections: [Rejection { rule: "urgent", failed: urgent().tests[1] }],
+  }
+
+  expect mailbox().explain("note")?.rejections.size == 3
+  expect mailbox().explain("unknown") is none
+}
+
+test "an explanation mentions the fields of the winner and of the failed tests" {
+  sorter = mailbox()
+  memo = sorter.explain("memo") else panic("it's in the mailbox")
+  slides = sorter.explain("slides") else panic("it's in the mailbox")
+  expect memo.mentions(each("from", "read")) and not memo.mentions("size")
+  expect slides.mentions("from") and not slides.mentions("read")
+}
