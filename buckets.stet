@@ -22,9 +22,11 @@ pub fn must_not(field: Str, take condition: Condition) -> Test {
 
 // An edit, which a Sorter can preview or apply.
 pub type Change<K> =
-  | put_item(K, Fields)  // Adds an item, or replaces all of its fields.
+  | put_item(K, Fields)  // Adds an item, or replaces all of its fields and keeps its pin.
   | set_field(K, Text, Value)
   | clear_field(K, Text)
+  | pin(K, Text)  // Holds an item in a bucket, which no rule has to name, until it's unpinned.
+  | unpin(K)
 
 // Why a change can't be made.
 pub type Refusal = no_such_item | duplicate_rule(Text)
@@ -51,7 +53,7 @@ pub data Explanation {
   rejections: List<Rejection>,  // There is one for each rule before the winner, in their order.
 }
 
-pub type Reason = won_by(Rule) | fallback
+pub type Reason = pinned | won_by(Rule) | fallback
 
 // A rule that turned an item down, and a test of that rule which the item fails.
 pub data Rejection { rule: Text, failed: Test }
@@ -62,8 +64,8 @@ pub fn Explanation.mentions(self, field: Str) -> Bool {
     or @reason is :won_by(rule) and rule.tests.any(test => test.field == field)
 }
 
-// Items with keys of type K, each of which sits in the bucket of the first rule that it matches.
-// A key's position in `keys` is its item's slot in the sieve.
+// Items with keys of type K. Each sits in the bucket that it's pinned to, or else in that of the
+// first rule that it matches. A key's position in `keys` is its item's slot in the sieve.
 pub type Sorter<K: Key + Copy + Owned> { keys: Set<K>, sieve: Sieve }
 
 // What's left to do for a change once its outcome is known.
@@ -116,6 +118,10 @@ pub fn Sorter.counts(self) -> Map<Text, Int> { @sieve.counts() }
 // Returns what's remembered about an item, without evaluating any rule.
 pub fn Sorter.explain(self, key: K) -> Explanation? {
   slot = try @keys.position(key)
+  if @sieve.items[slot].pin is some(bucket) {
+    return Explanation { bucket, reason: :pinned, rejections: [] }
+  }
+
   var rejections = List<Rejection>()
   for position, test in @sieve.failed_tests(slot) {
     rule = @sieve.rules[position]
@@ -133,7 +139,10 @@ pub fn Sorter.explain(self, key: K) -> Explanation? {
 
 fn Sorter.plan(self, take change: Change<K>) -> (Plan<K>, Outcome<K>) fails Refusal {
   match take change {
-    :put_item(key, fields) => @plan_item(key, Item { fields })
+    :put_item(key, fields) => {
+      pin = if @keys.position(key) is some(slot) { @sieve.items[slot].pin } else { none }
+      @plan_item(key, Item { fields, pin })
+    }
     :set_field(key, name, value) => {
       var item = copy @item(key)
       item.fields[name] = value
@@ -144,6 +153,8 @@ fn Sorter.plan(self, take change: Change<K>) -> (Plan<K>, Outcome<K>) fails Refu
       item.fields.swap_remove(name)
       @plan_item(key, item)
     }
+    :pin(key, bucket) => @plan_item(key, Item { fields: @item(key).fields, pin: bucket })
+    :unpin(key) => @plan_item(key, Item { fields: @item(key).fields, pin: none })
   }
 }
 

@@ -8,12 +8,14 @@ import bitset { BitSet }
 import ./evidence { Evidence }
 import ./matching { Fields, Rule, Verdict }
 
-pub data Item { fields: Fields }
+// A pinned item sits in its pin's bucket. It meets no rule, and so it has no evidence.
+pub data Item { fields: Fields, pin: Text? }
 
 pub type Sieve {
   pub readonly fallback: Text,
   pub readonly rules: List<Rule>,
   pub readonly items: List<Item>,
+  unpinned: BitSet,
   evidence: List<Evidence>,  // There is one for each rule.
 }
 
@@ -26,13 +28,15 @@ pub type Placement { slot: Size, item: Item, route: Route }
 
 pub fn Sieve.new(take fallback: Text, take rules: List<Rule>) -> Sieve {
   evidence = rules.map(rule => Evidence.new(rule.tests.size))
-  Sieve { fallback, rules, items: [], evidence }
+  Sieve { fallback, rules, items: [], unpinned: BitSet.new(), evidence }
 }
 
-pub fn Sieve.bucket_of(self, slot: Size) -> Str { @bucket_at(@winner_of(slot)) }
+pub fn Sieve.bucket_of(self, slot: Size) -> Str {
+  if @items[slot].pin is some(bucket) { bucket } else { @bucket_at(@winner_of(slot)) }
+}
 
-// The position of the rule that won an item, or the number of rules if none did. Just the rules
-// before that one have rejected it, so a binary search finds it, and no item has to store a
+// The position of the rule that won an unpinned item, or the number of rules if none did. Just the
+// rules before that one have rejected it, so a binary search finds it, and no item has to store a
 // position that an edit of the rules would shift.
 fn Sieve.winner_of(self, slot: Size) -> Size {
   @evidence.partition_point(each => each.has_rejected(slot))
@@ -48,6 +52,10 @@ pub fn Sieve.slots_in(self, bucket: Str) -> List<Size> {
     if rule.bucket == bucket { slots.add_all(@evidence[position].won) }
   }
 
+  for slot in @pinned() {
+    if @items[slot].pin == bucket { slots.add(slot) }
+  }
+
   slots.list()
 }
 
@@ -58,16 +66,15 @@ pub fn Sieve.counts(self) -> Map<Text, Int> {
   }
 
   counts.get_or_insert(@fallback, 0) += @reaching(@rules.size).count()
+  for slot in @pinned() { counts.increment(@bucket_of(slot)) }
   counts
 }
 
-// The items that no rule before this position wins.
+fn Sieve.pinned(self) -> List<Size> { @unpinned.complement(@items.size).list() }
+
+// The unpinned items that no rule before this position wins.
 fn Sieve.reaching(self, position: Size) -> BitSet {
-  if position == 0 {
-    BitSet.new().complement(@items.size)
-  } else {
-    @evidence[position - 1].rejected()
-  }
+  if position == 0 { @unpinned } else { @evidence[position - 1].rejected() }
 }
 
 // The position of the test that an item is remembered to fail, for each rule before its winner.
@@ -83,6 +90,8 @@ pub fn Sieve.failed_tests(self, slot: Size) -> List<Size> {
 
 // Plans to put an item in a slot. For a new item, that's the slot after the last.
 pub fn Sieve.plan_placement(self, slot: Size, take item: Item) -> Placement {
+  if item.pin is not none { return Placement { slot, item, route: Route {} } }
+
   changed = if @items.get(slot) is some(before) {
     changed_fields(before.fields, item.fields)
   } else {
@@ -96,12 +105,23 @@ pub fn Sieve.plan_placement(self, slot: Size, take item: Item) -> Placement {
 pub fn Placement.rules_evaluated(self) -> Size { @route.rules_evaluated }
 
 pub fn Sieve.bucket_after(self, placement: Placement) -> Str {
-  @bucket_at(placement.route.failed_tests.size)
+  if placement.item.pin is some(bucket) {
+    bucket
+  } else {
+    @bucket_at(placement.route.failed_tests.size)
+  }
 }
 
 pub fn Sieve.place(edit self, take placement: Placement) {
   Placement { slot, item, route } = take placement
-  record(edit @evidence, slot, route.failed_tests)
+  if item.pin is none {
+    @unpinned.add(slot)
+    record(edit @evidence, slot, route.failed_tests)
+  } else {
+    @unpinned.remove(slot)
+    forget(edit @evidence, slot)
+  }
+
   if slot < @items.size { @items[slot] = item } else { @items.push(item) }
 }
 
