@@ -23,6 +23,7 @@ pub fn must_not(field: Str, take condition: Condition) -> Test {
 // An edit, which a Sorter can preview or apply.
 pub type Change<K> =
   | put_item(K, Fields)  // Adds an item, or replaces all of its fields and keeps its pin.
+  | remove_item(K)
   | set_field(K, Text, Value)
   | clear_field(K, Text)
   | pin(K, Text)  // Holds an item in a bucket, which no rule has to name, until it's unpinned.
@@ -40,7 +41,7 @@ Refusal is Shown {
   }
 }
 
-// An item that changes buckets. `from` is none for an item that's added.
+// An item that changes buckets. `from` is none if it's being added, and `to` if it's being removed.
 pub data Move<K> { key: K, from: Text?, to: Text? }
 
 // What a change does. `rules_evaluated` counts each time that a rule is tried on an item.
@@ -69,7 +70,7 @@ pub fn Explanation.mentions(self, field: Str) -> Bool {
 pub type Sorter<K: Key + Copy + Owned> { keys: Set<K>, sieve: Sieve }
 
 // What's left to do for a change once its outcome is known.
-type Plan<K> = place(K, Placement)
+type Plan<K> = place(K, Placement) | remove(K, Size)
 
 // Items that match no rule go in the fallback bucket.
 pub fn Sorter.new(fallback: Str, take rules: List<Rule> = []) -> Sorter<K> fails Refusal {
@@ -90,6 +91,10 @@ pub fn Sorter.apply(edit self, take change: Change<K>) -> ignorable Outcome<K> f
     :place(key, placement) => {
       @keys.put(key)
       @sieve.place(placement)
+    }
+    :remove(key, slot) => {
+      @keys.swap_remove(key)
+      @sieve.swap_remove(slot)
     }
   }
 
@@ -143,6 +148,7 @@ fn Sorter.plan(self, take change: Change<K>) -> (Plan<K>, Outcome<K>) fails Refu
       pin = if @keys.position(key) is some(slot) { @sieve.items[slot].pin } else { none }
       @plan_item(key, Item { fields, pin })
     }
+    :remove_item(key) => @plan_removal(key)
     :set_field(key, name, value) => {
       var item = copy @item(key)
       item.fields[name] = value
@@ -158,8 +164,16 @@ fn Sorter.plan(self, take change: Change<K>) -> (Plan<K>, Outcome<K>) fails Refu
   }
 }
 
-fn Sorter.item(self, key: K) -> read Item fails Refusal {
-  @sieve.items[@keys.position(key) else fail :no_such_item]
+fn Sorter.slot_of(self, key: K) -> Size fails Refusal {
+  @keys.position(key) else fail :no_such_item
+}
+
+fn Sorter.item(self, key: K) -> read Item fails Refusal { @sieve.items[@slot_of(key)] }
+
+fn Sorter.plan_removal(self, take key: K) -> (Plan<K>, Outcome<K>) fails Refusal {
+  slot = @slot_of(key)
+  moves: List<Move<K>> = [Move { key, from: @sieve.bucket_of(slot), to: none }]
+  (:remove(key, slot), Outcome { moves, rules_evaluated: 0 })
 }
 
 fn Sorter.plan_item(self, take key: K, take item: Item) -> (Plan<K>, Outcome<K>) {

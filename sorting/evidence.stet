@@ -45,3 +45,9 @@ internal fn Evidence.forget(edit self, slot: Size) -> Bool {
     none => false
   }
 }
+
+// Forgets a slot's verdict, and moves that of the last slot into its place.
+internal fn Evidence.swap_remove(edit self, slot: Size, last: Size) {
+  if @recall(last) is some(verdict) { @remember(slot, verdict) } else { _ = @forget(slot) }
+  _ = @forget(last)
+}

@@ -125,6 +125,15 @@ pub fn Sieve.place(edit self, take placement: Placement) {
   if slot < @items.size { @items[slot] = item } else { @items.push(item) }
 }
 
+// Removes an item. The last one takes over its slot, along with its own evidence.
+pub fn Sieve.swap_remove(edit self, slot: Size) {
+  last = @items.size - 1
+  for edit each in @evidence { each.swap_remove(slot, last) }
+  if @unpinned.has(last) { @unpinned.add(slot) } else { @unpinned.remove(slot) }
+  @unpinned.remove(last)
+  @items.swap_remove(slot)
+}
+
 // Evaluates a rule only if no verdict is remembered, or the verdict rests on a changed field.
 fn Sieve.route(self, slot: Size, fields: Fields, changed: [Text]) -> Route {
   var route = Route {}

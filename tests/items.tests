@@ -71,6 +71,30 @@ test "a field of an unknown item is refused" {
   expect sorter.size() == 5
 }
 
+test "removing an item leaves the others with their buckets and their evidence" {
+  var sorter = mailbox()
+  sorter.apply(:pin(each("order", "photos", "note"), "Done"))
+  before = copy sorter
+  keys = ["order", "memo", "slides", "photos", "note"]
+  gone = keys[each(0..5)]
+
+  expect sorter.apply(:remove_item(gone))
+    == outcome([moved(gone, before.bucket_of(gone), none)], evaluated: 0)
+  expect sorter.size() == 4 and sorter.counts().values().sum() == 4
+  for key in keys {
+    expect sorter.explain(key) == if key == gone { none } else { before.explain(key) }
+  }
+
+  expect sorter.apply(:remove_item(gone)) fails :no_such_item
+}
+
+test "a new item inherits nothing from a removed one" {
+  var sorter = mailbox()
+  sorter.apply(:remove_item("note"))
+  expect sorter.apply(:put_item("note", Map()))
+    == outcome([moved("note", none, "Inbox")], evaluated: 3)
+}
+
 test "two rules can't start with the same name" {
   expect Sorter<Int>.new("Inbox", [work(), large(), work()]) fails :duplicate_rule("work")
 }
