@@ -4,7 +4,7 @@
 pub module
 
 import ./sorting/matching
-import ./sorting/sieve { Item, Placement, Sieve }
+import ./sorting/sieve { Item, Placement, Revision, Sieve }
 
 pub type Value = matching.Value
 pub type Fields = matching.Fields
@@ -28,6 +28,7 @@ pub type Change<K> =
   | clear_field(K, Text)
   | pin(K, Text)  // Holds an item in a bucket, which no rule has to name, until it's unpinned.
   | unpin(K)
+  | set_rules(List<Rule>)  // Replaces them all. A rule that keeps its name keeps its evidence.
 
 // Why a change can't be made.
 pub type Refusal = no_such_item | duplicate_rule(Text)
@@ -70,7 +71,7 @@ pub fn Explanation.mentions(self, field: Str) -> Bool {
 pub type Sorter<K: Key + Copy + Owned> { keys: Set<K>, sieve: Sieve }
 
 // What's left to do for a change once its outcome is known.
-type Plan<K> = place(K, Placement) | remove(K, Size)
+type Plan<K> = place(K, Placement) | remove(K, Size) | revise(Revision)
 
 // Items that match no rule go in the fallback bucket.
 pub fn Sorter.new(fallback: Str, take rules: List<Rule> = []) -> Sorter<K> fails Refusal {
@@ -96,6 +97,7 @@ pub fn Sorter.apply(edit self, take change: Change<K>) -> ignorable Outcome<K> f
       @keys.swap_remove(key)
       @sieve.swap_remove(slot)
     }
+    :revise(revision) => @sieve.revise(revision)
   }
 
   outcome
@@ -161,6 +163,7 @@ fn Sorter.plan(self, take change: Change<K>) -> (Plan<K>, Outcome<K>) fails Refu
     }
     :pin(key, bucket) => @plan_item(key, Item { fields: @item(key).fields, pin: bucket })
     :unpin(key) => @plan_item(key, Item { fields: @item(key).fields, pin: none })
+    :set_rules(rules) => @plan_rules(rules)
   }
 }
 
@@ -183,6 +186,17 @@ fn Sorter.plan_item(self, take key: K, take item: Item) -> (Plan<K>, Outcome<K>)
   moves: List<Move<K>> = if from == to { [] } else { [Move { key, from, to }] }
   outcome = Outcome { moves, rules_evaluated: placement.rules_evaluated() }
   (:place(key, placement), outcome)
+}
+
+fn Sorter.plan_rules(self, take rules: List<Rule>) -> (Plan<K>, Outcome<K>) fails Refusal {
+  check_names(rules)
+  (revision, effect) = @sieve.plan_revision(rules)
+  var moves = List<Move<K>>()
+  for shift in take effect.shifts {
+    moves.push(Move { key: @keys.key_at(shift.slot), from: shift.from, to: shift.to })
+  }
+
+  (:revise(revision), Outcome { moves, rules_evaluated: effect.rules_evaluated })
 }
 
 fn check_names(rules: [Rule]) fails Refusal {

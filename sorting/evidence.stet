@@ -3,7 +3,7 @@
 // two can't disagree. An item is named by its slot, which is its position in the list of items.
 
 import bitset { BitSet }
-import ./matching { Verdict }
+import ./matching { Test, Verdict }
 
 // A slot is in at most one of the sets, and in none if its item never gets as far as this rule.
 internal type Evidence { internal readonly won: BitSet, failed: List<BitSet> }
@@ -50,4 +50,38 @@ internal fn Evidence.forget(edit self, slot: Size) -> Bool {
 internal fn Evidence.swap_remove(edit self, slot: Size, last: Size) {
   if @recall(last) is some(verdict) { @remember(slot, verdict) } else { _ = @forget(slot) }
   _ = @forget(last)
+}
+
+// Returns the evidence that still holds for some items once the rule has other tests, and takes the
+// items that it settles out of `unsettled`. A failure holds if its test is still there, and a match
+// holds if no test is new.
+internal fn Evidence.carry_over(
+  self,
+  old_tests: [Test],
+  tests: [Test],
+  edit unsettled: BitSet,
+) -> Evidence {
+  var failed = List<BitSet>()
+  for test in tests {
+    failed.push(match old_tests.find(test) {
+      some(position) => extract(edit unsettled, @failed[position])
+      none => BitSet.new()
+    })
+  }
+
+  won = if tests.all(test => old_tests.has(test)) {
+    extract(edit unsettled, @won)
+  } else {
+    BitSet.new()
+  }
+
+  Evidence { won, failed }
+}
+
+// Removes the wanted slots from a set, and returns those that were there.
+fn extract(edit slots: BitSet, wanted: BitSet) -> BitSet {
+  var found = copy wanted
+  found.retain_all(slots)
+  slots.remove_all(found)
+  found
 }

@@ -4,6 +4,8 @@
 // Each edit has two halves. Planning it only reads, and does all of the evaluating. Committing the
 // plan only writes. So a preview is just a plan that's thrown away.
 
+part revision
+
 import bitset { BitSet }
 import ./evidence { Evidence }
 import ./matching { Fields, Rule, Verdict }
@@ -98,7 +100,7 @@ pub fn Sieve.plan_placement(self, slot: Size, take item: Item) -> Placement {
     []
   }
 
-  route = @route(slot, item.fields, changed)
+  route = @route(0, slot, item.fields, changed)
   Placement { slot, item, route }
 }
 
@@ -134,10 +136,12 @@ pub fn Sieve.swap_remove(edit self, slot: Size) {
   @items.swap_remove(slot)
 }
 
-// Evaluates a rule only if no verdict is remembered, or the verdict rests on a changed field.
-fn Sieve.route(self, slot: Size, fields: Fields, changed: [Text]) -> Route {
+// Follows an item down the rules from a position on. A rule is evaluated only if no verdict is
+// remembered, or the verdict rests on a changed field.
+fn Sieve.route(self, start: Size, slot: Size, fields: Fields, changed: [Text]) -> Route {
   var route = Route {}
-  for position, rule in @rules {
+  for position in start..@rules.size {
+    rule = @rules[position]
     verdict = if @evidence[position].recall(slot) is some(known)
         and not rule.rests_on(known, changed) {
       known
