@@ -28,15 +28,23 @@ pub type Change<K> =
   | clear_field(K, Text)
   | pin(K, Text)  // Holds an item in a bucket, which no rule has to name, until it's unpinned.
   | unpin(K)
+  | add_rule(Rule, Place)
+  | move_rule(Text, Place)
+  | replace_rule(Rule)  // Gives the rule of that name another bucket or other tests.
+  | remove_rule(Text)
   | set_rules(List<Rule>)  // Replaces them all. A rule that keeps its name keeps its evidence.
 
+// Where a rule goes among the others, which are named.
+pub type Place = first | last | before(Text) | after(Text)
+
 // Why a change can't be made.
-pub type Refusal = no_such_item | duplicate_rule(Text)
+pub type Refusal = no_such_item | no_such_rule(Text) | duplicate_rule(Text)
 
 Refusal is Shown {
   fn text(self) -> Text {
     match self {
       :no_such_item => "there is no item with that key"
+      :no_such_rule(name) => "there is no rule named {name}"
       :duplicate_rule(name) => "two rules would be named {name}"
     }
   }
@@ -163,6 +171,10 @@ fn Sorter.plan(self, take change: Change<K>) -> (Plan<K>, Outcome<K>) fails Refu
     }
     :pin(key, bucket) => @plan_item(key, Item { fields: @item(key).fields, pin: bucket })
     :unpin(key) => @plan_item(key, Item { fields: @item(key).fields, pin: none })
+    :add_rule(rule, place) => @plan_rules(with_added(@rules(), rule, place))
+    :move_rule(name, place) => @plan_rules(with_moved(@rules(), name, place))
+    :replace_rule(rule) => @plan_rules(with_replaced(@rules(), rule))
+    :remove_rule(name) => @plan_rules(with_removed(@rules(), name))
     :set_rules(rules) => @plan_rules(rules)
   }
 }
@@ -197,6 +209,45 @@ fn Sorter.plan_rules(self, take rules: List<Rule>) -> (Plan<K>, Outcome<K>) fail
   }
 
   (:revise(revision), Outcome { moves, rules_evaluated: effect.rules_evaluated })
+}
+
+fn with_added(take rules: List<Rule>, take rule: Rule, place: Place) -> List<Rule> fails Refusal {
+  rules.insert(gap_at(rules, place), rule)
+  rules
+}
+
+// The place is found while the rule is still there, so moving it next to itself does nothing.
+fn with_moved(take rules: List<Rule>, name: Str, place: Place) -> List<Rule> fails Refusal {
+  from = position_of(rules, name)
+  gap = gap_at(rules, place)
+  rule = rules.remove(from)
+  rules.insert(if gap > from { gap - 1 } else { gap }, rule)
+  rules
+}
+
+fn with_replaced(take rules: List<Rule>, take rule: Rule) -> List<Rule> fails Refusal {
+  position = position_of(rules, rule.name)
+  rules[position] = rule
+  rules
+}
+
+fn with_removed(take rules: List<Rule>, name: Str) -> List<Rule> fails Refusal {
+  _ = rules.remove(position_of(rules, name))
+  rules
+}
+
+// How many of the rules come before a place.
+fn gap_at(rules: [Rule], place: Place) -> Size fails Refusal {
+  match place {
+    :first => 0
+    :last => rules.size
+    :before(name) => position_of(rules, name)
+    :after(name) => position_of(rules, name) + 1
+  }
+}
+
+fn position_of(rules: [Rule], name: Str) -> Size fails Refusal {
+  rules.find_where(rule => rule.name == name) else fail :no_such_rule(name)
 }
 
 fn check_names(rules: [Rule]) fails Refusal {
