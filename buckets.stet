@@ -193,9 +193,11 @@ fn Sorter.plan_removal(self, take key: K) -> (Plan<K>, Outcome<K>) fails Refusal
 
 fn Sorter.plan_item(self, take key: K, take item: Item) -> (Plan<K>, Outcome<K>) {
   placement = @sieve.plan_placement(@keys.position(key) else @keys.size, item)
-  from = @bucket_of(key)
-  to = @sieve.bucket_after(placement)
-  moves: List<Move<K>> = if from == to { [] } else { [Move { key, from, to }] }
+  var moves = List<Move<K>>()
+  if @sieve.destination(placement) is some(to) {
+    moves.push(Move { key, from: @bucket_of(key), to })
+  }
+
   outcome = Outcome { moves, rules_evaluated: placement.rules_evaluated() }
   (:place(key, placement), outcome)
 }

@@ -54,11 +54,11 @@ internal fn Rule.evaluate(self, fields: Fields) -> Verdict {
   }
 }
 
-// Whether a change of these fields could overturn a verdict. A match rests on all of the rule's
+// Whether a change of this field could overturn a verdict. A match rests on all of the rule's
 // tests, but a failure on just one.
-internal fn Rule.rests_on(self, verdict: Verdict, changed: [Text]) -> Bool {
+internal fn Rule.rests_on(self, verdict: Verdict, field: Str) -> Bool {
   match verdict {
-    :matched => @tests.any(test => changed.has(test.field))
-    :failed(position) => changed.has(@tests[position].field)
+    :matched => @tests.any(test => test.field == field)
+    :failed(position) => @tests[position].field == field
   }
 }

@@ -52,6 +52,7 @@ pub fn Sieve.revise(edit self, take revision: Revision) {
   @evidence.truncate(start)
   @evidence.append(window)
   @evidence.append(later)
+  @readers = readers_of(rules)
   @rules = rules
 }
 

@@ -19,18 +19,26 @@ pub type Sieve {
   pub readonly items: List<Item>,
   unpinned: BitSet,
   evidence: List<Evidence>,  // There is one for each rule.
+  readers: Readers,
 }
+
+// For each field, the positions of the rules that test it.
+type Readers = Map<Text, List<Size>>
 
 // An item's way down the rules. It has a failed test for each rule that turns the item down, so the
 // rule after those is the winner, if there is one.
 type Route { failed_tests: List<u32> = [], rules_evaluated: Size = 0 }
 
 // The plan for adding an item, or for replacing one.
-pub type Placement { slot: Size, item: Item, route: Route }
+pub type Placement { slot: Size, item: Item, update: Update }
+
+// What becomes of the item's evidence.
+type Update = keep | drop | replace(Route)
 
 pub fn Sieve.new(take fallback: Text, take rules: List<Rule>) -> Sieve {
   evidence = rules.map(rule => Evidence.new(rule.tests.size))
-  Sieve { fallback, rules, items: [], unpinned: BitSet.new(), evidence }
+  readers = readers_of(rules)
+  Sieve { fallback, rules, items: [], unpinned: BitSet.new(), evidence, readers }
 }
 
 pub fn Sieve.bucket_of(self, slot: Size) -> Str {
@@ -92,36 +100,55 @@ pub fn Sieve.failed_tests(self, slot: Size) -> List<Size> {
 
 // Plans to put an item in a slot. For a new item, that's the slot after the last.
 pub fn Sieve.plan_placement(self, slot: Size, take item: Item) -> Placement {
-  if item.pin is not none { return Placement { slot, item, route: Route {} } }
-
-  changed = if @items.get(slot) is some(before) {
-    changed_fields(before.fields, item.fields)
-  } else {
-    []
-  }
-
-  route = @route(0, slot, item.fields, changed)
-  Placement { slot, item, route }
+  update = @update_for(slot, item)
+  Placement { slot, item, update }
 }
 
-pub fn Placement.rules_evaluated(self) -> Size { @route.rules_evaluated }
+fn Sieve.update_for(self, slot: Size, item: Item) -> Update {
+  if item.pin is not none { return :drop }
+  if not @unpinned.has(slot) { return :replace(@route(0, slot, item.fields, [])) }
 
-pub fn Sieve.bucket_after(self, placement: Placement) -> Str {
-  if placement.item.pin is some(bucket) {
-    bucket
-  } else {
-    @bucket_at(placement.route.failed_tests.size)
+  changed = changed_fields(@items[slot].fields, item.fields)
+  if not changed.any(field => @mentions(slot, field)) { return :keep }
+  :replace(@route(0, slot, item.fields, changed))
+}
+
+// Whether an item's evidence mentions a field. This looks only at the rules that test the field.
+fn Sieve.mentions(self, slot: Size, field: Str) -> Bool {
+  positions = @readers.get(field) else return false
+  positions.any(
+    position => @evidence[position].recall(slot) is some(known)
+      and @rules[position].rests_on(known, field)
+  )
+}
+
+pub fn Placement.rules_evaluated(self) -> Size {
+  if @update is :replace(route) { route.rules_evaluated } else { 0 }
+}
+
+// The bucket that a placement moves its item to, if it moves it.
+pub fn Sieve.destination(self, placement: Placement) -> Str? {
+  bucket: Str = match placement.update {
+    :keep => return none
+    :drop => try placement.item.pin
+    :replace(route) => @bucket_at(route.failed_tests.size)
   }
+
+  if placement.slot < @items.size and @bucket_of(placement.slot) == bucket { none } else { bucket }
 }
 
 pub fn Sieve.place(edit self, take placement: Placement) {
-  Placement { slot, item, route } = take placement
-  if item.pin is none {
-    @unpinned.add(slot)
-    record(edit @evidence, slot, route.failed_tests)
-  } else {
-    @unpinned.remove(slot)
-    forget(edit @evidence, slot)
+  Placement { slot, item, update } = take placement
+  match update {
+    :keep => {}
+    :drop => {
+      @unpinned.remove(slot)
+      forget(edit @evidence, slot)
+    }
+    :replace(route) => {
+      @unpinned.add(slot)
+      record(edit @evidence, slot, route.failed_tests)
+    }
   }
 
   if slot < @items.size { @items[slot] = item } else { @items.push(item) }
@@ -143,7 +170,7 @@ fn Sieve.route(self, start: Size, slot: Size, fields: Fields, changed: [Text]) -
   for position in start..@rules.size {
     rule = @rules[position]
     verdict = if @evidence[position].recall(slot) is some(known)
-        and not rule.rests_on(known, changed) {
+        and not changed.any(field => rule.rests_on(known, field)) {
       known
     } else {
       route.rules_evaluated += 1
@@ -173,6 +200,18 @@ fn forget(edit evidence: [Evidence], slot: Size) {
   for edit each in evidence {
     if not each.forget(slot) { break }
   }
+}
+
+fn readers_of(rules: [Rule]) -> Readers {
+  var readers: Readers = Map()
+  for position, rule in rules {
+    for test in rule.tests {
+      edit positions = readers.get_or_insert(test.field, [])
+      if positions.last() != position { positions.push(position) }
+    }
+  }
+
+  readers
 }
 
 // The names of the fields that were added, removed or given another value.
