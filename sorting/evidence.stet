@@ -52,36 +52,32 @@ internal fn Evidence.swap_remove(edit self, slot: Size, last: Size) {
   _ = @forget(last)
 }
 
-// Returns the evidence that still holds for some items once the rule has other tests, and takes the
-// items that it settles out of `unsettled`. A failure holds if its test is still there, and a match
-// holds if no test is new.
-internal fn Evidence.carry_over(
-  self,
-  old_tests: [Test],
-  tests: [Test],
-  edit unsettled: BitSet,
-) -> Evidence {
+// Returns the evidence that still holds once the rule has other tests. A failure holds if its test
+// is still there, and a match holds if no test is new.
+internal fn Evidence.carry_over(self, old_tests: [Test], tests: [Test]) -> Evidence {
   var failed = List<BitSet>()
-  for test in tests {
-    failed.push(match old_tests.find(test) {
-      some(position) => extract(edit unsettled, @failed[position])
-      none => BitSet.new()
-    })
+  for position, test in tests {
+    if old_tests.find(test) is some(old_position) and not tests[..position].has(test) {
+      failed.push(@failed[old_position])
+    } else {
+      failed.push(BitSet.new())
+    }
   }
 
-  won = if tests.all(test => old_tests.has(test)) {
-    extract(edit unsettled, @won)
-  } else {
-    BitSet.new()
-  }
-
+  won = if tests.all(test => old_tests.has(test)) { @won } else { BitSet.new() }
   Evidence { won, failed }
 }
 
-// Removes the wanted slots from a set, and returns those that were there.
-fn extract(edit slots: BitSet, wanted: BitSet) -> BitSet {
-  var found = copy wanted
-  found.retain_all(slots)
-  slots.remove_all(found)
-  found
+// Forgets all but these slots.
+internal fn Evidence.retain(edit self, kept: BitSet) {
+  @won.retain_all(kept)
+  for edit slots in @failed { slots.retain_all(kept) }
+}
+
+// Those of the slots that have no verdict.
+internal fn Evidence.unsettled(self, among: BitSet) -> List<Size> {
+  var rest = copy among
+  rest.remove_all(@won)
+  for slots in @failed { rest.remove_all(slots) }
+  rest.list()
 }

@@ -26,15 +26,26 @@ pub fn Sieve.plan_revision(self, take rules: List<Rule>) -> (Revision, Effect) {
   start = shared_start(@rules, rules)
   kept = shared_end(@rules[start..], rules[start..])
   old_end = @rules.size - kept
+  edited = rules[start..rules.size - kept]
+  namesakes = @namesakes(edited, start, old_end)
 
-  var old_positions = Map<Text, Size>()
-  for position in start..old_end { old_positions[@rules[position].name] = position }
+  var window = List<Evidence>()
+  for position, rule in edited { window.push(@inherited_evidence(rule, namesakes[position])) }
 
-  var effect = Effect {}, window = List<Evidence>(), passing = @reaching(start)
-  for rule in rules[start..rules.size - kept] {
-    evidence = @sift(rule, old_positions.get(rule.name), passing, edit effect)
-    passing.remove_all(evidence.won)
-    window.push(evidence)
+  var effect = Effect {}, passing = @reaching(start)
+  for position, rule in edited {
+    window[position].retain(passing)
+    for slot in window[position].unsettled(passing) {
+      effect.rules_evaluated += evaluate_onward(
+        edit window[position..],
+        edited[position..],
+        slot,
+        @items[slot].fields,
+      )
+    }
+
+    @note_arrivals(rule, namesakes[position], window[position].won, edit effect.shifts)
+    passing.remove_all(window[position].won)
   }
 
   used_to_pass = @reaching(old_end)
@@ -56,34 +67,39 @@ pub fn Sieve.revise(edit self, take revision: Revision) {
   @rules = rules
 }
 
-// Builds a rule's evidence for the items that reach it. If it takes the place of an old rule, it's
-// evaluated only for the items that the old one's evidence doesn't settle.
-fn Sieve.sift(
-  self,
-  rule: Rule,
-  old_position: Size?,
-  reaching: BitSet,
-  edit effect: Effect,
-) -> Evidence {
-  var unsettled = copy reaching
-  var evidence = match old_position {
-    some(position) =>
-      @evidence[position].carry_over(@rules[position].tests, rule.tests, edit unsettled)
-    none => Evidence.new(rule.tests.size)
+// For each of the edited rules, the position of the old one in the window that has its name.
+fn Sieve.namesakes(self, edited: [Rule], start: Size, old_end: Size) -> List<Size?> {
+  var positions = Map<Text, Size>()
+  for position in start..old_end { positions[@rules[position].name] = position }
+  edited.map(rule => positions.get(rule.name))
+}
+
+fn Sieve.inherited_evidence(self, rule: Rule, namesake: Size?) -> Evidence {
+  position = namesake else return Evidence.new(rule.tests.size)
+  @evidence[position].carry_over(@rules[position].tests, rule.tests)
+}
+
+// Tries rules on an item until one matches it or already has a verdict, and returns how many it
+// tried. Going on while the item is in the cache is far faster than coming back for each rule.
+fn evaluate_onward(edit window: [Evidence], rules: [Rule], slot: Size, fields: Fields) -> Size {
+  for position, rule in rules {
+    if window[position].recall(slot) is not none { return position }
+    verdict = rule.evaluate(fields)
+    window[position].remember(slot, verdict)
+    if verdict == :matched { return position + 1 }
   }
 
-  for slot in unsettled.list() {
-    evidence.remember(slot, rule.evaluate(@items[slot].fields))
-    effect.rules_evaluated += 1
-  }
+  rules.size
+}
 
-  var newcomers = copy evidence.won
-  if old_position is some(position) and @rules[position].bucket == rule.bucket {
+// Adds a shift for each item that a rule wins from another bucket.
+fn Sieve.note_arrivals(self, rule: Rule, namesake: Size?, won: BitSet, edit shifts: List<Shift>) {
+  var newcomers = copy won
+  if namesake is some(position) and @rules[position].bucket == rule.bucket {
     newcomers.remove_all(@evidence[position].won)
   }
 
-  for slot in newcomers.list() { @note_arrival(slot, rule.bucket, edit effect.shifts) }
-  evidence
+  for slot in newcomers.list() { @note_arrival(slot, rule.bucket, edit shifts) }
 }
 
 // Routes items down the rules from this position on, which they haven't met before.
