@@ -1,4 +1,4 @@
-import buckets { Change, Place, Rule, must }
+import buckets { Change, Place, Refusal, Rule, must }
 import ./mailbox { large, mailbox, moved, outcome, urgent, work }
 
 fn family() -> Rule {
@@ -130,4 +130,10 @@ test "new rules with the same name twice are refused" {
   var sorter = mailbox()
   expect sorter.apply(:set_rules([large(), large()])) fails :duplicate_rule("large")
   expect sorter.rules() == [urgent(), work(), large()]
+}
+
+test "a refusal says what was wrong" {
+  expect "{Refusal.no_such_item}" == "there is no item with that key"
+  expect "{Refusal.no_such_rule("work")}" == "there is no rule named work"
+  expect "{Refusal.duplicate_rule("work")}" == "two rules would be named work"
 }
