@@ -48,6 +48,8 @@ pub fn Test.passes(self, fields: Fields) -> Bool {
 }
 
 internal fn Rule.evaluate(self, fields: Fields) -> Verdict {
+  claim @deserves(result, fields)
+
   match @tests.find_where(test => not test.passes(fields)) {
     some(position) => :failed(position)
     none => :matched
@@ -60,5 +62,17 @@ internal fn Rule.rests_on(self, verdict: Verdict, field: Str) -> Bool {
   match verdict {
     :matched => @tests.any(test => test.field == field)
     :failed(position) => @tests[position].field == field
+  }
+}
+
+pub spec fn Rule.matches(self, fields: Fields) -> Bool {
+  every test in @tests { test.passes(fields) }
+}
+
+// Whether a verdict is true of an item.
+internal spec fn Rule.deserves(self, verdict: Verdict, fields: Fields) -> Bool {
+  match verdict {
+    :matched => @matches(fields)
+    :failed(position) => position < @tests.size and not @tests[position].passes(fields)
   }
 }
