@@ -12,11 +12,11 @@ pub type Revision {
   old_end: Size,  // Where it ends in the old one.
   window: List<Evidence>,
   captured: BitSet,  // The items that used to pass through the window, and are now won inside it.
-  released: List<Release>,
+  released: Routes,  // Those that used to be won inside it, and their ways down the later rules.
 }
 
-// An item that used to be won inside the window, and its route down the rules after it.
-type Release { slot: Size, failed_tests: List<u32> }
+// The failed tests of a route, for each of some slots.
+type Routes = Map<Size, List<u32>>
 
 // What a revision does to the items.
 pub data Effect { shifts: List<Shift> = [], rules_evaluated: Size = 0 }
@@ -26,45 +26,51 @@ pub fn Sieve.plan_revision(self, take rules: List<Rule>) -> (Revision, Effect) {
   start = shared_start(@rules, rules)
   kept = shared_end(@rules[start..], rules[start..])
   old_end = @rules.size - kept
-  edited = rules[start..rules.size - kept]
-  namesakes = @namesakes(edited, start, old_end)
+  new_end = rules.size - kept
 
-  var window = List<Evidence>()
-  for position, rule in edited { window.push(@inherited_evidence(rule, namesakes[position])) }
-
-  var effect = Effect {}, passing = @reaching(start)
-  for position, rule in edited {
-    window[position].retain(passing)
-    for slot in window[position].unsettled(passing) {
-      effect.rules_evaluated += evaluate_onward(
-        edit window[position..],
-        edited[position..],
-        slot,
-        @items[slot].fields,
-      )
-    }
-
-    @note_arrivals(rule, namesakes[position], window[position].won, edit effect.shifts)
-    passing.remove_all(window[position].won)
-  }
-
+  var effect = Effect {}
+  (window, passing) = @rebuild_window(rules, start, old_end, new_end, edit effect)
   used_to_pass = @reaching(old_end)
   captured = difference(used_to_pass, passing)
-  released = @release(difference(passing, used_to_pass), old_end, edit effect)
+  released = @release(difference(passing, used_to_pass), rules, new_end, edit effect)
   (Revision { rules, start, old_end, window, captured, released }, effect)
 }
 
 pub fn Sieve.revise(edit self, take revision: Revision) {
   Revision { rules, start, old_end, window, captured, released } = take revision
   var later = @evidence.split_off(old_end)
-  for slot in captured.list() { forget(edit later, slot) }
-  for release in released { record(edit later, release.slot, release.failed_tests) }
+  forget_all(edit later, captured)
+  record_all(edit later, released)
 
   @evidence.truncate(start)
   @evidence.append(window)
   @evidence.append(later)
   @readers = readers_of(rules)
   @rules = rules
+}
+
+// Returns the evidence for the new rules in the window, and the items that pass through it.
+fn Sieve.rebuild_window(
+  self,
+  rules: [Rule],
+  start: Size,
+  old_end: Size,
+  new_end: Size,
+  edit effect: Effect,
+) -> (List<Evidence>, BitSet) {
+  edited = rules[start..new_end]
+  namesakes = @namesakes(edited, start, old_end)
+  var window = List<Evidence>()
+  for step, rule in edited { window.push(@inherited_evidence(rule, namesakes[step])) }
+
+  var passing = @reaching(start)
+  for step in 0..edited.size {
+    effect.rules_evaluated += settle(edit window, edited, step, passing, @items)
+    @note_arrivals(rules, start + step, namesakes[step], window[step].won, edit effect.shifts)
+    passing.remove_all(window[step].won)
+  }
+
+  (window, passing)
 }
 
 // For each of the edited rules, the position of the old one in the window that has its name.
@@ -79,46 +85,91 @@ fn Sieve.inherited_evidence(self, rule: Rule, namesake: Size?) -> Evidence {
   @evidence[position].carry_over(@rules[position].tests, rule.tests)
 }
 
+// Gives one of the rules a verdict on just the items that reach it, and returns how many
+// evaluations that took.
+fn settle(
+  edit window: [Evidence],
+  rules: [Rule],
+  step: Size,
+  reaching: BitSet,
+  items: [Item],
+) -> Size {
+  window[step].retain(reaching)
+  var evaluated = 0
+  for slot in window[step].unsettled(reaching) {
+    evaluated += evaluate_onward(edit window, rules, step, slot, items[slot].fields)
+  }
+
+  evaluated
+}
+
 // Tries rules on an item until one matches it or already has a verdict, and returns how many it
 // tried. Going on while the item is in the cache is far faster than coming back for each rule.
-fn evaluate_onward(edit window: [Evidence], rules: [Rule], slot: Size, fields: Fields) -> Size {
-  for position, rule in rules {
-    if window[position].recall(slot) is not none { return position }
-    verdict = rule.evaluate(fields)
-    window[position].remember(slot, verdict)
-    if verdict == :matched { return position + 1 }
+fn evaluate_onward(
+  edit window: [Evidence],
+  rules: [Rule],
+  first: Size,
+  slot: Size,
+  fields: Fields,
+) -> Size {
+  var step = first
+  while step < rules.size and window[step].recall(slot) is none {
+    verdict = rules[step].evaluate(fields)
+    window[step].remember(slot, verdict)
+    step += 1
+    if verdict == :matched { break }
   }
 
-  rules.size
+  step - first
 }
 
-// Adds a shift for each item that a rule wins from another bucket.
-fn Sieve.note_arrivals(self, rule: Rule, namesake: Size?, won: BitSet, edit shifts: List<Shift>) {
+// Adds a shift for each item that the rule at a position wins from another bucket.
+fn Sieve.note_arrivals(
+  self,
+  rules: [Rule],
+  position: Size,
+  namesake: Size?,
+  won: BitSet,
+  edit shifts: List<Shift>,
+) {
+  bucket = rules[position].bucket
   var newcomers = copy won
-  if namesake is some(position) and @rules[position].bucket == rule.bucket {
-    newcomers.remove_all(@evidence[position].won)
+  if namesake is some(old_position) and @rules[old_position].bucket == bucket {
+    newcomers.remove_all(@evidence[old_position].won)
   }
 
-  for slot in newcomers.list() { @note_arrival(slot, rule.bucket, edit shifts) }
+  for slot in newcomers.list() { @note_arrival(slot, bucket, edit shifts) }
 }
 
-// Routes items down the rules from this position on, which they haven't met before.
-fn Sieve.release(self, slots: BitSet, start: Size, edit effect: Effect) -> List<Release> {
-  var released = List<Release>()
+// Routes items down the new rules from a position on, which they haven't met before.
+fn Sieve.release(self, slots: BitSet, rules: [Rule], start: Size, edit effect: Effect) -> Routes {
+  var routes: Routes = Map()
   for slot in slots.list() {
-    route = @route(start, slot, @items[slot].fields, [])
+    route = fresh_route(rules, start, @items[slot].fields)
     effect.rules_evaluated += route.rules_evaluated
-    @note_arrival(slot, @bucket_at(start + route.failed_tests.size), edit effect.shifts)
-    released.push(Release { slot, failed_tests: route.failed_tests })
+    @note_arrival(
+      slot,
+      bucket_at(rules, start + route.failed_tests.size, @fallback),
+      edit effect.shifts,
+    )
+    routes[slot] = route.failed_tests
   }
 
-  released
+  routes
 }
 
 // An item with a new winner hasn't moved if the old one had the same bucket.
 fn Sieve.note_arrival(self, slot: Size, bucket: Str, edit shifts: List<Shift>) {
   from = @bucket_of(slot)
   if from != bucket { shifts.push(Shift { slot, from, to: bucket }) }
+}
+
+fn forget_all(edit evidence: [Evidence], slots: BitSet) {
+  for slot in slots.list() { forget(edit evidence, slot) }
+}
+
+fn record_all(edit evidence: [Evidence], routes: Routes) {
+  for slot, failed_tests in routes { record(edit evidence, slot, failed_tests) }
 }
 
 // How many rules the two lists have in common at their start.

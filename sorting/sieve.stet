@@ -42,7 +42,11 @@ pub fn Sieve.new(take fallback: Text, take rules: List<Rule>) -> Sieve {
 }
 
 pub fn Sieve.bucket_of(self, slot: Size) -> Str {
-  if @items[slot].pin is some(bucket) { bucket } else { @bucket_at(@winner_of(slot)) }
+  if @items[slot].pin is some(bucket) {
+    bucket
+  } else {
+    bucket_at(@rules, @winner_of(slot), @fallback)
+  }
 }
 
 // The position of the rule that won an unpinned item, or the number of rules if none did. Just the
@@ -52,8 +56,8 @@ fn Sieve.winner_of(self, slot: Size) -> Size {
   @evidence.partition_point(each => each.has_rejected(slot))
 }
 
-fn Sieve.bucket_at(self, winner: Size) -> Str {
-  if winner < @rules.size { @rules[winner].bucket } else { @fallback }
+fn bucket_at(rules: [Rule], winner: Size, fallback: Str) -> Str {
+  if winner < rules.size { rules[winner].bucket } else { fallback }
 }
 
 pub fn Sieve.slots_in(self, bucket: Str) -> List<Size> {
@@ -106,11 +110,11 @@ pub fn Sieve.plan_placement(self, slot: Size, take item: Item) -> Placement {
 
 fn Sieve.update_for(self, slot: Size, item: Item) -> Update {
   if item.pin is not none { return :drop }
-  if not @unpinned.has(slot) { return :replace(@route(0, slot, item.fields, [])) }
+  if not @unpinned.has(slot) { return :replace(fresh_route(@rules, 0, item.fields)) }
 
   changed = changed_fields(@items[slot].fields, item.fields)
   if not changed.any(field => @mentions(slot, field)) { return :keep }
-  :replace(@route(0, slot, item.fields, changed))
+  :replace(@reroute(slot, item.fields, changed))
 }
 
 // Whether an item's evidence mentions a field. This looks only at the rules that test the field.
@@ -131,7 +135,7 @@ pub fn Sieve.destination(self, placement: Placement) -> Str? {
   bucket: Str = match placement.update {
     :keep => return none
     :drop => try placement.item.pin
-    :replace(route) => @bucket_at(route.failed_tests.size)
+    :replace(route) => bucket_at(@rules, route.failed_tests.size, @fallback)
   }
 
   if placement.slot < @items.size and @bucket_of(placement.slot) == bucket { none } else { bucket }
@@ -163,12 +167,23 @@ pub fn Sieve.swap_remove(edit self, slot: Size) {
   @items.swap_remove(slot)
 }
 
-// Follows an item down the rules from a position on. A rule is evaluated only if no verdict is
-// remembered, or the verdict rests on a changed field.
-fn Sieve.route(self, start: Size, slot: Size, fields: Fields, changed: [Text]) -> Route {
+// Follows an item down the rules from a position on, where nothing is remembered about it.
+fn fresh_route(rules: [Rule], start: Size, fields: Fields) -> Route {
   var route = Route {}
-  for position in start..@rules.size {
-    rule = @rules[position]
+  for position in start..rules.size {
+    route.rules_evaluated += 1
+    :failed(test) = rules[position].evaluate(fields) else break
+    route.failed_tests.push(u32(test))
+  }
+
+  route
+}
+
+// Follows an item down the rules again. A rule is evaluated only if no verdict is remembered, or
+// the verdict rests on a changed field.
+fn Sieve.reroute(self, slot: Size, fields: Fields, changed: [Text]) -> Route {
+  var route = Route {}
+  for position, rule in @rules {
     verdict = if @evidence[position].recall(slot) is some(known)
         and not changed.any(field => rule.rests_on(known, field)) {
       known
