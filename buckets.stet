@@ -77,6 +77,7 @@ pub fn Explanation.mentions(self, field: Str) -> Bool {
 // Items with keys of type K. Each sits in the bucket that it's pinned to, or else in that of the
 // first rule that it matches. A key's position in `keys` is its item's slot in the sieve.
 pub type Sorter<K: Key + Copy + Owned> { keys: Set<K>, sieve: Sieve }
+  claim @keys.size == @sieve.items.size
 
 // What's left to do for a change once its outcome is known.
 type Plan<K> = place(K, Placement) | remove(K, Size) | revise(Revision)
@@ -153,6 +154,8 @@ pub fn Sorter.explain(self, key: K) -> Explanation? {
 }
 
 fn Sorter.plan(self, take change: Change<K>) -> (Plan<K>, Outcome<K>) fails Refusal {
+  claim if succeeds { @can_commit(result.0) }
+
   match take change {
     :put_item(key, fields) => {
       pin = if @keys.position(key) is some(slot) { @sieve.items[slot].pin } else { none }
@@ -256,5 +259,15 @@ fn check_names(rules: [Rule]) fails Refusal {
   var names = Set<Text>()
   for rule in rules {
     if not names.add(rule.name) { fail :duplicate_rule(rule.name) }
+  }
+}
+
+// Whether a plan fits the sorter as it is now.
+spec fn Sorter.can_commit(self, plan: Plan<K>) -> Bool {
+  match plan {
+    :place(key, placement) =>
+      placement.slot == (@keys.position(key) else @keys.size) and @sieve.can_place(placement)
+    :remove(key, slot) => @keys.position(key) == slot
+    :revise(revision) => @sieve.can_revise(revision)
   }
 }

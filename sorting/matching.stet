@@ -76,3 +76,32 @@ internal spec fn Rule.deserves(self, verdict: Verdict, fields: Fields) -> Bool {
     :failed(position) => position < @tests.size and not @tests[position].passes(fields)
   }
 }
+
+// A fresh evaluation: the position of the first rule that matches, or the number of rules.
+pub spec fn first_match(rules: [Rule], fields: Fields) -> Int {
+  opaque
+
+  claim 0 <= result <= rules.size
+  claim result == rules.size or rules[result].matches(fields)
+  claim every position in 0..result { not rules[position].matches(fields) }
+
+  rules.find_where(rule => rule.matches(fields)) else rules.size
+}
+
+// A verdict stays true while the fields that it rests on keep their values.
+internal proof fn verdict_lasts(
+  rule: Rule,
+  verdict: Verdict,
+  before: Fields,
+  after: Fields,
+  changed: [Text],
+) {
+  require rule.deserves(verdict, before)
+  require differ_only_in(before, after, changed)
+  require every field in changed { not rule.rests_on(verdict, field) }
+  claim rule.deserves(verdict, after)
+}
+
+internal spec fn differ_only_in(before: Fields, after: Fields, changed: [Text]) -> Bool {
+  every name: Text { changed.has(name) or before.get(name) == after.get(name) }
+}

@@ -7,7 +7,7 @@ part of sieve
 
 // The plan for replacing the rules.
 pub type Revision {
-  rules: List<Rule>,
+  pub readonly rules: List<Rule>,
   start: Size,    // Where the window starts, in both lists of rules.
   old_end: Size,  // Where it ends in the old one.
   window: List<Evidence>,
@@ -23,10 +23,14 @@ pub data Effect { shifts: List<Shift> = [], rules_evaluated: Size = 0 }
 pub data Shift { slot: Size, from: Text, to: Text }
 
 pub fn Sieve.plan_revision(self, take rules: List<Rule>) -> (Revision, Effect) {
+  claim result.0.rules == old rules and @can_revise(result.0)
+
   start = shared_start(@rules, rules)
   kept = shared_end(@rules[start..], rules[start..])
   old_end = @rules.size - kept
   new_end = rules.size - kept
+
+  proof windows_line_up(@rules, rules, start, old_end, new_end)
 
   var effect = Effect {}
   (window, passing) = @rebuild_window(rules, start, old_end, new_end, edit effect)
@@ -37,10 +41,22 @@ pub fn Sieve.plan_revision(self, take rules: List<Rule>) -> (Revision, Effect) {
 }
 
 pub fn Sieve.revise(edit self, take revision: Revision) {
+  proved require @can_revise(revision)
+  claim @rules == old revision.rules
+    and @fallback == old @fallback
+    and identical(@items, old @items)
+
   Revision { rules, start, old_end, window, captured, released } = take revision
+  spec new_end = start + window.size
+  proof windows_line_up(@rules, rules, start, old_end, new_end)
+
   var later = @evidence.split_off(old_end)
   forget_all(edit later, captured)
   record_all(edit later, released)
+  prove every step in 0..later.size { is_evidence_for(later[step], rules, new_end + step, @items) }
+  prove every position in 0..start {
+    is_evidence_for(@evidence[position], rules, position, @items)
+  }
 
   @evidence.truncate(start)
   @evidence.append(window)
@@ -58,14 +74,38 @@ fn Sieve.rebuild_window(
   new_end: Size,
   edit effect: Effect,
 ) -> (List<Evidence>, BitSet) {
+  proved require differ_in_window(@rules, rules, start, old_end, new_end)
+  claim result.0.size == new_end - start
+  claim every step in 0..result.0.size {
+    is_evidence_for(result.0[step], rules, start + step, @items)
+  }
+
+  claim every slot: Size {
+    result.1.has(slot) == (new_end <= depth(rules, @items, slot))
+  }
+
+  proof windows_line_up(@rules, rules, start, old_end, new_end)
+
   edited = rules[start..new_end]
   namesakes = @namesakes(edited, start, old_end)
   var window = List<Evidence>()
-  for step, rule in edited { window.push(@inherited_evidence(rule, namesakes[step])) }
+  for step, rule in edited {
+    invariant window.size == step
+    invariant every done in 0..step { is_true(window[done], edited[done], @items) }
+
+    window.push(@inherited_evidence(rule, namesakes[step]))
+  }
 
   var passing = @reaching(start)
   for step in 0..edited.size {
+    invariant are_true(window, edited, @items)
+    invariant every done in 0..step { is_evidence_for(window[done], rules, start + done, @items) }
+    invariant every slot: Size {
+      passing.has(slot) == (start + step <= depth(rules, @items, slot))
+    }
+
     effect.rules_evaluated += settle(edit window, edited, step, passing, @items)
+    prove is_evidence_for(window[step], rules, start + step, @items)
     @note_arrivals(rules, start + step, namesakes[step], window[step].won, edit effect.shifts)
     passing.remove_all(window[step].won)
   }
@@ -81,6 +121,8 @@ fn Sieve.namesakes(self, edited: [Rule], start: Size, old_end: Size) -> List<Siz
 }
 
 fn Sieve.inherited_evidence(self, rule: Rule, namesake: Size?) -> Evidence {
+  claim is_true(result, rule, @items)
+
   position = namesake else return Evidence.new(rule.tests.size)
   @evidence[position].carry_over(@rules[position].tests, rule.tests)
 }
@@ -94,10 +136,28 @@ fn settle(
   reaching: BitSet,
   items: [Item],
 ) -> Size {
+  proved require are_true(window, rules, items)
+  claim are_true(window, rules, items)
+  claim every done in 0..step { identical(window[done], (old window)[done]) }
+  claim every slot: Size {
+    (window[step].recall(slot) is not none) == reaching.has(slot)
+  }
+
   window[step].retain(reaching)
   var evaluated = 0
-  for slot in window[step].unsettled(reaching) {
-    evaluated += evaluate_onward(edit window, rules, step, slot, items[slot].fields)
+  unsettled = window[step].unsettled(reaching)
+  for at, slot in unsettled {
+    invariant are_true(window, rules, items)
+    invariant every done in 0..step { identical(window[done], (old window)[done]) }
+    invariant every other: Size {
+      if window[step].recall(other) is not none { reaching.has(other) }
+    }
+
+    invariant every other: Size {
+      if reaching.has(other) and window[step].recall(other) is none { unsettled[at..].has(other) }
+    }
+
+    evaluated += evaluate_onward(edit window, rules, step, slot, items)
   }
 
   evaluated
@@ -110,11 +170,20 @@ fn evaluate_onward(
   rules: [Rule],
   first: Size,
   slot: Size,
-  fields: Fields,
+  items: [Item],
 ) -> Size {
+  proved require are_true(window, rules, items), first < rules.size
+  claim are_true(window, rules, items), differ_only_at(old window, window, slot)
+  claim every done in 0..first { identical(window[done], (old window)[done]) }
+  claim window[first].recall(slot) is not none
+
   var step = first
   while step < rules.size and window[step].recall(slot) is none {
-    verdict = rules[step].evaluate(fields)
+    invariant are_true(window, rules, items), differ_only_at(old window, window, slot)
+    invariant every done in 0..first { identical(window[done], (old window)[done]) }
+    invariant step == first or step > first and window[first].recall(slot) is not none
+
+    verdict = rules[step].evaluate(items[slot].fields)
     window[step].remember(slot, verdict)
     step += 1
     if verdict == :matched { break }
@@ -143,8 +212,19 @@ fn Sieve.note_arrivals(
 
 // Routes items down the new rules from a position on, which they haven't met before.
 fn Sieve.release(self, slots: BitSet, rules: [Rule], start: Size, edit effect: Effect) -> Routes {
+  proved require every slot: Size {
+    if slots.has(slot) { start <= depth(rules, @items, slot) }
+  }
+
+  claim every slot: Size { result.has(slot) == slots.has(slot) }
+  claim are_routes(result, rules, start, @items)
+
   var routes: Routes = Map()
-  for slot in slots.list() {
+  listed = slots.list()
+  for at, slot in listed {
+    invariant every other: Size { routes.has(other) == listed[..at].has(other) }
+    invariant are_routes(routes, rules, start, @items)
+
     route = fresh_route(rules, start, @items[slot].fields)
     effect.rules_evaluated += route.rules_evaluated
     @note_arrival(
@@ -165,21 +245,70 @@ fn Sieve.note_arrival(self, slot: Size, bucket: Str, edit shifts: List<Shift>) {
 }
 
 fn forget_all(edit evidence: [Evidence], slots: BitSet) {
-  for slot in slots.list() { forget(edit evidence, slot) }
+  proved require every slot: Size { has_no_gaps(evidence, 0, slot) }
+  claim every position in 0..evidence.size {
+    every slot: Size {
+      evidence[position].recall(slot)
+        == if slots.has(slot) { none } else { (old evidence)[position].recall(slot) }
+    }
+  }
+
+  listed = slots.list()
+  for at, slot in listed {
+    invariant every position in 0..evidence.size {
+      every other: Size {
+        evidence[position].recall(other)
+          == if listed[..at].has(other) { none } else { (old evidence)[position].recall(other) }
+      }
+    }
+
+    forget(edit evidence, 0, slot)
+  }
 }
 
 fn record_all(edit evidence: [Evidence], routes: Routes) {
-  for slot, failed_tests in routes { record(edit evidence, slot, failed_tests) }
+  proved require every slot: Size { has_no_gaps(evidence, 0, slot) }
+  claim every position in 0..evidence.size {
+    every slot: Size {
+      evidence[position].recall(slot)
+        == if routes.get(slot) is some(route) {
+          verdict_at(route, position)
+        } else {
+          (old evidence)[position].recall(slot)
+        }
+    }
+  }
+
+  for slot, failed_tests in routes {
+    invariant every position in 0..evidence.size {
+      every other: Size {
+        evidence[position].recall(other)
+          == if routes.get(other) is some(route) and not _rest.has(other) {
+            verdict_at(route, position)
+          } else {
+            (old evidence)[position].recall(other)
+          }
+      }
+    }
+
+    record(edit evidence, slot, failed_tests)
+  }
 }
 
 // How many rules the two lists have in common at their start.
 fn shared_start(a: [Rule], b: [Rule]) -> Size {
+  claim result <= min(a.size, b.size)
+  claim every position in 0..result { a[position] == b[position] }
+
   var count = 0
   while count < min(a.size, b.size) and a[count] == b[count] { count += 1 }
   count
 }
 
 fn shared_end(a: [Rule], b: [Rule]) -> Size {
+  claim result <= min(a.size, b.size)
+  claim a[a.size - result..] == b[b.size - result..]
+
   var count = 0
   while count < min(a.size, b.size) and a[a.size - 1 - count] == b[b.size - 1 - count] {
     count += 1

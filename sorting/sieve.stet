@@ -4,11 +4,11 @@
 // Each edit has two halves. Planning it only reads, and does all of the evaluating. Committing the
 // plan only writes. So a preview is just a plan that's thrown away.
 
-part revision
+part revision, terms
 
 import bitset { BitSet }
 import ./evidence { Evidence }
-import ./matching { Fields, Rule, Verdict }
+import ./matching { Fields, Rule, Verdict, differ_only_in, first_match, verdict_lasts }
 
 // A pinned item sits in its pin's bucket. It meets no rule, and so it has no evidence.
 pub data Item { fields: Fields, pin: Text? }
@@ -21,6 +21,12 @@ pub type Sieve {
   evidence: List<Evidence>,  // There is one for each rule.
   readers: Readers,
 }
+  claim @evidence.size == @rules.size
+  claim every slot: Size { @unpinned.has(slot) == is_unpinned(@items, slot) }
+  claim every position in 0..@rules.size {
+    is_evidence_for(@evidence[position], @rules, position, @items)
+  }
+  claim are_readers_of(@readers, @rules)
 
 // For each field, the positions of the rules that test it.
 type Readers = Map<Text, List<Size>>
@@ -30,18 +36,22 @@ type Readers = Map<Text, List<Size>>
 type Route { failed_tests: List<u32> = [], rules_evaluated: Size = 0 }
 
 // The plan for adding an item, or for replacing one.
-pub type Placement { slot: Size, item: Item, update: Update }
+pub type Placement { pub readonly slot: Size, pub readonly item: Item, update: Update }
 
 // What becomes of the item's evidence.
 type Update = keep | drop | replace(Route)
 
 pub fn Sieve.new(take fallback: Text, take rules: List<Rule>) -> Sieve {
+  claim result.fallback == fallback and result.rules == rules and result.items.is_empty()
+
   evidence = rules.map(rule => Evidence.new(rule.tests.size))
   readers = readers_of(rules)
   Sieve { fallback, rules, items: [], unpinned: BitSet.new(), evidence, readers }
 }
 
 pub fn Sieve.bucket_of(self, slot: Size) -> Str {
+  claim result == fresh_bucket(@items[slot], @rules, @fallback)
+
   if @items[slot].pin is some(bucket) {
     bucket
   } else {
@@ -53,6 +63,8 @@ pub fn Sieve.bucket_of(self, slot: Size) -> Str {
 // rules before that one have rejected it, so a binary search finds it, and no item has to store a
 // position that an edit of the rules would shift.
 fn Sieve.winner_of(self, slot: Size) -> Size {
+  claim if is_unpinned(@items, slot) { result == depth(@rules, @items, slot) }
+
   @evidence.partition_point(each => each.has_rejected(slot))
 }
 
@@ -88,6 +100,10 @@ fn Sieve.pinned(self) -> List<Size> { @unpinned.complement(@items.size).list() }
 
 // The unpinned items that no rule before this position wins.
 fn Sieve.reaching(self, position: Size) -> BitSet {
+  claim every slot: Size {
+    result.has(slot) == (position <= depth(@rules, @items, slot))
+  }
+
   if position == 0 { @unpinned } else { @evidence[position - 1].rejected() }
 }
 
@@ -104,21 +120,36 @@ pub fn Sieve.failed_tests(self, slot: Size) -> List<Size> {
 
 // Plans to put an item in a slot. For a new item, that's the slot after the last.
 pub fn Sieve.plan_placement(self, slot: Size, take item: Item) -> Placement {
+  proved require slot <= @items.size
+  claim result.slot == slot and identical(result.item, old item) and @can_place(result)
+
   update = @update_for(slot, item)
   Placement { slot, item, update }
 }
 
 fn Sieve.update_for(self, slot: Size, item: Item) -> Update {
+  claim @is_update_for(result, slot, item)
+
   if item.pin is not none { return :drop }
   if not @unpinned.has(slot) { return :replace(fresh_route(@rules, 0, item.fields)) }
 
   changed = changed_fields(@items[slot].fields, item.fields)
-  if not changed.any(field => @mentions(slot, field)) { return :keep }
+  if not changed.any(field => @mentions(slot, field)) {
+    proof evidence_lasts(self, slot, item.fields, changed)
+    return :keep
+  }
+
   :replace(@reroute(slot, item.fields, changed))
 }
 
 // Whether an item's evidence mentions a field. This looks only at the rules that test the field.
 fn Sieve.mentions(self, slot: Size, field: Str) -> Bool {
+  claim result or every position in 0..@rules.size {
+    if @evidence[position].recall(slot) is some(known) {
+      not @rules[position].rests_on(known, field)
+    }
+  }
+
   positions = @readers.get(field) else return false
   positions.any(
     position => @evidence[position].recall(slot) is some(known)
@@ -142,12 +173,22 @@ pub fn Sieve.destination(self, placement: Placement) -> Str? {
 }
 
 pub fn Sieve.place(edit self, take placement: Placement) {
+  proved require @can_place(placement)
+  claim @rules == old @rules and @fallback == old @fallback
+  claim @items.size == max(old @items.size, old placement.slot + 1)
+  claim every at in 0..@items.size {
+    identical(
+      @items[at],
+      if at == old placement.slot { old placement.item } else { (old @items)[at] },
+    )
+  }
+
   Placement { slot, item, update } = take placement
   match update {
     :keep => {}
     :drop => {
       @unpinned.remove(slot)
-      forget(edit @evidence, slot)
+      forget(edit @evidence, 0, slot)
     }
     :replace(route) => {
       @unpinned.add(slot)
@@ -160,8 +201,31 @@ pub fn Sieve.place(edit self, take placement: Placement) {
 
 // Removes an item. The last one takes over its slot, along with its own evidence.
 pub fn Sieve.swap_remove(edit self, slot: Size) {
+  proved require slot < @items.size
+  claim @rules == old @rules and @fallback == old @fallback
+  claim @items.size == old @items.size - 1
+  claim every at in 0..@items.size {
+    identical(@items[at], (old @items)[if at == slot { @items.size } else { at }])
+  }
+
   last = @items.size - 1
-  for edit each in @evidence { each.swap_remove(slot, last) }
+  for position in 0..@evidence.size {
+    invariant @evidence.size == old @evidence.size
+    invariant every at in position..@evidence.size { identical(@evidence[at], (old @evidence)[at]) }
+    invariant every at in 0..position {
+      every other: Size {
+        @evidence[at].recall(other)
+          == if other == last {
+            none
+          } else {
+            (old @evidence)[at].recall(if other == slot { last } else { other })
+          }
+      }
+    }
+
+    @evidence[position].swap_remove(slot, last)
+  }
+
   if @unpinned.has(last) { @unpinned.add(slot) } else { @unpinned.remove(slot) }
   @unpinned.remove(last)
   @items.swap_remove(slot)
@@ -169,8 +233,14 @@ pub fn Sieve.swap_remove(edit self, slot: Size) {
 
 // Follows an item down the rules from a position on, where nothing is remembered about it.
 fn fresh_route(rules: [Rule], start: Size, fields: Fields) -> Route {
+  proved require start <= first_match(rules, fields)
+  claim is_route(result.failed_tests, rules, start, fields)
+
   var route = Route {}
   for position in start..rules.size {
+    invariant start + route.failed_tests.size == position, position <= first_match(rules, fields)
+    invariant are_failures(route.failed_tests, rules, start, fields)
+
     route.rules_evaluated += 1
     :failed(test) = rules[position].evaluate(fields) else break
     route.failed_tests.push(u32(test))
@@ -182,10 +252,17 @@ fn fresh_route(rules: [Rule], start: Size, fields: Fields) -> Route {
 // Follows an item down the rules again. A rule is evaluated only if no verdict is remembered, or
 // the verdict rests on a changed field.
 fn Sieve.reroute(self, slot: Size, fields: Fields, changed: [Text]) -> Route {
+  proved require is_unpinned(@items, slot), differ_only_in(@items[slot].fields, fields, changed)
+  claim is_route(result.failed_tests, @rules, 0, fields)
+
   var route = Route {}
   for position, rule in @rules {
+    invariant route.failed_tests.size == position, position <= first_match(@rules, fields)
+    invariant are_failures(route.failed_tests, @rules, 0, fields)
+
     verdict = if @evidence[position].recall(slot) is some(known)
         and not changed.any(field => rule.rests_on(known, field)) {
+      proof verdict_lasts(rule, known, @items[slot].fields, fields, changed)
       known
     } else {
       route.rules_evaluated += 1
@@ -201,26 +278,65 @@ fn Sieve.reroute(self, slot: Size, fields: Fields, changed: [Text]) -> Route {
 
 // Replaces what's remembered about a slot with a route's verdicts.
 fn record(edit evidence: [Evidence], slot: Size, failed_tests: [u32]) {
-  for position, test in failed_tests { evidence[position].remember(slot, :failed(test)) }
+  proved require has_no_gaps(evidence, 0, slot)
+  claim differ_only_at(old evidence, evidence, slot)
+  claim every position in 0..evidence.size {
+    evidence[position].recall(slot) == verdict_at(failed_tests, position)
+  }
+
+  for position, test in failed_tests {
+    invariant differ_only_at(old evidence, evidence, slot)
+    invariant every at in 0..evidence.size {
+      evidence[at].recall(slot)
+        == if at < position {
+          verdict_at(failed_tests, at)
+        } else {
+          (old evidence)[at].recall(slot)
+        }
+    }
+
+    evidence[position].remember(slot, :failed(test))
+  }
 
   winner = failed_tests.size
   if winner < evidence.size {
     evidence[winner].remember(slot, :matched)
-    forget(edit evidence[winner + 1..], slot)
+    forget(edit evidence, winner + 1, slot)
   }
 }
 
 // An item that didn't get as far as one rule didn't get to the later ones, so this stops there.
-fn forget(edit evidence: [Evidence], slot: Size) {
-  for edit each in evidence {
-    if not each.forget(slot) { break }
+fn forget(edit evidence: [Evidence], start: Size, slot: Size) {
+  proved require has_no_gaps(evidence, start, slot)
+  claim differ_only_at(old evidence, evidence, slot)
+  claim every at in 0..evidence.size {
+    evidence[at].recall(slot) == if at < start { (old evidence)[at].recall(slot) } else { none }
+  }
+
+  for position in start..evidence.size {
+    invariant differ_only_at(old evidence, evidence, slot)
+    invariant every at in 0..evidence.size {
+      evidence[at].recall(slot)
+        == if start <= at < position { none } else { (old evidence)[at].recall(slot) }
+    }
+
+    if not evidence[position].forget(slot) { break }
   }
 }
 
 fn readers_of(rules: [Rule]) -> Readers {
+  claim are_readers_of(result, rules)
+
   var readers: Readers = Map()
   for position, rule in rules {
-    for test in rule.tests {
+    invariant are_readers_of(readers, rules[..position])
+
+    for at, test in rule.tests {
+      invariant are_readers_of(readers, rules[..position])
+      invariant every done in rule.tests[..at] {
+        readers.get(done.field) is some(listed) and listed.has(position)
+      }
+
       edit positions = readers.get_or_insert(test.field, [])
       if positions.last() != position { positions.push(position) }
     }
@@ -231,6 +347,8 @@ fn readers_of(rules: [Rule]) -> Readers {
 
 // The names of the fields that were added, removed or given another value.
 fn changed_fields(before: Fields, after: Fields) -> List<Text> {
+  claim differ_only_in(before, after, result)
+
   var changed = List<Text>()
   for name, value in after {
     if before.get(name) != value { changed.push(name) }
