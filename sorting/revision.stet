@@ -24,6 +24,7 @@ pub data Shift { slot: Size, from: Text, to: Text }
 
 pub fn Sieve.plan_revision(self, take rules: List<Rule>) -> (Revision, Effect) {
   claim result.0.rules == old rules and @can_revise(result.0)
+  claim @lists_shifts(result.1.shifts, old rules)
 
   start = shared_start(@rules, rules)
   kept = shared_end(@rules[start..], rules[start..])
@@ -75,6 +76,8 @@ fn Sieve.rebuild_window(
   edit effect: Effect,
 ) -> (List<Evidence>, BitSet) {
   proved require differ_in_window(@rules, rules, start, old_end, new_end)
+  proved require effect.shifts.is_empty()
+  claim @lists_shifts_before(effect.shifts, rules, new_end)
   claim result.0.size == new_end - start
   claim every step in 0..result.0.size {
     is_evidence_for(result.0[step], rules, start + step, @items)
@@ -99,6 +102,7 @@ fn Sieve.rebuild_window(
   var passing = @reaching(start)
   for step in 0..edited.size {
     invariant are_true(window, edited, @items)
+    invariant @lists_shifts_before(effect.shifts, rules, start + step)
     invariant every done in 0..step { is_evidence_for(window[done], rules, start + done, @items) }
     invariant every slot: Size {
       passing.has(slot) == (start + step <= depth(rules, @items, slot))
@@ -201,19 +205,39 @@ fn Sieve.note_arrivals(
   won: BitSet,
   edit shifts: List<Shift>,
 ) {
-  bucket = rules[position].bucket
+  proved require every slot: Size { won.has(slot) == (depth(rules, @items, slot) == position) }
+  proved require @lists_shifts_before(shifts, rules, position)
+  claim @lists_shifts_before(shifts, rules, position + 1)
+
   var newcomers = copy won
-  if namesake is some(old_position) and @rules[old_position].bucket == bucket {
+  if namesake is some(old_position) and @rules[old_position].bucket == rules[position].bucket {
     newcomers.remove_all(@evidence[old_position].won)
   }
 
-  for slot in newcomers.list() { @note_arrival(slot, bucket, edit shifts) }
+  listed = newcomers.list()
+  for at, slot in listed {
+    invariant @are_true_shifts(shifts, rules)
+    invariant every other: Size {
+      has_shift(shifts, other)
+        == (has_shift(old shifts, other) or @moves_under(rules, other) and listed[..at].has(other))
+    }
+
+    prove not listed[..at].has(slot)
+    @note_arrival(slot, rules, position, edit shifts)
+  }
 }
 
 // Routes items down the new rules from a position on, which they haven't met before.
 fn Sieve.release(self, slots: BitSet, rules: [Rule], start: Size, edit effect: Effect) -> Routes {
   proved require every slot: Size {
     if slots.has(slot) { start <= depth(rules, @items, slot) }
+  }
+
+  proved require @lists_shifts_before(effect.shifts, rules, start)
+  claim @are_true_shifts(effect.shifts, rules)
+  claim every slot: Size {
+    has_shift(effect.shifts, slot)
+      == (has_shift(old effect.shifts, slot) or @moves_under(rules, slot) and slots.has(slot))
   }
 
   claim every slot: Size { result.has(slot) == slots.has(slot) }
@@ -224,14 +248,17 @@ fn Sieve.release(self, slots: BitSet, rules: [Rule], start: Size, edit effect: E
   for at, slot in listed {
     invariant every other: Size { routes.has(other) == listed[..at].has(other) }
     invariant are_routes(routes, rules, start, @items)
+    invariant @are_true_shifts(effect.shifts, rules)
+    invariant every other: Size {
+      has_shift(effect.shifts, other)
+        == (has_shift(old effect.shifts, other)
+          or @moves_under(rules, other) and listed[..at].has(other))
+    }
 
+    prove not listed[..at].has(slot)
     route = fresh_route(rules, start, @items[slot].fields)
     effect.rules_evaluated += route.rules_evaluated
-    @note_arrival(
-      slot,
-      bucket_at(rules, start + route.failed_tests.size, @fallback),
-      edit effect.shifts,
-    )
+    @note_arrival(slot, rules, start + route.failed_tests.size, edit effect.shifts)
     routes[slot] = route.failed_tests
   }
 
@@ -239,9 +266,18 @@ fn Sieve.release(self, slots: BitSet, rules: [Rule], start: Size, edit effect: E
 }
 
 // An item with a new winner hasn't moved if the old one had the same bucket.
-fn Sieve.note_arrival(self, slot: Size, bucket: Str, edit shifts: List<Shift>) {
+fn Sieve.note_arrival(self, slot: Size, rules: [Rule], winner: Size, edit shifts: List<Shift>) {
+  proved require winner == depth(rules, @items, slot)
+  proved require @are_true_shifts(shifts, rules), not has_shift(shifts, slot)
+  claim @are_true_shifts(shifts, rules)
+  claim every other: Size {
+    has_shift(shifts, other)
+      == (has_shift(old shifts, other) or other == slot and @moves_under(rules, slot))
+  }
+
   from = @bucket_of(slot)
-  if from != bucket { shifts.push(Shift { slot, from, to: bucket }) }
+  to = bucket_at(rules, winner, @fallback)
+  if from != to { shifts.push(Shift { slot, from, to }) }
 }
 
 fn forget_all(edit evidence: [Evidence], slots: BitSet) {

@@ -73,12 +73,33 @@ fn bucket_at(rules: [Rule], winner: Size, fallback: Str) -> Str {
 }
 
 pub fn Sieve.slots_in(self, bucket: Str) -> List<Size> {
+  claim every slot: Size {
+    result.has(slot)
+      == (slot < @items.size and fresh_bucket(@items[slot], @rules, @fallback) == bucket)
+  }
+
+  claim every at in 1..result.size { result[at - 1] < result[at] }
+
   var slots = if bucket == @fallback { @reaching(@rules.size) } else { BitSet.new() }
   for position, rule in @rules {
+    invariant every slot: Size {
+      slots.has(slot)
+        == (is_unpinned(@items, slot)
+          and fresh_bucket(@items[slot], @rules, @fallback) == bucket
+          and not position <= depth(@rules, @items, slot) < @rules.size)
+    }
+
     if rule.bucket == bucket { slots.add_all(@evidence[position].won) }
   }
 
-  for slot in @pinned() {
+  pinned = @pinned()
+  for at, slot in pinned {
+    invariant every other: Size {
+      slots.has(other)
+        == ((is_unpinned(@items, other) or pinned[..at].has(other))
+          and fresh_bucket(@items[other], @rules, @fallback) == bucket)
+    }
+
     if @items[slot].pin == bucket { slots.add(slot) }
   }
 
@@ -109,8 +130,14 @@ fn Sieve.reaching(self, position: Size) -> BitSet {
 
 // The position of the test that an item is remembered to fail, for each rule before its winner.
 pub fn Sieve.failed_tests(self, slot: Size) -> List<Size> {
+  claim result.size == max(depth(@rules, @items, slot), 0)
+  claim every position, test in result { @evidence[position].recall(slot) == :failed(test) }
+
   var failed_tests = List<Size>()
-  for each in @evidence {
+  for position, each in @evidence {
+    invariant failed_tests.size == position, position <= max(depth(@rules, @items, slot), 0)
+    invariant every done, test in failed_tests { @evidence[done].recall(slot) == :failed(test) }
+
     some(:failed(test)) = each.recall(slot) else break
     failed_tests.push(test)
   }
@@ -163,6 +190,12 @@ pub fn Placement.rules_evaluated(self) -> Size {
 
 // The bucket that a placement moves its item to, if it moves it.
 pub fn Sieve.destination(self, placement: Placement) -> Str? {
+  proved require @can_place(placement)
+  spec to = fresh_bucket(placement.item, @rules, @fallback)
+  spec stays =
+    placement.slot < @items.size and fresh_bucket(@items[placement.slot], @rules, @fallback) == to
+  claim if result is some(bucket) { bucket == to and not stays } else { stays }
+
   bucket: Str = match placement.update {
     :keep => return none
     :drop => try placement.item.pin

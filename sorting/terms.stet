@@ -158,6 +158,39 @@ pub spec fn Sieve.can_revise(self, revision: Revision) -> Bool {
     }
 }
 
+// Whether an item belongs in another bucket under new rules.
+pub spec fn Sieve.moves_under(self, rules: [Rule], slot: Size) -> Bool {
+  slot < @items.size
+    and fresh_bucket(@items[slot], rules, @fallback)
+      != fresh_bucket(@items[slot], @rules, @fallback)
+}
+
+pub spec fn has_shift(shifts: [Shift], slot: Size) -> Bool {
+  any shift in shifts { shift.slot == slot }
+}
+
+// Each shift is one that the new rules cause, and no two are of the same item.
+spec fn Sieve.are_true_shifts(self, shifts: [Shift], rules: [Rule]) -> Bool {
+  every at, shift in shifts {
+    @moves_under(rules, shift.slot)
+      and shift.from == fresh_bucket(@items[shift.slot], @rules, @fallback)
+      and shift.to == fresh_bucket(@items[shift.slot], rules, @fallback)
+      and every earlier in 0..at { shifts[earlier].slot != shift.slot }
+  }
+}
+
+pub spec fn Sieve.lists_shifts(self, shifts: [Shift], rules: [Rule]) -> Bool {
+  @are_true_shifts(shifts, rules)
+    and every slot: Size { has_shift(shifts, slot) == @moves_under(rules, slot) }
+}
+
+// The same, for just the items that the new rules before a position win.
+spec fn Sieve.lists_shifts_before(self, shifts: [Shift], rules: [Rule], position: Int) -> Bool {
+  @are_true_shifts(shifts, rules) and every slot: Size {
+    has_shift(shifts, slot) == (@moves_under(rules, slot) and depth(rules, @items, slot) < position)
+  }
+}
+
 // An item keeps its winner if that's before the window, or if it passes through both windows.
 spec fn lines_up(before: Int, after: Int, start: Int, old_end: Int, new_end: Int) -> Bool {
   min(before, start) == min(after, start)
