@@ -3,8 +3,10 @@
 
 pub module
 
+part terms
+
 import ./sorting/matching
-import ./sorting/sieve { Item, Placement, Revision, Sieve }
+import ./sorting/sieve { Item, Placement, Revision, Sieve, fresh_bucket }
 
 pub type Value = matching.Value
 pub type Fields = matching.Fields
@@ -96,19 +98,18 @@ pub fn Sorter.preview(self, take change: Change<K>) -> Outcome<K> fails Refusal 
 
 // Makes a change, and returns the items that it moved. A change that's refused does nothing.
 pub fn Sorter.apply(edit self, take change: Change<K>) -> ignorable Outcome<K> fails Refusal {
-  (plan, outcome) = @plan(change)
-  match take plan {
-    :place(key, placement) => {
-      @keys.put(key)
-      @sieve.place(placement)
-    }
-    :remove(key, slot) => {
-      @keys.swap_remove(key)
-      @sieve.swap_remove(slot)
-    }
-    :revise(revision) => @sieve.revise(revision)
+  claim if fails { identical(self, old self) } else { @has_moved(old self, result.moves) }
+
+  // A change of one item leaves the rules and the other items alone. One of the rules edits no
+  // item.
+  claim (old change).item_key() is none or @rules() == (old self).rules()
+  claim @fallback() == (old self).fallback()
+  claim every key: K {
+    (old change).item_key() == key or identical(@item_of(key), (old self).item_of(key))
   }
 
+  (plan, outcome) = @plan(change)
+  @commit(plan)
   outcome
 }
 
@@ -117,7 +118,14 @@ pub fn Sorter.size(self) -> Size { @keys.size }
 
 pub fn Sorter.rules(self) -> [Rule] { @sieve.rules }
 
-pub fn Sorter.bucket_of(self, key: K) -> Str? { @sieve.bucket_of(try @keys.position(key)) }
+pub fn Sorter.fallback(self) -> Str { @sieve.fallback }
+
+// Returns none if there is no such item.
+pub fn Sorter.bucket_of(self, key: K) -> Str? {
+  claim result == @fresh_bucket_of(key)
+
+  @sieve.bucket_of(try @keys.position(key))
+}
 
 pub fn Sorter.fields_of(self, key: K) -> read Fields? {
   @sieve.items[try @keys.position(key)].fields
@@ -125,6 +133,11 @@ pub fn Sorter.fields_of(self, key: K) -> read Fields? {
 
 // The keys of a bucket's items, in no particular order.
 pub fn Sorter.items_in(self, bucket: Str) -> List<K> {
+  claim every key: K { result.has(key) == (@fresh_bucket_of(key) == bucket) }
+  claim every at, key in result {
+    every earlier in 0..at { result[earlier] != key }
+  }
+
   @sieve.slots_in(bucket).map(slot => copy @keys.key_at(slot))
 }
 
@@ -154,7 +167,11 @@ pub fn Sorter.explain(self, key: K) -> Explanation? {
 }
 
 fn Sorter.plan(self, take change: Change<K>) -> (Plan<K>, Outcome<K>) fails Refusal {
-  claim if succeeds { @can_commit(result.0) }
+  claim if succeeds {
+    @can_commit(result.0) and @will_move(result.0, result.1.moves)
+  }
+
+  claim if succeeds { result.0.item_key() == (old change).item_key() }
 
   match take change {
     :put_item(key, fields) => {
@@ -182,6 +199,26 @@ fn Sorter.plan(self, take change: Change<K>) -> (Plan<K>, Outcome<K>) fails Refu
   }
 }
 
+fn Sorter.commit(edit self, take plan: Plan<K>) {
+  proved require @can_commit(plan)
+  claim @sieve.rules == (old self).rules_after(old plan) and @sieve.fallback == old @sieve.fallback
+  claim every key: K {
+    identical(@item_of(key), (old self).item_after(old plan, key))
+  }
+
+  match take plan {
+    :place(key, placement) => {
+      @keys.put(key)
+      @sieve.place(placement)
+    }
+    :remove(key, slot) => {
+      @keys.swap_remove(key)
+      @sieve.swap_remove(slot)
+    }
+    :revise(revision) => @sieve.revise(revision)
+  }
+}
+
 fn Sorter.slot_of(self, key: K) -> Size fails Refusal {
   @keys.position(key) else fail :no_such_item
 }
@@ -189,12 +226,21 @@ fn Sorter.slot_of(self, key: K) -> Size fails Refusal {
 fn Sorter.item(self, key: K) -> read Item fails Refusal { @sieve.items[@slot_of(key)] }
 
 fn Sorter.plan_removal(self, take key: K) -> (Plan<K>, Outcome<K>) fails Refusal {
+  claim if succeeds {
+    @can_commit(result.0) and @will_move(result.0, result.1.moves)
+  }
+
   slot = @slot_of(key)
   moves: List<Move<K>> = [Move { key, from: @sieve.bucket_of(slot), to: none }]
   (:remove(key, slot), Outcome { moves, rules_evaluated: 0 })
 }
 
 fn Sorter.plan_item(self, take key: K, take item: Item) -> (Plan<K>, Outcome<K>) {
+  claim @can_commit(result.0) and @will_move(result.0, result.1.moves)
+  claim result.0 is :place(placed, placement)
+    and placed == old key
+    and identical(placement.item, old item)
+
   placement = @sieve.plan_placement(@keys.position(key) else @keys.size, item)
   var moves = List<Move<K>>()
   if @sieve.destination(placement) is some(to) {
@@ -206,10 +252,26 @@ fn Sorter.plan_item(self, take key: K, take item: Item) -> (Plan<K>, Outcome<K>)
 }
 
 fn Sorter.plan_rules(self, take rules: List<Rule>) -> (Plan<K>, Outcome<K>) fails Refusal {
+  claim if succeeds {
+    @can_commit(result.0) and @will_move(result.0, result.1.moves)
+  }
+
+  claim if succeeds {
+    result.0 is :revise(revision) and revision.rules == old rules
+  }
+
   check_names(rules)
   (revision, effect) = @sieve.plan_revision(rules)
   var moves = List<Move<K>>()
-  for shift in take effect.shifts {
+  spec shifts = effect.shifts
+  for at, shift in take effect.shifts {
+    invariant moves.size == at
+    invariant every done, move in moves {
+      move.key == @keys.key_at(shifts[done].slot)
+        and move.from == shifts[done].from
+        and move.to == shifts[done].to
+    }
+
     moves.push(Move { key: @keys.key_at(shift.slot), from: shift.from, to: shift.to })
   }
 
@@ -259,15 +321,5 @@ fn check_names(rules: [Rule]) fails Refusal {
   var names = Set<Text>()
   for rule in rules {
     if not names.add(rule.name) { fail :duplicate_rule(rule.name) }
-  }
-}
-
-// Whether a plan fits the sorter as it is now.
-spec fn Sorter.can_commit(self, plan: Plan<K>) -> Bool {
-  match plan {
-    :place(key, placement) =>
-      placement.slot == (@keys.position(key) else @keys.size) and @sieve.can_place(placement)
-    :remove(key, slot) => @keys.position(key) == slot
-    :revise(revision) => @sieve.can_revise(revision)
   }
 }

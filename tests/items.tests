@@ -3,7 +3,7 @@ import ./mailbox { large, mail, mailbox, moved, outcome, work }
 
 test "an item goes to the first rule that it matches, or else to the fallback" {
   sorter = mailbox()
-  expect sorter.size() == 5
+  expect sorter.size() == 5 and sorter.fallback() == "Inbox"
   expect sorter.bucket_of("order") == "Urgent"
   expect sorter.bucket_of(each("memo", "slides")) == "Work"
   expect sorter.bucket_of("photos") == "Large"
