@@ -80,24 +80,33 @@ pub fn Explanation.mentions(self, field: Str) -> Bool {
 // first rule that it matches. A key's position in `keys` is its item's slot in the sieve.
 pub type Sorter<K: Key + Copy + Owned> { keys: Set<K>, sieve: Sieve }
   claim @keys.size == @sieve.items.size
+  claim has_unique_names(@sieve.rules)
 
 // What's left to do for a change once its outcome is known.
 type Plan<K> = place(K, Placement) | remove(K, Size) | revise(Revision)
 
 // Items that match no rule go in the fallback bucket.
 pub fn Sorter.new(fallback: Str, take rules: List<Rule> = []) -> Sorter<K> fails Refusal {
+  claim succeeds == has_unique_names(old rules)
+  claim if succeeds {
+    result.size() == 0 and result.rules() == old rules and result.fallback() == fallback
+  }
+
   check_names(rules)
   Sorter { keys: Set(), sieve: Sieve.new(fallback, rules) }
 }
 
 // Returns what `apply` would, and changes nothing.
 pub fn Sorter.preview(self, take change: Change<K>) -> Outcome<K> fails Refusal {
+  claim succeeds == @accepts(old change)
+
   (_, outcome) = @plan(change)
   outcome
 }
 
 // Makes a change, and returns the items that it moved. A change that's refused does nothing.
 pub fn Sorter.apply(edit self, take change: Change<K>) -> ignorable Outcome<K> fails Refusal {
+  claim succeeds == (old self).accepts(old change)
   claim if fails { identical(self, old self) } else { @has_moved(old self, result.moves) }
 
   // A change of one item leaves the rules and the other items alone. One of the rules edits no
@@ -106,6 +115,10 @@ pub fn Sorter.apply(edit self, take change: Change<K>) -> ignorable Outcome<K> f
   claim @fallback() == (old self).fallback()
   claim every key: K {
     (old change).item_key() == key or identical(@item_of(key), (old self).item_of(key))
+  }
+
+  claim if succeeds and (old change).item_key() is some(key) {
+    (old change).makes((old self).item_of(key), @item_of(key))
   }
 
   (plan, outcome) = @plan(change)
@@ -171,7 +184,11 @@ fn Sorter.plan(self, take change: Change<K>) -> (Plan<K>, Outcome<K>) fails Refu
     @can_commit(result.0) and @will_move(result.0, result.1.moves)
   }
 
+  claim succeeds == @accepts(old change)
   claim if succeeds { result.0.item_key() == (old change).item_key() }
+  claim if succeeds and (old change).item_key() is some(key) {
+    (old change).makes(@item_of(key), @item_after(result.0, key))
+  }
 
   match take change {
     :put_item(key, fields) => {
@@ -252,6 +269,8 @@ fn Sorter.plan_item(self, take key: K, take item: Item) -> (Plan<K>, Outcome<K>)
 }
 
 fn Sorter.plan_rules(self, take rules: List<Rule>) -> (Plan<K>, Outcome<K>) fails Refusal {
+  claim succeeds == has_unique_names(old rules)
+
   claim if succeeds {
     @can_commit(result.0) and @will_move(result.0, result.1.moves)
   }
@@ -318,8 +337,13 @@ fn position_of(rules: [Rule], name: Str) -> Size fails Refusal {
 }
 
 fn check_names(rules: [Rule]) fails Refusal {
+  claim succeeds == has_unique_names(rules)
+
   var names = Set<Text>()
-  for rule in rules {
+  for position, rule in rules {
+    invariant has_unique_names(rules[..position])
+    invariant every name: Text { names.has(name) == has_rule(rules[..position], name) }
+
     if not names.add(rule.name) { fail :duplicate_rule(rule.name) }
   }
 }

@@ -31,13 +31,67 @@ pub spec fn Change.item_key(self) -> K? {
   }
 }
 
+// Whether a change of one item turns it into this. An item that isn't there is none.
+spec fn Change.makes(self, before: Item?, after: Item?) -> Bool {
+  item = after else return self is :remove_item(_)
+  pin = before?.pin
+  fields = before?.fields else Map()
+  match self {
+    :put_item(_, given) => item.pin == pin and identical(item.fields, given)
+    :set_field(_, name, value) => item.pin == pin and differ_in(fields, item.fields, name, value)
+    :clear_field(_, name) => item.pin == pin and differ_in(fields, item.fields, name, none)
+    :pin(_, bucket) => item.pin == bucket and identical(item.fields, fields)
+    :unpin(_) => item.pin is none and identical(item.fields, fields)
+    else => false
+  }
+}
+
+spec fn differ_in(before: Fields, after: Fields, field: Str, value: Value?) -> Bool {
+  every name: Text {
+    after.get(name) == if name == field { value } else { before.get(name) }
+  }
+}
+
+// A change is refused only if it names an item or a rule that isn't there, or repeats a rule's
+// name.
+pub spec fn Sorter.accepts(self, change: Change<K>) -> Bool {
+  rules = @sieve.rules
+  match change {
+    :put_item(_, _) => true
+    :remove_item(key) | :pin(key, _) | :unpin(key) => @keys.has(key)
+    :set_field(key, _, _) | :clear_field(key, _) => @keys.has(key)
+    :add_rule(rule, place) => not has_rule(rules, rule.name) and has_place(rules, place)
+    :move_rule(name, place) => has_rule(rules, name) and has_place(rules, place)
+    :replace_rule(rule) => has_rule(rules, rule.name)
+    :remove_rule(name) => has_rule(rules, name)
+    :set_rules(given) => has_unique_names(given)
+  }
+}
+
+spec fn has_rule(rules: [Rule], name: Str) -> Bool {
+  any rule in rules { rule.name == name }
+}
+
+spec fn has_place(rules: [Rule], place: Place) -> Bool {
+  match place {
+    :first | :last => true
+    :before(name) | :after(name) => has_rule(rules, name)
+  }
+}
+
+pub spec fn has_unique_names(rules: [Rule]) -> Bool {
+  every at, rule in rules {
+    every earlier in 0..at { rules[earlier].name != rule.name }
+  }
+}
+
 // Whether a plan fits the sorter as it is now.
 spec fn Sorter.can_commit(self, plan: Plan<K>) -> Bool {
   match plan {
     :place(key, placement) =>
       placement.slot == (@keys.position(key) else @keys.size) and @sieve.can_place(placement)
     :remove(key, slot) => @keys.position(key) == slot
-    :revise(revision) => @sieve.can_revise(revision)
+    :revise(revision) => @sieve.can_revise(revision) and has_unique_names(revision.rules)
   }
 }
 
