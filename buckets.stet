@@ -121,6 +121,12 @@ pub fn Sorter.apply(edit self, take change: Change<K>) -> ignorable Outcome<K> f
     (old change).makes((old self).item_of(key), @item_of(key))
   }
 
+  claim if succeeds and (old self).is_unmentioned(old change) {
+    result.rules_evaluated == 0 and result.moves.is_empty()
+  }
+
+  claim if (old self).is_unmentioned(old change) { Test.passes never called }
+
   (plan, outcome) = @plan(change)
   @commit(plan)
   outcome
@@ -159,13 +165,29 @@ pub fn Sorter.counts(self) -> Map<Text, Int> { @sieve.counts() }
 
 // Returns what's remembered about an item, without evaluating any rule.
 pub fn Sorter.explain(self, key: K) -> Explanation? {
+  claim (result is not none) == @keys.has(key)
+  claim if result is some(found) and @item_of(key) is some(item) {
+    found.bucket == @fresh_bucket_of(key) and found.is_true_of(item, @sieve.rules)
+  }
+
+  claim if result is some(found) {
+    every field: Text { found.mentions(field) == @rests_on(key, field) }
+  }
+
   slot = try @keys.position(key)
   if @sieve.items[slot].pin is some(bucket) {
     return Explanation { bucket, reason: :pinned, rejections: [] }
   }
 
   var rejections = List<Rejection>()
-  for position, test in @sieve.failed_tests(slot) {
+  failed_tests = @sieve.failed_tests(slot)
+  for position, test in failed_tests {
+    invariant rejections.size == position
+    invariant every done, rejection in rejections {
+      rejection.rule == @sieve.rules[done].name
+        and rejection.failed == @sieve.rules[done].tests[failed_tests[done]]
+    }
+
     rule = @sieve.rules[position]
     rejections.push(Rejection { rule: rule.name, failed: rule.tests[test] })
   }
@@ -185,6 +207,11 @@ fn Sorter.plan(self, take change: Change<K>) -> (Plan<K>, Outcome<K>) fails Refu
   }
 
   claim succeeds == @accepts(old change)
+  claim if succeeds and @is_unmentioned(old change) {
+    result.1.rules_evaluated == 0 and result.1.moves.is_empty()
+  }
+
+  claim if @is_unmentioned(old change) { Test.passes never called }
   claim if succeeds { result.0.item_key() == (old change).item_key() }
   claim if succeeds and (old change).item_key() is some(key) {
     (old change).makes(@item_of(key), @item_after(result.0, key))
@@ -253,6 +280,10 @@ fn Sorter.plan_removal(self, take key: K) -> (Plan<K>, Outcome<K>) fails Refusal
 }
 
 fn Sorter.plan_item(self, take key: K, take item: Item) -> (Plan<K>, Outcome<K>) {
+  spec is_unseen = @keys.position(old key) is some(slot) and @sieve.overlooks(slot, old item)
+  claim if is_unseen { result.1.rules_evaluated == 0 and result.1.moves.is_empty() }
+  claim if is_unseen { Test.passes never called }
+
   claim @can_commit(result.0) and @will_move(result.0, result.1.moves)
   claim result.0 is :place(placed, placement)
     and placed == old key

@@ -85,6 +85,41 @@ pub spec fn has_unique_names(rules: [Rule]) -> Bool {
   }
 }
 
+// A pinned item's evidence is its pin. Any other's is its winner, if it has one, and a test that it
+// fails of each rule before that.
+spec fn Explanation.is_true_of(self, item: Item, rules: [Rule]) -> Bool {
+  if item.pin is not none { return @reason == :pinned and @rejections.is_empty() }
+
+  winner = @rejections.size
+  winner <= rules.size
+    and (every position, rejection in @rejections {
+      rejection.rule == rules[position].name
+        and rules[position].tests.has(rejection.failed)
+        and not rejection.failed.passes(item.fields)
+    })
+    and match @reason {
+      :pinned => false
+      :won_by(rule) => winner < rules.size and rule == rules[winner] and rule.matches(item.fields)
+      :fallback => winner == rules.size
+    }
+}
+
+// Whether an item's remembered evidence mentions a field.
+pub spec fn Sorter.rests_on(self, key: K, field: Str) -> Bool {
+  @keys.position(key) is some(slot) and @sieve.rests_on(slot, field)
+}
+
+// Whether a change edits only fields that its item's evidence doesn't mention.
+pub spec fn Sorter.is_unmentioned(self, change: Change<K>) -> Bool {
+  match change {
+    :set_field(key, name, _) | :clear_field(key, name) => not @rests_on(key, name)
+    :put_item(key, fields) => @item_of(key) is some(item) and every name: Text {
+      item.fields.get(name) == fields.get(name) or not @rests_on(key, name)
+    }
+    else => false
+  }
+}
+
 // Whether a plan fits the sorter as it is now.
 spec fn Sorter.can_commit(self, plan: Plan<K>) -> Bool {
   match plan {

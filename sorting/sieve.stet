@@ -8,7 +8,7 @@ part revision, terms
 
 import bitset { BitSet }
 import ./evidence { Evidence }
-import ./matching { Fields, Rule, Verdict, differ_only_in, first_match, verdict_lasts }
+import ./matching { Fields, Rule, Test, Verdict, differ_only_in, first_match, verdict_lasts }
 
 // A pinned item sits in its pin's bucket. It meets no rule, and so it has no evidence.
 pub data Item { fields: Fields, pin: Text? }
@@ -149,6 +149,8 @@ pub fn Sieve.failed_tests(self, slot: Size) -> List<Size> {
 pub fn Sieve.plan_placement(self, slot: Size, take item: Item) -> Placement {
   proved require slot <= @items.size
   claim result.slot == slot and identical(result.item, old item) and @can_place(result)
+  claim if @overlooks(slot, old item) { result.update is not :replace(_) }
+  claim if @overlooks(slot, old item) { Test.passes never called }
 
   update = @update_for(slot, item)
   Placement { slot, item, update }
@@ -156,6 +158,8 @@ pub fn Sieve.plan_placement(self, slot: Size, take item: Item) -> Placement {
 
 fn Sieve.update_for(self, slot: Size, item: Item) -> Update {
   claim @is_update_for(result, slot, item)
+  claim if @overlooks(slot, item) { result is not :replace(_) }
+  claim if @overlooks(slot, item) { Test.passes never called }
 
   if item.pin is not none { return :drop }
   if not @unpinned.has(slot) { return :replace(fresh_route(@rules, 0, item.fields)) }
@@ -171,11 +175,7 @@ fn Sieve.update_for(self, slot: Size, item: Item) -> Update {
 
 // Whether an item's evidence mentions a field. This looks only at the rules that test the field.
 fn Sieve.mentions(self, slot: Size, field: Str) -> Bool {
-  claim result or every position in 0..@rules.size {
-    if @evidence[position].recall(slot) is some(known) {
-      not @rules[position].rests_on(known, field)
-    }
-  }
+  claim result == @rests_on(slot, field)
 
   positions = @readers.get(field) else return false
   positions.any(
@@ -381,6 +381,7 @@ fn readers_of(rules: [Rule]) -> Readers {
 // The names of the fields that were added, removed or given another value.
 fn changed_fields(before: Fields, after: Fields) -> List<Text> {
   claim differ_only_in(before, after, result)
+  claim every name in result { before.get(name) != after.get(name) }
 
   var changed = List<Text>()
   for name, value in after {

@@ -88,6 +88,20 @@ spec fn differ_only_at(before: [Evidence], after: [Evidence], slot: Size) -> Boo
   }
 }
 
+// Whether an item's evidence mentions a field.
+pub spec fn Sieve.rests_on(self, slot: Size, field: Str) -> Bool {
+  any position in 0..@rules.size {
+    @evidence[position].recall(slot) is some(known) and @rules[position].rests_on(known, field)
+  }
+}
+
+// Whether an item differs from the one in a slot only in fields that the evidence doesn't mention.
+pub spec fn Sieve.overlooks(self, slot: Size, item: Item) -> Bool {
+  slot < @items.size and item.pin == @items[slot].pin and every name: Text {
+    @items[slot].fields.get(name) == item.fields.get(name) or not @rests_on(slot, name)
+  }
+}
+
 // Whether an item's evidence is still true, now that it has these fields.
 spec fn Sieve.still_explains(self, slot: Size, fields: Fields) -> Bool {
   first_match(@rules, fields) == depth(@rules, @items, slot) and every position in 0..@rules.size {
