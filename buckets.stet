@@ -109,9 +109,8 @@ pub fn Sorter.apply(edit self, take change: Change<K>) -> ignorable Outcome<K> f
   claim succeeds == (old self).accepts(old change)
   claim if fails { identical(self, old self) } else { @has_moved(old self, result.moves) }
 
-  // A change of one item leaves the rules and the other items alone. One of the rules edits no
-  // item.
-  claim (old change).item_key() is none or @rules() == (old self).rules()
+  // A change edits the rules or the item that it names, and leaves all else alone.
+  claim if succeeds { (old change).revises((old self).rules(), @rules()) }
   claim @fallback() == (old self).fallback()
   claim every key: K {
     (old change).item_key() == key or identical(@item_of(key), (old self).item_of(key))
@@ -212,6 +211,7 @@ fn Sorter.plan(self, take change: Change<K>) -> (Plan<K>, Outcome<K>) fails Refu
   }
 
   claim if @is_unmentioned(old change) { Test.passes never called }
+  claim if succeeds { (old change).revises(@rules(), @rules_after(result.0)) }
   claim if succeeds { result.0.item_key() == (old change).item_key() }
   claim if succeeds and (old change).item_key() is some(key) {
     (old change).makes(@item_of(key), @item_after(result.0, key))

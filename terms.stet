@@ -52,6 +52,46 @@ spec fn differ_in(before: Fields, after: Fields, field: Str, value: Value?) -> B
   }
 }
 
+// Whether a change turns the rules into these.
+spec fn Change.revises(self, before: [Rule], after: [Rule]) -> Bool {
+  match self {
+    :add_rule(rule, place) => any to in 0..after.size {
+      after[to] == rule and is_at(after, to, place) and without(after, to) == before
+    }
+    :move_rule(name, place) if place == :before(name) or place == :after(name) => after == before
+    :move_rule(name, place) => any from, rule in before {
+      rule.name == name and any to in 0..after.size {
+        after[to] == rule
+          and is_at(after, to, place)
+          and without(after, to) == without(before, from)
+      }
+    }
+    :replace_rule(given) =>
+      after == before.map(rule => if rule.name == given.name { given } else { rule })
+    :remove_rule(name) => any from, rule in before {
+      rule.name == name and after == without(before, from)
+    }
+    :set_rules(given) => after == given
+    else => after == before
+  }
+}
+
+// Whether the rule at a position is in that place among the others.
+spec fn is_at(rules: [Rule], position: Int, place: Place) -> Bool {
+  match place {
+    :first => position == 0
+    :last => position == rules.size - 1
+    :before(name) => rules.get(position + 1)?.name == name
+    :after(name) => rules.get(position - 1)?.name == name
+  }
+}
+
+spec fn without(rules: [Rule], position: Int) -> [Rule] {
+  require 0 <= position < rules.size
+
+  rules[..position] + rules[position + 1..]
+}
+
 // A change is refused only if it names an item or a rule that isn't there, or repeats a rule's
 // name.
 pub spec fn Sorter.accepts(self, change: Change<K>) -> Bool {
