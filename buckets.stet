@@ -149,6 +149,12 @@ pub fn Sorter.fields_of(self, key: K) -> read Fields? {
   @sieve.items[try @keys.position(key)].fields
 }
 
+// The bucket that an item is pinned to, if there is such an item and it has a pin.
+pub fn Sorter.pin_of(self, key: K) -> Str? { try @sieve.items[try @keys.position(key)].pin }
+
+// The keys of all the items, in no particular order.
+pub fn Sorter.all_keys(self) -> List<K> { @keys.keys() }
+
 // The keys of a bucket's items, in no particular order.
 pub fn Sorter.items_in(self, bucket: Str) -> List<K> {
   claim every key: K { result.has(key) == (@fresh_bucket_of(key) == bucket) }

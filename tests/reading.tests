@@ -46,3 +46,20 @@ test "an explanation mentions the fields of the winner and of the failed tests" 
   expect memo.mentions(each("from", "read")) and not memo.mentions("size")
   expect slides.mentions("from") and not slides.mentions("read")
 }
+
+test "a sorter can be built again from what it shows of itself" {
+  var sorter = mailbox()
+  sorter.apply(:pin("memo", "Done"))
+  sorter.apply(:remove_item("order"))
+  expect sorter.all_keys().sorted() == ["memo", "note", "photos", "slides"]
+  expect sorter.pin_of("memo") == "Done" and sorter.pin_of(each("note", "order")) is none
+
+  var restored = Sorter<Text>.new(sorter.fallback(), sorter.rules())
+  for key in sorter.all_keys() {
+    restored.apply(:put_item(key, sorter.fields_of(key) else panic("a listed key has an item")))
+    if sorter.pin_of(key) is some(bucket) { restored.apply(:pin(key, bucket)) }
+    expect restored.explain(key) == sorter.explain(key)
+  }
+
+  expect restored.counts() == sorter.counts()
+}
