@@ -1,0 +1,49 @@
+// The promises that span several calls. Each is a function that makes those calls as a user would.
+// This file is only here for its proofs, and the package's users can't import it.
+
+import ./buckets { Change, Refusal, Sorter, Value }
+
+// A pinned item stays in its bucket through any changes, but for those that remove it or its pin.
+pub fn pin_then_change(edit sorter: Sorter<Text>, key: Text, bucket: Text, changes: [Change<Text>])
+    fails Refusal {
+  require every change in changes { not ends_pin(change, key) }
+  claim succeeds == ((old sorter).bucket_of(key) is not none)
+  claim if succeeds { sorter.bucket_of(key) == bucket }
+
+  sorter.apply(:pin(key, bucket))
+  for change in changes {
+    invariant sorter.pin_of(key) == bucket
+
+    _ = sorter.apply(change) catch _ { continue }
+  }
+}
+
+fn ends_pin(change: Change<Text>, key: Str) -> Bool {
+  change is :unpin(other) | :pin(other, _) | :remove_item(other) and other == key
+}
+
+// A preview is just what the change then does.
+pub fn preview_then_apply(edit sorter: Sorter<Text>, change: Change<Text>) -> Bool fails Refusal {
+  claim succeeds == (old sorter).accepts(change)
+  claim if succeeds { result }
+
+  preview = sorter.preview(change)
+  sorter.apply(change) == preview
+}
+
+// Setting a field that an item's explanation doesn't mention evaluates no rules.
+pub fn explain_then_set(edit sorter: Sorter<Text>, key: Text, field: Text, value: Value) -> Bool
+    fails Refusal {
+  claim succeeds and result
+
+  explanation = sorter.explain(key) else return true
+  if explanation.mentions(field) { return true }
+  outcome = sorter.apply(:set_field(key, field, value))
+  outcome.rules_evaluated == 0 and sorter.bucket_of(key) == explanation.bucket
+}
+
+// An item is listed in its own bucket, and in no other.
+pub proof fn is_in_one_bucket(sorter: Sorter<Text>, key: Text, bucket: Text) {
+  claim (sorter.bucket_of(key) is none) == (sorter.fields_of(key) is none)
+  claim sorter.items_in(bucket).has(key) == (sorter.bucket_of(key) == bucket)
+}
