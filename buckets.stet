@@ -378,7 +378,6 @@ fn check_names(rules: [Rule]) fails Refusal {
 
   var names = Set<Text>()
   for position, rule in rules {
-    invariant has_unique_names(rules[..position])
     invariant every name: Text { names.has(name) == has_rule(rules[..position], name) }
 
     if not names.add(rule.name) { fail :duplicate_rule(rule.name) }

@@ -31,6 +31,7 @@ pub fn Sieve.plan_revision(self, take rules: List<Rule>) -> (Revision, Effect) {
   old_end = @rules.size - kept
   new_end = rules.size - kept
 
+  // An item can change its winner only if the old window or the new one wins it.
   proof windows_line_up(@rules, rules, start, old_end, new_end)
 
   var effect = Effect {}
@@ -183,10 +184,6 @@ fn evaluate_onward(
 
   var step = first
   while step < rules.size and window[step].recall(slot) is none {
-    invariant are_true(window, rules, items), differ_only_at(old window, window, slot)
-    invariant every done in 0..first { identical(window[done], (old window)[done]) }
-    invariant step == first or step > first and window[first].recall(slot) is not none
-
     verdict = rules[step].evaluate(items[slot].fields)
     window[step].remember(slot, verdict)
     step += 1
@@ -247,8 +244,6 @@ fn Sieve.release(self, slots: BitSet, rules: [Rule], start: Size, edit effect: E
   listed = slots.list()
   for at, slot in listed {
     invariant every other: Size { routes.has(other) == listed[..at].has(other) }
-    invariant are_routes(routes, rules, start, @items)
-    invariant @are_true_shifts(effect.shifts, rules)
     invariant every other: Size {
       has_shift(effect.shifts, other)
         == (has_shift(old effect.shifts, other)

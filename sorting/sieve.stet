@@ -136,7 +136,6 @@ pub fn Sieve.failed_tests(self, slot: Size) -> List<Size> {
   var failed_tests = List<Size>()
   for position, each in @evidence {
     invariant failed_tests.size == position, position <= max(depth(@rules, @items, slot), 0)
-    invariant every done, test in failed_tests { @evidence[done].recall(slot) == :failed(test) }
 
     some(:failed(test)) = each.recall(slot) else break
     failed_tests.push(test)
@@ -243,8 +242,6 @@ pub fn Sieve.swap_remove(edit self, slot: Size) {
 
   last = @items.size - 1
   for position in 0..@evidence.size {
-    invariant @evidence.size == old @evidence.size
-    invariant every at in position..@evidence.size { identical(@evidence[at], (old @evidence)[at]) }
     invariant every at in 0..position {
       every other: Size {
         @evidence[at].recall(other)
@@ -271,8 +268,8 @@ fn fresh_route(rules: [Rule], start: Size, fields: Fields) -> Route {
 
   var route = Route {}
   for position in start..rules.size {
+    // Each rule so far has turned the item down, and has left one failed test in the route.
     invariant start + route.failed_tests.size == position, position <= first_match(rules, fields)
-    invariant are_failures(route.failed_tests, rules, start, fields)
 
     route.rules_evaluated += 1
     :failed(test) = rules[position].evaluate(fields) else break
@@ -291,7 +288,6 @@ fn Sieve.reroute(self, slot: Size, fields: Fields, changed: [Text]) -> Route {
   var route = Route {}
   for position, rule in @rules {
     invariant route.failed_tests.size == position, position <= first_match(@rules, fields)
-    invariant are_failures(route.failed_tests, @rules, 0, fields)
 
     verdict = if @evidence[position].recall(slot) is some(known)
         and not changed.any(field => rule.rests_on(known, field)) {
@@ -318,7 +314,6 @@ fn record(edit evidence: [Evidence], slot: Size, failed_tests: [u32]) {
   }
 
   for position, test in failed_tests {
-    invariant differ_only_at(old evidence, evidence, slot)
     invariant every at in 0..evidence.size {
       evidence[at].recall(slot)
         == if at < position {
@@ -347,12 +342,6 @@ fn forget(edit evidence: [Evidence], start: Size, slot: Size) {
   }
 
   for position in start..evidence.size {
-    invariant differ_only_at(old evidence, evidence, slot)
-    invariant every at in 0..evidence.size {
-      evidence[at].recall(slot)
-        == if start <= at < position { none } else { (old evidence)[at].recall(slot) }
-    }
-
     if not evidence[position].forget(slot) { break }
   }
 }

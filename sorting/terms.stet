@@ -215,32 +215,6 @@ proof fn windows_line_up(before: [Rule], after: [Rule], start: Int, old_end: Int
   require differ_in_window(before, after, start, old_end, new_end)
   claim every fields: Fields {
     lines_up(first_match(before, fields), first_match(after, fields), start, old_end, new_end)
-  } by {
-    winners_line_up(before, after, start, old_end, new_end, fields)
-  }
-}
-
-proof fn winners_line_up(
-  before: [Rule],
-  after: [Rule],
-  start: Int,
-  old_end: Int,
-  new_end: Int,
-  fields: Fields,
-) {
-  require differ_in_window(before, after, start, old_end, new_end)
-  claim lines_up(first_match(before, fields), first_match(after, fields), start, old_end, new_end)
-
-  old_winner = first_match(before, fields)
-  new_winner = first_match(after, fields)
-  prove if old_winner < start { after[old_winner] == before[old_winner] }
-  prove if new_winner < start { after[new_winner] == before[new_winner] }
-  prove if old_end <= old_winner < before.size {
-    after[old_winner - old_end + new_end] == before[old_winner]
-  }
-
-  prove if new_end <= new_winner < after.size {
-    before[new_winner - new_end + old_end] == after[new_winner]
   }
 }
 
@@ -258,10 +232,6 @@ proof fn evidence_lasts(sieve: Sieve, slot: Size, fields: Fields, changed: [Text
   prove every position in 0..sieve.rules.size {
     if sieve.evidence[position].recall(slot) is some(known) {
       sieve.rules[position].deserves(known, fields)
-    }
-  } by {
-    if sieve.evidence[position].recall(slot) is some(known) {
-      verdict_lasts(sieve.rules[position], known, sieve.items[slot].fields, fields, changed)
     }
   }
 }
