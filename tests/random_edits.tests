@@ -149,11 +149,13 @@ fn expect_true_evidence(known: Explanation, model: Model, key: Int) {
 
 fn expect_agreement(sorter: Sorter<Int>, model: Model, key_count: Int) {
   expect sorter.rules() == model.rules and sorter.size() == model.items.size
+  expect sorter.all_keys().sorted() == model.items.keys().sorted()
 
   var members = Map<Text, List<Int>>()
   for key in 0..key_count {
     expect sorter.bucket_of(key) == model.bucket_of(key)
     expect sorter.fields_of(key) == model.items.get(key)
+    expect sorter.pin_of(key) == model.pins.get(key)
     bucket = model.bucket_of(key) else continue
     members.get_or_insert(bucket, []).push(key)
     expect_true_evidence(sorter.explain(key) else panic("an item has evidence"), model, key)
