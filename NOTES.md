@@ -13,3 +13,18 @@
 5. A preview shows what the edit would do, and changes nothing. Nor does an edit that's refused.
 6. An item's evidence is true: it matches its winning rule, and fails the test that's named for each earlier one.
 7. An edit of the rules rechecks only the items that it could affect.
+
+## Other rules that a user would notice
+- No condition is true of a missing field, or of a value of another kind. Such an item fails a `must` and passes a `must_not`.
+- Texts, tags and the names of fields, rules and buckets are compared exactly, with their case.
+- `:at_least` and `:at_most` include their bounds.
+- A rule with no tests matches every item.
+- An item that another rule wins for the same bucket hasn't moved, and isn't returned.
+- A new item is returned as a move with no `from`, and a removed one as a move with no `to`.
+- Moves and listed keys come in no particular order.
+- Putting an item whose key is in use replaces all of its fields, and keeps its pin. Removing an item removes its pin.
+- A pin can name any bucket, even one that no rule does. Pinning an item again replaces its pin.
+- Unpinning an item that has no pin, clearing a field that it lacks, or moving a rule next to itself does nothing, and isn't refused.
+- The failed test that an explanation names for a rule is the remembered one, which may not be the first that the item fails now.
+- `counts` includes the fallback and every rule's bucket, even when they're empty.
+- A preview reserves nothing. If another change is applied first, `apply` returns what the change does then.
