@@ -1,0 +1,46 @@
+import ./matching { Condition, Value }
+
+// Each rule has this many tests that the items here pass, and then the given ones.
+fn rules_of(padding: Size, tests: [List<Test>]) -> List<Rule> {
+  filler = Test { field: "absent", condition: :exists, is_negated: true }
+  tests.map(last => Rule { name: "", bucket: "", tests: List.filled(padding, filler) + last })
+}
+
+fn has(field: Str) -> Test { Test { field, condition: :exists } }
+
+fn item(names: [Str]) -> Fields { Map.of(names, name => (copy name, :flag(true))) }
+
+fn fresh_route(router: Router, fields: Fields) -> Route {
+  var route = router.blank_route()
+  router.complete(edit route, fields)
+  route
+}
+
+test "an item fails the first test that it can of each rule, until one matches" {
+  padding = each(0, 1, 30, 62, 63, 64, 700)
+  router =
+    Router.new(rules_of(padding, [[has("a"), has("b")], [has("c"), has("a")], [has("b")], []]))
+
+  route = fresh_route(router, item(["a"]))
+  expect (route.winner, route.rules_evaluated) == (3, 4)
+  expect route.failed_tests(router.layout) == [padding + 1, padding, padding]
+  expect fresh_route(router, item(["a", "c"])).winner == 1
+  expect fresh_route(router, item(["a", "b", "c"])).rules_evaluated == 1
+}
+
+test "only the rules whose verdicts were forgotten are evaluated again" {
+  padding = each(0, 31, 63, 700)
+  router = Router.new(rules_of(padding, [[has("a"), has("b")], [has("c")], [has("a")], [has("d")]]))
+  var route = fresh_route(router, item(["a"]))
+  route.know_winner(router.layout, route.winner)
+  route.rules_evaluated = 0
+
+  expect router.readings_of("e") is none
+  expect not route.forget(router.layout, router.readings_of("d") else [])
+  expect route.forget(router.layout, router.readings_of("a") else [])
+  router.complete(edit route, item([]))
+
+  // It now fails the first rule's "a" too, but is remembered to fail its "b".
+  expect (route.winner, route.rules_evaluated) == (4, 2)
+  expect route.failed_tests(router.layout) == [padding + 1, padding, padding, padding]
+}
