@@ -5,8 +5,8 @@ pub module
 
 part terms
 
-import ./sorting/matching
-import ./sorting/sieve { Item, Placement, Revision, Sieve, fresh_bucket }
+import ./sorting/matching { first_match }
+import ./sorting/sieve { Recheck, Revision, Sieve }
 
 pub type Value = matching.Value
 pub type Fields = matching.Fields
@@ -79,11 +79,9 @@ pub fn Explanation.mentions(self, field: Str) -> Bool {
 // Items with keys of type K. Each sits in the bucket that it's pinned to, or else in that of the
 // first rule that it matches. A key's position in `keys` is its item's slot in the sieve.
 pub type Sorter<K: Key + Copy + Owned> { keys: Set<K>, sieve: Sieve }
-  claim @keys.size == @sieve.items.size
-  claim has_unique_names(@sieve.rules)
-
-// What's left to do for a change once its outcome is known.
-type Plan<K> = place(K, Placement) | remove(K, Size) | revise(Revision)
+  tested claim @keys.size == @sieve.items.size
+  tested claim has_unique_names(@sieve.rules)
+  tested claim @sieve.is_sound()
 
 // Items that match no rule go in the fallback bucket.
 pub fn Sorter.new(fallback: Str, take rules: List<Rule> = []) -> Sorter<K> fails Refusal {
@@ -98,37 +96,79 @@ pub fn Sorter.new(fallback: Str, take rules: List<Rule> = []) -> Sorter<K> fails
 
 // Returns what `apply` would, and changes nothing.
 pub fn Sorter.preview(self, take change: Change<K>) -> Outcome<K> fails Refusal {
-  claim succeeds == @accepts(old change)
+  tested claim succeeds == @accepts(old change)
 
-  (_, outcome) = @plan(change)
-  outcome
+  match take change {
+    :put_item(key, fields) => @preview_put(key, fields)
+    :remove_item(key) => outcome(key, @sieve.bucket_of(@slot_of(key)), none)
+    :set_field(key, name, value) => {
+      var fields = copy @sieve.items[@slot_of(key)]
+      fields[name] = value
+      @preview_put(key, fields)
+    }
+    :clear_field(key, name) => {
+      var fields = copy @sieve.items[@slot_of(key)]
+      fields.swap_remove(name)
+      @preview_put(key, fields)
+    }
+    :pin(key, bucket) => outcome(key, @sieve.bucket_of(@slot_of(key)), bucket)
+    :unpin(key) => {
+      slot = @slot_of(key)
+      bucket = @sieve.pin_of(slot) else return unchanged()
+      @preview_fresh(key, bucket, @sieve.items[slot])
+    }
+    :add_rule(rule, place) => @preview_rules(with_added(@rules(), rule, place))
+    :move_rule(name, place) => @preview_rules(with_moved(@rules(), name, place))
+    :replace_rule(rule) => @preview_rules(with_replaced(@rules(), rule))
+    :remove_rule(name) => @preview_rules(with_removed(@rules(), name))
+    :set_rules(rules) => @preview_rules(rules)
+  }
 }
 
 // Makes a change, and returns the items that it moved. A change that's refused does nothing.
 pub fn Sorter.apply(edit self, take change: Change<K>) -> ignorable Outcome<K> fails Refusal {
-  claim succeeds == (old self).accepts(old change)
-  claim if fails { identical(self, old self) } else { @has_moved(old self, result.moves) }
+  tested claim succeeds == (old self).accepts(old change)
+  tested claim if fails { identical(self, old self) } else { @has_moved(old self, result.moves) }
 
   // A change edits the rules or the item that it names, and leaves all else alone.
-  claim if succeeds { (old change).revises((old self).rules(), @rules()) }
-  claim @fallback() == (old self).fallback()
-  claim every key: K {
+  tested claim if succeeds { (old change).revises((old self).rules(), @rules()) }
+  tested claim @fallback() == (old self).fallback()
+  tested claim every key: K {
     (old change).item_key() == key or identical(@item_of(key), (old self).item_of(key))
   }
 
-  claim if succeeds and (old change).item_key() is some(key) {
+  tested claim if succeeds and (old change).item_key() is some(key) {
     (old change).makes((old self).item_of(key), @item_of(key))
   }
 
-  claim if succeeds and (old self).is_unmentioned(old change) {
+  tested claim if succeeds and (old self).is_unmentioned(old change) {
     result.rules_evaluated == 0 and result.moves.is_empty()
   }
 
-  claim if (old self).is_unmentioned(old change) { Test.passes never called }
+  tested claim if (old self).is_unmentioned(old change) { Test.passes never called }
 
-  (plan, outcome) = @plan(change)
-  @commit(plan)
-  outcome
+  match take change {
+    :put_item(key, fields) => @put_item(key, fields)
+    :remove_item(key) => @remove_item(key)
+    :set_field(key, name, value) => {
+      recheck = @sieve.set_field(@slot_of(key), name, value)
+      @recheck_outcome(key, recheck)
+    }
+    :clear_field(key, name) => {
+      recheck = @sieve.clear_field(@slot_of(key), name)
+      @recheck_outcome(key, recheck)
+    }
+    :pin(key, bucket) => @pin(key, bucket)
+    :unpin(key) => {
+      (bucket, recheck) = @sieve.unpin(@slot_of(key)) else return unchanged()
+      outcome(key, bucket, @sieve.bucket_at(recheck.to), recheck.rules_evaluated)
+    }
+    :add_rule(rule, place) => @set_rules(with_added(@rules(), rule, place))
+    :move_rule(name, place) => @set_rules(with_moved(@rules(), name, place))
+    :replace_rule(rule) => @set_rules(with_replaced(@rules(), rule))
+    :remove_rule(name) => @set_rules(with_removed(@rules(), name))
+    :set_rules(rules) => @set_rules(rules)
+  }
 }
 
 // The number of items.
@@ -140,25 +180,23 @@ pub fn Sorter.fallback(self) -> Str { @sieve.fallback }
 
 // Returns none if there is no such item.
 pub fn Sorter.bucket_of(self, key: K) -> Str? {
-  claim result == @fresh_bucket_of(key)
+  tested claim result == @fresh_bucket_of(key)
 
   @sieve.bucket_of(try @keys.position(key))
 }
 
-pub fn Sorter.fields_of(self, key: K) -> read Fields? {
-  @sieve.items[try @keys.position(key)].fields
-}
+pub fn Sorter.fields_of(self, key: K) -> read Fields? { @sieve.items[try @keys.position(key)] }
 
 // The bucket that an item is pinned to, if there is such an item and it has a pin.
-pub fn Sorter.pin_of(self, key: K) -> Str? { try @sieve.items[try @keys.position(key)].pin }
+pub fn Sorter.pin_of(self, key: K) -> Str? { @sieve.pin_of(try @keys.position(key)) }
 
 // The keys of all the items, in no particular order.
 pub fn Sorter.all_keys(self) -> List<K> { @keys.keys() }
 
 // The keys of a bucket's items, in no particular order.
 pub fn Sorter.items_in(self, bucket: Str) -> List<K> {
-  claim every key: K { result.has(key) == (@fresh_bucket_of(key) == bucket) }
-  claim every at, key in result {
+  tested claim every key: K { result.has(key) == (@fresh_bucket_of(key) == bucket) }
+  tested claim every at, key in result {
     every earlier in 0..at { result[earlier] != key }
   }
 
@@ -170,29 +208,22 @@ pub fn Sorter.counts(self) -> Map<Text, Int> { @sieve.counts() }
 
 // Returns what's remembered about an item, without evaluating any rule.
 pub fn Sorter.explain(self, key: K) -> Explanation? {
-  claim (result is not none) == @keys.has(key)
-  claim if result is some(found) and @item_of(key) is some(item) {
+  tested claim (result is not none) == @keys.has(key)
+  tested claim if result is some(found) and @item_of(key) is some(item) {
     found.bucket == @fresh_bucket_of(key) and found.is_true_of(item, @sieve.rules)
   }
 
-  claim if result is some(found) {
+  tested claim if result is some(found) {
     every field: Text { found.mentions(field) == @rests_on(key, field) }
   }
 
   slot = try @keys.position(key)
-  if @sieve.items[slot].pin is some(bucket) {
+  if @sieve.pin_of(slot) is some(bucket) {
     return Explanation { bucket, reason: :pinned, rejections: [] }
   }
 
   var rejections = List<Rejection>()
-  failed_tests = @sieve.failed_tests(slot)
-  for position, test in failed_tests {
-    invariant rejections.size == position
-    invariant every done, rejection in rejections {
-      rejection.rule == @sieve.rules[done].name
-        and rejection.failed == @sieve.rules[done].tests[failed_tests[done]]
-    }
-
+  for position, test in @sieve.failed_tests(slot) {
     rule = @sieve.rules[position]
     rejections.push(Rejection { rule: rule.name, failed: rule.tests[test] })
   }
@@ -206,132 +237,79 @@ pub fn Sorter.explain(self, key: K) -> Explanation? {
   Explanation { bucket: @sieve.bucket_of(slot), reason, rejections }
 }
 
-fn Sorter.plan(self, take change: Change<K>) -> (Plan<K>, Outcome<K>) fails Refusal {
-  claim if succeeds {
-    @can_commit(result.0) and @will_move(result.0, result.1.moves)
-  }
-
-  claim succeeds == @accepts(old change)
-  claim if succeeds and @is_unmentioned(old change) {
-    result.1.rules_evaluated == 0 and result.1.moves.is_empty()
-  }
-
-  claim if @is_unmentioned(old change) { Test.passes never called }
-  claim if succeeds { (old change).revises(@rules(), @rules_after(result.0)) }
-  claim if succeeds { result.0.item_key() == (old change).item_key() }
-  claim if succeeds and (old change).item_key() is some(key) {
-    (old change).makes(@item_of(key), @item_after(result.0, key))
-  }
-
-  match take change {
-    :put_item(key, fields) => {
-      pin = if @keys.position(key) is some(slot) { @sieve.items[slot].pin } else { none }
-      @plan_item(key, Item { fields, pin })
-    }
-    :remove_item(key) => @plan_removal(key)
-    :set_field(key, name, value) => {
-      var item = copy @item(key)
-      item.fields[name] = value
-      @plan_item(key, item)
-    }
-    :clear_field(key, name) => {
-      var item = copy @item(key)
-      item.fields.swap_remove(name)
-      @plan_item(key, item)
-    }
-    :pin(key, bucket) => @plan_item(key, Item { fields: @item(key).fields, pin: bucket })
-    :unpin(key) => @plan_item(key, Item { fields: @item(key).fields, pin: none })
-    :add_rule(rule, place) => @plan_rules(with_added(@rules(), rule, place))
-    :move_rule(name, place) => @plan_rules(with_moved(@rules(), name, place))
-    :replace_rule(rule) => @plan_rules(with_replaced(@rules(), rule))
-    :remove_rule(name) => @plan_rules(with_removed(@rules(), name))
-    :set_rules(rules) => @plan_rules(rules)
-  }
-}
-
-fn Sorter.commit(edit self, take plan: Plan<K>) {
-  proved require @can_commit(plan)
-  claim @sieve.rules == (old self).rules_after(old plan) and @sieve.fallback == old @sieve.fallback
-  claim every key: K {
-    identical(@item_of(key), (old self).item_after(old plan, key))
-  }
-
-  match take plan {
-    :place(key, placement) => {
-      @keys.put(key)
-      @sieve.place(placement)
-    }
-    :remove(key, slot) => {
-      @keys.swap_remove(key)
-      @sieve.swap_remove(slot)
-    }
-    :revise(revision) => @sieve.revise(revision)
-  }
-}
-
 fn Sorter.slot_of(self, key: K) -> Size fails Refusal {
   @keys.position(key) else fail :no_such_item
 }
 
-fn Sorter.item(self, key: K) -> read Item fails Refusal { @sieve.items[@slot_of(key)] }
+fn Sorter.preview_put(self, take key: K, fields: Fields) -> Outcome<K> {
+  slot = @keys.position(key) else return @preview_fresh(key, none, fields)
+  @recheck_outcome(key, @sieve.preview_replace(slot, fields))
+}
 
-fn Sorter.plan_removal(self, take key: K) -> (Plan<K>, Outcome<K>) fails Refusal {
-  claim if succeeds {
-    @can_commit(result.0) and @will_move(result.0, result.1.moves)
+fn Sorter.preview_fresh(self, take key: K, from: Str?, fields: Fields) -> Outcome<K> {
+  route = @sieve.fresh_route(fields)
+  outcome(key, from, @sieve.bucket_at(route.winner), route.rules_evaluated)
+}
+
+fn Sorter.put_item(edit self, take key: K, take fields: Fields) -> Outcome<K> {
+  if @keys.position(key) is some(slot) {
+    recheck = @sieve.replace(slot, fields)
+    return @recheck_outcome(key, recheck)
   }
 
+  @keys.add(key)
+  recheck = @sieve.push(fields)
+  outcome(key, none, @sieve.bucket_at(recheck.to), recheck.rules_evaluated)
+}
+
+fn Sorter.remove_item(edit self, take key: K) -> Outcome<K> fails Refusal {
   slot = @slot_of(key)
-  moves: List<Move<K>> = [Move { key, from: @sieve.bucket_of(slot), to: none }]
-  (:remove(key, slot), Outcome { moves, rules_evaluated: 0 })
+  @keys.swap_remove(key)
+  removed = outcome(key, @sieve.bucket_of(slot), none)
+  @sieve.swap_remove(slot)
+  removed
 }
 
-fn Sorter.plan_item(self, take key: K, take item: Item) -> (Plan<K>, Outcome<K>) {
-  spec is_unseen = @keys.position(old key) is some(slot) and @sieve.overlooks(slot, old item)
-  claim if is_unseen { result.1.rules_evaluated == 0 and result.1.moves.is_empty() }
-  claim if is_unseen { Test.passes never called }
-
-  claim @can_commit(result.0) and @will_move(result.0, result.1.moves)
-  claim result.0 is :place(placed, placement)
-    and placed == old key
-    and identical(placement.item, old item)
-
-  placement = @sieve.plan_placement(@keys.position(key) else @keys.size, item)
-  var moves = List<Move<K>>()
-  if @sieve.destination(placement) is some(to) {
-    moves.push(Move { key, from: @bucket_of(key), to })
-  }
-
-  outcome = Outcome { moves, rules_evaluated: placement.rules_evaluated() }
-  (:place(key, placement), outcome)
+fn Sorter.pin(edit self, take key: K, take bucket: Text) -> Outcome<K> fails Refusal {
+  slot = @slot_of(key)
+  pinned = outcome(key, @sieve.bucket_of(slot), bucket)
+  @sieve.pin(slot, bucket)
+  pinned
 }
 
-fn Sorter.plan_rules(self, take rules: List<Rule>) -> (Plan<K>, Outcome<K>) fails Refusal {
-  claim succeeds == has_unique_names(old rules)
+fn unchanged<K>() -> Outcome<K> { Outcome { moves: [], rules_evaluated: 0 } }
 
-  claim if succeeds {
-    @can_commit(result.0) and @will_move(result.0, result.1.moves)
-  }
+// The outcome for one item, which hasn't moved if its buckets are the same.
+fn outcome<K>(take key: K, from: Str?, to: Str?, rules_evaluated: Size = 0) -> Outcome<K> {
+  Outcome { moves: if from == to { [] } else { [Move { key, from, to }] }, rules_evaluated }
+}
 
-  claim if succeeds {
-    result.0 is :revise(revision) and revision.rules == old rules
-  }
+fn Sorter.recheck_outcome(self, take key: K, recheck: Recheck?) -> Outcome<K> {
+  Recheck { from, to, rules_evaluated } = recheck else return unchanged()
+  outcome(key, @sieve.bucket_at(from), @sieve.bucket_at(to), rules_evaluated)
+}
 
+fn Sorter.revision_outcome(self, revision: Revision) -> Outcome<K> {
+  moves = @sieve.shifts(revision).map(shift => Move<K> {
+    key: @keys.key_at(shift.slot),
+    from: @sieve.bucket_at(shift.from),
+    to: revision.bucket_at(shift.to, @fallback()),
+  })
+
+  Outcome { moves, rules_evaluated: revision.rules_evaluated() }
+}
+
+fn Sorter.preview_rules(self, take rules: List<Rule>) -> Outcome<K> fails Refusal {
   check_names(rules)
-  (revision, effect) = @sieve.plan_revision(rules)
-  var moves = List<Move<K>>()
-  spec shifts = effect.shifts
-  for at, shift in take effect.shifts {
-    invariant moves.size == at
-    invariant every done, move in moves {
-      move.key == @keys.key_at(shifts[done].slot)
-        and move.from == shifts[done].from
-        and move.to == shifts[done].to
-    }
+  @revision_outcome(@sieve.plan_revision(rules))
+}
 
-    moves.push(Move { key: @keys.key_at(shift.slot), from: shift.from, to: shift.to })
-  }
-
-  (:revise(revision), Outcome { moves, rules_evaluated: effect.rules_evaluated })
+fn Sorter.set_rules(edit self, take rules: List<Rule>) -> Outcome<K> fails Refusal {
+  check_names(rules)
+  revision = @sieve.plan_revision(rules)
+  moved = @revision_outcome(revision)
+  @sieve.revise(revision)
+  moved
 }
 
 fn with_added(take rules: List<Rule>, take rule: Rule, place: Place) -> List<Rule> fails Refusal {

@@ -1,5 +1,5 @@
 // The promises that span several calls. Each is a function that makes those calls as a user would.
-// This file is only here for its proofs, and the package's users can't import it.
+// This file is only here for its claims, and the package's users can't import it.
 
 import ./buckets { Change, Refusal, Sorter, Value }
 
@@ -7,8 +7,8 @@ import ./buckets { Change, Refusal, Sorter, Value }
 pub fn pin_then_change(edit sorter: Sorter<Text>, key: Text, bucket: Text, changes: [Change<Text>])
     fails Refusal {
   require every change in changes { not ends_pin(change, key) }
-  claim succeeds == ((old sorter).bucket_of(key) is not none)
-  claim if succeeds { sorter.bucket_of(key) == bucket }
+  tested claim succeeds == ((old sorter).bucket_of(key) is not none)
+  tested claim if succeeds { sorter.bucket_of(key) == bucket }
 
   sorter.apply(:pin(key, bucket))
   for change in changes {
@@ -24,8 +24,8 @@ fn ends_pin(change: Change<Text>, key: Str) -> Bool {
 
 // A preview is just what the change then does.
 pub fn preview_then_apply(edit sorter: Sorter<Text>, change: Change<Text>) -> Bool fails Refusal {
-  claim succeeds == (old sorter).accepts(change)
-  claim if succeeds { result }
+  tested claim succeeds == (old sorter).accepts(change)
+  tested claim if succeeds { result }
 
   preview = sorter.preview(change)
   sorter.apply(change) == preview
@@ -34,7 +34,7 @@ pub fn preview_then_apply(edit sorter: Sorter<Text>, change: Change<Text>) -> Bo
 // Setting a field that an item's explanation doesn't mention evaluates no rules.
 pub fn explain_then_set(edit sorter: Sorter<Text>, key: Text, field: Text, value: Value) -> Bool
     fails Refusal {
-  claim succeeds and result
+  tested claim succeeds and result
 
   explanation = sorter.explain(key) else return true
   if explanation.mentions(field) { return true }
@@ -43,7 +43,9 @@ pub fn explain_then_set(edit sorter: Sorter<Text>, key: Text, field: Text, value
 }
 
 // An item is listed in its own bucket, and in no other.
-pub proof fn is_in_one_bucket(sorter: Sorter<Text>, key: Text, bucket: Text) {
-  claim (sorter.bucket_of(key) is none) == (sorter.fields_of(key) is none)
-  claim sorter.items_in(bucket).has(key) == (sorter.bucket_of(key) == bucket)
+pub fn is_in_one_bucket(sorter: Sorter<Text>, key: Text, bucket: Text) -> Bool {
+  tested claim result
+
+  (sorter.bucket_of(key) is none) == (sorter.fields_of(key) is none)
+    and sorter.items_in(bucket).has(key) == (sorter.bucket_of(key) == bucket)
 }

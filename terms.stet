@@ -2,12 +2,21 @@
 
 part of buckets
 
+// All that a caller has given for an item.
+data Item { fields: Fields, pin: Text? }
+
 // The bucket that a fresh evaluation gives an item. This looks at no evidence.
 pub spec fn Sorter.fresh_bucket_of(self, key: K) -> Str? {
-  fresh_bucket(try @item_of(key), @sieve.rules, @sieve.fallback)
+  slot = try @keys.position(key)
+  if @sieve.pin_of(slot) is some(bucket) { return bucket }
+  winner = first_match(@sieve.rules, @sieve.items[slot])
+  if winner < @sieve.rules.size { @sieve.rules[winner].bucket } else { @sieve.fallback }
 }
 
-spec fn Sorter.item_of(self, key: K) -> Item? { @sieve.items[try @keys.position(key)] }
+spec fn Sorter.item_of(self, key: K) -> Item? {
+  slot = try @keys.position(key)
+  Item { fields: @sieve.items[slot], pin: @sieve.pin_of(slot) }
+}
 
 // Whether these are the items that are in another bucket than before, with each listed once.
 pub spec fn Sorter.has_moved(self, before: Sorter<K>, moves: [Move<K>]) -> Bool {
@@ -158,47 +167,4 @@ pub spec fn Sorter.is_unmentioned(self, change: Change<K>) -> Bool {
     }
     else => false
   }
-}
-
-// Whether a plan fits the sorter as it is now.
-spec fn Sorter.can_commit(self, plan: Plan<K>) -> Bool {
-  match plan {
-    :place(key, placement) =>
-      placement.slot == (@keys.position(key) else @keys.size) and @sieve.can_place(placement)
-    :remove(key, slot) => @keys.position(key) == slot
-    :revise(revision) => @sieve.can_revise(revision) and has_unique_names(revision.rules)
-  }
-}
-
-spec fn Plan.item_key(self) -> K? {
-  match self {
-    :place(key, _) | :remove(key, _) => key
-    :revise(_) => none
-  }
-}
-
-spec fn Sorter.item_after(self, plan: Plan<K>, key: K) -> Item? {
-  if plan.item_key() != key { return @item_of(key) }
-  if plan is :place(_, placement) { placement.item } else { none }
-}
-
-spec fn Sorter.rules_after(self, plan: Plan<K>) -> [Rule] {
-  if plan is :revise(revision) { revision.rules } else { @sieve.rules }
-}
-
-spec fn Sorter.bucket_after(self, plan: Plan<K>, key: K) -> Str? {
-  fresh_bucket(try @item_after(plan, key), @rules_after(plan), @sieve.fallback)
-}
-
-// Whether these are the moves that committing a plan will make.
-spec fn Sorter.will_move(self, plan: Plan<K>, moves: [Move<K>]) -> Bool {
-  (every at, move in moves {
-    move.from == @fresh_bucket_of(move.key)
-      and move.to == @bucket_after(plan, move.key)
-      and move.from != move.to
-      and every earlier in 0..at { moves[earlier].key != move.key }
-  })
-    and every key: K {
-      @bucket_after(plan, key) == @fresh_bucket_of(key) or any move in moves { move.key == key }
-    }
 }

@@ -1,161 +1,114 @@
-// What's remembered about one rule: the items that it won, and for each of its tests, the items
-// that are known to fail it. These sets are both the items' evidence and the index on it, so the
-// two can't disagree. An item is named by its slot, which is its position in the list of items.
+// For each item, the test that it's remembered to fail of each rule before its winner, as a row of
+// bits. What a row holds for the winner and the later rules means nothing. An item is named by its
+// slot, which is its position in the list of items.
+//
+// The rows are stored by column, a tile of slots at a time. So the evidence is also an index: the
+// items that fail a test are read from one column, and an edit of the rules writes just the columns
+// whose bits it moves.
 
-import bitset { BitSet }
-import ./matching { Test, Verdict }
+import ./layout { Span, Transfer }
 
-// A slot is in none of the sets if its item never gets as far as this rule.
-internal type Evidence { internal readonly won: BitSet, failed: List<BitSet> }
-  // No slot is in two of them.
-  claim every slot: Size {
-    every test in 0..@failed.size {
-      if @failed[test].has(slot) {
-        not @won.has(slot) and every earlier in 0..test { not @failed[earlier].has(slot) }
-      }
+// This isn't a power of two, or the words of one row would compete for one set of the cache.
+internal const tile_size = 1000
+
+// `stride` is how many columns each tile has room for.
+internal type Evidence { words: List<u64>, stride: Size }
+
+internal fn Evidence.new(width: Size) -> Evidence { Evidence { words: [], stride: max(width, 1) } }
+
+internal spec fn Evidence.has_room(self, slot_count: Size, width: Size) -> Bool {
+  max(width, 1) <= @stride and slot_count.round_up(tile_size) * @stride <= @words.size
+}
+
+fn Evidence.index(self, slot: Size, word: Size) -> Size {
+  (slot / tile_size * @stride + word) * tile_size + slot % tile_size
+}
+
+// Makes room for the slot after the last.
+internal fn Evidence.open(edit self, slot: Size) {
+  if slot % tile_size == 0 { @words.grow_to(@index(slot + tile_size, 0), 0) }
+}
+
+// Copies the start of a slot's row, as far as the end of a span.
+internal fn Evidence.read(self, slot: Size, span: Span, edit row: [u64]) {
+  start = @index(slot, 0)
+  for word in 0..span.end_word() { row[word] = @words[start + word * tile_size] }
+  if span.end_word() > 0 {
+    row[span.end_word() - 1] &= span.bits_in(span.end_word() - 1)
+  }
+}
+
+internal fn Evidence.write(edit self, slot: Size, row: [u64]) {
+  start = @index(slot, 0)
+  for word, bits in row { @words[start + word * tile_size] = bits }
+}
+
+internal fn Evidence.copy_row(edit self, from: Size, to: Size) {
+  for word in 0..@stride { @words[@index(to, word)] = @words[@index(from, word)] }
+}
+
+// Gives the tiles room for rows of a width. They give up room only once half of it is spare.
+internal fn Evidence.fit(edit self, width: Size) {
+  stride = max(width, 1)
+  if stride <= @stride < 2 * stride { return }
+
+  (old_size, new_size) = (@stride * tile_size, stride * tile_size)
+  tile_count = @words.size / old_size
+  if stride > @stride {
+    @words.grow_to(tile_count * new_size, 0)
+    for tile in reverse 0..tile_count {
+      @words.copy_items(tile * old_size, tile * new_size, old_size)
+    }
+  } else {
+    for tile in 0..tile_count {
+      @words.copy_items(tile * old_size, tile * new_size, new_size)
+    }
+
+    @words.truncate(tile_count * new_size)
+    @words.shrink_to_fit()
+  }
+
+  @stride = stride
+}
+
+// Passes the position and the words of each tile to a function.
+internal fn Evidence.edit_tiles(edit self, edit_tile: fn(Size, edit [u64])) {
+  size = @stride * tile_size
+  for tile in 0..@words.size / size { edit_tile(tile, edit @words.chunk(tile, size)) }
+}
+
+// Rebuilds each column that the transfers lead to, for a tile's first few slots. The transfers are
+// in the order of those columns.
+internal fn rearrange(edit tile: [u64], count: Size, transfers: [Transfer]) {
+  groups = transfers.chunks_by(transfer => transfer.to_word)
+  var rebuilt = List.filled(groups.size * count, u64(0))
+  for at, group in groups {
+    for transfer in group {
+      transfer_column(
+        column(tile, transfer.from_word, count),
+        transfer,
+        edit rebuilt.chunk(at, count),
+      )
     }
   }
 
-internal spec fn Evidence.test_count(self) -> Int { @failed.size }
-
-internal fn Evidence.new(test_count: Size) -> Evidence {
-  claim result.test_count() == test_count
-  claim every slot: Size { result.recall(slot) is none }
-
-  Evidence { won: BitSet.new(), failed: List.filled(test_count, BitSet.new()) }
-}
-
-internal fn Evidence.recall(self, slot: Size) -> Verdict? {
-  claim (result == :matched) == @won.has(slot)
-  claim if result is some(:failed(test)) { test < @test_count() }
-
-  if @won.has(slot) { return :matched }
-  :failed(try @failed.find_where(slots => slots.has(slot)))
-}
-
-internal fn Evidence.has_rejected(self, slot: Size) -> Bool {
-  claim result == (@recall(slot) is some(:failed(_)))
-
-  @failed.any(slots => slots.has(slot))
-}
-
-// The items that fail the rule, and so go on to the next one.
-internal fn Evidence.rejected(self) -> BitSet {
-  claim every slot: Size { result.has(slot) == @has_rejected(slot) }
-
-  var all = BitSet.new()
-  for slots in @failed { all.add_all(slots) }
-  all
-}
-
-// Replaces whatever was remembered about the slot.
-internal fn Evidence.remember(edit self, slot: Size, verdict: Verdict) {
-  claim @test_count() == (old self).test_count()
-  claim @recall(slot) == verdict
-  claim every other: Size { other == slot or @recall(other) == (old self).recall(other) }
-
-  _ = @forget(slot)
-  match verdict {
-    :matched => @won.add(slot)
-    :failed(test) => @failed[test].add(slot)
+  for at, group in groups {
+    start = group[0].to_word * tile_size
+    tile[start..start + count].copy_from(rebuilt.chunk(at, count))
   }
 }
 
-// Returns false if there was nothing to forget.
-internal fn Evidence.forget(edit self, slot: Size) -> Bool {
-  claim @test_count() == (old self).test_count()
-  claim result == ((old self).recall(slot) is not none)
-  claim @recall(slot) is none
-  claim every other: Size { other == slot or @recall(other) == (old self).recall(other) }
-
-  match @recall(slot) {
-    some(:matched) => @won.remove(slot)
-    some(:failed(test)) => @failed[test].remove(slot)
-    none => false
-  }
+fn column(tile: [u64], word: Size, count: Size) -> [u64] {
+  tile[word * tile_size..word * tile_size + count]
 }
 
-// Forgets a slot's verdict, and moves that of the last slot into its place.
-internal fn Evidence.swap_remove(edit self, slot: Size, last: Size) {
-  claim @test_count() == (old self).test_count()
-  claim @recall(last) is none
-  claim every other: Size {
-    other == last or @recall(other) == (old self).recall(if other == slot { last } else { other })
-  }
+simd fn transfer_column(from: [u64], transfer: Transfer, edit to: [u64]) {
+  require from.size == to.size
 
-  if @recall(last) is some(verdict) { @remember(slot, verdict) } else { _ = @forget(slot) }
-  _ = @forget(last)
+  for at in 0..to.size { to[at] |= transfer.of(from[at]) }
 }
 
-// Returns the evidence that still holds once the rule has other tests. A failure holds if its test
-// is still there, and a match holds if no test is new.
-internal fn Evidence.carry_over(self, old_tests: [Test], tests: [Test]) -> Evidence {
-  claim result.test_count() == tests.size
-  claim every slot: Size {
-    match result.recall(slot) {
-      some(:matched) => @recall(slot) == :matched and every test in tests { old_tests.has(test) }
-      some(:failed(test)) => @recall(slot) is some(:failed(old_test))
-        and old_test < old_tests.size
-        and old_tests[old_test] == tests[test]
-      none => true
-    }
-  }
-
-  var failed = List<BitSet>()
-  for position, test in tests {
-    invariant failed.size == position
-    invariant every at in 0..position {
-      every slot: Size {
-        if failed[at].has(slot) {
-          @recall(slot) is some(:failed(old_test))
-            and old_test < old_tests.size
-            and old_tests[old_test] == tests[at]
-            and every earlier in 0..at { tests[earlier] != tests[at] }
-        }
-      }
-    }
-
-    if old_tests.find(test) is some(old_position) and not tests[..position].has(test) {
-      failed.push(@failed[old_position])
-    } else {
-      failed.push(BitSet.new())
-    }
-  }
-
-  won = if tests.all(test => old_tests.has(test)) { @won } else { BitSet.new() }
-  Evidence { won, failed }
-}
-
-// Forgets all but these slots.
-internal fn Evidence.retain(edit self, kept: BitSet) {
-  claim @test_count() == (old self).test_count()
-  claim every slot: Size {
-    @recall(slot) == if kept.has(slot) { (old self).recall(slot) } else { none }
-  }
-
-  @won.retain_all(kept)
-  for edit slots in @failed { slots.retain_all(kept) }
-}
-
-// Those of the slots that have no verdict.
-internal fn Evidence.unsettled(self, among: BitSet) -> List<Size> {
-  claim every slot in result { among.has(slot) }
-  claim every slot: Size {
-    if among.has(slot) and @recall(slot) is none { result.has(slot) }
-  }
-
-  var rest = copy among
-  rest.remove_all(@won)
-  for test, slots in @failed {
-    invariant every slot: Size {
-      rest.has(slot)
-        == (among.has(slot)
-          and not @won.has(slot)
-          and every done in 0..test { not @failed[done].has(slot) })
-    }
-
-    rest.remove_all(slots)
-  }
-
-  rest.list()
+// Replaces the row of the slot at an offset in a tile.
+internal fn write_row(edit tile: [u64], offset: Size, row: [u64]) {
+  for word, bits in row { tile[word * tile_size + offset] = bits }
 }

@@ -24,9 +24,6 @@ pub data Test { field: Text, condition: Condition, is_negated: Bool = false }
 // A rule matches an item that passes all of its tests, so one with no tests matches every item.
 pub data Rule { name: Text, bucket: Text, tests: List<Test> }
 
-// What a rule makes of an item. A failure holds the position of a test that the item fails.
-internal type Verdict = matched | failed(Size)
-
 fn Condition.is_true_of(self, value: Value) -> Bool {
   match self {
     :exists => true
@@ -47,34 +44,8 @@ pub fn Test.passes(self, fields: Fields) -> Bool {
   is_met != @is_negated
 }
 
-internal fn Rule.evaluate(self, fields: Fields) -> Verdict {
-  claim @deserves(result, fields)
-
-  match @tests.find_where(test => not test.passes(fields)) {
-    some(position) => :failed(position)
-    none => :matched
-  }
-}
-
-// Whether a change of this field could overturn a verdict. A match rests on all of the rule's
-// tests, but a failure on just one.
-internal fn Rule.rests_on(self, verdict: Verdict, field: Str) -> Bool {
-  match verdict {
-    :matched => @tests.any(test => test.field == field)
-    :failed(position) => @tests[position].field == field
-  }
-}
-
 pub spec fn Rule.matches(self, fields: Fields) -> Bool {
   every test in @tests { test.passes(fields) }
-}
-
-// Whether a verdict is true of an item.
-internal spec fn Rule.deserves(self, verdict: Verdict, fields: Fields) -> Bool {
-  match verdict {
-    :matched => @matches(fields)
-    :failed(position) => position < @tests.size and not @tests[position].passes(fields)
-  }
 }
 
 // A fresh evaluation: the position of the first rule that matches, or the number of rules.
@@ -86,22 +57,4 @@ pub spec fn first_match(rules: [Rule], fields: Fields) -> Int {
   claim every position in 0..result { not rules[position].matches(fields) }
 
   rules.find_where(rule => rule.matches(fields)) else rules.size
-}
-
-// A verdict stays true while the fields that it rests on keep their values.
-internal proof fn verdict_lasts(
-  rule: Rule,
-  verdict: Verdict,
-  before: Fields,
-  after: Fields,
-  changed: [Text],
-) {
-  require rule.deserves(verdict, before)
-  require differ_only_in(before, after, changed)
-  require every field in changed { not rule.rests_on(verdict, field) }
-  claim rule.deserves(verdict, after)
-}
-
-internal spec fn differ_only_in(before: Fields, after: Fields, changed: [Text]) -> Bool {
-  every name: Text { changed.has(name) or before.get(name) == after.get(name) }
 }

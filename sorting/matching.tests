@@ -51,15 +51,3 @@ test "a negated test passes just what the plain one fails" (condition: Condition
   negated = Test { field: "x", condition, is_negated: true }
   expect negated.passes(Map.of_pairs([("x", value)])) != passes(condition, value)
 }
-
-test "a rule names the first test that fails" {
-  tests: List<Test> = [
-    Test { field: "a", condition: :exists },
-    Test { field: "b", condition: :exists },
-  ]
-  rule = Rule { name: "both", bucket: "Both", tests }
-  expect rule.evaluate(Map()) == :failed(0)
-  expect rule.evaluate(Map.of_pairs([("a", :flag(false))])) == :failed(1)
-  expect rule.evaluate(Map.of_pairs([("a", :flag(false)), ("b", :number(0))])) == :matched
-  expect Rule { ..rule, tests: [] }.evaluate(Map()) == :matched
-}

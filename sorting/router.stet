@@ -19,7 +19,7 @@ internal data Reading { word: Size, bits: u64 }
 
 // What's known of an item's way down the rules. A complete route has a failed test for just the
 // rules before its winner.
-internal data Route {
+pub data Route {
   failed: List<u64>,  // At most one test of each rule.
   passed: List<u64>,  // Tests that needn't be run, though nothing is remembered of their rule.
   winner: Size,       // A rule that it's known to match, or the number of rules.

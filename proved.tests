@@ -1,0 +1,32 @@
+// Calls each of the promises, so that its claims are checked.
+
+import ./buckets { Rule, must }
+
+fn inbox() -> Sorter<Text> {
+  large = Rule { name: "a", bucket: "Large", tests: [must("a", :at_least(1))] }
+  var sorter = Sorter<Text>.new("Inbox", [large])
+  sorter.apply(:put_item("a", Map.of_pairs([("a", :number(1))])))
+  sorter.apply(:put_item("b", Map()))
+  sorter
+}
+
+test "a pin outlasts other changes" (changes: List<Change<Text>>) {
+  var sorter = inbox()
+  pin_then_change(edit sorter, "a", "Held", changes.filter(change => not ends_pin(change, "a")))
+}
+
+test "a preview is what the change then does" (changes: List<Change<Text>>) {
+  var sorter = inbox()
+  for change in changes {
+    expect preview_then_apply(edit sorter, change) catch _ { true }
+  }
+}
+
+test "a field that an explanation doesn't mention evaluates no rules" (field: Text, value: Value) {
+  var sorter = inbox()
+  expect explain_then_set(edit sorter, each("a", "b", "c"), field, value)
+}
+
+test "an item is in one bucket" {
+  expect is_in_one_bucket(inbox(), each("a", "b", "c"), each("Large", "Inbox", "Held"))
+}
