@@ -3,15 +3,26 @@
 // Adding a rule's first bit to the tests that the item passes makes a carry, which runs through
 // them and stops at the first that it fails, or else at the rule's last bit. So one addition finds
 // the first failed test of every rule in a word, and the rules that match. A test whose answer
-// isn't known yet counts as failed, and is run only if a carry stops at it.
+// isn't known yet counts as failed, and its field is probed only if a carry stops at it.
 
 import ./layout { Layout, set_bit }
-import ./matching { Fields, Rule, Test }
+import ./matching { Fields, Rule }
+import ./probe { Mask, PlacedTest, Probe, add_mask, mask_width, no_tests }
 
 internal type Router {
   internal readonly layout: Layout,
-  tests: List<Test?>,  // There is one for each bit.
+  panels: List<Panel>,
   readers: Map<Text, List<Reading>>,
+}
+
+const panel_size = mask_width * 64
+
+// The tests of as many words as a mask has. An item that an early rule wins never meets the later
+// panels.
+type Panel {
+  probes: List<Probe>,
+  probes_by_bit: List<u16>,
+  untested: Mask,  // The bits of the rules that have no tests.
 }
 
 // The tests of one field, in one word of a row.
@@ -27,16 +38,37 @@ pub data Route {
 }
 
 internal fn Router.new(rules: [Rule]) -> Router {
-  var tests = List<Test?>(), readers = Map<Text, List<Reading>>()
-  for rule in rules {
-    if rule.tests.is_empty() { tests.push(none) }
-    for test in rule.tests {
-      add_reading(edit readers.get_or_insert(test.field, []), tests.size)
-      tests.push(test)
+  layout = Layout.new(rules)
+  var readers = Map<Text, List<Reading>>()
+  var placed = List.filled(layout.width().ceil_div(mask_width), Map<Str, List<PlacedTest>>())
+  for position, rule in rules {
+    for at, test in rule.tests {
+      bit = layout.span_of(position).from + at
+      add_reading(edit readers.get_or_insert(test.field, []), bit)
+      placed[bit / panel_size].get_or_insert(test.field, [])
+        .push(PlacedTest { bit: bit % panel_size, test })
     }
   }
 
-  Router { layout: Layout.new(rules), tests, readers }
+  var panels = placed.map(tests => Panel.new(tests))
+  for position, rule in rules {
+    bit = layout.span_of(position).from
+    if rule.tests.is_empty() {
+      set_bit(edit panels[bit / panel_size].untested, bit % panel_size)
+    }
+  }
+
+  Router { layout, panels, readers }
+}
+
+fn Panel.new(tests: Map<Str, List<PlacedTest>>) -> Panel {
+  var probes = List<Probe>(), probes_by_bit = List.filled(panel_size, u16(0))
+  for field, placed in tests {
+    for each in placed { probes_by_bit[each.bit] = u16(probes.size) }
+    probes.push(Probe.new(field, placed))
+  }
+
+  Panel { probes, probes_by_bit, untested: no_tests }
 }
 
 fn add_reading(edit readings: List<Reading>, bit: Size) {
@@ -81,35 +113,40 @@ internal fn Route.forget(edit self, layout: Layout, readings: [Reading]) -> Bool
 
 // Completes a route, by evaluating the rules that it reaches and has no verdict of. What it holds
 // for the rules after its winner then means nothing.
-internal fn Router.complete(self, edit route: Route, fields: Fields) {
+internal simd fn Router.complete(self, edit route: Route, fields: Fields) {
   ahead = @layout.span_before(route.winner)
   var carry: u64 = 0
-  for word in 0..ahead.end_word() {
-    ends = @layout.ends[word]
-    blank = @layout.blank_rules(route.failed, word) & ahead.bits_in(word)
-    var passed = route.passed[word], unknown = ~passed
-    loop {
-      runs = passed & ~ends
-      sum = runs +% (blank | carry)
-      matches = sum & passed & ends
-      reached = matches ^ (matches -% 1)
-      failures = sum & ~passed & reached
-      if failures & unknown != 0 {
-        next = (failures & unknown).trailing_zeros()
-        unknown &= ~(u64(1) << next)
-        if @tests[word * 64 + next]?.passes(fields) != false { passed |= u64(1) << next }
-        continue
-      }
+  for number, panel in @panels {
+    var passing = panel.untested, known = panel.untested
+    first = number * mask_width
+    for word in first..min(first + mask_width, ahead.end_word()) {
+      ends = @layout.ends[word]
+      blank = @layout.blank_rules(route.failed, word) & ahead.bits_in(word)
+      loop {
+        passed = passing[word - first] | route.passed[word]
+        runs = passed & ~ends
+        sum = runs +% (blank | carry)
+        matches = sum & passed & ends
+        reached = matches ^ (matches -% 1)
+        failures = sum & ~passed & reached
+        unknown = failures & ~known[word - first]
+        if unknown != 0 {
+          probe = panel.probes[panel.probes_by_bit[(word - first) * 64 + unknown.trailing_zeros()]]
+          add_mask(edit passing, probe.passed_by(fields.get(probe.field)))
+          add_mask(edit known, probe.tests)
+          continue
+        }
 
-      route.failed[word] |= failures
-      route.rules_evaluated += (blank & reached).count_ones()
-      if matches != 0 {
-        route.winner = @layout.rule_at(word * 64 + matches.trailing_zeros())
-        return
-      }
+        route.failed[word] |= failures
+        route.rules_evaluated += (blank & reached).count_ones()
+        if matches != 0 {
+          route.winner = @layout.rule_at(word * 64 + matches.trailing_zeros())
+          return
+        }
 
-      carry = u64(Int(sum < runs))
-      break
+        carry = u64(Int(sum < runs))
+        break
+      }
     }
   }
 }

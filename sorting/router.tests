@@ -1,4 +1,4 @@
-import ./matching { Condition, Value }
+import ./matching { Test }
 
 // Each rule has this many tests that the items here pass, and then the given ones.
 fn rules_of(padding: Size, tests: [List<Test>]) -> List<Rule> {

@@ -1,0 +1,132 @@
+// Runs all of the tests of one field at once. Each kind of condition has a table, so the work
+// depends on the value, and hardly on how many tests there are.
+
+import ./layout { set_bit }
+import ./matching { Test, Value }
+import ./needles { Needles }
+
+// A bit for each of some neighboring tests.
+internal const mask_width = 16
+internal type Mask = [u64; mask_width]
+
+internal const no_tests: Mask = [0; mask_width]
+
+internal inline fn add_mask(edit mask: Mask, more: Mask) {
+  for word in 0..mask_width { mask[word] |= more[word] }
+}
+
+// Each table leads from what's looked for to the tests whose condition is true if it's found.
+internal type Probe {
+  internal readonly field: Text,
+  internal readonly tests: Mask,
+  negated: Mask,
+  exists: Mask,
+  values: Map<Value, Mask>,
+  tags: Map<Text, Mask>,
+  prefixes: Affixes,
+  suffixes: Affixes,
+  parts: Needles,
+  part_masks: List<Mask>,
+  steps: List<Int>,        // The numbers at which a bound becomes true or false, in order.
+  step_masks: List<Mask>,  // The bounds that are true before each step, and after the last.
+}
+
+type Affixes { sizes: Set<Size> = Set(), masks: Map<Text, Mask> = Map() }
+
+// A test of the field, and its bit.
+internal data PlacedTest { bit: Size, test: read Test }
+
+internal fn Probe.new(field: Str, placed: [PlacedTest]) -> Probe {
+  var tests = no_tests, negated = no_tests, exists = no_tests, upper_bounds = no_tests
+  var values = Map<Value, Mask>(), tags = Map<Text, Mask>(), parts = Map<Text, Mask>()
+  var prefixes = Affixes {}, suffixes = Affixes {}, steps = List<(Int, Size)>()
+  for PlacedTest { bit, test } in placed {
+    set_bit(edit tests, bit)
+    if test.is_negated { set_bit(edit negated, bit) }
+    match test.condition {
+      :exists => set_bit(edit exists, bit)
+      :equals(value) => set_bit(edit values.get_or_insert(value, no_tests), bit)
+      :one_of(choices) => {
+        for value in choices { set_bit(edit values.get_or_insert(value, no_tests), bit) }
+      }
+      :at_least(low) => steps.push((low, bit))
+      :at_most(high) => {
+        set_bit(edit upper_bounds, bit)
+        if high.checked_add(1) is some(beyond) { steps.push((beyond, bit)) }
+      }
+      :contains(part) => set_bit(edit parts.get_or_insert(part, no_tests), bit)
+      :starts_with(prefix) => prefixes.add(prefix, bit)
+      :ends_with(suffix) => suffixes.add(suffix, bit)
+      :has_tag(tag) => set_bit(edit tags.get_or_insert(tag, no_tests), bit)
+    }
+  }
+
+  steps.sort()
+  Probe {
+    field,
+    tests,
+    negated,
+    exists,
+    values,
+    tags,
+    prefixes,
+    suffixes,
+    parts: Needles.new(parts.keys()),
+    part_masks: parts.values(),
+    steps: steps.map(step => step.0),
+    step_masks: step_masks(upper_bounds, steps),
+  }
+}
+
+fn Affixes.add(edit self, affix: Str, bit: Size) {
+  @sizes.add(affix.size)
+  set_bit(edit @masks.get_or_insert(affix, no_tests), bit)
+}
+
+fn step_masks(lowest: Mask, steps: [(Int, Size)]) -> List<Mask> {
+  var mask = lowest, masks: List<Mask> = [lowest]
+  for (_, bit) in steps {
+    mask[bit / 64] ^= u64(1) << (bit % 64)
+    masks.push(mask)
+  }
+
+  masks
+}
+
+// The tests that are passed by an item with this value, or without the field.
+internal fn Probe.passed_by(self, found: read Value?) -> Mask {
+  value = found else return @negated
+
+  var met = @exists
+  if not @values.is_empty() and @values.get(value) is some(mask) { add_mask(edit met, mask) }
+  match value {
+    :text(text) => @look_in(text, edit met)
+    :number(number) => add_mask(edit met, @step_masks[@steps.partition_point(at => at <= number)])
+    :flag(_) => {}
+    :tags(tags) => {
+      for tag in tags {
+        if @tags.get(tag) is some(mask) { add_mask(edit met, mask) }
+      }
+    }
+  }
+
+  for word in 0..mask_width { met[word] ^= @negated[word] }
+  met
+}
+
+fn Probe.look_in(self, text: Str, edit met: Mask) {
+  for size in @prefixes.sizes {
+    if text.slice(0, size) is some(start) and @prefixes.masks.get(start) is some(mask) {
+      add_mask(edit met, mask)
+    }
+  }
+
+  for size in @suffixes.sizes {
+    if text.slice(text.size - size, text.size) is some(end)
+        and @suffixes.masks.get(end) is some(mask) {
+      add_mask(edit met, mask)
+    }
+  }
+
+  @parts.each_in(text, part => add_mask(edit met, @part_masks[part]))
+}

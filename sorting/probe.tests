@@ -1,0 +1,36 @@
+import ./matching { Condition, Fields }
+
+fn expect_plain_answers(conditions: [(Condition, Bool)], value: Value?) {
+  tests = conditions.first_items(100)
+    .map(((condition, is_negated)) => Test { field: "x", condition, is_negated })
+  placed = List.filled_by(tests.size, at => PlacedTest { bit: at * 10, test: tests[at] })
+  fields: Fields = if value is some(given) { Map.of_pairs([("x", given)]) } else { Map() }
+
+  var passed = no_tests
+  for each in placed {
+    if each.test.passes(fields) { set_bit(edit passed, each.bit) }
+  }
+
+  expect Probe.new("x", placed).passed_by(value) == passed
+}
+
+test "a probe's answers are those of its tests" (
+  conditions: List<(Condition, Bool)>,
+  value: Value?,
+) {
+  expect_plain_answers(conditions, value)
+}
+
+test "bounds may be equal, or at either end of the numbers" {
+  numbers = [Int.min_value(), -1, 0, 0, 1, Int.max_value() - 1, Int.max_value()]
+  bounds: List<(Condition, Bool)> =
+    numbers.flat_map(at => [(:at_least(at), false), (:at_most(at), false)])
+  for number in numbers { expect_plain_answers(bounds, :number(number)) }
+}
+
+test "a prefix or a suffix may be empty, longer than the text, or as long as half a character" {
+  parts: List<Text> = ["", "é", "a", "éa", "aé", "éaé", "éaéa"]
+  affixes: List<(Condition, Bool)> =
+    parts.flat_map(part => [(:starts_with(part), false), (:ends_with(part), true)])
+  for text in parts { expect_plain_answers(affixes, :text(text)) }
+}
