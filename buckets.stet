@@ -79,7 +79,7 @@ pub fn Explanation.mentions(self, field: Str) -> Bool {
 // Items with keys of type K. Each sits in the bucket that it's pinned to, or else in that of the
 // first rule that it matches. A key's position in `keys` is its item's slot in the sieve.
 pub type Sorter<K: Key + Copy + Owned> { keys: Set<K>, sieve: Sieve }
-  tested claim @keys.size == @sieve.items.size
+  tested claim @keys.size == @sieve.items().size
   tested claim has_unique_names(@sieve.rules)
   tested claim @sieve.is_sound()
 
@@ -102,12 +102,12 @@ pub fn Sorter.preview(self, take change: Change<K>) -> Outcome<K> fails Refusal 
     :put_item(key, fields) => @preview_put(key, fields)
     :remove_item(key) => outcome(key, @sieve.bucket_of(@slot_of(key)), none)
     :set_field(key, name, value) => {
-      var fields = copy @sieve.items[@slot_of(key)]
+      var fields = copy @sieve.items()[@slot_of(key)]
       fields[name] = value
       @preview_put(key, fields)
     }
     :clear_field(key, name) => {
-      var fields = copy @sieve.items[@slot_of(key)]
+      var fields = copy @sieve.items()[@slot_of(key)]
       fields.swap_remove(name)
       @preview_put(key, fields)
     }
@@ -115,7 +115,7 @@ pub fn Sorter.preview(self, take change: Change<K>) -> Outcome<K> fails Refusal 
     :unpin(key) => {
       slot = @slot_of(key)
       bucket = @sieve.pin_of(slot) else return unchanged()
-      @preview_fresh(key, bucket, @sieve.items[slot])
+      @preview_fresh(key, bucket, @sieve.items()[slot])
     }
     :add_rule(rule, place) => @preview_rules(with_added(@rules(), rule, place))
     :move_rule(name, place) => @preview_rules(with_moved(@rules(), name, place))
@@ -185,7 +185,7 @@ pub fn Sorter.bucket_of(self, key: K) -> Str? {
   @sieve.bucket_of(try @keys.position(key))
 }
 
-pub fn Sorter.fields_of(self, key: K) -> read Fields? { @sieve.items[try @keys.position(key)] }
+pub fn Sorter.fields_of(self, key: K) -> read Fields? { @sieve.items()[try @keys.position(key)] }
 
 // The bucket that an item is pinned to, if there is such an item and it has a pin.
 pub fn Sorter.pin_of(self, key: K) -> Str? { @sieve.pin_of(try @keys.position(key)) }

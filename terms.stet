@@ -9,13 +9,13 @@ data Item { fields: Fields, pin: Text? }
 pub spec fn Sorter.fresh_bucket_of(self, key: K) -> Str? {
   slot = try @keys.position(key)
   if @sieve.pin_of(slot) is some(bucket) { return bucket }
-  winner = first_match(@sieve.rules, @sieve.items[slot])
+  winner = first_match(@sieve.rules, @sieve.items()[slot])
   if winner < @sieve.rules.size { @sieve.rules[winner].bucket } else { @sieve.fallback }
 }
 
 spec fn Sorter.item_of(self, key: K) -> Item? {
   slot = try @keys.position(key)
-  Item { fields: @sieve.items[slot], pin: @sieve.pin_of(slot) }
+  Item { fields: @sieve.items()[slot], pin: @sieve.pin_of(slot) }
 }
 
 // Whether these are the items that are in another bucket than before, with each listed once.

@@ -37,10 +37,11 @@ pub fn Sieve.plan_revision(self, take rules: List<Rule>) -> Revision {
     rules,
   }
 
+  revision.router.learn(@store)
   revision.transfers = @transfers(revision, namesakes)
   unsettled = @unsettled(revision, namesakes)
   revision.tiles =
-    List.filled_by(@items.size.ceil_div(tile_size), tile => @plan_tile(revision, tile, unsettled))
+    List.filled_by(@items().size.ceil_div(tile_size), tile => @plan_tile(revision, tile, unsettled))
   revision
 }
 
@@ -119,7 +120,7 @@ fn Sieve.plan_tile(self, revision: Revision, tile: Size, unsettled: BitSet) -> T
   var plan = TilePlan {}
   unsettled.each_in(tile * tile_size, (tile + 1) * tile_size, slot => {
     var route = @inherited_route(revision, slot)
-    revision.router.complete(edit route, @items[slot])
+    revision.router.complete(edit route, @store.item(slot))
     plan.rerouted.push(Shift { slot, from: @winners[slot], to: route.winner })
     plan.rows.extend(route.failed)
     plan.rules_evaluated += route.rules_evaluated
@@ -163,7 +164,7 @@ pub fn Sieve.shifts(self, revision: Revision) -> List<Shift> {
 
 pub fn Sieve.revise(edit self, take revision: Revision) {
   claim @rules == old revision.rules and @fallback == old @fallback
-  claim identical(@items, old @items)
+  claim identical(@items(), old @items())
 
   @revise_evidence(revision)
   @revise_winners(revision)
@@ -183,7 +184,7 @@ fn Sieve.revise_evidence(edit self, revision: Revision) {
       or transfer.bits != used.bits_in(transfer.to_word)
   )
 
-  size = @items.size
+  size = @items().size
   @evidence.fit(max(width, @router.layout.width()))
   @evidence.edit_tiles((position, edit tile) => {
     plan = revision.tiles.get(position) else return

@@ -6,13 +6,15 @@
 // isn't known yet counts as failed, and its field is probed only if a carry stops at it.
 
 import ./layout { Layout, set_bit }
-import ./matching { Fields, Rule }
+import ./matching { Rule }
 import ./probe { Mask, PlacedTest, Probe, add_mask, mask_width, no_tests }
+import ./store { Item, Store, code_of, uncommon, value_in }
 
 internal type Router {
   internal readonly layout: Layout,
   panels: List<Panel>,
   readers: Map<Text, List<Reading>>,
+  codes_learned: Size = 0,  // The store's `codes_made`, when it was last looked at.
 }
 
 const panel_size = mask_width * 64
@@ -21,9 +23,14 @@ const panel_size = mask_width * 64
 // panels.
 type Panel {
   probes: List<Probe>,
+  columns: List<Size?>,  // For each probe, the store's column, if it's known to have one.
   probes_by_bit: List<u16>,
   untested: Mask,  // The bits of the rules that have no tests.
+  shortcuts: List<Shortcut>,
 }
+
+// A probe's answers for the codes of its column. Any code beyond these has to be probed.
+type Shortcut { probe: Size, column: Size, passed_by: List<Mask> = [] }
 
 // The tests of one field, in one word of a row.
 internal data Reading { word: Size, bits: u64 }
@@ -68,12 +75,42 @@ fn Panel.new(tests: Map<Str, List<PlacedTest>>) -> Panel {
     probes.push(Probe.new(field, placed))
   }
 
-  Panel { probes, probes_by_bit, untested: no_tests }
+  Panel {
+    columns: List.filled(probes.size, none),
+    probes,
+    probes_by_bit,
+    untested: no_tests,
+    shortcuts: [],
+  }
 }
 
 fn add_reading(edit readings: List<Reading>, bit: Size) {
   if readings.last()?.word != bit / 64 { readings.push(Reading { word: bit / 64, bits: 0 }) }
   readings[readings.size - 1].bits |= u64(1) << (bit % 64)
+}
+
+// Works out the answers for the common values that are new in a store.
+internal fn Router.learn(edit self, store: Store) {
+  if @codes_learned == store.codes_made { return }
+
+  for edit panel in @panels { panel.learn(store) }
+  @codes_learned = store.codes_made
+}
+
+fn Panel.learn(edit self, store: Store) {
+  for at, probe in @probes {
+    if @columns[at] is none and store.column_of(probe.field) is some(column) {
+      @columns[at] = column
+      @shortcuts.push(Shortcut { probe: at, column })
+    }
+  }
+
+  for edit shortcut in @shortcuts {
+    column = store.columns[shortcut.column]
+    for code in shortcut.passed_by.size..column.code_count() {
+      shortcut.passed_by.push(@probes[shortcut.probe].passed_by(column.value_of(code)))
+    }
+  }
 }
 
 // Returns none if no rule tests the field.
@@ -113,12 +150,22 @@ internal fn Route.forget(edit self, layout: Layout, readings: [Reading]) -> Bool
 
 // Completes a route, by evaluating the rules that it reaches and has no verdict of. What it holds
 // for the rules after its winner then means nothing.
-internal simd fn Router.complete(self, edit route: Route, fields: Fields) {
+internal simd fn Router.complete(self, edit route: Route, item: Item) {
   ahead = @layout.span_before(route.winner)
   var carry: u64 = 0
   for number, panel in @panels {
-    var passing = panel.untested, known = panel.untested
     first = number * mask_width
+    if first >= ahead.end_word() { return }
+
+    var passing = panel.untested, known = panel.untested
+    for shortcut in panel.shortcuts {
+      code = code_of(item.cell(shortcut.column))
+      if code != uncommon and code < shortcut.passed_by.size {
+        add_mask(edit passing, shortcut.passed_by[code])
+        add_mask(edit known, panel.probes[shortcut.probe].tests)
+      }
+    }
+
     for word in first..min(first + mask_width, ahead.end_word()) {
       ends = @layout.ends[word]
       blank = @layout.blank_rules(route.failed, word) & ahead.bits_in(word)
@@ -131,8 +178,10 @@ internal simd fn Router.complete(self, edit route: Route, fields: Fields) {
         failures = sum & ~passed & reached
         unknown = failures & ~known[word - first]
         if unknown != 0 {
-          probe = panel.probes[panel.probes_by_bit[(word - first) * 64 + unknown.trailing_zeros()]]
-          add_mask(edit passing, probe.passed_by(fields.get(probe.field)))
+          at = panel.probes_by_bit[(word - first) * 64 + unknown.trailing_zeros()]
+          probe = panel.probes[at]
+          value = value_in(item.fields, item.cell(panel.columns[at]), probe.field)
+          add_mask(edit passing, probe.passed_by(value))
           add_mask(edit known, probe.tests)
           continue
         }

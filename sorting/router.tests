@@ -1,4 +1,5 @@
-import ./matching { Test }
+import ./matching { Fields, Test }
+import ./store { loose_item }
 
 // Each rule has this many tests that the items here pass, and then the given ones.
 fn rules_of(padding: Size, tests: [List<Test>]) -> List<Rule> {
@@ -12,7 +13,7 @@ fn item(names: [Str]) -> Fields { Map.of(names, name => (copy name, :flag(true))
 
 fn fresh_route(router: Router, fields: Fields) -> Route {
   var route = router.blank_route()
-  router.complete(edit route, fields)
+  router.complete(edit route, loose_item(fields))
   route
 }
 
@@ -38,7 +39,7 @@ test "only the rules whose verdicts were forgotten are evaluated again" {
   expect router.readings_of("e") is none
   expect not route.forget(router.layout, router.readings_of("d") else [])
   expect route.forget(router.layout, router.readings_of("a") else [])
-  router.complete(edit route, item([]))
+  router.complete(edit route, loose_item(item([])))
 
   // It now fails the first rule's "a" too, but is remembered to fail its "b".
   expect (route.winner, route.rules_evaluated) == (4, 2)

@@ -9,14 +9,15 @@ import ./evidence { Evidence, rearrange, tile_size, write_row }
 import ./layout { Layout, Transfer, add_transfer }
 import ./matching { Fields, Rule, Value, first_match }
 import ./pins { Pins }
-import ./router { Reading, Route, Router }
+import ./router { Route, Router }
+import ./store { Store, loose_item }
 
 // An item's *winner* is the position of the rule that it matches. The position after the last rule
 // stands for the fallback, and the one after that for a pin.
 pub type Sieve {
   pub readonly fallback: Text,
   pub readonly rules: List<Rule>,
-  pub readonly items: List<Fields>,
+  store: Store,
   winners: List<u32>,
   won: List<Members>,  // The index of the winners. There is one for each rule, and the fallback.
   evidence: Evidence,
@@ -30,13 +31,24 @@ type Members { slots: BitSet = BitSet.new(), count: Int = 0 }
 pub data Recheck { from: Size, to: Size, rules_evaluated: Size }
 
 pub fn Sieve.new(take fallback: Text, take rules: List<Rule>) -> Sieve {
-  claim result.fallback == fallback and result.rules == rules and result.items.is_empty()
+  claim result.fallback == fallback and result.rules == rules and result.items().is_empty()
 
   router = Router.new(rules)
   won = List.filled(rules.size + 1, Members {})
   evidence = Evidence.new(router.layout.width())
-  Sieve { fallback, rules, items: [], winners: [], won, evidence, pins: Pins.new(), router }
+  Sieve {
+    fallback,
+    rules,
+    store: Store.new(),
+    winners: [],
+    won,
+    evidence,
+    pins: Pins.new(),
+    router,
+  }
 }
+
+pub fn Sieve.items(self) -> [Fields] { @store.items }
 
 fn Sieve.pinned(self) -> Size { @rules.size + 1 }
 
@@ -85,7 +97,7 @@ fn Sieve.recall(self, slot: Size) -> Route {
 // The way down the rules of an item that has no evidence.
 pub fn Sieve.fresh_route(self, fields: Fields) -> Route {
   var route = @router.blank_route()
-  @router.complete(edit route, fields)
+  @router.complete(edit route, loose_item(fields))
   route
 }
 
@@ -95,7 +107,7 @@ fn Sieve.outdated(self, slot: Size, fields: Fields) -> Route? {
   if @winners[slot] == @pinned() { return none }
 
   var route = @recall(slot), is_mentioned = false
-  each_difference(@items[slot], fields, name => {
+  each_difference(@store.items[slot], fields, name => {
     if @router.readings_of(name) is some(readings) and route.forget(@router.layout, readings) {
       is_mentioned = true
     }
@@ -118,14 +130,14 @@ fn each_difference(before: Fields, after: Fields, visit: fn(Str)) {
 // Returns what `replace` would.
 pub fn Sieve.preview_replace(self, slot: Size, fields: Fields) -> Recheck? {
   var route = try @outdated(slot, fields)
-  @router.complete(edit route, fields)
+  @router.complete(edit route, loose_item(fields))
   Recheck { from: @winners[slot], to: route.winner, rules_evaluated: route.rules_evaluated }
 }
 
 // Adds an item in the slot after the last.
 pub fn Sieve.push(edit self, take fields: Fields) -> Recheck {
-  slot = @items.size
-  @items.push(fields)
+  slot = @store.items.size
+  @store.push(fields)
   @winners.push(u32(@pinned()))
   @evidence.open(slot)
   @reroute(slot, @router.blank_route())
@@ -134,20 +146,16 @@ pub fn Sieve.push(edit self, take fields: Fields) -> Recheck {
 // Gives an item other fields. Like the next two, this returns none if it rechecks nothing.
 pub fn Sieve.replace(edit self, slot: Size, take fields: Fields) -> Recheck? {
   route = @outdated(slot, fields)
-  @items[slot] = fields
+  @store.replace(slot, fields)
   @reroute(slot, try route)
 }
 
-pub fn Sieve.set_field(edit self, slot: Size, take name: Text, take value: Value) -> Recheck? {
-  if @items[slot].get(name) == value { return none }
-  route = @outdated_by(slot, name)
-  @items[slot].put(name, value)
-  @reroute(slot, try route)
+pub fn Sieve.set_field(edit self, slot: Size, name: Str, take value: Value) -> Recheck? {
+  if @store.set(slot, name, value) { @reroute(slot, try @outdated_by(slot, name)) } else { none }
 }
 
 pub fn Sieve.clear_field(edit self, slot: Size, name: Str) -> Recheck? {
-  _ = try @items[slot].swap_remove(name)
-  @reroute(slot, try @outdated_by(slot, name))
+  if @store.clear(slot, name) { @reroute(slot, try @outdated_by(slot, name)) } else { none }
 }
 
 // What's still known about an item once a field changes, or none if its evidence doesn't mention
@@ -162,7 +170,8 @@ fn Sieve.outdated_by(self, slot: Size, name: Str) -> Route? {
 
 // Completes an item's route, and remembers it.
 fn Sieve.reroute(edit self, slot: Size, take route: Route) -> Recheck {
-  @router.complete(edit route, @items[slot])
+  @router.learn(@store)
+  @router.complete(edit route, @store.item(slot))
   @evidence.write(slot, route.failed[..@router.layout.span_before(route.winner).end_word()])
   from = @winners[slot]
   @set_winner(slot, route.winner)
@@ -201,12 +210,12 @@ pub fn Sieve.unpin(edit self, slot: Size) -> (Text, Recheck)? {
 
 // Removes an item. The last one takes over its slot, along with its own evidence.
 pub fn Sieve.swap_remove(edit self, slot: Size) {
-  last = @items.size - 1
+  last = @store.items.size - 1
   if @winners[slot] == @pinned() { _ = @pins.remove(slot) }
   if @pins.remove(last) is some(bucket) { @pins.add(slot, bucket) }
   @set_winner(slot, @winners[last])
   @set_winner(last, @pinned())
   @winners.pop()
   @evidence.copy_row(last, slot)
-  @items.swap_remove(slot)
+  @store.swap_remove(slot)
 }

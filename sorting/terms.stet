@@ -5,10 +5,11 @@ part of sieve
 // Whether the winners are a fresh evaluation's, the evidence is true, and the index agrees with it.
 pub spec fn Sieve.is_sound(self) -> Bool {
   identical(@router.layout, Layout.new(@rules))
-    and @winners.size == @items.size
+    and @store.is_sound()
+    and @winners.size == @store.items.size
     and @won.size == @rules.size + 1
-    and @evidence.has_room(@items.size, @router.layout.width())
-    and (every slot in 0..@items.size { @is_explained(slot) })
+    and @evidence.has_room(@store.items.size, @router.layout.width())
+    and (every slot in 0..@store.items.size { @is_explained(slot) })
     and every winner, members in @won {
       members.count == members.slots.count()
         and members.count == @winners.count(each => each == winner)
@@ -19,10 +20,10 @@ pub spec fn Sieve.is_sound(self) -> Bool {
 spec fn Sieve.is_explained(self, slot: Size) -> Bool {
   if @pins.bucket_of(slot) is not none { return @winners[slot] == @pinned() }
 
-  @winners[slot] == first_match(@rules, @items[slot])
+  @winners[slot] == first_match(@rules, @store.items[slot])
     and @failed_tests(slot).size == @winners[slot]
     and every position, test in @failed_tests(slot) {
-      @rules[position].tests.get(test)?.passes(@items[slot]) == false
+      @rules[position].tests.get(test)?.passes(@store.items[slot]) == false
     }
 }
 

@@ -1,0 +1,48 @@
+type Slot = Int where 0 <= it < 3
+type Name = Int where 0 <= it < 45
+
+type Step =
+  | put(Slot, List<(Name, Value)>)
+  | set(Slot, Name, Value)
+  | clear(Slot, Name)
+  | remove(Slot)
+
+fn expect_agreement(store: Store, model: [Fields]) {
+  expect store.items.map(fields => fields.entry_list()) == model.map(fields => fields.entry_list())
+  expect store.is_sound()
+}
+
+test "the cells follow the items' edits" (steps: List<Step>) {
+  first: Fields = Map.of_pairs(List.filled_by(each(1, 40), name => ("{name}", :number(0))))
+  var store = Store.new(), model = List.filled(3, first)
+  for fields in model { store.push(fields) }
+  for step in steps {
+    match step {
+      :put(slot, pairs) => {
+        model[slot] = Map.of(pairs, ((name, value)) => ("{name}", value))
+        store.replace(slot, model[slot])
+      }
+      :set(slot, name, value) =>
+        expect store.set(slot, "{name}", value) == (model[slot].put("{name}", value) != value)
+      :clear(slot, name) =>
+        expect store.clear(slot, "{name}") == (model[slot].swap_remove("{name}") is not none)
+      :remove(slot) => {
+        store.swap_remove(slot)
+        store.push(first)
+        model.swap_remove(slot)
+        model.push(first)
+      }
+    }
+
+    expect_agreement(store, model)
+  }
+}
+
+test "a value is still known to be unchanged once the field has had too many to give them codes" {
+  var store = Store.new()
+  for number in 0..max_common_values + 5 { store.push(Map.of_pairs([("n", :number(number))])) }
+  slot = each(0, max_common_values + 1)
+  expect not store.set(slot, "n", :number(slot)) and store.set(slot, "n", :number(7))
+  expect not store.set(slot, "n", :number(7))
+  expect store.is_sound()
+}
