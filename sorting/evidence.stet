@@ -43,6 +43,11 @@ internal fn Evidence.write(edit self, slot: Size, row: [u64]) {
   for word, bits in row { @words[start + word * tile_size] = bits }
 }
 
+// One word of each row of a tile.
+internal fn Evidence.column(self, tile: Size, word: Size) -> [u64] {
+  @words.chunk(tile * @stride + word, tile_size)
+}
+
 internal fn Evidence.copy_row(edit self, from: Size, to: Size) {
   for word in 0..@stride { @words[@index(to, word)] = @words[@index(from, word)] }
 }
@@ -77,23 +82,18 @@ internal fn Evidence.edit_tiles(edit self, edit_tile: fn(Size, edit [u64])) {
   for tile in 0..@words.size / size { edit_tile(tile, edit @words.chunk(tile, size)) }
 }
 
-// Rebuilds each column that the transfers lead to, for a tile's first few slots. The transfers are
-// in the order of those columns.
-internal fn rearrange(edit tile: [u64], count: Size, transfers: [Transfer]) {
-  groups = transfers.chunks_by(transfer => transfer.to_word)
-  var rebuilt = List.filled(groups.size * count, u64(0))
-  for at, group in groups {
-    for transfer in group {
-      transfer_column(
-        column(tile, transfer.from_word, count),
-        transfer,
-        edit rebuilt.chunk(at, count),
-      )
+// Rebuilds some columns from the transfers that lead to each, for a tile's first few slots.
+internal fn rearrange(edit tile: [u64], count: Size, columns: Map<Size, List<Transfer>>) {
+  var rebuilt = List.filled(columns.size * count, u64(0))
+  for at in 0..columns.size {
+    for transfer in columns.value_at(at) {
+      from = column(tile, transfer.from_word, count)
+      transfer_column(from, transfer, edit rebuilt.chunk(at, count))
     }
   }
 
-  for at, group in groups {
-    start = group[0].to_word * tile_size
+  for at in 0..columns.size {
+    start = columns.key_at(at) * tile_size
     tile[start..start + count].copy_from(rebuilt.chunk(at, count))
   }
 }
@@ -111,4 +111,14 @@ simd fn transfer_column(from: [u64], transfer: Transfer, edit to: [u64]) {
 // Replaces the row of the slot at an offset in a tile.
 internal fn write_row(edit tile: [u64], offset: Size, row: [u64]) {
   for word, bits in row { tile[word * tile_size + offset] = bits }
+}
+
+// Has some slots of a tile fail the test at a bit, and no other of its rule's span.
+internal fn write_failures(edit tile: [u64], offsets: [u16], span: Span, bit: Size) {
+  for word in span.first_word()..span.end_word() {
+    others = ~span.bits_in(word)
+    failure = if word == bit / 64 { u64(1) << (bit % 64) } else { 0 }
+    edit words = tile.chunk(word, tile_size)
+    for offset in offsets { words[offset] = (words[offset] & others) | failure }
+  }
 }

@@ -39,8 +39,10 @@ fn Condition.is_true_of(self, value: Value) -> Bool {
 }
 
 // No condition is true of a missing field, so an item that lacks it passes only a negated test.
-pub fn Test.passes(self, fields: Fields) -> Bool {
-  is_met = fields.get(@field) is some(value) and @condition.is_true_of(value)
+pub fn Test.passes(self, fields: Fields) -> Bool { @passes_value(fields.get(@field)) }
+
+internal fn Test.passes_value(self, found: read Value?) -> Bool {
+  is_met = found is some(value) and @condition.is_true_of(value)
   is_met != @is_negated
 }
 

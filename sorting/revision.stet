@@ -2,7 +2,7 @@
 // plan only writes. So a preview is just a plan that's thrown away.
 //
 // A rule inherits what's still true of the evidence for its *namesake*, the old rule of that name.
-// That settles most items just by their old winner, and only the rest are looked at.
+// That settles most items just by their old winner, and only the rest are looked at (survey.stet).
 
 part of sieve
 
@@ -12,13 +12,16 @@ pub type Revision {
   router: Router,
   heirs: List<Size?>,         // For each old winner, the new one that inherits its items.
   transfers: List<Transfer>,  // The inherited failures, in the order of their new bits.
+  challenger: Size?,
   tiles: List<TilePlan>,
 }
 
 // What becomes of the items of one tile.
 type TilePlan {
+  captured: List<Shift> = [],      // The items that the challenger wins.
+  failures: List<List<u16>> = [],  // For each of its tests, the offsets of those that fail it.
   rerouted: List<Shift> = [],
-  rows: List<u64> = [],  // The new evidence for those.
+  rows: List<u64> = [],  // The new evidence for the rerouted items.
   rules_evaluated: Size = 0,
 }
 
@@ -29,19 +32,15 @@ pub fn Sieve.plan_revision(self, take rules: List<Rule>) -> Revision {
   claim result.rules == old rules
 
   namesakes = @namesakes(rules)
-  var revision = Revision {
-    router: Router.new(rules),
-    heirs: @heirs(rules, namesakes),
-    transfers: [],
-    tiles: [],
-    rules,
-  }
-
-  revision.router.learn(@store)
-  revision.transfers = @transfers(revision, namesakes)
-  unsettled = @unsettled(revision, namesakes)
+  var router = Router.new(rules)
+  router.learn(@store)
+  heirs = @heirs(rules, namesakes)
+  transfers = @transfers(rules, router.layout, namesakes)
+  survey = @survey(rules, namesakes, heirs)
+  challenger = survey.challenger?.position
+  var revision = Revision { rules, router, heirs, transfers, challenger, tiles: [] }
   revision.tiles =
-    List.filled_by(@items().size.ceil_div(tile_size), tile => @plan_tile(revision, tile, unsettled))
+    List.filled_by(@items().size.ceil_div(tile_size), tile => @plan_tile(revision, survey, tile))
   revision
 }
 
@@ -70,13 +69,13 @@ fn has_all(rule: Rule, other: Rule) -> Bool {
 }
 
 // A failure holds if its test is still there. Of two equal tests, only the first is ever named.
-fn Sieve.transfers(self, revision: Revision, namesakes: [Size?]) -> List<Transfer> {
+fn Sieve.transfers(self, rules: [Rule], layout: Layout, namesakes: [Size?]) -> List<Transfer> {
   var transfers = List<Transfer>()
-  for position, rule in revision.rules {
+  for position, rule in rules {
     namesake = namesakes[position] else continue
     old_tests = @rules[namesake].tests
     from = @router.layout.span_of(namesake).from
-    to = revision.router.layout.span_of(position).from
+    to = layout.span_of(position).from
     is_same = rule.tests == old_tests
     for at, test in rule.tests {
       if is_same {
@@ -90,35 +89,21 @@ fn Sieve.transfers(self, revision: Revision, namesakes: [Size?]) -> List<Transfe
   transfers
 }
 
-// The items that may change buckets, or need more evidence. An item is settled if its winner has an
-// heir with the same bucket, and it's known to fail every rule before that.
-fn Sieve.unsettled(self, revision: Revision, namesakes: [Size?]) -> BitSet {
-  // For each new position, the first old winner whose items are known to fail all of the rules
-  // before it.
-  var first_settled: List<Size> = [0]
-  for position, rule in revision.rules {
-    rejects_from = match namesakes[position] {
-      some(namesake) if has_all(rule, @rules[namesake]) => namesake + 1
-      else => @won.size
-    }
-
-    first_settled.push(max(first_settled[position], rejects_from))
-  }
-
-  var slots = BitSet.new()
-  for winner, members in @won {
-    is_settled = revision.heirs[winner] is some(heir)
-      and winner >= first_settled[heir]
-      and @bucket_at(winner) == revision.bucket_at(heir, @fallback)
-    if not is_settled { slots.add_all(members.slots) }
-  }
-
-  slots
-}
-
-fn Sieve.plan_tile(self, revision: Revision, tile: Size, unsettled: BitSet) -> TilePlan {
+fn Sieve.plan_tile(self, revision: Revision, survey: Survey, tile: Size) -> TilePlan {
   var plan = TilePlan {}
-  unsettled.each_in(tile * tile_size, (tile + 1) * tile_size, slot => {
+  start = tile * tile_size
+  if survey.challenger is some(challenger) {
+    var offsets = @challenged(challenger, tile)
+    plan.rules_evaluated = offsets.size
+    plan.failures = challenger.challenge.run(@store, start, edit offsets)
+    plan.captured = offsets.map(offset => Shift {
+      slot: start + offset,
+      from: @winners[start + offset],
+      to: challenger.position,
+    })
+  }
+
+  survey.unsettled.each_in(start, start + tile_size, slot => {
     var route = @inherited_route(revision, slot)
     revision.router.complete(edit route, @store.item(slot))
     plan.rerouted.push(Shift { slot, from: @winners[slot], to: route.winner })
@@ -145,15 +130,23 @@ pub fn Revision.bucket_at(self, winner: Size, fallback: Str) -> Str {
   bucket_among(@rules, winner, fallback)
 }
 
+fn TilePlan.each_shift(self, visit: fn(Shift)) {
+  for shift in @captured { visit(shift) }
+  for shift in @rerouted { visit(shift) }
+}
+
 pub fn Revision.rules_evaluated(self) -> Size { @tiles.sum(tile => tile.rules_evaluated) }
 
 // The items that change buckets. Those that the edited rules win come first, by their winners.
 pub fn Sieve.shifts(self, revision: Revision) -> List<Shift> {
   var shifts = List<Shift>()
   for tile in revision.tiles {
-    for shift in tile.rerouted {
+    start = shifts.size
+    tile.each_shift(shift => {
       if @bucket_at(shift.from) != revision.bucket_at(shift.to, @fallback) { shifts.push(shift) }
-    }
+    })
+
+    if not tile.rerouted.is_empty() { shifts[start..].sort_by(shift => shift.slot) }
   }
 
   shared = @rules.common_prefix(revision.rules).size
@@ -176,19 +169,17 @@ fn Sieve.revise_evidence(edit self, revision: Revision) {
   layout = revision.router.layout
   width = layout.width()
 
-  // A column is left alone if all of the bits that it needs are there already.
-  used = layout.span_before(layout.rule_count())
-  transfers = revision.transfers.filter(
-    transfer => transfer.from_word != transfer.to_word
-      or transfer.rotation != 0
-      or transfer.bits != used.bits_in(transfer.to_word)
-  )
-
+  columns = changed_columns(layout, revision.transfers)
   size = @items().size
   @evidence.fit(max(width, @router.layout.width()))
   @evidence.edit_tiles((position, edit tile) => {
     plan = revision.tiles.get(position) else return
-    rearrange(edit tile, min(size - position * tile_size, tile_size), transfers)
+    rearrange(edit tile, min(size - position * tile_size, tile_size), columns)
+    if revision.challenger is some(challenger) {
+      span = layout.span_of(challenger)
+      for at, offsets in plan.failures { write_failures(edit tile, offsets, span, span.from + at) }
+    }
+
     for at, shift in plan.rerouted {
       write_row(edit tile, shift.slot % tile_size, plan.rows.chunk(at, width))
     }
@@ -197,9 +188,21 @@ fn Sieve.revise_evidence(edit self, revision: Revision) {
   @evidence.fit(width)
 }
 
+// A column is left alone only if all of its bits are in place. One with no transfers is cleared.
+fn changed_columns(layout: Layout, transfers: [Transfer]) -> Map<Size, List<Transfer>> {
+  var columns = transfers.group_by(transfer => transfer.to_word)
+  used = layout.span_before(layout.rule_count())
+  for word in 0..layout.width() {
+    in_place = Transfer { from_word: word, to_word: word, bits: used.bits_in(word), rotation: 0 }
+    if columns.get_or_insert(word, []) == [in_place] { columns.swap_remove(word) }
+  }
+
+  columns
+}
+
 fn Sieve.revise_winners(edit self, revision: Revision) {
   for tile in revision.tiles {
-    for shift in tile.rerouted { @won[shift.from].remove(shift.slot) }
+    tile.each_shift(shift => @won[shift.from].remove(shift.slot))
   }
 
   // A winner with no heir has no items left by now.
@@ -213,10 +216,10 @@ fn Sieve.revise_winners(edit self, revision: Revision) {
   for edit winner in @winners { winner = renumbered[winner] }
 
   for tile in revision.tiles {
-    for shift in tile.rerouted {
+    tile.each_shift(shift => {
       won[shift.to].add(shift.slot)
       @winners[shift.slot] = u32(shift.to)
-    }
+    })
   }
 
   @won = won

@@ -2,11 +2,12 @@
 // until one wins it, and leaves a failed test behind at each of the others. A pinned item meets no
 // rule, and so it has no evidence.
 
-part revision, terms
+part revision, survey, terms
 
 import bitset { BitSet }
-import ./evidence { Evidence, rearrange, tile_size, write_row }
-import ./layout { Layout, Transfer, add_transfer }
+import ./challenge { Challenge }
+import ./evidence { Evidence, rearrange, tile_size, write_failures, write_row }
+import ./layout { Layout, Transfer, add_transfer, set_bit }
 import ./matching { Fields, Rule, Value, first_match }
 import ./pins { Pins }
 import ./router { Route, Router }

@@ -9,6 +9,9 @@ const max_columns = 32
 const max_common_values = 1024
 const max_common_size = 64
 
+// The processor fetches the rest of a longer text by itself.
+const max_prefetch = 320
+
 // A *code* is a common value's number, or one of these.
 internal const missing = 0
 internal const uncommon = 1
@@ -74,6 +77,17 @@ internal fn value_in(fields: Fields, cell: Cell, name: Str) -> edit Value? {
     fields.get(name)
   } else {
     fields.value_at(position_of(cell))
+  }
+}
+
+// Starts to fetch what a value holds.
+internal inline fn prefetch_value(value: Value) {
+  match value {
+    :text(text) => {
+      for at in 0..min(text.size, max_prefetch) by 64 { text.bytes.prefetch(at) }
+    }
+    :tags(tags) => tags.prefetch(0)
+    :number(_) | :flag(_) => {}
   }
 }
 

@@ -73,6 +73,14 @@ test "adding a test rechecks only the rule's own items" {
     == outcome([moved("slides", "Work", "Large")], evaluated: 3)
 }
 
+test "a failure is still remembered once its rule has gained very many tests" {
+  var sorter = mailbox()
+  before = sorter.explain("note")
+  tests = List.filled(200, must("size", :exists)) + urgent().tests
+  expect sorter.apply(:replace_rule(Rule { ..urgent(), tests })) == outcome([], evaluated: 1)
+  expect sorter.explain("note") == before
+}
+
 test "an item that another rule wins for the same bucket hasn't moved" {
   var sorter = mailbox()
   expect sorter.apply(:add_rule(Rule { ..work(), name: "office" }, :before("work"))).moves == []
