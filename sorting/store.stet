@@ -114,7 +114,15 @@ fn Store.fill(edit self, slot: Size, take fields: Fields) {
     expected = column + 1
   }
 
+  fields.shrink_to_fit()
   @items[slot] = fields
+}
+
+// A full Map doubles its room, which would mostly go unused. A large one has to keep it, or each
+// new field would copy all the others.
+fn add_field(edit fields: Fields, name: Str, take value: Value) {
+  fields[name] = value
+  if fields.size <= far_position { fields.shrink_to_fit() }
 }
 
 fn Store.claim_column(edit self, name: Str) -> Size? {
@@ -164,7 +172,7 @@ internal fn Store.set(edit self, slot: Size, name: Str, take value: Value) -> Bo
     cell = cell_for(code, position_of(cell))
   } else {
     cell = cell_for(code, fields.size)
-    fields[name] = value
+    add_field(edit fields, name, value)
   }
 
   true
