@@ -5,8 +5,11 @@ pub module
 
 part terms
 
+import parallel
 import ./sorting/matching { first_match }
 import ./sorting/sieve { Recheck, Revision, Sieve }
+
+const min_parallel = 1000
 
 pub type Value = matching.Value
 pub type Fields = matching.Fields
@@ -200,7 +203,7 @@ pub fn Sorter.items_in(self, bucket: Str) -> List<K> {
     every earlier in 0..at { result[earlier] != key }
   }
 
-  @sieve.slots_in(bucket).map(slot => copy @keys.key_at(slot))
+  map_many(@sieve.slots_in(bucket), slot => copy @keys.key_at(slot))
 }
 
 // How many items each bucket has, including the empty buckets of rules and the fallback.
@@ -290,7 +293,7 @@ fn Sorter.recheck_outcome(self, take key: K, recheck: Recheck?) -> Outcome<K> {
 }
 
 fn Sorter.revision_outcome(self, revision: Revision) -> Outcome<K> {
-  moves = @sieve.shifts(revision).map(shift => Move<K> {
+  moves = map_many(@sieve.shifts(revision), shift => Move<K> {
     key: @keys.key_at(shift.slot),
     from: @sieve.bucket_at(shift.from),
     to: revision.bucket_at(shift.to, @fallback()),
@@ -310,6 +313,12 @@ fn Sorter.set_rules(edit self, take rules: List<Rule>) -> Outcome<K> fails Refus
   moved = @revision_outcome(revision)
   @sieve.revise(revision)
   moved
+}
+
+// Copying a key mostly waits for memory, which other cores can do too, if there are enough keys to
+// be worth waking them.
+fn map_many<T, U>(items: [T], convert: pure fn(T) -> U) -> List<U> {
+  if items.size < min_parallel { items.map(convert) } else { parallel.map(items, convert) }
 }
 
 fn with_added(take rules: List<Rule>, take rule: Rule, place: Place) -> List<Rule> fails Refusal {

@@ -76,10 +76,10 @@ internal fn Evidence.fit(edit self, width: Size) {
   @stride = stride
 }
 
-// Passes the position and the words of each tile to a function.
-internal fn Evidence.edit_tiles(edit self, edit_tile: fn(Size, edit [u64])) {
+// Passes the position and the words of each tile to a function, on several cores.
+internal fn Evidence.edit_tiles(edit self, edit_tile: pure fn(Size, edit [u64])) {
   size = @stride * tile_size
-  for tile in 0..@words.size / size { edit_tile(tile, edit @words.chunk(tile, size)) }
+  @words.parallel_chunks(size, (start, edit tile) => edit_tile(start / size, edit tile))
 }
 
 // Rebuilds some columns from the transfers that lead to each, for a tile's first few slots.

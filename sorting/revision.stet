@@ -39,8 +39,10 @@ pub fn Sieve.plan_revision(self, take rules: List<Rule>) -> Revision {
   survey = @survey(rules, namesakes, heirs)
   challenger = survey.challenger?.position
   var revision = Revision { rules, router, heirs, transfers, challenger, tiles: [] }
-  revision.tiles =
-    List.filled_by(@items().size.ceil_div(tile_size), tile => @plan_tile(revision, survey, tile))
+  revision.tiles = parallel.filled_by(
+    @items().size.ceil_div(tile_size),
+    tile => @plan_tile(revision, survey, tile),
+  )
   revision
 }
 
@@ -213,7 +215,9 @@ fn Sieve.revise_winners(edit self, revision: Revision) {
 
   pinned = u32(revision.rules.size + 1)
   renumbered = revision.heirs.map(heir => u32(heir else pinned)) + [pinned]
-  for edit winner in @winners { winner = renumbered[winner] }
+  @winners.parallel_chunks(64 * tile_size, (_, edit winners) => {
+    for edit winner in winners { winner = renumbered[winner] }
+  })
 
   for tile in revision.tiles {
     tile.each_shift(shift => {

@@ -5,6 +5,7 @@
 part revision, survey, terms
 
 import bitset { BitSet }
+import parallel
 import ./challenge { Challenge }
 import ./evidence { Evidence, rearrange, tile_size, write_failures, write_row }
 import ./layout { Layout, Transfer, add_transfer, set_bit }
