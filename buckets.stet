@@ -154,11 +154,13 @@ pub fn Sorter.apply(edit self, take change: Change<K>) -> ignorable Outcome<K> f
     :put_item(key, fields) => @put_item(key, fields)
     :remove_item(key) => @remove_item(key)
     :set_field(key, name, value) => {
-      recheck = @sieve.set_field(@slot_of(key), name, value)
+      field = @sieve.field(name, value)
+      recheck = @sieve.set_field(@slot_of(key), field, name, value)
       @recheck_outcome(key, recheck)
     }
     :clear_field(key, name) => {
-      recheck = @sieve.clear_field(@slot_of(key), name)
+      field = @sieve.field(name, none)
+      recheck = @sieve.clear_field(@slot_of(key), field, name)
       @recheck_outcome(key, recheck)
     }
     :pin(key, bucket) => @pin(key, bucket)

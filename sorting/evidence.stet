@@ -11,6 +11,9 @@ import ./layout { Span, Transfer }
 // This isn't a power of two, or the words of one row would compete for one set of the cache.
 internal const tile_size = 1000
 
+// An item often has no use for the end of a long row.
+const max_prefetch = 16
+
 // `stride` is how many columns each tile has room for.
 internal type Evidence { words: List<u64>, stride: Size }
 
@@ -27,6 +30,11 @@ fn Evidence.index(self, slot: Size, word: Size) -> Size {
 // Makes room for the slot after the last.
 internal fn Evidence.open(edit self, slot: Size) {
   if slot % tile_size == 0 { @words.grow_to(@index(slot + tile_size, 0), 0) }
+}
+
+internal inline fn Evidence.prefetch(self, slot: Size) {
+  start = @index(slot, 0)
+  for word in 0..min(@stride, max_prefetch) { @words.prefetch(start + word * tile_size) }
 }
 
 // Copies the start of a slot's row, as far as the end of a span.

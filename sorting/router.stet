@@ -8,7 +8,7 @@
 import ./layout { Layout, set_bit }
 import ./matching { Rule }
 import ./probe { Mask, PlacedTest, Probe, add_mask, mask_width, no_tests }
-import ./store { Item, Store, code_of, uncommon, value_in }
+import ./store { Item, Store, code_of, prefetch_value, uncommon, value_in }
 
 internal type Router {
   internal readonly layout: Layout,
@@ -113,8 +113,10 @@ fn Panel.learn(edit self, store: Store) {
   }
 }
 
-// Returns none if no rule tests the field.
-internal fn Router.readings_of(self, field: Str) -> [Reading]? { @readers.get(field) }
+// The number of a field among those that the rules test, if it's one of them.
+internal fn Router.tested_field(self, name: Str) -> Size? { @readers.position(name) }
+
+internal fn Router.readings_of(self, field: Size) -> [Reading] { @readers.value_at(field) }
 
 // The route of an item that nothing is known about.
 internal fn Router.blank_route(self) -> Route {
@@ -146,6 +148,18 @@ internal fn Route.forget(edit self, layout: Layout, readings: [Reading]) -> Bool
 
   if passes != 0 { @winner = layout.rule_count() }
   failures | passes != 0
+}
+
+// Starts to fetch the values that the first panel has no answers for.
+internal fn Router.prefetch(self, item: Item) {
+  panel = @panels.first() else return
+  for shortcut in panel.shortcuts {
+    cell = item.cell(shortcut.column)
+    if code_of(cell) == uncommon
+        and value_in(item.fields, cell, panel.probes[shortcut.probe].field) is some(value) {
+      prefetch_value(value)
+    }
+  }
 }
 
 // Completes a route, by evaluating the rules that it reaches and has no verdict of. What it holds

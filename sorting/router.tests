@@ -36,9 +36,9 @@ test "only the rules whose verdicts were forgotten are evaluated again" {
   route.know_winner(router.layout, route.winner)
   route.rules_evaluated = 0
 
-  expect router.readings_of("e") is none
-  expect not route.forget(router.layout, router.readings_of("d") else [])
-  expect route.forget(router.layout, router.readings_of("a") else [])
+  expect router.tested_field("e") is none
+  expect not route.forget(router.layout, router.readings_of(try router.tested_field("d")))
+  expect route.forget(router.layout, router.readings_of(try router.tested_field("a")))
   router.complete(edit route, loose_item(item([])))
 
   // It now fails the first rule's "a" too, but is remembered to fail its "b".

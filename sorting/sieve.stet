@@ -12,7 +12,7 @@ import ./layout { Layout, Transfer, add_transfer, set_bit }
 import ./matching { Fields, Rule, Value, first_match }
 import ./pins { Pins }
 import ./router { Route, Router }
-import ./store { Store, loose_item }
+import ./store { Coded, Store, loose_item }
 
 // An item's *winner* is the position of the rule that it matches. The position after the last rule
 // stands for the fallback, and the one after that for a pin.
@@ -110,7 +110,8 @@ fn Sieve.outdated(self, slot: Size, fields: Fields) -> Route? {
 
   var route = @recall(slot), is_mentioned = false
   each_difference(@store.items[slot], fields, name => {
-    if @router.readings_of(name) is some(readings) and route.forget(@router.layout, readings) {
+    if @router.tested_field(name) is some(field)
+        and route.forget(@router.layout, @router.readings_of(field)) {
       is_mentioned = true
     }
   })
@@ -147,27 +148,63 @@ pub fn Sieve.push(edit self, take fields: Fields) -> Recheck {
 
 // Gives an item other fields. Like the next two, this returns none if it rechecks nothing.
 pub fn Sieve.replace(edit self, slot: Size, take fields: Fields) -> Recheck? {
+  @prefetch_whole(slot)
   route = @outdated(slot, fields)
   @store.replace(slot, fields)
   @reroute(slot, try route)
 }
 
-pub fn Sieve.set_field(edit self, slot: Size, name: Str, take value: Value) -> Recheck? {
-  if @store.set(slot, name, value) { @reroute(slot, try @outdated_by(slot, name)) } else { none }
+// An edit of a field mostly waits for memory: first for its key, and then for its item. The
+// processor can overlap those waits only if there is little to do between them. So this is worked
+// out first.
+pub type Field { tested: Size?, coded: Coded? }
+
+pub fn Sieve.field(self, name: Str, value: read Value?) -> Field {
+  Field {
+    tested: @router.tested_field(name),
+    coded: if value is some(given) { @store.coded(name, given) } else { none },
+  }
 }
 
-pub fn Sieve.clear_field(edit self, slot: Size, name: Str) -> Recheck? {
-  if @store.clear(slot, name) { @reroute(slot, try @outdated_by(slot, name)) } else { none }
+pub inline fn Sieve.set_field(
+  edit self,
+  slot: Size,
+  field: Field,
+  name: Str,
+  take value: Value,
+) -> Recheck? {
+  @prefetch_for(slot, field)
+  if @store.set(slot, name, value, field.coded) { @recheck(slot, try field.tested) } else { none }
 }
 
-// What's still known about an item once a field changes, or none if its evidence doesn't mention
-// it.
-fn Sieve.outdated_by(self, slot: Size, name: Str) -> Route? {
-  readings = try @router.readings_of(name)
+pub fn Sieve.clear_field(edit self, slot: Size, field: Field, name: Str) -> Recheck? {
+  @prefetch_for(slot, field)
+  if @store.clear(slot, name) { @recheck(slot, try field.tested) } else { none }
+}
+
+inline fn Sieve.prefetch_for(self, slot: Size, field: Field) {
+  if field.tested is none { @winners.prefetch(slot) } else { @prefetch(slot) }
+}
+
+inline fn Sieve.prefetch(self, slot: Size) {
+  @winners.prefetch(slot)
+  @store.prefetch(slot)
+  @evidence.prefetch(slot)
+}
+
+fn Sieve.prefetch_whole(self, slot: Size) {
+  @prefetch(slot)
+  @store.prefetch_fields(slot)
+}
+
+// Routes an item again if its evidence mentions a field that has changed.
+fn Sieve.recheck(edit self, slot: Size, field: Size) -> Recheck? {
   if @winners[slot] == @pinned() { return none }
 
   var route = @recall(slot)
-  if route.forget(@router.layout, readings) { route } else { none }
+  if not route.forget(@router.layout, @router.readings_of(field)) { return none }
+  @router.prefetch(@store.item(slot))
+  @reroute(slot, route)
 }
 
 // Completes an item's route, and remembers it.
@@ -213,6 +250,8 @@ pub fn Sieve.unpin(edit self, slot: Size) -> (Text, Recheck)? {
 // Removes an item. The last one takes over its slot, along with its own evidence.
 pub fn Sieve.swap_remove(edit self, slot: Size) {
   last = @store.items.size - 1
+  @prefetch(last)
+  @prefetch_whole(slot)
   if @winners[slot] == @pinned() { _ = @pins.remove(slot) }
   if @pins.remove(last) is some(bucket) { @pins.add(slot, bucket) }
   @set_winner(slot, @winners[last])

@@ -12,6 +12,9 @@ const max_common_size = 64
 // The processor fetches the rest of a longer text by itself.
 const max_prefetch = 320
 
+// The allocator has no block smaller than this.
+const max_reused_size = 16
+
 // A *code* is a common value's number, or one of these.
 internal const missing = 0
 internal const uncommon = 1
@@ -80,6 +83,11 @@ internal fn value_in(fields: Fields, cell: Cell, name: Str) -> edit Value? {
   }
 }
 
+internal inline fn Store.prefetch(self, slot: Size) {
+  @items.prefetch(slot)
+  for column in @columns { column.cells.prefetch(slot) }
+}
+
 // Starts to fetch what a value holds.
 internal inline fn prefetch_value(value: Value) {
   match value {
@@ -88,6 +96,14 @@ internal inline fn prefetch_value(value: Value) {
     }
     :tags(tags) => tags.prefetch(0)
     :number(_) | :flag(_) => {}
+  }
+}
+
+// Starts to fetch all of an item's names and values.
+internal fn Store.prefetch_fields(self, slot: Size) {
+  for name, value in @items[slot] {
+    name.bytes.prefetch(0)
+    prefetch_value(value)
   }
 }
 
@@ -135,15 +151,19 @@ fn Store.claim_column(edit self, name: Str) -> Size? {
   @names.size - 1
 }
 
-// A field that has had too many values isn't worth looking any up for.
 fn Store.claim_code(edit self, column: Size, value: Value) -> Size {
-  edit common = @columns[column].common
-  if common.size == max_common_values or not is_small(value) { return uncommon }
-  if common.position(value) is some(position) { return first_common + position }
+  if @columns[column].code_for(value) is some(code) { return code }
 
-  common.add(value)
+  @columns[column].common.add(value)
   @codes_made += 1
-  first_common + common.size - 1
+  @columns[column].code_count() - 1
+}
+
+// Returns none if the value has yet to be given its code. A field that has had too many values
+// isn't worth looking any up for.
+inline fn Column.code_for(self, value: Value) -> Size? {
+  if @common.size == max_common_values or not is_small(value) { return uncommon }
+  first_common + try @common.position(value)
 }
 
 fn is_small(value: Value) -> Bool {
@@ -154,21 +174,41 @@ fn is_small(value: Value) -> Bool {
   }
 }
 
+// What can be worked out about a field's new value before its item has been found.
+internal data Coded { column: Size, code: Size }
+
+// Returns none if the field has no column, or the value no code.
+internal fn Store.coded(self, name: Str, value: Value) -> Coded? {
+  column = try @column_of(name)
+  Coded { column, code: try @columns[column].code_for(value) }
+}
+
+fn Store.claim(edit self, name: Str, value: Value) -> Coded? {
+  column = try @claim_column(name)
+  Coded { column, code: @claim_code(column, value) }
+}
+
 // Returns false if the field had that value already.
-internal fn Store.set(edit self, slot: Size, name: Str, take value: Value) -> Bool {
-  column = @claim_column(name) else {
+internal inline fn Store.set(
+  edit self,
+  slot: Size,
+  name: Str,
+  take value: Value,
+  coded: Coded?,
+) -> Bool {
+  Coded { column, code } = (coded else @claim(name, value)) else {
     if @items[slot].get(name) == value { return false }
     @items[slot][name] = value
     return true
   }
 
-  code = @claim_code(column, value)
   edit cell = @columns[column].cells[slot]
   edit fields = @items[slot]
   if edit value_in(edit fields, cell, name) is some(held) {
     are_common = min(code, code_of(cell)) >= first_common
-    if if are_common { code == code_of(cell) } else { held == value } { return false }
-    held = value
+    is_same = if are_common { code == code_of(cell) } else { held == value }
+    if is_same { return false }
+    overwrite(edit held, value)
     cell = cell_for(code, position_of(cell))
   } else {
     cell = cell_for(code, fields.size)
@@ -176,6 +216,19 @@ internal fn Store.set(edit self, slot: Size, name: Str, take value: Value) -> Bo
   }
 
   true
+}
+
+// Reusing a short text's memory keeps an item's parts together, and hands the allocator back a
+// block that's in the cache.
+inline fn overwrite(edit held: Value, take value: Value) {
+  if edit held is :text(text)
+      and value is :text(given)
+      and max(text.size, given.size) <= max_reused_size {
+    text.clear()
+    text.add(given)
+  } else {
+    held = value
+  }
 }
 
 // Returns false if the item didn't have the field.

@@ -7,6 +7,10 @@ type Step =
   | clear(Slot, Name)
   | remove(Slot)
 
+fn Store.set_plainly(edit self, slot: Size, name: Str, value: Value) -> Bool {
+  @set(slot, name, value, @coded(name, value))
+}
+
 fn expect_agreement(store: Store, model: [Fields]) {
   expect store.items.map(fields => fields.entry_list()) == model.map(fields => fields.entry_list())
   expect store.is_sound()
@@ -22,8 +26,8 @@ test "the cells follow the items' edits" (steps: List<Step>) {
         model[slot] = Map.of(pairs, ((name, value)) => ("{name}", value))
         store.replace(slot, model[slot])
       }
-      :set(slot, name, value) =>
-        expect store.set(slot, "{name}", value) == (model[slot].put("{name}", value) != value)
+      :set(slot, name, value) => expect store.set_plainly(slot, "{name}", value)
+        == (model[slot].put("{name}", value) != value)
       :clear(slot, name) =>
         expect store.clear(slot, "{name}") == (model[slot].swap_remove("{name}") is not none)
       :remove(slot) => {
@@ -42,7 +46,8 @@ test "a value is still known to be unchanged once the field has had too many to 
   var store = Store.new()
   for number in 0..max_common_values + 5 { store.push(Map.of_pairs([("n", :number(number))])) }
   slot = each(0, max_common_values + 1)
-  expect not store.set(slot, "n", :number(slot)) and store.set(slot, "n", :number(7))
-  expect not store.set(slot, "n", :number(7))
+  expect not store.set_plainly(slot, "n", :number(slot))
+    and store.set_plainly(slot, "n", :number(7))
+  expect not store.set_plainly(slot, "n", :number(7))
   expect store.is_sound()
 }
