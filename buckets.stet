@@ -7,9 +7,10 @@ part terms
 
 import parallel
 import ./sorting/matching { first_match }
-import ./sorting/sieve { Recheck, Revision, Sieve }
+import ./sorting/sieve { Recheck, Revision, Shift, Sieve }
 
-const min_parallel = 1000
+// Fewer than this aren't worth waking the other cores for.
+const min_parallel_moves = 1000
 
 pub type Value = matching.Value
 pub type Fields = matching.Fields
@@ -205,7 +206,7 @@ pub fn Sorter.items_in(self, bucket: Str) -> List<K> {
     every earlier in 0..at { result[earlier] != key }
   }
 
-  map_many(@sieve.slots_in(bucket), slot => copy @keys.key_at(slot))
+  @sieve.list_bucket(bucket, slots => @copy_keys(slots))
 }
 
 // How many items each bucket has, including the empty buckets of rules and the fallback.
@@ -244,6 +245,16 @@ pub fn Sorter.explain(self, key: K) -> Explanation? {
 
 fn Sorter.slot_of(self, key: K) -> Size fails Refusal {
   @keys.position(key) else fail :no_such_item
+}
+
+fn Sorter.copy_keys(self, slots: [Size]) -> List<K> {
+  // No two keys are equal, but comparing them brings them into the cache many at a time. Copying
+  // them would wait for just a few at once, and there is no way to prefetch a K.
+  for at in 1..slots.size by 2 {
+    if @keys.key_at(slots[at - 1]) == @keys.key_at(slots[at]) { panic("each slot has its own key") }
+  }
+
+  slots.map(slot => copy @keys.key_at(slot))
 }
 
 fn Sorter.preview_put(self, take key: K, fields: Fields) -> Outcome<K> {
@@ -295,13 +306,22 @@ fn Sorter.recheck_outcome(self, take key: K, recheck: Recheck?) -> Outcome<K> {
 }
 
 fn Sorter.revision_outcome(self, revision: Revision) -> Outcome<K> {
-  moves = map_many(@sieve.shifts(revision), shift => Move<K> {
+  shifts = @sieve.shifts(revision)
+  moves = if shifts.size < min_parallel_moves {
+    shifts.map(shift => @move_for(shift, revision))
+  } else {
+    parallel.map(shifts, shift => @move_for(shift, revision))
+  }
+
+  Outcome { moves, rules_evaluated: revision.rules_evaluated() }
+}
+
+fn Sorter.move_for(self, shift: Shift, revision: Revision) -> Move<K> {
+  Move {
     key: @keys.key_at(shift.slot),
     from: @sieve.bucket_at(shift.from),
     to: revision.bucket_at(shift.to, @fallback()),
-  })
-
-  Outcome { moves, rules_evaluated: revision.rules_evaluated() }
+  }
 }
 
 fn Sorter.preview_rules(self, take rules: List<Rule>) -> Outcome<K> fails Refusal {
@@ -315,12 +335,6 @@ fn Sorter.set_rules(edit self, take rules: List<Rule>) -> Outcome<K> fails Refus
   moved = @revision_outcome(revision)
   @sieve.revise(revision)
   moved
-}
-
-// Copying a key mostly waits for memory, which other cores can do too, if there are enough keys to
-// be worth waking them.
-fn map_many<T, U>(items: [T], convert: pure fn(T) -> U) -> List<U> {
-  if items.size < min_parallel { items.map(convert) } else { parallel.map(items, convert) }
 }
 
 fn with_added(take rules: List<Rule>, take rule: Rule, place: Place) -> List<Rule> fails Refusal {

@@ -14,6 +14,9 @@ import ./pins { Pins }
 import ./router { Route, Router }
 import ./store { Coded, Store, loose_item }
 
+// A bucket is listed this many words of its index at a time.
+const batch_words = 256
+
 // An item's *winner* is the position of the rule that it matches. The position after the last rule
 // stands for the fallback, and the one after that for a pin.
 pub type Sieve {
@@ -66,14 +69,49 @@ fn bucket_among(rules: [Rule], winner: Size, fallback: Str) -> Str {
   if winner == rules.size { fallback } else { rules[winner].bucket }
 }
 
-pub fn Sieve.slots_in(self, bucket: Str) -> List<Size> {
-  var slots = BitSet.new()
+// Passes a bucket's slots to a function in batches, on several cores, and joins its answers in
+// order.
+pub fn Sieve.list_bucket<T: Owned>(
+  self,
+  bucket: Str,
+  convert: pure fn([Size]) -> List<T>,
+) -> List<T> {
+  var pinned = BitSet.new()
+  @pins.each_in(bucket, slot => { pinned.add(slot) })
+  var sets: List<[u64]> = [pinned.key()]
   for winner, members in @won {
-    if members.count > 0 and @bucket_at(winner) == bucket { slots.add_all(members.slots) }
+    if members.count > 0 and @bucket_at(winner) == bucket { sets.push(members.slots.key()) }
   }
 
-  @pins.each_in(bucket, slot => { slots.add(slot) })
-  slots.list()
+  batches = parallel.filled_by(
+    @winners.size.ceil_div(64 * batch_words),
+    batch => convert(slots_in_batch(sets, batch)),
+  )
+  var all = List<T>()
+  all.reserve(batches.sum(batch => batch.size))
+  for batch in take batches { all.append(batch) }
+  all
+}
+
+simd fn slots_in_batch(sets: [[u64]], batch: Size) -> List<Size> {
+  first = batch * batch_words
+  var words = [u64(0); batch_words]
+  for set in sets {
+    if first >= set.size { continue }
+    for at, word in set[first..].first_items(batch_words) { words[at] |= word }
+  }
+
+  var slots = List<Size>()
+  slots.reserve(words.sum(word => word.count_ones()))
+  for at, word in words {
+    var bits = word
+    while bits != 0 {
+      slots.push((first + at) * 64 + bits.trailing_zeros())
+      bits &= bits - 1
+    }
+  }
+
+  slots
 }
 
 pub fn Sieve.counts(self) -> Map<Text, Int> {
