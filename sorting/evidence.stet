@@ -20,16 +20,17 @@ internal type Evidence { words: List<u64>, stride: Size }
 internal fn Evidence.new(width: Size) -> Evidence { Evidence { words: [], stride: max(width, 1) } }
 
 internal spec fn Evidence.has_room(self, slot_count: Size, width: Size) -> Bool {
-  max(width, 1) <= @stride and slot_count.round_up(tile_size) * @stride <= @words.size
+  max(width, 1) <= @stride
+    and (slot_count == 0 or @index(slot_count - 1, @stride - 1) < @words.size)
 }
 
 fn Evidence.index(self, slot: Size, word: Size) -> Size {
   (slot / tile_size * @stride + word) * tile_size + slot % tile_size
 }
 
-// Makes room for the slot after the last.
+// Makes room for the slot after the last. So the last tile's last column may be short.
 internal fn Evidence.open(edit self, slot: Size) {
-  if slot % tile_size == 0 { @words.grow_to(@index(slot + tile_size, 0), 0) }
+  @words.grow_to(@index(slot, @stride - 1) + 1, 0)
 }
 
 internal inline fn Evidence.prefetch(self, slot: Size) {
@@ -53,7 +54,7 @@ internal fn Evidence.write(edit self, slot: Size, row: [u64]) {
 
 // One word of each row of a tile.
 internal fn Evidence.column(self, tile: Size, word: Size) -> [u64] {
-  @words.chunk(tile * @stride + word, tile_size)
+  @words.chunk_up_to(tile * @stride + word, tile_size)
 }
 
 internal fn Evidence.copy_row(edit self, from: Size, to: Size) {
@@ -66,7 +67,7 @@ internal fn Evidence.fit(edit self, width: Size) {
   if stride <= @stride < 2 * stride { return }
 
   (old_size, new_size) = (@stride * tile_size, stride * tile_size)
-  tile_count = @words.size / old_size
+  tile_count = @words.size.ceil_div(old_size)
   if stride > @stride {
     @words.grow_to(tile_count * new_size, 0)
     for tile in reverse 0..tile_count {
@@ -126,7 +127,7 @@ internal fn write_failures(edit tile: [u64], offsets: [u16], span: Span, bit: Si
   for word in span.first_word()..span.end_word() {
     others = ~span.bits_in(word)
     failure = if word == bit / 64 { u64(1) << (bit % 64) } else { 0 }
-    edit words = tile.chunk(word, tile_size)
+    edit words = tile.chunk_up_to(word, tile_size)
     for offset in offsets { words[offset] = (words[offset] & others) | failure }
   }
 }

@@ -38,6 +38,8 @@ test "two columns can trade places" {
   var evidence = filled(), transfers = List<Transfer>()
   for bit in 0..128 { add_transfer(edit transfers, (bit + 64) % 128, bit) }
   columns = transfers.group_by(transfer => transfer.to_word)
-  evidence.edit_tiles((_, edit tile) => rearrange(edit tile, tile_size, columns))
+  evidence.edit_tiles(
+    (at, edit tile) => rearrange(edit tile, min(slot_count - at * tile_size, tile_size), columns)
+  )
   for slot in 0..slot_count { expect evidence.row(slot, 128) == row_for(slot).reversed() }
 }

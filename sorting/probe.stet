@@ -15,10 +15,16 @@ internal inline fn add_mask(edit mask: Mask, more: Mask) {
   for word in 0..mask_width { mask[word] |= more[word] }
 }
 
+// Tables aren't worth their making, or their memory, for fewer tests than this.
+const min_tabled = 4
+
+internal type Probe { internal readonly field: Text, method: Method }
+
+type Method = one_by_one(List<(Size, Test)>) | by_tables(Box<Tables>)
+
 // Each table leads from what's looked for to the tests whose condition is true if it's found.
-internal type Probe {
-  internal readonly field: Text,
-  internal readonly tests: Mask,
+type Tables {
+  tests: Mask,
   negated: Mask,
   exists: Mask,
   values: Map<Value, Mask>,
@@ -37,6 +43,41 @@ type Affixes { sizes: Set<Size> = Set(), masks: Map<Text, Mask> = Map() }
 internal data PlacedTest { bit: Size, test: read Test }
 
 internal fn Probe.new(field: Str, placed: [PlacedTest]) -> Probe {
+  method: Method = if placed.size < min_tabled {
+    :one_by_one(placed.map(each => (each.bit, copy each.test)))
+  } else {
+    :by_tables(Box.of(Tables.new(placed)))
+  }
+
+  Probe { field, method }
+}
+
+// Some tests that have been run, and those of them that passed.
+internal data Answers { known: Mask = no_tests, passed: Mask = no_tests }
+
+// Adds the answers for an item that has this value, or lacks the field.
+internal inline fn Probe.run(self, value: read Value?, edit answers: Answers) {
+  match @method {
+    :one_by_one(tests) => {
+      for (bit, test) in tests {
+        set_bit(edit answers.known, bit)
+        if test.passes_value(value) { set_bit(edit answers.passed, bit) }
+      }
+    }
+    :by_tables(tables) => {
+      add_mask(edit answers.known, tables.tests)
+      add_mask(edit answers.passed, tables.passed_by(value))
+    }
+  }
+}
+
+internal fn Probe.answers_for(self, value: read Value?) -> Answers {
+  var answers = Answers {}
+  @run(value, edit answers)
+  answers
+}
+
+fn Tables.new(placed: [PlacedTest]) -> Tables {
   var tests = no_tests, negated = no_tests, exists = no_tests, upper_bounds = no_tests
   var values = Map<Value, Mask>(), tags = Map<Text, Mask>(), parts = Map<Text, Mask>()
   var prefixes = Affixes {}, suffixes = Affixes {}, steps = List<(Int, Size)>()
@@ -62,8 +103,7 @@ internal fn Probe.new(field: Str, placed: [PlacedTest]) -> Probe {
   }
 
   steps.sort()
-  Probe {
-    field,
+  Tables {
     tests,
     negated,
     exists,
@@ -93,8 +133,7 @@ fn step_masks(lowest: Mask, steps: [(Int, Size)]) -> List<Mask> {
   masks
 }
 
-// The tests that are passed by an item with this value, or without the field.
-internal fn Probe.passed_by(self, found: read Value?) -> Mask {
+fn Tables.passed_by(self, found: read Value?) -> Mask {
   value = found else return @negated
 
   var met = @exists
@@ -114,7 +153,7 @@ internal fn Probe.passed_by(self, found: read Value?) -> Mask {
   met
 }
 
-fn Probe.look_in(self, text: Str, edit met: Mask) {
+fn Tables.look_in(self, text: Str, edit met: Mask) {
   for size in @prefixes.sizes {
     if text.slice(0, size) is some(start) and @prefixes.masks.get(start) is some(mask) {
       add_mask(edit met, mask)

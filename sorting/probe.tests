@@ -6,12 +6,14 @@ fn expect_plain_answers(conditions: [(Condition, Bool)], value: Value?) {
   placed = List.filled_by(tests.size, at => PlacedTest { bit: at * 10, test: tests[at] })
   fields: Fields = if value is some(given) { Map.of_pairs([("x", given)]) } else { Map() }
 
-  var passed = no_tests
+  var known = no_tests, passed = no_tests
   for each in placed {
+    set_bit(edit known, each.bit)
     if each.test.passes(fields) { set_bit(edit passed, each.bit) }
   }
 
-  expect Probe.new("x", placed).passed_by(value) == passed
+  expect Probe.new("x", placed).answers_for(value) == Answers { known, passed }
+  expect Tables.new(placed).passed_by(value) == passed
 }
 
 test "a probe's answers are those of its tests" (

@@ -7,14 +7,15 @@
 
 import ./layout { Layout, set_bit }
 import ./matching { Rule }
-import ./probe { Mask, PlacedTest, Probe, add_mask, mask_width, no_tests }
+import ./probe { Answers, Mask, PlacedTest, Probe, add_mask, mask_width, no_tests }
 import ./store { Item, Store, code_of, prefetch_value, uncommon, value_in }
 
 internal type Router {
   internal readonly layout: Layout,
   panels: List<Panel>,
   readers: Map<Text, List<Reading>>,
-  codes_learned: Size = 0,  // The store's `codes_made`, when it was last looked at.
+  columns_learned: Size = 0,  // How many columns the store had when it was last looked at.
+  codes_learned: Size = 0,    // The same, for its `codes_made`.
 }
 
 const panel_size = mask_width * 64
@@ -30,7 +31,7 @@ type Panel {
 }
 
 // A probe's answers for the codes of its column. Any code beyond these has to be probed.
-type Shortcut { probe: Size, column: Size, passed_by: List<Mask> = [] }
+type Shortcut { probe: Size, column: Size, tests: Mask, passed_by: List<Mask> = [] }
 
 // The tests of one field, in one word of a row.
 internal data Reading { word: Size, bits: u64 }
@@ -69,9 +70,13 @@ internal fn Router.new(rules: [Rule]) -> Router {
 }
 
 fn Panel.new(tests: Map<Str, List<PlacedTest>>) -> Panel {
-  var probes = List<Probe>(), probes_by_bit = List.filled(panel_size, u16(0))
+  var probes = List<Probe>(), probes_by_bit = List<u16>()
   for field, placed in tests {
-    for each in placed { probes_by_bit[each.bit] = u16(probes.size) }
+    for each in placed {
+      probes_by_bit.grow_to(each.bit + 1, 0)
+      probes_by_bit[each.bit] = u16(probes.size)
+    }
+
     probes.push(Probe.new(field, placed))
   }
 
@@ -93,22 +98,29 @@ fn add_reading(edit readings: List<Reading>, bit: Size) {
 internal fn Router.learn(edit self, store: Store) {
   if @codes_learned == store.codes_made { return }
 
-  for edit panel in @panels { panel.learn(store) }
+  for edit panel in @panels {
+    if @columns_learned != store.columns.size { panel.learn_columns(store) }
+    panel.learn_codes(store)
+  }
+
+  @columns_learned = store.columns.size
   @codes_learned = store.codes_made
 }
 
-fn Panel.learn(edit self, store: Store) {
+fn Panel.learn_columns(edit self, store: Store) {
   for at, probe in @probes {
     if @columns[at] is none and store.column_of(probe.field) is some(column) {
       @columns[at] = column
-      @shortcuts.push(Shortcut { probe: at, column })
+      @shortcuts.push(Shortcut { probe: at, column, tests: probe.answers_for(none).known })
     }
   }
+}
 
+fn Panel.learn_codes(edit self, store: Store) {
   for edit shortcut in @shortcuts {
     column = store.columns[shortcut.column]
-    for code in shortcut.passed_by.size..column.code_count() {
-      shortcut.passed_by.push(@probes[shortcut.probe].passed_by(column.value_of(code)))
+    for code in shortcut.passed_by.size..column.useful_codes() {
+      shortcut.passed_by.push(@probes[shortcut.probe].answers_for(column.value_of(code)).passed)
     }
   }
 }
@@ -171,12 +183,12 @@ internal simd fn Router.complete(self, edit route: Route, item: Item) {
     first = number * mask_width
     if first >= ahead.end_word() { return }
 
-    var passing = panel.untested, known = panel.untested
+    var answers = Answers { known: panel.untested, passed: panel.untested }
     for shortcut in panel.shortcuts {
       code = code_of(item.cell(shortcut.column))
       if code != uncommon and code < shortcut.passed_by.size {
-        add_mask(edit passing, shortcut.passed_by[code])
-        add_mask(edit known, panel.probes[shortcut.probe].tests)
+        add_mask(edit answers.passed, shortcut.passed_by[code])
+        add_mask(edit answers.known, shortcut.tests)
       }
     }
 
@@ -184,19 +196,18 @@ internal simd fn Router.complete(self, edit route: Route, item: Item) {
       ends = @layout.ends[word]
       blank = @layout.blank_rules(route.failed, word) & ahead.bits_in(word)
       loop {
-        passed = passing[word - first] | route.passed[word]
+        passed = answers.passed[word - first] | route.passed[word]
         runs = passed & ~ends
         sum = runs +% (blank | carry)
         matches = sum & passed & ends
         reached = matches ^ (matches -% 1)
         failures = sum & ~passed & reached
-        unknown = failures & ~known[word - first]
+        unknown = failures & ~answers.known[word - first]
         if unknown != 0 {
           at = panel.probes_by_bit[(word - first) * 64 + unknown.trailing_zeros()]
           probe = panel.probes[at]
           value = value_in(item.fields, item.cell(panel.columns[at]), probe.field)
-          add_mask(edit passing, probe.passed_by(value))
-          add_mask(edit known, probe.tests)
+          probe.run(value, edit answers)
           continue
         }
 

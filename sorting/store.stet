@@ -50,6 +50,12 @@ internal fn Store.column_of(self, name: Str) -> Size? { @names.position(name) }
 
 internal fn Column.code_count(self) -> Size { first_common + @common.size }
 
+// How many of the codes are worth an answer in advance. Few items have any one value of a field
+// that has had too many.
+internal fn Column.useful_codes(self) -> Size {
+  if @common.size == max_common_values { first_common } else { @code_count() }
+}
+
 // The value that a code stands for. It's none unless the code is a common value's.
 internal fn Column.value_of(self, code: Size) -> read Value? {
   if code < first_common { none } else { @common.key_at(code - first_common) }
