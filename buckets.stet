@@ -268,12 +268,11 @@ fn Sorter.preview_fresh(self, take key: K, from: Str?, fields: Fields) -> Outcom
 }
 
 fn Sorter.put_item(edit self, take key: K, take fields: Fields) -> Outcome<K> {
-  if @keys.position(key) is some(slot) {
-    recheck = @sieve.replace(slot, fields)
+  if not @keys.add(key) {
+    recheck = @sieve.replace(@keys.position(key) else panic("the key is in use"), fields)
     return @recheck_outcome(key, recheck)
   }
 
-  @keys.add(key)
   recheck = @sieve.push(fields)
   outcome(key, none, @sieve.bucket_at(recheck.to), recheck.rules_evaluated)
 }

@@ -32,7 +32,15 @@ fn cell_for(code: Size, position: Size) -> Cell {
   u16(code * (far_position + 1) + min(position, far_position))
 }
 
-internal type Column { internal readonly cells: List<Cell>, common: Set<Value> }
+internal type Column {
+  internal readonly cells: List<Cell>,
+  common: List<Value>,
+  // The codes of those, by kind, since a whole Value is slower to hash and compare.
+  texts: Map<Text, Size> = Map(),
+  numbers: Map<Int, Size> = Map(),
+  flags: [Size?; 2] = [none, none],
+  tags: Map<List<Text>, Size> = Map(),
+}
 
 // A name has a column from when it's first seen, if there is room.
 internal type Store {
@@ -58,7 +66,7 @@ internal fn Column.useful_codes(self) -> Size {
 
 // The value that a code stands for. It's none unless the code is a common value's.
 internal fn Column.value_of(self, code: Size) -> read Value? {
-  if code < first_common { none } else { @common.key_at(code - first_common) }
+  if code < first_common { none } else { @common[code - first_common] }
 }
 
 // An item's fields, and its cells if it's in a store.
@@ -152,7 +160,7 @@ fn Store.claim_column(edit self, name: Str) -> Size? {
   if @names.size == max_columns { return none }
 
   @names.add(name)
-  @columns.push(Column { cells: List.filled(@items.size, u16(missing)), common: Set() })
+  @columns.push(Column { cells: List.filled(@items.size, u16(missing)), common: [] })
   @codes_made += 1
   @names.size - 1
 }
@@ -160,23 +168,37 @@ fn Store.claim_column(edit self, name: Str) -> Size? {
 fn Store.claim_code(edit self, column: Size, value: Value) -> Size {
   if @columns[column].code_for(value) is some(code) { return code }
 
-  @columns[column].common.add(value)
   @codes_made += 1
-  @columns[column].code_count() - 1
+  @columns[column].add_common(value)
+}
+
+fn Column.add_common(edit self, value: Value) -> Size {
+  code = @code_count()
+  @common.push(value)
+  match value {
+    :text(text) => @texts[text] = code
+    :number(number) => @numbers[number] = code
+    :flag(flag) => @flags[Int(flag)] = code
+    :tags(tags) => @tags[tags] = code
+  }
+
+  code
 }
 
 // Returns none if the value has yet to be given its code. A field that has had too many values
 // isn't worth looking any up for.
 inline fn Column.code_for(self, value: Value) -> Size? {
-  if @common.size == max_common_values or not is_small(value) { return uncommon }
-  first_common + try @common.position(value)
-}
+  if @common.size == max_common_values { return uncommon }
 
-fn is_small(value: Value) -> Bool {
   match value {
-    :text(text) => text.size <= max_common_size
-    :tags(tags) => tags.sum(tag => tag.size + 1) <= max_common_size
-    :number(_) | :flag(_) => true
+    :text(text) => if text.size > max_common_size { uncommon } else { @texts.get(text) }
+    :number(number) => @numbers.get(number)
+    :flag(flag) => @flags[Int(flag)]
+    :tags(tags) => if tags.sum(tag => tag.size + 1) > max_common_size {
+      uncommon
+    } else {
+      @tags.get(tags)
+    }
   }
 }
 
