@@ -83,8 +83,8 @@ pub fn Explanation.mentions(self, field: Str) -> Bool {
 // Items with keys of type K. Each sits in the bucket that it's pinned to, or else in that of the
 // first rule that it matches. A key's position in `keys` is its item's slot in the sieve.
 pub type Sorter<K: Key + Copy + Owned> { keys: Set<K>, sieve: Sieve }
-  tested claim @keys.size == @sieve.items().size
-  tested claim has_unique_names(@sieve.rules)
+  claim @keys.size == @sieve.items().size
+  claim has_unique_names(@sieve.rules)
   tested claim @sieve.is_sound()
 
 // Items that match no rule go in the fallback bucket.
@@ -100,7 +100,7 @@ pub fn Sorter.new(fallback: Str, take rules: List<Rule> = []) -> Sorter<K> fails
 
 // Returns what `apply` would, and changes nothing.
 pub fn Sorter.preview(self, take change: Change<K>) -> Outcome<K> fails Refusal {
-  tested claim succeeds == @accepts(old change)
+  claim succeeds == @accepts(old change)
 
   match take change {
     :put_item(key, fields) => @preview_put(key, fields)
@@ -131,12 +131,13 @@ pub fn Sorter.preview(self, take change: Change<K>) -> Outcome<K> fails Refusal 
 
 // Makes a change, and returns the items that it moved. A change that's refused does nothing.
 pub fn Sorter.apply(edit self, take change: Change<K>) -> ignorable Outcome<K> fails Refusal {
-  tested claim succeeds == (old self).accepts(old change)
-  tested claim if fails { identical(self, old self) } else { @has_moved(old self, result.moves) }
+  claim succeeds == (old self).accepts(old change)
+  claim if fails { identical(self, old self) }
+  tested claim if succeeds { @has_moved(old self, result.moves) }
 
   // A change edits the rules or the item that it names, and leaves all else alone.
-  tested claim if succeeds { (old change).revises((old self).rules(), @rules()) }
-  tested claim @fallback() == (old self).fallback()
+  claim if succeeds { (old change).revises((old self).rules(), @rules()) }
+  claim @fallback() == (old self).fallback()
   tested claim every key: K {
     (old change).item_key() == key or identical(@item_of(key), (old self).item_of(key))
   }
@@ -148,8 +149,6 @@ pub fn Sorter.apply(edit self, take change: Change<K>) -> ignorable Outcome<K> f
   tested claim if succeeds and (old self).is_unmentioned(old change) {
     result.rules_evaluated == 0 and result.moves.is_empty()
   }
-
-  tested claim if (old self).is_unmentioned(old change) { Test.passes never called }
 
   match take change {
     :put_item(key, fields) => @put_item(key, fields)
@@ -214,7 +213,7 @@ pub fn Sorter.counts(self) -> Map<Text, Int> { @sieve.counts() }
 
 // Returns what's remembered about an item, without evaluating any rule.
 pub fn Sorter.explain(self, key: K) -> Explanation? {
-  tested claim (result is not none) == @keys.has(key)
+  claim (result is not none) == @keys.has(key)
   tested claim if result is some(found) and @item_of(key) is some(item) {
     found.bucket == @fresh_bucket_of(key) and found.is_true_of(item, @sieve.rules)
   }
@@ -324,11 +323,16 @@ fn Sorter.move_for(self, shift: Shift, revision: Revision) -> Move<K> {
 }
 
 fn Sorter.preview_rules(self, take rules: List<Rule>) -> Outcome<K> fails Refusal {
+  claim succeeds == has_unique_names(old rules)
+
   check_names(rules)
   @revision_outcome(@sieve.plan_revision(rules))
 }
 
 fn Sorter.set_rules(edit self, take rules: List<Rule>) -> Outcome<K> fails Refusal {
+  claim succeeds == has_unique_names(old rules)
+  claim if succeeds { @rules() == old rules } else { identical(self, old self) }
+
   check_names(rules)
   revision = @sieve.plan_revision(rules)
   moved = @revision_outcome(revision)

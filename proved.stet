@@ -7,13 +7,11 @@ import ./buckets { Change, Refusal, Sorter, Value }
 pub fn pin_then_change(edit sorter: Sorter<Text>, key: Text, bucket: Text, changes: [Change<Text>])
     fails Refusal {
   require every change in changes { not ends_pin(change, key) }
-  tested claim succeeds == ((old sorter).bucket_of(key) is not none)
+  claim succeeds == ((old sorter).bucket_of(key) is not none)
   tested claim if succeeds { sorter.bucket_of(key) == bucket }
 
   sorter.apply(:pin(key, bucket))
   for change in changes {
-    invariant sorter.pin_of(key) == bucket
-
     _ = sorter.apply(change) catch _ { continue }
   }
 }
@@ -24,7 +22,7 @@ fn ends_pin(change: Change<Text>, key: Str) -> Bool {
 
 // A preview is just what the change then does.
 pub fn preview_then_apply(edit sorter: Sorter<Text>, change: Change<Text>) -> Bool fails Refusal {
-  tested claim succeeds == (old sorter).accepts(change)
+  claim succeeds == (old sorter).accepts(change)
   tested claim if succeeds { result }
 
   preview = sorter.preview(change)

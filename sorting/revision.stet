@@ -170,7 +170,6 @@ pub fn Sieve.revise(edit self, take revision: Revision) {
 fn Sieve.revise_evidence(edit self, revision: Revision) {
   layout = revision.router.layout
   width = layout.width()
-
   columns = changed_columns(layout, revision.transfers)
   size = @items().size
   @evidence.fit(max(width, @router.layout.width()))

@@ -11,6 +11,7 @@ import ./evidence { Evidence, rearrange, tile_size, write_failures, write_row }
 import ./layout { Layout, Transfer, add_transfer, set_bit }
 import ./matching { Fields, Rule, Value, first_match }
 import ./pins { Pins }
+import ./probe { Probe }
 import ./router { Route, Router }
 import ./store { Coded, Store, loose_item }
 
@@ -186,6 +187,8 @@ pub fn Sieve.push(edit self, take fields: Fields) -> Recheck {
 
 // Gives an item other fields. Like the next two, this returns none if it rechecks nothing.
 pub fn Sieve.replace(edit self, slot: Size, take fields: Fields) -> Recheck? {
+  claim if result is none { Probe.run never called }
+
   @prefetch_whole(slot)
   route = @outdated(slot, fields)
   @store.replace(slot, fields)
@@ -211,11 +214,15 @@ pub inline fn Sieve.set_field(
   name: Str,
   take value: Value,
 ) -> Recheck? {
+  claim if result is none { Probe.run never called }
+
   @prefetch_for(slot, field)
   if @store.set(slot, name, value, field.coded) { @recheck(slot, try field.tested) } else { none }
 }
 
 pub fn Sieve.clear_field(edit self, slot: Size, field: Field, name: Str) -> Recheck? {
+  claim if result is none { Probe.run never called }
+
   @prefetch_for(slot, field)
   if @store.clear(slot, name) { @recheck(slot, try field.tested) } else { none }
 }
@@ -287,6 +294,8 @@ pub fn Sieve.unpin(edit self, slot: Size) -> (Text, Recheck)? {
 
 // Removes an item. The last one takes over its slot, along with its own evidence.
 pub fn Sieve.swap_remove(edit self, slot: Size) {
+  claim @items().size == (old self).items().size - 1
+
   last = @store.items.size - 1
   @prefetch(last)
   @prefetch_whole(slot)

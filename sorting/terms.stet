@@ -13,7 +13,7 @@ pub spec fn Sieve.is_sound(self) -> Bool {
     and every winner, members in @won {
       members.count == members.slots.count()
         and members.count == @winners.count(each => each == winner)
-        and every slot in members.slots.list() { @winners.get(slot) == u32(winner) }
+        and every slot in members.slots.list() { slot < @winners.size and @winners[slot] == winner }
     }
 }
 
