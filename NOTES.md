@@ -4,6 +4,7 @@
 - **What can a rule test?** The spec doesn't say. Here a rule is a list of tests that all have to pass, and each test reads one field, which holds a text, a whole number, a flag or tags. "Or" is two rules with the same bucket.
 - **Where does an item go if no rule matches?** It has to sit in exactly one bucket, so each sorter has a fallback bucket, which is named when it's made.
 - **Does a pinned item keep evidence?** Here it doesn't. Its pin is the whole reason for its bucket, so no edit evaluates a rule for it until it's unpinned.
+- **May `fields_of` return a copy?** It lends the item's own Map, and a caller that passes that borrow on wouldn't compile otherwise, so each item keeps one. Those Maps are about nine tenths of a help desk's memory, and packed fields would take roughly a quarter as much.
 
 ## Rules that must always hold
 1. Every item sits in exactly one bucket, the one that a fresh evaluation would give.
@@ -27,4 +28,5 @@
 - Unpinning an item that has no pin, clearing a field that it lacks, or moving a rule next to itself does nothing, and isn't refused.
 - The failed test that an explanation names for a rule is the remembered one, which may not be the first that the item fails now.
 - `counts` includes the fallback and every rule's bucket, even when they're empty.
+- `rules_evaluated` counts the rules that an edit needs a new verdict from. All of a field's tests may be answered by one lookup, including those of rules that aren't counted.
 - A preview reserves nothing. If another change is applied first, `apply` returns what the change does then.

@@ -60,36 +60,41 @@ A place is `:first`, `:last`, `:before(name)` or `:after(name)`. A change fails 
 Everything is in memory. To save a sorter, save its rules, fields and pins, and put them in a new one later.
 
 ## What it costs
-bench/main.stet measured these on a million items of five fields, with a hundred rules of three tests. The run peaked at 1.1 GB.
+bench/help_desk.stet measured these on four cores, with a million tickets of a dozen fields and 200 rules. The times include making the tickets and reading the answers. The whole run takes 3.2 s, or 4.5 s on one core.
 
-| Edit | Time |
+| Work | Time |
 |-|-:|
-| Add an item, or set a field that its evidence doesn't mention | 2 µs |
-| Set a field that every rule tests | 12 µs |
-| Swap the top two rules | 5 ms |
-| Remove a rule that had won 8,000 items | 19 ms |
-| Add a rule at the top, which every item has to meet | 0.2 s |
-| Go from no rules to all of them | 1.7 s |
-| For comparison, a fresh evaluation that remembers nothing | 1.2 s |
+| Add a ticket | 1.2 µs |
+| Edit a ticket that isn't in the cache, and read its bucket | 1.2 µs |
+| Preview an edit of one rule, and then apply it | 11 ms |
+| Read the counts, one explanation, and a queue of 13,000 keys | 0.35 ms |
 
-The evidence takes up to one bit for each item, for each rule and each test. Removing an item visits every rule. `counts` reads one bit of each item for each rule, and both it and `items_in` visit every pinned item. So to keep a screen up to date, use the moves.
+It peaks at 2.0 GB, of which about 1.8 GB is the tickets' own Maps. For each item, the package adds its key, a bit for each rule and each test, two bytes for each field, and four for the winner.
+
+An edit of the rules evaluates only the items that it could affect, but it renumbers every item's winner and shifts its evidence, which takes a millisecond or two for a million items. Edits of the rules and `items_in` use all cores once a sorter is large. `counts` visits no items, except those pinned to a bucket that no rule names.
+
+The rules are compiled into tables, when a sorter is made and at each edit of them. So a sorter of three rules and five items takes 5 µs to make and fill, and with hundreds of rules, each edit of them takes at least 0.1 ms. bench/unusual.stet times such loads, and bench/main.stet times each kind of edit.
 
 ## What's proved
 The proofs cover the calls that return, and are checked for keys of Int and of Text.
 
-- Every item sits in exactly one bucket, the one that a fresh evaluation would give, by both `bucket_of` and `items_in`.
-- A pinned item stays in its bucket through any changes, until it's unpinned, pinned again or removed.
-- Changing fields that an item's explanation doesn't mention runs no test of any rule, and moves nothing.
-- A change returns just the items that changed buckets, each of them once, with the right `from` and `to`.
-- A preview returns what applying the change next would return. It can't change the sorter, since it only reads it.
-- An explanation is true: the item matches the winning rule, and fails the test that's named for each earlier one.
-- A change makes the edit that was asked for, to the item or the rules, and no other. It's refused only for the reasons above, and then it changes nothing.
+- A change is refused only for the reasons above, and then it changes nothing. A preview is refused just when the change would be. It can't change the sorter, since it only reads it.
+- An edit of the rules puts each rule where it was asked to, and an edit of an item leaves the rules alone. No two rules have one name.
 
 ## What's only tested
-Random edits are compared with a plain model that remembers nothing. That covers the rules above, and these, which aren't proved:
+Random edits are compared with a plain model that remembers nothing. That covers the spec's promises, which are also stated as `tested` claims:
 
-- What each condition means. The proofs' fresh evaluation runs the package's own `Test.passes`.
-- That an edit rechecks no more than the table says. The tests expect the exact number of evaluations.
+- Every item sits in exactly one bucket, the one that a fresh evaluation would give, by both `bucket_of` and `items_in`.
+- A pinned item stays in its bucket through any changes, until it's unpinned, pinned again or removed.
+- Changing fields that an item's explanation doesn't mention evaluates no rules, and moves nothing.
+- A change returns just the items that changed buckets, each of them once, and a preview returns the same.
+- An explanation is true: the item matches the winning rule, and fails the test that's named for each earlier one.
+- A change makes the edit that was asked for to its item, and leaves the others alone.
+
+It covers these too:
+
+- What each condition means.
+- That an edit rechecks no more than the table says. The tests expect the exact number of evaluations, and which failed test is remembered.
 - The answers of `counts`, `all_keys`, `fields_of` and `pin_of`.
 
-Some of the package's own indexes are checked at run time, and aren't proved to be in range.
+test/help_desk.sh runs the help desk at full size, and compares a digest of its answers with the untuned package's. Many of the package's own indexes are checked at run time, and aren't proved to be in range.
