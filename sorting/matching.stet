@@ -1,5 +1,7 @@
 // Items' fields, and the rules that test them. Nothing here remembers anything.
 
+must only panic explicitly
+
 pub type Value = text(Text) | number(Int) | flag(Bool) | tags(List<Text>)
 
 // An item's values, by the names of their fields.
@@ -25,6 +27,8 @@ pub data Test { field: Text, condition: Condition, is_negated: Bool = false }
 pub data Rule { name: Text, bucket: Text, tests: List<Test> }
 
 fn Condition.is_true_of(self, value: Value) -> Bool {
+  claim result == @is_met_by(value)
+
   match self {
     :exists => true
     :equals(wanted) => value == wanted
@@ -39,15 +43,51 @@ fn Condition.is_true_of(self, value: Value) -> Bool {
 }
 
 // No condition is true of a missing field, so an item that lacks it passes only a negated test.
-pub fn Test.passes(self, fields: Fields) -> Bool { @passes_value(fields.get(@field)) }
+pub fn Test.passes(self, fields: Fields) -> Bool {
+  claim result == @is_passed_by(fields)
+
+  @passes_value(fields.get(@field))
+}
 
 internal fn Test.passes_value(self, found: read Value?) -> Bool {
+  claim result == @accepts(found)
+
   is_met = found is some(value) and @condition.is_true_of(value)
   is_met != @is_negated
 }
 
+// What a condition means. Every way of answering one is proved to agree with this.
+internal spec fn Condition.is_met_by(self, value: Value) -> Bool {
+  match (self, value) {
+    (:exists, _) => true
+    (:equals(wanted), _) => value == wanted
+    (:one_of(choices), _) => any choice in choices { choice == value }
+    (:at_least(low), :number(number)) => low <= number
+    (:at_most(high), :number(number)) => number <= high
+    (:contains(part), :text(text)) => occurs_in(part, text)
+    (:starts_with(part), :text(text)) => part.size <= text.size and text.bytes[..part.size] == part
+    (:ends_with(part), :text(text)) =>
+      part.size <= text.size and text.bytes[text.size - part.size..] == part
+    (:has_tag(wanted), :tags(tags)) => any tag in tags { tag == wanted }
+    else => false
+  }
+}
+
+internal spec fn occurs_in(part: [u8], text: [u8]) -> Bool {
+  any at in 0..=text.size { appears_at(text, part, at) }
+}
+
+// Whether an item passes a test if its field has this value, or is missing.
+internal spec fn Test.accepts(self, found: Value?) -> Bool {
+  opaque
+
+  (found is some(value) and @condition.is_met_by(value)) != @is_negated
+}
+
+pub spec fn Test.is_passed_by(self, fields: Fields) -> Bool { @accepts(fields.get(@field)) }
+
 pub spec fn Rule.matches(self, fields: Fields) -> Bool {
-  every test in @tests { test.passes(fields) }
+  every test in @tests { test.is_passed_by(fields) }
 }
 
 // A fresh evaluation: the position of the first rule that matches, or the number of rules.

@@ -1,19 +1,9 @@
 // Runs all of the tests of one field at once. Each kind of condition has a table, so the work
 // depends on the value, and hardly on how many tests there are.
 
-import ./layout { set_bit }
+import ./bits { Mask, add_mask, mask_width, no_tests, set_bit }
 import ./matching { Test, Value }
 import ./needles { Needles }
-
-// A bit for each of some neighboring tests.
-internal const mask_width = 16
-internal type Mask = [u64; mask_width]
-
-internal const no_tests: Mask = [0; mask_width]
-
-internal inline fn add_mask(edit mask: Mask, more: Mask) {
-  for word in 0..mask_width { mask[word] |= more[word] }
-}
 
 // Tables aren't worth their making, or their memory, for fewer tests than this.
 const min_tabled = 4

@@ -5,9 +5,10 @@
 // the first failed test of every rule in a word, and the rules that match. A test whose answer
 // isn't known yet counts as failed, and its field is probed only if a carry stops at it.
 
-import ./layout { Layout, set_bit }
+import ./bits { Mask, add_mask, mask_width, no_tests, set_bit }
+import ./layout { Layout }
 import ./matching { Rule }
-import ./probe { Answers, Mask, PlacedTest, Probe, add_mask, mask_width, no_tests }
+import ./probe { Answers, PlacedTest, Probe }
 import ./store { Item, Store, code_of, prefetch_value, uncommon, value_in }
 
 internal type Router {

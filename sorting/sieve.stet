@@ -6,9 +6,10 @@ part revision, survey, terms
 
 import bitset { BitSet }
 import parallel
+import ./bits { set_bit }
 import ./challenge { Challenge }
 import ./evidence { Evidence, rearrange, tile_size, write_failures, write_row }
-import ./layout { Layout, Transfer, add_transfer, set_bit }
+import ./layout { Layout, Transfer, add_transfer }
 import ./matching { Fields, Rule, Value, first_match }
 import ./pins { Pins }
 import ./probe { Probe }
