@@ -16,6 +16,17 @@ internal fn set_bit(edit row: [u64], bit: Size) {
   row[bit / 64] |= u64(1) << (bit % 64)
 }
 
+// What a loop over a word's bits needs to know.
+internal proof fn lowest_bit(word: u64) {
+  require word != 0
+
+  lowest = word.trailing_zeros()
+  claim has_bit(word, lowest) and every k in 0..lowest { not has_bit(word, k) }
+  claim every k in 0..64 {
+    has_bit(word & (word - 1), k) == (has_bit(word, k) and k != lowest)
+  }
+}
+
 // A row for some neighboring tests.
 internal const mask_width = 16
 internal const mask_size = mask_width * 64

@@ -1,7 +1,15 @@
-// Finds which of many texts, the *needles*, occur in another, in one pass over it.
+// Finds which of many texts, the *needles*, occur in another, in one pass over it. Each needle has
+// a mask, and the answer is the masks of those that do.
 //
 // Each needle is known by a *gram*, which is four bytes of it. A vector filter rules out nearly all
 // of the places in the text, and the gram at each of the others is looked up in a hash table.
+
+part proofs/needles
+
+must only panic explicitly
+
+import ./bits { Mask, add_mask, is_set, lowest_bit, mask_size }
+import ./matching { occurs_in }
 
 const gram_size = 4
 const block_size = 64
@@ -13,11 +21,14 @@ const block_reach = block_size + gram_size - 1
 const min_filtered = 3
 
 internal type Needles {
-  texts: List<Text>,
+  internal readonly texts: List<Text>,
+  internal readonly masks: List<Mask>,
   unfiltered: List<Size>,  // The positions of those that are searched for alone.
   filter: Filter,
   chains: List<List<Gram>>,  // The hash table. Its size is a power of two.
 }
+  claim @masks.size == @texts.size
+  claim is_index(@texts, @texts.size, @unfiltered, @filter, @chains)
 
 type Gram { bytes: u32, offset: Size, needle: Size }
 
@@ -25,35 +36,69 @@ type Gram { bytes: u32, offset: Size, needle: Size }
 // belong to a group only if each table has that bit for the hash of one pair of its bytes.
 type Filter = [[u8; 64]; gram_size]
 
-internal fn Needles.new(take texts: List<Text>) -> Needles {
+// Whether some needle that occurs in a text has a bit in its mask.
+internal spec fn Needles.finds(self, text: [u8], bit: Int) -> Bool {
+  any needle, part in @texts { occurs_in(part, text) and is_set(@masks[needle], bit) }
+}
+
+internal fn Needles.new(take texts: List<Text>, take masks: List<Mask>) -> Needles {
+  proved require masks.size == texts.size
+  claim result.texts == texts and result.masks == masks
+
   is_worth_it = texts.count(text => text.size >= gram_size) >= min_filtered
   chain_count = if is_worth_it { 2 << texts.size.bit_width() } else { 0 }
   var unfiltered = List<Size>(), filter: Filter = [[0; 64]; gram_size]
   var chains = List.filled(chain_count, List<Gram>())
   for needle, text in texts {
+    invariant chains.size == chain_count and is_index(texts, needle, unfiltered, filter, chains)
+
     if not is_worth_it or text.size < gram_size {
       unfiltered.push(needle)
       continue
     }
 
-    gram = least_shared_gram(chains, text, needle)
-    chains[chain_of(gram.bytes, chains.size)].push(gram)
-    bytes = gram.bytes.le_bytes()
-    for k in 0..gram_size {
-      filter[k][pair_hash(bytes[k], bytes[(k + 1) % gram_size])] |= u8(1) << (needle % 8)
+    spec (old_filter, old_chains) = (filter, chains)
+    offset = least_shared_offset(chains, text)
+    bytes = text.bytes.load_le32(offset)
+    chains[chain_of(bytes, chains.size)].push(Gram { bytes, offset, needle })
+    admit(edit filter, text, offset, needle % 8)
+    prove is_filed(text, needle, offset, filter, chains)
+    prove every other in 0..needle {
+      every at in 0..texts[other].size {
+        if is_filed(texts[other], other, at, old_filter, old_chains) {
+          is_filed(texts[other], other, at, filter, chains)
+        }
+      }
+    } by {
+      still_admits(old_filter, filter, texts[other], at)
     }
   }
 
-  Needles { texts, unfiltered, filter, chains }
+  Needles { texts, masks, unfiltered, filter, chains }
+}
+
+// Has the filter let through the gram at a place.
+fn admit(edit filter: Filter, text: [u8], at: Size, group: Size) {
+  proved require at + gram_size <= text.size and group < 8
+  claim admits(filter, text, at)
+  claim has_more_bits(old filter, filter)
+
+  bit = u8(1) << group
+  filter[0][pair_hash(text[at], text[at + 1])] |= bit
+  filter[1][pair_hash(text[at + 1], text[at + 2])] |= bit
+  filter[2][pair_hash(text[at + 2], text[at + 3])] |= bit
+  filter[3][pair_hash(text[at + 3], text[at])] |= bit
 }
 
 // Needles often start alike, and so each is known by a part that the others don't use.
-fn least_shared_gram(chains: [List<Gram>], text: [u8], needle: Size) -> Gram {
-  var best = Gram { bytes: 0, offset: 0, needle }, shortest = Int.max_value()
+fn least_shared_offset(chains: [List<Gram>], text: [u8]) -> Size {
+  proved require chains.size > 0 and text.size >= gram_size
+  claim result + gram_size <= text.size
+
+  var best: Size = 0, shortest = Int.max_value()
   for offset in reverse 0..=text.size - gram_size {
-    bytes = text.load_le32(offset)
-    length = chains[chain_of(bytes, chains.size)].size
-    if length < shortest { (best, shortest) = (Gram { bytes, offset, needle }, length) }
+    length = chains[chain_of(text.load_le32(offset), chains.size)].size
+    if length < shortest { (best, shortest) = (offset, length) }
     if length == 0 { break }
   }
 
@@ -61,45 +106,114 @@ fn least_shared_gram(chains: [List<Gram>], text: [u8], needle: Size) -> Gram {
 }
 
 fn chain_of(gram: u32, chain_count: Size) -> Size {
+  require chain_count > 0
+  claim result < chain_count
+
   Int((u64(gram) *% 0x9e37_79b9_7f4a_7c15) >> 40) & (chain_count - 1)
 }
 
 inline fn pair_hash(first: u8, second: u8) -> Int { Int((first +% second *% 5) & 63) }
 
-// Visits the position of each needle that occurs in the text, at least once.
-internal fn Needles.each_in(self, text: [u8], visit: fn(Size)) {
-  for needle in @unfiltered {
-    if text.contains(@texts[needle]) { visit(needle) }
+// Adds the mask of each needle that occurs in the text.
+internal fn Needles.add_found(self, text: [u8], edit met: Mask) {
+  claim every bit in 0..mask_size {
+    is_set(met, bit) == (is_set(old met, bit) or @finds(text, bit))
   }
 
-  if @chains.is_empty() { return }
+  for done, needle in @unfiltered {
+    invariant every bit in 0..mask_size {
+      is_set(met, bit) == (is_set(old met, bit) or @finds_among(@unfiltered[..done], text, bit))
+    }
 
-  // A repetitive text could have a long needle compared at each place, so it's searched plainly.
+    if text.contains(@texts[needle]) { add_mask(edit met, @masks[needle]) }
+  }
+
+  if not @chains.is_empty() and not @add_filtered(text, edit met) {
+    return @add_plainly(text, edit met)
+  }
+
+  proof @search_is_complete(text, met)
+}
+
+// Does the same for those that the filter knows. A repetitive text could have a long needle
+// compared at each place, and then this gives up and returns false.
+inline fn Needles.add_filtered(self, text: [u8], edit met: Mask) -> Bool {
+  proved require @chains.size > 0
+  claim @adds_only_found(text, old met, met)
+  claim if result {
+    every place in 0..text.size { @has_searched(text, place, met) }
+  }
+
   var comparisons_left = 2 * @texts.size + block_size
   var start: Size = 0
   while start + gram_size <= text.size {
+    invariant comparisons_left >= 0 and @adds_only_found(text, old met, met)
+    invariant every place in 0..start { @has_searched(text, place, met) }
+
     (block, found) = next_places(@filter, text, start)
     var places = found
     while places != 0 {
-      place = block + places.trailing_zeros()
-      places &= places - 1
-      bytes = text.load_le32(place)
-      for gram in @chains[chain_of(bytes, @chains.size)] {
-        if gram.bytes != bytes or gram.offset > place { continue }
-        if text[place - gram.offset..].starts_with(@texts[gram.needle]) { visit(gram.needle) }
-        comparisons_left -= 1
+      invariant comparisons_left >= 0 and @adds_only_found(text, old met, met)
+      invariant every k in 0..64 {
+        if has_bit(places, k) { block + k + gram_size <= text.size }
       }
 
-      if comparisons_left < 0 { return @each_plainly(text, visit) }
+      invariant every place in 0..block + block_size {
+        has_bit(places, place - block) or @has_searched(text, place, met)
+      }
+
+      place = block + places.trailing_zeros()
+      proof lowest_bit(places)
+      places &= places - 1
+      comparisons_left -= @add_at(text, place, edit met)
+      if comparisons_left < 0 { return false }
     }
 
     start = block + block_size
   }
+
+  true
 }
 
-fn Needles.each_plainly(self, text: [u8], visit: fn(Size)) {
+// Adds the needles that have their gram at a place, and returns how many it compared.
+inline fn Needles.add_at(self, text: [u8], place: Size, edit met: Mask) -> Size {
+  proved require @chains.size > 0 and place + gram_size <= text.size
+  claim @adds_only_found(text, old met, met) and @has_searched(text, place, met)
+
+  bytes = text.load_le32(place)
+  chain = @chains[chain_of(bytes, @chains.size)]
+  var compared: Size = 0
+  for done, gram in chain {
+    invariant compared <= done and @adds_only_found(text, old met, met)
+    invariant every earlier in 0..done { @has_compared(text, place, chain[earlier], met) }
+
+    if gram.bytes != bytes or gram.offset > place { continue }
+    proof appears_at_starts_with(text, @texts[gram.needle], place - gram.offset)
+    if text[place - gram.offset..].starts_with(@texts[gram.needle]) {
+      prove occurs_in(@texts[gram.needle], text)
+      add_mask(edit met, @masks[gram.needle])
+    }
+
+    compared += 1
+  }
+
+  compared
+}
+
+fn Needles.add_plainly(self, text: [u8], edit met: Mask) {
+  claim every bit in 0..mask_size {
+    is_set(met, bit) == (is_set(old met, bit) or @finds(text, bit))
+  }
+
   for needle, part in @texts {
-    if text.contains(part) { visit(needle) }
+    invariant every bit in 0..mask_size {
+      is_set(met, bit)
+        == (is_set(old met, bit) or any earlier in 0..needle {
+          occurs_in(@texts[earlier], text) and is_set(@masks[earlier], bit)
+        })
+    }
+
+    if text.contains(part) { add_mask(edit met, @masks[needle]) }
   }
 }
 
@@ -107,31 +221,48 @@ fn Needles.each_plainly(self, text: [u8], visit: fn(Size)) {
 // place between `start` and that block gets through.
 simd fn next_places(filter: Filter, text: [u8], start: Size) -> (Size, u64) {
   require start + gram_size <= text.size
+  claim result.0 <= text.size
+  claim every k in 0..64 {
+    if has_bit(result.1, k) { result.0 + k + gram_size <= text.size }
+  }
+
+  claim every place in start..result.0 + block_size {
+    if admits(filter, text, place) { has_bit(result.1, place - result.0) }
+  }
 
   if text.size < block_reach {
     var padded = [u8(0); block_reach]
     padded[..text.size].copy_from(text)
-    return (0, places_in(filter, padded) & ((u64(1) << (text.size - gram_size + 1)) - 1))
+    return (0, places_in(filter, padded, 0) & ((u64(1) << (text.size - gram_size + 1)) - 1))
   }
 
   var block = start
   last = text.size - block_reach
   while block < last {
-    places = places_in(filter, text[block..block + block_reach])
+    invariant start <= block < last + block_size
+    invariant every place in start..block { not admits(filter, text, place) }
+
+    places = places_in(filter, text, block)
     if places != 0 { return (block, places) }
     block += block_size
   }
 
   // The last block overlaps the one before.
-  (last, places_in(filter, text[last..]) & (u64.max_value() <<% (block - last)))
+  (last, places_in(filter, text, last) & (u64.max_value() <<% (block - last)))
 }
 
-inline fn places_in(filter: Filter, bytes: [u8]) -> u64 {
-  require bytes.size == block_reach
+inline fn places_in(filter: Filter, text: [u8], block: Size) -> u64 {
+  require block + block_reach <= text.size
+  claim every place in block..block + block_size {
+    has_bit(result, place - block) == admits(filter, text, place)
+  }
 
+  bytes = text[block..block + block_reach]
   (first, second, third, fourth) = (filter[0], filter[1], filter[2], filter[3])
   var groups = [u8(0); block_size]
   for at in 0..block_size {
+    invariant every k in 0..at { (groups[k] != 0) == admits(filter, text, block + k) }
+
     groups[at] = first[pair_hash(bytes[at], bytes[at + 1])]
       & second[pair_hash(bytes[at + 1], bytes[at + 2])]
       & third[pair_hash(bytes[at + 2], bytes[at + 3])]
@@ -140,6 +271,8 @@ inline fn places_in(filter: Filter, bytes: [u8]) -> u64 {
 
   var places: u64 = 0
   for at in 0..block_size {
+    invariant every k in 0..64 { has_bit(places, k) == (k < at and groups[k] != 0) }
+
     places |= if groups[at] != 0 { u64(1) << at } else { 0 }
   }
 

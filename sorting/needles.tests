@@ -1,9 +1,15 @@
 import random { Rng }
+import ./bits { no_tests, set_bit }
 
 fn expect_plain_answer(parts: [Text], text: Str) {
-  var found = List.filled(parts.size, false)
-  Needles.new(parts).each_in(text, needle => { found[needle] = true })
-  expect found == parts.map(part => text.contains(part))
+  var masks = List.filled(parts.size, no_tests), expected = no_tests, found = no_tests
+  for needle, part in parts {
+    set_bit(edit masks[needle], needle)
+    if text.contains(part) { set_bit(edit expected, needle) }
+  }
+
+  Needles.new(parts, masks).add_found(text, edit found)
+  expect found == expected
 }
 
 fn some_text(edit rng: Rng, letters: Str, size: Size) -> Text {

@@ -22,7 +22,6 @@ type Tables {
   prefixes: Affixes,
   suffixes: Affixes,
   parts: Needles,
-  part_masks: List<Mask>,
   steps: List<Int>,        // The numbers at which a bound becomes true or false, in order.
   step_masks: List<Mask>,  // The bounds that are true before each step, and after the last.
 }
@@ -101,8 +100,7 @@ fn Tables.new(placed: [PlacedTest]) -> Tables {
     tags,
     prefixes,
     suffixes,
-    parts: Needles.new(parts.keys()),
-    part_masks: parts.values(),
+    parts: Needles.new(parts.keys(), parts.values()),
     steps: steps.map(step => step.0),
     step_masks: step_masks(upper_bounds, steps),
   }
@@ -157,5 +155,5 @@ fn Tables.look_in(self, text: Str, edit met: Mask) {
     }
   }
 
-  @parts.each_in(text, part => add_mask(edit met, @part_masks[part]))
+  @parts.add_found(text, edit met)
 }
