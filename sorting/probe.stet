@@ -1,120 +1,296 @@
 // Runs all of the tests of one field at once. Each kind of condition has a table, so the work
 // depends on the value, and hardly on how many tests there are.
 
-import ./bits { Mask, add_mask, mask_width, no_tests, set_bit }
-import ./matching { Test, Value }
+part proofs/probe
+
+must only panic explicitly
+
+import ./bits { Mask, add_mask, is_set, mask_size, mask_width, no_tests, set_bit }
+import ./matching { Condition, Test, Value, occurs_in }
 import ./needles { Needles }
 
 // Tables aren't worth their making, or their memory, for fewer tests than this.
 const min_tabled = 4
 
-internal type Probe { internal readonly field: Text, method: Method }
+internal type Probe {
+  internal readonly field: Text,
+  method: Method,
+  internal readonly tests: ProofOnly<List<Test?>>,  // The test at each bit of a mask.
+}
+  claim @tests.size == mask_size and @method.agrees_with(@tests)
 
 type Method = one_by_one(List<(Size, Test)>) | by_tables(Box<Tables>)
 
 // Each table leads from what's looked for to the tests whose condition is true if it's found.
-type Tables {
-  tests: Mask,
-  negated: Mask,
-  exists: Mask,
-  values: Map<Value, Mask>,
-  tags: Map<Text, Mask>,
-  prefixes: Affixes,
-  suffixes: Affixes,
-  parts: Needles,
-  steps: List<Int>,        // The numbers at which a bound becomes true or false, in order.
-  step_masks: List<Mask>,  // The bounds that are true before each step, and after the last.
+type Tables { lookups: Lookups, parts: Needles, bounds: Bounds }
+
+type Lookups {
+  tests: Mask = no_tests,
+  negated: Mask = no_tests,
+  exists: Mask = no_tests,
+  values: Map<Value, Mask> = Map(),
+  tags: Map<Text, Mask> = Map(),
+  prefixes: Affixes = Affixes {},
+  suffixes: Affixes = Affixes {},
 }
 
 type Affixes { sizes: Set<Size> = Set(), masks: Map<Text, Mask> = Map() }
+  claim every affix: Text { not @masks.has(affix) or @sizes.has(affix.size) }
+
+type Bounds {
+  steps: List<Int>,   // The numbers at which a bound becomes true or false, in order.
+  masks: List<Mask>,  // The bounds that are true before each step, and after the last.
+}
 
 // A test of the field, and its bit.
 internal data PlacedTest { bit: Size, test: read Test }
 
+internal spec fn are_in_order(placed: [PlacedTest]) -> Bool {
+  every at, each in placed {
+    each.bit < mask_size and every earlier in 0..at { placed[earlier].bit < each.bit }
+  }
+}
+
+// Whether a list has these tests at their bits, and no others.
+internal spec fn are_placed(placed: [PlacedTest], tests: [Test?]) -> Bool {
+  tests.size == mask_size
+    and are_in_order(placed)
+    and (every each in placed { tests[each.bit] == each.test })
+    and every bit, test in tests {
+      test is none or any each in placed { each.bit == bit }
+    }
+}
+
 internal fn Probe.new(field: Str, placed: [PlacedTest]) -> Probe {
+  proved require are_in_order(placed)
+  claim result.field == field and are_placed(placed, result.tests)
+
   method: Method = if placed.size < min_tabled {
     :one_by_one(placed.map(each => (each.bit, copy each.test)))
   } else {
     :by_tables(Box.of(Tables.new(placed)))
   }
 
-  Probe { field, method }
+  Probe { field, method, tests: proof_only(tests_of(placed)) }
 }
 
 // Some tests that have been run, and those of them that passed.
 internal data Answers { known: Mask = no_tests, passed: Mask = no_tests }
 
+internal spec fn Probe.has_test(self, bit: Int) -> Bool { test_at(@tests, bit) is not none }
+
+// Whether it has a test at a bit which a value passes.
+internal spec fn Probe.accepts(self, value: Value?, bit: Int) -> Bool {
+  accepts(@tests, value, bit)
+}
+
 // Adds the answers for an item that has this value, or lacks the field.
 internal inline fn Probe.run(self, value: read Value?, edit answers: Answers) {
+  claim every bit in 0..mask_size {
+    is_set(answers.known, bit) == (is_set(old answers.known, bit) or @has_test(bit))
+  }
+
+  claim every bit in 0..mask_size {
+    is_set(answers.passed, bit) == (is_set(old answers.passed, bit) or @accepts(value, bit))
+  }
+
   match @method {
     :one_by_one(tests) => {
-      for (bit, test) in tests {
+      for done, (bit, test) in tests {
+        invariant every other in 0..mask_size {
+          is_run = any at in 0..done { tests[at].0 == other }
+          is_set(answers.known, other) == (is_set(old answers.known, other) or is_run)
+            and is_set(answers.passed, other)
+              == (is_set(old answers.passed, other) or is_run and @accepts(value, other))
+        }
+
         set_bit(edit answers.known, bit)
         if test.passes_value(value) { set_bit(edit answers.passed, bit) }
       }
     }
     :by_tables(tables) => {
-      add_mask(edit answers.known, tables.tests)
+      add_mask(edit answers.known, tables.lookups.tests)
       add_mask(edit answers.passed, tables.passed_by(value))
+      proof tables.answer_plainly(@tests, value)
     }
   }
 }
 
 internal fn Probe.answers_for(self, value: read Value?) -> Answers {
+  claim every bit in 0..mask_size { is_set(result.known, bit) == @has_test(bit) }
+  claim every bit in 0..mask_size { is_set(result.passed, bit) == @accepts(value, bit) }
+
   var answers = Answers {}
   @run(value, edit answers)
   answers
 }
 
 fn Tables.new(placed: [PlacedTest]) -> Tables {
-  var tests = no_tests, negated = no_tests, exists = no_tests, upper_bounds = no_tests
-  var values = Map<Value, Mask>(), tags = Map<Text, Mask>(), parts = Map<Text, Mask>()
-  var prefixes = Affixes {}, suffixes = Affixes {}, steps = List<(Int, Size)>()
-  for PlacedTest { bit, test } in placed {
-    set_bit(edit tests, bit)
-    if test.is_negated { set_bit(edit negated, bit) }
-    match test.condition {
-      :exists => set_bit(edit exists, bit)
-      :equals(value) => set_bit(edit values.get_or_insert(value, no_tests), bit)
-      :one_of(choices) => {
-        for value in choices { set_bit(edit values.get_or_insert(value, no_tests), bit) }
-      }
-      :at_least(low) => steps.push((low, bit))
-      :at_most(high) => {
-        set_bit(edit upper_bounds, bit)
-        if high.checked_add(1) is some(beyond) { steps.push((beyond, bit)) }
-      }
-      :contains(part) => set_bit(edit parts.get_or_insert(part, no_tests), bit)
-      :starts_with(prefix) => prefixes.add(prefix, bit)
-      :ends_with(suffix) => suffixes.add(suffix, bit)
-      :has_tag(tag) => set_bit(edit tags.get_or_insert(tag, no_tests), bit)
+  proved require are_in_order(placed)
+  claim result.agree_with(tests_of(placed))
+
+  Tables { lookups: Lookups.new(placed), parts: parts_of(placed), bounds: Bounds.new(placed) }
+}
+
+fn Lookups.new(placed: [PlacedTest]) -> Lookups {
+  proved require are_in_order(placed)
+  claim result.agree_with(tests_of(placed), mask_size)
+
+  spec tests = tests_of(placed)
+  var lookups = Lookups {}
+  proof lookups.skip_gap(placed, 0)
+  for done, each in placed {
+    invariant lookups.agree_with(tests, next_bit(placed, done))
+
+    lookups.add(each.bit, each.test, proof_only(tests))
+    proof lookups.skip_gap(placed, done + 1)
+  }
+
+  lookups
+}
+
+fn Lookups.add(edit self, bit: Size, test: Test, tests: ProofOnly<List<Test?>>) {
+  proved require bit < mask_size and test_at(tests, bit) == test and @agree_with(tests, bit)
+  claim @agree_with(tests, bit + 1)
+
+  set_bit(edit @tests, bit)
+  if test.is_negated { set_bit(edit @negated, bit) }
+  match test.condition {
+    :exists => set_bit(edit @exists, bit)
+    :equals(value) => file_under(edit @values, value, bit)
+    :one_of(choices) => file_under_each(edit @values, choices, bit)
+    :starts_with(prefix) => @prefixes.add(prefix, bit)
+    :ends_with(suffix) => @suffixes.add(suffix, bit)
+    :has_tag(tag) => file_under(edit @tags, tag, bit)
+    :at_least(_) | :at_most(_) | :contains(_) => {}
+  }
+}
+
+fn file_under<K: Key + Copy + Owned>(edit table: Map<K, Mask>, key: K, bit: Size) {
+  proved require bit < mask_size
+  claim every other: K { table.has(other) == (other == key or (old table).has(other)) }
+  claim every other: K {
+    every at in 0..mask_size {
+      leads_to(table, other, at) == (other == key and at == bit or leads_to(old table, other, at))
     }
   }
 
-  steps.sort()
-  Tables {
-    tests,
-    negated,
-    exists,
-    values,
-    tags,
-    prefixes,
-    suffixes,
-    parts: Needles.new(parts.keys(), parts.values()),
-    steps: steps.map(step => step.0),
-    step_masks: step_masks(upper_bounds, steps),
+  set_bit(edit table.get_or_insert(key, no_tests), bit)
+}
+
+fn file_under_each(edit table: Map<Value, Mask>, values: [Value], bit: Size) {
+  proved require bit < mask_size
+  claim every value: Value {
+    every at in 0..mask_size {
+      leads_to(table, value, at)
+        == (values.has(value) and at == bit or leads_to(old table, value, at))
+    }
+  }
+
+  for done, each in values {
+    invariant every value: Value {
+      every at in 0..mask_size {
+        leads_to(table, value, at)
+          == (values[..done].has(value) and at == bit or leads_to(old table, value, at))
+      }
+    }
+
+    file_under(edit table, each, bit)
   }
 }
 
-fn Affixes.add(edit self, affix: Str, bit: Size) {
+fn Affixes.add(edit self, affix: Text, bit: Size) {
+  proved require bit < mask_size
+  claim every other: Text {
+    every at in 0..mask_size {
+      leads_to(@masks, other, at)
+        == (other == affix and at == bit or leads_to(old @masks, other, at))
+    }
+  }
+
   @sizes.add(affix.size)
-  set_bit(edit @masks.get_or_insert(affix, no_tests), bit)
+  file_under(edit @masks, affix, bit)
+}
+
+fn parts_of(placed: [PlacedTest]) -> Needles {
+  proved require are_in_order(placed)
+  claim needles_agree(result, tests_of(placed))
+
+  spec tests = tests_of(placed)
+  var parts = Map<Text, Mask>()
+  proof gap_is_empty(placed, 0)
+  for done, each in placed {
+    invariant every part: Text {
+      every bit in 0..mask_size {
+        leads_to(parts, part, bit)
+          == (bit < next_bit(placed, done) and condition_at(tests, bit) == :contains(part))
+      }
+    }
+
+    if each.test.condition is :contains(part) { file_under(edit parts, part, each.bit) }
+    proof gap_is_empty(placed, done + 1)
+  }
+
+  needles = Needles.new(parts.keys(), parts.values())
+  prove every needle, part in needles.texts { parts.get(part) == needles.masks[needle] }
+  prove every bit in 0..mask_size {
+    if condition_at(tests, bit) is some(:contains(part)) { needles.texts.has(part) }
+  } by {
+    if condition_at(tests, bit) is some(:contains(part)) { prove leads_to(parts, part, bit) }
+  }
+
+  needles
+}
+
+fn Bounds.new(placed: [PlacedTest]) -> Bounds {
+  proved require are_in_order(placed)
+  claim result.agree_with(tests_of(placed))
+
+  spec tests = tests_of(placed)
+  var lowest = no_tests, steps = List<(Int, Size)>()
+  proof gap_is_empty(placed, 0)
+  for done, each in placed {
+    invariant are_steps(steps, tests, next_bit(placed, done))
+    invariant every bit in 0..mask_size {
+      is_set(lowest, bit) == (bit < next_bit(placed, done) and is_upper_bound(tests, bit))
+    }
+
+    if each.test.condition is :at_most(_) { set_bit(edit lowest, each.bit) }
+    if step_of(each.test.condition) is some(step) { steps.push((step, each.bit)) }
+    proof gap_is_empty(placed, done + 1)
+  }
+
+  spec unsorted = steps
+  steps.sort()
+  proof sorting_keeps_steps(unsorted, steps, tests)
+  bounds = Bounds { steps: steps.map(step => step.0), masks: step_masks(lowest, steps) }
+  proof bounds.follow_steps(lowest, steps, tests)
+  bounds
+}
+
+// The least number for which a bound's answer isn't what it is for all that are lower.
+fn step_of(condition: Condition) -> Int? {
+  match condition {
+    :at_least(low) => low
+    :at_most(high) => high.checked_add(1)
+    else => none
+  }
 }
 
 fn step_masks(lowest: Mask, steps: [(Int, Size)]) -> List<Mask> {
+  proved require steps.all(step => step.1 < mask_size) and steps.all_distinct(step => step.1)
+  claim are_step_masks(result, lowest, steps, steps.size)
+
   var mask = lowest, masks: List<Mask> = [lowest]
-  for (_, bit) in steps {
+  for done, (_, bit) in steps {
+    invariant are_step_masks(masks, lowest, steps, done) and mask == masks[done]
+
+    spec before = mask
     mask[bit / 64] ^= u64(1) << (bit % 64)
+    prove every other in 0..mask_size {
+      is_set(mask, other) == (is_set(before, other) != (other == bit))
+    }
+
     masks.push(mask)
   }
 
@@ -122,38 +298,103 @@ fn step_masks(lowest: Mask, steps: [(Int, Size)]) -> List<Mask> {
 }
 
 fn Tables.passed_by(self, found: read Value?) -> Mask {
-  value = found else return @negated
-
-  var met = @exists
-  if not @values.is_empty() and @values.get(value) is some(mask) { add_mask(edit met, mask) }
-  match value {
-    :text(text) => @look_in(text, edit met)
-    :number(number) => add_mask(edit met, @step_masks[@steps.partition_point(at => at <= number)])
-    :flag(_) => {}
-    :tags(tags) => {
-      for tag in tags {
-        if @tags.get(tag) is some(mask) { add_mask(edit met, mask) }
-      }
-    }
+  proved require @bounds.masks.size == @bounds.steps.size + 1
+  claim every bit in 0..mask_size {
+    is_set(result, bit)
+      == ((found is some(value) and @finds(value, bit)) != is_set(@lookups.negated, bit))
   }
 
-  for word in 0..mask_width { met[word] ^= @negated[word] }
+  value = found else return @lookups.negated
+
+  var met = @lookups.exists
+  if not @lookups.values.is_empty() and @lookups.values.get(value) is some(mask) {
+    add_mask(edit met, mask)
+  }
+
+  match value {
+    :text(text) => {
+      @lookups.prefixes.add_starts(text, edit met)
+      @lookups.suffixes.add_ends(text, edit met)
+      @parts.add_found(text, edit met)
+    }
+    :number(number) => add_mask(edit met, @bounds.masks[@bounds.steps_up_to(number)])
+    :flag(_) => {}
+    :tags(tags) => add_tags(@lookups.tags, tags, edit met)
+  }
+
+  prove every bit in 0..mask_size { is_set(met, bit) == @finds(value, bit) }
+  flip(edit met, @lookups.negated)
   met
 }
 
-fn Tables.look_in(self, text: Str, edit met: Mask) {
-  for size in @prefixes.sizes {
-    if text.slice(0, size) is some(start) and @prefixes.masks.get(start) is some(mask) {
-      add_mask(edit met, mask)
-    }
+fn Bounds.steps_up_to(self, number: Int) -> Size {
+  claim @is_between_steps(number, result)
+
+  @steps.partition_point(at => at <= number)
+}
+
+inline fn flip(edit mask: Mask, flipped: Mask) {
+  claim every bit in 0..mask_size {
+    is_set(mask, bit) == (is_set(old mask, bit) != is_set(flipped, bit))
   }
 
-  for size in @suffixes.sizes {
-    if text.slice(text.size - size, text.size) is some(end)
-        and @suffixes.masks.get(end) is some(mask) {
-      add_mask(edit met, mask)
-    }
+  for word in 0..mask_width { mask[word] ^= flipped[word] }
+}
+
+inline fn add_tags(table: Map<Text, Mask>, tags: [Text], edit met: Mask) {
+  claim every bit in 0..mask_size {
+    is_set(met, bit) == (is_set(old met, bit) or any tag in tags { leads_to(table, tag, bit) })
   }
 
-  @parts.add_found(text, edit met)
+  for done, tag in tags {
+    invariant every bit in 0..mask_size {
+      is_set(met, bit)
+        == (is_set(old met, bit) or any at in 0..done { leads_to(table, tags[at], bit) })
+    }
+
+    if table.get(tag) is some(mask) { add_mask(edit met, mask) }
+  }
+}
+
+inline fn Affixes.add_starts(self, text: Str, edit met: Mask) {
+  claim every bit in 0..mask_size {
+    is_set(met, bit) == (is_set(old met, bit) or @finds_start(text, bit))
+  }
+
+  for done in 0..@sizes.size {
+    invariant every bit in 0..mask_size {
+      is_set(met, bit)
+        == (is_set(old met, bit)
+          or any at in 0..done { @finds_between(text, 0, @sizes.key_at(at), bit) })
+    }
+
+    @add_between(text, 0, @sizes.key_at(done), edit met)
+  }
+}
+
+inline fn Affixes.add_ends(self, text: Str, edit met: Mask) {
+  claim every bit in 0..mask_size {
+    is_set(met, bit) == (is_set(old met, bit) or @finds_end(text, bit))
+  }
+
+  for done in 0..@sizes.size {
+    invariant every bit in 0..mask_size {
+      is_set(met, bit)
+        == (is_set(old met, bit) or any at in 0..done {
+          @finds_between(text, text.size - @sizes.key_at(at), text.size, bit)
+        })
+    }
+
+    @add_between(text, text.size - @sizes.key_at(done), text.size, edit met)
+  }
+}
+
+inline fn Affixes.add_between(self, text: Str, from: Int, to: Int, edit met: Mask) {
+  claim every bit in 0..mask_size {
+    is_set(met, bit) == (is_set(old met, bit) or @finds_between(text, from, to, bit))
+  }
+
+  if text.slice(from, to) is some(part) and @masks.get(part) is some(mask) {
+    add_mask(edit met, mask)
+  }
 }
