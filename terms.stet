@@ -55,12 +55,6 @@ spec fn Change.makes(self, before: Item?, after: Item?) -> Bool {
   }
 }
 
-spec fn differ_in(before: Fields, after: Fields, field: Str, value: Value?) -> Bool {
-  every name: Text {
-    after.get(name) == if name == field { value } else { before.get(name) }
-  }
-}
-
 // Whether a change turns the rules into these.
 spec fn Change.revises(self, before: [Rule], after: [Rule]) -> Bool {
   match self {

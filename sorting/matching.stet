@@ -7,6 +7,25 @@ pub type Value = text(Text) | number(Int) | flag(Bool) | tags(List<Text>)
 // An item's values, by the names of their fields.
 pub type Fields = Map<Text, Value>
 
+// Whether an edit gave a field this value, or removed it, and left the others alone.
+pub spec fn differ_in(before: Fields, after: Fields, field: Str, value: Value?) -> Bool {
+  every name: Text {
+    after.get(name) == if name == field { value } else { before.get(name) }
+  }
+}
+
+// Whether two items have the same fields, in the same order.
+pub spec fn are_alike(a: Fields, b: Fields) -> Bool {
+  a.entry_list() == b.entry_list() and every name: Text { a.get(name) == b.get(name) }
+}
+
+// Whether all of the items but one are as they were.
+pub spec fn keeps_others(before: [Fields], after: [Fields], slot: Int) -> Bool {
+  every other, fields in after {
+    other == slot or other < before.size and identical(fields, before[other])
+  }
+}
+
 // Something that may be true of a value. It's false of a value of another kind, so no text is
 // `at_least(0)`. Texts are compared exactly, with their case.
 pub type Condition =

@@ -16,7 +16,7 @@ internal type Router {
   panels: List<Panel>,
   readers: Map<Text, List<Reading>>,
   columns_learned: Size = 0,  // How many columns the store had when it was last looked at.
-  codes_learned: Size = 0,    // The same, for its `codes_made`.
+  codes_learned: Int = 0,     // The same, for its `codes_made`.
 }
 
 const panel_size = mask_width * 64

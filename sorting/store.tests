@@ -11,9 +11,25 @@ fn Store.set_plainly(edit self, slot: Size, name: Str, value: Value) -> Bool {
   @set(slot, name, value, @coded(name, value))
 }
 
+// Whether each cell leads to its value, and has that value's code if it has a common one.
+fn Store.has_true_cells(self) -> Bool {
+  if @names.size != @columns.size { return false }
+
+  for at, column in @columns {
+    if column.cells.size != @items.size { return false }
+    for slot, cell in column.cells {
+      value = @items[slot].get(@names.key_at(at))
+      if value_in(@items[slot], cell, @names.key_at(at)) != value { return false }
+      if code_of(cell) != uncommon and column.value_of(code_of(cell)) != value { return false }
+    }
+  }
+
+  true
+}
+
 fn expect_agreement(store: Store, model: [Fields]) {
   expect store.items.map(fields => fields.entry_list()) == model.map(fields => fields.entry_list())
-  expect store.is_sound()
+  expect store.has_true_cells()
 }
 
 test "the cells follow the items' edits" (steps: List<Step>) {
@@ -49,5 +65,5 @@ test "a value is still known to be unchanged once the field has had too many to 
   expect not store.set_plainly(slot, "n", :number(slot))
     and store.set_plainly(slot, "n", :number(7))
   expect not store.set_plainly(slot, "n", :number(7))
-  expect store.is_sound()
+  expect store.has_true_cells()
 }
