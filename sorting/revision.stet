@@ -105,13 +105,13 @@ fn Sieve.plan_tile(self, revision: Revision, survey: Survey, tile: Size) -> Tile
     })
   }
 
-  survey.unsettled.each_in(start, start + tile_size, slot => {
+  for slot in set_bits(survey.unsettled, Span { from: start, to: start + tile_size }) {
     var route = @inherited_route(revision, slot)
     revision.router.complete(edit route, @store.item(slot))
     plan.rerouted.push(Shift { slot, from: @winners[slot], to: route.winner })
     plan.rows.extend(route.failed)
     plan.rules_evaluated += route.rules_evaluated
-  })
+  }
 
   plan
 }
@@ -207,7 +207,7 @@ fn Sieve.revise_winners(edit self, revision: Revision) {
   }
 
   // A winner with no heir has no items left by now.
-  var won = List.filled(revision.rules.size + 1, Members {})
+  var won = List.filled(revision.rules.size + 1, Members.new())
   for winner, heir in revision.heirs {
     if heir is some(position) { swap(edit won[position], edit @won[winner]) }
   }

@@ -4,20 +4,17 @@
 
 part revision, survey, terms
 
-import bitset { BitSet }
 import parallel
 import ./bits { set_bit }
 import ./challenge { Challenge }
 import ./evidence { Evidence, rearrange, tile_size, write_failures, write_row }
-import ./layout { Layout, Transfer, add_transfer }
+import ./layout { Layout, Span, Transfer, add_transfer }
 import ./matching { Fields, Rule, Value, first_match }
 import ./pins { Pins }
 import ./probe { Probe }
 import ./router { Route, Router }
+import ./slots { Members, add_slots, batch_size, set_bits, slots_in_batch }
 import ./store { Coded, Store, loose_item }
-
-// A bucket is listed this many words of its index at a time.
-const batch_words = 256
 
 // An item's *winner* is the position of the rule that it matches. The position after the last rule
 // stands for the fallback, and the one after that for a pin.
@@ -32,8 +29,6 @@ pub type Sieve {
   router: Router,
 }
 
-type Members { slots: BitSet = BitSet.new(), count: Int = 0 }
-
 // What routing an unpinned item again does to its winner.
 pub data Recheck { from: Size, to: Size, rules_evaluated: Size }
 
@@ -41,7 +36,7 @@ pub fn Sieve.new(take fallback: Text, take rules: List<Rule>) -> Sieve {
   claim result.fallback == fallback and result.rules == rules and result.items().is_empty()
 
   router = Router.new(rules)
-  won = List.filled(rules.size + 1, Members {})
+  won = List.filled(rules.size + 1, Members.new())
   evidence = Evidence.new(router.layout.width())
   Sieve {
     fallback,
@@ -78,42 +73,20 @@ pub fn Sieve.list_bucket<T: Owned>(
   bucket: Str,
   convert: pure fn([Size]) -> List<T>,
 ) -> List<T> {
-  var pinned = BitSet.new()
-  @pins.each_in(bucket, slot => { pinned.add(slot) })
-  var sets: List<[u64]> = [pinned.key()]
+  pinned = @pins.row_of(bucket)
+  var sets: List<[u64]> = [pinned]
   for winner, members in @won {
-    if members.count > 0 and @bucket_at(winner) == bucket { sets.push(members.slots.key()) }
+    if members.count > 0 and @bucket_at(winner) == bucket { sets.push(members.words) }
   }
 
   batches = parallel.filled_by(
-    @winners.size.ceil_div(64 * batch_words),
+    @winners.size.ceil_div(batch_size),
     batch => convert(slots_in_batch(sets, batch)),
   )
   var all = List<T>()
   all.reserve(batches.sum(batch => batch.size))
   for batch in take batches { all.append(batch) }
   all
-}
-
-simd fn slots_in_batch(sets: [[u64]], batch: Size) -> List<Size> {
-  first = batch * batch_words
-  var words = [u64(0); batch_words]
-  for set in sets {
-    if first >= set.size { continue }
-    for at, word in set[first..].first_items(batch_words) { words[at] |= word }
-  }
-
-  var slots = List<Size>()
-  slots.reserve(words.sum(word => word.count_ones()))
-  for at, word in words {
-    var bits = word
-    while bits != 0 {
-      slots.push((first + at) * 64 + bits.trailing_zeros())
-      bits &= bits - 1
-    }
-  }
-
-  slots
 }
 
 pub fn Sieve.counts(self) -> Map<Text, Int> {
@@ -270,16 +243,6 @@ fn Sieve.set_winner(edit self, slot: Size, winner: Size) {
   if from != @pinned() { @won[from].remove(slot) }
   if winner != @pinned() { @won[winner].add(slot) }
   @winners[slot] = u32(winner)
-}
-
-fn Members.add(edit self, slot: Size) {
-  @slots.add(slot)
-  @count += 1
-}
-
-fn Members.remove(edit self, slot: Size) {
-  @slots.remove(slot)
-  @count -= 1
 }
 
 pub fn Sieve.pin(edit self, slot: Size, take bucket: Text) {

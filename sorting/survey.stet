@@ -6,7 +6,7 @@
 
 part of sieve
 
-type Survey { unsettled: BitSet, challenger: Challenger? }
+type Survey { unsettled: List<u64>, challenger: Challenger? }
 
 type Challenger {
   position: Size,
@@ -38,7 +38,7 @@ fn Sieve.survey(self, rules: [Rule], namesakes: [Size?], heirs: [Size?]) -> Surv
     first_settled.push(max(first_settled[position], own))
   }
 
-  var unsettled = BitSet.new(), challenges = List.filled(@pinned() + 1, false)
+  var unsettled = List<u64>(), challenges = List.filled(@pinned() + 1, false)
   for winner, members in @won {
     if heirs[winner] is some(heir)
         and winner >= first_settled[heir]
@@ -46,7 +46,7 @@ fn Sieve.survey(self, rules: [Rule], namesakes: [Size?], heirs: [Size?]) -> Surv
       challenges[winner] =
         chosen is some(position) and position < heir and winner < rejects_from[position]
     } else {
-      unsettled.add_all(members.slots)
+      add_slots(edit unsettled, members.words)
     }
   }
 

@@ -11,9 +11,10 @@ pub spec fn Sieve.is_sound(self) -> Bool {
     and @evidence.has_room(@store.items.size, @router.layout.width())
     and (every slot in 0..@store.items.size { @is_explained(slot) })
     and every winner, members in @won {
-      members.count == members.slots.count()
-        and members.count == @winners.count(each => each == winner)
-        and every slot in members.slots.list() { slot < @winners.size and @winners[slot] == winner }
+      members.count == @winners.count(each => each == winner)
+        and every slot in 0..64 * members.words.size {
+          members.has(slot) == (@winners.get(slot) == winner)
+        }
     }
 }
 
