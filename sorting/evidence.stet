@@ -6,128 +6,619 @@
 // items that fail a test are read from one column, and an edit of the rules writes just the columns
 // whose bits it moves.
 
-import ./layout { Span, Transfer }
+part proofs/evidence
 
-// This isn't a power of two, or the words of one row would compete for one set of the cache.
-internal const tile_size = 1000
+must only panic explicitly
+
+import parallel
+import ./bits { is_set }
+import ./layout { Span }
+import ./plan {
+  TilePlan, are_apart, are_between, fails_any, fails_test, has_slot, row_among, tile_size,
+}
+import ./transfers { Transfer, Transfers, sets }
 
 // An item often has no use for the end of a long row.
 const max_prefetch = 16
 
-// `stride` is how many columns each tile has room for.
-internal type Evidence { words: List<u64>, stride: Size }
+// A list of bits is no longer than this many words.
+internal type Width = Int where 0 <= it <= 1 << 42
 
-internal fn Evidence.new(width: Size) -> Evidence { Evidence { words: [], stride: max(width, 1) } }
+internal type Evidence {
+  words: List<u64>,
+  internal readonly stride: Width,  // How many columns each tile has room for.
+  internal readonly room: Size,     // How many slots have a row.
+}
+  claim @stride >= 1 and (@room == 0 or place(@stride, @room - 1, @stride - 1) < @words.size)
 
-internal spec fn Evidence.has_room(self, slot_count: Size, width: Size) -> Bool {
-  max(width, 1) <= @stride
-    and (slot_count == 0 or @index(slot_count - 1, @stride - 1) < @words.size)
+internal fn Evidence.new(width: Width) -> Evidence {
+  claim result.stride >= width
+
+  Evidence { words: [], stride: max(width, 1), room: 0 }
 }
 
-fn Evidence.index(self, slot: Size, word: Size) -> Size {
+internal spec fn Evidence.row(self, slot: Int) -> [u64] {
+  opaque
+
+  claim result.size == @stride
+  claim every word, bits in result { bits == (@words.get(place(@stride, slot, word)) else 0) }
+
+  range_list(0, @stride).map(word => @words.get(place(@stride, slot, word)) else 0)
+}
+
+// Whether all of the rows but one are as they were.
+internal spec fn Evidence.keeps_other_rows(self, before: Evidence, slot: Int) -> Bool {
+  @stride == before.stride
+    and before.room <= @room
+    and every other in 0..before.room { other == slot or @row(other) == before.row(other) }
+}
+
+inline fn Evidence.index(self, slot: Size, word: Size) -> Int {
+  proved require slot < @room and word < @stride
+  claim result == place(@stride, slot, word) and 0 <= result < @words.size
+
+  proof place_grows(@stride, slot, word, @room - 1)
   (slot / tile_size * @stride + word) * tile_size + slot % tile_size
 }
 
 // Makes room for the slot after the last. So the last tile's last column may be short.
 internal fn Evidence.open(edit self, slot: Size) {
-  @words.grow_to(@index(slot, @stride - 1) + 1, 0)
+  proved require slot <= @room
+  claim slot < @room and @keeps_other_rows(old self, slot)
+
+  if slot < @room { return }
+
+  proof next_place(@stride, slot)
+  @words.grow_to((slot / tile_size + 1) * @stride * tile_size - tile_size + slot % tile_size + 1, 0)
+  @room += 1
+  prove every other in 0..slot { @row(other) == (old self).row(other) } by {
+    prove every word in 0..@stride { 0 <= place(@stride, other, word) < old @words.size } by {
+      place_grows(@stride, other, word, slot - 1)
+    }
+  }
 }
 
 internal inline fn Evidence.prefetch(self, slot: Size) {
+  proved require slot < @room
+
   start = @index(slot, 0)
   for word in 0..min(@stride, max_prefetch) { @words.prefetch(start + word * tile_size) }
 }
 
 // Copies the start of a slot's row, as far as the end of a span.
 internal fn Evidence.read(self, slot: Size, span: Span, edit row: [u64]) {
+  proved require slot < @room and span.from == 0 and span.end_word() <= min(row.size, @stride)
+  proved require every word in row { word == 0 }
+  claim every bit: Int {
+    is_set(row, bit) == (bit < span.to and is_set(@row(slot), bit))
+  }
+
   start = @index(slot, 0)
-  for word in 0..span.end_word() { row[word] = @words[start + word * tile_size] }
+  proof place_grows(@stride, slot, @stride - 1, @room - 1)
+  for word in 0..span.end_word() {
+    invariant every at, bits in row {
+      bits == if at < word { @row(slot)[at] } else { 0 }
+    }
+
+    row[word] = @words[start + word * tile_size]
+  }
+
   if span.end_word() > 0 {
     row[span.end_word() - 1] &= span.bits_in(span.end_word() - 1)
   }
 }
 
 internal fn Evidence.write(edit self, slot: Size, row: [u64]) {
+  proved require slot < @room and row.size <= @stride
+  claim @keeps_other_rows(old self, slot)
+  claim every bit in 0..64 * row.size { is_set(@row(slot), bit) == is_set(row, bit) }
+
   start = @index(slot, 0)
-  for word, bits in row { @words[start + word * tile_size] = bits }
+  proof place_grows(@stride, slot, @stride - 1, @room - 1)
+  write_row(edit @words, start, row)
+  proof @writing_keeps_rows(old self, slot, row)
+}
+
+// Writes a row's words a column apart.
+inline fn write_row(edit words: [u64], start: Int, row: [u64]) {
+  proved require start >= 0 and start + (row.size - 1) * tile_size < words.size
+  claim has_written(old words, words, start, row, row.size)
+
+  for word, bits in row {
+    invariant has_written(old words, words, start, row, word)
+
+    words[start + word * tile_size] = bits
+  }
 }
 
 // One word of each row of a tile.
-internal fn Evidence.column(self, tile: Size, word: Size) -> [u64] {
-  @words.chunk_up_to(tile * @stride + word, tile_size)
+internal fn Evidence.column(self, tile: Size, word: Size, count: Size) -> [u64] {
+  proved require 0 < count <= tile_size and tile * tile_size + count <= @room and word < @stride
+  claim result.size == count
+  claim every offset, bits in result { bits == @row(tile * tile_size + offset)[word] }
+
+  start = @index(tile * tile_size, word)
+  proof place_grows(@stride, tile * tile_size + count - 1, word, @room - 1)
+  prove every offset in 0..count {
+    place(@stride, tile * tile_size + offset, word) == start + offset
+  }
+
+  @words[start..start + count]
 }
 
 internal fn Evidence.copy_row(edit self, from: Size, to: Size) {
-  for word in 0..@stride { @words[@index(to, word)] = @words[@index(from, word)] }
+  proved require from < @room and to < @room
+  claim @keeps_other_rows(old self, to) and @row(to) == (old self).row(from)
+
+  (source, target) = (@index(from, 0), @index(to, 0))
+  proof place_grows(@stride, from, @stride - 1, @room - 1)
+  proof place_grows(@stride, to, @stride - 1, @room - 1)
+  spec row = @row(from)
+  prove every word in 0..@stride { row[word] == @words[source + word * tile_size] }
+  for word in 0..@stride {
+    invariant has_written(old @words, @words, target, row, word)
+
+    proof rows_are_apart(@stride, to, from, word)
+    @words[target + word * tile_size] = @words[source + word * tile_size]
+  }
+
+  proof @writing_keeps_rows(old self, to, row)
 }
 
 // Gives the tiles room for rows of a width. They give up room only once half of it is spare.
-internal fn Evidence.fit(edit self, width: Size) {
+internal fn Evidence.fit(edit self, width: Width) {
+  claim @stride >= width and @room == old @room
+  claim every slot in 0..@room {
+    every bit in 0..64 * min(width, old @stride) {
+      is_set(@row(slot), bit) == is_set((old self).row(slot), bit)
+    }
+  }
+
   stride = max(width, 1)
   if stride <= @stride < 2 * stride { return }
 
-  (old_size, new_size) = (@stride * tile_size, stride * tile_size)
-  tile_count = @words.size.ceil_div(old_size)
+  tile_count = @room.ceil_div(tile_size)
   if stride > @stride {
-    @words.grow_to(tile_count * new_size, 0)
-    for tile in reverse 0..tile_count {
-      @words.copy_items(tile * old_size, tile * new_size, old_size)
-    }
+    widen(edit @words, tile_count, @stride * tile_size, stride * tile_size)
   } else {
-    for tile in 0..tile_count {
-      @words.copy_items(tile * old_size, tile * new_size, new_size)
-    }
-
-    @words.truncate(tile_count * new_size)
-    @words.shrink_to_fit()
+    narrow(edit @words, tile_count, @stride * tile_size, stride * tile_size)
   }
 
   @stride = stride
+  prove every slot in 0..@room {
+    every word in 0..min(stride, old @stride) { @row(slot)[word] == (old self).row(slot)[word] }
+  } by {
+    place_grows(old @stride, slot, word, @room - 1)
+    prove has_tile(
+      old @words,
+      @words,
+      slot / tile_size,
+      old @stride * tile_size,
+      stride * tile_size,
+    )
+    moved_tile_has_word(old @words, @words, old @stride, stride, slot, word)
+  }
 }
 
-// Passes the position and the words of each tile to a function, on several cores.
-internal fn Evidence.edit_tiles(edit self, edit_tile: pure fn(Size, edit [u64])) {
-  size = @stride * tile_size
-  @words.parallel_chunks(size, (start, edit tile) => edit_tile(start / size, edit tile))
+fn widen(edit words: List<u64>, tile_count: Size, old_size: Size, new_size: Size) {
+  proved require old_size < new_size
+  claim words.size >= tile_count * new_size
+  claim every tile in 0..tile_count { has_tile(old words, words, tile, old_size, new_size) }
+
+  words.grow_to(tile_count.checked_mul(new_size) else panic("the evidence fits in memory"), 0)
+  spec grown = words
+  for tile in reverse 0..tile_count {
+    invariant words.size == grown.size
+    invariant every at in 0..tile * old_size { words[at] == grown[at] }
+    invariant every done in tile..tile_count {
+      has_tile(old words, words, done, old_size, new_size)
+    }
+
+    spec before = words
+    words.copy_items(tile * old_size, tile * new_size, old_size)
+    prove has_tile(old words, words, tile, old_size, new_size)
+    prove every done in tile + 1..tile_count {
+      has_tile(old words, words, done, old_size, new_size)
+    } by {
+      prove has_tile(old words, before, done, old_size, new_size)
+      prove done * new_size >= tile * new_size + new_size
+    }
+  }
 }
 
-// Rebuilds some columns from the transfers that lead to each, for a tile's first few slots.
-internal fn rearrange(edit tile: [u64], count: Size, columns: Map<Size, List<Transfer>>) {
-  var rebuilt = List.filled(columns.size * count, u64(0))
-  for at in 0..columns.size {
-    for transfer in columns.value_at(at) {
-      from = column(tile, transfer.from_word, count)
-      transfer_column(from, transfer, edit rebuilt.chunk(at, count))
+fn narrow(edit words: List<u64>, tile_count: Size, old_size: Size, new_size: Size) {
+  proved require new_size < old_size and (tile_count - 1) * old_size + new_size <= words.size
+  claim words.size >= tile_count * new_size
+  claim every tile in 0..tile_count { has_tile(old words, words, tile, old_size, new_size) }
+
+  for tile in 0..tile_count {
+    invariant words.size == old words.size
+    invariant every at in tile * new_size..words.size { words[at] == (old words)[at] }
+    invariant every done in 0..tile { has_tile(old words, words, done, old_size, new_size) }
+
+    spec before = words
+    words.copy_items(tile * old_size, tile * new_size, new_size)
+    prove has_tile(old words, words, tile, old_size, new_size)
+    prove every done in 0..tile { has_tile(old words, words, done, old_size, new_size) } by {
+      prove has_tile(old words, before, done, old_size, new_size)
+      prove done * new_size + new_size <= tile * new_size
     }
   }
 
-  for at in 0..columns.size {
-    start = columns.key_at(at) * tile_size
-    tile[start..start + count].copy_from(rebuilt.chunk(at, count))
+  spec moved = words
+  words.truncate(tile_count * new_size)
+  words.shrink_to_fit()
+  prove every tile in 0..tile_count { has_tile(old words, words, tile, old_size, new_size) } by {
+    prove has_tile(old words, moved, tile, old_size, new_size)
+    prove tile * new_size + new_size <= tile_count * new_size
   }
 }
 
-fn column(tile: [u64], word: Size, count: Size) -> [u64] {
-  tile[word * tile_size..word * tile_size + count]
+// What an edit of the rules does to all of the tiles.
+internal data Rewrite {
+  transfers: read Transfers,
+  used: Span,        // The bits of a new row.
+  challenger: Span,  // Those of the rule that the plans' failures are of.
+}
+
+internal spec fn Rewrite.suits(self, plan: TilePlan, start: Int, count: Int) -> Bool {
+  @used.from == 0
+    and @transfers.columns.size == @used.end_word()
+    and @challenger.to <= @used.to
+    and @challenger.from + plan.failures.size <= @challenger.to
+    and plan.is_well_formed(start, count, @used.end_word())
+}
+
+// Whether a slot's row is the one that its plan gives it.
+internal spec fn Rewrite.makes(
+  self,
+  plan: TilePlan,
+  slot: Int,
+  before: [u64],
+  after: [u64],
+) -> Bool {
+  opaque
+
+  offset = slot % tile_size
+  if has_slot(plan.rerouted, slot) {
+    return every at, shift in plan.rerouted {
+      shift.slot != slot or every bit in 0..@used.to {
+        is_set(after, bit) == is_set(row_among(plan.rows, at, @used.end_word()), bit)
+      }
+    }
+  }
+
+  every bit in 0..@used.to {
+    is_set(after, bit)
+      == if @challenger.from <= bit < @challenger.to and fails_any(plan.failures, offset) {
+        fails_test(plan.failures, bit - @challenger.from, offset)
+      } else {
+        @transfers.brings(before, bit)
+      }
+  }
+}
+
+// Rewrites the rows of the first few slots, on several cores.
+internal fn Evidence.rewrite(edit self, rewrite: Rewrite, plans: [TilePlan], count: Size) {
+  proved require count <= @room and plans.size == count.ceil_div(tile_size)
+  proved require max(rewrite.transfers.old_width, rewrite.transfers.columns.size) <= @stride
+  proved require every tile, plan in plans {
+    rewrite.suits(plan, tile * tile_size, count_in(tile, count))
+  }
+
+  claim @stride == old @stride and @room == old @room
+  claim every slot in 0..count {
+    rewrite.makes(plans[slot / tile_size], slot, (old self).row(slot), @row(slot))
+  }
+
+  prove every tile in 0..plans.size { is_whole(@words, @stride, tile, count_in(tile, count)) } by {
+    tile_is_whole(@words, @stride, @room, tile, count_in(tile, count))
+  }
+
+  rewrite_tiles(edit @words, @stride, rewrite, plans, count)
+  prove every slot in 0..count {
+    rewrite.makes(plans[slot / tile_size], slot, (old self).row(slot), @row(slot))
+  } by {
+    tile = slot / tile_size
+    prove is_whole(old @words, @stride, tile, count_in(tile, count))
+    (old self).row_is_in_tile(slot, count_in(tile, count))
+    @row_is_in_tile(slot, count_in(tile, count))
+    prove rewrite.makes_tile(
+      plans[tile],
+      tile,
+      count_in(tile, count),
+      tile_of(old @words, @stride, tile),
+      tile_of(@words, @stride, tile),
+    )
+  }
+}
+
+// How many of the first few slots a tile has.
+internal spec fn count_in(tile: Int, count: Int) -> Int { min(count - tile * tile_size, tile_size) }
+
+fn rewrite_tiles(
+  edit words: [u64],
+  stride: Width,
+  rewrite: Rewrite,
+  plans: [TilePlan],
+  count: Size,
+) {
+  proved require stride >= 1 and plans.size == count.ceil_div(tile_size)
+  proved require max(rewrite.transfers.old_width, rewrite.transfers.columns.size) <= stride
+  proved require every tile, plan in plans {
+    rewrite.suits(plan, tile * tile_size, count_in(tile, count))
+  }
+
+  proved require every tile in 0..plans.size {
+    is_whole(words, stride, tile, count_in(tile, count))
+  }
+
+  claim every tile, plan in plans {
+    rewrite.makes_tile(
+      plan,
+      tile,
+      count_in(tile, count),
+      tile_of(old words, stride, tile),
+      tile_of(words, stride, tile),
+    )
+  }
+
+  size = stride * tile_size
+  parallel.each_index(plans.size, tile => {
+    invariant every other in 0..plans.size {
+      if other < tile {
+        rewrite.makes_tile(
+          plans[other],
+          other,
+          count_in(other, count),
+          tile_of(old words, stride, other),
+          tile_of(words, stride, other),
+        )
+      } else {
+        tile_of(words, stride, other) == tile_of(old words, stride, other)
+      }
+    }
+
+    spec before = words
+    prove is_whole(old words, stride, tile, count_in(tile, count))
+    rewrite_tile(
+      edit words.chunk_up_to(tile, size),
+      tile,
+      min(count - tile * tile_size, tile_size),
+      rewrite,
+      plans[tile],
+    )
+    proof other_tiles_are_kept(before, words, stride, tile)
+  })
+}
+
+fn rewrite_tile(edit tile: [u64], number: Size, count: Size, rewrite: Rewrite, plan: TilePlan) {
+  proved require 0 < count <= tile_size and rewrite.suits(plan, number * tile_size, count)
+  proved require has_columns(
+    tile,
+    count,
+    max(rewrite.transfers.old_width, rewrite.transfers.columns.size),
+  )
+  claim rewrite.makes_tile(plan, number, count, old tile, tile)
+
+  rearrange(edit tile, count, rewrite.transfers, rewrite.used)
+  spec rearranged = tile
+  write_failures(edit tile, count, plan.failures, rewrite.challenger)
+  spec challenged = tile
+  write_rows(edit tile, number, count, plan, rewrite.used.end_word())
+  prove every offset in 0..count {
+    rewrite.makes(plan, number * tile_size + offset, row_in(old tile, offset), row_in(tile, offset))
+  } by {
+    unfold rewrite.makes(
+      plan,
+      number * tile_size + offset,
+      row_in(old tile, offset),
+      row_in(tile, offset),
+    )
+    row_has_marks(tile, offset)
+  }
+}
+
+// Rebuilds the columns whose bits aren't all in place. One with no transfers is cleared.
+fn rearrange(edit tile: [u64], count: Size, transfers: Transfers, used: Span) {
+  proved require count <= tile_size and used.from == 0 and transfers.columns.size == used.end_word()
+  proved require has_columns(tile, count, max(transfers.old_width, transfers.columns.size))
+  claim every offset in 0..count {
+    every bit in 0..used.to {
+      marks(tile, offset, bit) == transfers.brings(row_in(old tile, offset), bit)
+    }
+  }
+
+  var rebuilt = List<List<u64>?>()
+  rebuilt.reserve(transfers.columns.size)
+  for word in 0..transfers.columns.size {
+    invariant rebuilt.size == word
+    invariant every at, column in rebuilt { is_rebuilt(column, tile, count, transfers, used, at) }
+
+    rebuilt.push(rebuild(tile, count, transfers, used, word))
+  }
+
+  for word, changed in rebuilt {
+    invariant every at in word * tile_size..tile.size { tile[at] == (old tile)[at] }
+    invariant every at in 0..word {
+      every offset in 0..count {
+        tile[at * tile_size + offset] == new_word(rebuilt[at], old tile, at, offset)
+      }
+    }
+
+    if changed is some(column) {
+      tile[word * tile_size..word * tile_size + count].copy_from(column)
+    }
+  }
+
+  prove every offset in 0..count {
+    every bit in 0..used.to {
+      marks(tile, offset, bit) == transfers.brings(row_in(old tile, offset), bit)
+    }
+  } by {
+    prove is_rebuilt(rebuilt[bit / 64], old tile, count, transfers, used, bit / 64)
+  }
+}
+
+// Returns none if the column is right as it is.
+fn rebuild(tile: [u64], count: Size, transfers: Transfers, used: Span, word: Size) -> List<u64>? {
+  proved require count <= tile_size
+    and used.from == 0
+    and word < transfers.columns.size == used.end_word()
+  proved require has_columns(tile, count, max(transfers.old_width, transfers.columns.size))
+  claim is_rebuilt(result, tile, count, transfers, used, word)
+
+  if transfers.keeps_in_place(word, used.bits_in(word)) {
+    prove every offset in 0..count {
+      every bit in 64 * word..min(64 * word + 64, used.to) {
+        marks(tile, offset, bit) == transfers.brings(row_in(tile, offset), bit)
+      }
+    } by {
+      row_has_marks(tile, offset)
+      prove transfers.carries(bit, bit)
+      unfold transfers.brings(row_in(tile, offset), bit)
+    }
+
+    return none
+  }
+
+  var column = List.filled(count, u64(0))
+  spec listed = transfers.columns[word]
+  for done, transfer in transfers.columns[word] {
+    invariant column.size == count
+    invariant every offset in 0..count {
+      every k in 0..64 {
+        has_bit(column[offset], k) == sets(listed, done, row_in(tile, offset), k)
+      }
+    }
+
+    start = transfer.from_word * tile_size
+    prove every offset in 0..count {
+      row_in(tile, offset).get(transfer.from_word) == tile[start + offset]
+    }
+
+    transfer_column(tile[start..start + count], transfer, edit column)
+  }
+
+  prove every offset in 0..count {
+    every bit in 64 * word..64 * word + 64 {
+      has_bit(column[offset], bit % 64) == transfers.brings(row_in(tile, offset), bit)
+    }
+  } by {
+    transfers.word_has_what_is_brought(row_in(tile, offset), word)
+  }
+
+  column
 }
 
 simd fn transfer_column(from: [u64], transfer: Transfer, edit to: [u64]) {
   require from.size == to.size
+  claim every at, word in to { word == (old to)[at] | transfer.of(from[at]) }
 
   for at in 0..to.size { to[at] |= transfer.of(from[at]) }
 }
 
-// Replaces the row of the slot at an offset in a tile.
-internal fn write_row(edit tile: [u64], offset: Size, row: [u64]) {
-  for word, bits in row { tile[word * tile_size + offset] = bits }
+// Has each listed item fail its test, and no other of its rule's span.
+fn write_failures(edit tile: [u64], count: Size, failures: [List<u16>], span: Span) {
+  proved require count <= tile_size
+    and are_apart(failures, count)
+    and span.from + failures.size <= span.to
+  proved require has_columns(tile, count, span.end_word())
+  claim every offset in 0..count {
+    every bit in 0..64 * tile.size {
+      marks(tile, offset, bit)
+        == if span.from <= bit < span.to and fails_any(failures, offset) {
+          fails_test(failures, bit - span.from, offset)
+        } else {
+          marks(old tile, offset, bit)
+        }
+    }
+  }
+
+  for done, offsets in failures {
+    invariant every offset in 0..count {
+      every bit in 0..64 * tile.size {
+        is_done = any test in 0..done { fails_test(failures, test, offset) }
+        marks(tile, offset, bit)
+          == if span.from <= bit < span.to and is_done {
+            fails_test(failures, bit - span.from, offset)
+          } else {
+            marks(old tile, offset, bit)
+          }
+      }
+    }
+
+    write_failure(edit tile, count, offsets, span, span.from + done)
+    prove every offset in offsets {
+      every test in 0..failures.size { fails_test(failures, test, offset) == (test == done) }
+    }
+  }
 }
 
-// Has some slots of a tile fail the test at a bit, and no other of its rule's span.
-internal fn write_failures(edit tile: [u64], offsets: [u16], span: Span, bit: Size) {
+fn write_failure(edit tile: [u64], count: Size, offsets: [u16], span: Span, failed: Size) {
+  proved require count <= tile_size and span.from <= failed < span.to
+  proved require has_columns(tile, count, span.end_word())
+    and every offset in offsets { offset < count }
+  claim has_failure(old tile, tile, count, offsets, span, failed, span.end_word())
+
   for word in span.first_word()..span.end_word() {
+    invariant has_failure(old tile, tile, count, offsets, span, failed, word)
+
     others = ~span.bits_in(word)
-    failure = if word == bit / 64 { u64(1) << (bit % 64) } else { 0 }
-    edit words = tile.chunk_up_to(word, tile_size)
-    for offset in offsets { words[offset] = (words[offset] & others) | failure }
+    failure = if word == failed / 64 { u64(1) << (failed % 64) } else { 0 }
+    spec before = tile
+    write_bits(edit tile[word * tile_size..word * tile_size + count], offsets, others, failure)
+    prove every offset in 0..count {
+      every other in 0..tile.size {
+        tile.get(other * tile_size + offset)
+          == if other == word and is_listed(offsets, offset) {
+            (before[word * tile_size + offset] & others) | failure
+          } else {
+            before.get(other * tile_size + offset)
+          }
+      }
+    }
+
+    prove every k in 0..64 { has_bit(failure, k) == (64 * word + k == failed) }
+  }
+}
+
+inline fn write_bits(edit words: [u64], offsets: [u16], kept: u64, added: u64) {
+  proved require every offset in offsets { offset < words.size }
+  claim every at, word in words {
+    word == if is_listed(offsets, at) { ((old words)[at] & kept) | added } else { (old words)[at] }
+  }
+
+  for done, offset in offsets {
+    invariant every at, word in words {
+      word
+        == if is_listed(offsets[..done], at) {
+          ((old words)[at] & kept) | added
+        } else {
+          (old words)[at]
+        }
+    }
+
+    words[offset] = (words[offset] & kept) | added
+  }
+}
+
+// Replaces the rows of the rerouted items.
+fn write_rows(edit tile: [u64], number: Size, count: Size, plan: TilePlan, width: Size) {
+  spec start = number * tile_size
+  proved require count <= tile_size and are_between(plan.rerouted, start, start + count)
+  proved require has_columns(tile, count, width) and plan.rows.size == plan.rerouted.size * width
+  claim has_rows(old tile, tile, start, count, plan, width, plan.rerouted.size)
+
+  for at, shift in plan.rerouted {
+    invariant has_rows(old tile, tile, start, count, plan, width, at)
+
+    offset = shift.slot - number * tile_size
+    prove at * width + width <= plan.rows.size
+    row = plan.rows[at * width..at * width + width]
+    prove row == row_among(plan.rows, at, width)
+    spec before = tile
+    write_row(edit tile, offset, row)
+    proof writing_keeps_marks(before, tile, offset, row)
   }
 }

@@ -212,20 +212,3 @@ internal fn Span.bits_in(self, word: Size) -> u64 {
   all = u64.max_value()
   (all <<% max(@from - word * 64, 0)) & (all >> max(word * 64 + 64 - @to, 0))
 }
-
-// Takes some bits of one word of an old layout's row to their places in a new one's.
-internal data Transfer { from_word: Size, to_word: Size, bits: u64, rotation: Size }
-
-internal fn Transfer.of(self, word: u64) -> u64 { (word & @bits).rotate_left(@rotation) }
-
-// Adds one bit to the transfers. Neighbors that go the same way share one.
-internal fn add_transfer(edit transfers: List<Transfer>, from: Size, to: Size) {
-  bit = u64(1) << (from % 64)
-  rotation = (to - from).floor_mod(64)
-  if edit transfers.last() is some(last)
-      and (last.from_word, last.to_word, last.rotation) == (from / 64, to / 64, rotation) {
-    last.bits |= bit
-  } else {
-    transfers.push(Transfer { from_word: from / 64, to_word: to / 64, bits: bit, rotation })
-  }
-}

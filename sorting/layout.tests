@@ -41,19 +41,3 @@ test "a rule is blank if none of its bits is set" (counts: List<u8>, bits: List<
 
   expect List.filled_by(layout.width(), word => layout.blank_rules(row, word)) == blank
 }
-
-test "transfers take each bit to its place" (row: [u64; 4], from: u8, to: u8, count: u8) {
-  var transfers = List<Transfer>(), expected = List.filled(4, u64(0))
-  for step in 0..count {
-    (source, target) = ((Int(from) + step) % 256, (Int(to) + step) % 256)
-    add_transfer(edit transfers, source, target)
-    if has_bit(row, source) { set_bit(edit expected, target) }
-  }
-
-  var moved = List.filled(4, u64(0))
-  for transfer in transfers {
-    moved[transfer.to_word] |= transfer.of(row[transfer.from_word])
-  }
-
-  expect moved == expected and transfers.size <= 9
-}

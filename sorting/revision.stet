@@ -10,23 +10,13 @@ part of sieve
 pub type Revision {
   pub readonly rules: List<Rule>,
   router: Router,
-  heirs: List<Size?>,         // For each old winner, the new one that inherits its items.
-  transfers: List<Transfer>,  // The inherited failures, in the order of their new bits.
+  heirs: List<Size?>,    // For each old winner, the new one that inherits its items.
+  transfers: Transfers,  // The inherited failures.
   challenger: Size?,
   tiles: List<TilePlan>,
 }
 
-// What becomes of the items of one tile.
-type TilePlan {
-  captured: List<Shift> = [],      // The items that the challenger wins.
-  failures: List<List<u16>> = [],  // For each of its tests, the offsets of those that fail it.
-  rerouted: List<Shift> = [],
-  rows: List<u64> = [],  // The new evidence for the rerouted items.
-  rules_evaluated: Size = 0,
-}
-
-// An item's winner among the old rules, and among the new ones.
-pub data Shift { slot: Size, from: Size, to: Size }
+pub type Shift = plan.Shift
 
 pub fn Sieve.plan_revision(self, take rules: List<Rule>) -> Revision {
   claim result.rules == old rules
@@ -71,8 +61,8 @@ fn has_all(rule: Rule, other: Rule) -> Bool {
 }
 
 // A failure holds if its test is still there. Of two equal tests, only the first is ever named.
-fn Sieve.transfers(self, rules: [Rule], layout: Layout, namesakes: [Size?]) -> List<Transfer> {
-  var transfers = List<Transfer>()
+fn Sieve.transfers(self, rules: [Rule], layout: Layout, namesakes: [Size?]) -> Transfers {
+  var transfers = Transfers.new(@router.layout.width(), layout.width())
   for position, rule in rules {
     namesake = namesakes[position] else continue
     old_tests = @rules[namesake].tests
@@ -81,9 +71,9 @@ fn Sieve.transfers(self, rules: [Rule], layout: Layout, namesakes: [Size?]) -> L
     is_same = rule.tests == old_tests
     for at, test in rule.tests {
       if is_same {
-        add_transfer(edit transfers, from + at, to + at)
+        transfers.add(from + at, to + at)
       } else if old_tests.find(test) is some(old_at) and rule.tests.find(test) == at {
-        add_transfer(edit transfers, from + old_at, to + at)
+        transfers.add(from + old_at, to + at)
       }
     }
   }
@@ -92,13 +82,13 @@ fn Sieve.transfers(self, rules: [Rule], layout: Layout, namesakes: [Size?]) -> L
 }
 
 fn Sieve.plan_tile(self, revision: Revision, survey: Survey, tile: Size) -> TilePlan {
-  var plan = TilePlan {}
+  var planned = TilePlan {}
   start = tile * tile_size
   if survey.challenger is some(challenger) {
     var offsets = @challenged(challenger, tile)
-    plan.rules_evaluated = offsets.size
-    plan.failures = challenger.challenge.run(@store, start, edit offsets)
-    plan.captured = offsets.map(offset => Shift {
+    planned.rules_evaluated = offsets.size
+    planned.failures = challenger.challenge.run(@store, start, edit offsets)
+    planned.captured = offsets.map(offset => Shift {
       slot: start + offset,
       from: @winners[start + offset],
       to: challenger.position,
@@ -108,33 +98,31 @@ fn Sieve.plan_tile(self, revision: Revision, survey: Survey, tile: Size) -> Tile
   for slot in set_bits(survey.unsettled, Span { from: start, to: start + tile_size }) {
     var route = @inherited_route(revision, slot)
     revision.router.complete(edit route, @store.item(slot))
-    plan.rerouted.push(Shift { slot, from: @winners[slot], to: route.winner })
-    plan.rows.extend(route.failed)
-    plan.rules_evaluated += route.rules_evaluated
+    planned.rerouted.push(Shift { slot, from: @winners[slot], to: route.winner })
+    planned.rows.extend(route.failed)
+    planned.rules_evaluated += route.rules_evaluated
   }
 
-  plan
+  planned
 }
 
 // What an item's evidence says about the new rules.
 fn Sieve.inherited_route(self, revision: Revision, slot: Size) -> Route {
   known = @recall(slot)
-  var route = revision.router.blank_route()
-  for transfer in revision.transfers {
-    route.failed[transfer.to_word] |= transfer.of(known.failed[transfer.from_word])
+  Route {
+    failed: revision.transfers.apply(known.failed),
+    passed: List.filled(revision.router.layout.width(), u64(0)),
+    winner: revision.heirs[known.winner] else revision.rules.size,
   }
-
-  route.winner = revision.heirs[known.winner] else revision.rules.size
-  route
 }
 
 pub fn Revision.bucket_at(self, winner: Size, fallback: Str) -> Str {
   bucket_among(@rules, winner, fallback)
 }
 
-fn TilePlan.each_shift(self, visit: fn(Shift)) {
-  for shift in @captured { visit(shift) }
-  for shift in @rerouted { visit(shift) }
+fn each_shift(tile: TilePlan, visit: fn(Shift)) {
+  for shift in tile.captured { visit(shift) }
+  for shift in tile.rerouted { visit(shift) }
 }
 
 pub fn Revision.rules_evaluated(self) -> Size { @tiles.sum(tile => tile.rules_evaluated) }
@@ -144,7 +132,7 @@ pub fn Sieve.shifts(self, revision: Revision) -> List<Shift> {
   var shifts = List<Shift>()
   for tile in revision.tiles {
     start = shifts.size
-    tile.each_shift(shift => {
+    each_shift(tile, shift => {
       if @bucket_at(shift.from) != revision.bucket_at(shift.to, @fallback) { shifts.push(shift) }
     })
 
@@ -169,41 +157,25 @@ pub fn Sieve.revise(edit self, take revision: Revision) {
 
 fn Sieve.revise_evidence(edit self, revision: Revision) {
   layout = revision.router.layout
-  width = layout.width()
-  columns = changed_columns(layout, revision.transfers)
-  size = @items().size
-  @evidence.fit(max(width, @router.layout.width()))
-  @evidence.edit_tiles((position, edit tile) => {
-    plan = revision.tiles.get(position) else return
-    rearrange(edit tile, min(size - position * tile_size, tile_size), columns)
-    if revision.challenger is some(challenger) {
-      span = layout.span_of(challenger)
-      for at, offsets in plan.failures { write_failures(edit tile, offsets, span, span.from + at) }
-    }
-
-    for at, shift in plan.rerouted {
-      write_row(edit tile, shift.slot % tile_size, plan.rows.chunk(at, width))
-    }
-  })
-
-  @evidence.fit(width)
-}
-
-// A column is left alone only if all of its bits are in place. One with no transfers is cleared.
-fn changed_columns(layout: Layout, transfers: [Transfer]) -> Map<Size, List<Transfer>> {
-  var columns = transfers.group_by(transfer => transfer.to_word)
   used = layout.span_before(layout.rule_count())
-  for word in 0..layout.width() {
-    in_place = Transfer { from_word: word, to_word: word, bits: used.bits_in(word), rotation: 0 }
-    if columns.get_or_insert(word, []) == [in_place] { columns.swap_remove(word) }
+  challenger = if revision.challenger is some(at) {
+    layout.span_of(at)
+  } else {
+    Span { from: 0, to: 0 }
   }
 
-  columns
+  @evidence.fit(max(layout.width(), @router.layout.width()))
+  @evidence.rewrite(
+    Rewrite { transfers: revision.transfers, used, challenger },
+    revision.tiles,
+    @items().size,
+  )
+  @evidence.fit(layout.width())
 }
 
 fn Sieve.revise_winners(edit self, revision: Revision) {
   for tile in revision.tiles {
-    tile.each_shift(shift => @won[shift.from].remove(shift.slot))
+    each_shift(tile, shift => @won[shift.from].remove(shift.slot))
   }
 
   // A winner with no heir has no items left by now.
@@ -219,7 +191,7 @@ fn Sieve.revise_winners(edit self, revision: Revision) {
   })
 
   for tile in revision.tiles {
-    tile.each_shift(shift => {
+    each_shift(tile, shift => {
       won[shift.to].add(shift.slot)
       @winners[shift.slot] = u32(shift.to)
     })

@@ -7,14 +7,16 @@ part revision, survey, terms
 import parallel
 import ./bits { set_bit }
 import ./challenge { Challenge }
-import ./evidence { Evidence, rearrange, tile_size, write_failures, write_row }
-import ./layout { Layout, Span, Transfer, add_transfer }
+import ./evidence { Evidence, Rewrite }
+import ./layout { Layout, Span }
 import ./matching { Fields, Rule, Value, first_match }
 import ./pins { Pins }
+import ./plan { TilePlan, tile_size }
 import ./probe { Probe }
 import ./router { Route, Router }
 import ./slots { Members, add_slots, batch_size, set_bits, slots_in_batch }
 import ./store { Coded, Store, loose_item }
+import ./transfers { Transfers }
 
 // An item's *winner* is the position of the rule that it matches. The position after the last rule
 // stands for the fallback, and the one after that for a pin.

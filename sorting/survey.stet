@@ -85,7 +85,7 @@ fn Sieve.challenged(self, challenger: Challenger, tile: Size) -> List<u16> {
   if challenger.namesake is some(namesake) {
     span = @router.layout.span_of(namesake)
     for word in span.first_word()..span.end_word() {
-      failed = @evidence.column(tile, word)
+      failed = @evidence.column(tile, word, winners.size)
       kept = challenger.kept_tests[word]
       for at in 0..replace(edit count, 0) {
         offset = offsets[at]

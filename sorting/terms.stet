@@ -8,7 +8,8 @@ pub spec fn Sieve.is_sound(self) -> Bool {
     and @store.is_sound()
     and @winners.size == @store.items.size
     and @won.size == @rules.size + 1
-    and @evidence.has_room(@store.items.size, @router.layout.width())
+    and @evidence.room >= @store.items.size
+    and @evidence.stride >= @router.layout.width()
     and (every slot in 0..@store.items.size { @is_explained(slot) })
     and every winner, members in @won {
       members.count == @winners.count(each => each == winner)
