@@ -2,12 +2,12 @@
 // then say which tests an item passes, or which it's remembered to fail, and arithmetic on one word
 // decides all of the rules in it. A rule's bits may run on from one word into the next.
 
-part proofs/layout
+part verdicts, proofs/layout
 
 must only panic explicitly
 
 import ./bits { is_set, set_bit }
-import ./matching { Fields, Rule, Test }
+import ./matching { Fields, Rule, Test, first_match }
 
 // A rule with no tests still has one bit, which every item passes.
 internal type Layout {

@@ -5,111 +5,148 @@
 // the first failed test of every rule in a word, and the rules that match. A test whose answer
 // isn't known yet counts as failed, and its field is probed only if a carry stops at it.
 
-import ./bits { Mask, add_mask, mask_width, no_tests, set_bit }
+part proofs/router
+
+must only panic explicitly
+
+import ./bits { Mask, add_mask, is_set, lowest_bit, mask_size, mask_width, no_tests, set_bit }
 import ./layout { Layout }
-import ./matching { Rule }
-import ./probe { Answers, PlacedTest, Probe }
-import ./store { Item, Store, code_of, prefetch_value, uncommon, value_in }
+import ./matching { Fields, Rule, Test }
+import ./probe { Answers, PlacedTest, Probe, are_in_order, are_placed }
+import ./readers { Readers }
+import ./route { Route }
+import ./store { Item, Store, code_of, leads_to, loose_item, prefetch_value, uncommon, value_in }
 
 internal type Router {
   internal readonly layout: Layout,
+  internal readonly readers: Readers,
   panels: List<Panel>,
-  readers: Map<Text, List<Reading>>,
   columns_learned: Size = 0,  // How many columns the store had when it was last looked at.
   codes_learned: Int = 0,     // The same, for its `codes_made`.
 }
-
-const panel_size = mask_width * 64
+  claim @readers.agree_with(@layout)
+  claim @panels.size == @layout.width().ceil_div(mask_width)
+  claim every number, panel in @panels { panel.tests.agree_with(@layout, number * mask_size) }
 
 // The tests of as many words as a mask has. An item that an early rule wins never meets the later
 // panels.
 type Panel {
-  probes: List<Probe>,
+  tests: PanelTests,
   columns: List<Size?>,  // For each probe, the store's column, if it's known to have one.
+  shortcuts: List<Shortcut>,
+}
+
+type PanelTests {
+  probes: List<Probe>,
   probes_by_bit: List<u16>,
   untested: Mask,  // The bits of the rules that have no tests.
-  shortcuts: List<Shortcut>,
 }
 
 // A probe's answers for the codes of its column. Any code beyond these has to be probed.
 type Shortcut { probe: Size, column: Size, tests: Mask, passed_by: List<Mask> = [] }
 
-// The tests of one field, in one word of a row.
-internal data Reading { word: Size, bits: u64 }
-
-// What's known of an item's way down the rules. A complete route has a failed test for just the
-// rules before its winner.
-pub data Route {
-  failed: List<u64>,  // At most one test of each rule.
-  passed: List<u64>,  // Tests that needn't be run, though nothing is remembered of their rule.
-  winner: Size,       // A rule that it's known to match, or the number of rules.
-  rules_evaluated: Size = 0,
-}
-
 internal fn Router.new(rules: [Rule]) -> Router {
+  claim result.layout.rules == rules and result.is_blank()
+
   layout = Layout.new(rules)
-  var readers = Map<Text, List<Reading>>()
-  var placed = List.filled(layout.width().ceil_div(mask_width), Map<Str, List<PlacedTest>>())
-  for position, rule in rules {
-    for at, test in rule.tests {
-      bit = layout.span_of(position).from + at
-      add_reading(edit readers.get_or_insert(test.field, []), bit)
-      placed[bit / panel_size].get_or_insert(test.field, [])
-        .push(PlacedTest { bit: bit % panel_size, test })
+  var panels = List<Panel>()
+  for number in 0..layout.width().ceil_div(mask_width) {
+    invariant panels.size == number
+    invariant every at, panel in panels {
+      panel.tests.agree_with(layout, at * mask_size) and panel.is_blank()
     }
+
+    tests = PanelTests.new(layout, rules, number * mask_size)
+    panels.push(Panel { columns: List.filled(tests.probes.size, none), tests, shortcuts: [] })
   }
 
-  var panels = placed.map(tests => Panel.new(tests))
-  for position, rule in rules {
-    bit = layout.span_of(position).from
-    if rule.tests.is_empty() {
-      set_bit(edit panels[bit / panel_size].untested, bit % panel_size)
-    }
-  }
-
-  Router { layout, panels, readers }
+  Router { readers: Readers.new(layout, rules), layout, panels }
 }
 
-fn Panel.new(tests: Map<Str, List<PlacedTest>>) -> Panel {
-  var probes = List<Probe>(), probes_by_bit = List<u16>()
-  for field, placed in tests {
-    for each in placed {
-      probes_by_bit.grow_to(each.bit + 1, 0)
-      probes_by_bit[each.bit] = u16(probes.size)
+// The tests of one field.
+type Group { field: Str, placed: List<PlacedTest> }
+
+fn PanelTests.new(layout: Layout, rules: [Rule], first: Size) -> PanelTests {
+  proved require layout.rules == rules and first < layout.bit_count()
+  claim result.agree_with(layout, first)
+
+  var groups = List<Group>(), positions = Map<Str, Size>()
+  var probes_by_bit = List<u16>(), untested = no_tests
+  for bit in 0..min(layout.span_before(rules.size).to - first, mask_size) {
+    invariant probes_by_bit.size == bit and are_grouped(groups, probes_by_bit, layout, first)
+    invariant every field, at in positions { at < groups.size and groups[at].field == field }
+    invariant every other in 0..mask_size {
+      is_set(untested, other) == (other < bit and layout.test_at(first + other) is none)
     }
 
-    probes.push(Probe.new(field, placed))
+    test = layout.test_in(rules, first + bit) else {
+      set_bit(edit untested, bit)
+      probes_by_bit.push(0)
+      continue
+    }
+
+    at: Size = positions.get_or_insert(test.field, groups.size)
+    if at == groups.size { groups.push(Group { field: test.field, placed: [] }) }
+    groups[at].placed.push(PlacedTest { bit, test })
+    probes_by_bit.push(u16(at))
   }
 
-  Panel {
-    columns: List.filled(probes.size, none),
-    probes,
-    probes_by_bit,
-    untested: no_tests,
-    shortcuts: [],
+  var probes = List<Probe>()
+  for done, group in groups {
+    invariant probes.size == done
+    invariant every at, probe in probes {
+      probe.field == groups[at].field and are_placed(groups[at].placed, probe.tests)
+    }
+
+    probes.push(Probe.new(group.field, group.placed))
   }
+
+  PanelTests { probes, probes_by_bit, untested }
 }
 
-fn add_reading(edit readings: List<Reading>, bit: Size) {
-  if readings.last()?.word != bit / 64 { readings.push(Reading { word: bit / 64, bits: 0 }) }
-  readings[readings.size - 1].bits |= u64(1) << (bit % 64)
+// Whether its shortcuts give the probes' answers for the values that a store's codes stand for.
+internal spec fn Router.agrees_with(self, store: Store) -> Bool {
+  opaque
+
+  every panel in @panels { panel.agrees_with(store) }
 }
 
 // Works out the answers for the common values that are new in a store.
 internal fn Router.learn(edit self, store: Store) {
+  proved require store.is_sound() and @agrees_with(store)
+  claim @agrees_with(store)
+  claim identical(@layout, old @layout) and identical(@readers, old @readers)
+
   if @codes_learned == store.codes_made { return }
 
-  for edit panel in @panels {
-    if @columns_learned != store.columns.size { panel.learn_columns(store) }
-    panel.learn_codes(store)
-  }
-
+  teach(edit @panels, store, @columns_learned != store.columns.size)
   @columns_learned = store.columns.size
   @codes_learned = store.codes_made
 }
 
+fn teach(edit panels: [Panel], store: Store, has_new_columns: Bool) {
+  proved require store.is_sound() and every panel in panels { panel.agrees_with(store) }
+  claim every at, panel in panels {
+    panel.agrees_with(store) and identical(panel.tests, (old panels)[at].tests)
+  }
+
+  for number in 0..panels.size {
+    invariant every at, panel in panels {
+      panel.agrees_with(store) and identical(panel.tests, (old panels)[at].tests)
+    }
+
+    if has_new_columns { panels[number].learn_columns(store) }
+    panels[number].learn_codes(store)
+  }
+}
+
 fn Panel.learn_columns(edit self, store: Store) {
-  for at, probe in @probes {
+  proved require store.is_sound() and @agrees_with(store)
+  claim @agrees_with(store) and identical(@tests, old @tests)
+
+  for at, probe in @tests.probes {
+    invariant @agrees_with(store)
+
     if @columns[at] is none and store.column_of(probe.field) is some(column) {
       @columns[at] = column
       @shortcuts.push(Shortcut { probe: at, column, tests: probe.answers_for(none).known })
@@ -118,58 +155,45 @@ fn Panel.learn_columns(edit self, store: Store) {
 }
 
 fn Panel.learn_codes(edit self, store: Store) {
-  for edit shortcut in @shortcuts {
-    column = store.columns[shortcut.column]
-    for code in shortcut.passed_by.size..column.useful_codes() {
-      shortcut.passed_by.push(@probes[shortcut.probe].answers_for(column.value_of(code)).passed)
-    }
+  proved require @agrees_with(store)
+  claim @agrees_with(store) and identical(@tests, old @tests)
+
+  for at in 0..@shortcuts.size {
+    invariant @shortcuts.size == old @shortcuts.size and @agrees_with(store)
+
+    @shortcuts[at].learn_codes(@tests.probes, store)
   }
 }
 
-// The number of a field among those that the rules test, if it's one of them.
-internal fn Router.tested_field(self, name: Str) -> Size? { @readers.position(name) }
+inline fn Shortcut.learn_codes(edit self, probes: [Probe], store: Store) {
+  proved require @agrees_with(probes, store)
+  claim @agrees_with(probes, store)
 
-internal fn Router.readings_of(self, field: Size) -> [Reading] { @readers.value_at(field) }
+  column = store.columns[@column]
+  for code in @passed_by.size..column.useful_codes() {
+    invariant @passed_by.size == code and @agrees_with(probes, store)
 
-// The route of an item that nothing is known about.
-internal fn Router.blank_route(self) -> Route {
-  Route {
-    failed: List.filled(@layout.width(), u64(0)),
-    passed: List.filled(@layout.width(), u64(0)),
-    winner: @layout.rule_count(),
+    @passed_by.push(probes[@probe].answers_for(column.value_of(code)).passed)
   }
 }
 
-// Notes that the item matches a rule, and so passes all of its tests.
-internal fn Route.know_winner(edit self, layout: Layout, winner: Size) {
-  @winner = winner
-  if winner == layout.rule_count() { return }
+// Whether its columns and its shortcuts are right for an item's cells.
+internal spec fn Router.can_read(self, item: Item) -> Bool {
+  opaque
 
-  span = layout.span_of(winner)
-  for word in span.first_word()..span.end_word() { @passed[word] = span.bits_in(word) }
-}
-
-// Forgets the verdicts that rest on a field, and returns whether there were any.
-internal fn Route.forget(edit self, layout: Layout, readings: [Reading]) -> Bool {
-  var failures: u64 = 0, passes: u64 = 0
-  for reading in readings {
-    failures |= @failed[reading.word] & reading.bits
-    passes |= @passed[reading.word] & reading.bits
-    @failed[reading.word] &= ~reading.bits
-    @passed[reading.word] &= ~reading.bits
-  }
-
-  if passes != 0 { @winner = layout.rule_count() }
-  failures | passes != 0
+  every panel in @panels { panel.can_read(item) }
 }
 
 // Starts to fetch the values that the first panel has no answers for.
 internal fn Router.prefetch(self, item: Item) {
+  proved require @can_read(item)
+
   panel = @panels.first() else return
+  prove panel.can_read(item)
   for shortcut in panel.shortcuts {
     cell = item.cell(shortcut.column)
     if code_of(cell) == uncommon
-        and value_in(item.fields, cell, panel.probes[shortcut.probe].field) is some(value) {
+        and value_in(item.fields, cell, panel.tests.probes[shortcut.probe].field) is some(value) {
       prefetch_value(value)
     }
   }
@@ -178,65 +202,139 @@ internal fn Router.prefetch(self, item: Item) {
 // Completes a route, by evaluating the rules that it reaches and has no verdict of. What it holds
 // for the rules after its winner then means nothing.
 internal simd fn Router.complete(self, edit route: Route, item: Item) {
+  proved require route.is_true_of(@layout, item.fields) and @can_read(item)
+  claim route.failed.size == @layout.width()
+  claim @layout.explains(route.failed, route.winner, item.fields)
+  claim route.rules_evaluated == (old route).gaps_up_to(@layout, route.winner)
+
+  spec walk = Walk { layout: @layout, start: route, fields: item.fields }
   ahead = @layout.span_before(route.winner)
   var carry: u64 = 0
+  proof walk.begins()
   for number, panel in @panels {
+    invariant walk.has_got_to(route, carry, min(number * mask_width, ahead.end_word()))
+
     first = number * mask_width
-    if first >= ahead.end_word() { return }
+    if first >= ahead.end_word() { break }
 
-    var answers = Answers { known: panel.untested, passed: panel.untested }
-    for shortcut in panel.shortcuts {
-      code = code_of(item.cell(shortcut.column))
-      if code != uncommon and code < shortcut.passed_by.size {
-        add_mask(edit answers.passed, shortcut.passed_by[code])
-        add_mask(edit answers.known, shortcut.tests)
-      }
-    }
-
+    prove panel.can_read(item)
+    var answers = panel.shortcut_answers(item, proof_only(@layout), first)
     for word in first..min(first + mask_width, ahead.end_word()) {
-      ends = @layout.ends[word]
+      invariant walk.has_got_to(route, carry, word)
+      invariant are_true(answers, @layout, 64 * first, item.fields)
+
+      proof walk.knows_blanks(route, carry, word)
       blank = @layout.blank_rules(route.failed, word) & ahead.bits_in(word)
-      loop {
-        passed = answers.passed[word - first] | route.passed[word]
-        runs = passed & ~ends
-        sum = runs +% (blank | carry)
-        matches = sum & passed & ends
-        reached = matches ^ (matches -% 1)
-        failures = sum & ~passed & reached
-        unknown = failures & ~answers.known[word - first]
-        if unknown != 0 {
-          at = panel.probes_by_bit[(word - first) * 64 + unknown.trailing_zeros()]
-          probe = panel.probes[at]
-          value = value_in(item.fields, item.cell(panel.columns[at]), probe.field)
-          probe.run(value, edit answers)
-          continue
-        }
-
-        route.failed[word] |= failures
-        route.rules_evaluated += (blank & reached).count_ones()
-        if matches != 0 {
-          route.winner = @layout.rule_at(word * 64 + matches.trailing_zeros())
-          return
-        }
-
-        carry = u64(Int(sum < runs))
-        break
+      pass =
+        panel.settle(@layout, item, first, word, route.passed[word], blank | carry, edit answers)
+      spec before = route
+      route.failed[word] |= pass.failures
+      route.rules_evaluated += (blank & pass.reached).count_ones()
+      proof walk.takes_word(before, route, carry, word, blank, pass)
+      if pass.matches != 0 {
+        bit = word * 64 + pass.matches.trailing_zeros()
+        proof walk.ends_in_a_win(route, bit)
+        route.winner = @layout.rule_at(bit)
+        return
       }
+
+      carry = pass.carry
     }
+  }
+
+  proof walk.ends_where_known(route, 64 * ahead.end_word())
+}
+
+// What's known of an item without running any probe.
+inline fn Panel.shortcut_answers(
+  self,
+  item: Item,
+  layout: ProofOnly<Layout>,
+  first: Size,
+) -> Answers {
+  proved require @can_read(item) and @tests.agree_with(layout, 64 * first)
+  claim are_true(result, layout, 64 * first, item.fields)
+
+  var answers = Answers { known: @tests.untested, passed: @tests.untested }
+  for shortcut in @shortcuts {
+    invariant are_true(answers, layout, 64 * first, item.fields)
+
+    code = code_of(item.cell(shortcut.column))
+    if code != uncommon and code < shortcut.passed_by.size {
+      add_mask(edit answers.passed, shortcut.passed_by[code])
+      add_mask(edit answers.known, shortcut.tests)
+      proof @tests.probe_is_right(layout, 64 * first, shortcut.probe, item.fields)
+    }
+  }
+
+  answers
+}
+
+// Runs the carries through a word, and probes fields until none stops at an unknown answer.
+inline fn Panel.settle(
+  self,
+  layout: Layout,
+  item: Item,
+  first: Size,
+  word: Size,
+  known_passes: u64,
+  carries: u64,
+  edit answers: Answers,
+) -> Pass {
+  proved require first <= word < min(first + mask_width, layout.width())
+  proved require @can_read(item) and @tests.agree_with(layout, 64 * first)
+  proved require are_true(answers, layout, 64 * first, item.fields)
+  proved require are_passes(known_passes, layout, word, item.fields)
+    and are_starts(carries, layout, word)
+  claim are_true(answers, layout, 64 * first, item.fields)
+  claim result.is_settled(layout, word, carries, item.fields)
+
+  ends = layout.ends[word]
+  loop {
+    invariant are_true(answers, layout, 64 * first, item.fields)
+
+    passed = answers.passed[word - first] | known_passes
+    pass = Pass.new(passed, ends, carries)
+    unknown = pass.failures & ~answers.known[word - first]
+    if unknown == 0 {
+      proof answers_are_true_in_word(answers, layout, first, word, item.fields)
+      prove are_passes(passed, layout, word, item.fields)
+      prove every k in 0..64 {
+        if has_bit(pass.failures, k) {
+          has_bit(answers.known[word - first], k) and not has_bit(passed, k)
+        }
+      }
+
+      return pass
+    }
+
+    bit = (word - first) * 64 + unknown.trailing_zeros()
+    proof lowest_bit(unknown)
+    proof carries_stay_in_rules(layout, word, passed, carries)
+    prove 64 * first + bit < layout.bit_count()
+    at = @tests.probes_by_bit[bit]
+    prove at < @tests.probes.size
+    probe = @tests.probes[at]
+    value = value_in(item.fields, item.cell(@columns[at]), probe.field)
+    prove value == item.fields.get(probe.field)
+    probe.run(value, edit answers)
+    proof @tests.probe_is_right(layout, 64 * first, at, item.fields)
   }
 }
 
-// The position among its rule's tests of each failure before the winner.
-internal fn Route.failed_tests(self, layout: Layout) -> List<Size> {
-  var tests = List<Size>()
-  ahead = layout.span_before(@winner)
-  for word in 0..ahead.end_word() {
-    var bits = @failed[word] & ahead.bits_in(word)
-    while bits != 0 {
-      tests.push(word * 64 + bits.trailing_zeros() - layout.span_of(tests.size).from)
-      bits &= bits - 1
-    }
-  }
+// What becomes of the carries in one word, up to the first rule that matches.
+type Pass { matches: u64, reached: u64, failures: u64, carry: u64, passed: ProofOnly<u64> }
 
-  tests
+inline fn Pass.new(passed: u64, ends: u64, carries: u64) -> Pass {
+  runs = passed & ~ends
+  sum = runs +% carries
+  matches = sum & passed & ends
+  reached = matches ^ (matches -% 1)
+  Pass {
+    matches,
+    reached,
+    failures: sum & ~passed & reached,
+    carry: u64(Int(sum < runs)),
+    passed: proof_only(passed),
+  }
 }

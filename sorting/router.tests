@@ -1,6 +1,3 @@
-import ./matching { Fields, Test }
-import ./store { loose_item }
-
 // Each rule has this many tests that the items here pass, and then the given ones.
 fn rules_of(padding: Size, tests: [List<Test>]) -> List<Rule> {
   filler = Test { field: "absent", condition: :exists, is_negated: true }
@@ -12,7 +9,7 @@ fn has(field: Str) -> Test { Test { field, condition: :exists } }
 fn item(names: [Str]) -> Fields { Map.of(names, name => (copy name, :flag(true))) }
 
 fn fresh_route(router: Router, fields: Fields) -> Route {
-  var route = router.blank_route()
+  var route = Route.blank(router.layout)
   router.complete(edit route, loose_item(fields))
   route
 }
@@ -24,7 +21,7 @@ test "an item fails the first test that it can of each rule, until one matches" 
 
   route = fresh_route(router, item(["a"]))
   expect (route.winner, route.rules_evaluated) == (3, 4)
-  expect route.failed_tests(router.layout) == [padding + 1, padding, padding]
+  expect route.failed_tests(router.layout, proof_only(Map())) == [padding + 1, padding, padding]
   expect fresh_route(router, item(["a", "c"])).winner == 1
   expect fresh_route(router, item(["a", "b", "c"])).rules_evaluated == 1
 }
@@ -36,12 +33,13 @@ test "only the rules whose verdicts were forgotten are evaluated again" {
   route.know_winner(router.layout, route.winner)
   route.rules_evaluated = 0
 
-  expect router.tested_field("e") is none
-  expect not route.forget(router.layout, router.readings_of(try router.tested_field("d")))
-  expect route.forget(router.layout, router.readings_of(try router.tested_field("a")))
+  expect router.readers.position_of("e") is none
+  expect not route.forget(router.layout, router.readers, try router.readers.position_of("d"))
+  expect route.forget(router.layout, router.readers, try router.readers.position_of("a"))
   router.complete(edit route, loose_item(item([])))
 
   // It now fails the first rule's "a" too, but is remembered to fail its "b".
   expect (route.winner, route.rules_evaluated) == (4, 2)
-  expect route.failed_tests(router.layout) == [padding + 1, padding, padding, padding]
+  expect route.failed_tests(router.layout, proof_only(Map()))
+    == [padding + 1, padding, padding, padding]
 }

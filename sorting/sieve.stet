@@ -13,7 +13,8 @@ import ./matching { Fields, Rule, Value, first_match }
 import ./pins { Pins }
 import ./plan { TilePlan, tile_size }
 import ./probe { Probe }
-import ./router { Route, Router }
+import ./route { Route }
+import ./router { Router }
 import ./slots { Members, add_slots, batch_size, set_bits, slots_in_batch }
 import ./store { Coded, Store, loose_item }
 import ./transfers { Transfers }
@@ -100,12 +101,16 @@ pub fn Sieve.counts(self) -> Map<Text, Int> {
 
 // The position of the test that an item is remembered to fail, for each rule before its winner.
 pub fn Sieve.failed_tests(self, slot: Size) -> List<Size> {
-  if @winners[slot] == @pinned() { [] } else { @recall(slot).failed_tests(@router.layout) }
+  if @winners[slot] == @pinned() {
+    []
+  } else {
+    @recall(slot).failed_tests(@router.layout, proof_only(@items()[slot]))
+  }
 }
 
 // What's remembered about an unpinned item.
 fn Sieve.recall(self, slot: Size) -> Route {
-  var route = @router.blank_route()
+  var route = Route.blank(@router.layout)
   @evidence.read(slot, @router.layout.span_before(@winners[slot]), edit route.failed)
   route.know_winner(@router.layout, @winners[slot])
   route
@@ -113,7 +118,7 @@ fn Sieve.recall(self, slot: Size) -> Route {
 
 // The way down the rules of an item that has no evidence.
 pub fn Sieve.fresh_route(self, fields: Fields) -> Route {
-  var route = @router.blank_route()
+  var route = Route.blank(@router.layout)
   @router.complete(edit route, loose_item(fields))
   route
 }
@@ -125,8 +130,8 @@ fn Sieve.outdated(self, slot: Size, fields: Fields) -> Route? {
 
   var route = @recall(slot), is_mentioned = false
   each_difference(@store.items[slot], fields, name => {
-    if @router.tested_field(name) is some(field)
-        and route.forget(@router.layout, @router.readings_of(field)) {
+    if @router.readers.position_of(name) is some(field)
+        and route.forget(@router.layout, @router.readers, field) {
       is_mentioned = true
     }
   })
@@ -158,7 +163,7 @@ pub fn Sieve.push(edit self, take fields: Fields) -> Recheck {
   @store.push(fields)
   @winners.push(u32(@pinned()))
   @evidence.open(slot)
-  @reroute(slot, @router.blank_route())
+  @reroute(slot, Route.blank(@router.layout))
 }
 
 // Gives an item other fields. Like the next two, this returns none if it rechecks nothing.
@@ -178,7 +183,7 @@ pub type Field { tested: Size?, coded: Coded? }
 
 pub fn Sieve.field(self, name: Str, value: read Value?) -> Field {
   Field {
-    tested: @router.tested_field(name),
+    tested: @router.readers.position_of(name),
     coded: if value is some(given) { @store.coded(name, given) } else { none },
   }
 }
@@ -223,7 +228,7 @@ fn Sieve.recheck(edit self, slot: Size, field: Size) -> Recheck? {
   if @winners[slot] == @pinned() { return none }
 
   var route = @recall(slot)
-  if not route.forget(@router.layout, @router.readings_of(field)) { return none }
+  if not route.forget(@router.layout, @router.readers, field) { return none }
   @router.prefetch(@store.item(slot))
   @reroute(slot, route)
 }
@@ -255,7 +260,7 @@ pub fn Sieve.pin(edit self, slot: Size, take bucket: Text) {
 // Returns the bucket that the item was pinned to, and its way down the rules.
 pub fn Sieve.unpin(edit self, slot: Size) -> (Text, Recheck)? {
   bucket = try @pins.remove(slot)
-  (bucket, @reroute(slot, @router.blank_route()))
+  (bucket, @reroute(slot, Route.blank(@router.layout)))
 }
 
 // Removes an item. The last one takes over its slot, along with its own evidence.

@@ -1,0 +1,112 @@
+// Which bits of a row are tests of each field.
+
+must only panic explicitly
+
+import ./layout { Layout }
+import ./matching { Rule }
+
+internal type Readers { readings: Map<Text, List<Reading>> }
+
+// The tests of one field, in one word of a row.
+internal data Reading { word: Size, bits: u64 }
+
+internal spec fn have_bit(readings: [Reading], bit: Int) -> Bool {
+  bit >= 0
+    and any reading in readings { reading.word == bit / 64 and has_bit(reading.bits, bit % 64) }
+}
+
+internal spec fn are_within(readings: [Reading], width: Int) -> Bool {
+  every reading in readings { reading.word < width }
+}
+
+// Whether it has the tests below a bit, and no others.
+spec fn Readers.agree_below(self, layout: Layout, end: Int) -> Bool {
+  (every field: Text {
+    if @readings.get(field) is some(listed) { are_within(listed, layout.width()) }
+  })
+    and every field: Text {
+      every bit: Int {
+        (@readings.get(field) is some(listed) and have_bit(listed, bit))
+          == (bit < end and layout.reads(bit, field))
+      }
+    }
+}
+
+internal spec fn Readers.agree_with(self, layout: Layout) -> Bool {
+  opaque
+
+  @agree_below(layout, layout.bit_count())
+}
+
+internal fn Readers.new(layout: Layout, rules: [Rule]) -> Readers {
+  proved require layout.rules == rules
+  claim result.agree_with(layout)
+
+  var readers = Readers { readings: Map() }
+  for bit in 0..layout.span_before(rules.size).to {
+    invariant readers.agree_below(layout, bit)
+
+    test = layout.test_in(rules, bit) else continue
+    add_reading(
+      edit readers.readings.get_or_insert(test.field, []),
+      bit,
+      proof_only(layout.width()),
+    )
+  }
+
+  readers
+}
+
+fn add_reading(edit readings: List<Reading>, added: Size, width: ProofOnly<Size>) {
+  proved require are_within(readings, width) and added < 64 * width
+  claim are_within(readings, width)
+  claim every bit: Int {
+    have_bit(readings, bit) == (bit == added or have_bit(old readings, bit))
+  }
+
+  if readings.last()?.word != added / 64 { readings.push(Reading { word: added / 64, bits: 0 }) }
+  spec before = readings
+  prove every bit: Int { have_bit(before, bit) == have_bit(old readings, bit) }
+  last = readings.size - 1
+  readings[last].bits |= u64(1) << (added % 64)
+  prove every k in 0..64 {
+    has_bit(readings[last].bits, k) == (k == added % 64 or has_bit(before[last].bits, k))
+  }
+}
+
+// The number of a field among those that the rules test, if it's one of them.
+internal fn Readers.position_of(self, name: Str) -> Size? { @readings.position(name) }
+
+internal spec fn Readers.name_at(self, field: Int) -> Str {
+  if 0 <= field < @readings.size { @readings.key_at(field) } else { "" }
+}
+
+internal spec fn Readers.has_field(self, field: Int) -> Bool { 0 <= field < @readings.size }
+
+internal fn Readers.of(self, field: Size) -> [Reading] {
+  proved require @has_field(field)
+
+  @readings.value_at(field)
+}
+
+internal proof fn Readers.know_field(self, layout: Layout, name: Text) {
+  require @agree_with(layout)
+  claim if @position_of(name) is some(field) {
+    @has_field(field) and @name_at(field) == name
+  } else {
+    every bit: Int { not layout.reads(bit, name) }
+  }
+
+  unfold @agree_with(layout)
+}
+
+internal proof fn Readers.know_tests(self, layout: Layout, field: Size) {
+  require @agree_with(layout), @has_field(field)
+  claim are_within(@of(field), layout.width())
+  claim every bit: Int {
+    have_bit(@of(field), bit) == layout.reads(bit, @name_at(field))
+  }
+
+  unfold @agree_with(layout)
+  prove @readings.get(@readings.key_at(field)) == @readings.value_at(field)
+}
