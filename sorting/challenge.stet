@@ -1,8 +1,12 @@
 // Tries one rule on many items of a tile, a test at a time. An item is named by its offset in the
 // tile. The loops avoid branches, and fetch what they'll need from memory a whole batch ahead.
 
-import ./matching { Rule, Test, Value }
-import ./store { Store, code_of, prefetch_value, uncommon, value_in }
+must only panic explicitly
+
+import ./matching { Fields, Rule, Test, Value }
+import ./plan { fails_test, is_listed }
+import ./slots { is_ascending }
+import ./store { Cell, Store, code_of, leads_to, prefetch_value, uncommon, value_in }
 
 internal type Challenge { trials: List<Trial> }
 
@@ -13,11 +17,38 @@ const failing: u8 = 0
 const passing: u8 = 1
 const undecided: u8 = 2
 
+internal spec fn Challenge.is_for(self, rule: Rule, store: Store) -> Bool {
+  opaque
+
+  @trials.size == rule.tests.size
+    and every at, trial in @trials { trial.test == rule.tests[at] and trial.agrees_with(store) }
+}
+
+spec fn Trial.agrees_with(self, store: Store) -> Bool {
+  at = @column else return true
+  store.is_column_of(at, @test.field)
+    and @answers.size == store.columns[at].code_count()
+    and every code, given in @answers {
+      given
+        == if code == uncommon {
+          undecided
+        } else {
+          answer(@test.accepts(store.columns[at].meaning_of(code)))
+        }
+    }
+}
+
 internal fn Challenge.new(rule: Rule, store: Store) -> Challenge {
+  proved require store.is_sound()
+  claim result.is_for(rule, store)
+
   Challenge { trials: rule.tests.map(test => Trial.new(test, store)) }
 }
 
 fn Trial.new(test: Test, store: Store) -> Trial {
+  proved require store.is_sound()
+  claim result.test == test and result.agrees_with(store)
+
   at = store.column_of(test.field) else return Trial { test, column: none, answers: [] }
   column = store.columns[at]
   answers = List.filled_by(column.code_count(), code => {
@@ -31,35 +62,154 @@ fn answer(passes: Bool) -> u8 {
   if passes { passing } else { failing }
 }
 
+// Whether an item passes the first few of a rule's tests.
+internal spec fn passes_first(rule: Rule, count: Int, fields: Fields) -> Bool {
+  every at in 0..min(count, rule.tests.size) { rule.tests[at].is_passed_by(fields) }
+}
+
+internal spec fn fails_first(rule: Rule, test: Int, fields: Fields) -> Bool {
+  0 <= test < rule.tests.size
+    and passes_first(rule, test, fields)
+    and not rule.tests[test].is_passed_by(fields)
+}
+
 // Leaves the items that match the rule, and returns those for which each test is the first to fail.
 internal fn Challenge.run(
   self,
+  rule: ProofOnly<Rule>,
   store: Store,
   start: Size,
   edit offsets: List<u16>,
 ) -> List<List<u16>> {
-  @trials.map(trial => split_off_failing(edit offsets, trial.answers_for(store, start, offsets)))
+  proved require store.is_sound() and @is_for(rule, store) and is_ascending(offsets)
+  proved require start <= store.items.size
+    and every offset in offsets { start + offset < store.items.size }
+  claim is_ascending(offsets) and result.size == rule.tests.size
+  claim every offset: Int {
+    is_listed(offsets, offset)
+      == (is_listed(old offsets, offset) and rule.matches(store.items[start + offset]))
+  }
+
+  claim every test in 0..result.size {
+    every offset: Int {
+      fails_test(result, test, offset)
+        == (is_listed(old offsets, offset) and fails_first(rule, test, store.items[start + offset]))
+    }
+  }
+
+  proof unfold @is_for(rule, store)
+  var failures = List<List<u16>>()
+  for done, trial in @trials {
+    invariant is_ascending(offsets) and failures.size == done
+    invariant every offset: Int {
+      is_listed(offsets, offset)
+        == (is_listed(old offsets, offset)
+          and passes_first(rule, done, store.items[start + offset]))
+    }
+
+    invariant every test in 0..done {
+      every offset: Int {
+        is_listed(failures[test], offset)
+          == (is_listed(old offsets, offset)
+            and fails_first(rule, test, store.items[start + offset]))
+      }
+    }
+
+    prove every offset in offsets { is_listed(old offsets, offset) }
+    failures.push(trial.run(store, start, edit offsets))
+  }
+
+  failures
+}
+
+// Leaves the items that pass the test, and returns the others.
+fn Trial.run(self, store: Store, start: Size, edit offsets: List<u16>) -> List<u16> {
+  proved require store.is_sound() and @agrees_with(store) and is_ascending(offsets)
+  proved require start <= store.items.size
+    and every offset in offsets { start + offset < store.items.size }
+  claim is_ascending(offsets)
+  claim every offset: Int {
+    is_listed(offsets, offset)
+      == (is_listed(old offsets, offset) and @test.is_passed_by(store.items[start + offset]))
+  }
+
+  claim every offset: Int {
+    is_listed(result, offset)
+      == (is_listed(old offsets, offset) and not @test.is_passed_by(store.items[start + offset]))
+  }
+
+  split_off_failing(edit offsets, @answers_for(store, start, offsets))
 }
 
 fn Trial.answers_for(self, store: Store, start: Size, offsets: [u16]) -> List<u8> {
+  proved require store.is_sound() and @agrees_with(store)
+  proved require start <= store.items.size
+    and every offset in offsets { start + offset < store.items.size }
+  claim result.size == offsets.size
+  claim every at, offset in offsets {
+    result[at] == answer(@test.is_passed_by(store.items[start + offset]))
+  }
+
   column =
     @column else return offsets.map(offset => answer(@test.passes(store.items[start + offset])))
 
+  proof store.has_all_cells()
+  prove every offset in offsets {
+    store.columns[column].describes(start + offset, store.items[start + offset], @test.field)
+  } by {
+    store.describes_field(start + offset, column, @test.field)
+  }
+
   cells = store.columns[column].cells[start..]
-  items = store.items[start..]
   var answers = List.filled(offsets.size, failing), seen: u8 = 0
   for at, offset in offsets {
+    invariant answers.size == offsets.size
+    invariant every done in 0..at { answers[done] == @answers[code_of(cells[offsets[done]])] }
+    invariant every done in 0..at { answers[done] != undecided or seen & undecided != 0 }
+
     answers[at] = @answers[code_of(cells[offset])]
     seen |= answers[at]
   }
 
-  if seen & undecided == 0 { return answers }
+  if seen & undecided != 0 {
+    decide(@test, store.items[start..], cells, offsets, edit answers)
+  }
+
+  answers
+}
+
+// Runs a test on the values that have no code.
+inline fn decide(test: Test, items: [Fields], cells: [Cell], offsets: [u16], edit answers: [u8]) {
+  proved require answers.size == offsets.size and every at, offset in offsets {
+    offset < min(items.size, cells.size)
+      and leads_to(cells[offset], items[offset], test.field)
+      and (answers[at] != undecided or items[offset].has(test.field))
+  }
+
+  claim every at, offset in offsets {
+    answers[at]
+      == if (old answers)[at] == undecided {
+        answer(test.is_passed_by(items[offset]))
+      } else {
+        (old answers)[at]
+      }
+  }
 
   var values = List<(Size, read Value)>()
   values.reserve(offsets.size)
   for at, offset in offsets {
+    invariant every each in values {
+      each.0 < at
+        and answers[each.0] == undecided
+        and items[offsets[each.0]].get(test.field) == each.1
+    }
+
+    invariant every done in 0..at {
+      answers[done] != undecided or any each in values { each.0 == done }
+    }
+
     if answers[at] == undecided
-        and value_in(items[offset], cells[offset], @test.field) is some(value) {
+        and value_in(items[offset], cells[offset], test.field) is some(value) {
       values.push((at, value))
     }
   }
@@ -71,17 +221,60 @@ fn Trial.answers_for(self, store: Store, start: Size, offsets: [u16]) -> List<u8
     }
   }
 
-  for (at, value) in values { answers[at] = answer(@test.passes_value(value)) }
-  answers
+  for done, (at, value) in values {
+    invariant every other, offset in offsets {
+      answers[other]
+        == if any earlier in 0..done { values[earlier].0 == other } {
+          answer(test.is_passed_by(items[offset]))
+        } else {
+          (old answers)[other]
+        }
+    }
+
+    answers[at] = answer(test.passes_value(value))
+  }
+}
+
+// Whether an offset is among the first few, and has a given answer.
+spec fn has_answer(offsets: [u16], answers: [u8], count: Int, offset: Int, wanted: u8) -> Bool {
+  any at in 0..min(count, offsets.size) { offsets[at] == offset and answers.get(at) == wanted }
 }
 
 fn split_off_failing(edit offsets: List<u16>, answers: [u8]) -> List<u16> {
+  proved require answers.size == offsets.size and is_ascending(offsets)
+  proved require every given in answers { given <= passing }
+  claim is_ascending(offsets)
+  claim every offset: Int {
+    is_listed(offsets, offset) == has_answer(old offsets, answers, answers.size, offset, passing)
+  }
+
+  claim every offset: Int {
+    is_listed(result, offset) == has_answer(old offsets, answers, answers.size, offset, failing)
+  }
+
   var failed = List.filled(offsets.size, u16(0)), kept: Size = 0
-  for at, result in answers {
+  for at, given in answers {
+    invariant kept <= at and offsets.size == answers.size and failed.size == answers.size
+    invariant every later in at..offsets.size { offsets[later] == (old offsets)[later] }
+    invariant is_ascending(offsets[..kept])
+    invariant every offset: Int {
+      is_listed(offsets[..kept], offset) == has_answer(old offsets, answers, at, offset, passing)
+    }
+
+    invariant every offset: Int {
+      is_listed(failed[..at - kept], offset)
+        == has_answer(old offsets, answers, at, offset, failing)
+    }
+
+    spec (passed_so_far, failed_so_far) = (offsets[..kept], failed[..at - kept])
     offset = offsets[at]
+    prove every earlier in passed_so_far { is_listed(passed_so_far, earlier) and earlier < offset }
     offsets[kept] = offset
     failed[at - kept] = offset
-    kept += result
+    kept += given
+    prove offsets[..kept] == if given == passing { passed_so_far + [offset] } else { passed_so_far }
+    prove failed[..at + 1 - kept]
+      == if given == passing { failed_so_far } else { failed_so_far + [offset] }
   }
 
   failed.truncate(offsets.size - kept)

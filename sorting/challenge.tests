@@ -24,7 +24,7 @@ test "each item matches the rule, or is listed under the first test that it fail
   }
 
   var matched = List.filled_by(values.size, offset => u16(offset))
-  failed = Challenge.new(rule, store).run(store, 1, edit matched)
+  failed = Challenge.new(rule, store).run(proof_only(rule), store, 1, edit matched)
   expect matched.size + failed.sum(offsets => offsets.size) == values.size
   for offset in 0..values.size {
     first = rule.tests.find_where(test => not test.passes(store.items[1 + offset]))

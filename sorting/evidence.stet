@@ -14,7 +14,8 @@ import parallel
 import ./bits { is_set }
 import ./layout { Span }
 import ./plan {
-  TilePlan, are_apart, are_between, fails_any, fails_test, has_slot, row_among, tile_size,
+  TilePlan, are_apart, are_between, fails_any, fails_test, has_slot, is_listed, row_among,
+  tile_size,
 }
 import ./transfers { Transfer, Transfers, sets }
 

@@ -37,9 +37,13 @@ internal spec fn are_apart(failures: [List<u16>], count: Int) -> Bool {
   }
 }
 
+internal spec fn is_listed(offsets: [u16], offset: Int) -> Bool {
+  any listed in offsets { listed == offset }
+}
+
 // Whether an offset is listed under a test.
 internal spec fn fails_test(failures: [List<u16>], test: Int, offset: Int) -> Bool {
-  0 <= test < failures.size and any listed in failures[test] { listed == offset }
+  0 <= test < failures.size and is_listed(failures[test], offset)
 }
 
 internal spec fn fails_any(failures: [List<u16>], offset: Int) -> Bool {

@@ -87,7 +87,12 @@ fn Sieve.plan_tile(self, revision: Revision, survey: Survey, tile: Size) -> Tile
   if survey.challenger is some(challenger) {
     var offsets = @challenged(challenger, tile)
     planned.rules_evaluated = offsets.size
-    planned.failures = challenger.challenge.run(@store, start, edit offsets)
+    planned.failures = challenger.challenge.run(
+      proof_only(revision.rules[challenger.position]),
+      @store,
+      start,
+      edit offsets,
+    )
     planned.captured = offsets.map(offset => Shift {
       slot: start + offset,
       from: @winners[start + offset],

@@ -195,10 +195,6 @@ spec fn is_rebuilt(
   }
 }
 
-spec fn is_listed(offsets: [u16], offset: Int) -> Bool {
-  any listed in offsets { listed == offset }
-}
-
 // Whether some items fail just one test of a span, in its words before a given one.
 spec fn has_failure(
   before: [u64],
