@@ -16,7 +16,11 @@ pub spec fn differ_in(before: Fields, after: Fields, field: Str, value: Value?) 
 
 // Whether two items have the same fields, in the same order.
 pub spec fn are_alike(a: Fields, b: Fields) -> Bool {
-  a.entry_list() == b.entry_list() and every name: Text { a.get(name) == b.get(name) }
+  a.entry_list() == b.entry_list() and have_same_values(a, b)
+}
+
+pub spec fn have_same_values(a: Fields, b: Fields) -> Bool {
+  every name: Text { a.get(name) == b.get(name) }
 }
 
 // Whether all of the items but one are as they were.
@@ -118,4 +122,16 @@ pub spec fn first_match(rules: [Rule], fields: Fields) -> Int {
   claim every position in 0..result { not rules[position].matches(fields) }
 
   rules.find_where(rule => rule.matches(fields)) else rules.size
+}
+
+// How many rules a fresh evaluation tries.
+pub spec fn tried_count(rules: [Rule], fields: Fields) -> Int {
+  min(first_match(rules, fields) + 1, rules.size)
+}
+
+pub proof fn same_values_match_alike(rules: [Rule], a: Fields, b: Fields) {
+  require have_same_values(a, b)
+  claim first_match(rules, a) == first_match(rules, b)
+
+  prove every rule in rules { rule.matches(a) == rule.matches(b) }
 }

@@ -95,7 +95,7 @@ fn Sieve.plan_tile(self, revision: Revision, survey: Survey, tile: Size) -> Tile
     )
     planned.captured = offsets.map(offset => Shift {
       slot: start + offset,
-      from: @winners[start + offset],
+      from: @winner_of(start + offset),
       to: challenger.position,
     })
   }
@@ -103,7 +103,7 @@ fn Sieve.plan_tile(self, revision: Revision, survey: Survey, tile: Size) -> Tile
   for slot in set_bits(survey.unsettled, Span { from: start, to: start + tile_size }) {
     var route = @inherited_route(revision, slot)
     revision.router.complete(edit route, @store.item(slot))
-    planned.rerouted.push(Shift { slot, from: @winners[slot], to: route.winner })
+    planned.rerouted.push(Shift { slot, from: @winner_of(slot), to: route.winner })
     planned.rows.extend(route.failed)
     planned.rules_evaluated += route.rules_evaluated
   }
@@ -179,28 +179,10 @@ fn Sieve.revise_evidence(edit self, revision: Revision) {
 }
 
 fn Sieve.revise_winners(edit self, revision: Revision) {
+  pinned = @pinned()
+  for tile in revision.tiles { each_shift(tile, shift => @winners.set(shift.slot, pinned)) }
+  @winners.renumber(revision.heirs, revision.rules.size + 1)
   for tile in revision.tiles {
-    each_shift(tile, shift => @won[shift.from].remove(shift.slot))
+    each_shift(tile, shift => @winners.set(shift.slot, shift.to))
   }
-
-  // A winner with no heir has no items left by now.
-  var won = List.filled(revision.rules.size + 1, Members.new())
-  for winner, heir in revision.heirs {
-    if heir is some(position) { swap(edit won[position], edit @won[winner]) }
-  }
-
-  pinned = u32(revision.rules.size + 1)
-  renumbered = revision.heirs.map(heir => u32(heir else pinned)) + [pinned]
-  @winners.parallel_chunks(64 * tile_size, (_, edit winners) => {
-    for edit winner in winners { winner = renumbered[winner] }
-  })
-
-  for tile in revision.tiles {
-    each_shift(tile, shift => {
-      won[shift.to].add(shift.slot)
-      @winners[shift.slot] = u32(shift.to)
-    })
-  }
-
-  @won = won
 }

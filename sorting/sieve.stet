@@ -2,22 +2,27 @@
 // until one wins it, and leaves a failed test behind at each of the others. A pinned item meets no
 // rule, and so it has no evidence.
 
-part revision, survey, terms
+part revision, survey, terms, proofs/sieve
 
 import parallel
-import ./bits { set_bit }
+import ./bits { is_set, set_bit }
 import ./challenge { Challenge }
 import ./evidence { Evidence, Rewrite }
 import ./layout { Layout, Span }
-import ./matching { Fields, Rule, Value, first_match }
+import ./matching {
+  Fields, Rule, Value, are_alike, differ_in, first_match, have_same_values, keeps_others,
+  tried_count,
+}
 import ./pins { Pins }
 import ./plan { TilePlan, tile_size }
 import ./probe { Probe }
+import ./recheck { FieldEdit, blank_route_is_true }
 import ./route { Route }
 import ./router { Router }
-import ./slots { Members, add_slots, batch_size, set_bits, slots_in_batch }
+import ./slots { add_slots, batch_size, set_bits, slots_in_batch }
 import ./store { Coded, Store, loose_item }
 import ./transfers { Transfers }
+import ./winners { Winners }
 
 // An item's *winner* is the position of the rule that it matches. The position after the last rule
 // stands for the fallback, and the one after that for a pin.
@@ -25,8 +30,7 @@ pub type Sieve {
   pub readonly fallback: Text,
   pub readonly rules: List<Rule>,
   store: Store,
-  winners: List<u32>,
-  won: List<Members>,  // The index of the winners. There is one for each rule, and the fallback.
+  winners: Winners,
   evidence: Evidence,
   pins: Pins,
   router: Router,
@@ -37,35 +41,53 @@ pub data Recheck { from: Size, to: Size, rules_evaluated: Size }
 
 pub fn Sieve.new(take fallback: Text, take rules: List<Rule>) -> Sieve {
   claim result.fallback == fallback and result.rules == rules and result.items().is_empty()
+  claim result.is_sound()
 
   router = Router.new(rules)
-  won = List.filled(rules.size + 1, Members.new())
+  store = Store.new()
+  proof router.blank_agrees(store)
+  winners = Winners.new(rules.size + 1)
   evidence = Evidence.new(router.layout.width())
-  Sieve {
-    fallback,
-    rules,
-    store: Store.new(),
-    winners: [],
-    won,
-    evidence,
-    pins: Pins.new(),
-    router,
-  }
+  Sieve { fallback, rules, store, winners, evidence, pins: Pins.new(), router }
 }
 
 pub fn Sieve.items(self) -> [Fields] { @store.items }
 
-fn Sieve.pinned(self) -> Size { @rules.size + 1 }
+fn Sieve.pinned(self) -> Size { @winners.pinned() }
 
-pub fn Sieve.pin_of(self, slot: Size) -> Str? {
-  if @winners[slot] == @pinned() { @pins.bucket_of(slot) } else { none }
+fn Sieve.winner_of(self, slot: Size) -> Size {
+  require slot < @winners.by_slot.size
+
+  @winners.by_slot[slot]
 }
 
-pub fn Sieve.bucket_of(self, slot: Size) -> Str { @pin_of(slot) else @bucket_at(@winners[slot]) }
+pub fn Sieve.pin_of(self, slot: Size) -> Str? {
+  proved require @is_sound() and slot < @items().size
+  claim result == @pin_at(slot)
 
-pub fn Sieve.bucket_at(self, winner: Size) -> Str { bucket_among(@rules, winner, @fallback) }
+  proof @is_sound_at(slot)
+  if @winner_of(slot) == @pinned() { @pins.bucket_of(slot) } else { none }
+}
+
+pub fn Sieve.bucket_of(self, slot: Size) -> Str {
+  proved require @is_sound() and slot < @items().size
+  claim result == @fresh_bucket(slot)
+
+  proof @is_sound_at(slot)
+  @pin_of(slot) else @bucket_at(@winner_of(slot))
+}
+
+pub fn Sieve.bucket_at(self, winner: Size) -> Str {
+  proved require winner <= @rules.size
+  claim result == bucket_for(@rules, winner, @fallback)
+
+  bucket_among(@rules, winner, @fallback)
+}
 
 fn bucket_among(rules: [Rule], winner: Size, fallback: Str) -> Str {
+  proved require winner <= rules.size
+  claim result == bucket_for(rules, winner, fallback)
+
   if winner == rules.size { fallback } else { rules[winner].bucket }
 }
 
@@ -78,12 +100,12 @@ pub fn Sieve.list_bucket<T: Owned>(
 ) -> List<T> {
   pinned = @pins.row_of(bucket)
   var sets: List<[u64]> = [pinned]
-  for winner, members in @won {
+  for winner, members in @winners.won {
     if members.count > 0 and @bucket_at(winner) == bucket { sets.push(members.words) }
   }
 
   batches = parallel.filled_by(
-    @winners.size.ceil_div(batch_size),
+    @items().size.ceil_div(batch_size),
     batch => convert(slots_in_batch(sets, batch)),
   )
   var all = List<T>()
@@ -94,86 +116,213 @@ pub fn Sieve.list_bucket<T: Owned>(
 
 pub fn Sieve.counts(self) -> Map<Text, Int> {
   var counts = Map<Text, Int>()
-  for winner, members in @won { counts.get_or_insert(@bucket_at(winner), 0) += members.count }
+  for winner, members in @winners.won {
+    counts.get_or_insert(@bucket_at(winner), 0) += members.count
+  }
+
   @pins.add_counts(edit counts)
   counts
 }
 
 // The position of the test that an item is remembered to fail, for each rule before its winner.
 pub fn Sieve.failed_tests(self, slot: Size) -> List<Size> {
-  if @winners[slot] == @pinned() {
-    []
-  } else {
-    @recall(slot).failed_tests(@router.layout, proof_only(@items()[slot]))
+  spec fields = @items()[slot]
+  proved require @is_sound() and slot < @items().size and @pin_at(slot) is none
+  claim result.size == first_match(@rules, fields)
+  claim every position, test in result {
+    test < @rules[position].tests.size and not @rules[position].tests[test].is_passed_by(fields)
   }
+
+  claim every position, remembered in result {
+    every test in 0..@rules[position].tests.size {
+      @remembers(slot, position, test) == (test == remembered)
+    }
+  }
+
+  proof @is_sound_at(slot)
+  route = @recall(slot)
+  proof @router.layout.explains_alike(@evidence.row(slot), route.failed, route.winner, fields)
+  tests = route.failed_tests(@router.layout, proof_only(fields))
+  prove every position, test in tests { @remembers(slot, position, test) } by {
+    @remembers_truly(slot, position, test)
+    @router.layout.has_tests_of(position)
+    @router.layout.owns_in_order(route.winner)
+  }
+
+  prove every position, test in tests {
+    not @rules[position].tests[test].is_passed_by(fields)
+      and every other in 0..@rules[position].tests.size {
+        other == test or not @remembers(slot, position, other)
+      }
+  } by {
+    @remembers_truly(slot, position, test)
+  }
+
+  tests
 }
 
 // What's remembered about an unpinned item.
 fn Sieve.recall(self, slot: Size) -> Route {
+  spec layout = @router.layout
+  spec winner = @winner_at(slot)
+  proved require @has_shape() and slot < @items().size and winner != @pinned()
+  claim result.has_shape(layout) and result.winner == winner
+  claim every bit: Int {
+    is_set(result.failed, bit) == (bit < layout.start(winner) and is_set(@evidence.row(slot), bit))
+  }
+
+  claim every bit: Int { is_set(result.passed, bit) == layout.is_in_rule(bit, winner) }
+
   var route = Route.blank(@router.layout)
-  @evidence.read(slot, @router.layout.span_before(@winners[slot]), edit route.failed)
-  route.know_winner(@router.layout, @winners[slot])
+  @evidence.read(slot, @router.layout.span_before(@winner_of(slot)), edit route.failed)
+  route.know_winner(@router.layout, @winner_of(slot))
   route
 }
 
 // The way down the rules of an item that has no evidence.
 pub fn Sieve.fresh_route(self, fields: Fields) -> Route {
+  proved require @is_sound()
+  claim result.winner == first_match(@rules, fields)
+  claim result.rules_evaluated == tried_count(@rules, fields)
+
+  proof unfold @is_sound()
   var route = Route.blank(@router.layout)
-  @router.complete(edit route, loose_item(fields))
+  proof blank_route_is_true(@router.layout, route, fields)
+  @complete_loosely(edit route, fields)
   route
 }
 
-// What's still known about an item once it has other fields, or none if its evidence doesn't
-// mention any that differ.
-fn Sieve.outdated(self, slot: Size, fields: Fields) -> Route? {
-  if @winners[slot] == @pinned() { return none }
+// Completes the route of an item that isn't in the store.
+fn Sieve.complete_loosely(self, edit route: Route, fields: Fields) {
+  proved require @has_shape() and route.is_true_of(@router.layout, fields)
+  claim route.winner == first_match(@rules, fields)
+  claim route.rules_evaluated == (old route).gaps_up_to(@router.layout, route.winner)
+
+  proof @router.reads_loose_item(@store, fields)
+  @router.complete(edit route, loose_item(fields))
+  proof @router.layout.explains_first_match(route.failed, route.winner, fields)
+}
+
+// What's still known about an item once some of the tested fields have changed, or none if its
+// evidence doesn't mention them.
+inline fn Sieve.outdated(
+  self,
+  slot: Size,
+  changed: [Size],
+  change: ProofOnly<FieldEdit>,
+) -> Route? {
+  proved require @has_shape() and slot < @items().size and @winner_at(slot) != @pinned()
+  proved require @is_edit_at(change, slot) and @are_changed(changed, change.before, change.after)
+  claim (result is not none) == change.is_mentioned()
+  claim if result is some(route) { change.leaves(route) }
 
   var route = @recall(slot), is_mentioned = false
-  each_difference(@store.items[slot], fields, name => {
-    if @router.readers.position_of(name) is some(field)
-        and route.forget(@router.layout, @router.readers, field) {
-      is_mentioned = true
-    }
-  })
+  for done, field in changed {
+    invariant @has_forgotten(change, changed[..done], route, is_mentioned)
 
+    spec (before, was_mentioned) = (route, is_mentioned)
+    if route.forget(@router.layout, @router.readers, field) { is_mentioned = true }
+    prove every bit: Int {
+      @reads_any(changed[..done + 1], bit)
+        == (@reads_any(changed[..done], bit)
+          or @router.layout.reads(bit, @router.readers.name_at(field)))
+    }
+  }
+
+  prove every bit: Int { @reads_any(changed, bit) == change.changes(bit) }
   if is_mentioned { route } else { none }
 }
 
-// Visits the name of each field that was added, removed or given another value.
-fn each_difference(before: Fields, after: Fields, visit: fn(Str)) {
+// The numbers of the tested fields that were added, removed or given another value.
+fn Sieve.changed_fields(self, before: Fields, after: Fields) -> List<Size> {
+  claim @are_changed(result, before, after)
+
+  var changed = List<Size>()
   for name, value in after {
-    if before.get(name) != value { visit(name) }
+    invariant @are_among_changed(changed, before, after)
+    invariant every other: Text {
+      not after.has(other) or _rest.has(other) or @has_noted(changed, before, after, other)
+    }
+
+    if before.get(name) != value { @note_change(edit changed, name) }
   }
 
   for name, _ in before {
-    if not after.has(name) { visit(name) }
+    invariant @are_among_changed(changed, before, after)
+    invariant every other: Text {
+      not after.has(other) and _rest.has(other) or @has_noted(changed, before, after, other)
+    }
+
+    if not after.has(name) { @note_change(edit changed, name) }
   }
+
+  proof @notes_all_changes(changed, before, after)
+  changed
+}
+
+fn Sieve.note_change(self, edit changed: List<Size>, name: Text) {
+  claim if @router.readers.position_of(name) is some(field) {
+    changed == old changed + [field]
+      and @router.readers.has_field(field)
+      and @router.readers.name_at(field) == name
+  } else {
+    changed == old changed
+  }
+
+  proof @router.readers.know_field(@router.layout, name)
+  if @router.readers.position_of(name) is some(field) { changed.push(field) }
 }
 
 // Returns what `replace` would.
 pub fn Sieve.preview_replace(self, slot: Size, fields: Fields) -> Recheck? {
-  var route = try @outdated(slot, fields)
-  @router.complete(edit route, loose_item(fields))
-  Recheck { from: @winners[slot], to: route.winner, rules_evaluated: route.rules_evaluated }
+  proved require @is_sound() and slot < @items().size
+  claim @rechecks(slot, fields, result)
+
+  proof @is_sound_at(slot)
+  if @winner_of(slot) == @pinned() { return none }
+
+  spec change = @edit_at(slot, fields)
+  var route = @outdated(slot, @changed_fields(@items()[slot], fields), proof_only(change)) else {
+    proof change.leaves_all()
+    proof @router.layout.explains_first_match(change.row, change.winner, fields)
+    return none
+  }
+
+  proof change.leaves_the_truth(route)
+  @complete_loosely(edit route, fields)
+  Recheck { from: @winner_of(slot), to: route.winner, rules_evaluated: route.rules_evaluated }
 }
 
 // Adds an item in the slot after the last.
 pub fn Sieve.push(edit self, take fields: Fields) -> Recheck {
-  slot = @store.items.size
+  spec slot = old @items().size
+  proved require @is_sound()
+  claim @is_sound() and @items().size == slot + 1 and @keeps_other_items(old self, slot)
+  claim are_alike(@items()[slot], fields) and @pin_at(slot) is none
+  claim @is_fresh(@items()[slot], result)
+
+  proof unfold @is_sound()
+  @evidence.open(@store.items.size)
   @store.push(fields)
-  @winners.push(u32(@pinned()))
-  @evidence.open(slot)
-  @reroute(slot, Route.blank(@router.layout))
+  @winners.push()
+  proof @router.still_agrees(old @store, @store)
+  prove @has_shape()
+  proof @others_stay_sound(old self, slot)
+  @route_afresh(@store.items.size - 1)
 }
 
 // Gives an item other fields. Like the next two, this returns none if it rechecks nothing.
 pub fn Sieve.replace(edit self, slot: Size, take fields: Fields) -> Recheck? {
+  proved require @is_sound() and slot < @items().size
+  claim @has_edited(old self, slot, result) and are_alike(@items()[slot], fields)
   claim if result is none { Probe.run never called }
 
+  proof @is_sound_at(slot)
   @prefetch_whole(slot)
-  route = @outdated(slot, fields)
+  changed = @changed_fields(@items()[slot], fields)
   @store.replace(slot, fields)
-  @reroute(slot, try route)
+  proof @router.still_agrees(old @store, @store)
+  @recheck(slot, changed, proof_only(old self))
 }
 
 // An edit of a field mostly waits for memory: first for its key, and then for its item. The
@@ -182,6 +331,10 @@ pub fn Sieve.replace(edit self, slot: Size, take fields: Fields) -> Recheck? {
 pub type Field { tested: Size?, coded: Coded? }
 
 pub fn Sieve.field(self, name: Str, value: read Value?) -> Field {
+  proved require @is_sound()
+  claim @is_field(result, name, value)
+
+  proof unfold @is_sound()
   Field {
     tested: @router.readers.position_of(name),
     coded: if value is some(given) { @store.coded(name, given) } else { none },
@@ -195,86 +348,189 @@ pub inline fn Sieve.set_field(
   name: Str,
   take value: Value,
 ) -> Recheck? {
+  proved require @is_sound() and slot < @items().size and @is_field(field, name, value)
+  claim @has_edited(old self, slot, result)
+  claim differ_in((old self).items()[slot], @items()[slot], name, value)
   claim if result is none { Probe.run never called }
 
+  proof @is_sound_at(slot)
   @prefetch_for(slot, field)
-  if @store.set(slot, name, value, field.coded) { @recheck(slot, try field.tested) } else { none }
+  is_changed = @store.set(slot, name, value, field.coded)
+  proof @router.still_agrees(old @store, @store)
+  @recheck_field(slot, if is_changed { field.tested } else { none }, name, proof_only(old self))
 }
 
 pub fn Sieve.clear_field(edit self, slot: Size, field: Field, name: Str) -> Recheck? {
+  proved require @is_sound() and slot < @items().size and @is_field(field, name, none)
+  claim @has_edited(old self, slot, result)
+  claim differ_in((old self).items()[slot], @items()[slot], name, none)
   claim if result is none { Probe.run never called }
 
+  proof @is_sound_at(slot)
   @prefetch_for(slot, field)
-  if @store.clear(slot, name) { @recheck(slot, try field.tested) } else { none }
+  is_changed = @store.clear(slot, name)
+  proof @router.still_agrees(old @store, @store)
+  @recheck_field(slot, if is_changed { field.tested } else { none }, name, proof_only(old self))
 }
 
 inline fn Sieve.prefetch_for(self, slot: Size, field: Field) {
-  if field.tested is none { @winners.prefetch(slot) } else { @prefetch(slot) }
+  proved require slot < @evidence.room
+
+  if field.tested is none { @winners.by_slot.prefetch(slot) } else { @prefetch(slot) }
 }
 
 inline fn Sieve.prefetch(self, slot: Size) {
-  @winners.prefetch(slot)
+  proved require slot < @evidence.room
+
+  @winners.by_slot.prefetch(slot)
   @store.prefetch(slot)
   @evidence.prefetch(slot)
 }
 
 fn Sieve.prefetch_whole(self, slot: Size) {
+  proved require slot < @items().size <= @evidence.room
+
   @prefetch(slot)
   @store.prefetch_fields(slot)
 }
 
-// Routes an item again if its evidence mentions a field that has changed.
-fn Sieve.recheck(edit self, slot: Size, field: Size) -> Recheck? {
-  if @winners[slot] == @pinned() { return none }
+// `changed` is the field's number, if it's tested and has a new value.
+inline fn Sieve.recheck_field(
+  edit self,
+  slot: Size,
+  changed: Size?,
+  _name: Str,
+  before: ProofOnly<Sieve>,
+) -> Recheck? {
+  spec was = before.items()[slot]
+  spec now = (old self).items()[slot]
+  proved require @has_new_fields(before, slot) and differ_in(was, now, _name, now.get(_name))
+  proved require changed
+    == if was.get(_name) == now.get(_name) { none } else { @router.readers.position_of(_name) }
+  claim @has_edited(before, slot, result) and identical(@items(), old @items())
+  claim if result is none { Probe.run never called }
 
-  var route = @recall(slot)
-  if not route.forget(@router.layout, @router.readers, field) { return none }
+  proof @router.readers.know_field(@router.layout, _name)
+  field = changed else {
+    proof @needs_no_recheck(before, slot)
+    return none
+  }
+
+  @recheck(slot, [field], before)
+}
+
+// Routes an item again if its evidence mentions a field that has changed.
+fn Sieve.recheck(edit self, slot: Size, changed: [Size], before: ProofOnly<Sieve>) -> Recheck? {
+  proved require @has_new_fields(before, slot)
+  proved require @are_changed(changed, before.items()[slot], @items()[slot])
+  claim @has_edited(before, slot, result) and identical(@items(), old @items())
+  claim if result is none { Probe.run never called }
+
+  spec change = before.edit_at(slot, @items()[slot])
+  proof before.is_sound_at(slot)
+  left = if @winner_of(slot) == @pinned() {
+    none
+  } else {
+    @outdated(slot, changed, proof_only(change))
+  }
+
+  route = left else {
+    proof @needs_no_recheck(before, slot)
+    return none
+  }
+
+  proof change.leaves_the_truth(route)
+  proof @router.reads_stored_item(@store, slot)
+  proof @others_stay_sound(before, slot)
   @router.prefetch(@store.item(slot))
+  @reroute(slot, route)
+}
+
+// Routes an item that has no evidence.
+inline fn Sieve.route_afresh(edit self, slot: Size) -> Recheck {
+  proved require @is_sound_but_for(slot) and @pin_at(slot) is none
+  claim @is_sound() and @has_same_contents(old self) and @is_fresh(@items()[slot], result)
+
+  route = Route.blank(@router.layout)
+  proof blank_route_is_true(@router.layout, route, @items()[slot])
   @reroute(slot, route)
 }
 
 // Completes an item's route, and remembers it.
 fn Sieve.reroute(edit self, slot: Size, take route: Route) -> Recheck {
+  spec fields = (old self).items()[slot]
+  proved require @is_sound_but_for(slot)
+    and @pin_at(slot) is none
+    and route.is_true_of(@router.layout, fields)
+  claim @is_sound() and @has_same_contents(old self)
+  claim result.from == (old self).winner_at(slot) and result.to == first_match(@rules, fields)
+  claim result.rules_evaluated == route.gaps_up_to(@router.layout, result.to)
+
   @router.learn(@store)
+  proof @router.reads_stored_item(@store, slot)
   @router.complete(edit route, @store.item(slot))
+  proof @router.layout.explains_first_match(route.failed, route.winner, fields)
   @evidence.write(slot, route.failed[..@router.layout.span_before(route.winner).end_word()])
-  from = @winners[slot]
-  @set_winner(slot, route.winner)
+  proof @router.layout.explains_alike(route.failed, @evidence.row(slot), route.winner, fields)
+  from = @winner_of(slot)
+  @winners.set(slot, route.winner)
+  prove @has_shape()
+  proof @others_stay_sound(old self, slot)
+  proof unfold @is_sound()
   Recheck { from, to: route.winner, rules_evaluated: route.rules_evaluated }
 }
 
-fn Sieve.set_winner(edit self, slot: Size, winner: Size) {
-  from = @winners[slot]
-  if from == winner { return }
-
-  if from != @pinned() { @won[from].remove(slot) }
-  if winner != @pinned() { @won[winner].add(slot) }
-  @winners[slot] = u32(winner)
-}
-
 pub fn Sieve.pin(edit self, slot: Size, take bucket: Text) {
+  proved require @is_sound() and slot < @items().size
+  claim @is_sound() and @keeps_other_items(old self, slot)
+  claim identical(@items(), old @items()) and @pin_at(slot) == bucket
+
+  proof @is_sound_at(slot)
   @pins.add(slot, bucket)
-  @set_winner(slot, @pinned())
+  @winners.set(slot, @pinned())
+  proof @others_stay_sound(old self, slot)
+  proof unfold @is_sound()
 }
 
 // Returns the bucket that the item was pinned to, and its way down the rules.
 pub fn Sieve.unpin(edit self, slot: Size) -> (Text, Recheck)? {
-  bucket = try @pins.remove(slot)
-  (bucket, @reroute(slot, Route.blank(@router.layout)))
+  proved require @is_sound() and slot < @items().size
+  claim @is_sound() and @keeps_other_items(old self, slot)
+  claim identical(@items(), old @items()) and @pin_at(slot) is none
+  claim result?.0 == (old self).pin_at(slot)
+  claim if result is some((_, recheck)) { @is_fresh(@items()[slot], recheck) }
+
+  proof @is_sound_at(slot)
+  removed = @pins.remove(slot)
+  proof @others_stay_sound(old self, slot)
+  proof unfold @is_sound()
+  (try removed, @route_afresh(slot))
 }
 
 // Removes an item. The last one takes over its slot, along with its own evidence.
 pub fn Sieve.swap_remove(edit self, slot: Size) {
-  claim @items().size == (old self).items().size - 1
+  proved require @is_sound() and slot < @items().size
+  claim @is_sound() and @rules == old @rules and @fallback == old @fallback
+  claim identical(@items(), (old @items()).swap_removed(slot))
+  claim every other in 0..@items().size {
+    @pin_at(other) == (old self).pin_at(if other == slot { @items().size } else { other })
+  }
 
   last = @store.items.size - 1
+  proof @is_sound_at(slot)
+  proof @is_sound_at(last)
   @prefetch(last)
   @prefetch_whole(slot)
-  if @winners[slot] == @pinned() { _ = @pins.remove(slot) }
+  if @winner_of(slot) == @pinned() { _ = @pins.remove(slot) }
   if @pins.remove(last) is some(bucket) { @pins.add(slot, bucket) }
-  @set_winner(slot, @winners[last])
-  @set_winner(last, @pinned())
-  @winners.pop()
+  @winners.swap_remove(slot)
   @evidence.copy_row(last, slot)
   @store.swap_remove(slot)
+  proof @router.still_agrees(old @store, @store)
+  prove @has_shape()
+  prove every other in 0..last { @is_explained(other) } by {
+    (old self).is_sound_at(if other == slot { last } else { other })
+  }
+
+  proof unfold @is_sound()
 }

@@ -20,12 +20,12 @@ fn Sieve.survey(self, rules: [Rule], namesakes: [Size?], heirs: [Size?]) -> Surv
   // For each new rule, the first old winner whose items are all known to fail it.
   var rejects_from = List.filled_by(rules.size, position => match namesakes[position] {
     some(namesake) if has_all(rules[position], @rules[namesake]) => namesake + 1
-    else => @won.size
+    else => @pinned()
   })
 
   // Those rise from one rule to the next, except after a rule that's new, looser or further up. Any
   // rule would do as the challenger, but that one saves the most.
-  rejects_from.push(@won.size)
+  rejects_from.push(@pinned())
   var chosen: Size? = none
   for position in reverse 0..rules.size {
     if rejects_from[position] >= rejects_from[position + 1] { chosen = position }
@@ -39,7 +39,7 @@ fn Sieve.survey(self, rules: [Rule], namesakes: [Size?], heirs: [Size?]) -> Surv
   }
 
   var unsettled = List<u64>(), challenges = List.filled(@pinned() + 1, false)
-  for winner, members in @won {
+  for winner, members in @winners.won {
     if heirs[winner] is some(heir)
         and winner >= first_settled[heir]
         and @bucket_at(winner) == bucket_among(rules, heir, @fallback) {
@@ -74,7 +74,7 @@ fn Sieve.challenger(
 
 // The offsets of a tile's items that the challenger has to be tried on.
 fn Sieve.challenged(self, challenger: Challenger, tile: Size) -> List<u16> {
-  winners = @winners.chunk_up_to(tile, tile_size)
+  winners = @winners.by_slot.chunk_up_to(tile, tile_size)
   var offsets = List.filled(winners.size, u16(0)), count: Size = 0
   for offset, winner in winners {
     offsets[count] = u16(offset)

@@ -2,37 +2,116 @@
 
 part of sieve
 
-// Whether the winners are a fresh evaluation's, the evidence is true, and the index agrees with it.
+// Whether all of its parts agree with each other, and each item's evidence is true.
 pub spec fn Sieve.is_sound(self) -> Bool {
-  identical(@router.layout, Layout.new(@rules))
+  opaque
+
+  @has_shape() and every slot in 0..@store.items.size { @is_explained(slot) }
+}
+
+// The router's, the winners' and the pins' own tables agree by the claims on their types.
+spec fn Sieve.has_shape(self) -> Bool {
+  size = @store.items.size
+  @router.layout.rules == @rules
     and @store.is_sound()
-    and @winners.size == @store.items.size
-    and @won.size == @rules.size + 1
-    and @evidence.room >= @store.items.size
+    and @router.agrees_with(@store)
+    and @winners.by_slot.size == size
+    and @winners.won.size == @rules.size + 1
+    and @evidence.room >= size
     and @evidence.stride >= @router.layout.width()
-    and (every slot in 0..@store.items.size { @is_explained(slot) })
-    and every winner, members in @won {
-      members.count == @winners.count(each => each == winner)
-        and every slot in 0..64 * members.words.size {
-          members.has(slot) == (@winners.get(slot) == winner)
-        }
-    }
+    and every slot: Size { slot < size or @pin_at(slot) is none }
 }
 
 spec fn Sieve.is_explained(self, slot: Size) -> Bool {
-  if @pins.bucket_of(slot) is not none { return @winners[slot] == @pinned() }
+  if @pin_at(slot) is not none { return @winner_at(slot) == @pinned() }
 
-  @winners[slot] == first_match(@rules, @store.items[slot])
-    and @failed_tests(slot).size == @winners[slot]
-    and every position, test in @failed_tests(slot) {
-      @rules[position].tests.get(test)?.passes(@store.items[slot]) == false
-    }
+  slot < @store.items.size
+    and @router.layout.explains(@evidence.row(slot), @winner_at(slot), @store.items[slot])
+}
+
+spec fn Sieve.winner_at(self, slot: Int) -> Int { Int(@winners.by_slot.get(slot) else 0) }
+
+pub spec fn Sieve.pin_at(self, slot: Size) -> Str? { @pins.bucket_of(slot) }
+
+pub spec fn bucket_for(rules: [Rule], winner: Int, fallback: Str) -> Str {
+  if 0 <= winner < rules.size { rules[winner].bucket } else { fallback }
+}
+
+// The bucket that a fresh evaluation gives an item. This looks at no evidence.
+pub spec fn Sieve.fresh_bucket(self, slot: Size) -> Str {
+  if slot >= @store.items.size { return @fallback }
+
+  @pin_at(slot) else bucket_for(@rules, first_match(@rules, @store.items[slot]), @fallback)
+}
+
+// Whether an item is remembered to fail a test of a rule, by their positions.
+pub spec fn Sieve.remembers(self, slot: Size, position: Int, test: Int) -> Bool {
+  0 <= position < min(@winner_at(slot), @rules.size)
+    and 0 <= test < @rules[position].tests.size
+    and is_set(@evidence.row(slot), @router.layout.start(position) + test)
 }
 
 // Whether an item's evidence mentions a field.
 pub spec fn Sieve.rests_on(self, slot: Size, field: Str) -> Bool {
-  if @winners[slot] == @pinned() { return false }
+  @pin_at(slot) is none and any position, rule in @rules {
+    any at, test in rule.tests {
+      test.field == field and (position == @winner_at(slot) or @remembers(slot, position, at))
+    }
+  }
+}
 
-  (any position, test in @failed_tests(slot) { @rules[position].tests[test].field == field })
-    or @rules.get(@winners[slot]) is some(winner) and winner.tests.any(test => test.field == field)
+// Whether an edit of one item has left the rules and the other items alone.
+pub spec fn Sieve.keeps_other_items(self, before: Sieve, slot: Size) -> Bool {
+  @rules == before.rules
+    and @fallback == before.fallback
+    and keeps_others(before.items(), @items(), slot)
+    and every other: Size { other == slot or @pin_at(other) == before.pin_at(other) }
+}
+
+// Whether an item has been routed from the first rule on.
+pub spec fn Sieve.is_fresh(self, fields: Fields, recheck: Recheck) -> Bool {
+  recheck.to == first_match(@rules, fields)
+    and recheck.rules_evaluated == tried_count(@rules, fields)
+}
+
+spec fn Sieve.edit_at(self, slot: Int, after: Fields) -> FieldEdit {
+  FieldEdit {
+    layout: @router.layout,
+    row: @evidence.row(slot),
+    winner: @winner_at(slot),
+    before: @store.items.get(slot) else after,
+    after,
+  }
+}
+
+// How many rules an unpinned item needs a new verdict from, once it has other fields.
+pub spec fn Sieve.cost_of_fields(self, slot: Size, after: Fields) -> Int {
+  @edit_at(slot, after).cost()
+}
+
+// Whether this is what other fields do to an item's winner.
+pub spec fn Sieve.rechecks(self, slot: Size, after: Fields, outcome: Recheck?) -> Bool {
+  if slot >= @items().size or @pin_at(slot) is not none { return outcome is none }
+
+  (from, to) = (first_match(@rules, @items()[slot]), first_match(@rules, after))
+  cost = @cost_of_fields(slot, after)
+  recheck = outcome else return from == to and cost == 0
+  @edit_at(slot, after).is_mentioned()
+    and recheck.from == from
+    and recheck.to == to
+    and recheck.rules_evaluated == cost
+}
+
+// Whether an item's fields have been edited, with this outcome.
+pub spec fn Sieve.has_edited(self, before: Sieve, slot: Size, outcome: Recheck?) -> Bool {
+  @is_sound()
+    and slot < @items().size == before.items().size
+    and @keeps_other_items(before, slot)
+    and @pin_at(slot) == before.pin_at(slot)
+    and before.rechecks(slot, @items()[slot], outcome)
+}
+
+pub spec fn Sieve.is_field(self, field: Field, name: Str, value: Value?) -> Bool {
+  field.tested == @router.readers.position_of(name)
+    and if value is some(given) { @store.is_coded(name, given, field.coded) }
 }

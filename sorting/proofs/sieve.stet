@@ -1,0 +1,168 @@
+// Why an edit of one item keeps the sieve sound.
+
+part of sieve
+
+spec fn Sieve.is_sound_but_for(self, slot: Size) -> Bool {
+  @has_shape()
+    and slot < @items().size
+    and every other in 0..@items().size { other == slot or @is_explained(other) }
+}
+
+spec fn Sieve.has_same_contents(self, before: Sieve) -> Bool {
+  @rules == before.rules
+    and @fallback == before.fallback
+    and identical(@store, before.store)
+    and identical(@pins, before.pins)
+    and identical(@router.layout, before.router.layout)
+}
+
+proof fn Sieve.is_sound_at(self, slot: Size) {
+  require @is_sound(), slot < @items().size
+  claim @is_sound_but_for(slot) and @is_explained(slot)
+  claim (@winner_at(slot) == @pinned()) == (@pin_at(slot) is not none)
+  claim @pin_at(slot) is not none or @winner_at(slot) == first_match(@rules, @items()[slot])
+
+  unfold @is_sound()
+  prove @is_explained(slot)
+  if @pin_at(slot) is none {
+    @router.layout.explains_first_match(@evidence.row(slot), @winner_at(slot), @items()[slot])
+  }
+}
+
+proof fn Sieve.others_stay_sound(self, before: Sieve, slot: Size) {
+  require @has_shape(), before.has_shape(), slot < @items().size, @keeps_other_items(before, slot)
+  require identical(@router.layout, before.router.layout)
+  require every other in 0..@items().size {
+    other == slot
+      or before.is_explained(other)
+        and @winner_at(other) == before.winner_at(other)
+        and @evidence.row(other) == before.evidence.row(other)
+  }
+
+  claim @is_sound_but_for(slot)
+}
+
+// Whether one item's fields have been edited in the store, and nothing else has been yet.
+spec fn Sieve.has_new_fields(self, before: Sieve, slot: Size) -> Bool {
+  before.is_sound()
+    and @has_shape()
+    and identical(self, Sieve { ..before, store: @store })
+    and slot < @items().size == before.items().size
+    and keeps_others(before.items(), @items(), slot)
+}
+
+proof fn Sieve.needs_no_recheck(self, before: Sieve, slot: Size) {
+  require @has_new_fields(before, slot)
+
+  change = before.edit_at(slot, @items()[slot])
+
+  require @pin_at(slot) is not none or not change.is_mentioned()
+
+  claim @has_edited(before, slot, none)
+
+  before.is_sound_at(slot)
+  @others_stay_sound(before, slot)
+  if @pin_at(slot) is none {
+    change.leaves_all()
+    @router.layout.explains_first_match(change.row, change.winner, change.after)
+  }
+
+  prove @is_explained(slot)
+  unfold @is_sound()
+}
+
+spec fn Sieve.is_edit_at(self, change: FieldEdit, slot: Size) -> Bool {
+  identical(change.layout, @router.layout)
+    and change.row == @evidence.row(slot)
+    and change.winner == @winner_at(slot)
+}
+
+// Whether the test at a bit is of one of some fields, which are given by their numbers.
+spec fn Sieve.reads_any(self, fields: [Size], bit: Int) -> Bool {
+  any field in fields { @router.layout.reads(bit, @router.readers.name_at(field)) }
+}
+
+// Whether these are the numbers of the tested fields that differ.
+spec fn Sieve.are_changed(self, fields: [Size], before: Fields, after: Fields) -> Bool {
+  (every field in fields { @router.readers.has_field(field) }) and every bit: Int {
+    @reads_any(fields, bit)
+      == (@router.layout.test_at(bit) is some(test)
+        and before.get(test.field) != after.get(test.field))
+  }
+}
+
+spec fn Sieve.are_among_changed(self, fields: [Size], before: Fields, after: Fields) -> Bool {
+  every field in fields {
+    name = @router.readers.name_at(field)
+    @router.readers.has_field(field) and before.get(name) != after.get(name)
+  }
+}
+
+spec fn Sieve.has_noted(self, fields: [Size], before: Fields, after: Fields, name: Text) -> Bool {
+  field = @router.readers.position_of(name) else return true
+  before.get(name) == after.get(name) or fields.has(field)
+}
+
+proof fn Sieve.notes_all_changes(self, fields: [Size], before: Fields, after: Fields) {
+  require @are_among_changed(fields, before, after),
+    every name: Text { @has_noted(fields, before, after, name) }
+  claim @are_changed(fields, before, after)
+
+  prove every bit: Int {
+    @reads_any(fields, bit)
+      == (@router.layout.test_at(bit) is some(test)
+        and before.get(test.field) != after.get(test.field))
+  } by {
+    if @router.layout.test_at(bit) is some(test) {
+      @router.readers.know_field(@router.layout, test.field)
+      prove @has_noted(fields, before, after, test.field) and @router.layout.reads(bit, test.field)
+    }
+  }
+}
+
+// Whether a route is an item's remembered one, less what rests on some fields.
+spec fn Sieve.has_forgotten(
+  self,
+  change: FieldEdit,
+  fields: [Size],
+  route: Route,
+  is_mentioned: Bool,
+) -> Bool {
+  layout = @router.layout
+  loses_winner = any bit in 0..layout.bit_count() {
+    layout.is_in_rule(bit, change.winner) and @reads_any(fields, bit)
+  }
+
+  route.has_shape(layout)
+    and route.winner == (if loses_winner { layout.rules.size } else { change.winner })
+    and (every bit: Int {
+      is_set(route.failed, bit) == (change.remembers(bit) and not @reads_any(fields, bit))
+    })
+    and (every bit: Int {
+      is_set(route.passed, bit)
+        == (layout.is_in_rule(bit, change.winner) and not @reads_any(fields, bit))
+    })
+    and is_mentioned
+      == (loses_winner
+        or any bit in 0..layout.bit_count() { change.remembers(bit) and @reads_any(fields, bit) })
+}
+
+// A test that's remembered is one that the item fails, and the only one of its rule.
+proof fn Sieve.remembers_truly(self, slot: Size, position: Int, test: Int) {
+  require @is_sound(), slot < @items().size, @pin_at(slot) is none
+  claim if @remembers(slot, position, test) {
+    not @rules[position].tests[test].is_passed_by(@items()[slot])
+      and every other in 0..@rules[position].tests.size {
+        other == test or not @remembers(slot, position, other)
+      }
+  }
+
+  @is_sound_at(slot)
+  layout = @router.layout
+  if @remembers(slot, position, test) {
+    unfold layout.explains(@evidence.row(slot), @winner_at(slot), @items()[slot])
+    layout.has_tests_of(position)
+    layout.owns_in_order(@winner_at(slot))
+    prove layout.start(position + 1) <= layout.start(@winner_at(slot))
+  }
+}
