@@ -6,7 +6,7 @@ pub module
 part terms
 
 import parallel
-import ./sorting/matching { differ_in, first_match }
+import ./sorting/matching { differ_in, first_match, has_unique_names }
 import ./sorting/sieve { Recheck, Revision, Shift, Sieve }
 
 // Fewer than this aren't worth waking the other cores for.

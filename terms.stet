@@ -122,12 +122,6 @@ spec fn has_place(rules: [Rule], place: Place) -> Bool {
   }
 }
 
-pub spec fn has_unique_names(rules: [Rule]) -> Bool {
-  every at, rule in rules {
-    every earlier in 0..at { rules[earlier].name != rule.name }
-  }
-}
-
 // A pinned item's evidence is its pin. Any other's is its winner, if it has one, and a test that it
 // fails of each rule before that.
 spec fn Explanation.is_true_of(self, item: Item, rules: [Rule]) -> Bool {

@@ -113,6 +113,12 @@ pub spec fn Rule.matches(self, fields: Fields) -> Bool {
   every test in @tests { test.is_passed_by(fields) }
 }
 
+pub spec fn has_unique_names(rules: [Rule]) -> Bool {
+  every at, rule in rules {
+    every earlier in 0..at { rules[earlier].name != rule.name }
+  }
+}
+
 // A fresh evaluation: the position of the first rule that matches, or the number of rules.
 pub spec fn first_match(rules: [Rule], fields: Fields) -> Int {
   opaque

@@ -10,8 +10,7 @@ part of sieve
 pub type Revision {
   pub readonly rules: List<Rule>,
   router: Router,
-  heirs: List<Size?>,    // For each old winner, the new one that inherits its items.
-  transfers: Transfers,  // The inherited failures.
+  lineage: Lineage,
   challenger: Size?,
   tiles: List<TilePlan>,
 }
@@ -21,64 +20,17 @@ pub type Shift = plan.Shift
 pub fn Sieve.plan_revision(self, take rules: List<Rule>) -> Revision {
   claim result.rules == old rules
 
-  namesakes = @namesakes(rules)
   var router = Router.new(rules)
   router.learn(@store)
-  heirs = @heirs(rules, namesakes)
-  transfers = @transfers(rules, router.layout, namesakes)
-  survey = @survey(rules, namesakes, heirs)
+  lineage = Lineage.new(@rules, rules, @router.layout, router.layout)
+  survey = @survey(rules, lineage.namesakes, lineage.heirs)
   challenger = survey.challenger?.position
-  var revision = Revision { rules, router, heirs, transfers, challenger, tiles: [] }
+  var revision = Revision { rules, router, lineage, challenger, tiles: [] }
   revision.tiles = parallel.filled_by(
     @items().size.ceil_div(tile_size),
     tile => @plan_tile(revision, survey, tile),
   )
   revision
-}
-
-fn Sieve.namesakes(self, rules: [Rule]) -> List<Size?> {
-  var positions = Map<Str, Size>()
-  for position, rule in @rules { positions[rule.name] = position }
-  rules.map(rule => positions.get(rule.name))
-}
-
-// An item still matches its winner if that has gained no test.
-fn Sieve.heirs(self, rules: [Rule], namesakes: [Size?]) -> List<Size?> {
-  var heirs = List<Size?>.filled(@rules.size, none)
-  for position, rule in rules {
-    if namesakes[position] is some(namesake) and has_all(@rules[namesake], rule) {
-      heirs[namesake] = position
-    }
-  }
-
-  heirs.push(rules.size)
-  heirs
-}
-
-// Whether a rule has every test that another has.
-fn has_all(rule: Rule, other: Rule) -> Bool {
-  rule.tests == other.tests or other.tests.all(test => rule.tests.has(test))
-}
-
-// A failure holds if its test is still there. Of two equal tests, only the first is ever named.
-fn Sieve.transfers(self, rules: [Rule], layout: Layout, namesakes: [Size?]) -> Transfers {
-  var transfers = Transfers.new(@router.layout.width(), layout.width())
-  for position, rule in rules {
-    namesake = namesakes[position] else continue
-    old_tests = @rules[namesake].tests
-    from = @router.layout.span_of(namesake).from
-    to = layout.span_of(position).from
-    is_same = rule.tests == old_tests
-    for at, test in rule.tests {
-      if is_same {
-        transfers.add(from + at, to + at)
-      } else if old_tests.find(test) is some(old_at) and rule.tests.find(test) == at {
-        transfers.add(from + old_at, to + at)
-      }
-    }
-  }
-
-  transfers
 }
 
 fn Sieve.plan_tile(self, revision: Revision, survey: Survey, tile: Size) -> TilePlan {
@@ -115,9 +67,9 @@ fn Sieve.plan_tile(self, revision: Revision, survey: Survey, tile: Size) -> Tile
 fn Sieve.inherited_route(self, revision: Revision, slot: Size) -> Route {
   known = @recall(slot)
   Route {
-    failed: revision.transfers.apply(known.failed),
+    failed: revision.lineage.transfers.apply(known.failed),
     passed: List.filled(revision.router.layout.width(), u64(0)),
-    winner: revision.heirs[known.winner] else revision.rules.size,
+    winner: revision.lineage.heirs[known.winner] else revision.rules.size,
   }
 }
 
@@ -171,7 +123,7 @@ fn Sieve.revise_evidence(edit self, revision: Revision) {
 
   @evidence.fit(max(layout.width(), @router.layout.width()))
   @evidence.rewrite(
-    Rewrite { transfers: revision.transfers, used, challenger },
+    Rewrite { transfers: revision.lineage.transfers, used, challenger },
     revision.tiles,
     @items().size,
   )
@@ -181,7 +133,7 @@ fn Sieve.revise_evidence(edit self, revision: Revision) {
 fn Sieve.revise_winners(edit self, revision: Revision) {
   pinned = @pinned()
   for tile in revision.tiles { each_shift(tile, shift => @winners.set(shift.slot, pinned)) }
-  @winners.renumber(revision.heirs, revision.rules.size + 1)
+  @winners.renumber(revision.lineage.heirs, revision.rules.size + 1)
   for tile in revision.tiles {
     each_shift(tile, shift => @winners.set(shift.slot, shift.to))
   }

@@ -9,6 +9,7 @@ import ./bits { is_set, set_bit }
 import ./challenge { Challenge }
 import ./evidence { Evidence, Rewrite }
 import ./layout { Layout, Span }
+import ./lineage { Lineage, has_all }
 import ./matching {
   Fields, Rule, Value, are_alike, differ_in, first_match, have_same_values, keeps_others,
   tried_count,
@@ -21,7 +22,6 @@ import ./route { Route }
 import ./router { Router }
 import ./slots { add_slots, batch_size, set_bits, slots_in_batch }
 import ./store { Coded, Store, loose_item }
-import ./transfers { Transfers }
 import ./winners { Winners }
 
 // An item's *winner* is the position of the rule that it matches. The position after the last rule

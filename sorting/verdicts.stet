@@ -41,15 +41,24 @@ internal spec fn Layout.can_name(self, bit: Int) -> Bool {
   every earlier in @start(@owner(bit))..bit { @test_at(earlier) != @test_at(bit) }
 }
 
-// Whether the bits of a row, before some end, are tests that an item fails, and each is the only
-// one of its rule.
+// Whether a bit is a test that an item fails, and a row has no earlier one of its rule.
+internal spec fn Layout.is_only_failure(self, row: [u64], bit: Int, fields: Fields) -> Bool {
+  not @passes(bit, fields)
+    and @can_name(bit)
+    and every earlier in @start(@owner(bit))..bit { not is_set(row, earlier) }
+}
+
+// Whether all of a row's bits before some end are like that.
 internal spec fn Layout.has_failures(self, row: [u64], end: Int, fields: Fields) -> Bool {
   every bit in 0..end {
-    if is_set(row, bit) {
-      not @passes(bit, fields)
-        and @can_name(bit)
-        and every earlier in @start(@owner(bit))..bit { not is_set(row, earlier) }
-    }
+    if is_set(row, bit) { @is_only_failure(row, bit, fields) }
+  }
+}
+
+// Whether a row has just one test of the rule at a position, which an item fails.
+internal spec fn Layout.has_failure_of(self, row: [u64], position: Int, fields: Fields) -> Bool {
+  not @is_blank(row, position) and every bit in @start(position)..@start(position + 1) {
+    if is_set(row, bit) { @is_only_failure(row, bit, fields) }
   }
 }
 
@@ -134,4 +143,19 @@ internal proof fn Layout.explains_alike(
   prove every position in 0..winner { not @is_blank(other, position) } by {
     prove not @is_blank(row, position)
   }
+}
+
+internal proof fn Layout.explains_by_rules(self, row: [u64], winner: Int, fields: Fields) {
+  require @can_win(winner, fields),
+    every position in 0..winner { @has_failure_of(row, position, fields) }
+  claim @explains(row, winner, fields)
+
+  @owns_in_order(winner)
+  prove every bit in 0..@start(winner) {
+    if is_set(row, bit) { @is_only_failure(row, bit, fields) }
+  } by {
+    prove @has_failure_of(row, @owner(bit), fields)
+  }
+
+  unfold @explains(row, winner, fields)
 }

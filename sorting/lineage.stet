@@ -1,0 +1,172 @@
+// Matches the rules before an edit with those after it. A rule inherits what's still true of the
+// evidence for its *namesake*, the old rule of that name.
+
+part proofs/lineage
+
+must only panic explicitly
+
+import ./bits { is_set }
+import ./layout { Layout }
+import ./matching { Fields, Rule, Test, first_match, has_unique_names, tried_count }
+import ./route { Route }
+import ./transfers { Transfers }
+import ./winners { are_heirs }
+
+internal data Lineage {
+  namesakes: List<Size?>,  // For each new rule, its namesake's position.
+  heirs: List<Size?>,      // For each old winner, the new one that inherits its items.
+  transfers: Transfers,    // The inherited failures.
+}
+
+// Whether a rule has every test that another has.
+internal spec fn includes(rule: Rule, other: Rule) -> Bool {
+  every test in other.tests { rule.tests.has(test) }
+}
+
+internal fn has_all(rule: Rule, other: Rule) -> Bool {
+  claim result == includes(rule, other)
+
+  rule.tests == other.tests or other.tests.all(test => rule.tests.has(test))
+}
+
+internal spec fn Lineage.leads(self, from: Layout, to: Layout) -> Bool {
+  are_namesakes(@namesakes, from.rules, to.rules)
+    and are_heirs_of(@heirs, @namesakes, from.rules, to.rules)
+    and are_transfers(@transfers, @namesakes, from, to, to.rules.size)
+}
+
+internal fn Lineage.new(before: [Rule], after: [Rule], from: Layout, to: Layout) -> Lineage {
+  proved require from.rules == before and to.rules == after
+  proved require has_unique_names(before) and has_unique_names(after)
+  claim result.leads(from, to) and are_heirs(result.heirs, after.size + 1)
+
+  namesakes = namesakes_of(before, after)
+  heirs = heirs_of(before, after, namesakes)
+  Lineage { transfers: transfers_of(before, after, from, to, namesakes), heirs, namesakes }
+}
+
+fn namesakes_of(before: [Rule], after: [Rule]) -> List<Size?> {
+  proved require has_unique_names(before) and has_unique_names(after)
+  claim are_namesakes(result, before, after)
+
+  var positions = Map<Str, Size>()
+  for position, rule in before {
+    invariant every name, at in positions { at < position and before[at].name == name }
+    invariant every at in 0..position { positions.get(before[at].name) == at }
+
+    positions[rule.name] = position
+  }
+
+  after.map(rule => positions.get(rule.name))
+}
+
+// An item still matches its winner if that has gained no test.
+fn heirs_of(before: [Rule], after: [Rule], namesakes: [Size?]) -> List<Size?> {
+  proved require are_namesakes(namesakes, before, after)
+  claim are_heirs_of(result, namesakes, before, after) and are_heirs(result, after.size + 1)
+
+  var heirs = List<Size?>.filled(before.size, none)
+  for position, rule in after {
+    invariant heirs.size == before.size and have_heirs(heirs, namesakes, before, after, position)
+
+    if namesakes[position] is some(namesake) and has_all(before[namesake], rule) {
+      heirs[namesake] = position
+    }
+  }
+
+  heirs.push(after.size)
+  heirs
+}
+
+// A failure holds if its test is still there.
+fn transfers_of(
+  before: [Rule],
+  after: [Rule],
+  from: Layout,
+  to: Layout,
+  namesakes: [Size?],
+) -> Transfers {
+  proved require from.rules == before
+    and to.rules == after
+    and are_namesakes(namesakes, before, after)
+  claim are_transfers(result, namesakes, from, to, after.size)
+
+  var transfers = Transfers.new(from.width(), to.width())
+  proof no_transfers_yet(transfers, namesakes, from, to)
+  for position, rule in after {
+    invariant are_transfers(transfers, namesakes, from, to, position)
+
+    spec earlier = transfers
+    if namesakes[position] is some(namesake) {
+      proof from.has_tests_of(namesake)
+      proof to.has_tests_of(position)
+      (source, target) = (from.span_of(namesake).from, to.span_of(position).from)
+      add_tests(edit transfers, before[namesake].tests, rule.tests, source, target)
+    }
+
+    proof one_more_rule(earlier, transfers, namesakes, from, to, position)
+  }
+
+  transfers
+}
+
+// Of two equal tests, only the first is ever named.
+fn add_tests(
+  edit transfers: Transfers,
+  old_tests: [Test],
+  tests: [Test],
+  source: Size,
+  target: Size,
+) {
+  proved require source + old_tests.size <= 64 * transfers.old_width <= 1 << 56
+  proved require target + tests.size <= 64 * transfers.columns.size
+  claim adds_tests(old transfers, transfers, old_tests, tests, source, target, tests.size)
+
+  is_same = tests == old_tests
+  for at, test in tests {
+    invariant adds_tests(old transfers, transfers, old_tests, tests, source, target, at)
+
+    if is_same {
+      transfers.add(source + at, target + at)
+    } else if old_tests.find(test) is some(old_at) and tests.find(test) == at {
+      transfers.add(source + old_at, target + at)
+    }
+  }
+}
+
+// An unpinned item, with its evidence from before the edit.
+internal spec data Heritage {
+  lineage: Lineage,
+  from: Layout,
+  to: Layout,
+  row: List<u64>,
+  winner: Int,
+  fields: Fields,
+}
+
+internal spec fn Heritage.is_valid(self) -> Bool {
+  @lineage.leads(@from, @to) and @from.explains(@row, @winner, @fields)
+}
+
+internal spec fn Heritage.heir(self) -> Size? { try @lineage.heirs.get(@winner) }
+
+// Whether the item is remembered to fail a test that the new rule at a position still has.
+internal spec fn Heritage.rejects(self, position: Int) -> Bool {
+  opaque
+
+  namesake = @lineage.namesakes.get(position) else return false
+  was = namesake else return false
+  was < @winner
+    and position < @to.rules.size
+    and any bit in @from.start(was)..@from.start(was + 1) {
+      is_set(@row, bit) and @from.test_at(bit) is some(test) and @to.rules[position].tests.has(test)
+    }
+}
+
+// How many of the rules that a fresh evaluation would try aren't settled by the evidence.
+internal spec fn Heritage.cost(self) -> Int {
+  opaque
+
+  range_list(0, tried_count(@to.rules, @fields))
+    .count(position => not (@rejects(position) or @heir() == position))
+}
