@@ -304,14 +304,14 @@ fn Sorter.recheck_outcome(self, take key: K, recheck: Recheck?) -> Outcome<K> {
 }
 
 fn Sorter.revision_outcome(self, revision: Revision) -> Outcome<K> {
-  shifts = @sieve.shifts(revision)
+  shifts = @sieve.moving(revision)
   moves = if shifts.size < min_parallel_moves {
     shifts.map(shift => @move_for(shift, revision))
   } else {
     parallel.map(shifts, shift => @move_for(shift, revision))
   }
 
-  Outcome { moves, rules_evaluated: revision.rules_evaluated() }
+  Outcome { moves, rules_evaluated: revision.rules_evaluated }
 }
 
 fn Sorter.move_for(self, shift: Shift, revision: Revision) -> Move<K> {

@@ -299,8 +299,42 @@ internal spec fn Rewrite.makes(
   }
 }
 
-// Rewrites the rows of the first few slots, on several cores.
-internal fn Evidence.rewrite(edit self, rewrite: Rewrite, plans: [TilePlan], count: Size) {
+// Gives the first few slots their rows for the new rules.
+internal fn Evidence.revise(edit self, rewrite: Rewrite, plans: [TilePlan], count: Size) {
+  proved require count <= @room and plans.size == count.ceil_div(tile_size)
+  proved require rewrite.transfers.old_width <= @stride
+    and rewrite.transfers.columns.size <= 1 << 42
+  proved require every tile, plan in plans {
+    rewrite.suits(plan, tile * tile_size, count_in(tile, count))
+  }
+
+  claim @stride >= rewrite.transfers.columns.size and @room == old @room
+  claim every slot in 0..count {
+    rewrite.makes(plans[slot / tile_size], slot, (old self).row(slot), @row(slot))
+  }
+
+  width = rewrite.transfers.columns.size
+  @fit(max(width, rewrite.transfers.old_width))
+  spec widened = self
+  @rewrite(rewrite, plans, count)
+  spec rewritten = self
+  @fit(width)
+  prove every slot in 0..count {
+    rewrite.makes(plans[slot / tile_size], slot, (old self).row(slot), @row(slot))
+  } by {
+    rewrite.makes_alike(
+      plans[slot / tile_size],
+      slot,
+      widened.row(slot),
+      rewritten.row(slot),
+      (old self).row(slot),
+      @row(slot),
+    )
+  }
+}
+
+// Rewrites their rows in place, on several cores.
+fn Evidence.rewrite(edit self, rewrite: Rewrite, plans: [TilePlan], count: Size) {
   proved require count <= @room and plans.size == count.ceil_div(tile_size)
   proved require max(rewrite.transfers.old_width, rewrite.transfers.columns.size) <= @stride
   proved require every tile, plan in plans {

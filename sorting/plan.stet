@@ -10,7 +10,7 @@ pub data Shift { slot: Size, from: Size, to: Size }
 
 // An item's *offset* is its position in the tile.
 internal data TilePlan {
-  captured: List<Shift> = [],      // The items that the challenger wins.
+  shifts: List<Shift> = [],  // The items that the challenger wins, and those that are rerouted.
   failures: List<List<u16>> = [],  // For each of its tests, the offsets of those that fail it.
   rerouted: List<Shift> = [],
   rows: List<u64> = [],  // The new evidence for the rerouted items.
@@ -58,8 +58,7 @@ internal spec fn row_among(rows: [u64], at: Int, width: Int) -> [u64] {
 }
 
 internal spec fn TilePlan.is_well_formed(self, start: Int, count: Int, width: Int) -> Bool {
-  are_between(@captured, start, start + count)
-    and are_between(@rerouted, start, start + count)
+  are_between(@rerouted, start, start + count)
     and are_apart(@failures, count)
     and @rows.size == @rerouted.size * width
 }

@@ -1,140 +1,329 @@
 // Editing the rules. Planning an edit only reads, and does all of the evaluating. Committing the
 // plan only writes. So a preview is just a plan that's thrown away.
 //
-// A rule inherits what's still true of the evidence for its *namesake*, the old rule of that name.
-// That settles most items just by their old winner, and only the rest are looked at (survey.stet).
+// A rule inherits what's still true of the evidence for its namesake (lineage.stet). That settles
+// most items just by their old winner, and only the rest are looked at (survey.stet).
 
 part of sieve
 
+// The new rules, and how they descend from the old.
+type Successor { rules: List<Rule>, router: Router, lineage: Lineage, used: Span }
+
 // The plan for replacing the rules.
 pub type Revision {
-  pub readonly rules: List<Rule>,
-  router: Router,
-  lineage: Lineage,
-  challenger: Size?,
+  next: Successor,
+  challenger: Span,  // It's empty if there is none.
   tiles: List<TilePlan>,
+  shifts: List<Shift>,  // Those of all the tiles.
+  pub readonly rules_evaluated: Size,
 }
 
 pub type Shift = plan.Shift
 
-pub fn Sieve.plan_revision(self, take rules: List<Rule>) -> Revision {
-  claim result.rules == old rules
+pub fn Revision.rules(self) -> [Rule] { @next.rules }
 
-  var router = Router.new(rules)
-  router.learn(@store)
-  lineage = Lineage.new(@rules, rules, @router.layout, router.layout)
-  survey = @survey(rules, lineage.namesakes, lineage.heirs)
-  challenger = survey.challenger?.position
-  var revision = Revision { rules, router, lineage, challenger, tiles: [] }
-  revision.tiles = parallel.filled_by(
-    @items().size.ceil_div(tile_size),
-    tile => @plan_tile(revision, survey, tile),
-  )
-  revision
+pub fn Revision.bucket_at(self, winner: Size, fallback: Str) -> Str {
+  proved require winner <= @rules().size
+  claim result == bucket_for(@rules(), winner, fallback)
+
+  bucket_among(@next.rules, winner, fallback)
 }
 
-fn Sieve.plan_tile(self, revision: Revision, survey: Survey, tile: Size) -> TilePlan {
-  var planned = TilePlan {}
+pub fn Sieve.plan_revision(self, take rules: List<Rule>) -> Revision {
+  proved require @is_sound() and has_unique_names(@rules) and has_unique_names(rules)
+  claim result.rules() == rules and @can_follow(result)
+  claim result.rules_evaluated == @cost_of_slots(0, @items().size, rules)
+
+  next = @successor(rules)
+  survey = @survey(next)
+  tiles =
+    parallel.filled_by(@items().size.ceil_div(tile_size), tile => @plan_tile(next, survey, tile))
+  prove @are_planned(next, survey.span, tiles)
+  Revision {
+    challenger: survey.span,
+    shifts: @all_shifts(proof_only(next), survey.span, tiles),
+    rules_evaluated: @total_cost(proof_only(next), survey.span, tiles),
+    next,
+    tiles,
+  }
+}
+
+fn Sieve.successor(self, take rules: List<Rule>) -> Successor {
+  proved require @is_sound() and has_unique_names(@rules) and has_unique_names(rules)
+  claim result.rules == rules and @precedes(result)
+
+  proof unfold @is_sound()
+  var router = Router.new(rules)
+  proof router.blank_agrees(@store)
+  router.learn(@store)
+  Successor {
+    lineage: Lineage.new(@rules, rules, @router.layout, router.layout),
+    used: router.layout.span_before(rules.size),
+    rules,
+    router,
+  }
+}
+
+fn Sieve.plan_tile(self, next: Successor, survey: Survey, tile: Size) -> TilePlan {
+  proved require @precedes(next)
+    and @has_surveyed(next, survey)
+    and tile * tile_size < @items().size
+  claim @is_planned(next, survey.span, tile, result)
+
   start = tile * tile_size
-  if survey.challenger is some(challenger) {
-    var offsets = @challenged(challenger, tile)
-    planned.rules_evaluated = offsets.size
-    planned.failures = challenger.challenge.run(
-      proof_only(revision.rules[challenger.position]),
-      @store,
-      start,
-      edit offsets,
-    )
-    planned.captured = offsets.map(offset => Shift {
-      slot: start + offset,
-      from: @winner_of(start + offset),
-      to: challenger.position,
-    })
+  end = min(start + tile_size, @items().size)
+  met = @challenge(next, survey, tile, end - start)
+  routed = @reroute_unsettled(next, survey, start, end)
+  proof @captures_truly(next, survey, start, end - start, met)
+  spec (challenged, rerouted) = (met, routed)
+  planned = TilePlan {
+    shifts: merged(met.captured, routed.shifts, start, end),
+    failures: take met.failures,
+    rerouted: take routed.shifts,
+    rows: take routed.rows,
+    rules_evaluated: met.count + routed.rules_evaluated,
   }
 
-  for slot in set_bits(survey.unsettled, Span { from: start, to: start + tile_size }) {
-    var route = @inherited_route(revision, slot)
-    revision.router.complete(edit route, @store.item(slot))
-    planned.rerouted.push(Shift { slot, from: @winner_of(slot), to: route.winner })
-    planned.rows.extend(route.failed)
-    planned.rules_evaluated += route.rules_evaluated
-  }
-
+  proof @plans_tile(next, survey, tile, challenged, rerouted, planned)
   planned
 }
 
-// What an item's evidence says about the new rules.
-fn Sieve.inherited_route(self, revision: Revision, slot: Size) -> Route {
+// What the challenger makes of a tile's items, and how many it was tried on.
+type Challenged { captured: List<Shift> = [], failures: List<List<u16>> = [], count: Size = 0 }
+
+fn Sieve.challenge(self, next: Successor, survey: Survey, tile: Size, count: Size) -> Challenged {
+  spec start = tile * tile_size
+  proved require @precedes(next)
+    and @has_surveyed(next, survey)
+    and 0 < count == count_in(tile, @items().size)
+  claim @has_challenged(next, survey, start, count, result) and result.count <= count
+
+  challenger = survey.challenger else return Challenged {}
+  var offsets = @challenged(proof_only(next), survey, challenger, tile, count)
+  spec given = offsets
+  tried = offsets.size
+  proof count_of_listed(offsets, start, count, slot => @is_challenged(next, survey, slot))
+  prove every offset in offsets { is_listed(offsets, offset) }
+  proof unfold @is_sound()
+  spec rule = next.rules[challenger.position]
+  failures = challenger.challenge.run(proof_only(rule), @store, tile * tile_size, edit offsets)
+  prove every offset in offsets { is_listed(given, offset) and offset < count }
+  captured = offsets.map(offset => Shift {
+    slot: tile * tile_size + offset,
+    from: @winner_of(tile * tile_size + offset),
+    to: challenger.position,
+  })
+
+  prove every slot in start..start + count {
+    has_slot(captured, slot) == is_listed(offsets, slot - start)
+  }
+
+  prove every test, listed in failures {
+    every offset in listed {
+      offset < count and every earlier in 0..test { not failures[earlier].has(offset) }
+    }
+  } by {
+    prove fails_test(failures, test, offset)
+    prove every earlier in 0..test { not fails_test(failures, earlier, offset) }
+  }
+
+  Challenged { captured, failures, count: tried }
+}
+
+// The items of a tile that are routed one by one, and their new evidence.
+type Rerouted { shifts: List<Shift> = [], rows: List<u64> = [], rules_evaluated: Int = 0 }
+
+fn Sieve.reroute_unsettled(
+  self,
+  next: Successor,
+  survey: Survey,
+  start: Size,
+  end: Size,
+) -> Rerouted {
+  proved require @precedes(next) and @has_surveyed(next, survey)
+  proved require start < end <= min(start + tile_size, @items().size)
+  claim @has_rerouted(next, survey, start, end, result)
+  claim 0 <= result.rules_evaluated <= tile_size << 32
+
+  slots = set_bits(survey.unsettled, Span { from: start, to: end })
+  proof sum_of_listed(slots, start, end, slot => @rerouting_cost(next, survey, slot))
+  var routed = Rerouted {}
+  for done, slot in slots {
+    invariant routed.shifts.size == done
+      and every at, shift in routed.shifts { shift.slot == slots[at] }
+    invariant @have_routes(next, routed)
+    invariant routed.rules_evaluated
+      == slots[..done].sum(each => @rerouting_cost(next, survey, each))
+    invariant 0 <= routed.rules_evaluated <= done << 32
+
+    route = @new_route(next, slot)
+    spec before = routed
+    routed.shifts.push(Shift { slot, from: @winner_of(slot), to: route.winner })
+    routed.rows.extend(route.failed)
+    routed.rules_evaluated += route.rules_evaluated
+    proof rows_are_kept(before.rows, route.failed, done)
+  }
+
+  routed
+}
+
+// Routes an item down the new rules, from what its evidence says about them.
+fn Sieve.new_route(self, next: Successor, slot: Size) -> Route {
+  spec fields = @items()[slot]
+  proved require @precedes(next) and slot < @items().size and @pin_at(slot) is none
+  claim result.winner == first_match(next.rules, fields)
+    and result.failed.size == next.router.layout.width()
+  claim next.router.layout.explains(result.failed, result.winner, fields)
+  claim result.rules_evaluated == @cost_of_rules(slot, next.rules) <= 1 << 32
+
+  spec heritage = @heritage(next, slot)
+  proof @has_heritage(next, slot)
   known = @recall(slot)
-  Route {
-    failed: revision.lineage.transfers.apply(known.failed),
-    passed: List.filled(revision.router.layout.width(), u64(0)),
-    winner: revision.lineage.heirs[known.winner] else revision.rules.size,
-  }
-}
-
-pub fn Revision.bucket_at(self, winner: Size, fallback: Str) -> Str {
-  bucket_among(@rules, winner, fallback)
-}
-
-fn each_shift(tile: TilePlan, visit: fn(Shift)) {
-  for shift in tile.captured { visit(shift) }
-  for shift in tile.rerouted { visit(shift) }
-}
-
-pub fn Revision.rules_evaluated(self) -> Size { @tiles.sum(tile => tile.rules_evaluated) }
-
-// The items that change buckets. Those that the edited rules win come first, by their winners.
-pub fn Sieve.shifts(self, revision: Revision) -> List<Shift> {
-  var shifts = List<Shift>()
-  for tile in revision.tiles {
-    start = shifts.size
-    each_shift(tile, shift => {
-      if @bucket_at(shift.from) != revision.bucket_at(shift.to, @fallback) { shifts.push(shift) }
-    })
-
-    if not tile.rerouted.is_empty() { shifts[start..].sort_by(shift => shift.slot) }
+  var route = Route {
+    failed: next.lineage.transfers.apply(known.failed),
+    passed: List.filled(next.router.layout.width(), u64(0)),
+    winner: next.lineage.heirs[known.winner] else next.rules.size,
   }
 
-  shared = @rules.common_prefix(revision.rules).size
-  edited_end = revision.rules.size - @rules[shared..].common_suffix(revision.rules[shared..]).size
-  shifts.sort_by_int(shift => min(shift.to, edited_end))
+  proof heritage.is_what_is_brought(known.failed)
+  proof heritage.leaves_the_truth(route)
+  proof next.router.reads_stored_item(@store, slot)
+  next.router.complete(edit route, @store.item(slot))
+  proof next.router.layout.explains_first_match(route.failed, route.winner, fields)
+  route
+}
+
+fn merged(first: [Shift], second: [Shift], _start: Size, _end: Size) -> List<Shift> {
+  proved require are_between(first, _start, _end) and are_between(second, _start, _end)
+  proved require every shift in first { not has_slot(second, shift.slot) }
+  claim are_between(result, _start, _end) and is_union(result, first, second)
+
+  if second.is_empty() { return copy first }
+  if first.is_empty() { return copy second }
+
+  var shifts = copy first
+  shifts.extend(second)
+  spec joined = shifts
+  prove joined.all_distinct(shift => shift.slot) and is_union(joined, first, second)
+  shifts.sort_by(shift => shift.slot)
+  proof permutation_distinct(shifts, joined, shift => shift.slot)
+  proof permutation_has_same_items(shifts, joined)
   shifts
 }
 
+fn Sieve.all_shifts(
+  self,
+  next: ProofOnly<Successor>,
+  _span: Span,
+  tiles: [TilePlan],
+) -> List<Shift> {
+  proved require @are_planned(next, _span, tiles)
+  claim @are_shifts(next, result, 0, @items().size)
+
+  var shifts = List<Shift>()
+  for done, tile in tiles {
+    invariant @are_shifts(next, shifts, 0, min(done * tile_size, @items().size))
+
+    proof @shifts_join(
+      next,
+      shifts,
+      tile.shifts,
+      done * tile_size,
+      min((done + 1) * tile_size, @items().size),
+    )
+    shifts.extend(tile.shifts)
+  }
+
+  shifts
+}
+
+fn Sieve.total_cost(self, next: ProofOnly<Successor>, _span: Span, tiles: [TilePlan]) -> Size {
+  proved require @are_planned(next, _span, tiles)
+  claim result == @cost_of_slots(0, @items().size, next.rules)
+
+  var total: Size = 0
+  for done, tile in tiles {
+    invariant total == @cost_of_slots(0, min(done * tile_size, @items().size), next.rules)
+
+    proof range_list_join(0, done * tile_size, min((done + 1) * tile_size, @items().size))
+    total =
+      Size.of(total + tile.rules_evaluated) else panic("no edit lasts for so many evaluations")
+  }
+
+  total
+}
+
+// The items that change buckets. Those that the edited rules win come first, by their winners.
+pub fn Sieve.moving(self, revision: Revision) -> List<Shift> {
+  spec rules = revision.rules()
+  proved require @can_follow(revision)
+  claim result.all_distinct(shift => shift.slot)
+    and every shift in result { @is_move(rules, shift) }
+  claim every slot in 0..@items().size {
+    has_slot(result, slot) or @bucket_under(rules, slot) == @fresh_bucket(slot)
+  }
+
+  proof unfold @can_follow(revision)
+  prove every shift in revision.shifts {
+    shift.from == first_match(@rules, @items()[shift.slot])
+  } by {
+    @is_sound_at(shift.slot)
+  }
+
+  prove every slot in 0..@items().size {
+    has_slot(revision.shifts, slot) or @bucket_under(rules, slot) == @fresh_bucket(slot)
+  } by {
+    @is_sound_at(slot)
+  }
+
+  var shifts = List<Shift>()
+  for done, shift in revision.shifts {
+    invariant are_between(shifts, 0, revision.shifts.get(done)?.slot else @items().size)
+    invariant every each in shifts { @is_move(rules, each) }
+    invariant every at in 0..done {
+      has_slot(shifts, revision.shifts[at].slot) or not @is_move(rules, revision.shifts[at])
+    }
+
+    if @bucket_at(shift.from) != revision.bucket_at(shift.to, @fallback) { shifts.push(shift) }
+  }
+
+  spec unsorted = shifts
+  edited_end = end_of_edit(@rules, revision.rules())
+  shifts.sort_by_int(shift => min(shift.to, edited_end))
+  proof permutation_distinct(shifts, unsorted, shift => shift.slot)
+  proof permutation_has_same_items(shifts, unsorted)
+  shifts
+}
+
+// The position after the last of the new rules that differs from the old.
+fn end_of_edit(before: [Rule], after: [Rule]) -> Int {
+  shared = before.common_prefix(after).size
+  after.size - before[shared..].common_suffix(after[shared..]).size
+}
+
 pub fn Sieve.revise(edit self, take revision: Revision) {
-  claim @rules == old revision.rules and @fallback == old @fallback
+  proved require @can_follow(revision)
+  claim @is_sound() and @rules == revision.rules() and @fallback == old @fallback
   claim identical(@items(), old @items())
+    and every slot: Size { @pin_at(slot) == (old self).pin_at(slot) }
 
-  @revise_evidence(revision)
-  @revise_winners(revision)
-  @router = take revision.router
-  @rules = take revision.rules
-}
-
-fn Sieve.revise_evidence(edit self, revision: Revision) {
-  layout = revision.router.layout
-  used = layout.span_before(layout.rule_count())
-  challenger = if revision.challenger is some(at) {
-    layout.span_of(at)
-  } else {
-    Span { from: 0, to: 0 }
+  spec (before, planned) = (self, revision)
+  proof unfold @can_follow(revision)
+  proof unfold @is_sound()
+  @evidence.revise(revision.next.rewrite(revision.challenger), revision.tiles, @items().size)
+  proof before.shifts_unsettle(revision.next, revision.shifts)
+  @winners.revise(revision.shifts, revision.next.lineage.heirs, revision.next.rules.size + 1)
+  Successor { rules, router, .. } = take revision.next
+  @router = router
+  @rules = rules
+  prove @has_shape()
+  prove every slot in 0..@items().size { @is_explained(slot) } by {
+    @follows_plan(before, planned, slot)
   }
 
-  @evidence.fit(max(layout.width(), @router.layout.width()))
-  @evidence.rewrite(
-    Rewrite { transfers: revision.lineage.transfers, used, challenger },
-    revision.tiles,
-    @items().size,
-  )
-  @evidence.fit(layout.width())
+  proof unfold @is_sound()
 }
 
-fn Sieve.revise_winners(edit self, revision: Revision) {
-  pinned = @pinned()
-  for tile in revision.tiles { each_shift(tile, shift => @winners.set(shift.slot, pinned)) }
-  @winners.renumber(revision.lineage.heirs, revision.rules.size + 1)
-  for tile in revision.tiles {
-    each_shift(tile, shift => @winners.set(shift.slot, shift.to))
-  }
+fn Successor.rewrite(self, challenger: Span) -> Rewrite {
+  Rewrite { transfers: @lineage.transfers, used: @used, challenger }
 }

@@ -2,27 +2,30 @@
 // until one wins it, and leaves a failed test behind at each of the others. A pinned item meets no
 // rule, and so it has no evidence.
 
-part revision, survey, terms, proofs/sieve
+part revision, survey, terms, proofs/revision, proofs/sieve
 
 import parallel
-import ./bits { is_set, set_bit }
-import ./challenge { Challenge }
-import ./evidence { Evidence, Rewrite }
+import ./bits { is_set, lowest_bit, set_bit }
+import ./challenge { Challenge, fails_first }
+import ./evidence { Evidence, Rewrite, count_in }
 import ./layout { Layout, Span }
-import ./lineage { Lineage, has_all }
+import ./lineage { Heritage, Lineage, has_all, includes }
 import ./matching {
-  Fields, Rule, Value, are_alike, differ_in, first_match, have_same_values, keeps_others,
-  tried_count,
+  Fields, Rule, Value, are_alike, differ_in, first_match, has_unique_names, have_same_values,
+  keeps_others, tried_count,
 }
 import ./pins { Pins }
-import ./plan { TilePlan, tile_size }
+import ./plan {
+  TilePlan, are_apart, are_between, fails_any, fails_test, has_slot, is_listed, row_among,
+  tile_size,
+}
 import ./probe { Probe }
 import ./recheck { FieldEdit, blank_route_is_true }
 import ./route { Route }
 import ./router { Router }
-import ./slots { add_slots, batch_size, set_bits, slots_in_batch }
+import ./slots { add_slots, batch_size, is_ascending, set_bits, slots_in_batch }
 import ./store { Coded, Store, loose_item }
-import ./winners { Winners }
+import ./winners { Winners, are_heirs }
 
 // An item's *winner* is the position of the rule that it matches. The position after the last rule
 // stands for the fallback, and the one after that for a pin.

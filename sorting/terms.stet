@@ -37,11 +37,23 @@ pub spec fn bucket_for(rules: [Rule], winner: Int, fallback: Str) -> Str {
   if 0 <= winner < rules.size { rules[winner].bucket } else { fallback }
 }
 
-// The bucket that a fresh evaluation gives an item. This looks at no evidence.
-pub spec fn Sieve.fresh_bucket(self, slot: Size) -> Str {
+// The bucket that a fresh evaluation of some rules gives an item. This looks at no evidence.
+pub spec fn Sieve.bucket_under(self, rules: [Rule], slot: Size) -> Str {
   if slot >= @store.items.size { return @fallback }
 
-  @pin_at(slot) else bucket_for(@rules, first_match(@rules, @store.items[slot]), @fallback)
+  @pin_at(slot) else bucket_for(rules, first_match(rules, @store.items[slot]), @fallback)
+}
+
+pub spec fn Sieve.fresh_bucket(self, slot: Size) -> Str { @bucket_under(@rules, slot) }
+
+// Whether a shift is of an item that some other rules put in another bucket.
+pub spec fn Sieve.is_move(self, rules: [Rule], shift: Shift) -> Bool {
+  shift.slot < @items().size
+    and shift.from <= @rules.size
+    and shift.to <= rules.size
+    and bucket_for(@rules, shift.from, @fallback) == @fresh_bucket(shift.slot)
+    and bucket_for(rules, shift.to, @fallback) == @bucket_under(rules, shift.slot)
+    and @bucket_under(rules, shift.slot) != @fresh_bucket(shift.slot)
 }
 
 // Whether an item is remembered to fail a test of a rule, by their positions.
@@ -58,6 +70,33 @@ pub spec fn Sieve.rests_on(self, slot: Size, field: Str) -> Bool {
       test.field == field and (position == @winner_at(slot) or @remembers(slot, position, at))
     }
   }
+}
+
+// Whether an item's evidence for the rule of that name says what a new rule makes of it. Either it
+// won and has gained no test, or it still has the test that the item is remembered to fail.
+pub spec fn Sieve.settles(self, slot: Size, rule: Rule) -> Bool {
+  any position, known in @rules {
+    known.name == rule.name
+      and if position == @winner_at(slot) {
+        every test in rule.tests { known.tests.has(test) }
+      } else {
+        any at, test in known.tests { @remembers(slot, position, at) and rule.tests.has(test) }
+      }
+  }
+}
+
+// How many of some new rules a fresh evaluation would try on an item, less those that are settled.
+pub spec fn Sieve.cost_of_rules(self, slot: Int, rules: [Rule]) -> Int {
+  opaque
+
+  if not 0 <= slot < @items().size or @pin_at(slot) is not none { return 0 }
+
+  range_list(0, tried_count(rules, @items()[slot]))
+    .count(position => rules.get(position) is some(rule) and not @settles(slot, rule))
+}
+
+pub spec fn Sieve.cost_of_slots(self, start: Int, end: Int, rules: [Rule]) -> Int {
+  range_list(start, end).sum(slot => @cost_of_rules(slot, rules))
 }
 
 // Whether an edit of one item has left the rules and the other items alone.

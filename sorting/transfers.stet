@@ -192,3 +192,17 @@ internal proof fn Transfers.word_has_what_is_brought(self, row: [u64], word: Int
     }
   }
 }
+
+internal proof fn Transfers.bring_alike(self, row: [u64], other: [u64], to: Int) {
+  require every bit in 0..64 * @old_width { is_set(other, bit) == is_set(row, bit) }
+  claim @brings(other, to) == @brings(row, to)
+
+  prove every from in 64 * @old_width..64 * max(row.size, other.size) {
+    not @carries(from, to)
+  } by {
+    unfold @carries(from, to)
+  }
+
+  unfold @brings(other, to)
+  unfold @brings(row, to)
+}

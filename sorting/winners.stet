@@ -2,7 +2,7 @@
 
 must only panic explicitly
 
-import ./plan { tile_size }
+import ./plan { Shift, are_between, has_slot, tile_size }
 import ./slots { Members }
 
 // The winner after the last of `won` stands for a pin, and has no index.
@@ -66,8 +66,61 @@ internal spec fn are_heirs(heirs: [Size?], count: Int) -> Bool {
   }
 }
 
+// Whether each shifted item has its new winner, and each of the others its old one's heir.
+internal spec fn Winners.follow(self, before: Winners, shifts: [Shift], heirs: [Size?]) -> Bool {
+  @by_slot.size == before.by_slot.size
+    and heirs.size == before.won.size
+    and (every shift in shifts {
+      shift.slot < @by_slot.size and @by_slot[shift.slot] == shift.to
+    })
+    and every slot, winner in before.by_slot {
+      has_slot(shifts, slot)
+        or if winner == heirs.size {
+          @by_slot[slot] == @won.size
+        } else {
+          heirs[winner] == Int(@by_slot[slot])
+        }
+    }
+}
+
+// The count is of the new rules and the fallback.
+internal fn Winners.revise(edit self, shifts: [Shift], heirs: [Size?], count: Size) {
+  proved require 1 <= count <= u32.max_value()
+    and heirs.size == @won.size
+    and are_heirs(heirs, count)
+  proved require are_between(shifts, 0, @by_slot.size)
+    and every shift in shifts { shift.to < count }
+  proved require every slot, winner in @by_slot {
+    has_slot(shifts, slot) or winner == @pinned() or heirs[winner] is not none
+  }
+
+  claim @won.size == count and @follow(old self, shifts, heirs)
+
+  for done, shift in shifts {
+    invariant @won.size == heirs.size and @by_slot.size == old @by_slot.size
+    invariant every at in 0..done { @by_slot[shifts[at].slot] == heirs.size }
+    invariant every slot, winner in @by_slot {
+      has_slot(shifts, slot) or winner == (old @by_slot)[slot]
+    }
+
+    @set(shift.slot, @pinned())
+  }
+
+  @renumber(heirs, count)
+  spec renumbered = @by_slot
+  for done, shift in shifts {
+    invariant @won.size == count and @by_slot.size == renumbered.size
+    invariant every at in 0..done { @by_slot[shifts[at].slot] == shifts[at].to }
+    invariant every slot, winner in @by_slot {
+      has_slot(shifts, slot) or winner == renumbered[slot]
+    }
+
+    @set(shift.slot, shift.to)
+  }
+}
+
 // Gives each winner's items to its heir. One that has no heir must have no items.
-internal fn Winners.renumber(edit self, heirs: [Size?], count: Size) {
+fn Winners.renumber(edit self, heirs: [Size?], count: Size) {
   require 1 <= count <= u32.max_value()
   proved require heirs.size == @won.size and are_heirs(heirs, count)
   proved require every winner in @by_slot { winner == @pinned() or heirs[winner] is not none }

@@ -174,6 +174,33 @@ spec fn Rewrite.makes_tile(
   }
 }
 
+// The spare words at the ends of the rows make no difference.
+proof fn Rewrite.makes_alike(
+  self,
+  plan: TilePlan,
+  slot: Int,
+  before: [u64],
+  after: [u64],
+  other_before: [u64],
+  other_after: [u64],
+) {
+  require @makes(plan, slot, before, after)
+  require every bit in 0..64 * @transfers.old_width {
+    is_set(other_before, bit) == is_set(before, bit)
+  }
+
+  require every bit in 0..@used.to { is_set(other_after, bit) == is_set(after, bit) }
+  claim @makes(plan, slot, other_before, other_after)
+
+  unfold @makes(plan, slot, before, after)
+  unfold @makes(plan, slot, other_before, other_after)
+  prove every bit in 0..@used.to {
+    @transfers.brings(other_before, bit) == @transfers.brings(before, bit)
+  } by {
+    @transfers.bring_alike(before, other_before, bit)
+  }
+}
+
 spec fn new_word(column: List<u64>?, tile: [u64], word: Int, offset: Int) -> u64 {
   (if column is some(words) { words.get(offset) } else { tile.get(word * tile_size + offset) })
     else 0

@@ -371,6 +371,21 @@ internal proof fn Heritage.leaves_the_truth(self, route: Route) {
   unfold @cost()
 }
 
+internal proof fn Heritage.is_what_is_brought(self, known: [u64]) {
+  require @is_valid(), known.size == @from.width()
+  require every bit: Int {
+    is_set(known, bit) == (bit < @from.start(@winner) and is_set(@row, bit))
+  }
+
+  claim every bit in 0..64 * @to.width() {
+    @lineage.transfers.brings(known, bit) == @inherits(bit)
+  } by {
+    @from.owns_in_order(@winner)
+    unfold @lineage.transfers.brings(known, bit)
+    unfold @inherits(bit)
+  }
+}
+
 // What a row has after the winner can't get into a rule that's known to reject the item.
 internal proof fn Heritage.is_brought(self, position: Int, target: Int) {
   require @is_valid(), @rejects(position), @to.is_in_rule(target, position), @row.size <= 1 << 48

@@ -1,0 +1,675 @@
+// Why a plan for new rules is right, and why committing it keeps the sieve sound.
+
+part of sieve
+
+spec fn Sieve.precedes(self, next: Successor) -> Bool {
+  layout = next.router.layout
+  @is_sound()
+    and @router.layout.rules == @rules
+    and layout.rules == next.rules
+    and next.used.from == 0
+    and next.used.to == layout.bit_count()
+    and next.router.agrees_with(@store)
+    and next.lineage.leads(@router.layout, layout)
+    and are_heirs(next.lineage.heirs, next.rules.size + 1)
+}
+
+spec fn Sieve.heritage(self, next: Successor, slot: Size) -> Heritage {
+  require slot < @items().size
+
+  Heritage {
+    lineage: next.lineage,
+    from: @router.layout,
+    to: next.router.layout,
+    row: @evidence.row(slot),
+    winner: @winner_at(slot),
+    fields: @items()[slot],
+  }
+}
+
+proof fn Sieve.settles_as_inherited(self, next: Successor, slot: Size, position: Int) {
+  require @precedes(next),
+    slot < @items().size,
+    @pin_at(slot) is none,
+    0 <= position < next.rules.size
+
+  heritage = @heritage(next, slot)
+  rule = next.rules[position]
+  claim @settles(slot, rule) == (heritage.rejects(position) or heritage.heir() == position)
+
+  @is_sound_at(slot)
+  unfold heritage.rejects(position)
+  layout = @router.layout
+  if next.lineage.namesakes[position] is some(was) {
+    layout.has_tests_of(was)
+    prove (heritage.heir() == position) == (was == @winner_at(slot) and includes(@rules[was], rule))
+    prove heritage.rejects(position) == any at, test in @rules[was].tests {
+      @remembers(slot, was, at) and rule.tests.has(test)
+    } by {
+      prove every bit in layout.start(was)..layout.start(was + 1) {
+        if layout.test_at(bit) is some(test)
+            and was < @winner_at(slot)
+            and is_set(@evidence.row(slot), bit) {
+          @remembers(slot, was, bit - layout.start(was))
+            and @rules[was].tests[bit - layout.start(was)] == test
+        }
+      }
+    }
+  }
+}
+
+proof fn Sieve.has_heritage(self, next: Successor, slot: Size) {
+  require @precedes(next), slot < @items().size, @pin_at(slot) is none
+
+  heritage = @heritage(next, slot)
+  claim @has_shape() and @winner_at(slot) < @pinned() and heritage.is_valid()
+  claim heritage.cost() == @cost_of_rules(slot, next.rules) <= next.rules.size
+
+  @is_sound_at(slot)
+  tried = range_list(0, tried_count(next.rules, @items()[slot]))
+  prove every position in tried {
+    @settles(slot, next.rules[position])
+      == (heritage.rejects(position) or heritage.heir() == position)
+  } by {
+    @settles_as_inherited(next, slot, position)
+  }
+
+  count_same(
+    tried,
+    position => not (heritage.rejects(position) or heritage.heir() == position),
+    position => next.rules.get(position) is some(rule) and not @settles(slot, rule),
+  )
+  unfold heritage.cost()
+  unfold @cost_of_rules(slot, next.rules)
+}
+
+// Whether all the items of an old winner go to its heir, unless they're challenged.
+spec fn Sieve.settles_winner(
+  self,
+  next: Successor,
+  chosen: Size?,
+  is_challenged: Bool,
+  winner: Int,
+) -> Bool {
+  listed = next.lineage.heirs.get(winner) else return false
+  heir = listed else return false
+  bucket_for(@rules, winner, @fallback) == bucket_for(next.rules, heir, @fallback)
+    and (not is_challenged or chosen is some(position) and position < heir)
+    and every position in 0..heir {
+      is_challenged and chosen == position
+        or next.lineage.always_rejects(@router.layout, next.router.layout, position, winner)
+    }
+}
+
+spec fn Sieve.is_kept(self, rule: Rule, bit: Int) -> Bool {
+  @router.layout.test_at(bit) is some(test) and rule.tests.has(test)
+}
+
+spec fn Sieve.is_challenger(self, next: Successor, challenger: Challenger) -> Bool {
+  rule = next.rules.get(challenger.position) else return false
+  challenger.challenge.is_for(rule, @store)
+    and next.lineage.namesakes.get(challenger.position) == some(challenger.namesake)
+    and challenger.kept_tests.size == @router.layout.width()
+    and every bit: Int {
+      is_set(challenger.kept_tests, bit)
+        == (challenger.namesake is some(was)
+          and @router.layout.is_in_rule(bit, was)
+          and @is_kept(rule, bit))
+    }
+}
+
+spec fn Survey.calls_up(self, winner: Int) -> Bool { @challenges.get(winner) == true }
+
+spec fn Sieve.has_surveyed(self, next: Successor, survey: Survey) -> Bool {
+  layout = next.router.layout
+  survey.challenges.size == @pinned() + 1
+    and not survey.calls_up(@pinned())
+    and match survey.challenger {
+      some(challenger) => @is_challenger(next, challenger)
+        and survey.span.from == layout.start(challenger.position)
+        and survey.span.to == layout.start(challenger.position + 1)
+      none => survey.span.from == 0 and survey.span.to == 0
+    }
+    and every slot in 0..@items().size {
+      winner = @winner_at(slot)
+      if is_set(survey.unsettled, slot) {
+        @pin_at(slot) is none and not survey.calls_up(winner)
+      } else {
+        @pin_at(slot) is not none
+          or @settles_winner(next, survey.challenger?.position, survey.calls_up(winner), winner)
+      }
+    }
+}
+
+// Whether the challenger has to be tried on an item.
+spec fn Sieve.is_challenged(self, next: Successor, survey: Survey, slot: Int) -> Bool {
+  challenger = survey.challenger else return false
+  0 <= slot < @items().size
+    and survey.calls_up(@winner_at(slot))
+    and not @heritage(next, slot).rejects(challenger.position)
+}
+
+// Whether a row has one of the tests that the challenger keeps, before a word.
+spec fn Sieve.has_kept_failure(self, challenger: Challenger, slot: Int, end_word: Int) -> Bool {
+  any bit in 0..64 * end_word {
+    is_set(challenger.kept_tests, bit) and is_set(@evidence.row(slot), bit)
+  }
+}
+
+proof fn Sieve.kept_failure_by_words(self, challenger: Challenger, slot: Int, word: Int) {
+  require 0 <= word < min(challenger.kept_tests.size, @evidence.stride)
+
+  both = @evidence.row(slot)[word] & challenger.kept_tests[word]
+  claim @has_kept_failure(challenger, slot, word + 1)
+    == (@has_kept_failure(challenger, slot, word) or both != 0)
+
+  prove every bit in 64 * word..64 * word + 64 {
+    has_bit(both, bit % 64)
+      == (is_set(challenger.kept_tests, bit) and is_set(@evidence.row(slot), bit))
+  }
+
+  if both != 0 {
+    lowest_bit(both)
+    bit = 64 * word + both.trailing_zeros()
+    prove is_set(challenger.kept_tests, bit) and is_set(@evidence.row(slot), bit)
+  }
+}
+
+proof fn Sieve.keeps_failure_if_rejected(
+  self,
+  next: Successor,
+  challenger: Challenger,
+  slot: Size,
+) {
+  require @precedes(next), @is_challenger(next, challenger), slot < @items().size
+  claim @heritage(next, slot).rejects(challenger.position)
+    == (challenger.namesake is some(was)
+      and was < @winner_at(slot)
+      and @has_kept_failure(challenger, slot, (@router.layout.start(was + 1) + 63) / 64))
+
+  unfold @heritage(next, slot).rejects(challenger.position)
+  if challenger.namesake is some(was) { @router.layout.has_tests_of(was) }
+}
+
+spec fn Sieve.is_shift(self, next: Successor, shift: Shift) -> Bool {
+  shift.slot < @items().size
+    and @pin_at(shift.slot) is none
+    and shift.from == @winner_at(shift.slot)
+    and shift.to == first_match(next.rules, @items()[shift.slot])
+}
+
+// Whether an item is pinned, or goes to its winner's heir, which has the same bucket.
+spec fn Sieve.stays(self, next: Successor, slot: Int) -> Bool {
+  if not 0 <= slot < @items().size { return false }
+
+  (from, to) = (@winner_at(slot), first_match(next.rules, @items()[slot]))
+  @pin_at(slot) is not none
+    or next.lineage.heirs.get(from) is some(some(heir))
+      and heir == to
+      and bucket_for(@rules, from, @fallback) == bucket_for(next.rules, to, @fallback)
+}
+
+// Whether these shifts are right, and the other items in a range stay.
+spec fn Sieve.are_shifts(self, next: Successor, shifts: [Shift], start: Int, end: Int) -> Bool {
+  are_between(shifts, start, end)
+    and (every shift in shifts { @is_shift(next, shift) })
+    and every slot in start..end { has_slot(shifts, slot) or @stays(next, slot) }
+}
+
+proof fn Sieve.shifts_join(
+  self,
+  next: Successor,
+  first: [Shift],
+  second: [Shift],
+  middle: Int,
+  end: Int,
+) {
+  require @are_shifts(next, first, 0, middle),
+    @are_shifts(next, second, middle, end),
+    0 <= middle <= end
+  claim @are_shifts(next, first + second, 0, end)
+
+  prove every slot in 0..end {
+    has_slot(first + second, slot) == (has_slot(first, slot) or has_slot(second, slot))
+  }
+}
+
+spec fn is_union(all: [Shift], first: [Shift], second: [Shift]) -> Bool {
+  (every shift in all { first.has(shift) or second.has(shift) })
+    and (every shift in first { all.has(shift) })
+    and every shift in second { all.has(shift) }
+}
+
+spec fn Sieve.has_challenged(
+  self,
+  next: Successor,
+  survey: Survey,
+  start: Int,
+  count: Int,
+  met: Challenged,
+) -> Bool {
+  challenger = survey.challenger
+    else return met.captured.is_empty() and met.failures.is_empty() and met.count == 0
+  rule = next.rules.get(challenger.position) else return false
+  0 <= start <= start + count <= @items().size
+    and met.count
+      == range_list(start, start + count).count(slot => @is_challenged(next, survey, slot))
+    and are_between(met.captured, start, start + count)
+    and are_apart(met.failures, count)
+    and met.failures.size == rule.tests.size
+    and (every shift in met.captured {
+      shift.from == @winner_at(shift.slot) and shift.to == challenger.position
+    })
+    and every slot in start..start + count {
+      is_challenged = @is_challenged(next, survey, slot)
+      has_slot(met.captured, slot) == (is_challenged and rule.matches(@items()[slot]))
+        and every test in 0..rule.tests.size {
+          fails_test(met.failures, test, slot - start)
+            == (is_challenged and fails_first(rule, test, @items()[slot]))
+        }
+    }
+}
+
+spec fn Sieve.rerouting_cost(self, next: Successor, survey: Survey, slot: Int) -> Int {
+  if is_set(survey.unsettled, slot) { @cost_of_rules(slot, next.rules) } else { 0 }
+}
+
+spec fn Sieve.have_routes(self, next: Successor, routed: Rerouted) -> Bool {
+  layout = next.router.layout
+  routed.rows.size == routed.shifts.size * layout.width() and every at, shift in routed.shifts {
+    @is_shift(next, shift)
+      and layout.explains(
+        row_among(routed.rows, at, layout.width()),
+        shift.to,
+        @items()[shift.slot],
+      )
+  }
+}
+
+spec fn Sieve.has_rerouted(
+  self,
+  next: Successor,
+  survey: Survey,
+  start: Int,
+  end: Int,
+  routed: Rerouted,
+) -> Bool {
+  are_between(routed.shifts, start, end)
+    and @have_routes(next, routed)
+    and (every slot in start..end {
+      has_slot(routed.shifts, slot) == is_set(survey.unsettled, slot)
+    })
+    and routed.rules_evaluated
+      == range_list(start, end).sum(slot => @rerouting_cost(next, survey, slot))
+}
+
+proof fn rows_are_kept(rows: [u64], row: [u64], count: Int) {
+  require count >= 0, rows.size == count * row.size
+  claim row_among(rows + row, count, row.size) == row by {
+    unfold row_among(rows + row, count, row.size)
+  }
+
+  claim every at in 0..count {
+    row_among(rows + row, at, row.size) == row_among(rows, at, row.size)
+  } by {
+    unfold row_among(rows + row, at, row.size)
+    unfold row_among(rows, at, row.size)
+    prove 0 <= at * row.size and at * row.size + row.size <= rows.size
+  }
+}
+
+// A sum over a range is the sum over a list of the numbers in it that count.
+proof fn sum_of_listed(numbers: [Int], start: Int, end: Int, amount: fn(Int) -> Int) {
+  require is_ascending(numbers), start <= end, every number in numbers { start <= number < end }
+  require every number in start..end { numbers.has(number) or amount(number) == 0 }
+  decreases end - start
+  claim numbers.sum(amount) == range_list(start, end).sum(amount) and numbers.size <= end - start
+
+  if start < end {
+    rest = if numbers.last() == end - 1 { numbers[..numbers.size - 1] } else { numbers }
+    prove every number in rest { number < end - 1 }
+    prove every number in start..end - 1 { rest.has(number) or not numbers.has(number) }
+    sum_of_listed(rest, start, end - 1, amount)
+  } else {
+    prove numbers.size == 0 by {
+      if numbers.size > 0 { prove numbers[0] >= start }
+    }
+  }
+}
+
+proof fn count_of_listed(offsets: [u16], start: Int, count: Int, holds: fn(Int) -> Bool) {
+  require is_ascending(offsets), 0 <= count
+  require every offset: Int {
+    is_listed(offsets, offset) == (0 <= offset < count and holds(start + offset))
+  }
+
+  decreases count
+  claim offsets.size == range_list(start, start + count).count(holds) <= count
+
+  prove every offset in offsets { is_listed(offsets, offset) }
+
+  if count > 0 {
+    is_last = offsets.size > 0 and offsets[offsets.size - 1] == count - 1
+    rest = if is_last { offsets[..offsets.size - 1] } else { offsets }
+    prove every offset in rest { offset < count - 1 }
+    prove every offset: Int {
+      is_listed(rest, offset) == (offset != count - 1 and is_listed(offsets, offset))
+    }
+
+    prove is_last == is_listed(offsets, count - 1)
+    count_of_listed(rest, start, count - 1, holds)
+  } else {
+    prove offsets.size == 0 by {
+      if offsets.size > 0 { prove is_listed(offsets, offsets[0]) }
+    }
+  }
+}
+
+// Whether any row that a plan could give an item is true evidence under the new rules.
+spec fn Sieve.gets_evidence(
+  self,
+  next: Successor,
+  span: Span,
+  planned: TilePlan,
+  slot: Int,
+) -> Bool {
+  if not 0 <= slot < @items().size { return false }
+
+  fields = @items()[slot]
+  @pin_at(slot) is not none or every after: List<u64> {
+    if next.rewrite(span).makes(planned, slot, @evidence.row(slot), after) {
+      next.router.layout.explains(after, first_match(next.rules, fields), fields)
+    }
+  }
+}
+
+spec fn Sieve.is_planned(self, next: Successor, span: Span, tile: Int, planned: TilePlan) -> Bool {
+  (start, count) = (tile * tile_size, count_in(tile, @items().size))
+  next.rewrite(span).suits(planned, start, count)
+    and @are_shifts(next, planned.shifts, start, start + count)
+    and planned.rules_evaluated == @cost_of_slots(start, start + count, next.rules)
+    and 0 <= planned.rules_evaluated <= 1 << 50
+    and every slot in start..start + count { @gets_evidence(next, span, planned, slot) }
+}
+
+spec fn Sieve.are_planned(self, next: Successor, span: Span, tiles: [TilePlan]) -> Bool {
+  tiles.size == @items().size.ceil_div(tile_size)
+    and every tile, planned in tiles { @is_planned(next, span, tile, planned) }
+}
+
+// Whether a plan is right for the sieve as it is.
+pub spec fn Sieve.can_follow(self, revision: Revision) -> Bool {
+  opaque
+
+  claim if result { @is_sound() }
+
+  @precedes(revision.next)
+    and @are_planned(revision.next, revision.challenger, revision.tiles)
+    and @are_shifts(revision.next, revision.shifts, 0, @items().size)
+}
+
+spec fn Sieve.is_settled(self, next: Successor, survey: Survey, slot: Int) -> Bool {
+  @precedes(next)
+    and @has_surveyed(next, survey)
+    and 0 <= slot < @items().size
+    and @pin_at(slot) is none
+    and not is_set(survey.unsettled, slot)
+}
+
+// A settled item is known to fail all the rules before its heir, but for the challenger.
+proof fn Sieve.meets_only_challenger(self, next: Successor, survey: Survey, slot: Int) {
+  require @is_settled(next, survey, slot)
+
+  heritage = @heritage(next, slot)
+  heir = heritage.heir() else 0
+  open = if @is_challenged(next, survey, slot) { survey.challenger?.position } else { none }
+  is_captured = open is some(position) and next.rules.get(position)?.matches(@items()[slot]) == true
+  claim heritage.is_valid() and heritage.heir() == heir and heir <= next.rules.size
+  claim every position in 0..heir { heritage.rejects(position) == (open != position) }
+  claim if open is some(position) { position < heir }
+  claim first_match(next.rules, @items()[slot]) == if is_captured { open } else { heir }
+  claim is_captured or @stays(next, slot)
+  claim @cost_of_rules(slot, next.rules) == Int(open is not none)
+
+  @has_heritage(next, slot)
+  winner = @winner_at(slot)
+  prove @settles_winner(next, survey.challenger?.position, survey.calls_up(winner), winner)
+  prove every position in 0..heir { heritage.rejects(position) == (open != position) } by {
+    if next.lineage.always_rejects(@router.layout, next.router.layout, position, winner) {
+      heritage.is_rejected(position)
+    }
+  }
+
+  heritage.is_settled(heir, open)
+}
+
+proof fn some_test_fails_first(rule: Rule, fields: Fields) {
+  require not rule.matches(fields)
+  claim any test in 0..rule.tests.size { fails_first(rule, test, fields) }
+
+  if rule.tests.find_where(test => not test.is_passed_by(fields)) is some(at) {
+    prove fails_first(rule, at, fields)
+  }
+}
+
+// The first test of a rule that an item fails is true evidence.
+proof fn first_failure_is_true(layout: Layout, row: [u64], position: Int, fields: Fields) {
+  require 0 <= position < layout.rules.size
+
+  (rule, start, end) = (layout.rules[position], layout.start(position), layout.start(position + 1))
+
+  require not rule.matches(fields)
+  require every bit in start..end { is_set(row, bit) == fails_first(rule, bit - start, fields) }
+
+  claim layout.has_failure_of(row, position, fields)
+
+  layout.has_tests_of(position)
+  if rule.tests.find_where(test => not test.is_passed_by(fields)) is some(at) {
+    prove every bit in start..end { is_set(row, bit) == (bit == start + at) }
+    prove is_set(row, start + at) and layout.is_only_failure(row, start + at, fields)
+  }
+}
+
+proof fn Sieve.settled_row_is_true(
+  self,
+  next: Successor,
+  survey: Survey,
+  tile: Int,
+  met: Challenged,
+  planned: TilePlan,
+  slot: Int,
+  after: [u64],
+) {
+  (start, count) = (tile * tile_size, count_in(tile, @items().size))
+
+  require @is_settled(next, survey, slot), start <= slot < start + count
+  require @has_challenged(next, survey, start, count, met)
+  require planned.failures == met.failures, not has_slot(planned.rerouted, slot)
+  require next.rewrite(survey.span).makes(planned, slot, @evidence.row(slot), after)
+
+  (layout, fields) = (next.router.layout, @items()[slot])
+  winner = first_match(next.rules, fields)
+  claim layout.explains(after, winner, fields)
+
+  @meets_only_challenger(next, survey, slot)
+  heritage = @heritage(next, slot)
+  unfold next.rewrite(survey.span).makes(planned, slot, @evidence.row(slot), after)
+  prove slot % tile_size == slot - start
+  prove fails_any(met.failures, slot - start) == false or @is_challenged(next, survey, slot)
+  prove every position in 0..winner { layout.has_failure_of(after, position, fields) } by {
+    layout.has_tests_of(position)
+    if survey.challenger is some(challenger) { layout.has_tests_of(challenger.position) }
+    if heritage.rejects(position) {
+      prove heritage.keeps_rejection(after, position)
+      heritage.rejection_is_true(after, position)
+    } else {
+      some_test_fails_first(next.rules[position], fields)
+      prove fails_any(met.failures, slot - start)
+      first_failure_is_true(layout, after, position, fields)
+    }
+  }
+
+  layout.explains_by_rules(after, winner, fields)
+}
+
+proof fn Sieve.rerouted_row_is_true(
+  self,
+  next: Successor,
+  span: Span,
+  routed: Rerouted,
+  planned: TilePlan,
+  at: Int,
+  after: [u64],
+) {
+  require @precedes(next), @have_routes(next, routed), 0 <= at < routed.shifts.size
+  require planned.rerouted == routed.shifts, planned.rows == routed.rows
+
+  (layout, shift) = (next.router.layout, routed.shifts[at])
+
+  require next.rewrite(span).makes(planned, shift.slot, @evidence.row(shift.slot), after)
+
+  claim layout.explains(after, shift.to, @items()[shift.slot])
+
+  unfold next.rewrite(span).makes(planned, shift.slot, @evidence.row(shift.slot), after)
+  layout.owns_in_order(shift.to)
+  layout.explains_alike(
+    row_among(routed.rows, at, layout.width()),
+    after,
+    shift.to,
+    @items()[shift.slot],
+  )
+}
+
+proof fn Sieve.costs_add_up(self, next: Successor, survey: Survey, start: Int, end: Int) {
+  require @precedes(next), @has_surveyed(next, survey), 0 <= start <= end <= @items().size
+  decreases end - start
+
+  slots = range_list(start, end)
+  claim @cost_of_slots(start, end, next.rules)
+    == slots.count(slot => @is_challenged(next, survey, slot))
+      + slots.sum(slot => @rerouting_cost(next, survey, slot))
+
+  if start < end {
+    @costs_add_up(next, survey, start, end - 1)
+    @cost_splits(next, survey, end - 1)
+  }
+}
+
+proof fn Sieve.cost_splits(self, next: Successor, survey: Survey, slot: Int) {
+  require @precedes(next), @has_surveyed(next, survey), 0 <= slot < @items().size
+  claim @cost_of_rules(slot, next.rules)
+    == Int(@is_challenged(next, survey, slot)) + @rerouting_cost(next, survey, slot)
+  claim if @is_challenged(next, survey, slot) { @is_settled(next, survey, slot) }
+
+  @is_sound_at(slot)
+  if @is_settled(next, survey, slot) { @meets_only_challenger(next, survey, slot) }
+  if @pin_at(slot) is not none { unfold @cost_of_rules(slot, next.rules) }
+}
+
+proof fn Sieve.captures_truly(
+  self,
+  next: Successor,
+  survey: Survey,
+  start: Int,
+  count: Int,
+  met: Challenged,
+) {
+  require @precedes(next),
+    @has_surveyed(next, survey),
+    @has_challenged(next, survey, start, count, met)
+  require 0 <= start <= start + count <= @items().size
+  claim every shift in met.captured {
+    @is_shift(next, shift) and not is_set(survey.unsettled, shift.slot)
+  } by {
+    prove has_slot(met.captured, shift.slot)
+    @cost_splits(next, survey, shift.slot)
+    @meets_only_challenger(next, survey, shift.slot)
+  }
+
+  claim every slot in start..start + count {
+    has_slot(met.captured, slot) or is_set(survey.unsettled, slot) or @stays(next, slot)
+  } by {
+    if @is_settled(next, survey, slot) { @meets_only_challenger(next, survey, slot) }
+  }
+}
+
+proof fn Sieve.plans_tile(
+  self,
+  next: Successor,
+  survey: Survey,
+  tile: Size,
+  met: Challenged,
+  routed: Rerouted,
+  planned: TilePlan,
+) {
+  (start, count) = (tile * tile_size, count_in(tile, @items().size))
+
+  require @precedes(next), @has_surveyed(next, survey), count > 0
+  require @has_challenged(next, survey, start, count, met),
+    @has_rerouted(next, survey, start, start + count, routed)
+  require are_between(planned.shifts, start, start + count),
+    is_union(planned.shifts, met.captured, routed.shifts)
+  require planned.failures == met.failures,
+    planned.rerouted == routed.shifts,
+    planned.rows == routed.rows
+  require planned.rules_evaluated == met.count + routed.rules_evaluated
+  require 0 <= planned.rules_evaluated <= 1 << 50
+
+  claim @is_planned(next, survey.span, tile, planned)
+
+  if survey.challenger is some(challenger) { next.router.layout.has_tests_of(challenger.position) }
+  prove next.rewrite(survey.span).suits(planned, start, count)
+  @captures_truly(next, survey, start, count, met)
+  prove @are_shifts(next, planned.shifts, start, start + count)
+  @costs_add_up(next, survey, start, start + count)
+  prove planned.rules_evaluated == @cost_of_slots(start, start + count, next.rules)
+  prove every slot in start..start + count {
+    every after: List<u64> {
+      if @pin_at(slot) is none
+          and next.rewrite(survey.span).makes(planned, slot, @evidence.row(slot), after) {
+        next.router.layout.explains(after, first_match(next.rules, @items()[slot]), @items()[slot])
+      }
+    }
+  } by {
+    if routed.shifts.find_where(shift => shift.slot == slot) is some(at) {
+      @rerouted_row_is_true(next, survey.span, routed, planned, at, after)
+    } else {
+      @settled_row_is_true(next, survey, tile, met, planned, slot, after)
+    }
+  }
+}
+
+// An item whose winner has no heir is among the shifts.
+proof fn Sieve.shifts_unsettle(self, next: Successor, shifts: [Shift]) {
+  require @precedes(next), @are_shifts(next, shifts, 0, @items().size)
+  claim every slot in 0..@items().size {
+    has_slot(shifts, slot)
+      or @winner_at(slot) == @pinned()
+      or next.lineage.heirs.get(@winner_at(slot)) is some(some(_))
+  } by {
+    @is_sound_at(slot)
+  }
+}
+
+proof fn Sieve.follows_plan(self, before: Sieve, revision: Revision, slot: Size) {
+  next = revision.next
+
+  require before.can_follow(revision), @has_shape(), slot < @items().size
+  require identical(@store, before.store),
+    identical(@pins, before.pins),
+    identical(@router, next.router)
+  require @winners.follow(before.winners, revision.shifts, next.lineage.heirs)
+  require revision.tiles.get(slot / tile_size) is some(planned)
+    and next.rewrite(revision.challenger)
+      .makes(planned, slot, before.evidence.row(slot), @evidence.row(slot))
+
+  claim @is_explained(slot)
+
+  unfold before.can_follow(revision)
+  before.is_sound_at(slot)
+  tile = slot / tile_size
+  prove before.is_planned(next, revision.challenger, tile, revision.tiles[tile])
+  prove before.gets_evidence(next, revision.challenger, revision.tiles[tile], slot)
+  prove @winner_at(slot)
+    == if @pin_at(slot) is none { first_match(@rules, @items()[slot]) } else { @pinned() }
+}
