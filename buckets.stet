@@ -3,11 +3,11 @@
 
 pub module
 
-part terms
+part terms, proofs/sorter
 
 import parallel
-import ./sorting/matching { differ_in, first_match, has_unique_names }
-import ./sorting/sieve { Recheck, Revision, Shift, Sieve }
+import ./sorting/matching { are_alike, differ_in, first_match, has_unique_names }
+import ./sorting/sieve { Recheck, Revision, Shift, Sieve, bucket_for }
 
 // Fewer than this aren't worth waking the other cores for.
 const min_parallel_moves = 1000
@@ -85,7 +85,7 @@ pub fn Explanation.mentions(self, field: Str) -> Bool {
 pub type Sorter<K: Key + Copy + Owned> { keys: Set<K>, sieve: Sieve }
   claim @keys.size == @sieve.items().size
   claim has_unique_names(@sieve.rules)
-  tested claim @sieve.is_sound()
+  claim @sieve.is_sound()
 
 // Items that match no rule go in the fallback bucket.
 pub fn Sorter.new(fallback: Str, take rules: List<Rule> = []) -> Sorter<K> fails Refusal {
@@ -133,41 +133,30 @@ pub fn Sorter.preview(self, take change: Change<K>) -> Outcome<K> fails Refusal 
 pub fn Sorter.apply(edit self, take change: Change<K>) -> ignorable Outcome<K> fails Refusal {
   claim succeeds == (old self).accepts(old change)
   claim if fails { identical(self, old self) }
-  tested claim if succeeds { @has_moved(old self, result.moves) }
+  claim if succeeds { @has_moved(old self, result.moves) }
 
   // A change edits the rules or the item that it names, and leaves all else alone.
   claim if succeeds { (old change).revises((old self).rules(), @rules()) }
   claim @fallback() == (old self).fallback()
-  tested claim every key: K {
+  claim every key: K {
     (old change).item_key() == key or identical(@item_of(key), (old self).item_of(key))
   }
 
-  tested claim if succeeds and (old change).item_key() is some(key) {
+  claim if succeeds and (old change).item_key() is some(key) {
     (old change).makes((old self).item_of(key), @item_of(key))
   }
 
-  tested claim if succeeds and (old self).is_unmentioned(old change) {
+  claim if succeeds and (old self).is_unmentioned(old change) {
     result.rules_evaluated == 0 and result.moves.is_empty()
   }
 
   match take change {
     :put_item(key, fields) => @put_item(key, fields)
     :remove_item(key) => @remove_item(key)
-    :set_field(key, name, value) => {
-      field = @sieve.field(name, value)
-      recheck = @sieve.set_field(@slot_of(key), field, name, value)
-      @recheck_outcome(key, recheck)
-    }
-    :clear_field(key, name) => {
-      field = @sieve.field(name, none)
-      recheck = @sieve.clear_field(@slot_of(key), field, name)
-      @recheck_outcome(key, recheck)
-    }
+    :set_field(key, name, value) => @set_field(key, name, value)
+    :clear_field(key, name) => @clear_field(key, name)
     :pin(key, bucket) => @pin(key, bucket)
-    :unpin(key) => {
-      (bucket, recheck) = @sieve.unpin(@slot_of(key)) else return unchanged()
-      outcome(key, bucket, @sieve.bucket_at(recheck.to), recheck.rules_evaluated)
-    }
+    :unpin(key) => @unpin(key)
     :add_rule(rule, place) => @set_rules(with_added(@rules(), rule, place))
     :move_rule(name, place) => @set_rules(with_moved(@rules(), name, place))
     :replace_rule(rule) => @set_rules(with_replaced(@rules(), rule))
@@ -185,7 +174,7 @@ pub fn Sorter.fallback(self) -> Str { @sieve.fallback }
 
 // Returns none if there is no such item.
 pub fn Sorter.bucket_of(self, key: K) -> Str? {
-  tested claim result == @fresh_bucket_of(key)
+  claim result == @fresh_bucket_of(key)
 
   @sieve.bucket_of(try @keys.position(key))
 }
@@ -214,11 +203,11 @@ pub fn Sorter.counts(self) -> Map<Text, Int> { @sieve.counts() }
 // Returns what's remembered about an item, without evaluating any rule.
 pub fn Sorter.explain(self, key: K) -> Explanation? {
   claim (result is not none) == @keys.has(key)
-  tested claim if result is some(found) and @item_of(key) is some(item) {
+  claim if result is some(found) and @item_of(key) is some(item) {
     found.bucket == @fresh_bucket_of(key) and found.is_true_of(item, @sieve.rules)
   }
 
-  tested claim if result is some(found) {
+  claim if result is some(found) {
     every field: Text { found.mentions(field) == @rests_on(key, field) }
   }
 
@@ -227,8 +216,14 @@ pub fn Sorter.explain(self, key: K) -> Explanation? {
     return Explanation { bucket, reason: :pinned, rejections: [] }
   }
 
+  tests = @sieve.failed_tests(slot)
   var rejections = List<Rejection>()
-  for position, test in @sieve.failed_tests(slot) {
+  for position, test in tests {
+    invariant rejections.size == position and every at, rejection in rejections {
+      rejection.rule == @sieve.rules[at].name
+        and rejection.failed == @sieve.rules[at].tests[tests[at]]
+    }
+
     rule = @sieve.rules[position]
     rejections.push(Rejection { rule: rule.name, failed: rule.tests[test] })
   }
@@ -239,7 +234,9 @@ pub fn Sorter.explain(self, key: K) -> Explanation? {
     :fallback
   }
 
-  Explanation { bucket: @sieve.bucket_of(slot), reason, rejections }
+  explanation = Explanation { bucket: @sieve.bucket_of(slot), reason, rejections }
+  proof @sieve.rests_on_tests(slot, tests)
+  explanation
 }
 
 fn Sorter.slot_of(self, key: K) -> Size fails Refusal {
@@ -267,28 +264,106 @@ fn Sorter.preview_fresh(self, take key: K, from: Str?, fields: Fields) -> Outcom
 }
 
 fn Sorter.put_item(edit self, take key: K, take fields: Fields) -> Outcome<K> {
+  claim @has_edited(old self, key, result)
+  claim @item_of(key) is some(item)
+    and are_alike(item.fields, fields)
+    and item.pin == (old self).item_of(key)?.pin
+  claim if (old self).is_unmentioned_put(key, fields) { result.is_nothing() }
+
+  spec (before, given) = (self, key)
   if not @keys.add(key) {
-    recheck = @sieve.replace(@keys.position(key) else panic("the key is in use"), fields)
+    slot = @keys.position(key) else panic("the key is in use")
+    recheck = @sieve.replace(slot, fields)
+    proof @keeps_other_keys(before, given, slot)
+    proof before.sieve.skips_unmentioned(slot, @sieve.items()[slot], recheck)
     return @recheck_outcome(key, recheck)
   }
 
   recheck = @sieve.push(fields)
+  proof @keeps_other_keys(before, given, before.keys.size)
   outcome(key, none, @sieve.bucket_at(recheck.to), recheck.rules_evaluated)
 }
 
+inline fn Sorter.set_field(edit self, take key: K, name: Str, take value: Value) -> Outcome<K>
+    fails Refusal {
+  claim succeeds == (old self).keys.has(key)
+  claim if fails {
+    identical(self, old self)
+  } else {
+    @has_set_field(old self, key, name, value, result)
+  }
+
+  spec before = self
+  field = @sieve.field(name, value)
+  slot = @slot_of(key)
+  recheck = @sieve.set_field(slot, field, name, value)
+  proof @keeps_other_keys(before, key, slot)
+  proof before.sieve.skips_unmentioned(slot, @sieve.items()[slot], recheck)
+  @recheck_outcome(key, recheck)
+}
+
+fn Sorter.clear_field(edit self, take key: K, name: Str) -> Outcome<K> fails Refusal {
+  claim succeeds == (old self).keys.has(key)
+  claim if fails {
+    identical(self, old self)
+  } else {
+    @has_set_field(old self, key, name, none, result)
+  }
+
+  spec before = self
+  field = @sieve.field(name, none)
+  slot = @slot_of(key)
+  recheck = @sieve.clear_field(slot, field, name)
+  proof @keeps_other_keys(before, key, slot)
+  proof before.sieve.skips_unmentioned(slot, @sieve.items()[slot], recheck)
+  @recheck_outcome(key, recheck)
+}
+
 fn Sorter.remove_item(edit self, take key: K) -> Outcome<K> fails Refusal {
+  claim succeeds == (old self).keys.has(key)
+  claim if fails {
+    identical(self, old self)
+  } else {
+    @has_edited(old self, key, result) and @item_of(key) is none
+  }
+
+  spec (before, given) = (self, key)
   slot = @slot_of(key)
   @keys.swap_remove(key)
   removed = outcome(key, @sieve.bucket_of(slot), none)
   @sieve.swap_remove(slot)
+  prove every other: K {
+    other == given or identical(@item_of(other), before.item_of(other))
+  } by {
+    prove @keys.position(other)
+      == if before.keys.position(other) == @keys.size { slot } else { before.keys.position(other) }
+  }
+
   removed
 }
 
 fn Sorter.pin(edit self, take key: K, take bucket: Text) -> Outcome<K> fails Refusal {
+  claim succeeds == (old self).keys.has(key)
+  claim if fails { identical(self, old self) } else { @has_set_pin(old self, key, bucket, result) }
+
+  spec (before, given) = (self, key)
   slot = @slot_of(key)
   pinned = outcome(key, @sieve.bucket_of(slot), bucket)
   @sieve.pin(slot, bucket)
+  proof @keeps_other_keys(before, given, slot)
   pinned
+}
+
+fn Sorter.unpin(edit self, take key: K) -> Outcome<K> fails Refusal {
+  claim succeeds == (old self).keys.has(key)
+  claim if fails { identical(self, old self) } else { @has_set_pin(old self, key, none, result) }
+
+  spec before = self
+  slot = @slot_of(key)
+  unpinned = @sieve.unpin(slot)
+  proof @keeps_other_keys(before, key, slot)
+  (bucket, recheck) = unpinned else return unchanged()
+  outcome(key, bucket, @sieve.bucket_at(recheck.to), recheck.rules_evaluated)
 }
 
 fn unchanged<K>() -> Outcome<K> { Outcome { moves: [], rules_evaluated: 0 } }
@@ -299,11 +374,17 @@ fn outcome<K>(take key: K, from: Str?, to: Str?, rules_evaluated: Size = 0) -> O
 }
 
 fn Sorter.recheck_outcome(self, take key: K, recheck: Recheck?) -> Outcome<K> {
+  proved require if recheck is some(known) { max(known.from, known.to) <= @sieve.rules.size }
+
   Recheck { from, to, rules_evaluated } = recheck else return unchanged()
   outcome(key, @sieve.bucket_at(from), @sieve.bucket_at(to), rules_evaluated)
 }
 
 fn Sorter.revision_outcome(self, revision: Revision) -> Outcome<K> {
+  proved require @sieve.can_follow(revision)
+  claim @are_moves_under(revision.rules(), result.moves)
+  claim result.rules_evaluated == revision.rules_evaluated
+
   shifts = @sieve.moving(revision)
   moves = if shifts.size < min_parallel_moves {
     shifts.map(shift => @move_for(shift, revision))
@@ -311,10 +392,14 @@ fn Sorter.revision_outcome(self, revision: Revision) -> Outcome<K> {
     parallel.map(shifts, shift => @move_for(shift, revision))
   }
 
+  proof @shifts_are_moves(revision.rules(), shifts, moves)
   Outcome { moves, rules_evaluated: revision.rules_evaluated }
 }
 
 fn Sorter.move_for(self, shift: Shift, revision: Revision) -> Move<K> {
+  proved require @sieve.is_move(revision.rules(), shift)
+  claim @is_move_for(revision.rules(), shift, result)
+
   Move {
     key: @keys.key_at(shift.slot),
     from: @sieve.bucket_at(shift.from),
@@ -332,11 +417,18 @@ fn Sorter.preview_rules(self, take rules: List<Rule>) -> Outcome<K> fails Refusa
 fn Sorter.set_rules(edit self, take rules: List<Rule>) -> Outcome<K> fails Refusal {
   claim succeeds == has_unique_names(old rules)
   claim if succeeds { @rules() == old rules } else { identical(self, old self) }
+  claim @fallback() == (old self).fallback()
+  claim every key: K { identical(@item_of(key), (old self).item_of(key)) }
+  claim if succeeds { @has_moved(old self, result.moves) }
 
   check_names(rules)
   revision = @sieve.plan_revision(rules)
   moved = @revision_outcome(revision)
   @sieve.revise(revision)
+  prove every key: K {
+    @fresh_bucket_of(key) == (old self).bucket_under(@rules(), key)
+  }
+
   moved
 }
 

@@ -8,10 +8,12 @@ pub fn pin_then_change(edit sorter: Sorter<Text>, key: Text, bucket: Text, chang
     fails Refusal {
   require every change in changes { not ends_pin(change, key) }
   claim succeeds == ((old sorter).bucket_of(key) is not none)
-  tested claim if succeeds { sorter.bucket_of(key) == bucket }
+  claim if succeeds { sorter.bucket_of(key) == bucket }
 
   sorter.apply(:pin(key, bucket))
   for change in changes {
+    invariant sorter.is_pinned_to(key, bucket)
+
     _ = sorter.apply(change) catch _ { continue }
   }
 }
@@ -32,7 +34,7 @@ pub fn preview_then_apply(edit sorter: Sorter<Text>, change: Change<Text>) -> Bo
 // Setting a field that an item's explanation doesn't mention evaluates no rules.
 pub fn explain_then_set(edit sorter: Sorter<Text>, key: Text, field: Text, value: Value) -> Bool
     fails Refusal {
-  tested claim succeeds and result
+  claim succeeds and result
 
   explanation = sorter.explain(key) else return true
   if explanation.mentions(field) { return true }

@@ -8,15 +8,17 @@ data Item { fields: Fields, pin: Text? }
 // The bucket that a fresh evaluation gives an item. This looks at no evidence.
 pub spec fn Sorter.fresh_bucket_of(self, key: K) -> Str? {
   slot = try @keys.position(key)
-  if @sieve.pin_of(slot) is some(bucket) { return bucket }
+  if @sieve.pin_at(slot) is some(bucket) { return bucket }
   winner = first_match(@sieve.rules, @sieve.items()[slot])
   if winner < @sieve.rules.size { @sieve.rules[winner].bucket } else { @sieve.fallback }
 }
 
 spec fn Sorter.item_of(self, key: K) -> Item? {
   slot = try @keys.position(key)
-  Item { fields: @sieve.items()[slot], pin: @sieve.pin_of(slot) }
+  Item { fields: @sieve.items()[slot], pin: @sieve.pin_at(slot) }
 }
+
+pub spec fn Sorter.is_pinned_to(self, key: K, bucket: Str) -> Bool { @item_of(key)?.pin == bucket }
 
 // Whether these are the items that are in another bucket than before, with each listed once.
 pub spec fn Sorter.has_moved(self, before: Sorter<K>, moves: [Move<K>]) -> Bool {
@@ -46,7 +48,7 @@ spec fn Change.makes(self, before: Item?, after: Item?) -> Bool {
   pin = before?.pin
   fields = before?.fields else Map()
   match self {
-    :put_item(_, given) => item.pin == pin and identical(item.fields, given)
+    :put_item(_, given) => item.pin == pin and are_alike(item.fields, given)
     :set_field(_, name, value) => item.pin == pin and differ_in(fields, item.fields, name, value)
     :clear_field(_, name) => item.pin == pin and differ_in(fields, item.fields, name, none)
     :pin(_, bucket) => item.pin == bucket and identical(item.fields, fields)
@@ -132,7 +134,7 @@ spec fn Explanation.is_true_of(self, item: Item, rules: [Rule]) -> Bool {
     and (every position, rejection in @rejections {
       rejection.rule == rules[position].name
         and rules[position].tests.has(rejection.failed)
-        and not rejection.failed.passes(item.fields)
+        and not rejection.failed.is_passed_by(item.fields)
     })
     and match @reason {
       :pinned => false
@@ -150,9 +152,13 @@ pub spec fn Sorter.rests_on(self, key: K, field: Str) -> Bool {
 pub spec fn Sorter.is_unmentioned(self, change: Change<K>) -> Bool {
   match change {
     :set_field(key, name, _) | :clear_field(key, name) => not @rests_on(key, name)
-    :put_item(key, fields) => @item_of(key) is some(item) and every name: Text {
-      item.fields.get(name) == fields.get(name) or not @rests_on(key, name)
-    }
+    :put_item(key, fields) => @is_unmentioned_put(key, fields)
     else => false
+  }
+}
+
+spec fn Sorter.is_unmentioned_put(self, key: K, fields: Fields) -> Bool {
+  @item_of(key) is some(item) and every name: Text {
+    item.fields.get(name) == fields.get(name) or not @rests_on(key, name)
   }
 }

@@ -166,3 +166,52 @@ proof fn Sieve.remembers_truly(self, slot: Size, position: Int, test: Int) {
     prove layout.start(position + 1) <= layout.start(@winner_at(slot))
   }
 }
+
+// An edit of fields that the evidence doesn't mention rechecks nothing.
+pub proof fn Sieve.skips_unmentioned(self, slot: Size, after: Fields, outcome: Recheck?) {
+  require @is_sound(), slot < @items().size, @rechecks(slot, after, outcome)
+  claim if every name: Text {
+    @items()[slot].get(name) == after.get(name) or not @rests_on(slot, name)
+  } {
+    outcome is none
+  }
+
+  @is_sound_at(slot)
+  change = @edit_at(slot, after)
+  layout = @router.layout
+  if @pin_at(slot) is none {
+    layout.owns_in_order(change.winner)
+    prove every bit in 0..layout.bit_count() {
+      if layout.test_at(bit) is some(test)
+          and (change.remembers(bit) or layout.is_in_rule(bit, change.winner)) {
+        @rests_on(slot, test.field)
+      }
+    } by {
+      position = layout.owner(bit)
+      layout.has_tests_of(position)
+      if change.winner < @rules.size { layout.has_tests_of(change.winner) }
+      prove position == change.winner or @remembers(slot, position, bit - layout.start(position))
+    }
+  }
+}
+
+// The evidence mentions the fields of the failed tests, and of the winner's.
+pub proof fn Sieve.rests_on_tests(self, slot: Size, failed: [Size]) {
+  require @is_sound(), slot < @items().size, @pin_at(slot) is none
+  require failed.size == first_match(@rules, @items()[slot])
+  require every position, remembered in failed {
+    remembered < @rules[position].tests.size and every test in 0..@rules[position].tests.size {
+      @remembers(slot, position, test) == (test == remembered)
+    }
+  }
+
+  claim every field: Text {
+    @rests_on(slot, field)
+      == ((any position, test in failed { @rules[position].tests[test].field == field })
+        or @rules.get(failed.size) is some(winner)
+          and any test in winner.tests { test.field == field })
+  }
+
+  @is_sound_at(slot)
+  prove every position, test in failed { @remembers(slot, position, test) }
+}

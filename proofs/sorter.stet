@@ -1,0 +1,101 @@
+// How the sieve's claims about slots become the sorter's about keys.
+
+part of buckets
+
+// Whether the rules and all of the items but one are as they were.
+spec fn Sorter.keeps_others(self, before: Sorter<K>, key: K) -> Bool {
+  @sieve.rules == before.sieve.rules
+    and @sieve.fallback == before.sieve.fallback
+    and every other: K {
+      other == key or identical(@item_of(other), before.item_of(other))
+    }
+}
+
+proof fn Sorter.keeps_other_keys(self, before: Sorter<K>, key: K, slot: Size) {
+  require @sieve.keeps_other_items(before.sieve, slot), @keys.position(key) == slot
+  require every other: K {
+    other == key or @keys.position(other) == before.keys.position(other)
+  }
+
+  claim @keeps_others(before, key)
+}
+
+// Whether these are the moves of an edit of one item.
+spec fn are_moves_of<K: Key>(moves: [Move<K>], key: K, from: Str?, to: Str?) -> Bool {
+  if from == to { return moves.is_empty() }
+
+  moves.size == 1 and moves[0].key == key and moves[0].from == from and moves[0].to == to
+}
+
+// Whether just one item has been edited, with this outcome.
+spec fn Sorter.has_edited(self, before: Sorter<K>, key: K, outcome: Outcome<K>) -> Bool {
+  @keeps_others(before, key)
+    and are_moves_of(outcome.moves, key, before.fresh_bucket_of(key), @fresh_bucket_of(key))
+}
+
+spec fn Outcome.is_nothing(self) -> Bool { @rules_evaluated == 0 and @moves.is_empty() }
+
+spec fn Sorter.has_set_field(
+  self,
+  before: Sorter<K>,
+  key: K,
+  name: Str,
+  value: Value?,
+  outcome: Outcome<K>,
+) -> Bool {
+  @has_edited(before, key, outcome)
+    and before.item_of(key) is some(was)
+    and @item_of(key) is some(item)
+    and item.pin == was.pin
+    and differ_in(was.fields, item.fields, name, value)
+    and (before.rests_on(key, name) or outcome.is_nothing())
+}
+
+spec fn Sorter.has_set_pin(
+  self,
+  before: Sorter<K>,
+  key: K,
+  pin: Text?,
+  outcome: Outcome<K>,
+) -> Bool {
+  @has_edited(before, key, outcome)
+    and before.item_of(key) is some(was)
+    and @item_of(key) is some(item)
+    and item.pin == pin
+    and identical(item.fields, was.fields)
+}
+
+spec fn Sorter.bucket_under(self, rules: [Rule], key: K) -> Str? {
+  @sieve.bucket_under(rules, try @keys.position(key))
+}
+
+// Whether these are the items that other rules would put in another bucket, each listed once.
+spec fn Sorter.are_moves_under(self, rules: [Rule], moves: [Move<K>]) -> Bool {
+  (every at, move in moves {
+    move.from == @fresh_bucket_of(move.key)
+      and move.to == @bucket_under(rules, move.key)
+      and move.from != move.to
+      and every earlier in 0..at { moves[earlier].key != move.key }
+  })
+    and every key: K {
+      @bucket_under(rules, key) == @fresh_bucket_of(key) or any move in moves { move.key == key }
+    }
+}
+
+spec fn Sorter.is_move_for(self, rules: [Rule], shift: Shift, move: Move<K>) -> Bool {
+  @keys.position(move.key) == shift.slot
+    and move.from == @fresh_bucket_of(move.key)
+    and move.to == @bucket_under(rules, move.key)
+    and move.from != move.to
+}
+
+proof fn Sorter.shifts_are_moves(self, rules: [Rule], shifts: [Shift], moves: [Move<K>]) {
+  require shifts.all_distinct(shift => shift.slot), moves.size == shifts.size
+  require every at, shift in shifts { @is_move_for(rules, shift, moves[at]) }
+  require every slot in 0..@keys.size {
+    @sieve.bucket_under(rules, slot) == @sieve.fresh_bucket(slot)
+      or any shift in shifts { shift.slot == slot }
+  }
+
+  claim @are_moves_under(rules, moves)
+}
