@@ -179,26 +179,51 @@ pub fn Sorter.bucket_of(self, key: K) -> Str? {
   @sieve.bucket_of(try @keys.position(key))
 }
 
-pub fn Sorter.fields_of(self, key: K) -> read Fields? { @sieve.items()[try @keys.position(key)] }
+pub fn Sorter.fields_of(self, key: K) -> read Fields? {
+  claim identical(result, @item_of(key)?.fields)
+
+  @sieve.items()[try @keys.position(key)]
+}
 
 // The bucket that an item is pinned to, if there is such an item and it has a pin.
-pub fn Sorter.pin_of(self, key: K) -> Str? { @sieve.pin_of(try @keys.position(key)) }
+pub fn Sorter.pin_of(self, key: K) -> Str? {
+  claim result == @item_of(key)?.pin
+
+  @sieve.pin_of(try @keys.position(key))
+}
 
 // The keys of all the items, in no particular order.
-pub fn Sorter.all_keys(self) -> List<K> { @keys.keys() }
+pub fn Sorter.all_keys(self) -> List<K> {
+  claim every key: K { result.has(key) == (@item_of(key) is not none) }
+  claim result.size == @size() and result.all_distinct(key => key)
+
+  @keys.keys()
+}
 
 // The keys of a bucket's items, in no particular order.
 pub fn Sorter.items_in(self, bucket: Str) -> List<K> {
-  tested claim every key: K { result.has(key) == (@fresh_bucket_of(key) == bucket) }
-  tested claim every at, key in result {
+  claim every key: K { result.has(key) == (@fresh_bucket_of(key) == bucket) }
+  claim every at, key in result {
     every earlier in 0..at { result[earlier] != key }
   }
 
-  @sieve.list_bucket(bucket, slots => @copy_keys(slots))
+  @sieve.list_bucket(bucket, @keys)
 }
 
 // How many items each bucket has, including the empty buckets of rules and the fallback.
-pub fn Sorter.counts(self) -> Map<Text, Int> { @sieve.counts() }
+pub fn Sorter.counts(self) -> Map<Text, Int> {
+  claim every bucket: Text {
+    is_named = bucket == @fallback() or any rule in @rules() { rule.bucket == bucket }
+    count = @fresh_count_of(bucket)
+    result.get(bucket) == if is_named or count > 0 { count } else { none }
+  }
+
+  prove every bucket: Text { @fresh_count_of(bucket) == @sieve.count_of(bucket) } by {
+    @counts_by_slot(bucket)
+  }
+
+  @sieve.counts()
+}
 
 // Returns what's remembered about an item, without evaluating any rule.
 pub fn Sorter.explain(self, key: K) -> Explanation? {
@@ -241,16 +266,6 @@ pub fn Sorter.explain(self, key: K) -> Explanation? {
 
 fn Sorter.slot_of(self, key: K) -> Size fails Refusal {
   @keys.position(key) else fail :no_such_item
-}
-
-fn Sorter.copy_keys(self, slots: [Size]) -> List<K> {
-  // No two keys are equal, but comparing them brings them into the cache many at a time. Copying
-  // them would wait for just a few at once, and there is no way to prefetch a K.
-  for at in 1..slots.size by 2 {
-    if @keys.key_at(slots[at - 1]) == @keys.key_at(slots[at]) { panic("each slot has its own key") }
-  }
-
-  slots.map(slot => copy @keys.key_at(slot))
 }
 
 fn Sorter.preview_put(self, take key: K, fields: Fields) -> Outcome<K> {

@@ -44,7 +44,7 @@ pub fn explain_then_set(edit sorter: Sorter<Text>, key: Text, field: Text, value
 
 // An item is listed in its own bucket, and in no other.
 pub fn is_in_one_bucket(sorter: Sorter<Text>, key: Text, bucket: Text) -> Bool {
-  tested claim result
+  claim result
 
   (sorter.bucket_of(key) is none) == (sorter.fields_of(key) is none)
     and sorter.items_in(bucket).has(key) == (sorter.bucket_of(key) == bucket)

@@ -13,6 +13,12 @@ pub spec fn Sorter.fresh_bucket_of(self, key: K) -> Str? {
   if winner < @sieve.rules.size { @sieve.rules[winner].bucket } else { @sieve.fallback }
 }
 
+// How many items a fresh evaluation would put in a bucket.
+pub spec fn Sorter.fresh_count_of(self, bucket: Str) -> Int {
+  range_list(0, @keys.size)
+    .count(at => 0 <= at < @keys.size and @fresh_bucket_of(@keys.key_at(at)) == bucket)
+}
+
 spec fn Sorter.item_of(self, key: K) -> Item? {
   slot = try @keys.position(key)
   Item { fields: @sieve.items()[slot], pin: @sieve.pin_at(slot) }

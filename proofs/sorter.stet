@@ -99,3 +99,11 @@ proof fn Sorter.shifts_are_moves(self, rules: [Rule], shifts: [Shift], moves: [M
 
   claim @are_moves_under(rules, moves)
 }
+
+proof fn Sorter.counts_by_slot(self, bucket: Text) {
+  claim @fresh_count_of(bucket) == @sieve.count_of(bucket)
+
+  prove every slot in 0..@keys.size {
+    @fresh_bucket_of(@keys.key_at(slot)) == @sieve.fresh_bucket(slot)
+  }
+}

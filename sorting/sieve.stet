@@ -10,6 +10,7 @@ import ./challenge { Challenge, fails_first }
 import ./evidence { Evidence, Rewrite, count_in }
 import ./layout { Layout, Span }
 import ./lineage { Heritage, Lineage, has_all, includes }
+import ./listing { keys_in }
 import ./matching {
   Fields, Rule, Value, are_alike, differ_in, first_match, has_unique_names, have_same_values,
   keeps_others, tried_count,
@@ -23,7 +24,7 @@ import ./probe { Probe }
 import ./recheck { FieldEdit, blank_route_is_true }
 import ./route { Route }
 import ./router { Router }
-import ./slots { add_slots, batch_size, is_ascending, set_bits, slots_in_batch }
+import ./slots { add_slots, count_below, is_ascending, is_in_any, set_bits }
 import ./store { Coded, Store, loose_item }
 import ./winners { Winners, are_heirs }
 
@@ -94,33 +95,70 @@ fn bucket_among(rules: [Rule], winner: Size, fallback: Str) -> Str {
   if winner == rules.size { fallback } else { rules[winner].bucket }
 }
 
-// Passes a bucket's slots to a function in batches, on several cores, and joins its answers in
-// order.
-pub fn Sieve.list_bucket<T: Owned>(
-  self,
-  bucket: Str,
-  convert: pure fn([Size]) -> List<T>,
-) -> List<T> {
-  pinned = @pins.row_of(bucket)
-  var sets: List<[u64]> = [pinned]
-  for winner, members in @winners.won {
-    if members.count > 0 and @bucket_at(winner) == bucket { sets.push(members.words) }
+// The keys of a bucket's items. A key's position in the set is its slot.
+pub fn Sieve.list_bucket<K: Key + Copy + Owned>(self, bucket: Str, keys: Set<K>) -> List<K> {
+  proved require @is_sound() and keys.size == @items().size
+  claim every key: K {
+    result.has(key) == (keys.position(key) is some(slot) and @fresh_bucket(slot) == bucket)
   }
 
-  batches = parallel.filled_by(
-    @items().size.ceil_div(batch_size),
-    batch => convert(slots_in_batch(sets, batch)),
-  )
-  var all = List<T>()
-  all.reserve(batches.sum(batch => batch.size))
-  for batch in take batches { all.append(batch) }
-  all
+  claim result.all_distinct(key => key)
+
+  proof unfold @is_sound()
+  pinned = @pins.row_of(bucket)
+  var rows: List<[u64]> = [pinned]
+  for winner, members in @winners.won {
+    invariant every slot: Size {
+      is_in_any(rows, slot) == (@pin_at(slot) == bucket or @is_won_for(bucket, winner, slot))
+    }
+
+    proof members.is_empty_if_uncounted()
+    if members.count > 0 and @bucket_at(winner) == bucket { rows.push(members.words) }
+  }
+
+  prove every slot in 0..keys.size { is_in_any(rows, slot) == (@fresh_bucket(slot) == bucket) } by {
+    @is_sound_at(slot)
+  }
+
+  keys_in(keys, rows)
+}
+
+// How many items a fresh evaluation would put in a bucket.
+pub spec fn Sieve.count_of(self, bucket: Str) -> Int {
+  range_list(0, @items().size).count(slot => @fresh_bucket(slot) == bucket)
 }
 
 pub fn Sieve.counts(self) -> Map<Text, Int> {
+  proved require @is_sound()
+  claim every bucket: Text {
+    is_named = bucket == @fallback or any rule in @rules { rule.bucket == bucket }
+    result.get(bucket) == if is_named or @count_of(bucket) > 0 { @count_of(bucket) } else { none }
+  }
+
+  proof unfold @is_sound()
   var counts = Map<Text, Int>()
   for winner, members in @winners.won {
+    invariant every bucket: Text {
+      (counts.get(bucket) else 0) == @count_won(bucket, winner)
+        and counts.has(bucket)
+          == any earlier in 0..winner { bucket_for(@rules, earlier, @fallback) == bucket }
+    }
+
+    proof @counts_one_more(winner)
     counts.get_or_insert(@bucket_at(winner), 0) += members.count
+  }
+
+  prove every bucket: Text {
+    counts.has(bucket) == (bucket == @fallback or any rule in @rules { rule.bucket == bucket })
+  } by {
+    prove bucket_for(@rules, @rules.size, @fallback) == @fallback
+    prove every position, rule in @rules { bucket_for(@rules, position, @fallback) == rule.bucket }
+  }
+
+  prove every bucket: Text {
+    @count_of(bucket) == @count_won(bucket, @pinned()) + @pins.count_in(bucket)
+  } by {
+    @counts_add_up(bucket)
   }
 
   @pins.add_counts(edit counts)

@@ -215,3 +215,78 @@ pub proof fn Sieve.rests_on_tests(self, slot: Size, failed: [Size]) {
   @is_sound_at(slot)
   prove every position, test in failed { @remembers(slot, position, test) }
 }
+
+// Whether one of the first few winners has an item, and has a given bucket.
+spec fn Sieve.is_won_for(self, bucket: Str, count: Int, slot: Int) -> Bool {
+  0 <= slot < @winners.by_slot.size
+    and @winner_at(slot) < count
+    and bucket_for(@rules, @winner_at(slot), @fallback) == bucket
+}
+
+spec fn Sieve.count_won(self, bucket: Str, count: Int) -> Int {
+  claim 0 <= result <= @items().size
+
+  range_list(0, @items().size).count(slot => @is_won_for(bucket, count, slot))
+}
+
+proof fn count_splits(
+  end: Int,
+  either: fn(Int) -> Bool,
+  first: fn(Int) -> Bool,
+  second: fn(Int) -> Bool,
+) {
+  require every n in 0..end { Int(either(n)) == Int(first(n)) + Int(second(n)) }
+  decreases max(end, 0)
+  claim range_list(0, end).count(either)
+    == range_list(0, end).count(first) + range_list(0, end).count(second)
+
+  if end > 0 { count_splits(end - 1, either, first, second) }
+}
+
+proof fn Sieve.counts_one_more(self, winner: Size) {
+  require @has_shape(), winner < @pinned()
+
+  members = @winners.won[winner]
+  own = bucket_for(@rules, winner, @fallback)
+  claim every bucket: Text {
+    @count_won(bucket, winner + 1)
+      == @count_won(bucket, winner) + if bucket == own { members.count } else { 0 }
+  } by {
+    members.counts_slots(@items().size)
+    if bucket == own {
+      count_splits(
+        @items().size,
+        slot => @is_won_for(bucket, winner + 1, slot),
+        slot => @is_won_for(bucket, winner, slot),
+        slot => @winners.won.get(winner) is some(set) and set.has(slot),
+      )
+    } else {
+      count_same(
+        range_list(0, @items().size),
+        slot => @is_won_for(bucket, winner + 1, slot),
+        slot => @is_won_for(bucket, winner, slot),
+      )
+    }
+  }
+}
+
+proof fn Sieve.counts_add_up(self, bucket: Text) {
+  require @is_sound()
+  claim @count_of(bucket) == @count_won(bucket, @pinned()) + @pins.count_in(bucket)
+
+  unfold @is_sound()
+  @pins.counts_slots(bucket, @items().size)
+  prove every slot in 0..@items().size {
+    Int(@fresh_bucket(slot) == bucket)
+      == Int(@is_won_for(bucket, @pinned(), slot)) + Int(@pins.bucket_of(slot) == bucket)
+  } by {
+    @is_sound_at(slot)
+  }
+
+  count_splits(
+    @items().size,
+    slot => 0 <= slot < @items().size and @fresh_bucket(slot) == bucket,
+    slot => @is_won_for(bucket, @pinned(), slot),
+    slot => 0 <= slot < @items().size and @pins.bucket_of(slot) == bucket,
+  )
+}

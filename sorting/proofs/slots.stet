@@ -34,3 +34,10 @@ internal proof fn Members.counts_slots(self, end: Size) {
 
   clear_bits_add_nothing(@words, min(end, 64 * @words.size), max(end, 64 * @words.size))
 }
+
+internal proof fn Members.is_empty_if_uncounted(self) {
+  claim @count > 0 or every slot: Int { not @has(slot) }
+
+  count_range(range_list(0, 64 * @words.size), bit => is_set(@words, bit))
+  prove every slot in 0..64 * @words.size { range_list(0, 64 * @words.size)[slot] == slot }
+}
