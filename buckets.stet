@@ -6,7 +6,10 @@ pub module
 part terms, proofs/sorter
 
 import parallel
-import ./sorting/matching { are_alike, differ_in, first_match, has_unique_names }
+import ./sorting/matching {
+  are_alike, differ_in, first_match, has_unique_names, have_same_values, same_values_match_alike,
+  tried_count,
+}
 import ./sorting/sieve { Recheck, Revision, Shift, Sieve, bucket_for }
 
 // Fewer than this aren't worth waking the other cores for.
@@ -101,6 +104,11 @@ pub fn Sorter.new(fallback: Str, take rules: List<Rule> = []) -> Sorter<K> fails
 // Returns what `apply` would, and changes nothing.
 pub fn Sorter.preview(self, take change: Change<K>) -> Outcome<K> fails Refusal {
   claim succeeds == @accepts(old change)
+  claim if succeeds and (old change).item_key() is some(key) {
+    every after: Item? {
+      if (old change).makes(@item_of(key), after) { @foresees(key, after, result) }
+    }
+  }
 
   match take change {
     :put_item(key, fields) => @preview_put(key, fields)
@@ -116,11 +124,7 @@ pub fn Sorter.preview(self, take change: Change<K>) -> Outcome<K> fails Refusal 
       @preview_put(key, fields)
     }
     :pin(key, bucket) => outcome(key, @sieve.bucket_of(@slot_of(key)), bucket)
-    :unpin(key) => {
-      slot = @slot_of(key)
-      bucket = @sieve.pin_of(slot) else return unchanged()
-      @preview_fresh(key, bucket, @sieve.items()[slot])
-    }
+    :unpin(key) => @preview_unpin(key)
     :add_rule(rule, place) => @preview_rules(with_added(@rules(), rule, place))
     :move_rule(name, place) => @preview_rules(with_moved(@rules(), name, place))
     :replace_rule(rule) => @preview_rules(with_replaced(@rules(), rule))
@@ -149,6 +153,14 @@ pub fn Sorter.apply(edit self, take change: Change<K>) -> ignorable Outcome<K> f
   claim if succeeds and (old self).is_unmentioned(old change) {
     result.rules_evaluated == 0 and result.moves.is_empty()
   }
+
+  // It evaluates just the rules that a fresh sort would, less those that the evidence settles.
+  claim if succeeds {
+    result.rules_evaluated == (old self).cost_of(old change, self)
+  }
+
+  // It returns what a preview would have.
+  claim if succeeds and (old self).preview(old change) returns previewed { result == previewed }
 
   match take change {
     :put_item(key, fields) => @put_item(key, fields)
@@ -236,6 +248,10 @@ pub fn Sorter.explain(self, key: K) -> Explanation? {
     every field: Text { found.mentions(field) == @rests_on(key, field) }
   }
 
+  claim if result is some(found) {
+    every position, rejection in found.rejections { @remembers(key, position, rejection.failed) }
+  }
+
   slot = try @keys.position(key)
   if @sieve.pin_of(slot) is some(bucket) {
     return Explanation { bucket, reason: :pinned, rejections: [] }
@@ -269,6 +285,18 @@ fn Sorter.slot_of(self, key: K) -> Size fails Refusal {
 }
 
 fn Sorter.preview_put(self, take key: K, fields: Fields) -> Outcome<K> {
+  claim every after: Item {
+    if have_same_values(fields, after.fields) and after.pin == @item_of(key)?.pin {
+      @foresees(key, after, result)
+    }
+  }
+
+  prove every after: Item {
+    if have_same_values(fields, after.fields) { @fares_alike(key, fields, after.fields) }
+  } by {
+    @same_values_fare_alike(key, fields, after.fields)
+  }
+
   slot = @keys.position(key) else return @preview_fresh(key, none, fields)
   @recheck_outcome(key, @sieve.preview_replace(slot, fields))
 }
@@ -276,6 +304,18 @@ fn Sorter.preview_put(self, take key: K, fields: Fields) -> Outcome<K> {
 fn Sorter.preview_fresh(self, take key: K, from: Str?, fields: Fields) -> Outcome<K> {
   route = @sieve.fresh_route(fields)
   outcome(key, from, @sieve.bucket_at(route.winner), route.rules_evaluated)
+}
+
+fn Sorter.preview_unpin(self, take key: K) -> Outcome<K> fails Refusal {
+  claim succeeds == @keys.has(key)
+  claim if succeeds and @item_of(key) is some(item) {
+    @foresees(key, Item { ..item, pin: none }, result)
+  }
+
+  slot = @slot_of(key)
+  proof @sieve.same_fields_cost_nothing(slot)
+  bucket = @sieve.pin_of(slot) else return unchanged()
+  @preview_fresh(key, bucket, @sieve.items()[slot])
 }
 
 fn Sorter.put_item(edit self, take key: K, take fields: Fields) -> Outcome<K> {
@@ -375,6 +415,7 @@ fn Sorter.unpin(edit self, take key: K) -> Outcome<K> fails Refusal {
 
   spec before = self
   slot = @slot_of(key)
+  proof @sieve.same_fields_cost_nothing(slot)
   unpinned = @sieve.unpin(slot)
   proof @keeps_other_keys(before, key, slot)
   (bucket, recheck) = unpinned else return unchanged()
@@ -434,6 +475,8 @@ fn Sorter.set_rules(edit self, take rules: List<Rule>) -> Outcome<K> fails Refus
   claim if succeeds { @rules() == old rules } else { identical(self, old self) }
   claim @fallback() == (old self).fallback()
   claim every key: K { identical(@item_of(key), (old self).item_of(key)) }
+  claim if succeeds { result.rules_evaluated == (old self).cost_of_rules(rules) }
+  claim if succeeds and (old self).preview_rules(rules) returns previewed { result == previewed }
   claim if succeeds { @has_moved(old self, result.moves) }
 
   check_names(rules)

@@ -25,7 +25,7 @@ fn ends_pin(change: Change<Text>, key: Str) -> Bool {
 // A preview is just what the change then does.
 pub fn preview_then_apply(edit sorter: Sorter<Text>, change: Change<Text>) -> Bool fails Refusal {
   claim succeeds == (old sorter).accepts(change)
-  tested claim if succeeds { result }
+  claim if succeeds { result }
 
   preview = sorter.preview(change)
   sorter.apply(change) == preview

@@ -168,3 +168,34 @@ spec fn Sorter.is_unmentioned_put(self, key: K, fields: Fields) -> Bool {
     item.fields.get(name) == fields.get(name) or not @rests_on(key, name)
   }
 }
+
+// Whether this is the one test that an item is remembered to fail, of the rule at a position.
+spec fn Sorter.remembers(self, key: K, position: Int, failed: Test) -> Bool {
+  slot = @keys.position(key) else return false
+  rule = @sieve.rules.get(position) else return false
+  (any at in 0..rule.tests.size { @sieve.remembers(slot, position, at) })
+    and every at, test in rule.tests { test == failed or not @sieve.remembers(slot, position, at) }
+}
+
+// How many evaluations a change needs, to make one sorter into another.
+pub spec fn Sorter.cost_of(self, change: Change<K>, after: Sorter<K>) -> Int {
+  key = change.item_key() else return @cost_of_rules(after.sieve.rules)
+  @cost_of_item(key, after.item_of(key))
+}
+
+// For each unpinned item, the new rules up to its winner that its evidence doesn't settle.
+spec fn Sorter.cost_of_rules(self, rules: [Rule]) -> Int {
+  @sieve.cost_of_slots(0, @keys.size, rules)
+}
+
+// The same, for one item that's edited. One that was missing or pinned has no evidence.
+spec fn Sorter.cost_of_item(self, key: K, after: Item?) -> Int {
+  item = after else return 0
+  if item.pin is not none { return 0 }
+
+  if @keys.position(key) is some(slot) and @sieve.pin_at(slot) is none {
+    @sieve.cost_of_fields(slot, item.fields)
+  } else {
+    tried_count(@sieve.rules, item.fields)
+  }
+}

@@ -31,6 +31,34 @@ spec fn are_moves_of<K: Key>(moves: [Move<K>], key: K, from: Str?, to: Str?) -> 
 spec fn Sorter.has_edited(self, before: Sorter<K>, key: K, outcome: Outcome<K>) -> Bool {
   @keeps_others(before, key)
     and are_moves_of(outcome.moves, key, before.fresh_bucket_of(key), @fresh_bucket_of(key))
+    and before.foresees(key, @item_of(key), outcome)
+}
+
+// Whether this is the outcome of an edit that turns an item into another, or removes it.
+spec fn Sorter.foresees(self, key: K, after: Item?, outcome: Outcome<K>) -> Bool {
+  are_moves_of(outcome.moves, key, @fresh_bucket_of(key), @bucket_for_item(after))
+    and outcome.rules_evaluated == @cost_of_item(key, after)
+}
+
+spec fn Sorter.bucket_for_item(self, given: Item?) -> Str? {
+  item = try given
+  if item.pin is some(bucket) { return bucket }
+  bucket_for(@sieve.rules, first_match(@sieve.rules, item.fields), @sieve.fallback)
+}
+
+spec fn Sorter.fares_alike(self, key: K, a: Fields, b: Fields) -> Bool {
+  first_match(@sieve.rules, a) == first_match(@sieve.rules, b)
+    and if @keys.position(key) is some(slot) {
+      @sieve.cost_of_fields(slot, a) == @sieve.cost_of_fields(slot, b)
+    }
+}
+
+proof fn Sorter.same_values_fare_alike(self, key: K, a: Fields, b: Fields) {
+  require have_same_values(a, b)
+  claim @fares_alike(key, a, b)
+
+  same_values_match_alike(@sieve.rules, a, b)
+  if @keys.position(key) is some(slot) { @sieve.same_values_cost_alike(slot, a, b) }
 }
 
 spec fn Outcome.is_nothing(self) -> Bool { @rules_evaluated == 0 and @moves.is_empty() }

@@ -195,6 +195,21 @@ pub proof fn Sieve.skips_unmentioned(self, slot: Size, after: Fields, outcome: R
   }
 }
 
+pub proof fn Sieve.same_fields_cost_nothing(self, slot: Size) {
+  require @is_sound(), slot < @items().size
+  claim @pin_at(slot) is not none or @cost_of_fields(slot, @items()[slot]) == 0
+
+  @is_sound_at(slot)
+  if @pin_at(slot) is none { @edit_at(slot, @items()[slot]).leaves_all() }
+}
+
+pub proof fn Sieve.same_values_cost_alike(self, slot: Size, a: Fields, b: Fields) {
+  require slot < @items().size, have_same_values(a, b)
+  claim @cost_of_fields(slot, a) == @cost_of_fields(slot, b)
+
+  @edit_at(slot, a).costs_the_same(b)
+}
+
 // The evidence mentions the fields of the failed tests, and of the winner's.
 pub proof fn Sieve.rests_on_tests(self, slot: Size, failed: [Size]) {
   require @is_sound(), slot < @items().size, @pin_at(slot) is none
