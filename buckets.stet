@@ -5,11 +5,15 @@ pub module
 
 part terms, proofs/sorter
 
+must only panic explicitly
+
 import parallel
 import ./sorting/matching {
   are_alike, differ_in, first_match, has_unique_names, have_same_values, same_values_match_alike,
   tried_count,
 }
+import ./sorting/probe
+import ./sorting/router
 import ./sorting/sieve { Recheck, Revision, Shift, Sieve, bucket_for }
 
 // Fewer than this aren't worth waking the other cores for.
@@ -153,6 +157,13 @@ pub fn Sorter.apply(edit self, take change: Change<K>) -> ignorable Outcome<K> f
   claim if succeeds and (old self).is_unmentioned(old change) {
     result.rules_evaluated == 0 and result.moves.is_empty()
   }
+
+  // That doesn't rest on the count. It runs no test, whether plainly, by a table or by a shortcut.
+  claim before Sieve.reroute { not (old self).is_unmentioned(old change) }
+  claim before Sieve.plan_revision { not (old self).is_unmentioned(old change) }
+  claim never uses matching.Test.passes_value except [Sieve.reroute, Sieve.plan_revision]
+  claim never uses probe.Probe.run except [Sieve.reroute, Sieve.plan_revision]
+  claim never uses router.Router.complete except [Sieve.reroute, Sieve.plan_revision]
 
   // It evaluates just the rules that a fresh sort would, less those that the evidence settles.
   claim if succeeds {

@@ -468,6 +468,7 @@ fn Sieve.recheck(edit self, slot: Size, changed: [Size], before: ProofOnly<Sieve
   claim if result is none { Probe.run never called }
 
   spec change = before.edit_at(slot, @items()[slot])
+  proof before.mentions_what_it_rests_on(slot, @items()[slot])
   proof before.is_sound_at(slot)
   left = if @winner_of(slot) == @pinned() {
     none

@@ -72,6 +72,13 @@ pub spec fn Sieve.rests_on(self, slot: Size, field: Str) -> Bool {
   }
 }
 
+// Whether other fields differ from an item's only in those that its evidence doesn't mention.
+pub spec fn Sieve.ignores(self, slot: Size, after: Fields) -> Bool {
+  slot < @items().size and every name: Text {
+    @items()[slot].get(name) == after.get(name) or not @rests_on(slot, name)
+  }
+}
+
 // Whether an item's evidence for the rule of that name says what a new rule makes of it. Either it
 // won and has gained no test, or it still has the test that the item is remembered to fail.
 pub spec fn Sieve.settles(self, slot: Size, rule: Rule) -> Bool {

@@ -170,10 +170,15 @@ proof fn Sieve.remembers_truly(self, slot: Size, position: Int, test: Int) {
 // An edit of fields that the evidence doesn't mention rechecks nothing.
 pub proof fn Sieve.skips_unmentioned(self, slot: Size, after: Fields, outcome: Recheck?) {
   require @is_sound(), slot < @items().size, @rechecks(slot, after, outcome)
-  claim if every name: Text {
-    @items()[slot].get(name) == after.get(name) or not @rests_on(slot, name)
-  } {
-    outcome is none
+  claim if @ignores(slot, after) { outcome is none }
+
+  @mentions_what_it_rests_on(slot, after)
+}
+
+proof fn Sieve.mentions_what_it_rests_on(self, slot: Size, after: Fields) {
+  require @is_sound(), slot < @items().size
+  claim if @ignores(slot, after) and @pin_at(slot) is none {
+    not @edit_at(slot, after).is_mentioned()
   }
 
   @is_sound_at(slot)
