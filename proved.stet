@@ -1,7 +1,7 @@
 // The promises that span several calls. Each is a function that makes those calls as a user would.
 // This file is only here for its claims, and the package's users can't import it.
 
-import ./buckets { Change, Refusal, Sorter, Value }
+import ./buckets { Change, Refusal, Rule, Sorter, Value }
 
 // A pinned item stays in its bucket through any changes, but for those that remove it or its pin.
 pub fn pin_then_change(edit sorter: Sorter<Text>, key: Text, bucket: Text, changes: [Change<Text>])
@@ -48,4 +48,46 @@ pub fn is_in_one_bucket(sorter: Sorter<Text>, key: Text, bucket: Text) -> Bool {
 
   (sorter.bucket_of(key) is none) == (sorter.fields_of(key) is none)
     and sorter.items_in(bucket).has(key) == (sorter.bucket_of(key) == bucket)
+}
+
+// No edit of the rules moves a pinned item, or says that it has.
+pub fn edit_rules_around_pin(edit sorter: Sorter<Text>, key: Text, change: Change<Text>) -> Bool
+    fails Refusal {
+  require change is :add_rule(_, _)
+    | :move_rule(_, _)
+    | :replace_rule(_)
+    | :remove_rule(_)
+    | :set_rules(_)
+  claim if succeeds { result }
+
+  bucket: Text = sorter.pin_of(key) else return true
+  outcome = sorter.apply(change)
+  sorter.bucket_of(key) == bucket and outcome.moves.all(move => move.key != key)
+}
+
+// Rules that only send their items to other buckets, or that don't change at all, evaluate nothing.
+pub fn rename_buckets(edit sorter: Sorter<Text>, rules: List<Rule>) -> Bool fails Refusal {
+  require rules.size == sorter.rules().size and every at, rule in rules {
+    rule.name == sorter.rules()[at].name and rule.tests == sorter.rules()[at].tests
+  }
+
+  claim succeeds and result
+
+  proof sorter.same_tests_cost_nothing(rules)
+  sorter.apply(:set_rules(rules)).rules_evaluated == 0
+}
+
+// A generic function is proved for the types that it's called with. So these call all of them.
+pub fn with_int_keys(change: Change<Int>, key: Int) fails Refusal { call_everything(change, key) }
+
+pub fn with_text_keys(change: Change<Text>, key: Text) fails Refusal {
+  call_everything(change, key)
+}
+
+fn call_everything<K: Key + Copy + Owned>(change: Change<K>, key: K) fails Refusal {
+  var sorter = Sorter<K>.new("")
+  _ = sorter.preview(change)
+  sorter.apply(change)
+  _ = (sorter.bucket_of(key), sorter.fields_of(key), sorter.pin_of(key), sorter.explain(key))
+  _ = (sorter.items_in(""), sorter.counts(), sorter.all_keys())
 }

@@ -1,6 +1,6 @@
 // Calls each of the promises, so that its claims are checked.
 
-import ./buckets { Rule, must }
+import ./buckets { must }
 
 fn inbox() -> Sorter<Text> {
   large = Rule { name: "a", bucket: "Large", tests: [must("a", :at_least(1))] }
@@ -29,4 +29,16 @@ test "a field that an explanation doesn't mention evaluates no rules" (field: Te
 
 test "an item is in one bucket" {
   expect is_in_one_bucket(inbox(), each("a", "b", "c"), each("Large", "Inbox", "Held"))
+}
+
+test "an edit of the rules leaves a pinned item alone" (rule: Rule) {
+  var sorter = inbox()
+  sorter.apply(:pin("a", "Held"))
+  expect edit_rules_around_pin(edit sorter, each("a", "b"), :set_rules([rule]))
+}
+
+test "giving a rule another bucket evaluates nothing" {
+  var sorter = inbox()
+  expect rename_buckets(edit sorter, sorter.rules().map(rule => Rule { ..rule, bucket: "Big" }))
+  expect sorter.bucket_of("a") == "Big"
 }

@@ -135,3 +135,16 @@ proof fn Sorter.counts_by_slot(self, bucket: Text) {
     @fresh_bucket_of(@keys.key_at(slot)) == @sieve.fresh_bucket(slot)
   }
 }
+
+pub proof fn Sorter.same_tests_cost_nothing(self, rules: [Rule]) {
+  require rules.size == @rules().size
+  require every at, rule in rules {
+    rule.name == @rules()[at].name and rule.tests == @rules()[at].tests
+  }
+
+  claim @cost_of_rules(rules) == 0
+
+  prove every slot in 0..@keys.size { @sieve.cost_of_rules(slot, rules) == 0 } by {
+    @sieve.settles_same_tests(slot, rules)
+  }
+}

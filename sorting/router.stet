@@ -203,6 +203,7 @@ internal fn Router.prefetch(self, item: Item) {
 // for the rules after its winner then means nothing.
 internal simd fn Router.complete(self, edit route: Route, item: Item) {
   proved require route.is_true_of(@layout, item.fields) and @can_read(item)
+  claim terminates
   claim route.failed.size == @layout.width()
   claim @layout.explains(route.failed, route.winner, item.fields)
   claim route.rules_evaluated == (old route).gaps_up_to(@layout, route.winner)
@@ -292,6 +293,7 @@ inline fn Panel.settle(
   ends = layout.ends[word]
   loop {
     invariant are_true(answers, layout, 64 * first, item.fields)
+    decreases u64.max_value() - answers.known[word - first]
 
     passed = answers.passed[word - first] | known_passes
     pass = Pass.new(passed, ends, carries)
@@ -317,7 +319,9 @@ inline fn Panel.settle(
     probe = @tests.probes[at]
     value = value_in(item.fields, item.cell(@columns[at]), probe.field)
     prove value == item.fields.get(probe.field)
+    spec known = answers.known
     probe.run(value, edit answers)
+    proof knows_more(known, answers.known, bit)
     proof @tests.probe_is_right(layout, 64 * first, at, item.fields)
   }
 }

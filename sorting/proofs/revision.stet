@@ -673,3 +673,34 @@ proof fn Sieve.follows_plan(self, before: Sieve, revision: Revision, slot: Size)
   prove @winner_at(slot)
     == if @pin_at(slot) is none { first_match(@rules, @items()[slot]) } else { @pinned() }
 }
+
+pub proof fn Sieve.settles_same_tests(self, slot: Size, rules: [Rule]) {
+  require @is_sound(), slot < @items().size, rules.size == @rules.size
+  require every at, rule in rules {
+    rule.name == @rules[at].name and rule.tests == @rules[at].tests
+  }
+
+  claim @cost_of_rules(slot, rules) == 0
+
+  @is_sound_at(slot)
+  (layout, fields) = (@router.layout, @items()[slot])
+  if @pin_at(slot) is none {
+    prove every at, rule in rules { rule.matches(fields) == @rules[at].matches(fields) }
+    prove first_match(rules, fields) == @winner_at(slot)
+    unfold layout.explains(@evidence.row(slot), @winner_at(slot), fields)
+    layout.owns_in_order(@winner_at(slot))
+    prove every position in 0..tried_count(rules, fields) { @settles(slot, rules[position]) } by {
+      layout.has_tests_of(position)
+      if position < @winner_at(slot) {
+        prove not layout.is_blank(@evidence.row(slot), position)
+        prove every bit in layout.start(position)..layout.start(position + 1) {
+          if is_set(@evidence.row(slot), bit) {
+            @remembers(slot, position, bit - layout.start(position))
+          }
+        }
+      }
+    }
+  }
+
+  unfold @cost_of_rules(slot, rules)
+}

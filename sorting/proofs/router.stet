@@ -187,6 +187,22 @@ proof fn answers_are_true_in_word(
   }
 }
 
+proof fn knows_more(before: Mask, after: Mask, learned: Int) {
+  require 0 <= learned < mask_size, is_set(after, learned), not is_set(before, learned)
+  require every bit in 0..mask_size { is_set(after, bit) or not is_set(before, bit) }
+
+  (was, now) = (before[learned / 64], after[learned / 64])
+  claim was < now
+
+  lost = was & ~now
+  if lost != 0 {
+    lowest_bit(lost)
+    prove is_set(before, learned / 64 * 64 + lost.trailing_zeros())
+  }
+
+  prove lost == 0 and was != now
+}
+
 spec fn are_passes(bits: u64, layout: Layout, word: Int, fields: Fields) -> Bool {
   every k in 0..64 {
     if has_bit(bits, k) { layout.passes(64 * word + k, fields) }
