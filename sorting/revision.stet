@@ -148,6 +148,12 @@ fn Sieve.reroute_unsettled(
   slots = set_bits(survey.unsettled, Span { from: start, to: end })
   proof sum_of_listed(slots, start, end, slot => @rerouting_cost(next, survey, slot))
   var routed = Rerouted {}
+  if slots.is_empty() { return routed }
+
+  // The transfers are in small blocks, which may share cache lines with another core's routes.
+  transfers = copy next.lineage.transfers
+  routed.shifts.reserve(slots.size)
+  routed.rows.reserve(slots.size * next.router.layout.width())
   for done, slot in slots {
     invariant routed.shifts.size == done
       and every at, shift in routed.shifts { shift.slot == slots[at] }
@@ -156,7 +162,7 @@ fn Sieve.reroute_unsettled(
       == slots[..done].sum(each => @rerouting_cost(next, survey, each))
     invariant 0 <= routed.rules_evaluated <= done << 32
 
-    route = @new_route(next, slot)
+    route = @new_route(next, transfers, slot)
     spec before = routed
     routed.shifts.push(Shift { slot, from: @winner_of(slot), to: route.winner })
     routed.rows.extend(route.failed)
@@ -168,8 +174,9 @@ fn Sieve.reroute_unsettled(
 }
 
 // Routes an item down the new rules, from what its evidence says about them.
-fn Sieve.new_route(self, next: Successor, slot: Size) -> Route {
+fn Sieve.new_route(self, next: Successor, transfers: Transfers, slot: Size) -> Route {
   spec fields = @items()[slot]
+  proved require identical(transfers, next.lineage.transfers)
   proved require @precedes(next) and slot < @items().size and @pin_at(slot) is none
   claim result.winner == first_match(next.rules, fields)
     and result.failed.size == next.router.layout.width()
@@ -180,7 +187,7 @@ fn Sieve.new_route(self, next: Successor, slot: Size) -> Route {
   proof @has_heritage(next, slot)
   known = @recall(slot)
   var route = Route {
-    failed: next.lineage.transfers.apply(known.failed),
+    failed: transfers.apply(known.failed),
     passed: List.filled(next.router.layout.width(), u64(0)),
     winner: next.lineage.heirs[known.winner] else next.rules.size,
   }

@@ -26,6 +26,7 @@ import ./route { Route }
 import ./router { Router }
 import ./slots { add_slots, count_below, is_ascending, is_in_any, set_bits }
 import ./store { Coded, Store, loose_item }
+import ./transfers { Transfers }
 import ./winners { Winners, are_heirs }
 
 // An item's *winner* is the position of the rule that it matches. The position after the last rule
