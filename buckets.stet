@@ -340,13 +340,11 @@ fn Sorter.put_item(edit self, take key: K, take fields: Fields) -> Outcome<K> {
   if not @keys.add(key) {
     slot = @keys.position(key) else panic("the key is in use")
     recheck = @sieve.replace(slot, fields)
-    proof @keeps_other_keys(before, given, slot)
     proof before.sieve.skips_unmentioned(slot, @sieve.items()[slot], recheck)
     return @recheck_outcome(key, recheck)
   }
 
   recheck = @sieve.push(fields)
-  proof @keeps_other_keys(before, given, before.keys.size)
   outcome(key, none, @sieve.bucket_at(recheck.to), recheck.rules_evaluated)
 }
 
@@ -363,7 +361,6 @@ inline fn Sorter.set_field(edit self, take key: K, name: Str, take value: Value)
   field = @sieve.field(name, value)
   slot = @slot_of(key)
   recheck = @sieve.set_field(slot, field, name, value)
-  proof @keeps_other_keys(before, key, slot)
   proof before.sieve.skips_unmentioned(slot, @sieve.items()[slot], recheck)
   @recheck_outcome(key, recheck)
 }
@@ -380,7 +377,6 @@ fn Sorter.clear_field(edit self, take key: K, name: Str) -> Outcome<K> fails Ref
   field = @sieve.field(name, none)
   slot = @slot_of(key)
   recheck = @sieve.clear_field(slot, field, name)
-  proof @keeps_other_keys(before, key, slot)
   proof before.sieve.skips_unmentioned(slot, @sieve.items()[slot], recheck)
   @recheck_outcome(key, recheck)
 }
@@ -393,17 +389,10 @@ fn Sorter.remove_item(edit self, take key: K) -> Outcome<K> fails Refusal {
     @has_edited(old self, key, result) and @item_of(key) is none
   }
 
-  spec (before, given) = (self, key)
   slot = @slot_of(key)
   @keys.swap_remove(key)
   removed = outcome(key, @sieve.bucket_of(slot), none)
   @sieve.swap_remove(slot)
-  prove every other: K {
-    other == given or identical(@item_of(other), before.item_of(other))
-  } by {
-    prove @keys.position(other)
-      == if before.keys.position(other) == @keys.size { slot } else { before.keys.position(other) }
-  }
 
   removed
 }
@@ -412,11 +401,9 @@ fn Sorter.pin(edit self, take key: K, take bucket: Text) -> Outcome<K> fails Ref
   claim succeeds == (old self).keys.has(key)
   claim if fails { identical(self, old self) } else { @has_set_pin(old self, key, bucket, result) }
 
-  spec (before, given) = (self, key)
   slot = @slot_of(key)
   pinned = outcome(key, @sieve.bucket_of(slot), bucket)
   @sieve.pin(slot, bucket)
-  proof @keeps_other_keys(before, given, slot)
   pinned
 }
 
@@ -424,11 +411,9 @@ fn Sorter.unpin(edit self, take key: K) -> Outcome<K> fails Refusal {
   claim succeeds == (old self).keys.has(key)
   claim if fails { identical(self, old self) } else { @has_set_pin(old self, key, none, result) }
 
-  spec before = self
   slot = @slot_of(key)
   proof @sieve.same_fields_cost_nothing(slot)
   unpinned = @sieve.unpin(slot)
-  proof @keeps_other_keys(before, key, slot)
   (bucket, recheck) = unpinned else return unchanged()
   outcome(key, bucket, @sieve.bucket_at(recheck.to), recheck.rules_evaluated)
 }

@@ -11,15 +11,6 @@ spec fn Sorter.keeps_others(self, before: Sorter<K>, key: K) -> Bool {
     }
 }
 
-proof fn Sorter.keeps_other_keys(self, before: Sorter<K>, key: K, slot: Size) {
-  require @sieve.keeps_other_items(before.sieve, slot), @keys.position(key) == slot
-  require every other: K {
-    other == key or @keys.position(other) == before.keys.position(other)
-  }
-
-  claim @keeps_others(before, key)
-}
-
 // Whether these are the moves of an edit of one item.
 spec fn are_moves_of<K: Key>(moves: [Move<K>], key: K, from: Str?, to: Str?) -> Bool {
   if from == to { return moves.is_empty() }

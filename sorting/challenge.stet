@@ -97,25 +97,17 @@ internal fn Challenge.run(
     }
   }
 
-  proof unfold @is_for(rule, store)
   var failures = List<List<u16>>()
   for done, trial in @trials {
     invariant is_ascending(offsets) and failures.size == done
+
+    // The items that are left have passed every test so far.
     invariant every offset: Int {
       is_listed(offsets, offset)
         == (is_listed(old offsets, offset)
           and passes_first(rule, done, store.items[start + offset]))
     }
 
-    invariant every test in 0..done {
-      every offset: Int {
-        is_listed(failures[test], offset)
-          == (is_listed(old offsets, offset)
-            and fails_first(rule, test, store.items[start + offset]))
-      }
-    }
-
-    prove every offset in offsets { is_listed(old offsets, offset) }
     failures.push(trial.run(store, start, edit offsets))
   }
 
@@ -254,17 +246,9 @@ fn split_off_failing(edit offsets: List<u16>, answers: [u8]) -> List<u16> {
 
   var failed = List.filled(offsets.size, u16(0)), kept: Size = 0
   for at, given in answers {
-    invariant kept <= at and offsets.size == answers.size and failed.size == answers.size
-    invariant every later in at..offsets.size { offsets[later] == (old offsets)[later] }
-    invariant is_ascending(offsets[..kept])
-    invariant every offset: Int {
-      is_listed(offsets[..kept], offset) == has_answer(old offsets, answers, at, offset, passing)
-    }
-
-    invariant every offset: Int {
-      is_listed(failed[..at - kept], offset)
-        == has_answer(old offsets, answers, at, offset, failing)
-    }
+    // The kept offsets are written only over those that have been read.
+    invariant kept <= at
+      and every later in at..offsets.size { offsets[later] == (old offsets)[later] }
 
     spec (passed_so_far, failed_so_far) = (offsets[..kept], failed[..at - kept])
     offset = offsets[at]
@@ -272,9 +256,6 @@ fn split_off_failing(edit offsets: List<u16>, answers: [u8]) -> List<u16> {
     offsets[kept] = offset
     failed[at - kept] = offset
     kept += given
-    prove offsets[..kept] == if given == passing { passed_so_far + [offset] } else { passed_so_far }
-    prove failed[..at + 1 - kept]
-      == if given == passing { failed_so_far } else { failed_so_far + [offset] }
   }
 
   failed.truncate(offsets.size - kept)

@@ -58,7 +58,6 @@ inline fn Evidence.index(self, slot: Size, word: Size) -> Int {
   proved require slot < @room and word < @stride
   claim result == place(@stride, slot, word) and 0 <= result < @words.size
 
-  proof place_grows(@stride, slot, word, @room - 1)
   (slot / tile_size * @stride + word) * tile_size + slot % tile_size
 }
 
@@ -69,14 +68,8 @@ internal fn Evidence.open(edit self, slot: Size) {
 
   if slot < @room { return }
 
-  proof next_place(@stride, slot)
   @words.grow_to((slot / tile_size + 1) * @stride * tile_size - tile_size + slot % tile_size + 1, 0)
   @room += 1
-  prove every other in 0..slot { @row(other) == (old self).row(other) } by {
-    prove every word in 0..@stride { 0 <= place(@stride, other, word) < old @words.size } by {
-      place_grows(@stride, other, word, slot - 1)
-    }
-  }
 }
 
 internal inline fn Evidence.prefetch(self, slot: Size) {
@@ -95,7 +88,6 @@ internal fn Evidence.read(self, slot: Size, span: Span, edit row: [u64]) {
   }
 
   start = @index(slot, 0)
-  proof place_grows(@stride, slot, @stride - 1, @room - 1)
   for word in 0..span.end_word() {
     invariant every at, bits in row {
       bits == if at < word { @row(slot)[at] } else { 0 }
@@ -115,9 +107,7 @@ internal fn Evidence.write(edit self, slot: Size, row: [u64]) {
   claim every bit in 0..64 * row.size { is_set(@row(slot), bit) == is_set(row, bit) }
 
   start = @index(slot, 0)
-  proof place_grows(@stride, slot, @stride - 1, @room - 1)
   write_row(edit @words, start, row)
-  proof @writing_keeps_rows(old self, slot, row)
 }
 
 // Writes a row's words a column apart.
@@ -125,11 +115,7 @@ inline fn write_row(edit words: [u64], start: Int, row: [u64]) {
   proved require start >= 0 and start + (row.size - 1) * tile_size < words.size
   claim has_written(old words, words, start, row, row.size)
 
-  for word, bits in row {
-    invariant has_written(old words, words, start, row, word)
-
-    words[start + word * tile_size] = bits
-  }
+  for word, bits in row { words[start + word * tile_size] = bits }
 }
 
 // One word of each row of a tile.
@@ -139,10 +125,6 @@ internal fn Evidence.column(self, tile: Size, word: Size, count: Size) -> [u64] 
   claim every offset, bits in result { bits == @row(tile * tile_size + offset)[word] }
 
   start = @index(tile * tile_size, word)
-  proof place_grows(@stride, tile * tile_size + count - 1, word, @room - 1)
-  prove every offset in 0..count {
-    place(@stride, tile * tile_size + offset, word) == start + offset
-  }
 
   @words[start..start + count]
 }
@@ -152,14 +134,10 @@ internal fn Evidence.copy_row(edit self, from: Size, to: Size) {
   claim @keeps_other_rows(old self, to) and @row(to) == (old self).row(from)
 
   (source, target) = (@index(from, 0), @index(to, 0))
-  proof place_grows(@stride, from, @stride - 1, @room - 1)
-  proof place_grows(@stride, to, @stride - 1, @room - 1)
   spec row = @row(from)
-  prove every word in 0..@stride { row[word] == @words[source + word * tile_size] }
   for word in 0..@stride {
     invariant has_written(old @words, @words, target, row, word)
 
-    proof rows_are_apart(@stride, to, from, word)
     @words[target + word * tile_size] = @words[source + word * tile_size]
   }
 
@@ -189,7 +167,6 @@ internal fn Evidence.fit(edit self, width: Width) {
   prove every slot in 0..@room {
     every word in 0..min(stride, old @stride) { @row(slot)[word] == (old self).row(slot)[word] }
   } by {
-    place_grows(old @stride, slot, word, @room - 1)
     prove has_tile(
       old @words,
       @words,
@@ -197,7 +174,6 @@ internal fn Evidence.fit(edit self, width: Width) {
       old @stride * tile_size,
       stride * tile_size,
     )
-    moved_tile_has_word(old @words, @words, old @stride, stride, slot, word)
   }
 }
 
@@ -209,21 +185,10 @@ fn widen(edit words: List<u64>, tile_count: Size, old_size: Size, new_size: Size
   words.grow_to(tile_count.checked_mul(new_size) else panic("the evidence fits in memory"), 0)
   spec grown = words
   for tile in reverse 0..tile_count {
-    invariant words.size == grown.size
+    // Going from the last tile down, none is overwritten before it has moved.
     invariant every at in 0..tile * old_size { words[at] == grown[at] }
-    invariant every done in tile..tile_count {
-      has_tile(old words, words, done, old_size, new_size)
-    }
 
-    spec before = words
     words.copy_items(tile * old_size, tile * new_size, old_size)
-    prove has_tile(old words, words, tile, old_size, new_size)
-    prove every done in tile + 1..tile_count {
-      has_tile(old words, words, done, old_size, new_size)
-    } by {
-      prove has_tile(old words, before, done, old_size, new_size)
-      prove done * new_size >= tile * new_size + new_size
-    }
   }
 }
 
@@ -233,26 +198,14 @@ fn narrow(edit words: List<u64>, tile_count: Size, old_size: Size, new_size: Siz
   claim every tile in 0..tile_count { has_tile(old words, words, tile, old_size, new_size) }
 
   for tile in 0..tile_count {
-    invariant words.size == old words.size
+    // Going from the first tile up, none is overwritten before it has moved.
     invariant every at in tile * new_size..words.size { words[at] == (old words)[at] }
-    invariant every done in 0..tile { has_tile(old words, words, done, old_size, new_size) }
 
-    spec before = words
     words.copy_items(tile * old_size, tile * new_size, new_size)
-    prove has_tile(old words, words, tile, old_size, new_size)
-    prove every done in 0..tile { has_tile(old words, words, done, old_size, new_size) } by {
-      prove has_tile(old words, before, done, old_size, new_size)
-      prove done * new_size + new_size <= tile * new_size
-    }
   }
 
-  spec moved = words
   words.truncate(tile_count * new_size)
   words.shrink_to_fit()
-  prove every tile in 0..tile_count { has_tile(old words, words, tile, old_size, new_size) } by {
-    prove has_tile(old words, moved, tile, old_size, new_size)
-    prove tile * new_size + new_size <= tile_count * new_size
-  }
 }
 
 // What an edit of the rules does to all of the tiles.
@@ -346,25 +299,12 @@ fn Evidence.rewrite(edit self, rewrite: Rewrite, plans: [TilePlan], count: Size)
     rewrite.makes(plans[slot / tile_size], slot, (old self).row(slot), @row(slot))
   }
 
-  prove every tile in 0..plans.size { is_whole(@words, @stride, tile, count_in(tile, count)) } by {
-    tile_is_whole(@words, @stride, @room, tile, count_in(tile, count))
-  }
-
   rewrite_tiles(edit @words, @stride, rewrite, plans, count)
   prove every slot in 0..count {
     rewrite.makes(plans[slot / tile_size], slot, (old self).row(slot), @row(slot))
   } by {
     tile = slot / tile_size
-    prove is_whole(old @words, @stride, tile, count_in(tile, count))
-    (old self).row_is_in_tile(slot, count_in(tile, count))
     @row_is_in_tile(slot, count_in(tile, count))
-    prove rewrite.makes_tile(
-      plans[tile],
-      tile,
-      count_in(tile, count),
-      tile_of(old @words, @stride, tile),
-      tile_of(@words, @stride, tile),
-    )
   }
 }
 
@@ -414,8 +354,6 @@ fn rewrite_tiles(
       }
     }
 
-    spec before = words
-    prove is_whole(old words, stride, tile, count_in(tile, count))
     rewrite_tile(
       edit words.chunk_up_to(tile, size),
       tile,
@@ -423,7 +361,6 @@ fn rewrite_tiles(
       rewrite,
       plans[tile],
     )
-    proof other_tiles_are_kept(before, words, stride, tile)
   })
 }
 
@@ -444,12 +381,6 @@ fn rewrite_tile(edit tile: [u64], number: Size, count: Size, rewrite: Rewrite, p
   prove every offset in 0..count {
     rewrite.makes(plan, number * tile_size + offset, row_in(old tile, offset), row_in(tile, offset))
   } by {
-    unfold rewrite.makes(
-      plan,
-      number * tile_size + offset,
-      row_in(old tile, offset),
-      row_in(tile, offset),
-    )
     row_has_marks(tile, offset)
   }
 }
@@ -503,24 +434,11 @@ fn rebuild(tile: [u64], count: Size, transfers: Transfers, used: Span, word: Siz
   proved require has_columns(tile, count, max(transfers.old_width, transfers.columns.size))
   claim is_rebuilt(result, tile, count, transfers, used, word)
 
-  if transfers.keeps_in_place(word, used.bits_in(word)) {
-    prove every offset in 0..count {
-      every bit in 64 * word..min(64 * word + 64, used.to) {
-        marks(tile, offset, bit) == transfers.brings(row_in(tile, offset), bit)
-      }
-    } by {
-      row_has_marks(tile, offset)
-      prove transfers.carries(bit, bit)
-      unfold transfers.brings(row_in(tile, offset), bit)
-    }
-
-    return none
-  }
+  if transfers.keeps_in_place(word, used.bits_in(word)) { return none }
 
   var column = List.filled(count, u64(0))
   spec listed = transfers.columns[word]
   for done, transfer in transfers.columns[word] {
-    invariant column.size == count
     invariant every offset in 0..count {
       every k in 0..64 {
         has_bit(column[offset], k) == sets(listed, done, row_in(tile, offset), k)
@@ -528,9 +446,6 @@ fn rebuild(tile: [u64], count: Size, transfers: Transfers, used: Span, word: Siz
     }
 
     start = transfer.from_word * tile_size
-    prove every offset in 0..count {
-      row_in(tile, offset).get(transfer.from_word) == tile[start + offset]
-    }
 
     transfer_column(tile[start..start + count], transfer, edit column)
   }
@@ -584,9 +499,6 @@ fn write_failures(edit tile: [u64], count: Size, failures: [List<u16>], span: Sp
     }
 
     write_failure(edit tile, count, offsets, span, span.from + done)
-    prove every offset in offsets {
-      every test in 0..failures.size { fails_test(failures, test, offset) == (test == done) }
-    }
   }
 }
 
@@ -597,22 +509,9 @@ fn write_failure(edit tile: [u64], count: Size, offsets: [u16], span: Span, fail
   claim has_failure(old tile, tile, count, offsets, span, failed, span.end_word())
 
   for word in span.first_word()..span.end_word() {
-    invariant has_failure(old tile, tile, count, offsets, span, failed, word)
-
     others = ~span.bits_in(word)
     failure = if word == failed / 64 { u64(1) << (failed % 64) } else { 0 }
-    spec before = tile
     write_bits(edit tile[word * tile_size..word * tile_size + count], offsets, others, failure)
-    prove every offset in 0..count {
-      every other in 0..tile.size {
-        tile.get(other * tile_size + offset)
-          == if other == word and is_listed(offsets, offset) {
-            (before[word * tile_size + offset] & others) | failure
-          } else {
-            before.get(other * tile_size + offset)
-          }
-      }
-    }
 
     prove every k in 0..64 { has_bit(failure, k) == (64 * word + k == failed) }
   }
@@ -624,18 +523,7 @@ inline fn write_bits(edit words: [u64], offsets: [u16], kept: u64, added: u64) {
     word == if is_listed(offsets, at) { ((old words)[at] & kept) | added } else { (old words)[at] }
   }
 
-  for done, offset in offsets {
-    invariant every at, word in words {
-      word
-        == if is_listed(offsets[..done], at) {
-          ((old words)[at] & kept) | added
-        } else {
-          (old words)[at]
-        }
-    }
-
-    words[offset] = (words[offset] & kept) | added
-  }
+  for offset in offsets { words[offset] = (words[offset] & kept) | added }
 }
 
 // Replaces the rows of the rerouted items.
@@ -649,11 +537,7 @@ fn write_rows(edit tile: [u64], number: Size, count: Size, plan: TilePlan, width
     invariant has_rows(old tile, tile, start, count, plan, width, at)
 
     offset = shift.slot - number * tile_size
-    prove at * width + width <= plan.rows.size
     row = plan.rows[at * width..at * width + width]
-    prove row == row_among(plan.rows, at, width)
-    spec before = tile
     write_row(edit tile, offset, row)
-    proof writing_keeps_marks(before, tile, offset, row)
   }
 }

@@ -72,16 +72,6 @@ internal fn Layout.new(rules: [Rule]) -> Layout {
         == (0 <= bit < first_bits[position] and first_bits[rules_by_bit[bit]] == bit)
     }
 
-    invariant every bit: Int {
-      is_set(ends, bit)
-        == (0 <= bit < first_bits[position] and first_bits[rules_by_bit[bit] + 1] == bit + 1)
-    }
-
-    prove rules_by_bit[first_bits[position]] == position
-    prove every bit in first_bits[position]..first_bits[position + 1] {
-      rules_by_bit[bit] == position
-    }
-
     set_bit(edit starts, first_bits[position])
     set_bit(edit ends, first_bits[position + 1] - 1)
   }
@@ -160,8 +150,6 @@ inline fn runs_on(starts: [u64], row: [u64], word: Size) -> Bool {
   claim result == is_set_before_start(starts, row, 64 * word)
 
   for next in word..starts.size {
-    invariant every bit in 64 * word..64 * next { not is_set(row, bit) and not is_set(starts, bit) }
-
     found = row[next] & (starts[next] -% 1) & ~starts[next]
     proof word_runs_on(starts, row, word, next)
     if found != 0 { return true }
@@ -183,9 +171,10 @@ inline fn smear(marked: u64, starts: u64, reach: Int) -> u64 {
   }
 
   var smeared = marked, movable = ~starts, distance = 1
-  proof smear_begins(marked, starts)
   while distance < reach {
     invariant distance is 1 | 2 | 4 | 8 | 16 | 32 | 64
+
+    // Each round doubles how far a mark has spread within its rule.
     invariant has_smeared(marked, starts, smeared, movable, distance)
 
     proof smear_doubles(marked, starts, smeared, movable, distance)

@@ -67,8 +67,6 @@ fn heirs_of(before: [Rule], after: [Rule], namesakes: [Size?]) -> List<Size?> {
 
   var heirs = List<Size?>.filled(before.size, none)
   for position, rule in after {
-    invariant heirs.size == before.size and have_heirs(heirs, namesakes, before, after, position)
-
     if namesakes[position] is some(namesake) and has_all(before[namesake], rule) {
       heirs[namesake] = position
     }
@@ -92,14 +90,9 @@ fn transfers_of(
   claim are_transfers(result, namesakes, from, to, after.size)
 
   var transfers = Transfers.new(from.width(), to.width())
-  proof no_transfers_yet(transfers, namesakes, from, to)
   for position, rule in after {
-    invariant are_transfers(transfers, namesakes, from, to, position)
-
     spec earlier = transfers
     if namesakes[position] is some(namesake) {
-      proof from.has_tests_of(namesake)
-      proof to.has_tests_of(position)
       (source, target) = (from.span_of(namesake).from, to.span_of(position).from)
       add_tests(edit transfers, before[namesake].tests, rule.tests, source, target)
     }
@@ -124,8 +117,6 @@ fn add_tests(
 
   is_same = tests == old_tests
   for at, test in tests {
-    invariant adds_tests(old transfers, transfers, old_tests, tests, source, target, at)
-
     if is_same {
       transfers.add(source + at, target + at)
     } else if old_tests.find(test) is some(old_at) and tests.find(test) == at {

@@ -40,7 +40,6 @@ internal fn keys_in<K: Key + Copy + Owned>(keys: Set<K>, rows: [[u64]]) -> List<
   for done, batch in take batches {
     invariant lists_keys(all, keys, rows, 0, done * batch_size)
 
-    proof lists_join(all, batch, keys, rows, done * batch_size, (done + 1) * batch_size)
     all.append(batch)
   }
 
@@ -69,21 +68,5 @@ fn keys_in_batch<K: Key + Copy + Owned>(keys: Set<K>, rows: [[u64]], batch: Size
     if keys.key_at(slots[at - 1]) == keys.key_at(slots[at]) { panic("each slot has its own key") }
   }
 
-  listed = slots.map(slot => copy keys.key_at(slot))
-  prove every at, slot in slots { keys.position(listed[at]) == slot }
-  listed
-}
-
-proof fn lists_join<K: Key>(
-  first: [K],
-  second: [K],
-  keys: Set<K>,
-  rows: [[u64]],
-  middle: Int,
-  end: Int,
-) {
-  require lists_keys(first, keys, rows, 0, middle),
-    lists_keys(second, keys, rows, middle, end),
-    0 <= middle <= end
-  claim lists_keys(first + second, keys, rows, 0, end)
+  slots.map(slot => copy keys.key_at(slot))
 }

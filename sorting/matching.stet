@@ -138,6 +138,4 @@ pub spec fn tried_count(rules: [Rule], fields: Fields) -> Int {
 pub proof fn same_values_match_alike(rules: [Rule], a: Fields, b: Fields) {
   require have_same_values(a, b)
   claim first_match(rules, a) == first_match(rules, b)
-
-  prove every rule in rules { rule.matches(a) == rule.matches(b) }
 }

@@ -147,7 +147,6 @@ inline fn Needles.add_filtered(self, text: [u8], edit met: Mask) -> Bool {
   var comparisons_left = 2 * @texts.size + block_size
   var start: Size = 0
   while start + gram_size <= text.size {
-    invariant comparisons_left >= 0 and @adds_only_found(text, old met, met)
     invariant every place in 0..start { @has_searched(text, place, met) }
 
     (block, found) = next_places(@filter, text, start)
@@ -183,14 +182,10 @@ inline fn Needles.add_at(self, text: [u8], place: Size, edit met: Mask) -> Size 
   bytes = text.load_le32(place)
   chain = @chains[chain_of(bytes, @chains.size)]
   var compared: Size = 0
-  for done, gram in chain {
-    invariant compared <= done and @adds_only_found(text, old met, met)
-    invariant every earlier in 0..done { @has_compared(text, place, chain[earlier], met) }
-
+  for gram in chain {
     if gram.bytes != bytes or gram.offset > place { continue }
     proof appears_at_starts_with(text, @texts[gram.needle], place - gram.offset)
     if text[place - gram.offset..].starts_with(@texts[gram.needle]) {
-      prove occurs_in(@texts[gram.needle], text)
       add_mask(edit met, @masks[gram.needle])
     }
 
@@ -206,13 +201,6 @@ fn Needles.add_plainly(self, text: [u8], edit met: Mask) {
   }
 
   for needle, part in @texts {
-    invariant every bit in 0..mask_size {
-      is_set(met, bit)
-        == (is_set(old met, bit) or any earlier in 0..needle {
-          occurs_in(@texts[earlier], text) and is_set(@masks[earlier], bit)
-        })
-    }
-
     if text.contains(part) { add_mask(edit met, @masks[needle]) }
   }
 }
@@ -239,7 +227,7 @@ simd fn next_places(filter: Filter, text: [u8], start: Size) -> (Size, u64) {
   var block = start
   last = text.size - block_reach
   while block < last {
-    invariant start <= block < last + block_size
+    // No place that's been skipped could get through the filter.
     invariant every place in start..block { not admits(filter, text, place) }
 
     places = places_in(filter, text, block)
@@ -261,8 +249,6 @@ inline fn places_in(filter: Filter, text: [u8], block: Size) -> u64 {
   (first, second, third, fourth) = (filter[0], filter[1], filter[2], filter[3])
   var groups = [u8(0); block_size]
   for at in 0..block_size {
-    invariant every k in 0..at { (groups[k] != 0) == admits(filter, text, block + k) }
-
     groups[at] = first[pair_hash(bytes[at], bytes[at + 1])]
       & second[pair_hash(bytes[at + 1], bytes[at + 2])]
       & third[pair_hash(bytes[at + 2], bytes[at + 3])]

@@ -138,12 +138,10 @@ fn Lookups.new(placed: [PlacedTest]) -> Lookups {
 
   spec tests = tests_of(placed)
   var lookups = Lookups {}
-  proof lookups.skip_gap(placed, 0)
   for done, each in placed {
     invariant lookups.agree_with(tests, next_bit(placed, done))
 
     lookups.add(each.bit, each.test, proof_only(tests))
-    proof lookups.skip_gap(placed, done + 1)
   }
 
   lookups
@@ -187,16 +185,7 @@ fn file_under_each(edit table: Map<Value, Mask>, values: [Value], bit: Size) {
     }
   }
 
-  for done, each in values {
-    invariant every value: Value {
-      every at in 0..mask_size {
-        leads_to(table, value, at)
-          == (values[..done].has(value) and at == bit or leads_to(old table, value, at))
-      }
-    }
-
-    file_under(edit table, each, bit)
-  }
+  for each in values { file_under(edit table, each, bit) }
 }
 
 fn Affixes.add(edit self, affix: Text, bit: Size) {
@@ -218,7 +207,6 @@ fn parts_of(placed: [PlacedTest]) -> Needles {
 
   spec tests = tests_of(placed)
   var parts = Map<Text, Mask>()
-  proof gap_is_empty(placed, 0)
   for done, each in placed {
     invariant every part: Text {
       every bit in 0..mask_size {
@@ -228,7 +216,6 @@ fn parts_of(placed: [PlacedTest]) -> Needles {
     }
 
     if each.test.condition is :contains(part) { file_under(edit parts, part, each.bit) }
-    proof gap_is_empty(placed, done + 1)
   }
 
   needles = Needles.new(parts.keys(), parts.values())
@@ -248,7 +235,6 @@ fn Bounds.new(placed: [PlacedTest]) -> Bounds {
 
   spec tests = tests_of(placed)
   var lowest = no_tests, steps = List<(Int, Size)>()
-  proof gap_is_empty(placed, 0)
   for done, each in placed {
     invariant are_steps(steps, tests, next_bit(placed, done))
     invariant every bit in 0..mask_size {
@@ -257,7 +243,6 @@ fn Bounds.new(placed: [PlacedTest]) -> Bounds {
 
     if each.test.condition is :at_most(_) { set_bit(edit lowest, each.bit) }
     if step_of(each.test.condition) is some(step) { steps.push((step, each.bit)) }
-    proof gap_is_empty(placed, done + 1)
   }
 
   spec unsorted = steps
@@ -285,11 +270,7 @@ fn step_masks(lowest: Mask, steps: [(Int, Size)]) -> List<Mask> {
   for done, (_, bit) in steps {
     invariant are_step_masks(masks, lowest, steps, done) and mask == masks[done]
 
-    spec before = mask
     mask[bit / 64] ^= u64(1) << (bit % 64)
-    prove every other in 0..mask_size {
-      is_set(mask, other) == (is_set(before, other) != (other == bit))
-    }
 
     masks.push(mask)
   }
@@ -322,7 +303,6 @@ fn Tables.passed_by(self, found: read Value?) -> Mask {
     :tags(tags) => add_tags(@lookups.tags, tags, edit met)
   }
 
-  prove every bit in 0..mask_size { is_set(met, bit) == @finds(value, bit) }
   flip(edit met, @lookups.negated)
   met
 }
@@ -346,12 +326,7 @@ inline fn add_tags(table: Map<Text, Mask>, tags: [Text], edit met: Mask) {
     is_set(met, bit) == (is_set(old met, bit) or any tag in tags { leads_to(table, tag, bit) })
   }
 
-  for done, tag in tags {
-    invariant every bit in 0..mask_size {
-      is_set(met, bit)
-        == (is_set(old met, bit) or any at in 0..done { leads_to(table, tags[at], bit) })
-    }
-
+  for tag in tags {
     if table.get(tag) is some(mask) { add_mask(edit met, mask) }
   }
 }

@@ -65,13 +65,8 @@ fn add_reading(edit readings: List<Reading>, added: Size, width: ProofOnly<Size>
   }
 
   if readings.last()?.word != added / 64 { readings.push(Reading { word: added / 64, bits: 0 }) }
-  spec before = readings
-  prove every bit: Int { have_bit(before, bit) == have_bit(old readings, bit) }
   last = readings.size - 1
   readings[last].bits |= u64(1) << (added % 64)
-  prove every k in 0..64 {
-    has_bit(readings[last].bits, k) == (k == added % 64 or has_bit(before[last].bits, k))
-  }
 }
 
 // The number of a field among those that the rules test, if it's one of them.
@@ -96,17 +91,4 @@ internal proof fn Readers.know_field(self, layout: Layout, name: Text) {
   } else {
     every bit: Int { not layout.reads(bit, name) }
   }
-
-  unfold @agree_with(layout)
-}
-
-internal proof fn Readers.know_tests(self, layout: Layout, field: Size) {
-  require @agree_with(layout), @has_field(field)
-  claim are_within(@of(field), layout.width())
-  claim every bit: Int {
-    have_bit(@of(field), bit) == layout.reads(bit, @name_at(field))
-  }
-
-  unfold @agree_with(layout)
-  prove @readings.get(@readings.key_at(field)) == @readings.value_at(field)
 }

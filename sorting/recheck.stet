@@ -76,13 +76,7 @@ proof fn FieldEdit.keeps_winner(self) {
     if @layout.is_in_rule(bit, @winner) { @layout.passes(bit, @before) }
   }
 
-  unfold @layout.explains(@row, @winner, @before)
-  @keeps_answers()
-  if @winner < @layout.rules.size {
-    @layout.has_tests_of(@winner)
-    @layout.matches_by_bits(@winner, @before)
-    @layout.matches_by_bits(@winner, @after)
-  }
+  if @winner < @layout.rules.size { @layout.has_tests_of(@winner) }
 }
 
 internal proof fn FieldEdit.leaves_the_truth(self, route: Route) {
@@ -113,20 +107,10 @@ internal proof fn FieldEdit.leaves_all(self) {
   claim @layout.explains(@row, @winner, @after) and @cost() == 0
 
   unfold @layout.explains(@row, @winner, @before)
-  @keeps_answers()
   @keeps_winner()
-  @layout.owns_in_order(@winner)
-  unfold @layout.explains(@row, @winner, @after)
-  prove @layout.explains(@row, @winner, @after)
-  @layout.explains_first_match(@row, @winner, @after)
   prove every position in 0..tried_count(@layout.rules, @after) { @settles(position) } by {
-    if position < @winner {
-      @layout.has_tests_of(position)
-      prove not @layout.is_blank(@row, position)
-    }
+    if position < @winner { prove not @layout.is_blank(@row, position) }
   }
-
-  unfold @cost()
 }
 
 // The order of an item's fields makes no difference.
@@ -137,15 +121,11 @@ internal proof fn FieldEdit.costs_the_same(self, other: Fields) {
   claim alike.cost() == @cost()
 
   same_values_match_alike(@layout.rules, @after, other)
-  prove every bit: Int { alike.changes(bit) == @changes(bit) }
-  prove alike.unsettles_winner() == @unsettles_winner()
   count_same(
     range_list(0, tried_count(@layout.rules, @after)),
     position => not alike.settles(position),
     position => not @settles(position),
   )
-  unfold @cost()
-  unfold alike.cost()
 }
 
 // With no evidence, each rule that's reached is evaluated.
@@ -158,6 +138,4 @@ internal proof fn blank_route_is_true(layout: Layout, route: Route, fields: Fiel
   claim route.is_true_of(layout, fields)
   claim route.gaps_up_to(layout, first_match(layout.rules, fields))
     == tried_count(layout.rules, fields)
-
-  prove every position in 0..layout.rules.size { layout.is_blank(route.failed, position) }
 }

@@ -38,7 +38,6 @@ pub fn Sieve.plan_revision(self, take rules: List<Rule>) -> Revision {
   survey = @survey(next)
   tiles =
     parallel.filled_by(@items().size.ceil_div(tile_size), tile => @plan_tile(next, survey, tile))
-  prove @are_planned(next, survey.span, tiles)
   Revision {
     challenger: survey.span,
     shifts: @all_shifts(proof_only(next), survey.span, tiles),
@@ -52,9 +51,7 @@ fn Sieve.successor(self, take rules: List<Rule>) -> Successor {
   proved require @is_sound() and has_unique_names(@rules) and has_unique_names(rules)
   claim result.rules == rules and @precedes(result)
 
-  proof unfold @is_sound()
   var router = Router.new(rules)
-  proof router.blank_agrees(@store)
   router.learn(@store)
   Successor {
     lineage: Lineage.new(@rules, rules, @router.layout, router.layout),
@@ -74,7 +71,6 @@ fn Sieve.plan_tile(self, next: Successor, survey: Survey, tile: Size) -> TilePla
   end = min(start + tile_size, @items().size)
   met = @challenge(next, survey, tile, end - start)
   routed = @reroute_unsettled(next, survey, start, end)
-  proof @captures_truly(next, survey, start, end - start, met)
   spec (challenged, rerouted) = (met, routed)
   planned = TilePlan {
     shifts: merged(met.captured, routed.shifts, start, end),
@@ -104,7 +100,6 @@ fn Sieve.challenge(self, next: Successor, survey: Survey, tile: Size, count: Siz
   tried = offsets.size
   proof count_of_listed(offsets, start, count, slot => @is_challenged(next, survey, slot))
   prove every offset in offsets { is_listed(offsets, offset) }
-  proof unfold @is_sound()
   spec rule = next.rules[challenger.position]
   failures = challenger.challenge.run(proof_only(rule), @store, tile * tile_size, edit offsets)
   prove every offset in offsets { is_listed(given, offset) and offset < count }
@@ -210,11 +205,7 @@ fn merged(first: [Shift], second: [Shift], _start: Size, _end: Size) -> List<Shi
 
   var shifts = copy first
   shifts.extend(second)
-  spec joined = shifts
-  prove joined.all_distinct(shift => shift.slot) and is_union(joined, first, second)
   shifts.sort_by(shift => shift.slot)
-  proof permutation_distinct(shifts, joined, shift => shift.slot)
-  proof permutation_has_same_items(shifts, joined)
   shifts
 }
 
@@ -231,13 +222,6 @@ fn Sieve.all_shifts(
   for done, tile in tiles {
     invariant @are_shifts(next, shifts, 0, min(done * tile_size, @items().size))
 
-    proof @shifts_join(
-      next,
-      shifts,
-      tile.shifts,
-      done * tile_size,
-      min((done + 1) * tile_size, @items().size),
-    )
     shifts.extend(tile.shifts)
   }
 
@@ -252,7 +236,6 @@ fn Sieve.total_cost(self, next: ProofOnly<Successor>, _span: Span, tiles: [TileP
   for done, tile in tiles {
     invariant total == @cost_of_slots(0, min(done * tile_size, @items().size), next.rules)
 
-    proof range_list_join(0, done * tile_size, min((done + 1) * tile_size, @items().size))
     total =
       Size.of(total + tile.rules_evaluated) else panic("no edit lasts for so many evaluations")
   }
@@ -294,11 +277,8 @@ pub fn Sieve.moving(self, revision: Revision) -> List<Shift> {
     if @bucket_at(shift.from) != revision.bucket_at(shift.to, @fallback) { shifts.push(shift) }
   }
 
-  spec unsorted = shifts
   edited_end = end_of_edit(@rules, revision.rules())
   shifts.sort_by_int(shift => min(shift.to, edited_end))
-  proof permutation_distinct(shifts, unsorted, shift => shift.slot)
-  proof permutation_has_same_items(shifts, unsorted)
   shifts
 }
 
@@ -316,19 +296,17 @@ pub fn Sieve.revise(edit self, take revision: Revision) {
 
   spec (before, planned) = (self, revision)
   proof unfold @can_follow(revision)
-  proof unfold @is_sound()
   @evidence.revise(revision.next.rewrite(revision.challenger), revision.tiles, @items().size)
-  proof before.shifts_unsettle(revision.next, revision.shifts)
   @winners.revise(revision.shifts, revision.next.lineage.heirs, revision.next.rules.size + 1)
   Successor { rules, router, .. } = take revision.next
   @router = router
   @rules = rules
   prove @has_shape()
+
+  // Each item now has the winner and the evidence that were planned for it, which are true.
   prove every slot in 0..@items().size { @is_explained(slot) } by {
     @follows_plan(before, planned, slot)
   }
-
-  proof unfold @is_sound()
 }
 
 fn Successor.rewrite(self, challenger: Span) -> Rewrite {

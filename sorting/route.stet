@@ -61,14 +61,7 @@ internal fn Route.know_winner(edit self, layout: Layout, winner: Size) {
   if winner == layout.rule_count() { return }
 
   span = layout.span_of(winner)
-  for word in span.first_word()..span.end_word() {
-    invariant @passed.size == layout.width()
-    invariant every bit: Int {
-      is_set(@passed, bit) == (span.from <= bit < min(span.to, 64 * word))
-    }
-
-    @passed[word] = span.bits_in(word)
-  }
+  for word in span.first_word()..span.end_word() { @passed[word] = span.bits_in(word) }
 }
 
 // Forgets the verdicts that rest on a field, and returns whether there were any.
@@ -93,7 +86,6 @@ internal fn Route.forget(edit self, layout: Layout, readers: Readers, field: Siz
     == (was_winner_read
       or any bit in 0..64 * layout.width() { is_set(old @failed, bit) and layout.reads(bit, name) })
 
-  proof readers.know_tests(layout, field)
   had_failures = clear(edit @failed, readers.of(field))
   had_passes = clear(edit @passed, readers.of(field))
   if had_passes { @winner = layout.rule_count() }
@@ -124,7 +116,6 @@ inline fn clear(edit row: [u64], readings: [Reading]) -> Bool {
     row[reading.word] &= ~reading.bits
     spec lowest = 64 * reading.word + found.trailing_zeros()
     prove found == 0 or is_set(before, lowest) and not is_set(row, lowest)
-    prove found != 0 or row == before
   }
 
   cleared != 0
@@ -141,14 +132,7 @@ internal fn Route.failed_tests(self, layout: Layout, fields: ProofOnly<Fields>) 
   var tests = set_bits(@failed, layout.span_before(@winner))
   spec bits = tests
   proof bits_follow_rules(layout, @failed, @winner, fields, bits)
-  for position in 0..tests.size {
-    invariant tests.size == bits.size
-    invariant every at, test in tests {
-      test == bits[at] - if at < position { layout.start(at) } else { 0 }
-    }
-
-    tests[position] -= layout.span_of(position).from
-  }
+  for position in 0..tests.size { tests[position] -= layout.span_of(position).from }
 
   tests
 }
@@ -162,29 +146,23 @@ proof fn bits_follow_rules(layout: Layout, row: [u64], winner: Int, fields: Fiel
   claim every position, bit in bits {
     position < winner and 0 <= bit - layout.start(position) < layout.rules[position].tests.size
   } by {
-    layout.has_tests_of(position)
     prove layout.owner(bit) == position and not layout.passes(bit, fields)
   }
 
   unfold layout.explains(row, winner, fields)
-  layout.owns_in_order(winner)
   owners = bits.map(bit => layout.owner(bit))
   prove every at, bit in bits {
     every earlier in 0..at { owners[earlier] < owners[at] }
   } by {
     layout.owns_in_order(layout.owner(bit))
-    prove is_set(row, bits[earlier]) and is_set(row, bit)
-    prove bits[earlier] < layout.start(layout.owner(bit))
   }
 
   prove every position in 0..winner { owners.has(position) } by {
-    layout.has_tests_of(position)
     prove not layout.is_blank(row, position)
     prove any bit in bits { layout.owner(bit) == position }
   }
 
   counts_up(owners, winner)
-  prove every position in 0..bits.size { owners[position] == position }
 }
 
 proof fn counts_up(numbers: [Int], end: Int) {
@@ -193,17 +171,5 @@ proof fn counts_up(numbers: [Int], end: Int) {
   decreases end
   claim numbers.size == end and every at, number in numbers { number == at }
 
-  if end > 0 {
-    prove numbers.has(end - 1)
-    prove numbers[numbers.size - 1] == end - 1
-    prove every number in 0..end - 1 { numbers[..numbers.size - 1].has(number) } by {
-      prove numbers.has(number)
-    }
-
-    counts_up(numbers[..numbers.size - 1], end - 1)
-  } else {
-    prove numbers.size == 0 by {
-      if numbers.size > 0 { prove numbers[0] >= 0 }
-    }
-  }
+  if end > 0 { counts_up(numbers[..numbers.size - 1], end - 1) }
 }

@@ -52,9 +52,6 @@ internal fn Router.new(rules: [Rule]) -> Router {
   var panels = List<Panel>()
   for number in 0..layout.width().ceil_div(mask_width) {
     invariant panels.size == number
-    invariant every at, panel in panels {
-      panel.tests.agree_with(layout, at * mask_size) and panel.is_blank()
-    }
 
     tests = PanelTests.new(layout, rules, number * mask_size)
     panels.push(Panel { columns: List.filled(tests.probes.size, none), tests, shortcuts: [] })
@@ -75,9 +72,6 @@ fn PanelTests.new(layout: Layout, rules: [Rule], first: Size) -> PanelTests {
   for bit in 0..min(layout.span_before(rules.size).to - first, mask_size) {
     invariant probes_by_bit.size == bit and are_grouped(groups, probes_by_bit, layout, first)
     invariant every field, at in positions { at < groups.size and groups[at].field == field }
-    invariant every other in 0..mask_size {
-      is_set(untested, other) == (other < bit and layout.test_at(first + other) is none)
-    }
 
     test = layout.test_in(rules, first + bit) else {
       set_bit(edit untested, bit)
@@ -94,9 +88,6 @@ fn PanelTests.new(layout: Layout, rules: [Rule], first: Size) -> PanelTests {
   var probes = List<Probe>()
   for done, group in groups {
     invariant probes.size == done
-    invariant every at, probe in probes {
-      probe.field == groups[at].field and are_placed(groups[at].placed, probe.tests)
-    }
 
     probes.push(Probe.new(group.field, group.placed))
   }
@@ -145,8 +136,6 @@ fn Panel.learn_columns(edit self, store: Store) {
   claim @agrees_with(store) and identical(@tests, old @tests)
 
   for at, probe in @tests.probes {
-    invariant @agrees_with(store)
-
     if @columns[at] is none and store.column_of(probe.field) is some(column) {
       @columns[at] = column
       @shortcuts.push(Shortcut { probe: at, column, tests: probe.answers_for(none).known })
@@ -158,11 +147,7 @@ fn Panel.learn_codes(edit self, store: Store) {
   proved require @agrees_with(store)
   claim @agrees_with(store) and identical(@tests, old @tests)
 
-  for at in 0..@shortcuts.size {
-    invariant @shortcuts.size == old @shortcuts.size and @agrees_with(store)
-
-    @shortcuts[at].learn_codes(@tests.probes, store)
-  }
+  for at in 0..@shortcuts.size { @shortcuts[at].learn_codes(@tests.probes, store) }
 }
 
 inline fn Shortcut.learn_codes(edit self, probes: [Probe], store: Store) {
@@ -189,7 +174,6 @@ internal fn Router.prefetch(self, item: Item) {
   proved require @can_read(item)
 
   panel = @panels.first() else return
-  prove panel.can_read(item)
   for shortcut in panel.shortcuts {
     cell = item.cell(shortcut.column)
     if code_of(cell) == uncommon
@@ -218,11 +202,10 @@ internal simd fn Router.complete(self, edit route: Route, item: Item) {
     first = number * mask_width
     if first >= ahead.end_word() { break }
 
-    prove panel.can_read(item)
     var answers = panel.shortcut_answers(item, proof_only(@layout), first)
     for word in first..min(first + mask_width, ahead.end_word()) {
+      // The route is what trying the rules one by one would have found, up to this word.
       invariant walk.has_got_to(route, carry, word)
-      invariant are_true(answers, @layout, 64 * first, item.fields)
 
       proof walk.knows_blanks(route, carry, word)
       blank = @layout.blank_rules(route.failed, word) & ahead.bits_in(word)
@@ -258,12 +241,12 @@ inline fn Panel.shortcut_answers(
 
   var answers = Answers { known: @tests.untested, passed: @tests.untested }
   for shortcut in @shortcuts {
-    invariant are_true(answers, layout, 64 * first, item.fields)
-
     code = code_of(item.cell(shortcut.column))
     if code != uncommon and code < shortcut.passed_by.size {
       add_mask(edit answers.passed, shortcut.passed_by[code])
       add_mask(edit answers.known, shortcut.tests)
+
+      // A shortcut holds its probe's answers, and those are the tests' own.
       proof @tests.probe_is_right(layout, 64 * first, shortcut.probe, item.fields)
     }
   }
@@ -301,21 +284,14 @@ inline fn Panel.settle(
     if unknown == 0 {
       proof answers_are_true_in_word(answers, layout, first, word, item.fields)
       prove are_passes(passed, layout, word, item.fields)
-      prove every k in 0..64 {
-        if has_bit(pass.failures, k) {
-          has_bit(answers.known[word - first], k) and not has_bit(passed, k)
-        }
-      }
 
       return pass
     }
 
     bit = (word - first) * 64 + unknown.trailing_zeros()
-    proof lowest_bit(unknown)
     proof carries_stay_in_rules(layout, word, passed, carries)
     prove 64 * first + bit < layout.bit_count()
     at = @tests.probes_by_bit[bit]
-    prove at < @tests.probes.size
     probe = @tests.probes[at]
     value = value_in(item.fields, item.cell(@columns[at]), probe.field)
     prove value == item.fields.get(probe.field)

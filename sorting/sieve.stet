@@ -50,7 +50,6 @@ pub fn Sieve.new(take fallback: Text, take rules: List<Rule>) -> Sieve {
 
   router = Router.new(rules)
   store = Store.new()
-  proof router.blank_agrees(store)
   winners = Winners.new(rules.size + 1)
   evidence = Evidence.new(router.layout.width())
   Sieve { fallback, rules, store, winners, evidence, pins: Pins.new(), router }
@@ -70,7 +69,6 @@ pub fn Sieve.pin_of(self, slot: Size) -> Str? {
   proved require @is_sound() and slot < @items().size
   claim result == @pin_at(slot)
 
-  proof @is_sound_at(slot)
   if @winner_of(slot) == @pinned() { @pins.bucket_of(slot) } else { none }
 }
 
@@ -105,7 +103,6 @@ pub fn Sieve.list_bucket<K: Key + Copy + Owned>(self, bucket: Str, keys: Set<K>)
 
   claim result.all_distinct(key => key)
 
-  proof unfold @is_sound()
   pinned = @pins.row_of(bucket)
   var rows: List<[u64]> = [pinned]
   for winner, members in @winners.won {
@@ -187,17 +184,6 @@ pub fn Sieve.failed_tests(self, slot: Size) -> List<Size> {
   tests = route.failed_tests(@router.layout, proof_only(fields))
   prove every position, test in tests { @remembers(slot, position, test) } by {
     @remembers_truly(slot, position, test)
-    @router.layout.has_tests_of(position)
-    @router.layout.owns_in_order(route.winner)
-  }
-
-  prove every position, test in tests {
-    not @rules[position].tests[test].is_passed_by(fields)
-      and every other in 0..@rules[position].tests.size {
-        other == test or not @remembers(slot, position, other)
-      }
-  } by {
-    @remembers_truly(slot, position, test)
   }
 
   tests
@@ -227,7 +213,6 @@ pub fn Sieve.fresh_route(self, fields: Fields) -> Route {
   claim result.winner == first_match(@rules, fields)
   claim result.rules_evaluated == tried_count(@rules, fields)
 
-  proof unfold @is_sound()
   var route = Route.blank(@router.layout)
   proof blank_route_is_true(@router.layout, route, fields)
   @complete_loosely(edit route, fields)
@@ -240,7 +225,6 @@ fn Sieve.complete_loosely(self, edit route: Route, fields: Fields) {
   claim route.winner == first_match(@rules, fields)
   claim route.rules_evaluated == (old route).gaps_up_to(@router.layout, route.winner)
 
-  proof @router.reads_loose_item(@store, fields)
   @router.complete(edit route, loose_item(fields))
   proof @router.layout.explains_first_match(route.failed, route.winner, fields)
 }
@@ -281,7 +265,6 @@ fn Sieve.changed_fields(self, before: Fields, after: Fields) -> List<Size> {
 
   var changed = List<Size>()
   for name, value in after {
-    invariant @are_among_changed(changed, before, after)
     invariant every other: Text {
       not after.has(other) or _rest.has(other) or @has_noted(changed, before, after, other)
     }
@@ -290,7 +273,6 @@ fn Sieve.changed_fields(self, before: Fields, after: Fields) -> List<Size> {
   }
 
   for name, _ in before {
-    invariant @are_among_changed(changed, before, after)
     invariant every other: Text {
       not after.has(other) and _rest.has(other) or @has_noted(changed, before, after, other)
     }
@@ -311,7 +293,6 @@ fn Sieve.note_change(self, edit changed: List<Size>, name: Text) {
     changed == old changed
   }
 
-  proof @router.readers.know_field(@router.layout, name)
   if @router.readers.position_of(name) is some(field) { changed.push(field) }
 }
 
@@ -343,13 +324,10 @@ pub fn Sieve.push(edit self, take fields: Fields) -> Recheck {
   claim are_alike(@items()[slot], fields) and @pin_at(slot) is none
   claim @is_fresh(@items()[slot], result)
 
-  proof unfold @is_sound()
   @evidence.open(@store.items.size)
   @store.push(fields)
   @winners.push()
   proof @router.still_agrees(old @store, @store)
-  prove @has_shape()
-  proof @others_stay_sound(old self, slot)
   @route_afresh(@store.items.size - 1)
 }
 
@@ -376,7 +354,6 @@ pub fn Sieve.field(self, name: Str, value: read Value?) -> Field {
   proved require @is_sound()
   claim @is_field(result, name, value)
 
-  proof unfold @is_sound()
   Field {
     tested: @router.readers.position_of(name),
     coded: if value is some(given) { @store.coded(name, given) } else { none },
@@ -408,7 +385,6 @@ pub fn Sieve.clear_field(edit self, slot: Size, field: Field, name: Str) -> Rech
   claim differ_in((old self).items()[slot], @items()[slot], name, none)
   claim if result is none { Probe.run never called }
 
-  proof @is_sound_at(slot)
   @prefetch_for(slot, field)
   is_changed = @store.clear(slot, name)
   proof @router.still_agrees(old @store, @store)
@@ -517,9 +493,10 @@ fn Sieve.reroute(edit self, slot: Size, take route: Route) -> Recheck {
   proof @router.layout.explains_alike(route.failed, @evidence.row(slot), route.winner, fields)
   from = @winner_of(slot)
   @winners.set(slot, route.winner)
+
+  // Only this item's winner and evidence have changed.
   prove @has_shape()
   proof @others_stay_sound(old self, slot)
-  proof unfold @is_sound()
   Recheck { from, to: route.winner, rules_evaluated: route.rules_evaluated }
 }
 
@@ -528,11 +505,8 @@ pub fn Sieve.pin(edit self, slot: Size, take bucket: Text) {
   claim @is_sound() and @keeps_other_items(old self, slot)
   claim identical(@items(), old @items()) and @pin_at(slot) == bucket
 
-  proof @is_sound_at(slot)
   @pins.add(slot, bucket)
   @winners.set(slot, @pinned())
-  proof @others_stay_sound(old self, slot)
-  proof unfold @is_sound()
 }
 
 // Returns the bucket that the item was pinned to, and its way down the rules.
@@ -543,10 +517,7 @@ pub fn Sieve.unpin(edit self, slot: Size) -> (Text, Recheck)? {
   claim result?.0 == (old self).pin_at(slot)
   claim if result is some((_, recheck)) { @is_fresh(@items()[slot], recheck) }
 
-  proof @is_sound_at(slot)
   removed = @pins.remove(slot)
-  proof @others_stay_sound(old self, slot)
-  proof unfold @is_sound()
   (try removed, @route_afresh(slot))
 }
 
@@ -571,9 +542,9 @@ pub fn Sieve.swap_remove(edit self, slot: Size) {
   @store.swap_remove(slot)
   proof @router.still_agrees(old @store, @store)
   prove @has_shape()
+
+  // Each item has the evidence that it had, though the last has it in another slot.
   prove every other in 0..last { @is_explained(other) } by {
     (old self).is_sound_at(if other == slot { last } else { other })
   }
-
-  proof unfold @is_sound()
 }

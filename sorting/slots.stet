@@ -34,9 +34,6 @@ internal inline fn Members.remove(edit self, slot: Size) {
   claim every other: Int { @has(other) == (other != slot and (old self).has(other)) }
 
   @words[slot / 64] &= ~(u64(1) << (slot % 64))
-  prove every other: Int {
-    is_set(@words, other) == (other != slot and is_set(old @words, other))
-  }
 
   proof one_more_bit(@words, old @words, slot)
   @count -= 1
@@ -84,15 +81,6 @@ internal fn set_bits(row: [u64], span: Span) -> List<Size> {
 
   var bits = List<Size>()
   for word in span.first_word()..min(span.end_word(), row.size) {
-    invariant is_ascending(bits)
-    invariant every bit in bits {
-      span.from <= bit < min(span.to, 64 * word) and is_set(row, bit)
-    }
-
-    invariant every bit in span.from..min(span.to, 64 * word) {
-      bits.has(bit) or not is_set(row, bit)
-    }
-
     push_bits(edit bits, row[word] & span.bits_in(word), word)
   }
 
@@ -118,14 +106,9 @@ internal simd fn slots_in_batch(rows: [[u64]], batch: Size) -> List<Size> {
 
   first = batch * batch_words
   var words = [u64(0); batch_words]
-  for done, row in rows {
-    invariant every bit in 0..batch_size {
-      is_set(words, bit) == any at in 0..done { is_set(rows[at], start + bit) }
-    }
-
+  for row in rows {
     if first >= row.size { continue }
     part = row[first..].first_items(batch_words)
-    prove every bit in 0..batch_size { is_set(part, bit) == is_set(row, start + bit) }
     add_words(edit words, part)
   }
 
@@ -136,11 +119,6 @@ internal simd fn slots_in_batch(rows: [[u64]], batch: Size) -> List<Size> {
   var slots = List<Size>()
   slots.reserve(words.sum(word => word.count_ones()))
   for at, word in words {
-    invariant is_ascending(slots)
-    invariant every slot in slots {
-      start <= slot < start + 64 * at and is_set(words, slot - start)
-    }
-
     invariant every slot in start..start + 64 * at {
       slots.has(slot) or not is_set(words, slot - start)
     }
@@ -161,8 +139,6 @@ inline fn push_bits(edit bits: List<Size>, word: u64, position: Size) {
 
   var left = word
   while left != 0 {
-    invariant is_ascending(bits) and (old bits).is_prefix_of(bits)
-    invariant every at in old bits.size..bits.size { has_bit(word, bits[at] - first) }
     invariant every k in 0..64 {
       if has_bit(left, k) {
         has_bit(word, k) and every bit in bits { bit < first + k }
@@ -171,7 +147,6 @@ inline fn push_bits(edit bits: List<Size>, word: u64, position: Size) {
       }
     }
 
-    proof lowest_bit(left)
     bits.push(position * 64 + left.trailing_zeros())
     left &= left - 1
   }

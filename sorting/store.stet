@@ -185,20 +185,11 @@ fn Store.fill(edit self, slot: Size, take fields: Fields) {
 
   // Items tend to have their fields in the same order, which saves hashing the names.
   var expected: Size = 0
-  for position in 0..fields.size {
-    invariant identical(@items, old @items) and @extends(old self)
-    invariant @is_sound_but_for(slot) and @has_filled(slot, fields, position)
+  for position in 0..fields.size { expected = @fill_cell(slot, fields, position, expected) }
 
-    expected = @fill_cell(slot, fields, position, expected)
-  }
-
-  spec filled = self
   fields.shrink_to_fit()
   @items[slot] = fields
   prove @is_sound_at(slot)
-  prove every other in 0..@items.size { @is_sound_at(other) } by {
-    prove other == slot or filled.is_sound_at(other)
-  }
 }
 
 // Returns the column that the next field is likely to have.
@@ -215,16 +206,11 @@ inline fn Store.fill_cell(
   claim @is_sound_but_for(slot) and @has_filled(slot, fields, position + 1)
 
   name = fields.key_at(position)
-  prove fields.position(name) == position and fields.get(name) == fields.value_at(position)
   is_expected = expected < @names.size and @names.key_at(expected) == name
   column = if is_expected { expected } else { @claim_column(name) else return expected }
   proof @gains_keep_cells(old self, slot, fields, position)
-  spec before = self
   code = @claim_code(column, fields.value_at(position))
-  proof @gains_keep_cells(before, slot, fields, position)
-  spec coded = self
   @columns[column].cells[slot] = cell_for(code, position)
-  proof @fills_one_more(coded, slot, fields, position, column)
   column + 1
 }
 
@@ -291,10 +277,6 @@ inline fn Column.code_for(self, value: Value) -> Size? {
     @common.size < max_common_values and not @common.has(value)
   }
 
-  prove every code: Size {
-    if listed_code(@texts, @numbers, @flags, @tags, value) == code { @is_code_of(code, value) }
-  }
-
   if @common.size == max_common_values { return uncommon }
 
   match value {
@@ -334,9 +316,7 @@ fn Store.claim(edit self, name: Str, value: Value) -> Coded? {
 
   column = try @claim_column(name)
   proof @gains_keep_soundness(old self)
-  spec before = self
   code = @claim_code(column, value)
-  proof @gains_keep_soundness(before)
   Coded { column, code }
 }
 
@@ -423,17 +403,11 @@ internal fn Store.clear(edit self, slot: Size, name: Str) -> Bool {
   // The last field has moved into the gap.
   fields = @items[slot]
   if position < fields.size and @names.position(fields.key_at(position)) is some(column) {
-    prove (old self).columns[column].describes(slot, (old @items)[slot], fields.key_at(position))
     edit cell = @columns[column].cells[slot]
     cell = cell_for(code_of(cell), position)
   }
 
-  prove every at, column in @columns {
-    column.describes(slot, @items[slot], @names.key_at(at))
-  } by {
-    prove @names.position(@names.key_at(at)) == at
-    prove (old self).columns[at].describes(slot, (old @items)[slot], @names.key_at(at))
-  }
+  prove every at, column in @columns { column.describes(slot, @items[slot], @names.key_at(at)) }
 
   true
 }
@@ -460,7 +434,4 @@ internal fn Store.swap_remove(edit self, slot: Size) {
 
   for edit column in @columns { column.cells.swap_remove(slot) }
   @items.swap_remove(slot)
-  prove every other in 0..@items.size { @is_sound_at(other) } by {
-    prove (old self).is_sound_at(if other == slot { @items.size } else { other })
-  }
 }

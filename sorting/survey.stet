@@ -51,18 +51,11 @@ fn Sieve.survey(self, next: Successor) -> Survey {
         and @bucket_at(winner) == bucket_among(next.rules, heir, @fallback) {
       challenges[winner] =
         chosen is some(position) and position < heir and winner < rejects_from[position]
-      prove @settles_winner(next, chosen, challenges[winner], winner)
       spec settled = settled + [true]
     } else {
       add_slots(edit unsettled, members.words)
       spec settled = settled + [false]
     }
-  }
-
-  prove every slot in 0..@items().size {
-    (@pin_at(slot) is none) == (@winner_at(slot) < @pinned())
-  } by {
-    @is_sound_at(slot)
   }
 
   position = chosen
@@ -86,16 +79,8 @@ fn Sieve.rejects_from(self, next: Successor) -> List<Size> {
     }
   }
 
-  proof unfold @is_sound()
   var firsts = List.filled(next.rules.size + 1, @pinned())
   for position, rule in next.rules {
-    invariant firsts.size == next.rules.size + 1
-    invariant every other in 0..next.rules.size {
-      every winner in firsts[other]..@pinned() {
-        next.lineage.always_rejects(@router.layout, next.router.layout, other, winner)
-      }
-    }
-
     if next.lineage.namesakes[position] is some(namesake) and has_all(rule, @rules[namesake]) {
       firsts[position] = namesake + 1
     }
@@ -125,10 +110,6 @@ fn first_settled_for(rejects_from: [Size], chosen: Size?) -> List<Size> {
 
   var firsts: List<Size> = [0]
   for done, own in rejects_from {
-    invariant firsts.size == done + 1 and every position, first in firsts {
-      every earlier in 0..position { earlier == chosen or rejects_from[earlier] <= first }
-    }
-
     firsts.push(if done == chosen { firsts[done] } else { max(firsts[done], own) })
   }
 
@@ -139,7 +120,6 @@ fn Sieve.challenger(self, next: Successor, position: Size) -> Challenger {
   proved require @precedes(next) and position < next.rules.size
   claim result.position == position and @is_challenger(next, result)
 
-  proof unfold @is_sound()
   rule = next.rules[position]
   namesake = next.lineage.namesakes[position]
   var kept_tests = List.filled(@router.layout.width(), u64(0))
@@ -147,7 +127,6 @@ fn Sieve.challenger(self, next: Successor, position: Size) -> Challenger {
     first_bit = @router.layout.span_of(old_position).from
     proof @router.layout.has_tests_of(old_position)
     for at, test in @rules[old_position].tests {
-      invariant kept_tests.size == @router.layout.width()
       invariant every bit: Int {
         is_set(kept_tests, bit) == (first_bit <= bit < first_bit + at and @is_kept(rule, bit))
       }
@@ -179,7 +158,6 @@ fn Sieve.challenged(
       == (0 <= offset < count and @is_challenged(next, survey, start + offset))
   }
 
-  proof unfold @is_sound()
   winners = @winners.by_slot[tile * tile_size..tile * tile_size + count]
   var offsets = select(winners, survey.challenges)
 
@@ -187,7 +165,6 @@ fn Sieve.challenged(
   if challenger.namesake is some(namesake) {
     span = @router.layout.span_of(namesake)
     for word in span.first_word()..span.end_word() {
-      invariant is_ascending(offsets)
       invariant every offset: Int {
         is_listed(offsets, offset)
           == (0 <= offset < count
@@ -209,12 +186,6 @@ fn Sieve.challenged(
     }
   }
 
-  prove every offset in 0..count {
-    is_listed(offsets, offset) == @is_challenged(next, survey, start + offset)
-  } by {
-    @keeps_failure_if_rejected(next, challenger, start + offset)
-  }
-
   offsets
 }
 
@@ -228,16 +199,10 @@ inline fn select(winners: [u32], marked: [Bool]) -> List<u16> {
 
   var offsets = List.filled(winners.size, u16(0)), count: Size = 0
   for at, winner in winners {
-    invariant count <= at and offsets.size == winners.size and is_ascending(offsets[..count])
-    invariant every offset: Int {
-      is_listed(offsets[..count], offset) == (0 <= offset < at and marked[winners[offset]])
-    }
-
     spec so_far = offsets[..count]
     prove every earlier in so_far { is_listed(so_far, earlier) }
     offsets[count] = u16(at)
     count += Int(marked[winner])
-    prove offsets[..count] == if marked[winner] { so_far + [u16(at)] } else { so_far }
   }
 
   offsets.truncate(count)
@@ -263,22 +228,12 @@ inline fn drop_failing(
 
   var count: Size = 0
   for at in 0..offsets.size {
-    invariant count <= at and offsets.size == old offsets.size and is_ascending(offsets[..count])
-    invariant every later in at..offsets.size { offsets[later] == (old offsets)[later] }
-    invariant every offset: Int {
-      is_listed(offsets[..count], offset)
-        == (is_listed((old offsets)[..at], offset)
-          and (winners[offset] <= rule or failed[offset] & tests == 0))
-    }
-
     spec so_far = offsets[..count]
     next = offsets[at]
     prove every earlier in so_far { is_listed(so_far, earlier) and earlier < next }
     is_kept = (winners[next] <= rule) | (failed[next] & tests == 0)
     offsets[count] = next
     count += Int(is_kept)
-    prove offsets[..count] == if is_kept { so_far + [next] } else { so_far }
-    prove (old offsets)[..at + 1] == (old offsets)[..at] + [next]
   }
 
   offsets.truncate(count)

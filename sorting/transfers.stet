@@ -85,19 +85,8 @@ fn add_to_column(
   at = column.size - 1
   if at >= 0 and column[at].from_word == source / 64 and column[at].rotation == rotation {
     column[at].bits |= bit
-    prove every from: Int {
-      every to in 0..64 {
-        column[at].carries(from, to)
-          == (from == source and to == target or (old column)[at].carries(from, to))
-      }
-    }
   } else {
     column.push(Transfer { from_word: source / 64, bits: bit, rotation })
-    prove every from: Int {
-      every to in 0..64 {
-        column[at + 1].carries(from, to) == (from == source and to == target)
-      }
-    }
   }
 }
 
@@ -115,7 +104,6 @@ internal fn Transfers.apply(self, row: [u64]) -> List<u64> {
 
   var moved = List.filled(@columns.size, u64(0))
   for word, column in @columns {
-    invariant moved.size == @columns.size
     invariant every bit in 0..64 * word { is_set(moved, bit) == @brings(row, bit) }
 
     moved[word] = gather(column, row)
@@ -167,9 +155,6 @@ proof fn Transfer.sets_what_it_carries(self, row: [u64], k: Int) {
   @moves_bit(row.get(@from_word) else 0, k)
   source = 64 * @from_word + (k + 64 - @rotation) % 64
   prove has_bit(@of(row.get(@from_word) else 0), k) == (@carries(source, k) and is_set(row, source))
-  prove every from in 0..64 * row.size {
-    if @carries(from, k) { from == source }
-  }
 }
 
 internal proof fn Transfers.word_has_what_is_brought(self, row: [u64], word: Int) {
@@ -179,30 +164,11 @@ internal proof fn Transfers.word_has_what_is_brought(self, row: [u64], word: Int
   claim every bit in 64 * word..64 * word + 64 {
     @brings(row, bit) == sets(column, column.size, row, bit % 64)
   } by {
-    unfold @brings(row, bit)
     prove every transfer in column {
       has_bit(transfer.of(row.get(transfer.from_word) else 0), bit % 64)
         == any from in 0..64 * row.size { transfer.carries(from, bit % 64) and is_set(row, from) }
     } by {
       transfer.sets_what_it_carries(row, bit % 64)
     }
-
-    prove every from in 0..64 * row.size {
-      @carries(from, bit) == any transfer in column { transfer.carries(from, bit % 64) }
-    }
   }
-}
-
-internal proof fn Transfers.bring_alike(self, row: [u64], other: [u64], to: Int) {
-  require every bit in 0..64 * @old_width { is_set(other, bit) == is_set(row, bit) }
-  claim @brings(other, to) == @brings(row, to)
-
-  prove every from in 64 * @old_width..64 * max(row.size, other.size) {
-    not @carries(from, to)
-  } by {
-    unfold @carries(from, to)
-  }
-
-  unfold @brings(other, to)
-  unfold @brings(row, to)
 }

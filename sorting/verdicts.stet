@@ -89,8 +89,6 @@ internal proof fn Layout.has_tests_of(self, position: Int) {
   }
 
   claim every at, test in tests { @test_at(@start(position) + at) == test }
-
-  @owns_its_span(position)
 }
 
 internal proof fn Layout.matches_by_bits(self, position: Int, fields: Fields) {
@@ -99,9 +97,6 @@ internal proof fn Layout.matches_by_bits(self, position: Int, fields: Fields) {
     == every bit in @start(position)..@start(position + 1) { @passes(bit, fields) }
 
   @has_tests_of(position)
-  prove every at, test in @rules[position].tests {
-    test.is_passed_by(fields) == @passes(@start(position) + at, fields)
-  }
 }
 
 // The bits before a rule's are those of the rules before it.
@@ -118,10 +113,8 @@ internal proof fn Layout.explains_first_match(self, row: [u64], winner: Int, fie
   claim winner == first_match(@rules, fields)
 
   unfold @explains(row, winner, fields)
-  @owns_in_order(winner)
   prove every position in 0..winner { not @rules[position].matches(fields) } by {
     @matches_by_bits(position, fields)
-    prove not @is_blank(row, position)
   }
 }
 
@@ -138,24 +131,10 @@ internal proof fn Layout.explains_alike(
   claim @explains(other, winner, fields)
 
   unfold @explains(row, winner, fields)
-  unfold @explains(other, winner, fields)
-  @owns_in_order(winner)
-  prove every position in 0..winner { not @is_blank(other, position) } by {
-    prove not @is_blank(row, position)
-  }
 }
 
 internal proof fn Layout.explains_by_rules(self, row: [u64], winner: Int, fields: Fields) {
   require @can_win(winner, fields),
     every position in 0..winner { @has_failure_of(row, position, fields) }
   claim @explains(row, winner, fields)
-
-  @owns_in_order(winner)
-  prove every bit in 0..@start(winner) {
-    if is_set(row, bit) { @is_only_failure(row, bit, fields) }
-  } by {
-    prove @has_failure_of(row, @owner(bit), fields)
-  }
-
-  unfold @explains(row, winner, fields)
 }

@@ -97,7 +97,6 @@ internal fn Winners.revise(edit self, shifts: [Shift], heirs: [Size?], count: Si
   claim @won.size == count and @follow(old self, shifts, heirs)
 
   for done, shift in shifts {
-    invariant @won.size == heirs.size and @by_slot.size == old @by_slot.size
     invariant every at in 0..done { @by_slot[shifts[at].slot] == heirs.size }
     invariant every slot, winner in @by_slot {
       has_slot(shifts, slot) or winner == (old @by_slot)[slot]
@@ -107,13 +106,8 @@ internal fn Winners.revise(edit self, shifts: [Shift], heirs: [Size?], count: Si
   }
 
   @renumber(heirs, count)
-  spec renumbered = @by_slot
   for done, shift in shifts {
-    invariant @won.size == count and @by_slot.size == renumbered.size
     invariant every at in 0..done { @by_slot[shifts[at].slot] == shifts[at].to }
-    invariant every slot, winner in @by_slot {
-      has_slot(shifts, slot) or winner == renumbered[slot]
-    }
 
     @set(shift.slot, shift.to)
   }
@@ -135,13 +129,6 @@ fn Winners.renumber(edit self, heirs: [Size?], count: Size) {
 
   @won = inherit(edit @won, heirs, count)
   look_up(edit @by_slot, table_of(heirs, count))
-  prove every winner, members in @won {
-    every slot: Int {
-      members.has(slot) == (0 <= slot < @by_slot.size and @by_slot[slot] == winner)
-    }
-  } by {
-    if heirs.find(winner) is some(from) { prove identical(members, (old @won)[from]) }
-  }
 }
 
 fn table_of(heirs: [Size?], pinned: Size) -> List<u32> {

@@ -6,17 +6,6 @@ spec fn place(stride: Int, slot: Int, word: Int) -> Int {
   (slot / tile_size * stride + word) * tile_size + slot % tile_size
 }
 
-proof fn place_grows(stride: Int, slot: Int, word: Int, last: Int) {
-  require 0 <= slot <= last, 0 <= word < stride
-  claim 0 <= place(stride, slot, word) <= place(stride, last, stride - 1)
-}
-
-proof fn next_place(stride: Int, slot: Int) {
-  require 0 <= slot, 1 <= stride
-  claim slot == 0
-    or place(stride, slot, stride - 1) <= place(stride, slot - 1, stride - 1) + stride * tile_size
-}
-
 // Whether an index is that of one of the first few words of the row that starts at another.
 spec fn is_in_row(at: Int, start: Int, count: Int) -> Bool {
   at >= start and (at - start) % tile_size == 0 and (at - start) / tile_size < count
@@ -37,9 +26,7 @@ proof fn Evidence.writing_keeps_rows(self, before: Evidence, slot: Int, row: [u6
   require @stride == before.stride, @room == before.room, 0 <= slot < @room, row.size <= @stride
   require has_written(before.words, @words, place(@stride, slot, 0), row, row.size)
   claim @keeps_other_rows(before, slot)
-  claim every word, bits in row { @row(slot)[word] == bits } by {
-    place_grows(@stride, slot, word, @room - 1)
-  }
+  claim every word, bits in row { @row(slot)[word] == bits }
 
   prove every other in 0..@room { other == slot or @row(other) == before.row(other) } by {
     prove every word in 0..@stride { @row(other)[word] == before.row(other)[word] } by {
@@ -56,40 +43,6 @@ spec fn has_tile(before: [u64], after: [u64], tile: Int, old_size: Int, new_size
   }
 }
 
-proof fn moved_tile_has_word(
-  before: [u64],
-  after: [u64],
-  old_stride: Int,
-  stride: Int,
-  slot: Int,
-  word: Int,
-) {
-  require 0 <= slot,
-    0 <= word < min(old_stride, stride),
-    place(old_stride, slot, word) < before.size
-  require has_tile(before, after, slot / tile_size, old_stride * tile_size, stride * tile_size)
-  claim after.get(place(stride, slot, word)) == before.get(place(old_stride, slot, word))
-
-  within = word * tile_size + slot % tile_size
-  prove place(stride, slot, word) == slot / tile_size * (stride * tile_size) + within
-  prove place(old_stride, slot, word) == slot / tile_size * (old_stride * tile_size) + within
-  prove 0 <= place(old_stride, slot, word) and within < min(old_stride, stride) * tile_size
-  copied_word(before, after, slot / tile_size, old_stride * tile_size, stride * tile_size, within)
-}
-
-proof fn copied_word(
-  before: [u64],
-  after: [u64],
-  tile: Int,
-  old_size: Int,
-  new_size: Int,
-  within: Int,
-) {
-  require has_tile(before, after, tile, old_size, new_size), 0 <= within < min(old_size, new_size)
-  require tile * old_size + within < before.size
-  claim after.get(tile * new_size + within) == before.get(tile * old_size + within)
-}
-
 spec fn tile_of(words: [u64], stride: Int, tile: Int) -> [u64] {
   start = tile * (stride * tile_size)
   words.slice(start, min(start + stride * tile_size, words.size)) else []
@@ -102,27 +55,6 @@ spec fn has_columns(tile: [u64], count: Int, width: Int) -> Bool {
 
 spec fn is_whole(words: [u64], stride: Int, tile: Int, count: Int) -> Bool {
   tile * (stride * tile_size) + (stride - 1) * tile_size + count <= words.size
-}
-
-proof fn tile_is_whole(words: [u64], stride: Int, room: Int, tile: Int, count: Int) {
-  require 1 <= stride, 0 <= tile, 0 < count <= tile_size, tile * tile_size + count <= room
-  require place(stride, room - 1, stride - 1) < words.size
-  claim is_whole(words, stride, tile, count)
-
-  place_grows(stride, tile * tile_size + count - 1, stride - 1, room - 1)
-}
-
-proof fn other_tiles_are_kept(before: [u64], after: [u64], stride: Int, tile: Int) {
-  size = stride * tile_size
-
-  require stride >= 1, tile >= 0, after.size == before.size
-  require every at, bits in after { tile * size <= at < tile * size + size or bits == before[at] }
-
-  claim every other: Size {
-    other == tile or tile_of(after, stride, other) == tile_of(before, stride, other)
-  } by {
-    prove other * size + size <= tile * size or tile * size + size <= other * size
-  }
 }
 
 // The row of the slot at an offset in a tile.
@@ -156,9 +88,6 @@ proof fn Evidence.row_is_in_tile(self, slot: Int, count: Int) {
 
   tile = tile_of(@words, @stride, slot / tile_size)
   claim @row(slot) == row_in(tile, slot % tile_size)
-
-  prove row_in(tile, slot % tile_size).size == @stride
-  prove every word in 0..@stride { @row(slot)[word] == row_in(tile, slot % tile_size)[word] }
 }
 
 spec fn Rewrite.makes_tile(
@@ -191,14 +120,6 @@ proof fn Rewrite.makes_alike(
 
   require every bit in 0..@used.to { is_set(other_after, bit) == is_set(after, bit) }
   claim @makes(plan, slot, other_before, other_after)
-
-  unfold @makes(plan, slot, before, after)
-  unfold @makes(plan, slot, other_before, other_after)
-  prove every bit in 0..@used.to {
-    @transfers.brings(other_before, bit) == @transfers.brings(before, bit)
-  } by {
-    @transfers.bring_alike(before, other_before, bit)
-  }
 }
 
 spec fn new_word(column: List<u64>?, tile: [u64], word: Int, offset: Int) -> u64 {
@@ -265,15 +186,4 @@ spec fn has_rows(
       (any at in 0..done { plan.rerouted[at].slot == start + offset })
         or every bit in 0..64 * width { marks(after, offset, bit) == marks(before, offset, bit) }
     }
-}
-
-proof fn writing_keeps_marks(before: [u64], after: [u64], offset: Int, row: [u64]) {
-  require 0 <= offset < tile_size, offset + (row.size - 1) * tile_size < before.size
-  require has_written(before, after, offset, row, row.size)
-  claim every other in 0..tile_size {
-    every bit in 0..64 * row.size {
-      marks(after, other, bit)
-        == if other == offset { is_set(row, bit) } else { marks(before, other, bit) }
-    }
-  }
 }

@@ -20,13 +20,6 @@ proof fn word_runs_on(starts: [u64], row: [u64], word: Size, next: Size) {
 
   first = starts[next].trailing_zeros()
   prove every k in 0..64 { has_bit(found, k) == (has_bit(row[next], k) and k < first) }
-  prove every bit in 64 * word..64 * next + first { not is_set(starts, bit) }
-  if found != 0 {
-    prove is_set(row, 64 * next + found.trailing_zeros()) and found.trailing_zeros() < first
-  } else if starts[next] != 0 {
-    prove is_set(starts, 64 * next + first)
-    prove every bit in 64 * word..64 * next + first { not is_set(row, bit) }
-  }
 }
 
 // Whether no rule starts in a word after one bit, up to and including another.
@@ -45,10 +38,6 @@ spec fn has_smeared(marked: u64, starts: u64, smeared: u64, movable: u64, distan
   }) and every k in distance..64 { has_bit(movable, k) == is_unbroken(starts, k - distance, k) }
 }
 
-proof fn smear_begins(marked: u64, starts: u64) {
-  claim has_smeared(marked, starts, marked, ~starts, 1)
-}
-
 proof fn smear_doubles(marked: u64, starts: u64, smeared: u64, movable: u64, distance: Int) {
   require 1 <= distance <= 32, has_smeared(marked, starts, smeared, movable, distance)
 
@@ -57,18 +46,9 @@ proof fn smear_doubles(marked: u64, starts: u64, smeared: u64, movable: u64, dis
   claim has_smeared(marked, starts, further, still_movable, 2 * distance)
 
   prove every k in 0..64 {
-    has_bit(further, k)
-      == (has_bit(smeared, k) or has_bit(smeared, k + distance) and has_bit(movable, k + distance))
-  }
-
-  prove every k in 0..64 {
     has_bit(further, k) == is_smeared(marked, starts, k, 2 * distance)
   } by {
     smear_splits(marked, starts, k, distance)
-  }
-
-  prove every k in 2 * distance..64 {
-    has_bit(still_movable, k) == (has_bit(movable, k) and has_bit(movable, k - distance))
   }
 }
 
@@ -78,15 +58,6 @@ proof fn smear_splits(marked: u64, starts: u64, k: Int, distance: Int) {
     == (is_smeared(marked, starts, k, distance)
       or is_smeared(marked, starts, k + distance, distance)
         and is_unbroken(starts, k, k + distance))
-}
-
-// A rule's bits are just those that name it.
-internal proof fn Layout.owns_its_span(self, position: Int) {
-  require 0 <= position < @rules.size
-  claim 0 <= @start(position) < @start(position + 1) <= @bit_count()
-  claim every bit in 0..@bit_count() {
-    (@owner(bit) == position) == (@start(position) <= bit < @start(position + 1))
-  }
 }
 
 proof fn Layout.smear_finds_blanks(self, row: [u64], word: Size, marked: u64, k: Int) {
@@ -102,31 +73,14 @@ proof fn Layout.smear_finds_blanks(self, row: [u64], word: Size, marked: u64, k:
   claim if is_smeared(marked, @starts[word], k, 64) { not @is_blank(row, position) }
   claim @is_blank(row, position) or is_smeared(marked, @starts[word], k, min(@longest, 64))
 
-  prove is_set(@starts, first)
-  @owns_its_span(position)
   end = @start(position + 1)
-  prove @start(position) == first and end - first <= @longest
-  prove every bit in first + 1..end { not is_set(@starts, bit) }
-  prove end == @bit_count() or is_set(@starts, end) by {
-    if position + 1 < @rules.size { @owns_its_span(position + 1) }
-  }
+  prove end == @bit_count() or is_set(@starts, end)
 
   prove every j in 0..64 {
     has_bit(marked, j) == (is_set(row, 64 * word + j) or j == 63 and beyond)
   }
 
   prove every j in 0..64 { has_bit(@starts[word], j) == is_set(@starts, 64 * word + j) }
-  prove every j in k..64 {
-    if 64 * word + j < end { is_unbroken(@starts[word], k, j) }
-  }
-
-  prove every j in k..64 {
-    if has_bit(marked, j) and is_unbroken(@starts[word], k, j) { not @is_blank(row, position) }
-  } by {
-    prove end == @bit_count() or 64 * word + j < end by {
-      prove has_bit(@starts[word], end - 64 * word) or end >= 64 * word + 64 or end == @bit_count()
-    }
-  }
 
   prove every bit in first..end {
     if is_set(row, bit) { is_smeared(marked, @starts[word], k, min(@longest, 64)) }

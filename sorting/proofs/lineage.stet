@@ -124,17 +124,6 @@ internal spec fn are_transfers(
     }
 }
 
-proof fn no_transfers_yet(transfers: Transfers, namesakes: [Size?], from: Layout, to: Layout) {
-  require transfers.old_width == from.width(), transfers.columns.size == to.width()
-  require every source: Int {
-    every target: Int { not transfers.carries(source, target) }
-  }
-
-  claim are_transfers(transfers, namesakes, from, to, 0)
-
-  unfold are_transfers(transfers, namesakes, from, to, 0)
-}
-
 // A test can be named just if a search of its rule finds it first.
 proof fn names_first(layout: Layout, position: Int, at: Int) {
   require 0 <= position < layout.rules.size, 0 <= at < layout.rules[position].tests.size
@@ -143,9 +132,6 @@ proof fn names_first(layout: Layout, position: Int, at: Int) {
   claim layout.can_name(layout.start(position) + at) == (tests.find(tests[at]) == at)
 
   layout.has_tests_of(position)
-  prove every earlier in 0..at {
-    layout.test_at(layout.start(position) + earlier) == tests[earlier]
-  }
 }
 
 proof fn one_more_rule(
@@ -183,21 +169,14 @@ proof fn one_more_rule(
       is_transfer(after, namesakes, from, to, position + 1, source, target)
     }
   } by {
-    prove is_transfer(before, namesakes, from, to, position, source, target)
     if namesakes[position] is some(was) {
-      from.has_tests_of(was)
       (old_at, at) = (source - from.start(was), target - to.start(position))
       if 0 <= at < to.rules[position].tests.size and 0 <= old_at < from.rules[was].tests.size {
         names_first(from, was, old_at)
         names_first(to, position, at)
-      } else {
-        prove not (to.owner(target) == position
-          and is_same_test(namesakes, from, to, source, target))
       }
     }
   }
-
-  unfold are_transfers(after, namesakes, from, to, position + 1)
 }
 
 // Whether the item has a failure that goes to a bit of the new row.
@@ -217,22 +196,12 @@ proof fn Heritage.follows_transfer(self, source: Int, target: Int) {
   claim @lineage.transfers.carries(source, target)
     == (is_same_test(@lineage.namesakes, @from, @to, source, target) and @to.can_name(target))
   claim not @from.passes(source, @fields) and @from.owner(source) < @winner
-
-  unfold @from.explains(@row, @winner, @fields)
-  unfold are_transfers(@lineage.transfers, @lineage.namesakes, @from, @to, @to.rules.size)
-  @from.owns_in_order(@winner)
-  prove is_transfer(
-    @lineage.transfers, @lineage.namesakes, @from, @to, @to.rules.size, source, target,
-  )
 }
 
 proof fn Heritage.remembers_one(self, a: Int, b: Int) {
   require @is_valid(), 0 <= a < @from.start(@winner), 0 <= b < @from.start(@winner)
   require is_set(@row, a), is_set(@row, b), @from.owner(a) == @from.owner(b)
   claim a == b
-
-  unfold @from.explains(@row, @winner, @fields)
-  @from.owns_in_order(@winner)
 }
 
 // What it inherits is a failure, and the only one of its rule.
@@ -246,9 +215,6 @@ internal proof fn Heritage.inherits_truly(self, target: Int) {
         .first_where(source => @lineage.transfers.carries(source, target) and is_set(@row, source))
       is some(source) {
     @follows_transfer(source, target)
-    @to.has_tests_of(@to.owner(target))
-    @from.has_tests_of(@from.owner(source))
-    unfold @rejects(@to.owner(target))
     prove every earlier in @to.start(@to.owner(target))..target {
       every other in 0..@from.start(@winner) {
         not (@lineage.transfers.carries(other, earlier) and is_set(@row, other))
@@ -256,10 +222,6 @@ internal proof fn Heritage.inherits_truly(self, target: Int) {
     } by {
       @follows_transfer(other, earlier)
       @remembers_one(source, other)
-    }
-
-    prove every earlier in @to.start(@to.owner(target))..target { not @inherits(earlier) } by {
-      unfold @inherits(earlier)
     }
   }
 }
@@ -277,20 +239,16 @@ internal proof fn Heritage.inherits_rejection(self, position: Int) {
     @inherits_truly(target)
   }
 
-  unfold @rejects(position)
   if @lineage.namesakes[position] is some(was) and was < @winner {
     tests = @to.rules[position].tests
-    @from.has_tests_of(was)
-    @from.owns_in_order(@winner)
     prove every source in @from.start(was)..@from.start(was + 1) {
       if is_set(@row, source) and @from.test_at(source) is some(test) and tests.has(test) {
         any target in start..end { @inherits(target) }
       }
     } by {
       if @from.test_at(source) is some(test) and tests.find(test) is some(at) {
-        names_first(@to, position, at)
         @follows_transfer(source, start + at)
-        prove @inherits(start + at) by { unfold @inherits(start + at) }
+        prove @inherits(start + at)
       }
     }
   }
@@ -315,19 +273,12 @@ internal proof fn Heritage.is_rejected(self, position: Int) {
   claim @rejects(position)
 
   unfold @from.explains(@row, @winner, @fields)
-  unfold @rejects(position)
-  if @lineage.namesakes[position] is some(was) {
-    @from.has_tests_of(was)
-    @from.owns_in_order(@winner)
-    prove not @from.is_blank(@row, was)
-  }
+  if @lineage.namesakes[position] is some(was) { @from.has_tests_of(was) }
 }
 
 internal proof fn Heritage.matches_heir(self) {
   require @is_valid()
   claim if @heir() is some(heir) { @to.can_win(heir, @fields) }
-
-  unfold @from.explains(@row, @winner, @fields)
 }
 
 // Whether a route has just what the item inherits.
@@ -355,12 +306,10 @@ internal proof fn Heritage.leaves_the_truth(self, route: Route) {
   }
 
   last = first_match(@to.rules, @fields)
-  prove last <= route.winner
   prove every position in 0..min(last + 1, route.winner) {
     @to.is_blank(route.failed, position) != @rejects(position)
   } by {
     @inherits_rejection(position)
-    @to.has_tests_of(position)
   }
 
   count_same(
@@ -368,7 +317,6 @@ internal proof fn Heritage.leaves_the_truth(self, route: Route) {
     position => @to.is_blank(route.failed, position),
     position => not (@rejects(position) or @heir() == position),
   )
-  unfold @cost()
 }
 
 internal proof fn Heritage.is_what_is_brought(self, known: [u64]) {
@@ -377,13 +325,7 @@ internal proof fn Heritage.is_what_is_brought(self, known: [u64]) {
     is_set(known, bit) == (bit < @from.start(@winner) and is_set(@row, bit))
   }
 
-  claim every bit in 0..64 * @to.width() {
-    @lineage.transfers.brings(known, bit) == @inherits(bit)
-  } by {
-    @from.owns_in_order(@winner)
-    unfold @lineage.transfers.brings(known, bit)
-    unfold @inherits(bit)
-  }
+  claim every bit in 0..64 * @to.width() { @lineage.transfers.brings(known, bit) == @inherits(bit) }
 }
 
 // What a row has after the winner can't get into a rule that's known to reject the item.
@@ -391,20 +333,8 @@ internal proof fn Heritage.is_brought(self, position: Int, target: Int) {
   require @is_valid(), @rejects(position), @to.is_in_rule(target, position), @row.size <= 1 << 48
   claim @lineage.transfers.brings(@row, target) == @inherits(target)
 
-  unfold @rejects(position)
-  unfold are_transfers(@lineage.transfers, @lineage.namesakes, @from, @to, @to.rules.size)
   @to.has_tests_of(position)
   @from.owns_in_order(@winner)
-  prove every source in 0..64 * @row.size {
-    if @lineage.transfers.carries(source, target) { source < @from.start(@winner) }
-  } by {
-    prove is_transfer(
-      @lineage.transfers, @lineage.namesakes, @from, @to, @to.rules.size, source, target,
-    )
-  }
-
-  unfold @lineage.transfers.brings(@row, target)
-  unfold @inherits(target)
 }
 
 // Whether a new row has what's inherited of a rule that rejects the item.
@@ -421,7 +351,6 @@ internal proof fn Heritage.rejection_is_true(self, after: [u64], position: Int) 
     @row.size <= 1 << 48
   claim @to.has_failure_of(after, position, @fields)
 
-  @to.has_tests_of(position)
   @inherits_rejection(position)
   (start, end) = (@to.start(position), @to.start(position + 1))
   prove every bit in start..end { is_set(after, bit) == @inherits(bit) } by {
@@ -430,20 +359,6 @@ internal proof fn Heritage.rejection_is_true(self, after: [u64], position: Int) 
 
   prove every bit in start..end {
     if is_set(after, bit) { @to.is_only_failure(after, bit, @fields) }
-  } by {
-    @inherits_truly(bit)
-  }
-}
-
-internal proof fn Heritage.fails_rule(self, position: Int) {
-  require @is_valid(), 0 <= position < @to.rules.size, @rejects(position)
-  claim not @to.rules[position].matches(@fields)
-
-  @to.has_tests_of(position)
-  @inherits_rejection(position)
-  @to.matches_by_bits(position, @fields)
-  prove every bit in @to.start(position)..@to.start(position + 1) {
-    if @inherits(bit) { not @to.passes(bit, @fields) }
   } by {
     @inherits_truly(bit)
   }
@@ -459,23 +374,10 @@ internal proof fn Heritage.is_settled(self, heir: Int, open: Int?) {
   claim @cost() == Int(open is not none)
 
   @matches_heir()
-  prove every position in 0..heir {
-    open == position or not @to.rules[position].matches(@fields)
-  } by {
-    @fails_rule(position)
-  }
+  prove every position in 0..heir { open == position or not @to.rules[position].matches(@fields) }
 
   tried = range_list(0, tried_count(@to.rules, @fields))
-  prove first_match(@to.rules, @fields) <= heir
-  count_same(
-    tried,
-    position => not (@rejects(position) or @heir() == position),
-    position => open == position,
-  )
   if open is some(position) {
-    prove position < tried_count(@to.rules, @fields)
     count_differs_at(tried, position, other => false, other => open == other)
   }
-
-  unfold @cost()
 }

@@ -25,12 +25,6 @@ spec fn has_more_bits(before: Filter, after: Filter) -> Bool {
 proof fn still_admits(before: Filter, after: Filter, text: [u8], at: Int) {
   require has_more_bits(before, after), admits(before, text, at)
   claim admits(after, text, at)
-
-  (a, b, c, d) = (text[at], text[at + 1], text[at + 2], text[at + 3])
-  group = groups_of(before, a, b, c, d).trailing_zeros()
-  prove has_bit(groups_of(before, a, b, c, d), group)
-  prove has_bit(after[0][pair_hash(a, b)], group) and has_bit(after[1][pair_hash(b, c)], group)
-  prove has_bit(after[2][pair_hash(c, d)], group) and has_bit(after[3][pair_hash(d, a)], group)
 }
 
 // Whether the filter and the hash table know a needle by its gram at an offset.
@@ -108,9 +102,6 @@ proof fn gram_occurs(filter: Filter, text: [u8], part: [u8], at: Int, offset: In
   require appears_at(text, part, at), admits(filter, part, offset)
   claim admits(filter, text, at + offset)
   claim text.load_le32(at + offset) == part.load_le32(offset)
-
-  prove text[at + offset] == part[offset] and text[at + offset + 1] == part[offset + 1]
-  prove text[at + offset + 2] == part[offset + 2] and text[at + offset + 3] == part[offset + 3]
 }
 
 proof fn Needles.search_is_complete(self, text: [u8], met: Mask) {
@@ -129,6 +120,5 @@ proof fn Needles.search_is_complete(self, text: [u8], met: Mask) {
     }
   } by {
     gram_occurs(@filter, text, part, at, offset)
-    prove @has_searched(text, at + offset, met)
   }
 }

@@ -23,18 +23,6 @@ spec fn accepts(tests: [Test?], value: Value?, bit: Int) -> Bool {
 // Once some tests have been filed, so have all those below this bit.
 spec fn next_bit(placed: [PlacedTest], done: Int) -> Int { placed.get(done)?.bit else mask_size }
 
-spec fn bit_after(placed: [PlacedTest], done: Int) -> Int {
-  if placed.get(done - 1) is some(last) { last.bit + 1 } else { 0 }
-}
-
-proof fn gap_is_empty(placed: [PlacedTest], done: Int) {
-  require are_in_order(placed), 0 <= done <= placed.size
-  claim bit_after(placed, done) <= next_bit(placed, done) <= mask_size
-  claim every bit in bit_after(placed, done)..next_bit(placed, done) {
-    test_at(tests_of(placed), bit) is none
-  }
-}
-
 spec fn Method.agrees_with(self, tests: [Test?]) -> Bool {
   match self {
     :one_by_one(listed) => (every each in listed { test_at(tests, each.0) == each.1 })
@@ -82,14 +70,6 @@ spec fn Lookups.agree_with(self, tests: [Test?], end: Int) -> Bool {
     }
 }
 
-proof fn Lookups.skip_gap(self, placed: [PlacedTest], done: Int) {
-  require are_in_order(placed), 0 <= done <= placed.size
-  require @agree_with(tests_of(placed), bit_after(placed, done))
-  claim @agree_with(tests_of(placed), next_bit(placed, done))
-
-  gap_is_empty(placed, done)
-}
-
 spec fn needles_agree(needles: Needles, tests: [Test?]) -> Bool {
   (every needle, part in needles.texts {
     every bit in 0..mask_size {
@@ -119,9 +99,6 @@ spec fn are_steps(steps: [(Int, Size)], tests: [Test?], end: Int) -> Bool {
 proof fn sorting_keeps_steps(before: [(Int, Size)], after: [(Int, Size)], tests: [Test?]) {
   require are_steps(before, tests, mask_size), is_permutation(after, before)
   claim are_steps(after, tests, mask_size)
-
-  permutation_has_same_items(after, before)
-  permutation_distinct(after, before, step => step.1)
 }
 
 // Whether each of the first few steps has flipped its bit.
@@ -168,20 +145,6 @@ proof fn Bounds.follow_steps(self, lowest: Mask, steps: [(Int, Size)], tests: [T
   }
 
   claim @agree_with(tests)
-
-  prove every count, mask in @masks {
-    every number: Int {
-      every bit in 0..mask_size {
-        if @is_between_steps(number, count) {
-          is_set(mask, bit) == is_within_bound(tests, number, bit)
-        }
-      }
-    }
-  } by {
-    prove every at, step in steps { (at < count) == (step.0 <= number) }
-    prove (any at in 0..count { steps[at].1 == bit })
-      == (step_at(tests, bit) is some(step) and step <= number)
-  }
 }
 
 spec fn Affixes.finds_between(self, text: Str, from: Int, to: Int, bit: Int) -> Bool {
@@ -219,9 +182,6 @@ proof fn Affixes.finds_affix(self, text: Text, affix: Text, from: Int, bit: Int)
   claim if from == text.size - affix.size { @finds_end(text, bit) }
 
   utf8_match(text, affix, from)
-  prove @finds_between(text, from, from + affix.size, bit)
-  prove @masks.has(affix) and @sizes.has(affix.size)
-  if @sizes.position(affix.size) is some(at) { prove @sizes.key_at(at) == affix.size }
 }
 
 proof fn Tables.find_in_text(self, tests: [Test?], text: Text, bit: Int) {
@@ -256,19 +216,7 @@ proof fn Tables.find_what_is_met(self, tests: [Test?], value: Value, bit: Int) {
   claim @finds(value, bit)
     == (condition_at(tests, bit) is some(condition) and condition.is_met_by(value))
 
-  prove leads_to(@lookups.values, value, bit) == names_value(condition_at(tests, bit), value)
-
   if value is :text(text) { @find_in_text(tests, text, bit) }
-  if value is :number(number) {
-    prove is_set(@bounds.masks[@bounds.steps_up_to(number)], bit)
-      == is_within_bound(tests, number, bit)
-  }
-
-  if value is :tags(tags) {
-    prove every tag in tags {
-      leads_to(@lookups.tags, tag, bit) == (condition_at(tests, bit) == :has_tag(tag))
-    }
-  }
 }
 
 proof fn Tables.answer_plainly(self, tests: [Test?], found: Value?) {
@@ -278,6 +226,5 @@ proof fn Tables.answer_plainly(self, tests: [Test?], found: Value?) {
       == ((found is some(value) and @finds(value, bit)) != is_set(@lookups.negated, bit))
   } by {
     if found is some(value) { @find_what_is_met(tests, value, bit) }
-    if test_at(tests, bit) is some(test) { unfold test.accepts(found) }
   }
 }

@@ -37,24 +37,11 @@ proof fn Sieve.settles_as_inherited(self, next: Successor, slot: Size, position:
   rule = next.rules[position]
   claim @settles(slot, rule) == (heritage.rejects(position) or heritage.heir() == position)
 
-  @is_sound_at(slot)
   unfold heritage.rejects(position)
   layout = @router.layout
   if next.lineage.namesakes[position] is some(was) {
     layout.has_tests_of(was)
     prove (heritage.heir() == position) == (was == @winner_at(slot) and includes(@rules[was], rule))
-    prove heritage.rejects(position) == any at, test in @rules[was].tests {
-      @remembers(slot, was, at) and rule.tests.has(test)
-    } by {
-      prove every bit in layout.start(was)..layout.start(was + 1) {
-        if layout.test_at(bit) is some(test)
-            and was < @winner_at(slot)
-            and is_set(@evidence.row(slot), bit) {
-          @remembers(slot, was, bit - layout.start(was))
-            and @rules[was].tests[bit - layout.start(was)] == test
-        }
-      }
-    }
   }
 }
 
@@ -65,7 +52,6 @@ proof fn Sieve.has_heritage(self, next: Successor, slot: Size) {
   claim @has_shape() and @winner_at(slot) < @pinned() and heritage.is_valid()
   claim heritage.cost() == @cost_of_rules(slot, next.rules) <= next.rules.size
 
-  @is_sound_at(slot)
   tried = range_list(0, tried_count(next.rules, @items()[slot]))
   prove every position in tried {
     @settles(slot, next.rules[position])
@@ -73,14 +59,6 @@ proof fn Sieve.has_heritage(self, next: Successor, slot: Size) {
   } by {
     @settles_as_inherited(next, slot, position)
   }
-
-  count_same(
-    tried,
-    position => not (heritage.rejects(position) or heritage.heir() == position),
-    position => next.rules.get(position) is some(rule) and not @settles(slot, rule),
-  )
-  unfold heritage.cost()
-  unfold @cost_of_rules(slot, next.rules)
 }
 
 // Whether all the items of an old winner go to its heir, unless they're challenged.
@@ -167,28 +145,6 @@ proof fn Sieve.kept_failure_by_words(self, challenger: Challenger, slot: Int, wo
     has_bit(both, bit % 64)
       == (is_set(challenger.kept_tests, bit) and is_set(@evidence.row(slot), bit))
   }
-
-  if both != 0 {
-    lowest_bit(both)
-    bit = 64 * word + both.trailing_zeros()
-    prove is_set(challenger.kept_tests, bit) and is_set(@evidence.row(slot), bit)
-  }
-}
-
-proof fn Sieve.keeps_failure_if_rejected(
-  self,
-  next: Successor,
-  challenger: Challenger,
-  slot: Size,
-) {
-  require @precedes(next), @is_challenger(next, challenger), slot < @items().size
-  claim @heritage(next, slot).rejects(challenger.position)
-    == (challenger.namesake is some(was)
-      and was < @winner_at(slot)
-      and @has_kept_failure(challenger, slot, (@router.layout.start(was + 1) + 63) / 64))
-
-  unfold @heritage(next, slot).rejects(challenger.position)
-  if challenger.namesake is some(was) { @router.layout.has_tests_of(was) }
 }
 
 spec fn Sieve.is_shift(self, next: Successor, shift: Shift) -> Bool {
@@ -214,24 +170,6 @@ spec fn Sieve.are_shifts(self, next: Successor, shifts: [Shift], start: Int, end
   are_between(shifts, start, end)
     and (every shift in shifts { @is_shift(next, shift) })
     and every slot in start..end { has_slot(shifts, slot) or @stays(next, slot) }
-}
-
-proof fn Sieve.shifts_join(
-  self,
-  next: Successor,
-  first: [Shift],
-  second: [Shift],
-  middle: Int,
-  end: Int,
-) {
-  require @are_shifts(next, first, 0, middle),
-    @are_shifts(next, second, middle, end),
-    0 <= middle <= end
-  claim @are_shifts(next, first + second, 0, end)
-
-  prove every slot in 0..end {
-    has_slot(first + second, slot) == (has_slot(first, slot) or has_slot(second, slot))
-  }
 }
 
 spec fn is_union(all: [Shift], first: [Shift], second: [Shift]) -> Bool {
@@ -305,16 +243,10 @@ spec fn Sieve.has_rerouted(
 
 proof fn rows_are_kept(rows: [u64], row: [u64], count: Int) {
   require count >= 0, rows.size == count * row.size
-  claim row_among(rows + row, count, row.size) == row by {
-    unfold row_among(rows + row, count, row.size)
-  }
+  claim row_among(rows + row, count, row.size) == row
 
   claim every at in 0..count {
     row_among(rows + row, at, row.size) == row_among(rows, at, row.size)
-  } by {
-    unfold row_among(rows + row, at, row.size)
-    unfold row_among(rows, at, row.size)
-    prove 0 <= at * row.size and at * row.size + row.size <= rows.size
   }
 }
 
@@ -351,17 +283,8 @@ proof fn count_of_listed(offsets: [u16], start: Int, count: Int, holds: fn(Int) 
   if count > 0 {
     is_last = offsets.size > 0 and offsets[offsets.size - 1] == count - 1
     rest = if is_last { offsets[..offsets.size - 1] } else { offsets }
-    prove every offset in rest { offset < count - 1 }
-    prove every offset: Int {
-      is_listed(rest, offset) == (offset != count - 1 and is_listed(offsets, offset))
-    }
 
-    prove is_last == is_listed(offsets, count - 1)
     count_of_listed(rest, start, count - 1, holds)
-  } else {
-    prove offsets.size == 0 by {
-      if offsets.size > 0 { prove is_listed(offsets, offsets[0]) }
-    }
   }
 }
 
@@ -433,7 +356,6 @@ proof fn Sieve.meets_only_challenger(self, next: Successor, survey: Survey, slot
 
   @has_heritage(next, slot)
   winner = @winner_at(slot)
-  prove @settles_winner(next, survey.challenger?.position, survey.calls_up(winner), winner)
   prove every position in 0..heir { heritage.rejects(position) == (open != position) } by {
     if next.lineage.always_rejects(@router.layout, next.router.layout, position, winner) {
       heritage.is_rejected(position)
@@ -446,10 +368,6 @@ proof fn Sieve.meets_only_challenger(self, next: Successor, survey: Survey, slot
 proof fn some_test_fails_first(rule: Rule, fields: Fields) {
   require not rule.matches(fields)
   claim any test in 0..rule.tests.size { fails_first(rule, test, fields) }
-
-  if rule.tests.find_where(test => not test.is_passed_by(fields)) is some(at) {
-    prove fails_first(rule, at, fields)
-  }
 }
 
 // The first test of a rule that an item fails is true evidence.
@@ -530,8 +448,6 @@ proof fn Sieve.rerouted_row_is_true(
 
   claim layout.explains(after, shift.to, @items()[shift.slot])
 
-  unfold next.rewrite(span).makes(planned, shift.slot, @evidence.row(shift.slot), after)
-  layout.owns_in_order(shift.to)
   layout.explains_alike(
     row_among(routed.rows, at, layout.width()),
     after,
@@ -561,9 +477,7 @@ proof fn Sieve.cost_splits(self, next: Successor, survey: Survey, slot: Int) {
     == Int(@is_challenged(next, survey, slot)) + @rerouting_cost(next, survey, slot)
   claim if @is_challenged(next, survey, slot) { @is_settled(next, survey, slot) }
 
-  @is_sound_at(slot)
   if @is_settled(next, survey, slot) { @meets_only_challenger(next, survey, slot) }
-  if @pin_at(slot) is not none { unfold @cost_of_rules(slot, next.rules) }
 }
 
 proof fn Sieve.captures_truly(
@@ -581,8 +495,6 @@ proof fn Sieve.captures_truly(
   claim every shift in met.captured {
     @is_shift(next, shift) and not is_set(survey.unsettled, shift.slot)
   } by {
-    prove has_slot(met.captured, shift.slot)
-    @cost_splits(next, survey, shift.slot)
     @meets_only_challenger(next, survey, shift.slot)
   }
 
@@ -639,18 +551,6 @@ proof fn Sieve.plans_tile(
   }
 }
 
-// An item whose winner has no heir is among the shifts.
-proof fn Sieve.shifts_unsettle(self, next: Successor, shifts: [Shift]) {
-  require @precedes(next), @are_shifts(next, shifts, 0, @items().size)
-  claim every slot in 0..@items().size {
-    has_slot(shifts, slot)
-      or @winner_at(slot) == @pinned()
-      or next.lineage.heirs.get(@winner_at(slot)) is some(some(_))
-  } by {
-    @is_sound_at(slot)
-  }
-}
-
 proof fn Sieve.follows_plan(self, before: Sieve, revision: Revision, slot: Size) {
   next = revision.next
 
@@ -685,22 +585,9 @@ pub proof fn Sieve.settles_same_tests(self, slot: Size, rules: [Rule]) {
   @is_sound_at(slot)
   (layout, fields) = (@router.layout, @items()[slot])
   if @pin_at(slot) is none {
-    prove every at, rule in rules { rule.matches(fields) == @rules[at].matches(fields) }
-    prove first_match(rules, fields) == @winner_at(slot)
-    unfold layout.explains(@evidence.row(slot), @winner_at(slot), fields)
-    layout.owns_in_order(@winner_at(slot))
     prove every position in 0..tried_count(rules, fields) { @settles(slot, rules[position]) } by {
       layout.has_tests_of(position)
-      if position < @winner_at(slot) {
-        prove not layout.is_blank(@evidence.row(slot), position)
-        prove every bit in layout.start(position)..layout.start(position + 1) {
-          if is_set(@evidence.row(slot), bit) {
-            @remembers(slot, position, bit - layout.start(position))
-          }
-        }
-      }
+      if position < @winner_at(slot) { prove not layout.is_blank(@evidence.row(slot), position) }
     }
   }
-
-  unfold @cost_of_rules(slot, rules)
 }

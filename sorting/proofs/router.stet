@@ -76,28 +76,9 @@ spec fn Panel.agrees_with(self, store: Store) -> Bool {
     and every shortcut in @shortcuts { shortcut.agrees_with(@tests.probes, store) }
 }
 
-internal proof fn Router.blank_agrees(self, store: Store) {
-  require @is_blank()
-  claim @agrees_with(store)
-
-  unfold @agrees_with(store)
-}
-
 internal proof fn Router.still_agrees(self, before: Store, store: Store) {
   require @agrees_with(before), store.extends(before)
   claim @agrees_with(store)
-
-  unfold @agrees_with(before)
-  unfold @agrees_with(store)
-  prove every panel in @panels {
-    every shortcut in panel.shortcuts { shortcut.agrees_with(panel.tests.probes, store) }
-  } by {
-    prove shortcut.agrees_with(panel.tests.probes, before)
-    prove every code in 0..shortcut.passed_by.size {
-      store.columns[shortcut.column].meaning_of(code)
-        == before.columns[shortcut.column].meaning_of(code)
-    }
-  }
 }
 
 spec fn Shortcut.can_read(self, probes: [Probe], item: Item) -> Bool {
@@ -122,14 +103,6 @@ spec fn Panel.can_read(self, item: Item) -> Bool {
     and every shortcut in @shortcuts { shortcut.can_read(@tests.probes, item) }
 }
 
-internal proof fn Router.reads_loose_item(self, store: Store, fields: Fields) {
-  require @agrees_with(store)
-  claim @can_read(loose_item(fields))
-
-  unfold @agrees_with(store)
-  unfold @can_read(loose_item(fields))
-}
-
 internal proof fn Router.reads_stored_item(self, store: Store, slot: Size) {
   require @agrees_with(store), store.is_sound(), slot < store.items.size
 
@@ -137,24 +110,7 @@ internal proof fn Router.reads_stored_item(self, store: Store, slot: Size) {
   claim @can_read(item)
 
   unfold @agrees_with(store)
-  unfold @can_read(item)
   store.has_all_cells()
-  prove every panel in @panels {
-    every at, known in panel.columns {
-      leads_to(item.cell_in(known), item.fields, panel.tests.probes[at].field)
-    }
-  } by {
-    if known is some(column) {
-      store.describes_field(slot, column, panel.tests.probes[at].field)
-    }
-  }
-
-  prove every panel in @panels {
-    every shortcut in panel.shortcuts { shortcut.can_read(panel.tests.probes, item) }
-  } by {
-    prove shortcut.agrees_with(panel.tests.probes, store)
-    store.describes_field(slot, shortcut.column, panel.tests.probes[shortcut.probe].field)
-  }
 }
 
 // Whether the answers that are known, from a bit on, are right for an item. A bit with no test is
@@ -180,10 +136,6 @@ proof fn answers_are_true_in_word(
   claim every k in 0..64 {
     has_bit(answers.passed[word - first], k)
       == (has_bit(answers.known[word - first], k) and layout.passes(64 * word + k, fields))
-  } by {
-    bit = 64 * (word - first) + k
-    prove is_set(answers.passed, bit)
-      == (is_set(answers.known, bit) and layout.passes(64 * first + bit, fields))
   }
 }
 
@@ -235,20 +187,6 @@ spec fn visited(passed: u64, ends: u64, carries: u64) -> u64 {
 }
 
 // A carry goes on from each test that's passed to the next, until its rule ends.
-proof fn carries_run(passed: u64, ends: u64, carries: u64) {
-  require carries & (~ends <<% 1) == 0
-
-  pass = Pass.new(passed, ends, carries)
-  active = visited(passed, ends, carries)
-  claim active == carries | ((active & passed & ~ends) <<% 1)
-  claim pass.matches == active & passed & ends
-  claim pass.failures == active & ~passed & pass.reached
-  claim pass.carry == (active & passed & ~ends) >> 63
-
-  unfold visited(passed, ends, carries)
-}
-
-// The same, a bit at a time.
 proof fn carries_run_in_word(layout: Layout, word: Int, passed: u64, carries: u64) {
   require 0 <= word < layout.width(), are_starts(carries, layout, word)
 
@@ -278,16 +216,10 @@ proof fn carries_run_in_word(layout: Layout, word: Int, passed: u64, carries: u6
 
   prove every k in 1..64 {
     if has_bit(carries, k) { has_bit(ends, k - 1) }
-  } by {
-    rules_adjoin(layout, 64 * word + k)
   }
 
   clashes = carries & (~ends <<% 1)
-  prove clashes == 0 by {
-    if clashes != 0 { lowest_bit(clashes) }
-  }
-
-  carries_run(passed, ends, carries)
+  prove clashes == 0
 }
 
 // A rule starts where another ends.
@@ -295,11 +227,6 @@ proof fn rules_adjoin(layout: Layout, bit: Int) {
   require 0 < bit <= layout.bit_count()
   claim is_set(layout.ends, bit - 1) == (bit == layout.bit_count() or is_set(layout.starts, bit))
   claim is_set(layout.ends, bit - 1) or layout.owner(bit) == layout.owner(bit - 1)
-
-  position = layout.owner(bit - 1)
-  layout.owns_its_span(position)
-  if position + 1 < layout.rules.size { layout.owns_its_span(position + 1) }
-  if bit < layout.bit_count() { layout.owns_its_span(layout.owner(bit)) }
 }
 
 proof fn carries_stay_in_rules(layout: Layout, word: Int, passed: u64, carries: u64) {
@@ -378,19 +305,11 @@ proof fn Walk.reaches_in_turn(self, bit: Int) {
   require @is_valid(), 0 <= bit
   claim @reaches(bit) == (@enters(bit) or @goes_on(bit - 1))
   claim if @reaches(bit) { bit < @layout.start(@start.winner) <= @layout.bit_count() }
-
-  unfold @reaches(bit)
-  unfold @reaches(bit - 1)
-  unfold @enters(bit)
-  @layout.owns_in_order(@start.winner)
-  if 0 < bit <= @layout.bit_count() { rules_adjoin(@layout, bit) }
 }
 
 proof fn Walk.begins(self) {
   require @is_valid()
   claim @has_got_to(@start, 0, 0)
-
-  prove every bit: Int { bit >= 0 or not @reaches(bit) } by { unfold @reaches(bit) }
 }
 
 // The failures that it has noted so far don't change which of the later rules are blank.
@@ -403,15 +322,9 @@ proof fn Walk.knows_blanks(self, route: Route, carry: u64, word: Int) {
       == (is_set(@layout.starts, bit)
         and @layout.is_blank(route.failed, @layout.owner(bit))
         and bit < @layout.start(@start.winner))
-  } by {
-    unfold @enters(64 * word + k)
   }
 
-  claim are_passes(route.passed[word], @layout, word, @fields) by {
-    prove every k in 0..64 {
-      has_bit(route.passed[word], k) == is_set(@start.passed, 64 * word + k)
-    }
-  }
+  claim are_passes(route.passed[word], @layout, word, @fields)
 }
 
 proof fn Walk.counts_entries(self, word: Int, entries: u64, end: Int, done: Int) {
@@ -444,13 +357,7 @@ proof fn Walk.follows_carries(self, word: Int, carries: u64, pass: Pass, k: Int)
 
   carries_run_in_word(@layout, word, pass.passed, carries)
   @reaches_in_turn(bit)
-  if k > 0 {
-    @follows_carries(word, carries, pass, k - 1)
-    prove has_bit(@layout.ends[word], k - 1) == is_set(@layout.ends, bit - 1)
-  }
-
-  prove has_bit(visited(pass.passed, @layout.ends[word], carries), k) == @reaches(bit)
-  prove if @reaches(bit) and not has_bit(pass.passed, k) { has_bit(pass.failures, k) }
+  if k > 0 { @follows_carries(word, carries, pass, k - 1) }
 }
 
 proof fn Walk.agrees_with_pass(self, word: Int, carries: u64, pass: Pass) {
@@ -506,23 +413,14 @@ proof fn Walk.takes_word(
   @agrees_with_pass(word, blank | carry, pass)
   ones_are_counted(blank & pass.reached)
   @counts_entries(word, blank & pass.reached, stop + 1, 64)
-  if pass.matches != 0 {
-    lowest_bit(pass.matches)
-    prove @wins(end)
-  }
+  if pass.matches != 0 { prove @wins(end) }
 
-  prove every bit in 64 * word..end { not @wins(bit) } by {
-    prove not has_bit(pass.matches, bit - 64 * word)
-  }
+  prove every bit in 64 * word..end { not @wins(bit) }
 
   prove every bit: Int {
     is_set(after.failed, bit)
       == (is_set(before.failed, bit) or 64 * word <= bit < end and @stops(bit))
-  } by {
-    prove has_bit(pass.failures, bit - 64 * word) == (64 * word <= bit < end and @stops(bit))
   }
-
-  prove @has_noted(after, end)
 }
 
 // From a bit that it reaches, it gets to a failure or a win in that bit's rule.
@@ -535,11 +433,7 @@ proof fn Walk.leaves_rule(self, position: Int, bit: Int) {
 
   claim any last in bit..end { @stops(last) or @wins(last) }
 
-  @layout.has_tests_of(position)
-  if @goes_on(bit) {
-    @reaches_in_turn(bit + 1)
-    @leaves_rule(position, bit + 1)
-  }
+  if @goes_on(bit) { @leaves_rule(position, bit + 1) }
 }
 
 proof fn Walk.notes_true_failures(self, route: Route, end: Int) {
@@ -556,10 +450,6 @@ proof fn Walk.notes_true_failures(self, route: Route, end: Int) {
     }
   } by {
     @layout.has_tests_of(@layout.owner(bit))
-    unfold @reaches(bit)
-    prove every earlier in @layout.start(@layout.owner(bit))..bit { not @stops(earlier) } by {
-      unfold @reaches(earlier)
-    }
   }
 }
 
@@ -569,13 +459,8 @@ proof fn Walk.explains(self, route: Route, winner: Int, end: Int) {
   claim @layout.explains(route.failed, winner, @fields)
 
   @notes_true_failures(route, end)
-  @layout.owns_in_order(winner)
-  @layout.owns_in_order(@start.winner)
   prove every position in 0..winner { not @layout.is_blank(route.failed, position) } by {
     first = @layout.start(position)
-    @layout.has_tests_of(position)
-    prove @layout.is_blank(@start.failed, position)
-    prove @reaches(first) by { unfold @reaches(first) }
     @leaves_rule(position, first)
   }
 
@@ -598,15 +483,9 @@ proof fn Walk.tries_blank_rules(self, count: Int) {
   if count > 0 {
     first = @layout.start(count - 1)
     @tries_blank_rules(count - 1)
-    @layout.has_tests_of(count - 1)
-    @layout.owns_in_order(@start.winner)
-    prove every bit in first + 1..@layout.start(count) { not @enters(bit) } by {
-      unfold @enters(bit)
-    }
 
     @enters_none(first + 1, @layout.start(count))
-    prove @enters(first) == @layout.is_blank(@start.failed, count - 1) by { unfold @enters(first) }
-    prove @tried(first + 1) == @tried(first) + Int(@enters(first))
+    prove @enters(first) == @layout.is_blank(@start.failed, count - 1)
   }
 }
 
@@ -618,8 +497,6 @@ proof fn Walk.ends_in_a_win(self, route: Route, bit: Int) {
   claim @tried(bit + 1) == @start.gaps_up_to(@layout, winner)
 
   unfold @reaches(bit)
-  @layout.owns_in_order(@start.winner)
-  prove winner < @start.winner and @layout.start(winner + 1) == bit + 1
   @layout.matches_by_bits(winner, @fields)
   @explains(route, winner, bit)
   @tries_blank_rules(winner + 1)
@@ -632,9 +509,4 @@ proof fn Walk.ends_where_known(self, route: Route, end: Int) {
 
   @explains(route, @start.winner, end)
   @tries_blank_rules(@start.winner)
-  prove every bit in @layout.start(@start.winner)..end { not @enters(bit) } by {
-    unfold @enters(bit)
-  }
-
-  @enters_none(@layout.start(@start.winner), end)
 }

@@ -22,8 +22,6 @@ proof fn Sieve.is_sound_at(self, slot: Size) {
   claim (@winner_at(slot) == @pinned()) == (@pin_at(slot) is not none)
   claim @pin_at(slot) is not none or @winner_at(slot) == first_match(@rules, @items()[slot])
 
-  unfold @is_sound()
-  prove @is_explained(slot)
   if @pin_at(slot) is none {
     @router.layout.explains_first_match(@evidence.row(slot), @winner_at(slot), @items()[slot])
   }
@@ -61,14 +59,10 @@ proof fn Sieve.needs_no_recheck(self, before: Sieve, slot: Size) {
   claim @has_edited(before, slot, none)
 
   before.is_sound_at(slot)
-  @others_stay_sound(before, slot)
   if @pin_at(slot) is none {
     change.leaves_all()
     @router.layout.explains_first_match(change.row, change.winner, change.after)
   }
-
-  prove @is_explained(slot)
-  unfold @is_sound()
 }
 
 spec fn Sieve.is_edit_at(self, change: FieldEdit, slot: Size) -> Bool {
@@ -107,17 +101,6 @@ proof fn Sieve.notes_all_changes(self, fields: [Size], before: Fields, after: Fi
   require @are_among_changed(fields, before, after),
     every name: Text { @has_noted(fields, before, after, name) }
   claim @are_changed(fields, before, after)
-
-  prove every bit: Int {
-    @reads_any(fields, bit)
-      == (@router.layout.test_at(bit) is some(test)
-        and before.get(test.field) != after.get(test.field))
-  } by {
-    if @router.layout.test_at(bit) is some(test) {
-      @router.readers.know_field(@router.layout, test.field)
-      prove @has_noted(fields, before, after, test.field) and @router.layout.reads(bit, test.field)
-    }
-  }
 }
 
 // Whether a route is an item's remembered one, less what rests on some fields.
@@ -157,13 +140,10 @@ proof fn Sieve.remembers_truly(self, slot: Size, position: Int, test: Int) {
       }
   }
 
-  @is_sound_at(slot)
   layout = @router.layout
   if @remembers(slot, position, test) {
     unfold layout.explains(@evidence.row(slot), @winner_at(slot), @items()[slot])
     layout.has_tests_of(position)
-    layout.owns_in_order(@winner_at(slot))
-    prove layout.start(position + 1) <= layout.start(@winner_at(slot))
   }
 }
 
@@ -181,21 +161,14 @@ proof fn Sieve.mentions_what_it_rests_on(self, slot: Size, after: Fields) {
     not @edit_at(slot, after).is_mentioned()
   }
 
-  @is_sound_at(slot)
   change = @edit_at(slot, after)
   layout = @router.layout
   if @pin_at(slot) is none {
-    layout.owns_in_order(change.winner)
     prove every bit in 0..layout.bit_count() {
       if layout.test_at(bit) is some(test)
           and (change.remembers(bit) or layout.is_in_rule(bit, change.winner)) {
         @rests_on(slot, test.field)
       }
-    } by {
-      position = layout.owner(bit)
-      layout.has_tests_of(position)
-      if change.winner < @rules.size { layout.has_tests_of(change.winner) }
-      prove position == change.winner or @remembers(slot, position, bit - layout.start(position))
     }
   }
 }
@@ -204,7 +177,6 @@ pub proof fn Sieve.same_fields_cost_nothing(self, slot: Size) {
   require @is_sound(), slot < @items().size
   claim @pin_at(slot) is not none or @cost_of_fields(slot, @items()[slot]) == 0
 
-  @is_sound_at(slot)
   if @pin_at(slot) is none { @edit_at(slot, @items()[slot]).leaves_all() }
 }
 
@@ -233,7 +205,6 @@ pub proof fn Sieve.rests_on_tests(self, slot: Size, failed: [Size]) {
   }
 
   @is_sound_at(slot)
-  prove every position, test in failed { @remembers(slot, position, test) }
 }
 
 // Whether one of the first few winners has an item, and has a given bucket.
@@ -294,7 +265,6 @@ proof fn Sieve.counts_add_up(self, bucket: Text) {
   require @is_sound()
   claim @count_of(bucket) == @count_won(bucket, @pinned()) + @pins.count_in(bucket)
 
-  unfold @is_sound()
   @pins.counts_slots(bucket, @items().size)
   prove every slot in 0..@items().size {
     Int(@fresh_bucket(slot) == bucket)
@@ -302,11 +272,4 @@ proof fn Sieve.counts_add_up(self, bucket: Text) {
   } by {
     @is_sound_at(slot)
   }
-
-  count_splits(
-    @items().size,
-    slot => 0 <= slot < @items().size and @fresh_bucket(slot) == bucket,
-    slot => @is_won_for(bucket, @pinned(), slot),
-    slot => 0 <= slot < @items().size and @pins.bucket_of(slot) == bucket,
-  )
 }

@@ -20,7 +20,6 @@ proof fn one_more_bit(fewer: [u64], more: [u64], added: Size) {
   claim count_below(more, 64 * more.size) == count_below(fewer, 64 * fewer.size) + 1
 
   end = 64 * max(fewer.size, more.size)
-  prove is_set(more, added)
   clear_bits_add_nothing(fewer, 64 * fewer.size, end)
   clear_bits_add_nothing(more, 64 * more.size, end)
   count_differs_at(range_list(0, end), added, bit => is_set(fewer, bit), bit => is_set(more, bit))
@@ -30,14 +29,9 @@ internal proof fn Members.counts_slots(self, end: Size) {
   require every slot: Int { slot < end or not @has(slot) }
   claim @count == count_below(@words, end)
 
-  prove every slot in end..64 * @words.size { not @has(slot) }
-
   clear_bits_add_nothing(@words, min(end, 64 * @words.size), max(end, 64 * @words.size))
 }
 
 internal proof fn Members.is_empty_if_uncounted(self) {
   claim @count > 0 or every slot: Int { not @has(slot) }
-
-  count_range(range_list(0, 64 * @words.size), bit => is_set(@words, bit))
-  prove every slot in 0..64 * @words.size { range_list(0, 64 * @words.size)[slot] == slot }
 }

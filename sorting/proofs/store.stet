@@ -112,77 +112,15 @@ spec fn Store.only_gains(self, before: Store) -> Bool {
   }
 }
 
-proof fn Store.gains_keep_names(self, before: Store) {
-  require @has_shape(), before.has_shape(), @only_gains(before)
-  claim every name: Text { not before.has_seen(name) or @has_seen(name) } by {
-    if before.names.position(name) is some(at) { prove @names.key_at(at) == name }
-  }
-
-  claim every at in before.columns.size..@columns.size {
-    not before.has_seen(@names.key_at(at))
-  } by {
-    if before.names.position(@names.key_at(at)) is some(other) {
-      prove @names.key_at(other) == @names.key_at(at)
-    }
-  }
-}
-
-proof fn Store.gains_keep_slot(self, before: Store, slot: Int) {
-  require @has_shape(), before.has_shape(), @only_gains(before), before.is_sound_at(slot)
-  claim @is_sound_at(slot)
-
-  @gains_keep_names(before)
-}
-
 proof fn Store.gains_keep_soundness(self, before: Store) {
   require @has_shape(), before.is_sound(), @only_gains(before)
   claim @is_sound()
-
-  prove every slot in 0..@items.size { @is_sound_at(slot) } by { @gains_keep_slot(before, slot) }
 }
 
 proof fn Store.gains_keep_cells(self, before: Store, slot: Int, fields: Fields, count: Int) {
   require @has_shape(), @only_gains(before)
   require before.is_sound_but_for(slot), before.has_filled(slot, fields, count)
   claim @is_sound_but_for(slot) and @has_filled(slot, fields, count)
-
-  @gains_keep_names(before)
-  prove every other in 0..@items.size { other == slot or @is_sound_at(other) } by {
-    @gains_keep_slot(before, other)
-  }
-}
-
-proof fn Store.fills_one_more(
-  self,
-  before: Store,
-  slot: Int,
-  fields: Fields,
-  position: Int,
-  column: Int,
-) {
-  require before.is_sound_but_for(slot), before.has_filled(slot, fields, position)
-  require 0 <= position < fields.size, before.is_column_of(column, fields.key_at(position))
-  require identical(@names, before.names), identical(@items, before.items), @has_shape()
-  require every at, now in @columns {
-    was = before.columns[at]
-    now.common == was.common
-      and if at == column {
-        now.describes(slot, fields, fields.key_at(position))
-          and now.cells == was.cells.with_item_at(slot, now.cells[slot])
-      } else {
-        now.cells == was.cells
-      }
-  }
-
-  claim @is_sound_but_for(slot) and @has_filled(slot, fields, position + 1)
-
-  prove every other in 0..@items.size { other == slot or @is_sound_at(other) } by {
-    prove before.is_sound_at(other)
-  }
-
-  prove every at in 0..@names.size {
-    (fields.position(@names.key_at(at)) == position) == (at == column)
-  }
 }
 
 // Whether one item was given these fields, and the others were left alone.
@@ -229,16 +167,12 @@ proof fn Store.setting_keeps_soundness(self, before: Store, slot: Int, name: Str
   }
 
   claim @is_sound()
-
-  prove every other in 0..@items.size { @is_sound_at(other) } by { prove before.is_sound_at(other) }
 }
 
 // What the rest of the package needs to know of a sound store.
 internal proof fn Store.describes_field(self, slot: Int, column: Int, name: Str) {
   require @is_sound(), 0 <= slot < @items.size, @is_column_of(column, name)
   claim @columns[column].describes(slot, @items[slot], name)
-
-  prove @is_sound_at(slot)
 }
 
 internal proof fn Store.has_all_cells(self) {
