@@ -76,25 +76,38 @@ An edit of the rules evaluates only the items that it could affect, but it renum
 The rules are compiled into tables, when a sorter is made and at each edit of them. So a sorter of three rules and five items takes 5 µs to make and fill, and with hundreds of rules, each edit of them takes at least 0.1 ms. bench/unusual.stet times such loads, and bench/main.stet times each kind of edit.
 
 ## What's proved
-The proofs cover the calls that return, and are checked for keys of Int and of Text.
-
-- A change is refused only for the reasons above, and then it changes nothing. A preview is refused just when the change would be. It can't change the sorter, since it only reads it.
-- An edit of the rules puts each rule where it was asked to, and an edit of an item leaves the rules alone. No two rules have one name.
-
-## What's only tested
-Random edits are compared with a plain model that remembers nothing. That covers the spec's promises, which are also stated as `tested` claims:
+These hold after any changes, for any items and rules.
 
 - Every item sits in exactly one bucket, the one that a fresh evaluation would give, by both `bucket_of` and `items_in`.
 - A pinned item stays in its bucket through any changes, until it's unpinned, pinned again or removed.
-- Changing fields that an item's explanation doesn't mention evaluates no rules, and moves nothing.
-- A change returns just the items that changed buckets, each of them once, and a preview returns the same.
+- Changing fields that an item's explanation doesn't mention evaluates no rules, and moves nothing. That doesn't rest on the count that `apply` reports: it's also proved not to reach the code that runs a test.
+- A change returns just the items that changed buckets, each of them once.
+- A preview returns what the change then does. It can't change the sorter, since it only reads it.
 - An explanation is true: the item matches the winning rule, and fails the test that's named for each earlier one.
-- A change makes the edit that was asked for to its item, and leaves the others alone.
+- `rules_evaluated` is exactly the number of rules that a fresh sort would try, less those that the evidence settles. So an edit that only gives rules other buckets reports none.
+- A change makes the edit that was asked for, to its item or to the rules, and leaves the rest alone. No two rules have one name.
+- A change is refused only for the reasons above, and then it changes nothing. A preview is refused just when the change would be.
+- `counts` has each bucket's true count. `all_keys` lists each key once, and `fields_of` and `pin_of` return what the item was given.
+- A condition has one meaning, whether it's answered plainly, by a table, by a shortcut for a common value or by the search for many needles.
+- None of the package's own indexes is ever out of range.
 
-It covers these too:
+The claims are on `Sorter` and its functions in buckets.stet, in the words of terms.stet. Those that span several calls are in proved.stet. They rest on `Sieve.is_sound`, which every edit keeps: the tables, the shortcuts, the pins and each item's evidence all agree with the rules and the items.
 
-- What each condition means.
-- That an edit rechecks no more than the table says. The tests expect the exact number of evaluations, and which failed test is remembered.
-- The answers of `counts`, `all_keys`, `fields_of` and `pin_of`.
+### Where the proofs stop
+- They cover the calls that return. Only the loop that takes one item down the rules is proved to end.
+- They're checked for keys of Int and of Text.
+- They take the standard library's claims as given, and take work on several cores to give the result of a plain loop.
+- Except for a field that isn't mentioned, it's the reported count of evaluations that's proved. Nothing proves that the code does no other work, or how long it takes.
 
-test/help_desk.sh runs the help desk at full size, and compares a digest of its answers with the untuned package's. Many of the package's own indexes are checked at run time, and aren't proved to be in range.
+## What's checked at run time
+The package stops the program if it's given more than 4,294,967,294 rules, if a count or the size of its evidence would overflow, or if memory runs out. It also stops if it finds that a key in use has no slot, or that two slots have one key. The standard library's claims about a Set rule those out.
+
+## What's only tested
+Random edits are compared with a plain model that remembers nothing, with texts long enough to reach the needles' filter. Besides what's proved, that covers:
+
+- Which failed test is remembered: it's the first that the item fails, and it's kept for as long as it settles its rule. The proofs say only that it's a true one.
+- Which `Refusal` a refused change fails with.
+
+test/cores.sh compares 70,000 items with the model on two, three and four cores, with four previews at once. test/help_desk.sh runs the help desk at full size, and compares a digest of its answers with the untuned package's.
+
+Time and memory are only measured, by the programs in bench/.
