@@ -1,7 +1,7 @@
 // Limits the work that changes really do, whatever they report. A test measures time by counting
 // steps, so these limits don't depend on the machine.
 
-import buckets { Fields, Rule, Sorter, Value, must }
+import buckets { Condition, Fields, Rule, Sorter, Value, must, must_not }
 import tasks { Limits }
 
 fn address(number: Int) -> Value { :text("user{number}@example.org") }
@@ -20,4 +20,70 @@ test "mail isn't compared with every address on a long list" {
   })
 
   expect caught == List.filled_by(500, at => 7 * at)
+}
+
+// The ways that items can come to meet a rule.
+type Meeting =
+  | items_added
+  | items_edited
+  | rule_added
+  | rule_added_on_rare_field
+  | rule_replaced
+  | rule_raised
+  | rule_uncovered
+
+// Returns how many of some mails the rule wins.
+fn meet(meeting: Meeting, rule: Rule, count: Int) -> Int {
+  cover = Rule { name: "cover", bucket: "Inbox", tests: [] }
+  var sorter = Sorter<Int>.new("Inbox", match meeting {
+    :items_added | :items_edited => [rule]
+    :rule_added | :rule_added_on_rare_field => []
+    :rule_replaced => [Rule { ..rule, tests: [must("to", :exists)] }]
+    :rule_raised | :rule_uncovered => [cover, rule]
+  })
+
+  // The first fields that a sorter sees take all of its columns.
+  if meeting == :rule_added_on_rare_field {
+    sorter.apply(:put_item(0, Map.of_pairs(List.filled_by(40, at => ("{at}", :flag(true))))))
+  }
+
+  for key in 0..count {
+    sorter.apply(:put_item(key, if meeting == :items_edited { Map() } else { mail(key) }))
+  }
+
+  match meeting {
+    :items_added => {}
+    :items_edited => {
+      for key in 0..count { sorter.apply(:set_field(key, "from", address(key))) }
+    }
+    :rule_added | :rule_added_on_rare_field => sorter.apply(:add_rule(rule, :first))
+    :rule_replaced => sorter.apply(:replace_rule(rule))
+    :rule_raised => sorter.apply(:move_rule(rule.name, :first))
+    :rule_uncovered => sorter.apply(:remove_rule(cover.name))
+  }
+
+  sorter.counts()[rule.bucket]
+}
+
+// Each kind of condition that can be large. None of these is true of a mail.
+fn large_conditions(size: Size) -> List<Condition> {
+  text = "user".repeat(size)
+  [
+    :one_of(List.filled_by(size, at => address(-1 - at))),
+    :one_of(List.filled_by(size, at => :number(at))),
+    :equals(:text(text)),
+    :equals(:tags(List.filled(size, "user"))),
+    :contains(text),
+    :starts_with(text),
+    :ends_with(text),
+    :has_tag(text),
+  ]
+}
+
+test "a large condition is paid for once, and not for each item" {
+  condition = each(large_conditions(5000))
+  rule = Rule { name: "rule", bucket: "Won", tests: [must_not("from", condition)] }
+  meeting = each(Meeting.all)
+  expect tasks.isolated(limits: Limits { cpu: :total(100ms) }, () => meet(meeting, rule, 3000))
+    == 3000
 }
