@@ -5,13 +5,15 @@ must only panic explicitly
 
 import ./matching { Fields, Rule, Test, Value }
 import ./plan { fails_test, is_listed }
+import ./probe { Probe }
 import ./slots { is_ascending }
 import ./store { Cell, Store, code_of, leads_to, prefetch_value, uncommon, value_in }
 
 internal type Challenge { trials: List<Trial> }
 
-// A test, and its answer for each code of its field's column.
-type Trial { test: Test, column: Size?, answers: List<u8> }
+// A test, the probe that runs it, and its answer for each code of its field's column.
+type Trial { test: ProofOnly<Test>, probe: Probe, column: Size?, answers: List<u8> }
+  claim @probe.starts_with(@test)
 
 const failing: u8 = 0
 const passing: u8 = 1
@@ -49,13 +51,15 @@ fn Trial.new(test: Test, store: Store) -> Trial {
   proved require store.is_sound()
   claim result.test == test and result.agrees_with(store)
 
-  at = store.column_of(test.field) else return Trial { test, column: none, answers: [] }
+  probe = Probe.for_test(test)
+  at = store.column_of(test.field)
+    else return Trial { test: proof_only(test), probe, column: none, answers: [] }
   column = store.columns[at]
   answers = List.filled_by(column.code_count(), code => {
-    if code == uncommon { undecided } else { answer(test.passes_value(column.value_of(code))) }
+    if code == uncommon { undecided } else { answer(probe.passes_first(column.value_of(code))) }
   })
 
-  Trial { test, column: at, answers }
+  Trial { test: proof_only(test), probe, column: at, answers }
 }
 
 fn answer(passes: Bool) -> u8 {
@@ -142,8 +146,9 @@ fn Trial.answers_for(self, store: Store, start: Size, offsets: [u16]) -> List<u8
     result[at] == answer(@test.is_passed_by(store.items[start + offset]))
   }
 
-  column =
-    @column else return offsets.map(offset => answer(@test.passes(store.items[start + offset])))
+  column = @column else return offsets.map(
+    offset => answer(@probe.passes_first(store.items[start + offset].get(@probe.field)))
+  )
 
   proof store.has_all_cells()
   prove every offset in offsets {
@@ -163,25 +168,23 @@ fn Trial.answers_for(self, store: Store, start: Size, offsets: [u16]) -> List<u8
     seen |= answers[at]
   }
 
-  if seen & undecided != 0 {
-    decide(@test, store.items[start..], cells, offsets, edit answers)
-  }
+  if seen & undecided != 0 { @decide(store.items[start..], cells, offsets, edit answers) }
 
   answers
 }
 
 // Runs a test on the values that have no code.
-inline fn decide(test: Test, items: [Fields], cells: [Cell], offsets: [u16], edit answers: [u8]) {
+inline fn Trial.decide(self, items: [Fields], cells: [Cell], offsets: [u16], edit answers: [u8]) {
   proved require answers.size == offsets.size and every at, offset in offsets {
     offset < min(items.size, cells.size)
-      and leads_to(cells[offset], items[offset], test.field)
-      and (answers[at] != undecided or items[offset].has(test.field))
+      and leads_to(cells[offset], items[offset], @test.field)
+      and (answers[at] != undecided or items[offset].has(@test.field))
   }
 
   claim every at, offset in offsets {
     answers[at]
       == if (old answers)[at] == undecided {
-        answer(test.is_passed_by(items[offset]))
+        answer(@test.is_passed_by(items[offset]))
       } else {
         (old answers)[at]
       }
@@ -193,7 +196,7 @@ inline fn decide(test: Test, items: [Fields], cells: [Cell], offsets: [u16], edi
     invariant every each in values {
       each.0 < at
         and answers[each.0] == undecided
-        and items[offsets[each.0]].get(test.field) == each.1
+        and items[offsets[each.0]].get(@test.field) == each.1
     }
 
     invariant every done in 0..at {
@@ -201,7 +204,7 @@ inline fn decide(test: Test, items: [Fields], cells: [Cell], offsets: [u16], edi
     }
 
     if answers[at] == undecided
-        and value_in(items[offset], cells[offset], test.field) is some(value) {
+        and value_in(items[offset], cells[offset], @probe.field) is some(value) {
       values.push((at, value))
     }
   }
@@ -217,13 +220,13 @@ inline fn decide(test: Test, items: [Fields], cells: [Cell], offsets: [u16], edi
     invariant every other, offset in offsets {
       answers[other]
         == if any earlier in 0..done { values[earlier].0 == other } {
-          answer(test.is_passed_by(items[offset]))
+          answer(@test.is_passed_by(items[offset]))
         } else {
           (old answers)[other]
         }
     }
 
-    answers[at] = answer(test.passes_value(value))
+    answers[at] = answer(@probe.passes_first(value))
   }
 }
 

@@ -12,6 +12,9 @@ import ./needles { Needles }
 // Tables aren't worth their making, or their memory, for fewer tests than this.
 const min_tabled = 4
 
+// Even one test has tables if it has this many choices.
+const min_tabled_choices = 16
+
 internal type Probe {
   internal readonly field: Text,
   method: Method,
@@ -65,13 +68,29 @@ internal fn Probe.new(field: Str, placed: [PlacedTest]) -> Probe {
   proved require are_in_order(placed)
   claim result.field == field and are_placed(placed, result.tests)
 
-  method: Method = if placed.size < min_tabled {
+  method: Method = if placed.size < min_tabled
+      and not placed.any(each => has_many_choices(each.test)) {
     :one_by_one(placed.map(each => (each.bit, copy each.test)))
   } else {
     :by_tables(Box.of(Tables.new(placed)))
   }
 
   Probe { field, method, tests: proof_only(tests_of(placed)) }
+}
+
+fn has_many_choices(test: Test) -> Bool {
+  test.condition is :one_of(choices) and choices.size >= min_tabled_choices
+}
+
+// A probe with just one test, at the first bit.
+internal fn Probe.for_test(test: Test) -> Probe {
+  claim result.starts_with(test)
+
+  Probe.new(test.field, [PlacedTest { bit: 0, test }])
+}
+
+internal spec fn Probe.starts_with(self, test: Test) -> Bool {
+  @field == test.field and test_at(@tests, 0) == test
 }
 
 // Some tests that have been run, and those of them that passed.
@@ -123,6 +142,13 @@ internal fn Probe.answers_for(self, value: read Value?) -> Answers {
   var answers = Answers {}
   @run(value, edit answers)
   answers
+}
+
+// The answer of the test at the first bit.
+internal inline fn Probe.passes_first(self, value: read Value?) -> Bool {
+  claim result == @accepts(value, 0)
+
+  @answers_for(value).passed[0] & 1 != 0
 }
 
 fn Tables.new(placed: [PlacedTest]) -> Tables {

@@ -31,6 +31,16 @@ fn some_value(edit rng: Rng) -> Value {
   }
 }
 
+// A long list of choices is looked up in a table, and a short one isn't.
+fn some_choices(edit rng: Rng) -> List<Value> {
+  var choices: List<Value> = [some_value(edit rng), some_value(edit rng)]
+  if choices[0] is :number(_) {
+    choices.append(List.filled_by(30, at => :number(300 * at + 2)))
+  }
+
+  choices
+}
+
 fn some_phrase(edit rng: Rng, length: Int) -> Text {
   var phrase = ""
   for _ in 0..length { phrase.add(pick(edit rng, syllables)) }
@@ -74,7 +84,7 @@ fn some_test(edit rng: Rng, scale: Scale) -> Test {
   condition: Condition = match rng.below(9) {
     0 => :exists
     1 => :equals(some_value(edit rng))
-    2 => :one_of([some_value(edit rng), some_value(edit rng)])
+    2 => :one_of(some_choices(edit rng))
     3 => :at_least(rng.below(3))
     4 => :at_most(rng.below(3))
     5 => :contains(pick(edit rng, words))
