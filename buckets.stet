@@ -448,9 +448,10 @@ fn Sorter.revision_outcome(self, revision: Revision) -> Outcome<K> {
   Outcome { moves, rules_evaluated: revision.rules_evaluated }
 }
 
+// This has no `proved require`, since an importer's release can't prove one through `map`.
 fn Sorter.move_for(self, shift: Shift, revision: Revision) -> Move<K> {
-  proved require @sieve.is_move(revision.rules(), shift)
-  claim @is_move_for(revision.rules(), shift, result)
+  require shift.slot < @keys.size, shift.from <= @rules().size, shift.to <= revision.rules().size
+  claim if @sieve.is_move(revision.rules(), shift) { @is_move_for(revision.rules(), shift, result) }
 
   Move {
     key: @keys.key_at(shift.slot),

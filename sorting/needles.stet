@@ -84,10 +84,17 @@ fn admit(edit filter: Filter, text: [u8], at: Size, group: Size) {
   claim has_more_bits(old filter, filter)
 
   bit = u8(1) << group
-  filter[0][pair_hash(text[at], text[at + 1])] |= bit
-  filter[1][pair_hash(text[at + 1], text[at + 2])] |= bit
-  filter[2][pair_hash(text[at + 2], text[at + 3])] |= bit
-  filter[3][pair_hash(text[at + 3], text[at])] |= bit
+  admit_pair(edit filter[0], pair_hash(text[at], text[at + 1]), bit)
+  admit_pair(edit filter[1], pair_hash(text[at + 1], text[at + 2]), bit)
+  admit_pair(edit filter[2], pair_hash(text[at + 2], text[at + 3]), bit)
+  admit_pair(edit filter[3], pair_hash(text[at + 3], text[at]), bit)
+}
+
+fn admit_pair(edit groups: [u8; 64], hash: Int, bit: u8) {
+  proved require 0 <= hash < 64
+  claim groups[hash] & bit == bit and has_more_groups(old groups, groups)
+
+  groups[hash] |= bit
 }
 
 // Needles often start alike, and so each is known by a part that the others don't use.

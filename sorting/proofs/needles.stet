@@ -17,9 +17,13 @@ spec fn admits(filter: Filter, text: [u8], at: Int) -> Bool {
 }
 
 spec fn has_more_bits(before: Filter, after: Filter) -> Bool {
-  every k in 0..gram_size {
-    every hash in 0..64 { before[k][hash] & ~after[k][hash] == 0 }
-  }
+  every k in 0..gram_size { has_more_groups(before[k], after[k]) }
+}
+
+spec fn has_more_groups(before: [u8; 64], after: [u8; 64]) -> Bool {
+  opaque
+
+  every hash in 0..64 { before[hash] & ~after[hash] == 0 }
 }
 
 proof fn still_admits(before: Filter, after: Filter, text: [u8], at: Int) {

@@ -270,7 +270,7 @@ proof fn sum_of_listed(numbers: [Int], start: Int, end: Int, amount: fn(Int) -> 
 }
 
 proof fn count_of_listed(offsets: [u16], start: Int, count: Int, holds: fn(Int) -> Bool) {
-  require is_ascending(offsets), 0 <= count
+  require is_ascending(offsets), 0 <= count <= tile_size
   require every offset: Int {
     is_listed(offsets, offset) == (0 <= offset < count and holds(start + offset))
   }
@@ -283,6 +283,17 @@ proof fn count_of_listed(offsets: [u16], start: Int, count: Int, holds: fn(Int) 
   if count > 0 {
     is_last = offsets.size > 0 and offsets[offsets.size - 1] == count - 1
     rest = if is_last { offsets[..offsets.size - 1] } else { offsets }
+
+    // The highest offset can only be listed last.
+    prove every offset in rest { offset < count - 1 }
+
+    // So the rest lists just the lower ones.
+    prove every offset: Int {
+      is_listed(rest, offset) == (offset != count - 1 and is_listed(offsets, offset))
+    }
+
+    // And the highest is counted just if it's listed.
+    prove is_last == is_listed(offsets, count - 1)
 
     count_of_listed(rest, start, count - 1, holds)
   }

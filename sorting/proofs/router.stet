@@ -369,21 +369,23 @@ proof fn Walk.agrees_with_pass(self, word: Int, carries: u64, pass: Pass) {
 
   stop = pass.matches.trailing_zeros()
   claim every k in 0..64 { has_bit(pass.reached, k) == (k <= stop) }
-  claim every k in 0..min(stop + 1, 64) { has_bit(pass.matches, k) == @wins(64 * word + k) } by {
-    @follows_carries(word, carries, pass, k)
-  }
-
+  claim every k in 0..min(stop + 1, 64) { has_bit(pass.matches, k) == @wins(64 * word + k) }
   claim every k in 0..64 {
     has_bit(pass.failures, k) == (k <= stop and @stops(64 * word + k))
-  } by {
-    if k <= stop { @follows_carries(word, carries, pass, k) }
   }
 
-  claim if pass.matches == 0 { pass.carry == Int(@goes_on(64 * word + 63)) } by {
-    @follows_carries(word, carries, pass, 63)
-  }
+  claim if pass.matches == 0 { pass.carry == Int(@goes_on(64 * word + 63)) }
 
   carries_run_in_word(@layout, word, pass.passed, carries)
+
+  // Up to the first match, the carries come to just the bits that the walk does.
+  prove every k in 0..min(stop + 1, 64) {
+    bit = 64 * word + k
+    has_bit(visited(pass.passed, @layout.ends[word], carries), k) == @reaches(bit)
+      and if @reaches(bit) { has_bit(pass.passed, k) == @layout.passes(bit, @fields) }
+  } by {
+    @follows_carries(word, carries, pass, k)
+  }
 }
 
 proof fn Walk.takes_word(
