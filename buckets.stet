@@ -5,8 +5,6 @@ pub module
 
 part terms, proofs/sorter
 
-must only panic explicitly
-
 import parallel
 import ./sorting/matching {
   are_alike, differ_in, first_match, has_unique_names, have_same_values, same_values_match_alike,

@@ -1,6 +1,10 @@
 // The promises that span several calls. Each is a function that makes those calls as a user would.
 // This file is only here for its claims, and the package's users can't import it.
 
+// This covers the whole package. In a module that users import, it would fail their releases, which
+// don't use the claims to prove the guards of generic code.
+must only panic explicitly
+
 import ./buckets { Change, Refusal, Rule, Sorter, Value }
 
 // A pinned item stays in its bucket through any changes, but for those that remove it or its pin.

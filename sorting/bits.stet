@@ -1,7 +1,5 @@
 // Rows of bits, which are kept 64 to a word.
 
-must only panic explicitly
-
 // No bit beyond a row's end is set.
 internal spec fn is_set(row: [u64], bit: Int) -> Bool {
   0 <= bit < row.size * 64 and has_bit(row[bit / 64], bit % 64)

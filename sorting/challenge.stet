@@ -1,8 +1,6 @@
 // Tries one rule on many items of a tile, a test at a time. An item is named by its offset in the
 // tile. The loops avoid branches, and fetch what they'll need from memory a whole batch ahead.
 
-must only panic explicitly
-
 import ./matching { Fields, Rule, Test, Value }
 import ./plan { fails_test, is_listed }
 import ./probe { Probe }

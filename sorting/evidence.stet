@@ -8,8 +8,6 @@
 
 part proofs/evidence
 
-must only panic explicitly
-
 import parallel
 import ./bits { is_set }
 import ./layout { Span }

@@ -4,8 +4,6 @@
 
 part verdicts, proofs/layout
 
-must only panic explicitly
-
 import ./bits { is_set, set_bit }
 import ./matching { Fields, Rule, Test, first_match }
 

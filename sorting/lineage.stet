@@ -3,8 +3,6 @@
 
 part proofs/lineage
 
-must only panic explicitly
-
 import ./bits { is_set }
 import ./layout { Layout }
 import ./matching { Fields, Rule, Test, first_match, has_unique_names, tried_count }

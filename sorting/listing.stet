@@ -1,7 +1,5 @@
 // Lists the keys of some slots, in batches on several cores.
 
-must only panic explicitly
-
 import parallel
 import ./slots { batch_size, is_in_any, slots_in_batch }
 

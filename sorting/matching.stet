@@ -1,7 +1,5 @@
 // Items' fields, and the rules that test them. Nothing here remembers anything.
 
-must only panic explicitly
-
 pub type Value = text(Text) | number(Int) | flag(Bool) | tags(List<Text>)
 
 // An item's values, by the names of their fields.

@@ -6,8 +6,6 @@
 
 part proofs/needles
 
-must only panic explicitly
-
 import ./bits { Mask, add_mask, is_set, lowest_bit, mask_size }
 import ./matching { occurs_in }
 

@@ -1,7 +1,5 @@
 // The bucket of each pinned slot, and the pinned slots of each bucket that has any.
 
-must only panic explicitly
-
 import ./bits { is_set }
 import ./slots { add_slot }
 

@@ -1,7 +1,5 @@
 // What an edit of the rules does to the items of one tile, which is a run of slots.
 
-must only panic explicitly
-
 // This isn't a power of two, or the words of one row would compete for one set of the cache.
 internal const tile_size = 1000
 

@@ -3,8 +3,6 @@
 
 part proofs/probe
 
-must only panic explicitly
-
 import ./bits { Mask, add_mask, is_set, mask_size, mask_width, no_tests, set_bit }
 import ./matching { Condition, Test, Value, occurs_in }
 import ./needles { Needles }

@@ -1,7 +1,5 @@
 // Which bits of a row are tests of each field.
 
-must only panic explicitly
-
 import ./layout { Layout }
 import ./matching { Rule }
 

@@ -1,7 +1,5 @@
 // What's known of an item's way down the rules.
 
-must only panic explicitly
-
 import ./bits { is_set }
 import ./layout { Layout }
 import ./matching { Fields }

@@ -7,8 +7,6 @@
 
 part proofs/router
 
-must only panic explicitly
-
 import ./bits { Mask, add_mask, is_set, lowest_bit, mask_size, mask_width, no_tests, set_bit }
 import ./layout { Layout }
 import ./matching { Fields, Rule, Test }

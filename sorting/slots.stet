@@ -3,8 +3,6 @@
 
 part proofs/slots
 
-must only panic explicitly
-
 import ./bits { is_set, lowest_bit, set_bit }
 import ./layout { Span }
 

@@ -4,8 +4,6 @@
 
 part proofs/store
 
-must only panic explicitly
-
 import ./matching { Fields, Value, are_alike, differ_in, keeps_others }
 
 // These only bound the memory for shortcuts. Any other field or value is found in the Map.

@@ -1,7 +1,5 @@
 // Takes the bits of a row in one layout to their places in another.
 
-must only panic explicitly
-
 import ./bits { is_set }
 
 // For each word of the new row, where its bits come from.

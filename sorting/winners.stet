@@ -1,7 +1,5 @@
 // Each item's winner, and the items of each winner.
 
-must only panic explicitly
-
 import ./plan { Shift, are_between, has_slot, tile_size }
 import ./slots { Members }
 
