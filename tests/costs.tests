@@ -87,3 +87,25 @@ test "a large condition is paid for once, and not for each item" {
   expect tasks.isolated(limits: Limits { cpu: :total(100ms) }, () => meet(meeting, rule, 3000))
     == 3000
 }
+
+fn inbox(take rules: List<Rule>, count: Int) -> Sorter<Int> {
+  var sorter = Sorter<Int>.new("Inbox", rules)
+  for key in 0..count { sorter.apply(:put_item(key, mail(key))) }
+  sorter
+}
+
+// Every mail passes all of its tests.
+fn not_from_domains(count: Size) -> Rule {
+  tests = List.filled_by(count, at => must_not("from", :ends_with("@spam{at}.example")))
+  Rule { name: "rule", bucket: "Won", tests }
+}
+
+test "previewing a rule of many tests takes little more memory than its evidence" {
+  (sorter, rule) = (inbox([], 10_000), not_from_domains(1000))
+  moved = tasks.isolated(
+    limits: Limits { memory: 8 << 20 },
+    () => sorter.preview(:add_rule(rule, :first)).moves.size,
+  )
+
+  expect moved == 10_000
+}
