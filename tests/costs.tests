@@ -109,3 +109,11 @@ test "previewing a rule of many tests takes little more memory than its evidence
 
   expect moved == 10_000
 }
+
+// A mail takes up to 600 bytes with its move, whatever the rule. This allows four bits a test.
+test "an item takes a few bits for each test of a rule, however it meets it" {
+  (mail_count, test_count) = (4000, each(1, 10, 30, 60, 200, 1000))
+  (meeting, rule) = (each(Meeting.all), not_from_domains(test_count))
+  limits = Limits { memory: mail_count * (600 + test_count / 2) }
+  expect tasks.isolated(limits, () => meet(meeting, rule, mail_count)) == mail_count
+}
