@@ -6,6 +6,10 @@
 
 part of sieve
 
+// A batch takes a pass and two bytes an item for each test. The items that meet a longer rule are
+// routed, which runs all of a field's tests at once, and takes a bit for each.
+const max_challenger_tests = 32
+
 type Survey {
   unsettled: List<u64>,    // A bit for each slot.
   challenges: List<Bool>,  // Whether the items of each old winner have to meet the challenger.
@@ -26,7 +30,7 @@ fn Sieve.survey(self, next: Successor) -> Survey {
 
   proof unfold @is_sound()
   rejects_from = @rejects_from(next)
-  chosen = choose_challenger(rejects_from)
+  chosen = choose_challenger(next.rules, rejects_from)
   first_settled = first_settled_for(rejects_from, chosen)
 
   var unsettled = List<u64>(), challenges = List.filled(@pinned() + 1, false)
@@ -91,10 +95,12 @@ fn Sieve.rejects_from(self, next: Successor) -> List<Size> {
 
 // Those rise from one rule to the next, except after a rule that's new, looser or further up. Any
 // rule would do as the challenger, but that one saves the most.
-fn choose_challenger(rejects_from: [Size]) -> Size? {
-  claim if result is some(position) { position < rejects_from.size - 1 }
+fn choose_challenger(rules: [Rule], rejects_from: [Size]) -> Size? {
+  proved require rejects_from.size == rules.size + 1
+  claim if result is some(position) { position < rules.size }
 
-  for position in 0..rejects_from.size - 1 {
+  for position, rule in rules {
+    if rule.tests.size > max_challenger_tests { continue }
     if rejects_from[position] >= rejects_from[position + 1] { return position }
   }
 
