@@ -117,3 +117,10 @@ test "an item takes a few bits for each test of a rule, however it meets it" {
   limits = Limits { memory: mail_count * (600 + test_count / 2) }
   expect tasks.isolated(limits, () => meet(meeting, rule, mail_count)) == mail_count
 }
+
+test "adding a test to a long rule doesn't compare each of its tests with every other" {
+  (sorter, longer) = (inbox([not_from_domains(5000)], 10), not_from_domains(5001))
+  outcome =
+    tasks.isolated(Limits { cpu: :total(100ms) }, () => sorter.preview(:replace_rule(longer)))
+  expect outcome.moves.is_empty() and outcome.rules_evaluated == 10
+}
