@@ -1,7 +1,7 @@
 // Limits the work that changes really do, whatever they report. A test measures time by counting
 // steps, so these limits don't depend on the machine.
 
-import buckets { Condition, Fields, Rule, Sorter, Value, must, must_not }
+import buckets { Condition, Fields, Rule, Sorter, Test, Value, must, must_not }
 import tasks { Limits }
 
 fn address(number: Int) -> Value { :text("user{number}@example.org") }
@@ -123,4 +123,45 @@ test "adding a test to a long rule doesn't compare each of its tests with every 
   outcome =
     tasks.isolated(Limits { cpu: :total(100ms) }, () => sorter.preview(:replace_rule(longer)))
   expect outcome.moves.is_empty() and outcome.rules_evaluated == 10
+}
+
+// The ways that a list of tests, choices or rules can be edited.
+type ListEdit = kept | grown | shrunk | reversed | doubled | all_new
+
+fn edited(numbers: [Int], how: ListEdit) -> List<Int> {
+  match how {
+    :kept => numbers
+    :grown => numbers + [-1]
+    :shrunk => numbers[1..]
+    :reversed => numbers.reversed()
+    :doubled => numbers + numbers
+    :all_new => numbers.map(number => -1 - number)
+  }
+}
+
+// The ways that rules can be large.
+type Bulk = many_tests | many_fields | many_choices | many_rules
+
+fn bulky_rules(bulk: Bulk, numbers: [Int]) -> List<Rule> {
+  tests: List<Test> = match bulk {
+    :many_tests | :many_rules => numbers.map(number => must("from", :contains("spam{number}")))
+    :many_fields => numbers.map(number => must_not("field {number}", :exists))
+    :many_choices => [must("from", :one_of(numbers.map(address)))]
+  }
+
+  if bulk != :many_rules { return [Rule { name: "rule", bucket: "Won", tests }] }
+  List.filled_by(tests.size, at => Rule { name: "rule {at}", bucket: "Won", tests: [tests[at]] })
+}
+
+test "an edit of large rules takes time in proportion to their size" {
+  (bulk, numbers) = (each(Bulk.all), List.filled_by(5000, number => number))
+  sorter = inbox(bulky_rules(bulk, numbers), 10)
+  rules = bulky_rules(bulk, edited(numbers, each(ListEdit.all)))
+  counts = tasks.isolated(Limits { cpu: :total(100ms) }, () => {
+    var revised = copy sorter
+    revised.apply(:set_rules(rules))
+    revised.counts()
+  })
+
+  expect counts == inbox(rules, 10).counts()
 }
