@@ -24,7 +24,27 @@ internal spec fn includes(rule: Rule, other: Rule) -> Bool {
 internal fn has_all(rule: Rule, other: Rule) -> Bool {
   claim result == includes(rule, other)
 
-  rule.tests == other.tests or other.tests.all(test => rule.tests.has(test))
+  if rule.tests == other.tests { return true }
+
+  positions = first_positions(rule.tests)
+  other.tests.all(test => positions.has(test))
+}
+
+// A rule may have too many tests to search them for each of another's.
+fn first_positions(tests: [Test]) -> Map<Test, Size> {
+  claim every test: Test { result.get(test) == tests.find(test) }
+
+  var positions = Map<Test, Size>()
+  for at, each in tests {
+    invariant every test: Test {
+      positions.get(test)
+        == if tests.find(test) is some(first) and first < at { first } else { none }
+    }
+
+    _ = positions.get_or_insert(each, at)
+  }
+
+  positions
 }
 
 internal spec fn Lineage.leads(self, from: Layout, to: Layout) -> Bool {
@@ -113,11 +133,14 @@ fn add_tests(
   proved require target + tests.size <= 64 * transfers.columns.size
   claim adds_tests(old transfers, transfers, old_tests, tests, source, target, tests.size)
 
-  is_same = tests == old_tests
+  if tests == old_tests {
+    for at in 0..tests.size { transfers.add(source + at, target + at) }
+    return
+  }
+
+  (old_positions, positions) = (first_positions(old_tests), first_positions(tests))
   for at, test in tests {
-    if is_same {
-      transfers.add(source + at, target + at)
-    } else if old_tests.find(test) is some(old_at) and tests.find(test) == at {
+    if old_positions.get(test) is some(old_at) and positions.get(test) == at {
       transfers.add(source + old_at, target + at)
     }
   }
