@@ -95,6 +95,7 @@ pub type Sorter<K: Key + Copy + Owned> { keys: Set<K>, sieve: Sieve }
 // Items that match no rule go in the fallback bucket.
 pub fn Sorter.new(fallback: Str, take rules: List<Rule> = []) -> Sorter<K> fails Refusal {
   claim succeeds == has_unique_names(old rules)
+  claim succeeds or fails :duplicate_rule(name) and repeats_name(old rules, name)
   claim if succeeds {
     result.size() == 0 and result.rules() == old rules and result.fallback() == fallback
   }
@@ -106,6 +107,7 @@ pub fn Sorter.new(fallback: Str, take rules: List<Rule> = []) -> Sorter<K> fails
 // Returns what `apply` would, and changes nothing.
 pub fn Sorter.preview(self, take change: Change<K>) -> Outcome<K> fails Refusal {
   claim succeeds == @accepts(old change)
+  claim if fails Refusal(refusal) { @is_reason_against(old change, refusal) }
   claim if succeeds and (old change).item_key() is some(key) {
     every after: Item? {
       if (old change).makes(@item_of(key), after) { @foresees(key, after, result) }
@@ -139,6 +141,7 @@ pub fn Sorter.preview(self, take change: Change<K>) -> Outcome<K> fails Refusal 
 pub fn Sorter.apply(edit self, take change: Change<K>) -> ignorable Outcome<K> fails Refusal {
   claim succeeds == (old self).accepts(old change)
   claim if fails { identical(self, old self) }
+  claim if fails Refusal(refusal) { (old self).is_reason_against(old change, refusal) }
   claim if succeeds { @has_moved(old self, result.moves) }
 
   // A change edits the rules or the item that it names, and leaves all else alone.
@@ -526,6 +529,7 @@ fn position_of(rules: [Rule], name: Str) -> Size fails Refusal {
 
 fn check_names(rules: [Rule]) fails Refusal {
   claim succeeds == has_unique_names(rules)
+  claim succeeds or fails :duplicate_rule(repeated) and repeats_name(rules, repeated)
 
   var names = Set<Text>()
   for position, rule in rules {

@@ -119,6 +119,35 @@ pub spec fn Sorter.accepts(self, change: Change<K>) -> Bool {
   }
 }
 
+// Whether a refusal says something that's really wrong with a change.
+pub spec fn Sorter.is_reason_against(self, change: Change<K>, refusal: Refusal) -> Bool {
+  match refusal {
+    :no_such_item => change.item_key() is some(key) and not @keys.has(key)
+    :no_such_rule(name) => change.needs_rule(name) and not has_rule(@sieve.rules, name)
+    :duplicate_rule(name) => match change {
+      :add_rule(rule, _) => rule.name == name and has_rule(@sieve.rules, name)
+      :set_rules(given) => repeats_name(given, name)
+      else => false
+    }
+  }
+}
+
+spec fn Change.needs_rule(self, name: Text) -> Bool {
+  match self {
+    :add_rule(_, place) => place == :before(name) or place == :after(name)
+    :move_rule(moved, place) => moved == name or place == :before(name) or place == :after(name)
+    :replace_rule(rule) => rule.name == name
+    :remove_rule(removed) => removed == name
+    else => false
+  }
+}
+
+spec fn repeats_name(rules: [Rule], name: Str) -> Bool {
+  any at, rule in rules {
+    rule.name == name and any earlier in 0..at { rules[earlier].name == name }
+  }
+}
+
 spec fn has_rule(rules: [Rule], name: Str) -> Bool {
   any rule in rules { rule.name == name }
 }
