@@ -24,10 +24,20 @@ pub type Test = matching.Test
 pub type Rule = matching.Rule
 
 // A test that an item passes if it has the field, and the condition is true of its value.
-pub fn must(field: Str, take condition: Condition) -> Test { Test { field, condition } }
+pub fn must(field: Str, take condition: Condition) -> Test {
+  claim every fields: Fields {
+    result.is_passed_by(fields) == meets(fields, field, old condition)
+  }
+
+  Test { field, condition }
+}
 
 // The opposite of `must`, so an item that lacks the field passes it.
 pub fn must_not(field: Str, take condition: Condition) -> Test {
+  claim every fields: Fields {
+    result.is_passed_by(fields) != meets(fields, field, old condition)
+  }
+
   Test { field, condition, is_negated: true }
 }
 

@@ -5,6 +5,11 @@ part of buckets
 // All that a caller has given for an item.
 data Item { fields: Fields, pin: Text? }
 
+// Whether an item has a field, and a condition is true of its value.
+spec fn meets(fields: Fields, field: Str, condition: Condition) -> Bool {
+  fields.get(field) is some(value) and condition.is_met_by(value)
+}
+
 // The bucket that a fresh evaluation gives an item. This looks at no evidence.
 pub spec fn Sorter.fresh_bucket_of(self, key: K) -> Str? {
   slot = try @keys.position(key)

@@ -78,7 +78,7 @@ internal fn Test.passes_value(self, found: read Value?) -> Bool {
 }
 
 // What a condition means. Every way of answering one is proved to agree with this.
-internal spec fn Condition.is_met_by(self, value: Value) -> Bool {
+pub spec fn Condition.is_met_by(self, value: Value) -> Bool {
   match (self, value) {
     (:exists, _) => true
     (:equals(wanted), _) => value == wanted
