@@ -88,6 +88,12 @@ pub fn with_text_keys(change: Change<Text>, key: Text) fails Refusal {
   call_everything(change, key)
 }
 
+pub data CompoundKey { name: Text, version: (u32, Bool), bytes: List<u8>? }
+
+pub fn with_compound_keys(change: Change<CompoundKey>, key: CompoundKey) fails Refusal {
+  call_everything(change, key)
+}
+
 fn call_everything<K: Key + Copy + Owned>(change: Change<K>, key: K) fails Refusal {
   var sorter = Sorter<K>.new("")
   _ = sorter.preview(change)
