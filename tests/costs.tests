@@ -1,7 +1,7 @@
 // Limits the work that changes really do, whatever they report. A test measures time by counting
 // steps, so these limits don't depend on the machine.
 
-import buckets { Condition, Fields, Rule, Sorter, Test, Value, must, must_not }
+import buckets { Change, Condition, Fields, Rule, Sorter, Test, Value, must, must_not }
 import tasks { Limits }
 
 fn address(number: Int) -> Value { :text("user{number}@example.org") }
@@ -164,4 +164,46 @@ test "an edit of large rules takes time in proportion to their size" {
   })
 
   expect counts == inbox(rules, 10).counts()
+}
+
+// The claims are about the count that's reported, so they'd let an edit route every item again.
+test "planning an edit of the rules routes none of the items that it can't affect" {
+  many = Rule { name: "many", bucket: "Many", tests: [must_not("from", :starts_with("user999"))] }
+  few = Rule { name: "few", bucket: "Few", tests: [must("from", :contains("9@"))] }
+  rest = Rule { name: "rest", bucket: "Rest", tests: [] }
+  sorter = inbox([many, few, rest], 20_000)
+  edits: List<(Change<Int>, Int)> = [
+    (:add_rule(Rule { ..rest, name: "new", bucket: "New" }, :after("many")), 11),
+    (:move_rule("rest", :before("few")), 2),
+    (:replace_rule(Rule { ..few, tests: [] }), 9),
+    (:replace_rule(Rule { ..few, tests: few.tests + [must("to", :exists)] }), 2),
+    (:replace_rule(Rule { ..few, bucket: "Other" }), 2),
+    (:remove_rule("few"), 2),
+    (:set_rules([many]), 11),
+  ]
+
+  (change, moved) = each(edits)
+
+  // This is enough to read each item's winner, and not to route it.
+  limits = Limits { memory: 4 * sorter.size(), cpu: :total(2ms) }
+  expect tasks.isolated(limits, () => sorter.preview(change).moves.size) == moved
+}
+
+test "an edit of one item does no work for the others" {
+  left = tasks.isolated(Limits { cpu: :total(1s) }, () => {
+    var sorter = inbox([not_from_domains(1)], 20_000)
+    for key in 0..20_000 {
+      sorter.apply(:set_field(key, "from", address(-key)))
+      sorter.apply(:pin(key, "Held"))
+      sorter.apply(:unpin(key))
+      sorter.apply(:clear_field(key, "from"))
+      sorter.apply(:put_item(key, mail(key)))
+      _ = sorter.preview(:set_field(key, "from", address(-key)))
+      sorter.apply(:remove_item(key))
+    }
+
+    sorter.size()
+  })
+
+  expect left == 0
 }
