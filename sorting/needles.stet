@@ -121,6 +121,7 @@ inline fn pair_hash(first: u8, second: u8) -> Int { Int((first +% second *% 5) &
 
 // Adds the mask of each needle that occurs in the text.
 internal fn Needles.add_found(self, text: [u8], edit met: Mask) {
+  claim terminates
   claim every bit in 0..mask_size {
     is_set(met, bit) == (is_set(old met, bit) or @finds(text, bit))
   }
