@@ -148,17 +148,13 @@ fn Trial.answers_for(self, store: Store, start: Size, offsets: [u16]) -> List<u8
     offset => answer(@probe.passes_first(store.items[start + offset].get(@probe.field)))
   )
 
-  proof store.has_all_cells()
   prove every offset in offsets {
     store.columns[column].describes(start + offset, store.items[start + offset], @test.field)
-  } by {
-    store.describes_field(start + offset, column, @test.field)
   }
 
   cells = store.columns[column].cells[start..]
   var answers = List.filled(offsets.size, failing), seen: u8 = 0
   for at, offset in offsets {
-    invariant answers.size == offsets.size
     invariant every done in 0..at { answers[done] == @answers[code_of(cells[offsets[done]])] }
     invariant every done in 0..at { answers[done] != undecided or seen & undecided != 0 }
 

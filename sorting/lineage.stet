@@ -35,14 +35,7 @@ fn first_positions(tests: [Test]) -> Map<Test, Size> {
   claim every test: Test { result.get(test) == tests.find(test) }
 
   var positions = Map<Test, Size>()
-  for at, each in tests {
-    invariant every test: Test {
-      positions.get(test)
-        == if tests.find(test) is some(first) and first < at { first } else { none }
-    }
-
-    _ = positions.get_or_insert(each, at)
-  }
+  for at, each in tests { _ = positions.get_or_insert(each, at) }
 
   positions
 }

@@ -269,9 +269,7 @@ fn Bounds.new(placed: [PlacedTest]) -> Bounds {
     if step_of(each.test.condition) is some(step) { steps.push((step, each.bit)) }
   }
 
-  spec unsorted = steps
   steps.sort()
-  proof sorting_keeps_steps(unsorted, steps, tests)
   bounds = Bounds { steps: steps.map(step => step.0), masks: step_masks(lowest, steps) }
   proof bounds.follow_steps(lowest, steps, tests)
   bounds

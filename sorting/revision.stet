@@ -99,7 +99,6 @@ fn Sieve.challenge(self, next: Successor, survey: Survey, tile: Size, count: Siz
   spec given = offsets
   tried = offsets.size
   proof count_of_listed(offsets, start, count, slot => @is_challenged(next, survey, slot))
-  prove every offset in offsets { is_listed(offsets, offset) }
   spec rule = next.rules[challenger.position]
   failures = challenger.challenge.run(proof_only(rule), @store, tile * tile_size, edit offsets)
   prove every offset in offsets { is_listed(given, offset) and offset < count }
@@ -295,13 +294,11 @@ pub fn Sieve.revise(edit self, take revision: Revision) {
     and every slot: Size { @pin_at(slot) == (old self).pin_at(slot) }
 
   spec (before, planned) = (self, revision)
-  proof unfold @can_follow(revision)
   @evidence.revise(revision.next.rewrite(revision.challenger), revision.tiles, @items().size)
   @winners.revise(revision.shifts, revision.next.lineage.heirs, revision.next.rules.size + 1)
   Successor { rules, router, .. } = take revision.next
   @router = router
   @rules = rules
-  prove @has_shape()
 
   // Each item now has the winner and the evidence that were planned for it, which are true.
   prove every slot in 0..@items().size { @is_explained(slot) } by {

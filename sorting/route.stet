@@ -157,7 +157,6 @@ proof fn bits_follow_rules(layout: Layout, row: [u64], winner: Int, fields: Fiel
 
   prove every position in 0..winner { owners.has(position) } by {
     prove not layout.is_blank(row, position)
-    prove any bit in bits { layout.owner(bit) == position }
   }
 
   counts_up(owners, winner)

@@ -372,7 +372,6 @@ pub inline fn Sieve.set_field(
   claim differ_in((old self).items()[slot], @items()[slot], name, value)
   claim if result is none { Probe.run never called }
 
-  proof @is_sound_at(slot)
   @prefetch_for(slot, field)
   is_changed = @store.set(slot, name, value, field.coded)
   proof @router.still_agrees(old @store, @store)
@@ -496,7 +495,6 @@ fn Sieve.reroute(edit self, slot: Size, take route: Route) -> Recheck {
 
   // Only this item's winner and evidence have changed.
   prove @has_shape()
-  proof @others_stay_sound(old self, slot)
   Recheck { from, to: route.winner, rules_evaluated: route.rules_evaluated }
 }
 
@@ -532,7 +530,6 @@ pub fn Sieve.swap_remove(edit self, slot: Size) {
 
   last = @store.items.size - 1
   proof @is_sound_at(slot)
-  proof @is_sound_at(last)
   @prefetch(last)
   @prefetch_whole(slot)
   if @winner_of(slot) == @pinned() { _ = @pins.remove(slot) }
@@ -541,10 +538,7 @@ pub fn Sieve.swap_remove(edit self, slot: Size) {
   @evidence.copy_row(last, slot)
   @store.swap_remove(slot)
   proof @router.still_agrees(old @store, @store)
-  prove @has_shape()
 
   // Each item has the evidence that it had, though the last has it in another slot.
-  prove every other in 0..last { @is_explained(other) } by {
-    (old self).is_sound_at(if other == slot { last } else { other })
-  }
+  prove every other in 0..last { @is_explained(other) }
 }

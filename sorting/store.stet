@@ -187,7 +187,6 @@ fn Store.fill(edit self, slot: Size, take fields: Fields) {
 
   fields.shrink_to_fit()
   @items[slot] = fields
-  prove @is_sound_at(slot)
 }
 
 // Returns the column that the next field is likely to have.

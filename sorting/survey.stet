@@ -28,7 +28,6 @@ fn Sieve.survey(self, next: Successor) -> Survey {
   proved require @precedes(next)
   claim @has_surveyed(next, result)
 
-  proof unfold @is_sound()
   rejects_from = @rejects_from(next)
   chosen = choose_challenger(next.rules, rejects_from)
   first_settled = first_settled_for(rejects_from, chosen)
@@ -179,7 +178,6 @@ fn Sieve.challenged(
               and @has_kept_failure(challenger, start + offset, word)))
       }
 
-      prove every offset in offsets { is_listed(offsets, offset) }
       failed = @evidence.column(tile, word, count)
       drop_failing(edit offsets, winners, namesake, failed, challenger.kept_tests[word])
       prove every offset in 0..count {

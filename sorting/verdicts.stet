@@ -112,7 +112,6 @@ internal proof fn Layout.explains_first_match(self, row: [u64], winner: Int, fie
   require @explains(row, winner, fields)
   claim winner == first_match(@rules, fields)
 
-  unfold @explains(row, winner, fields)
   prove every position in 0..winner { not @rules[position].matches(fields) } by {
     @matches_by_bits(position, fields)
   }

@@ -96,11 +96,6 @@ spec fn are_steps(steps: [(Int, Size)], tests: [Test?], end: Int) -> Bool {
     }
 }
 
-proof fn sorting_keeps_steps(before: [(Int, Size)], after: [(Int, Size)], tests: [Test?]) {
-  require are_steps(before, tests, mask_size), is_permutation(after, before)
-  claim are_steps(after, tests, mask_size)
-}
-
 // Whether each of the first few steps has flipped its bit.
 spec fn are_step_masks(masks: [Mask], lowest: Mask, steps: [(Int, Size)], done: Int) -> Bool {
   done <= steps.size and masks.size == done + 1 and every count, mask in masks {

@@ -39,10 +39,7 @@ proof fn Sieve.settles_as_inherited(self, next: Successor, slot: Size, position:
 
   unfold heritage.rejects(position)
   layout = @router.layout
-  if next.lineage.namesakes[position] is some(was) {
-    layout.has_tests_of(was)
-    prove (heritage.heir() == position) == (was == @winner_at(slot) and includes(@rules[was], rule))
-  }
+  if next.lineage.namesakes[position] is some(was) { layout.has_tests_of(was) }
 }
 
 proof fn Sieve.has_heritage(self, next: Successor, slot: Size) {
@@ -140,11 +137,6 @@ proof fn Sieve.kept_failure_by_words(self, challenger: Challenger, slot: Int, wo
   both = @evidence.row(slot)[word] & challenger.kept_tests[word]
   claim @has_kept_failure(challenger, slot, word + 1)
     == (@has_kept_failure(challenger, slot, word) or both != 0)
-
-  prove every bit in 64 * word..64 * word + 64 {
-    has_bit(both, bit % 64)
-      == (is_set(challenger.kept_tests, bit) and is_set(@evidence.row(slot), bit))
-  }
 }
 
 spec fn Sieve.is_shift(self, next: Successor, shift: Shift) -> Bool {
@@ -277,8 +269,6 @@ proof fn count_of_listed(offsets: [u16], start: Int, count: Int, holds: fn(Int) 
 
   decreases count
   claim offsets.size == range_list(start, start + count).count(holds) <= count
-
-  prove every offset in offsets { is_listed(offsets, offset) }
 
   if count > 0 {
     is_last = offsets.size > 0 and offsets[offsets.size - 1] == count - 1
@@ -422,7 +412,6 @@ proof fn Sieve.settled_row_is_true(
 
   @meets_only_challenger(next, survey, slot)
   heritage = @heritage(next, slot)
-  unfold next.rewrite(survey.span).makes(planned, slot, @evidence.row(slot), after)
   prove slot % tile_size == slot - start
   prove fails_any(met.failures, slot - start) == false or @is_challenged(next, survey, slot)
   prove every position in 0..winner { layout.has_failure_of(after, position, fields) } by {
@@ -578,9 +567,6 @@ proof fn Sieve.follows_plan(self, before: Sieve, revision: Revision, slot: Size)
 
   unfold before.can_follow(revision)
   before.is_sound_at(slot)
-  tile = slot / tile_size
-  prove before.is_planned(next, revision.challenger, tile, revision.tiles[tile])
-  prove before.gets_evidence(next, revision.challenger, revision.tiles[tile], slot)
   prove @winner_at(slot)
     == if @pin_at(slot) is none { first_match(@rules, @items()[slot]) } else { @pinned() }
 }

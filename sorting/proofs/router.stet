@@ -415,7 +415,6 @@ proof fn Walk.takes_word(
   @agrees_with_pass(word, blank | carry, pass)
   ones_are_counted(blank & pass.reached)
   @counts_entries(word, blank & pass.reached, stop + 1, 64)
-  if pass.matches != 0 { prove @wins(end) }
 
   prove every bit in 64 * word..end { not @wins(bit) }
 
