@@ -4,6 +4,7 @@
 - **What can a rule test?** The spec doesn't say. Here a rule is a list of tests that all have to pass, and each test reads one field, which holds a text, a whole number, a flag or tags. "Or" is two rules with the same bucket.
 - **Where does an item go if no rule matches?** It has to sit in exactly one bucket, so each sorter has a fallback bucket, which is named when it's made.
 - **Does a pinned item keep evidence?** Here it doesn't. Its pin is the whole reason for its bucket, so no edit evaluates a rule for it until it's unpinned.
+- **May an edit of the rules touch every item?** Here it evaluates rules only for the items that it could affect, but it reads and renumbers every item's winner, which takes a millisecond or two for a million. Lists of items for each test would avoid that, at far more than a bit for each.
 - **May `fields_of` return a copy?** It lends the item's own Map, and a caller that passes that borrow on wouldn't compile otherwise, so each item keeps one. Those Maps are about nine tenths of a help desk's memory, and packed fields would take roughly a quarter as much.
 
 ## Rules that must always hold

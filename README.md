@@ -4,7 +4,7 @@ Keeps a large collection sorted into buckets by ordered rules, while both the it
 An item sits in the bucket that it's pinned to, or else in that of the first rule that it matches, or else in a fallback. The package remembers each item's *evidence*: its winning rule, and one failed test for every earlier rule. So an edit rechecks only what it could affect, and returns just the items that changed buckets.
 
 ## Using it
-Add it to your project with `stet add PATH/TO/THIS/FOLDER local/buckets`.
+Add it to your project with `stet add PATH/TO/THIS/FOLDER local/buckets`. That counts about 200 guards as unproved, because it's the package's claims that prove them. Your first `stet release` proves many of those claims again, which takes about two minutes on four cores.
 
 ```stet
 import local/buckets { Change, Rule, Sorter, must }
@@ -34,7 +34,7 @@ fn main() {
 
 demo/main.stet is a longer example, of a support desk.
 
-A key can be a Text, an Int or any other key of a Map. A field holds a `:text`, a `:number` (an Int), a `:flag` or `:tags`. A rule matches an item that passes all of its tests. Each test is `must(field, condition)` or `must_not(field, condition)`, where the condition is `:exists`, `:equals`, `:one_of`, `:at_least`, `:at_most`, `:contains`, `:starts_with`, `:ends_with` or `:has_tag`. For "or", give two rules the same bucket.
+A key can be a Text, an Int or any other key of a Map that borrows nothing. A field holds a `:text`, a `:number` (an Int), a `:flag` or `:tags`. A rule matches an item that passes all of its tests. Each test is `must(field, condition)` or `must_not(field, condition)`, where the condition is `:exists`, `:equals`, `:one_of`, `:at_least`, `:at_most`, `:contains`, `:starts_with`, `:ends_with` or `:has_tag`. For "or", give two rules the same bucket.
 
 `apply(change)` makes a change and returns its moves. `preview(change)` returns the same, and changes nothing.
 
@@ -60,20 +60,20 @@ A place is `:first`, `:last`, `:before(name)` or `:after(name)`. A change fails 
 Everything is in memory. To save a sorter, save its rules, fields and pins, and put them in a new one later.
 
 ## What it costs
-bench/help_desk.stet measured these on four cores, with a million tickets of a dozen fields and 200 rules. The times include making the tickets and reading the answers. The whole run takes 3.2 s, or 4.5 s on one core.
+bench/help_desk.stet measured these on four cores, with a million tickets of a dozen fields and 200 rules. The times include making the tickets and reading the answers. The whole run takes 3.7 s, or 5.1 s on one core.
 
 | Work | Time |
 |-|-:|
-| Add a ticket | 1.2 µs |
-| Edit a ticket that isn't in the cache, and read its bucket | 1.2 µs |
-| Preview an edit of one rule, and then apply it | 11 ms |
-| Read the counts, one explanation, and a queue of 13,000 keys | 0.35 ms |
+| Add a ticket | 1.7 µs |
+| Edit a ticket that isn't in the cache, and read its bucket | 1.1 µs |
+| Preview an edit of one rule, and then apply it | 14 ms |
+| Read the counts, one explanation, and a queue of 13,000 keys | 0.42 ms |
 
-It peaks at 2.0 GB, of which about 1.8 GB is the tickets' own Maps. For each item, the package adds its key, a bit for each rule and each test, two bytes for each field, and four for the winner.
+It peaks at 2.0 GB, of which about 1.8 GB is the tickets' own Maps. For each item, the package adds its key, a bit for each rule and each test, two bytes for each field, and four for the winner. The tests' bits are allocated for up to a thousand items at a time.
 
 An edit of the rules evaluates only the items that it could affect, but it renumbers every item's winner and shifts its evidence, which takes a millisecond or two for a million items. Edits of the rules and `items_in` use all cores once a sorter is large. `counts` visits no items, except those pinned to a bucket that no rule names.
 
-The rules are compiled into tables, when a sorter is made and at each edit of them. So a sorter of three rules and five items takes 5 µs to make and fill, and with hundreds of rules, each edit of them takes at least 0.1 ms. bench/unusual.stet times such loads, and bench/main.stet times each kind of edit.
+The rules are compiled into tables, when a sorter is made and at each edit of them. So a sorter of three rules and five items takes 5 µs to make and fill, and with hundreds of rules, each edit of them takes at least 0.1 ms. A long `:one_of` is one lookup for an item, but each choice takes about 200 bytes of table, and 0.2 µs at every edit of the rules. bench/unusual.stet times such loads, and bench/main.stet times each kind of edit.
 
 ## What's proved
 These hold after any changes, for any items and rules.
@@ -86,16 +86,16 @@ These hold after any changes, for any items and rules.
 - An explanation is true: the item matches the winning rule, and fails the test that's named for each earlier one.
 - `rules_evaluated` is exactly the number of rules that a fresh sort would try, less those that the evidence settles. So an edit that only gives rules other buckets reports none.
 - A change makes the edit that was asked for, to its item or to the rules, and leaves the rest alone. No two rules have one name.
-- A change is refused only for the reasons above, and then it changes nothing. A preview is refused just when the change would be.
+- A change is refused only for the reasons above, with a `Refusal` that's true of it, and then it changes nothing. A preview is refused just when the change would be.
 - `counts` has each bucket's true count. `all_keys` lists each key once, and `fields_of` and `pin_of` return what the item was given.
-- A condition has one meaning, whether it's answered plainly, by a table, by a shortcut for a common value or by the search for many needles.
+- A condition has one meaning, whether it's answered plainly, by a table, by a shortcut for a common value or by the search for many needles. An item passes `must` just if it has the field and the condition is true of it, and `must_not` otherwise.
 - None of the package's own indexes is ever out of range.
 
 The claims are on `Sorter` and its functions in buckets.stet, in the words of terms.stet. Those that span several calls are in proved.stet. They rest on `Sieve.is_sound`, which every edit keeps: the tables, the shortcuts, the pins and each item's evidence all agree with the rules and the items.
 
 ### Where the proofs stop
-- They cover the calls that return. Only the loop that takes one item down the rules is proved to end.
-- They're checked for keys of Int and of Text.
+- They cover the calls that return. The two loops that the compiler can't see an end to are proved to end: the one that takes an item down the rules, and the search for many needles. `apply` as a whole isn't.
+- They're checked for keys of Int, of Text and of one record type.
 - They take the standard library's claims as given, and take work on several cores to give the result of a plain loop.
 - Except for a field that isn't mentioned, it's the reported count of evaluations that's proved. Nothing proves that the code does no other work, or how long it takes.
 
@@ -106,8 +106,12 @@ The package stops the program if it's given more than 4,294,967,294 rules, if a 
 Random edits are compared with a plain model that remembers nothing, with texts long enough to reach the needles' filter. Besides what's proved, that covers:
 
 - Which failed test is remembered: it's the first that the item fails, and it's kept for as long as it settles its rule. The proofs say only that it's a true one.
-- Which `Refusal` a refused change fails with.
+- Which `Refusal` a change fails with, if it's wrong in two ways.
+
+tests/costs.tests limits the steps and memory that changes really take: with large conditions, with rules of many tests, and beside many items that they can't affect.
 
 test/cores.sh compares 70,000 items with the model on two, three and four cores, with four previews at once. test/help_desk.sh runs the help desk at full size, and compares a digest of its answers with the untuned package's.
 
-Time and memory are only measured, by the programs in bench/.
+slow/importer.sh releases the example above in a project of its own, and then a program with other types of key. It takes minutes, so `stet test --scripts` doesn't run it.
+
+The times and sizes above are only measured, most of them by the programs in bench/.
