@@ -1,25 +1,34 @@
 # Notes
 
 ## Open questions about the spec
-- **What can a rule test?** The spec doesn't say. Here a rule is a list of tests that all have to pass, and each test reads one field, which holds a text, a whole number, a flag or tags. "Or" is two rules with the same bucket.
-- **Where does an item go if no rule matches?** It has to sit in exactly one bucket, so each sorter has a fallback bucket, which is named when it's made.
-- **Does a pinned item keep evidence?** Here it doesn't. Its pin is the whole reason for its bucket, so no edit evaluates a rule for it until it's unpinned.
-- **May an edit of the rules touch every item?** Here it evaluates rules only for the items that it could affect, but it reads and renumbers every item's winner, which takes a millisecond or two for a million. Lists of items for each test would avoid that, at far more than a bit for each.
-- **May `fields_of` return a copy?** It lends the item's own Map, and a caller that passes that borrow on wouldn't compile otherwise, so each item keeps one. Those Maps are about nine tenths of a help desk's memory, and packed fields would take roughly a quarter as much.
+There are none.
 
 ## Rules that must always hold
-1. Every item sits in exactly one bucket, the one that a fresh evaluation would give.
-2. A pinned item never moves because of a rule.
+1. Every item sits in exactly one bucket, the one that a fresh evaluation at the current clock would give.
+2. A pinned item never moves because of a rule or the clock.
 3. Changing a field that an item's evidence doesn't mention evaluates no rules.
-4. An edit returns just the items that changed buckets, each of them once.
+4. An edit returns just the items that changed buckets, each of them once. Setting the clock is an edit too.
 5. A preview shows what the edit would do, and changes nothing. Nor does an edit that's refused.
-6. An item's evidence is true: it matches its winning rule, and fails the test that's named for each earlier one.
+6. An item's evidence is true at the current clock: it matches its winning rule, and fails the test that's named for each earlier one.
 7. An edit of the rules rechecks only the items that it could affect.
+8. Setting the clock rechecks only the items whose evidence it overturns: a test of the winning rule now fails, or a remembered failed test now passes.
+9. The wake time is the earliest later clock that would overturn some item's evidence. So setting the clock forward to any earlier time, or to any time if there's none, moves no item and evaluates no rule.
+10. Neither a step of the clock that affects few items nor asking for the wake time visits every item.
 
 ## Other rules that a user would notice
+- A rule is a list of tests that all have to pass, and each test reads one field, which holds a text, a whole number, a flag or tags. "Or" is two rules with the same bucket.
+- An item that no rule matches goes in the sorter's fallback bucket, which is named when it's made.
+- A pinned item keeps no evidence. Its pin is the whole reason for its bucket, so no edit evaluates a rule for it, and it sets no wake time, until it's unpinned.
+- An edit of the rules may read and renumber every item's winner, though it evaluates rules only for the items that it could affect.
+- `fields_of` lends the item's own Map, and not a copy, so each item keeps one.
 - No condition is true of a missing field, or of a value of another kind. Such an item fails a `must` and passes a `must_not`.
 - Texts, tags and the names of fields, rules and buckets are compared exactly, with their case.
-- `:at_least` and `:at_most` include their bounds.
+- Two values of tags are equal only if they have the same tags in the same order, with the same repeats.
+- `:at_least`, `:at_most`, `:age_at_least` and `:age_at_most` include their bounds.
+- A number's age is the clock minus that number. It's exact, even where it's too large for an Int.
+- The clock starts at 0, and may be set forward or back by any amount. Buckets that an item would have passed through on the way aren't returned.
+- A test that's tried on a caller's own fields goes by a clock of 0, unless it's given another.
+- Nothing need move at the wake time. It depends on which failed tests are remembered, so two sorters with the same items, rules and clock may have different ones.
 - A rule with no tests matches every item.
 - An item that another rule wins for the same bucket hasn't moved, and isn't returned.
 - A new item is returned as a move with no `from`, and a removed one as a move with no `to`.
