@@ -26,7 +26,9 @@ pub type Rule = matching.Rule
 // A test that an item passes if it has the field, and the condition is true of its value.
 pub fn must(field: Str, take condition: Condition) -> Test {
   claim every fields: Fields {
-    result.is_passed_by(fields) == meets(fields, field, old condition)
+    every clock: Int {
+      result.is_passed_at(fields, clock) == meets(fields, field, old condition, clock)
+    }
   }
 
   Test { field, condition }
@@ -35,7 +37,9 @@ pub fn must(field: Str, take condition: Condition) -> Test {
 // The opposite of `must`, so an item that lacks the field passes it.
 pub fn must_not(field: Str, take condition: Condition) -> Test {
   claim every fields: Fields {
-    result.is_passed_by(fields) != meets(fields, field, old condition)
+    every clock: Int {
+      result.is_passed_at(fields, clock) != meets(fields, field, old condition, clock)
+    }
   }
 
   Test { field, condition, is_negated: true }
@@ -107,7 +111,10 @@ pub fn Sorter.new(fallback: Str, take rules: List<Rule> = []) -> Sorter<K> fails
   claim succeeds == has_unique_names(old rules)
   claim succeeds or fails :duplicate_rule(name) and repeats_name(old rules, name)
   claim if succeeds {
-    result.size() == 0 and result.rules() == old rules and result.fallback() == fallback
+    result.size() == 0
+      and result.rules() == old rules
+      and result.fallback() == fallback
+      and result.clock() == 0
   }
 
   check_names(rules)
@@ -156,7 +163,7 @@ pub fn Sorter.apply(edit self, take change: Change<K>) -> ignorable Outcome<K> f
 
   // A change edits the rules or the item that it names, and leaves all else alone.
   claim if succeeds { (old change).revises((old self).rules(), @rules()) }
-  claim @fallback() == (old self).fallback()
+  claim @fallback() == (old self).fallback() and @clock() == (old self).clock()
   claim every key: K {
     (old change).item_key() == key or identical(@item_of(key), (old self).item_of(key))
   }
@@ -205,6 +212,9 @@ pub fn Sorter.size(self) -> Size { @keys.size }
 pub fn Sorter.rules(self) -> [Rule] { @sieve.rules }
 
 pub fn Sorter.fallback(self) -> Str { @sieve.fallback }
+
+// The time that ages are measured from, in the caller's own unit. It starts at 0.
+pub fn Sorter.clock(self) -> Int { @sieve.clock }
 
 // Returns none if there is no such item.
 pub fn Sorter.bucket_of(self, key: K) -> Str? {
@@ -263,7 +273,7 @@ pub fn Sorter.counts(self) -> Map<Text, Int> {
 pub fn Sorter.explain(self, key: K) -> Explanation? {
   claim (result is not none) == @keys.has(key)
   claim if result is some(found) and @item_of(key) is some(item) {
-    found.bucket == @fresh_bucket_of(key) and found.is_true_of(item, @sieve.rules)
+    found.bucket == @fresh_bucket_of(key) and found.is_true_of(item, @sieve.rules, @clock())
   }
 
   claim if result is some(found) {
@@ -481,7 +491,7 @@ fn Sorter.preview_rules(self, take rules: List<Rule>) -> Outcome<K> fails Refusa
 fn Sorter.set_rules(edit self, take rules: List<Rule>) -> Outcome<K> fails Refusal {
   claim succeeds == has_unique_names(old rules)
   claim if succeeds { @rules() == old rules } else { identical(self, old self) }
-  claim @fallback() == (old self).fallback()
+  claim @fallback() == (old self).fallback() and @clock() == (old self).clock()
   claim every key: K { identical(@item_of(key), (old self).item_of(key)) }
   claim if succeeds { result.rules_evaluated == (old self).cost_of_rules(rules) }
   claim if succeeds and (old self).preview_rules(rules) returns previewed { result == previewed }

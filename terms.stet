@@ -6,15 +6,15 @@ part of buckets
 data Item { fields: Fields, pin: Text? }
 
 // Whether an item has a field, and a condition is true of its value.
-spec fn meets(fields: Fields, field: Str, condition: Condition) -> Bool {
-  fields.get(field) is some(value) and condition.is_met_by(value)
+spec fn meets(fields: Fields, field: Str, condition: Condition, clock: Int) -> Bool {
+  fields.get(field) is some(value) and condition.is_met_at(value, clock)
 }
 
 // The bucket that a fresh evaluation gives an item. This looks at no evidence.
 pub spec fn Sorter.fresh_bucket_of(self, key: K) -> Str? {
   slot = try @keys.position(key)
   if @sieve.pin_at(slot) is some(bucket) { return bucket }
-  winner = first_match(@sieve.rules, @sieve.items()[slot])
+  winner = first_match(@sieve.rules, @sieve.items()[slot], @sieve.clock)
   if winner < @sieve.rules.size { @sieve.rules[winner].bucket } else { @sieve.fallback }
 }
 
@@ -166,7 +166,7 @@ spec fn has_place(rules: [Rule], place: Place) -> Bool {
 
 // A pinned item's evidence is its pin. Any other's is its winner, if it has one, and a test that it
 // fails of each rule before that.
-spec fn Explanation.is_true_of(self, item: Item, rules: [Rule]) -> Bool {
+spec fn Explanation.is_true_of(self, item: Item, rules: [Rule], clock: Int) -> Bool {
   if item.pin is not none { return @reason == :pinned and @rejections.is_empty() }
 
   winner = @rejections.size
@@ -174,11 +174,12 @@ spec fn Explanation.is_true_of(self, item: Item, rules: [Rule]) -> Bool {
     and (every position, rejection in @rejections {
       rejection.rule == rules[position].name
         and rules[position].tests.has(rejection.failed)
-        and not rejection.failed.is_passed_by(item.fields)
+        and not rejection.failed.is_passed_at(item.fields, clock)
     })
     and match @reason {
       :pinned => false
-      :won_by(rule) => winner < rules.size and rule == rules[winner] and rule.matches(item.fields)
+      :won_by(rule) =>
+        winner < rules.size and rule == rules[winner] and rule.matches_at(item.fields, clock)
       :fallback => winner == rules.size
     }
 }
@@ -230,6 +231,6 @@ spec fn Sorter.cost_of_item(self, key: K, after: Item?) -> Int {
   if @keys.position(key) is some(slot) and @sieve.pin_at(slot) is none {
     @sieve.cost_of_fields(slot, item.fields)
   } else {
-    tried_count(@sieve.rules, item.fields)
+    tried_count(@sieve.rules, item.fields, @sieve.clock)
   }
 }

@@ -6,6 +6,7 @@ part of buckets
 spec fn Sorter.keeps_others(self, before: Sorter<K>, key: K) -> Bool {
   @sieve.rules == before.sieve.rules
     and @sieve.fallback == before.sieve.fallback
+    and @sieve.clock == before.sieve.clock
     and every other: K {
       other == key or identical(@item_of(other), before.item_of(other))
     }
@@ -34,11 +35,11 @@ spec fn Sorter.foresees(self, key: K, after: Item?, outcome: Outcome<K>) -> Bool
 spec fn Sorter.bucket_for_item(self, given: Item?) -> Str? {
   item = try given
   if item.pin is some(bucket) { return bucket }
-  bucket_for(@sieve.rules, first_match(@sieve.rules, item.fields), @sieve.fallback)
+  bucket_for(@sieve.rules, first_match(@sieve.rules, item.fields, @sieve.clock), @sieve.fallback)
 }
 
 spec fn Sorter.fares_alike(self, key: K, a: Fields, b: Fields) -> Bool {
-  first_match(@sieve.rules, a) == first_match(@sieve.rules, b)
+  first_match(@sieve.rules, a, @sieve.clock) == first_match(@sieve.rules, b, @sieve.clock)
     and if @keys.position(key) is some(slot) {
       @sieve.cost_of_fields(slot, a) == @sieve.cost_of_fields(slot, b)
     }
@@ -48,7 +49,7 @@ proof fn Sorter.same_values_fare_alike(self, key: K, a: Fields, b: Fields) {
   require have_same_values(a, b)
   claim @fares_alike(key, a, b)
 
-  same_values_match_alike(@sieve.rules, a, b)
+  same_values_match_alike(@sieve.rules, a, b, @sieve.clock)
   if @keys.position(key) is some(slot) { @sieve.same_values_cost_alike(slot, a, b) }
 }
 

@@ -10,18 +10,19 @@ import ./store { Cell, Store, code_of, leads_to, prefetch_value, uncommon, value
 internal type Challenge { trials: List<Trial> }
 
 // A test, the probe that runs it, and its answer for each code of its field's column.
-type Trial { test: ProofOnly<Test>, probe: Probe, column: Size?, answers: List<u8> }
+type Trial { test: ProofOnly<Test>, probe: Probe, clock: Int, column: Size?, answers: List<u8> }
   claim @probe.starts_with(@test)
 
 const failing: u8 = 0
 const passing: u8 = 1
 const undecided: u8 = 2
 
-internal spec fn Challenge.is_for(self, rule: Rule, store: Store) -> Bool {
+internal spec fn Challenge.is_for(self, rule: Rule, store: Store, clock: Int) -> Bool {
   opaque
 
-  @trials.size == rule.tests.size
-    and every at, trial in @trials { trial.test == rule.tests[at] and trial.agrees_with(store) }
+  @trials.size == rule.tests.size and every at, trial in @trials {
+    trial.test == rule.tests[at] and trial.clock == clock and trial.agrees_with(store)
+  }
 }
 
 spec fn Trial.agrees_with(self, store: Store) -> Bool {
@@ -33,31 +34,35 @@ spec fn Trial.agrees_with(self, store: Store) -> Bool {
         == if code == uncommon {
           undecided
         } else {
-          answer(@test.accepts(store.columns[at].meaning_of(code)))
+          answer(@test.accepts(store.columns[at].meaning_of(code), @clock))
         }
     }
 }
 
-internal fn Challenge.new(rule: Rule, store: Store) -> Challenge {
+internal fn Challenge.new(rule: Rule, store: Store, clock: Int) -> Challenge {
   proved require store.is_sound()
-  claim result.is_for(rule, store)
+  claim result.is_for(rule, store, clock)
 
-  Challenge { trials: rule.tests.map(test => Trial.new(test, store)) }
+  Challenge { trials: rule.tests.map(test => Trial.new(test, store, clock)) }
 }
 
-fn Trial.new(test: Test, store: Store) -> Trial {
+fn Trial.new(test: Test, store: Store, clock: Int) -> Trial {
   proved require store.is_sound()
-  claim result.test == test and result.agrees_with(store)
+  claim result.test == test and result.clock == clock and result.agrees_with(store)
 
   probe = Probe.for_test(test)
   at = store.column_of(test.field)
-    else return Trial { test: proof_only(test), probe, column: none, answers: [] }
+    else return Trial { test: proof_only(test), probe, clock, column: none, answers: [] }
   column = store.columns[at]
   answers = List.filled_by(column.code_count(), code => {
-    if code == uncommon { undecided } else { answer(probe.passes_first(column.value_of(code))) }
+    if code == uncommon {
+      undecided
+    } else {
+      answer(probe.passes_first(column.value_of(code), clock))
+    }
   })
 
-  Trial { test: proof_only(test), probe, column: at, answers }
+  Trial { test: proof_only(test), probe, clock, column: at, answers }
 }
 
 fn answer(passes: Bool) -> u8 {
@@ -65,37 +70,39 @@ fn answer(passes: Bool) -> u8 {
 }
 
 // Whether an item passes the first few of a rule's tests.
-internal spec fn passes_first(rule: Rule, count: Int, fields: Fields) -> Bool {
-  every at in 0..min(count, rule.tests.size) { rule.tests[at].is_passed_by(fields) }
+internal spec fn passes_first(rule: Rule, count: Int, fields: Fields, clock: Int) -> Bool {
+  every at in 0..min(count, rule.tests.size) { rule.tests[at].is_passed_at(fields, clock) }
 }
 
-internal spec fn fails_first(rule: Rule, test: Int, fields: Fields) -> Bool {
+internal spec fn fails_first(rule: Rule, test: Int, fields: Fields, clock: Int) -> Bool {
   0 <= test < rule.tests.size
-    and passes_first(rule, test, fields)
-    and not rule.tests[test].is_passed_by(fields)
+    and passes_first(rule, test, fields, clock)
+    and not rule.tests[test].is_passed_at(fields, clock)
 }
 
 // Leaves the items that match the rule, and returns those for which each test is the first to fail.
 internal fn Challenge.run(
   self,
   rule: ProofOnly<Rule>,
+  clock: ProofOnly<Int>,
   store: Store,
   start: Size,
   edit offsets: List<u16>,
 ) -> List<List<u16>> {
-  proved require store.is_sound() and @is_for(rule, store) and is_ascending(offsets)
+  proved require store.is_sound() and @is_for(rule, store, clock) and is_ascending(offsets)
   proved require start <= store.items.size
     and every offset in offsets { start + offset < store.items.size }
   claim is_ascending(offsets) and result.size == rule.tests.size
   claim every offset: Int {
     is_listed(offsets, offset)
-      == (is_listed(old offsets, offset) and rule.matches(store.items[start + offset]))
+      == (is_listed(old offsets, offset) and rule.matches_at(store.items[start + offset], clock))
   }
 
   claim every test in 0..result.size {
     every offset: Int {
       fails_test(result, test, offset)
-        == (is_listed(old offsets, offset) and fails_first(rule, test, store.items[start + offset]))
+        == (is_listed(old offsets, offset)
+          and fails_first(rule, test, store.items[start + offset], clock))
     }
   }
 
@@ -107,7 +114,7 @@ internal fn Challenge.run(
     invariant every offset: Int {
       is_listed(offsets, offset)
         == (is_listed(old offsets, offset)
-          and passes_first(rule, done, store.items[start + offset]))
+          and passes_first(rule, done, store.items[start + offset], clock))
     }
 
     failures.push(trial.run(store, start, edit offsets))
@@ -124,12 +131,14 @@ fn Trial.run(self, store: Store, start: Size, edit offsets: List<u16>) -> List<u
   claim is_ascending(offsets)
   claim every offset: Int {
     is_listed(offsets, offset)
-      == (is_listed(old offsets, offset) and @test.is_passed_by(store.items[start + offset]))
+      == (is_listed(old offsets, offset)
+        and @test.is_passed_at(store.items[start + offset], @clock))
   }
 
   claim every offset: Int {
     is_listed(result, offset)
-      == (is_listed(old offsets, offset) and not @test.is_passed_by(store.items[start + offset]))
+      == (is_listed(old offsets, offset)
+        and not @test.is_passed_at(store.items[start + offset], @clock))
   }
 
   split_off_failing(edit offsets, @answers_for(store, start, offsets))
@@ -141,11 +150,11 @@ fn Trial.answers_for(self, store: Store, start: Size, offsets: [u16]) -> List<u8
     and every offset in offsets { start + offset < store.items.size }
   claim result.size == offsets.size
   claim every at, offset in offsets {
-    result[at] == answer(@test.is_passed_by(store.items[start + offset]))
+    result[at] == answer(@test.is_passed_at(store.items[start + offset], @clock))
   }
 
   column = @column else return offsets.map(
-    offset => answer(@probe.passes_first(store.items[start + offset].get(@probe.field)))
+    offset => answer(@probe.passes_first(store.items[start + offset].get(@probe.field), @clock))
   )
 
   prove every offset in offsets {
@@ -178,7 +187,7 @@ inline fn Trial.decide(self, items: [Fields], cells: [Cell], offsets: [u16], edi
   claim every at, offset in offsets {
     answers[at]
       == if (old answers)[at] == undecided {
-        answer(@test.is_passed_by(items[offset]))
+        answer(@test.is_passed_at(items[offset], @clock))
       } else {
         (old answers)[at]
       }
@@ -214,13 +223,13 @@ inline fn Trial.decide(self, items: [Fields], cells: [Cell], offsets: [u16], edi
     invariant every other, offset in offsets {
       answers[other]
         == if any earlier in 0..done { values[earlier].0 == other } {
-          answer(@test.is_passed_by(items[offset]))
+          answer(@test.is_passed_at(items[offset], @clock))
         } else {
           (old answers)[other]
         }
     }
 
-    answers[at] = answer(@probe.passes_first(value))
+    answers[at] = answer(@probe.passes_first(value, @clock))
   }
 }
 

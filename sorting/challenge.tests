@@ -3,6 +3,7 @@ import ./matching { Condition }
 test "each item matches the rule, or is listed under the first test that it fails" (
   tests: List<(Bool, Condition, Bool)>,
   values: List<Value?>,
+  clock: Int,
 ) {
   // The field "far" comes after all of the columns have been taken.
   var store = Store.new()
@@ -24,10 +25,11 @@ test "each item matches the rule, or is listed under the first test that it fail
   }
 
   var matched = List.filled_by(values.size, offset => u16(offset))
-  failed = Challenge.new(rule, store).run(proof_only(rule), store, 1, edit matched)
+  failed = Challenge.new(rule, store, clock)
+    .run(proof_only(rule), proof_only(clock), store, 1, edit matched)
   expect matched.size + failed.sum(offsets => offsets.size) == values.size
   for offset in 0..values.size {
-    first = rule.tests.find_where(test => not test.passes(store.items[1 + offset]))
+    first = rule.tests.find_where(test => not test.passes(store.items[1 + offset], clock))
     expect (if first is some(at) { failed[at] } else { matched }).has(u16(offset))
   }
 }

@@ -147,10 +147,11 @@ internal spec data Heritage {
   row: List<u64>,
   winner: Int,
   fields: Fields,
+  clock: Int,
 }
 
 internal spec fn Heritage.is_valid(self) -> Bool {
-  @lineage.leads(@from, @to) and @from.explains(@row, @winner, @fields)
+  @lineage.leads(@from, @to) and @from.explains(@row, @winner, @fields, @clock)
 }
 
 internal spec fn Heritage.heir(self) -> Size? { try @lineage.heirs.get(@winner) }
@@ -172,6 +173,6 @@ internal spec fn Heritage.rejects(self, position: Int) -> Bool {
 internal spec fn Heritage.cost(self) -> Int {
   opaque
 
-  range_list(0, tried_count(@to.rules, @fields))
+  range_list(0, tried_count(@to.rules, @fields, @clock))
     .count(position => not (@rejects(position) or @heir() == position))
 }

@@ -29,7 +29,8 @@ pub spec fn keeps_others(before: [Fields], after: [Fields], slot: Int) -> Bool {
 }
 
 // Something that may be true of a value. It's false of a value of another kind, so no text is
-// `at_least(0)`. Texts are compared exactly, with their case.
+// `at_least(0)`. Texts are compared exactly, with their case. A number's *age* is the clock minus
+// that number.
 pub type Condition =
   | exists
   | equals(Value)
@@ -40,6 +41,8 @@ pub type Condition =
   | starts_with(Text)
   | ends_with(Text)
   | has_tag(Text)
+  | age_at_least(Int)
+  | age_at_most(Int)
 
 // A test reads just one field, which is what lets a failed one outlast edits of all the others.
 pub data Test { field: Text, condition: Condition, is_negated: Bool = false }
@@ -47,8 +50,8 @@ pub data Test { field: Text, condition: Condition, is_negated: Bool = false }
 // A rule matches an item that passes all of its tests, so one with no tests matches every item.
 pub data Rule { name: Text, bucket: Text, tests: List<Test> }
 
-fn Condition.is_true_of(self, value: Value) -> Bool {
-  claim result == @is_met_by(value)
+fn Condition.is_true_of(self, value: Value, clock: Int) -> Bool {
+  claim result == @is_met_at(value, clock)
 
   match self {
     :exists => true
@@ -60,25 +63,30 @@ fn Condition.is_true_of(self, value: Value) -> Bool {
     :starts_with(prefix) => value is :text(text) and text.starts_with(prefix)
     :ends_with(suffix) => value is :text(text) and text.ends_with(suffix)
     :has_tag(tag) => value is :tags(tags) and tags.has(tag)
+    :age_at_least(low) => value is :number(time) and i128(clock) - time >= low
+    :age_at_most(high) => value is :number(time) and i128(clock) - time <= high
   }
 }
 
-// No condition is true of a missing field, so an item that lacks it passes only a negated test.
-pub fn Test.passes(self, fields: Fields) -> Bool {
-  claim result == @is_passed_by(fields)
+// Whether its answer may depend on the clock.
+internal fn Test.is_timed(self) -> Bool { @condition is :age_at_least(_) | :age_at_most(_) }
 
-  @passes_value(fields.get(@field))
+// No condition is true of a missing field, so an item that lacks it passes only a negated test.
+pub fn Test.passes(self, fields: Fields, clock: Int = 0) -> Bool {
+  claim result == @is_passed_at(fields, clock)
+
+  @passes_value(fields.get(@field), clock)
 }
 
-internal fn Test.passes_value(self, found: read Value?) -> Bool {
-  claim result == @accepts(found)
+internal fn Test.passes_value(self, found: read Value?, clock: Int) -> Bool {
+  claim result == @accepts(found, clock)
 
-  is_met = found is some(value) and @condition.is_true_of(value)
+  is_met = found is some(value) and @condition.is_true_of(value, clock)
   is_met != @is_negated
 }
 
 // What a condition means. Every way of answering one is proved to agree with this.
-pub spec fn Condition.is_met_by(self, value: Value) -> Bool {
+pub spec fn Condition.is_met_at(self, value: Value, clock: Int) -> Bool {
   match (self, value) {
     (:exists, _) => true
     (:equals(wanted), _) => value == wanted
@@ -90,6 +98,8 @@ pub spec fn Condition.is_met_by(self, value: Value) -> Bool {
     (:ends_with(part), :text(text)) =>
       part.size <= text.size and text.bytes[text.size - part.size..] == part
     (:has_tag(wanted), :tags(tags)) => any tag in tags { tag == wanted }
+    (:age_at_least(low), :number(time)) => low <= clock - time
+    (:age_at_most(high), :number(time)) => clock - time <= high
     else => false
   }
 }
@@ -99,17 +109,26 @@ internal spec fn occurs_in(part: [u8], text: [u8]) -> Bool {
 }
 
 // Whether an item passes a test if its field has this value, or is missing.
-internal spec fn Test.accepts(self, found: Value?) -> Bool {
+internal spec fn Test.accepts(self, found: Value?, clock: Int) -> Bool {
   opaque
 
-  (found is some(value) and @condition.is_met_by(value)) != @is_negated
+  (found is some(value) and @condition.is_met_at(value, clock)) != @is_negated
 }
 
-pub spec fn Test.is_passed_by(self, fields: Fields) -> Bool { @accepts(fields.get(@field)) }
-
-pub spec fn Rule.matches(self, fields: Fields) -> Bool {
-  every test in @tests { test.is_passed_by(fields) }
+pub spec fn Test.is_passed_at(self, fields: Fields, clock: Int) -> Bool {
+  @accepts(fields.get(@field), clock)
 }
+
+pub spec fn Rule.matches_at(self, fields: Fields, clock: Int) -> Bool {
+  every test in @tests { test.is_passed_at(fields, clock) }
+}
+
+// A spec function can't have a default, so these are for callers' claims that give no clock.
+pub spec fn Condition.is_met_by(self, value: Value) -> Bool { @is_met_at(value, 0) }
+
+pub spec fn Test.is_passed_by(self, fields: Fields) -> Bool { @is_passed_at(fields, 0) }
+
+pub spec fn Rule.matches(self, fields: Fields) -> Bool { @matches_at(fields, 0) }
 
 pub spec fn has_unique_names(rules: [Rule]) -> Bool {
   every at, rule in rules {
@@ -118,22 +137,22 @@ pub spec fn has_unique_names(rules: [Rule]) -> Bool {
 }
 
 // A fresh evaluation: the position of the first rule that matches, or the number of rules.
-pub spec fn first_match(rules: [Rule], fields: Fields) -> Int {
+pub spec fn first_match(rules: [Rule], fields: Fields, clock: Int) -> Int {
   opaque
 
   claim 0 <= result <= rules.size
-  claim result == rules.size or rules[result].matches(fields)
-  claim every position in 0..result { not rules[position].matches(fields) }
+  claim result == rules.size or rules[result].matches_at(fields, clock)
+  claim every position in 0..result { not rules[position].matches_at(fields, clock) }
 
-  rules.find_where(rule => rule.matches(fields)) else rules.size
+  rules.find_where(rule => rule.matches_at(fields, clock)) else rules.size
 }
 
 // How many rules a fresh evaluation tries.
-pub spec fn tried_count(rules: [Rule], fields: Fields) -> Int {
-  min(first_match(rules, fields) + 1, rules.size)
+pub spec fn tried_count(rules: [Rule], fields: Fields, clock: Int) -> Int {
+  min(first_match(rules, fields, clock) + 1, rules.size)
 }
 
-pub proof fn same_values_match_alike(rules: [Rule], a: Fields, b: Fields) {
+pub proof fn same_values_match_alike(rules: [Rule], a: Fields, b: Fields, clock: Int) {
   require have_same_values(a, b)
-  claim first_match(rules, a) == first_match(rules, b)
+  claim first_match(rules, a, clock) == first_match(rules, b, clock)
 }

@@ -1,5 +1,5 @@
-fn passes(condition: Condition, value: Value) -> Bool {
-  Test { field: "x", condition }.passes(Map.of_pairs([("x", value)]))
+fn passes(condition: Condition, value: Value, clock: Int = 0) -> Bool {
+  Test { field: "x", condition }.passes(Map.of_pairs([("x", value)]), clock)
 }
 
 test "values are equal only if they are of the same kind" {
@@ -15,6 +15,26 @@ test "a bound includes its own number" {
   expect not passes(:at_least(5), :number(each(4, Int.min_value())))
   expect passes(:at_most(5), :number(each(5, 4, Int.min_value())))
   expect not passes(:at_most(5), :number(each(6, Int.max_value())))
+}
+
+test "an age is the clock minus a number, and a bound on it includes its own" {
+  expect passes(:age_at_least(30), :number(each(70, 69)), clock: 100)
+  expect not passes(:age_at_least(30), :number(each(71, 130)), clock: 100)
+  expect passes(:age_at_most(-30), :number(each(130, 131)), clock: 100)
+  expect not passes(:age_at_most(-30), :number(each(129, 70)), clock: 100)
+}
+
+test "an age may be too large for an Int" {
+  (least, most) = (Int.min_value(), Int.max_value())
+  expect passes(:age_at_least(most), :number(each(least, -1, 0)), clock: most)
+  expect not passes(:age_at_most(most), :number(each(least, -1)), clock: most)
+  expect passes(:age_at_most(least), :number(each(most, 1, 0)), clock: least)
+  expect not passes(:age_at_least(least), :number(each(most, 1)), clock: least)
+}
+
+test "a test that's given no clock goes by 0" {
+  test = Test { field: "x", condition: each(:age_at_least(5), :age_at_most(5)) }
+  expect test.passes(Map.of_pairs([("x", :number(-5))]))
 }
 
 test "a part of a text is matched exactly" {
@@ -35,6 +55,7 @@ test "a tag is matched whole" {
 
 test "a condition is false of a value of another kind" {
   expect not passes(each(:at_least(0), :at_most(9), :has_tag("5")), :text("5"))
+  expect not passes(each(:age_at_least(-9), :age_at_most(9)), each(:text("5"), :flag(true)))
   expect not passes(
     each(:contains("5"), :starts_with("5"), :ends_with("5")),
     each(:number(5), :tags(["5"])),

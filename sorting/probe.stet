@@ -1,5 +1,6 @@
 // Runs all of the tests of one field at once. Each kind of condition has a table, so the work
-// depends on the value, and hardly on how many tests there are.
+// depends on the value, and hardly on how many tests there are. Tests of age are the exception, and
+// are run one by one.
 
 part proofs/probe
 
@@ -15,10 +16,12 @@ const min_tabled_choices = 16
 
 internal type Probe {
   internal readonly field: Text,
+  internal readonly is_timed: Bool,  // Whether it has a test of age.
   method: Method,
   internal readonly tests: ProofOnly<List<Test?>>,  // The test at each bit of a mask.
 }
   claim @tests.size == mask_size and @method.agrees_with(@tests)
+  claim @is_timed or are_timeless(@tests)
 
 type Method = one_by_one(List<(Size, Test)>) | by_tables(Box<Tables>)
 
@@ -66,14 +69,15 @@ internal fn Probe.new(field: Str, placed: [PlacedTest]) -> Probe {
   proved require are_in_order(placed)
   claim result.field == field and are_placed(placed, result.tests)
 
-  method: Method = if placed.size < min_tabled
-      and not placed.any(each => has_many_choices(each.test)) {
+  is_timed = placed.any(each => each.test.is_timed())
+  method: Method = if is_timed
+      or placed.size < min_tabled and not placed.any(each => has_many_choices(each.test)) {
     :one_by_one(placed.map(each => (each.bit, copy each.test)))
   } else {
     :by_tables(Box.of(Tables.new(placed)))
   }
 
-  Probe { field, method, tests: proof_only(tests_of(placed)) }
+  Probe { field, is_timed, method, tests: proof_only(tests_of(placed)) }
 }
 
 fn has_many_choices(test: Test) -> Bool {
@@ -97,18 +101,18 @@ internal data Answers { known: Mask = no_tests, passed: Mask = no_tests }
 internal spec fn Probe.has_test(self, bit: Int) -> Bool { test_at(@tests, bit) is not none }
 
 // Whether it has a test at a bit which a value passes.
-internal spec fn Probe.accepts(self, value: Value?, bit: Int) -> Bool {
-  accepts(@tests, value, bit)
+internal spec fn Probe.accepts(self, value: Value?, clock: Int, bit: Int) -> Bool {
+  accepts(@tests, value, clock, bit)
 }
 
 // Adds the answers for an item that has this value, or lacks the field.
-internal inline fn Probe.run(self, value: read Value?, edit answers: Answers) {
+internal inline fn Probe.run(self, value: read Value?, clock: Int, edit answers: Answers) {
   claim every bit in 0..mask_size {
     is_set(answers.known, bit) == (is_set(old answers.known, bit) or @has_test(bit))
   }
 
   claim every bit in 0..mask_size {
-    is_set(answers.passed, bit) == (is_set(old answers.passed, bit) or @accepts(value, bit))
+    is_set(answers.passed, bit) == (is_set(old answers.passed, bit) or @accepts(value, clock, bit))
   }
 
   match @method {
@@ -118,35 +122,35 @@ internal inline fn Probe.run(self, value: read Value?, edit answers: Answers) {
           is_run = any at in 0..done { tests[at].0 == other }
           is_set(answers.known, other) == (is_set(old answers.known, other) or is_run)
             and is_set(answers.passed, other)
-              == (is_set(old answers.passed, other) or is_run and @accepts(value, other))
+              == (is_set(old answers.passed, other) or is_run and @accepts(value, clock, other))
         }
 
         set_bit(edit answers.known, bit)
-        if test.passes_value(value) { set_bit(edit answers.passed, bit) }
+        if test.passes_value(value, clock) { set_bit(edit answers.passed, bit) }
       }
     }
     :by_tables(tables) => {
       add_mask(edit answers.known, tables.lookups.tests)
       add_mask(edit answers.passed, tables.passed_by(value))
-      proof tables.answer_plainly(@tests, value)
+      proof tables.answer_plainly(@tests, value, clock)
     }
   }
 }
 
-internal fn Probe.answers_for(self, value: read Value?) -> Answers {
+internal fn Probe.answers_for(self, value: read Value?, clock: Int) -> Answers {
   claim every bit in 0..mask_size { is_set(result.known, bit) == @has_test(bit) }
-  claim every bit in 0..mask_size { is_set(result.passed, bit) == @accepts(value, bit) }
+  claim every bit in 0..mask_size { is_set(result.passed, bit) == @accepts(value, clock, bit) }
 
   var answers = Answers {}
-  @run(value, edit answers)
+  @run(value, clock, edit answers)
   answers
 }
 
 // The answer of the test at the first bit.
-internal inline fn Probe.passes_first(self, value: read Value?) -> Bool {
-  claim result == @accepts(value, 0)
+internal inline fn Probe.passes_first(self, value: read Value?, clock: Int) -> Bool {
+  claim result == @accepts(value, clock, 0)
 
-  @answers_for(value).passed[0] & 1 != 0
+  @answers_for(value, clock).passed[0] & 1 != 0
 }
 
 fn Tables.new(placed: [PlacedTest]) -> Tables {
@@ -184,7 +188,7 @@ fn Lookups.add(edit self, bit: Size, test: Test, tests: ProofOnly<List<Test?>>) 
     :starts_with(prefix) => @prefixes.add(prefix, bit)
     :ends_with(suffix) => @suffixes.add(suffix, bit)
     :has_tag(tag) => file_under(edit @tags, tag, bit)
-    :at_least(_) | :at_most(_) | :contains(_) => {}
+    :at_least(_) | :at_most(_) | :contains(_) | :age_at_least(_) | :age_at_most(_) => {}
   }
 }
 

@@ -1,6 +1,6 @@
 import ./matching { Condition, Fields }
 
-fn expect_plain_answers(conditions: [(Condition, Bool)], value: Value?) {
+fn expect_plain_answers(conditions: [(Condition, Bool)], value: Value?, clock: Int = 0) {
   tests = conditions.first_items(100)
     .map(((condition, is_negated)) => Test { field: "x", condition, is_negated })
   placed = List.filled_by(tests.size, at => PlacedTest { bit: at * 10, test: tests[at] })
@@ -9,18 +9,23 @@ fn expect_plain_answers(conditions: [(Condition, Bool)], value: Value?) {
   var known = no_tests, passed = no_tests
   for each in placed {
     set_bit(edit known, each.bit)
-    if each.test.passes(fields) { set_bit(edit passed, each.bit) }
+    if each.test.passes(fields, clock) { set_bit(edit passed, each.bit) }
   }
 
-  expect Probe.new("x", placed).answers_for(value) == Answers { known, passed }
-  expect Tables.new(placed).passed_by(value) == passed
+  expect Probe.new("x", placed).answers_for(value, clock) == Answers { known, passed }
+  if not tests.any(test => test.is_timed()) { expect Tables.new(placed).passed_by(value) == passed }
 }
 
 test "a probe's answers are those of its tests" (
   conditions: List<(Condition, Bool)>,
   value: Value?,
+  clock: Int,
 ) {
-  expect_plain_answers(conditions, value)
+  expect_plain_answers(conditions, value, clock)
+
+  // One test of age would keep all of the others out of the tables.
+  timeless = conditions.filter(each => each.0 is not :age_at_least(_) | :age_at_most(_))
+  expect_plain_answers(timeless, value, clock)
 }
 
 test "bounds may be equal, or at either end of the numbers" {

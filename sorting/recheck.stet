@@ -12,9 +12,12 @@ pub spec data FieldEdit {
   winner: Int,
   before: Fields,
   after: Fields,
+  clock: Int,
 }
 
-internal spec fn FieldEdit.is_valid(self) -> Bool { @layout.explains(@row, @winner, @before) }
+internal spec fn FieldEdit.is_valid(self) -> Bool {
+  @layout.explains(@row, @winner, @before, @clock)
+}
 
 // Whether the item is remembered to fail the test at a bit.
 internal spec fn FieldEdit.remembers(self, bit: Int) -> Bool {
@@ -48,7 +51,8 @@ internal spec fn FieldEdit.settles(self, position: Int) -> Bool {
 internal spec fn FieldEdit.cost(self) -> Int {
   opaque
 
-  range_list(0, tried_count(@layout.rules, @after)).count(position => not @settles(position))
+  range_list(0, tried_count(@layout.rules, @after, @clock))
+    .count(position => not @settles(position))
 }
 
 // Whether a route has just what's still known.
@@ -65,15 +69,15 @@ internal spec fn FieldEdit.leaves(self, route: Route) -> Bool {
 
 proof fn FieldEdit.keeps_answers(self) {
   claim every bit in 0..64 * @layout.width() {
-    @changes(bit) or @layout.passes(bit, @before) == @layout.passes(bit, @after)
+    @changes(bit) or @layout.passes(bit, @before, @clock) == @layout.passes(bit, @after, @clock)
   }
 }
 
 proof fn FieldEdit.keeps_winner(self) {
   require @is_valid()
-  claim @unsettles_winner() or @layout.can_win(@winner, @after)
+  claim @unsettles_winner() or @layout.can_win(@winner, @after, @clock)
   claim every bit: Int {
-    if @layout.is_in_rule(bit, @winner) { @layout.passes(bit, @before) }
+    if @layout.is_in_rule(bit, @winner) { @layout.passes(bit, @before, @clock) }
   }
 
   if @winner < @layout.rules.size { @layout.has_tests_of(@winner) }
@@ -81,13 +85,13 @@ proof fn FieldEdit.keeps_winner(self) {
 
 internal proof fn FieldEdit.leaves_the_truth(self, route: Route) {
   require @is_valid(), @leaves(route)
-  claim route.is_true_of(@layout, @after)
-  claim route.gaps_up_to(@layout, first_match(@layout.rules, @after)) == @cost()
+  claim route.is_true_of(@layout, @after, @clock)
+  claim route.gaps_up_to(@layout, first_match(@layout.rules, @after, @clock)) == @cost()
 
-  unfold @layout.explains(@row, @winner, @before)
+  unfold @layout.explains(@row, @winner, @before, @clock)
   @keeps_answers()
   @keeps_winner()
-  last = first_match(@layout.rules, @after)
+  last = first_match(@layout.rules, @after, @clock)
   prove last <= route.winner
   @layout.owns_in_order(@winner)
   prove every position in 0..min(last + 1, route.winner) {
@@ -104,11 +108,11 @@ internal proof fn FieldEdit.leaves_the_truth(self, route: Route) {
 
 internal proof fn FieldEdit.leaves_all(self) {
   require @is_valid(), not @is_mentioned()
-  claim @layout.explains(@row, @winner, @after) and @cost() == 0
+  claim @layout.explains(@row, @winner, @after, @clock) and @cost() == 0
 
-  unfold @layout.explains(@row, @winner, @before)
+  unfold @layout.explains(@row, @winner, @before, @clock)
   @keeps_winner()
-  prove every position in 0..tried_count(@layout.rules, @after) { @settles(position) } by {
+  prove every position in 0..tried_count(@layout.rules, @after, @clock) { @settles(position) } by {
     if position < @winner { prove not @layout.is_blank(@row, position) }
   }
 }
@@ -120,22 +124,22 @@ internal proof fn FieldEdit.costs_the_same(self, other: Fields) {
   alike = FieldEdit { ..self, after: other }
   claim alike.cost() == @cost()
 
-  same_values_match_alike(@layout.rules, @after, other)
+  same_values_match_alike(@layout.rules, @after, other, @clock)
   count_same(
-    range_list(0, tried_count(@layout.rules, @after)),
+    range_list(0, tried_count(@layout.rules, @after, @clock)),
     position => not alike.settles(position),
     position => not @settles(position),
   )
 }
 
 // With no evidence, each rule that's reached is evaluated.
-internal proof fn blank_route_is_true(layout: Layout, route: Route, fields: Fields) {
+internal proof fn blank_route_is_true(layout: Layout, route: Route, fields: Fields, clock: Int) {
   require route.has_shape(layout), route.winner == layout.rules.size
   require every bit: Int {
     not is_set(route.failed, bit) and not is_set(route.passed, bit)
   }
 
-  claim route.is_true_of(layout, fields)
-  claim route.gaps_up_to(layout, first_match(layout.rules, fields))
-    == tried_count(layout.rules, fields)
+  claim route.is_true_of(layout, fields, clock)
+  claim route.gaps_up_to(layout, first_match(layout.rules, fields, clock))
+    == tried_count(layout.rules, fields, clock)
 }

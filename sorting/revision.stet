@@ -100,7 +100,13 @@ fn Sieve.challenge(self, next: Successor, survey: Survey, tile: Size, count: Siz
   tried = offsets.size
   proof count_of_listed(offsets, start, count, slot => @is_challenged(next, survey, slot))
   spec rule = next.rules[challenger.position]
-  failures = challenger.challenge.run(proof_only(rule), @store, tile * tile_size, edit offsets)
+  failures = challenger.challenge.run(
+    proof_only(rule),
+    proof_only(@clock),
+    @store,
+    tile * tile_size,
+    edit offsets,
+  )
   prove every offset in offsets { is_listed(given, offset) and offset < count }
   captured = offsets.map(offset => Shift {
     slot: tile * tile_size + offset,
@@ -172,9 +178,9 @@ fn Sieve.new_route(self, next: Successor, transfers: Transfers, slot: Size) -> R
   spec fields = @items()[slot]
   proved require identical(transfers, next.lineage.transfers)
   proved require @precedes(next) and slot < @items().size and @pin_at(slot) is none
-  claim result.winner == first_match(next.rules, fields)
+  claim result.winner == first_match(next.rules, fields, @clock)
     and result.failed.size == next.router.layout.width()
-  claim next.router.layout.explains(result.failed, result.winner, fields)
+  claim next.router.layout.explains(result.failed, result.winner, fields, @clock)
   claim result.rules_evaluated == @cost_of_rules(slot, next.rules) <= 1 << 32
 
   spec heritage = @heritage(next, slot)
@@ -189,8 +195,8 @@ fn Sieve.new_route(self, next: Successor, transfers: Transfers, slot: Size) -> R
   proof heritage.is_what_is_brought(known.failed)
   proof heritage.leaves_the_truth(route)
   proof next.router.reads_stored_item(@store, slot)
-  next.router.complete(edit route, @store.item(slot))
-  proof next.router.layout.explains_first_match(route.failed, route.winner, fields)
+  next.router.complete(edit route, @store.item(slot), @clock)
+  proof next.router.layout.explains_first_match(route.failed, route.winner, fields, @clock)
   route
 }
 
@@ -254,7 +260,7 @@ pub fn Sieve.moving(self, revision: Revision) -> List<Shift> {
 
   proof unfold @can_follow(revision)
   prove every shift in revision.shifts {
-    shift.from == first_match(@rules, @items()[shift.slot])
+    shift.from == first_match(@rules, @items()[shift.slot], @clock)
   } by {
     @is_sound_at(shift.slot)
   }
@@ -289,7 +295,10 @@ fn end_of_edit(before: [Rule], after: [Rule]) -> Int {
 
 pub fn Sieve.revise(edit self, take revision: Revision) {
   proved require @can_follow(revision)
-  claim @is_sound() and @rules == revision.rules() and @fallback == old @fallback
+  claim @is_sound()
+    and @rules == revision.rules()
+    and @fallback == old @fallback
+    and @clock == old @clock
   claim identical(@items(), old @items())
     and every slot: Size { @pin_at(slot) == (old self).pin_at(slot) }
 

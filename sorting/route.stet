@@ -19,12 +19,12 @@ internal spec fn Route.has_shape(self, layout: Layout) -> Bool {
 }
 
 // Whether it's ready to be completed, and all that it says is true of an item.
-internal spec fn Route.is_true_of(self, layout: Layout, fields: Fields) -> Bool {
+internal spec fn Route.is_true_of(self, layout: Layout, fields: Fields, clock: Int) -> Bool {
   @has_shape(layout)
-    and layout.can_win(@winner, fields)
-    and layout.has_failures(@failed, 64 * layout.width(), fields)
+    and layout.can_win(@winner, fields, clock)
+    and layout.has_failures(@failed, 64 * layout.width(), fields, clock)
     and every bit in 0..64 * layout.width() {
-      layout.passes(bit, fields) or not is_set(@passed, bit)
+      layout.passes(bit, fields, clock) or not is_set(@passed, bit)
     }
 }
 
@@ -120,8 +120,13 @@ inline fn clear(edit row: [u64], readings: [Reading]) -> Bool {
 }
 
 // The position among its rule's tests of each failure before the winner.
-internal fn Route.failed_tests(self, layout: Layout, fields: ProofOnly<Fields>) -> List<Size> {
-  proved require layout.explains(@failed, @winner, fields)
+internal fn Route.failed_tests(
+  self,
+  layout: Layout,
+  fields: ProofOnly<Fields>,
+  clock: ProofOnly<Int>,
+) -> List<Size> {
+  proved require layout.explains(@failed, @winner, fields, clock)
   claim result.size == @winner
   claim every position, test in result {
     test < layout.rules[position].tests.size and is_set(@failed, layout.start(position) + test)
@@ -129,25 +134,32 @@ internal fn Route.failed_tests(self, layout: Layout, fields: ProofOnly<Fields>) 
 
   var tests = set_bits(@failed, layout.span_before(@winner))
   spec bits = tests
-  proof bits_follow_rules(layout, @failed, @winner, fields, bits)
+  proof bits_follow_rules(layout, @failed, @winner, fields, bits, clock)
   for position in 0..tests.size { tests[position] -= layout.span_of(position).from }
 
   tests
 }
 
 // A complete route's bits are one of each rule's, in turn.
-proof fn bits_follow_rules(layout: Layout, row: [u64], winner: Int, fields: Fields, bits: [Int]) {
-  require layout.explains(row, winner, fields), is_ascending(bits)
+proof fn bits_follow_rules(
+  layout: Layout,
+  row: [u64],
+  winner: Int,
+  fields: Fields,
+  bits: [Int],
+  clock: Int,
+) {
+  require layout.explains(row, winner, fields, clock), is_ascending(bits)
   require every bit in bits { 0 <= bit < layout.start(winner) and is_set(row, bit) }
   require every bit in 0..layout.start(winner) { bits.has(bit) or not is_set(row, bit) }
   claim bits.size == winner
   claim every position, bit in bits {
     position < winner and 0 <= bit - layout.start(position) < layout.rules[position].tests.size
   } by {
-    prove layout.owner(bit) == position and not layout.passes(bit, fields)
+    prove layout.owner(bit) == position and not layout.passes(bit, fields, clock)
   }
 
-  unfold layout.explains(row, winner, fields)
+  unfold layout.explains(row, winner, fields, clock)
   owners = bits.map(bit => layout.owner(bit))
   prove every at, bit in bits {
     every earlier in 0..at { owners[earlier] < owners[at] }

@@ -40,7 +40,8 @@ type PanelTests {
   untested: Mask,  // The bits of the rules that have no tests.
 }
 
-// A probe's answers for the codes of its column. Any code beyond these has to be probed.
+// A probe's answers for the codes of its column. Any code beyond these has to be probed. A timed
+// probe has no shortcut, so these are the same at every clock.
 type Shortcut { probe: Size, column: Size, tests: Mask, passed_by: List<Mask> = [] }
 
 internal fn Router.new(rules: [Rule]) -> Router {
@@ -58,18 +59,19 @@ internal fn Router.new(rules: [Rule]) -> Router {
   Router { readers: Readers.new(layout, rules), layout, panels }
 }
 
-// The tests of one field.
+// The tests of one field. Its tests of age have a group to themselves, so that the others still get
+// tables and a shortcut.
 type Group { field: Str, placed: List<PlacedTest> }
 
 fn PanelTests.new(layout: Layout, rules: [Rule], first: Size) -> PanelTests {
   proved require layout.rules == rules and first < layout.bit_count()
   claim result.agree_with(layout, first)
 
-  var groups = List<Group>(), positions = Map<Str, Size>()
+  var groups = List<Group>(), positions = Map<(Str, Bool), Size>()
   var probes_by_bit = List<u16>(), untested = no_tests
   for bit in 0..min(layout.span_before(rules.size).to - first, mask_size) {
     invariant probes_by_bit.size == bit and are_grouped(groups, probes_by_bit, layout, first)
-    invariant every field, at in positions { at < groups.size and groups[at].field == field }
+    invariant every kind, at in positions { at < groups.size and groups[at].field == kind.0 }
 
     test = layout.test_in(rules, first + bit) else {
       set_bit(edit untested, bit)
@@ -77,7 +79,7 @@ fn PanelTests.new(layout: Layout, rules: [Rule], first: Size) -> PanelTests {
       continue
     }
 
-    at: Size = positions.get_or_insert(test.field, groups.size)
+    at: Size = positions.get_or_insert((test.field[..], test.is_timed()), groups.size)
     if at == groups.size { groups.push(Group { field: test.field, placed: [] }) }
     groups[at].placed.push(PlacedTest { bit, test })
     probes_by_bit.push(u16(at))
@@ -136,7 +138,8 @@ fn Panel.learn_columns(edit self, store: Store) {
   for at, probe in @tests.probes {
     if @columns[at] is none and store.column_of(probe.field) is some(column) {
       @columns[at] = column
-      @shortcuts.push(Shortcut { probe: at, column, tests: probe.answers_for(none).known })
+      if probe.is_timed { continue }
+      @shortcuts.push(Shortcut { probe: at, column, tests: probe.answers_for(none, 0).known })
     }
   }
 }
@@ -156,7 +159,7 @@ inline fn Shortcut.learn_codes(edit self, probes: [Probe], store: Store) {
   for code in @passed_by.size..column.useful_codes() {
     invariant @passed_by.size == code and @agrees_with(probes, store)
 
-    @passed_by.push(probes[@probe].answers_for(column.value_of(code)).passed)
+    @passed_by.push(probes[@probe].answers_for(column.value_of(code), 0).passed)
   }
 }
 
@@ -183,14 +186,14 @@ internal fn Router.prefetch(self, item: Item) {
 
 // Completes a route, by evaluating the rules that it reaches and has no verdict of. What it holds
 // for the rules after its winner then means nothing.
-internal simd fn Router.complete(self, edit route: Route, item: Item) {
-  proved require route.is_true_of(@layout, item.fields) and @can_read(item)
+internal simd fn Router.complete(self, edit route: Route, item: Item, clock: Int) {
+  proved require route.is_true_of(@layout, item.fields, clock) and @can_read(item)
   claim terminates
   claim route.failed.size == @layout.width()
-  claim @layout.explains(route.failed, route.winner, item.fields)
+  claim @layout.explains(route.failed, route.winner, item.fields, clock)
   claim route.rules_evaluated == (old route).gaps_up_to(@layout, route.winner)
 
-  spec walk = Walk { layout: @layout, start: route, fields: item.fields }
+  spec walk = Walk { layout: @layout, start: route, fields: item.fields, clock }
   ahead = @layout.span_before(route.winner)
   var carry: u64 = 0
   proof walk.begins()
@@ -200,15 +203,23 @@ internal simd fn Router.complete(self, edit route: Route, item: Item) {
     first = number * mask_width
     if first >= ahead.end_word() { break }
 
-    var answers = panel.shortcut_answers(item, proof_only(@layout), first)
+    var answers = panel.shortcut_answers(item, proof_only(@layout), first, proof_only(clock))
     for word in first..min(first + mask_width, ahead.end_word()) {
       // The route is what trying the rules one by one would have found, up to this word.
       invariant walk.has_got_to(route, carry, word)
 
       proof walk.knows_blanks(route, carry, word)
       blank = @layout.blank_rules(route.failed, word) & ahead.bits_in(word)
-      pass =
-        panel.settle(@layout, item, first, word, route.passed[word], blank | carry, edit answers)
+      pass = panel.settle(
+        @layout,
+        item,
+        clock,
+        first,
+        word,
+        route.passed[word],
+        blank | carry,
+        edit answers,
+      )
       spec before = route
       route.failed[word] |= pass.failures
       route.rules_evaluated += (blank & pass.reached).count_ones()
@@ -233,9 +244,10 @@ inline fn Panel.shortcut_answers(
   item: Item,
   layout: ProofOnly<Layout>,
   first: Size,
+  clock: ProofOnly<Int>,
 ) -> Answers {
   proved require @can_read(item) and @tests.agree_with(layout, 64 * first)
-  claim are_true(result, layout, 64 * first, item.fields)
+  claim are_true(result, layout, 64 * first, item.fields, clock)
 
   var answers = Answers { known: @tests.untested, passed: @tests.untested }
   for shortcut in @shortcuts {
@@ -245,7 +257,7 @@ inline fn Panel.shortcut_answers(
       add_mask(edit answers.known, shortcut.tests)
 
       // A shortcut holds its probe's answers, and those are the tests' own.
-      proof @tests.probe_is_right(layout, 64 * first, shortcut.probe, item.fields)
+      proof @tests.probe_is_right(layout, 64 * first, shortcut.probe, item.fields, clock)
     }
   }
 
@@ -257,6 +269,7 @@ inline fn Panel.settle(
   self,
   layout: Layout,
   item: Item,
+  clock: Int,
   first: Size,
   word: Size,
   known_passes: u64,
@@ -265,23 +278,23 @@ inline fn Panel.settle(
 ) -> Pass {
   proved require first <= word < min(first + mask_width, layout.width())
   proved require @can_read(item) and @tests.agree_with(layout, 64 * first)
-  proved require are_true(answers, layout, 64 * first, item.fields)
-  proved require are_passes(known_passes, layout, word, item.fields)
+  proved require are_true(answers, layout, 64 * first, item.fields, clock)
+  proved require are_passes(known_passes, layout, word, item.fields, clock)
     and are_starts(carries, layout, word)
-  claim are_true(answers, layout, 64 * first, item.fields)
-  claim result.is_settled(layout, word, carries, item.fields)
+  claim are_true(answers, layout, 64 * first, item.fields, clock)
+  claim result.is_settled(layout, word, carries, item.fields, clock)
 
   ends = layout.ends[word]
   loop {
-    invariant are_true(answers, layout, 64 * first, item.fields)
+    invariant are_true(answers, layout, 64 * first, item.fields, clock)
     decreases u64.max_value() - answers.known[word - first]
 
     passed = answers.passed[word - first] | known_passes
     pass = Pass.new(passed, ends, carries)
     unknown = pass.failures & ~answers.known[word - first]
     if unknown == 0 {
-      proof answers_are_true_in_word(answers, layout, first, word, item.fields)
-      prove are_passes(passed, layout, word, item.fields)
+      proof answers_are_true_in_word(answers, layout, first, word, item.fields, clock)
+      prove are_passes(passed, layout, word, item.fields, clock)
 
       return pass
     }
@@ -294,9 +307,9 @@ inline fn Panel.settle(
     value = value_in(item.fields, item.cell(@columns[at]), probe.field)
     prove value == item.fields.get(probe.field)
     spec known = answers.known
-    probe.run(value, edit answers)
+    probe.run(value, clock, edit answers)
     proof knows_more(known, answers.known, bit)
-    proof @tests.probe_is_right(layout, 64 * first, at, item.fields)
+    proof @tests.probe_is_right(layout, 64 * first, at, item.fields, clock)
   }
 }
 

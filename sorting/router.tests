@@ -10,7 +10,7 @@ fn item(names: [Str]) -> Fields { Map.of(names, name => (copy name, :flag(true))
 
 fn fresh_route(router: Router, fields: Fields) -> Route {
   var route = Route.blank(router.layout)
-  router.complete(edit route, loose_item(fields))
+  router.complete(edit route, loose_item(fields), 0)
   route
 }
 
@@ -21,7 +21,8 @@ test "an item fails the first test that it can of each rule, until one matches" 
 
   route = fresh_route(router, item(["a"]))
   expect (route.winner, route.rules_evaluated) == (3, 4)
-  expect route.failed_tests(router.layout, proof_only(Map())) == [padding + 1, padding, padding]
+  expect route.failed_tests(router.layout, proof_only(Map()), proof_only(0))
+    == [padding + 1, padding, padding]
   expect fresh_route(router, item(["a", "c"])).winner == 1
   expect fresh_route(router, item(["a", "b", "c"])).rules_evaluated == 1
 }
@@ -36,10 +37,10 @@ test "only the rules whose verdicts were forgotten are evaluated again" {
   expect router.readers.position_of("e") is none
   expect not route.forget(router.layout, router.readers, try router.readers.position_of("d"))
   expect route.forget(router.layout, router.readers, try router.readers.position_of("a"))
-  router.complete(edit route, loose_item(item([])))
+  router.complete(edit route, loose_item(item([])), 0)
 
   // It now fails the first rule's "a" too, but is remembered to fail its "b".
   expect (route.winner, route.rules_evaluated) == (4, 2)
-  expect route.failed_tests(router.layout, proof_only(Map()))
+  expect route.failed_tests(router.layout, proof_only(Map()), proof_only(0))
     == [padding + 1, padding, padding, padding]
 }

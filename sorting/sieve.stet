@@ -34,6 +34,7 @@ import ./winners { Winners, are_heirs }
 pub type Sieve {
   pub readonly fallback: Text,
   pub readonly rules: List<Rule>,
+  pub readonly clock: Int = 0,
   store: Store,
   winners: Winners,
   evidence: Evidence,
@@ -46,7 +47,7 @@ pub data Recheck { from: Size, to: Size, rules_evaluated: Size }
 
 pub fn Sieve.new(take fallback: Text, take rules: List<Rule>) -> Sieve {
   claim result.fallback == fallback and result.rules == rules and result.items().is_empty()
-  claim result.is_sound()
+  claim result.clock == 0 and result.is_sound()
 
   router = Router.new(rules)
   store = Store.new()
@@ -167,9 +168,10 @@ pub fn Sieve.counts(self) -> Map<Text, Int> {
 pub fn Sieve.failed_tests(self, slot: Size) -> List<Size> {
   spec fields = @items()[slot]
   proved require @is_sound() and slot < @items().size and @pin_at(slot) is none
-  claim result.size == first_match(@rules, fields)
+  claim result.size == first_match(@rules, fields, @clock)
   claim every position, test in result {
-    test < @rules[position].tests.size and not @rules[position].tests[test].is_passed_by(fields)
+    test < @rules[position].tests.size
+      and not @rules[position].tests[test].is_passed_at(fields, @clock)
   }
 
   claim every position, remembered in result {
@@ -180,8 +182,14 @@ pub fn Sieve.failed_tests(self, slot: Size) -> List<Size> {
 
   proof @is_sound_at(slot)
   route = @recall(slot)
-  proof @router.layout.explains_alike(@evidence.row(slot), route.failed, route.winner, fields)
-  tests = route.failed_tests(@router.layout, proof_only(fields))
+  proof @router.layout.explains_alike(
+    @evidence.row(slot),
+    route.failed,
+    route.winner,
+    fields,
+    @clock,
+  )
+  tests = route.failed_tests(@router.layout, proof_only(fields), proof_only(@clock))
   prove every position, test in tests { @remembers(slot, position, test) } by {
     @remembers_truly(slot, position, test)
   }
@@ -210,23 +218,23 @@ fn Sieve.recall(self, slot: Size) -> Route {
 // The way down the rules of an item that has no evidence.
 pub fn Sieve.fresh_route(self, fields: Fields) -> Route {
   proved require @is_sound()
-  claim result.winner == first_match(@rules, fields)
-  claim result.rules_evaluated == tried_count(@rules, fields)
+  claim result.winner == first_match(@rules, fields, @clock)
+  claim result.rules_evaluated == tried_count(@rules, fields, @clock)
 
   var route = Route.blank(@router.layout)
-  proof blank_route_is_true(@router.layout, route, fields)
+  proof blank_route_is_true(@router.layout, route, fields, @clock)
   @complete_loosely(edit route, fields)
   route
 }
 
 // Completes the route of an item that isn't in the store.
 fn Sieve.complete_loosely(self, edit route: Route, fields: Fields) {
-  proved require @has_shape() and route.is_true_of(@router.layout, fields)
-  claim route.winner == first_match(@rules, fields)
+  proved require @has_shape() and route.is_true_of(@router.layout, fields, @clock)
+  claim route.winner == first_match(@rules, fields, @clock)
   claim route.rules_evaluated == (old route).gaps_up_to(@router.layout, route.winner)
 
-  @router.complete(edit route, loose_item(fields))
-  proof @router.layout.explains_first_match(route.failed, route.winner, fields)
+  @router.complete(edit route, loose_item(fields), @clock)
+  proof @router.layout.explains_first_match(route.failed, route.winner, fields, @clock)
 }
 
 // What's still known about an item once some of the tested fields have changed, or none if its
@@ -307,7 +315,7 @@ pub fn Sieve.preview_replace(self, slot: Size, fields: Fields) -> Recheck? {
   spec change = @edit_at(slot, fields)
   var route = @outdated(slot, @changed_fields(@items()[slot], fields), proof_only(change)) else {
     proof change.leaves_all()
-    proof @router.layout.explains_first_match(change.row, change.winner, fields)
+    proof @router.layout.explains_first_match(change.row, change.winner, fields, @clock)
     return none
   }
 
@@ -470,7 +478,7 @@ inline fn Sieve.route_afresh(edit self, slot: Size) -> Recheck {
   claim @is_sound() and @has_same_contents(old self) and @is_fresh(@items()[slot], result)
 
   route = Route.blank(@router.layout)
-  proof blank_route_is_true(@router.layout, route, @items()[slot])
+  proof blank_route_is_true(@router.layout, route, @items()[slot], @clock)
   @reroute(slot, route)
 }
 
@@ -479,17 +487,24 @@ fn Sieve.reroute(edit self, slot: Size, take route: Route) -> Recheck {
   spec fields = (old self).items()[slot]
   proved require @is_sound_but_for(slot)
     and @pin_at(slot) is none
-    and route.is_true_of(@router.layout, fields)
+    and route.is_true_of(@router.layout, fields, @clock)
   claim @is_sound() and @has_same_contents(old self)
-  claim result.from == (old self).winner_at(slot) and result.to == first_match(@rules, fields)
+  claim result.from == (old self).winner_at(slot)
+    and result.to == first_match(@rules, fields, @clock)
   claim result.rules_evaluated == route.gaps_up_to(@router.layout, result.to)
 
   @router.learn(@store)
   proof @router.reads_stored_item(@store, slot)
-  @router.complete(edit route, @store.item(slot))
-  proof @router.layout.explains_first_match(route.failed, route.winner, fields)
+  @router.complete(edit route, @store.item(slot), @clock)
+  proof @router.layout.explains_first_match(route.failed, route.winner, fields, @clock)
   @evidence.write(slot, route.failed[..@router.layout.span_before(route.winner).end_word()])
-  proof @router.layout.explains_alike(route.failed, @evidence.row(slot), route.winner, fields)
+  proof @router.layout.explains_alike(
+    route.failed,
+    @evidence.row(slot),
+    route.winner,
+    fields,
+    @clock,
+  )
   from = @winner_of(slot)
   @winners.set(slot, route.winner)
 
@@ -522,7 +537,7 @@ pub fn Sieve.unpin(edit self, slot: Size) -> (Text, Recheck)? {
 // Removes an item. The last one takes over its slot, along with its own evidence.
 pub fn Sieve.swap_remove(edit self, slot: Size) {
   proved require @is_sound() and slot < @items().size
-  claim @is_sound() and @rules == old @rules and @fallback == old @fallback
+  claim @is_sound() and @rules == old @rules and @fallback == old @fallback and @clock == old @clock
   claim identical(@items(), (old @items()).swap_removed(slot))
   claim every other in 0..@items().size {
     @pin_at(other) == (old self).pin_at(if other == slot { @items().size } else { other })

@@ -140,7 +140,7 @@ fn Sieve.challenger(self, next: Successor, position: Size) -> Challenger {
     }
   }
 
-  Challenger { position, challenge: Challenge.new(rule, @store), namesake, kept_tests }
+  Challenger { position, challenge: Challenge.new(rule, @store, @clock), namesake, kept_tests }
 }
 
 // The offsets of a tile's items that the challenger has to be tried on.

@@ -26,7 +26,7 @@ spec fn Sieve.is_explained(self, slot: Size) -> Bool {
   if @pin_at(slot) is not none { return @winner_at(slot) == @pinned() }
 
   slot < @store.items.size
-    and @router.layout.explains(@evidence.row(slot), @winner_at(slot), @store.items[slot])
+    and @router.layout.explains(@evidence.row(slot), @winner_at(slot), @store.items[slot], @clock)
 }
 
 spec fn Sieve.winner_at(self, slot: Int) -> Int { Int(@winners.by_slot.get(slot) else 0) }
@@ -41,7 +41,7 @@ pub spec fn bucket_for(rules: [Rule], winner: Int, fallback: Str) -> Str {
 pub spec fn Sieve.bucket_under(self, rules: [Rule], slot: Size) -> Str {
   if slot >= @store.items.size { return @fallback }
 
-  @pin_at(slot) else bucket_for(rules, first_match(rules, @store.items[slot]), @fallback)
+  @pin_at(slot) else bucket_for(rules, first_match(rules, @store.items[slot], @clock), @fallback)
 }
 
 pub spec fn Sieve.fresh_bucket(self, slot: Size) -> Str { @bucket_under(@rules, slot) }
@@ -98,7 +98,7 @@ pub spec fn Sieve.cost_of_rules(self, slot: Int, rules: [Rule]) -> Int {
 
   if not 0 <= slot < @items().size or @pin_at(slot) is not none { return 0 }
 
-  range_list(0, tried_count(rules, @items()[slot]))
+  range_list(0, tried_count(rules, @items()[slot], @clock))
     .count(position => rules.get(position) is some(rule) and not @settles(slot, rule))
 }
 
@@ -110,14 +110,15 @@ pub spec fn Sieve.cost_of_slots(self, start: Int, end: Int, rules: [Rule]) -> In
 pub spec fn Sieve.keeps_other_items(self, before: Sieve, slot: Size) -> Bool {
   @rules == before.rules
     and @fallback == before.fallback
+    and @clock == before.clock
     and keeps_others(before.items(), @items(), slot)
     and every other: Size { other == slot or @pin_at(other) == before.pin_at(other) }
 }
 
 // Whether an item has been routed from the first rule on.
 pub spec fn Sieve.is_fresh(self, fields: Fields, recheck: Recheck) -> Bool {
-  recheck.to == first_match(@rules, fields)
-    and recheck.rules_evaluated == tried_count(@rules, fields)
+  recheck.to == first_match(@rules, fields, @clock)
+    and recheck.rules_evaluated == tried_count(@rules, fields, @clock)
 }
 
 spec fn Sieve.edit_at(self, slot: Int, after: Fields) -> FieldEdit {
@@ -127,6 +128,7 @@ spec fn Sieve.edit_at(self, slot: Int, after: Fields) -> FieldEdit {
     winner: @winner_at(slot),
     before: @store.items.get(slot) else after,
     after,
+    clock: @clock,
   }
 }
 
@@ -139,7 +141,7 @@ pub spec fn Sieve.cost_of_fields(self, slot: Size, after: Fields) -> Int {
 pub spec fn Sieve.rechecks(self, slot: Size, after: Fields, outcome: Recheck?) -> Bool {
   if slot >= @items().size or @pin_at(slot) is not none { return outcome is none }
 
-  (from, to) = (first_match(@rules, @items()[slot]), first_match(@rules, after))
+  (from, to) = (first_match(@rules, @items()[slot], @clock), first_match(@rules, after, @clock))
   cost = @cost_of_fields(slot, after)
   recheck = outcome else return from == to and cost == 0
   @edit_at(slot, after).is_mentioned()

@@ -31,9 +31,9 @@ internal spec fn Layout.is_in_rule(self, bit: Int, position: Int) -> Bool {
 
 internal spec fn Layout.reads(self, bit: Int, field: Str) -> Bool { @test_at(bit)?.field == field }
 
-internal spec fn Layout.passes(self, bit: Int, fields: Fields) -> Bool {
+internal spec fn Layout.passes(self, bit: Int, fields: Fields, clock: Int) -> Bool {
   test = @test_at(bit) else return true
-  test.is_passed_by(fields)
+  test.is_passed_at(fields, clock)
 }
 
 // Of two equal tests of a rule, only the first is ever named.
@@ -42,39 +42,64 @@ internal spec fn Layout.can_name(self, bit: Int) -> Bool {
 }
 
 // Whether a bit is a test that an item fails, and a row has no earlier one of its rule.
-internal spec fn Layout.is_only_failure(self, row: [u64], bit: Int, fields: Fields) -> Bool {
-  not @passes(bit, fields)
+internal spec fn Layout.is_only_failure(
+  self,
+  row: [u64],
+  bit: Int,
+  fields: Fields,
+  clock: Int,
+) -> Bool {
+  not @passes(bit, fields, clock)
     and @can_name(bit)
     and every earlier in @start(@owner(bit))..bit { not is_set(row, earlier) }
 }
 
 // Whether all of a row's bits before some end are like that.
-internal spec fn Layout.has_failures(self, row: [u64], end: Int, fields: Fields) -> Bool {
+internal spec fn Layout.has_failures(
+  self,
+  row: [u64],
+  end: Int,
+  fields: Fields,
+  clock: Int,
+) -> Bool {
   every bit in 0..end {
-    if is_set(row, bit) { @is_only_failure(row, bit, fields) }
+    if is_set(row, bit) { @is_only_failure(row, bit, fields, clock) }
   }
 }
 
 // Whether a row has just one test of the rule at a position, which an item fails.
-internal spec fn Layout.has_failure_of(self, row: [u64], position: Int, fields: Fields) -> Bool {
+internal spec fn Layout.has_failure_of(
+  self,
+  row: [u64],
+  position: Int,
+  fields: Fields,
+  clock: Int,
+) -> Bool {
   not @is_blank(row, position) and every bit in @start(position)..@start(position + 1) {
-    if is_set(row, bit) { @is_only_failure(row, bit, fields) }
+    if is_set(row, bit) { @is_only_failure(row, bit, fields, clock) }
   }
 }
 
 // Whether a position is the fallback's, or that of a rule which an item matches.
-internal spec fn Layout.can_win(self, position: Int, fields: Fields) -> Bool {
-  position == @rules.size or 0 <= position < @rules.size and @rules[position].matches(fields)
+internal spec fn Layout.can_win(self, position: Int, fields: Fields, clock: Int) -> Bool {
+  position == @rules.size
+    or 0 <= position < @rules.size and @rules[position].matches_at(fields, clock)
 }
 
 // Whether an item matches a winner, and a row has a test that it fails of each rule before that.
-internal spec fn Layout.explains(self, row: [u64], winner: Int, fields: Fields) -> Bool {
+internal spec fn Layout.explains(
+  self,
+  row: [u64],
+  winner: Int,
+  fields: Fields,
+  clock: Int,
+) -> Bool {
   opaque
 
   claim if result { 0 <= winner <= @rules.size }
 
-  @can_win(winner, fields)
-    and @has_failures(row, @start(winner), fields)
+  @can_win(winner, fields, clock)
+    and @has_failures(row, @start(winner), fields, clock)
     and every position in 0..winner { not @is_blank(row, position) }
 }
 
@@ -91,10 +116,10 @@ internal proof fn Layout.has_tests_of(self, position: Int) {
   claim every at, test in tests { @test_at(@start(position) + at) == test }
 }
 
-internal proof fn Layout.matches_by_bits(self, position: Int, fields: Fields) {
+internal proof fn Layout.matches_by_bits(self, position: Int, fields: Fields, clock: Int) {
   require 0 <= position < @rules.size
-  claim @rules[position].matches(fields)
-    == every bit in @start(position)..@start(position + 1) { @passes(bit, fields) }
+  claim @rules[position].matches_at(fields, clock)
+    == every bit in @start(position)..@start(position + 1) { @passes(bit, fields, clock) }
 
   @has_tests_of(position)
 }
@@ -108,12 +133,18 @@ internal proof fn Layout.owns_in_order(self, position: Int) {
 }
 
 // True evidence names the winner that a fresh evaluation would.
-internal proof fn Layout.explains_first_match(self, row: [u64], winner: Int, fields: Fields) {
-  require @explains(row, winner, fields)
-  claim winner == first_match(@rules, fields)
+internal proof fn Layout.explains_first_match(
+  self,
+  row: [u64],
+  winner: Int,
+  fields: Fields,
+  clock: Int,
+) {
+  require @explains(row, winner, fields, clock)
+  claim winner == first_match(@rules, fields, clock)
 
-  prove every position in 0..winner { not @rules[position].matches(fields) } by {
-    @matches_by_bits(position, fields)
+  prove every position in 0..winner { not @rules[position].matches_at(fields, clock) } by {
+    @matches_by_bits(position, fields, clock)
   }
 }
 
@@ -124,16 +155,23 @@ internal proof fn Layout.explains_alike(
   other: [u64],
   winner: Int,
   fields: Fields,
+  clock: Int,
 ) {
-  require @explains(row, winner, fields)
+  require @explains(row, winner, fields, clock)
   require every bit in 0..@start(winner) { is_set(other, bit) == is_set(row, bit) }
-  claim @explains(other, winner, fields)
+  claim @explains(other, winner, fields, clock)
 
-  unfold @explains(row, winner, fields)
+  unfold @explains(row, winner, fields, clock)
 }
 
-internal proof fn Layout.explains_by_rules(self, row: [u64], winner: Int, fields: Fields) {
-  require @can_win(winner, fields),
-    every position in 0..winner { @has_failure_of(row, position, fields) }
-  claim @explains(row, winner, fields)
+internal proof fn Layout.explains_by_rules(
+  self,
+  row: [u64],
+  winner: Int,
+  fields: Fields,
+  clock: Int,
+) {
+  require @can_win(winner, fields, clock),
+    every position in 0..winner { @has_failure_of(row, position, fields, clock) }
+  claim @explains(row, winner, fields, clock)
 }

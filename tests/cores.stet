@@ -42,7 +42,8 @@ fn has_true_evidence(sorter: Sorter<Int>, model: Model, key: Int) -> Bool {
   (tried, winner) = model.evaluate(key)
   known.rejections.size == tried.size - Int(winner is not none)
     and every position, rejection in known.rejections {
-      tried[position].tests.has(rejection.failed) and not passes(rejection.failed, model.items[key])
+      tried[position].tests.has(rejection.failed)
+        and not passes(rejection.failed, model.items[key], model.clock)
     }
 }
 

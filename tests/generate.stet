@@ -18,6 +18,7 @@ pub data Scale {
   extra_fields: Int = 0,
   extra_tests: Int = 0,
   has_long_texts: Bool = false,  // Items then have a body, which most rules search.
+  has_ages: Bool = false,        // Items then have times, whose ages many rules test.
 }
 
 fn pick(edit rng: Rng, texts: [Text]) -> Text { texts[rng.below(texts.size)] }
@@ -59,6 +60,21 @@ fn some_search(edit rng: Rng) -> Test {
   Test { field: "body", condition, is_negated: rng.chance(0.5) }
 }
 
+// Times and bounds on ages are close together, or else at the ends of the range.
+fn some_time(edit rng: Rng) -> Int {
+  match rng.below(24) {
+    0 => Int.min_value() + rng.below(3)
+    1 => Int.max_value() - rng.below(3)
+    else => rng.below(21) - 10
+  }
+}
+
+fn some_age_test(edit rng: Rng) -> Test {
+  bound = some_time(edit rng)
+  condition: Condition = if rng.chance(0.5) { :age_at_least(bound) } else { :age_at_most(bound) }
+  Test { field: pick(edit rng, field_names), condition, is_negated: rng.chance(0.4) }
+}
+
 fn some_field(edit rng: Rng, scale: Scale) -> Text {
   if scale.extra_fields > 0 and rng.chance(0.5) {
     "extra {rng.below(scale.extra_fields)}"
@@ -74,11 +90,16 @@ pub fn some_fields(edit rng: Rng, scale: Scale) -> Fields {
   }
 
   for _ in 0..rng.below(8) { fields[pick(edit rng, field_names)] = some_value(edit rng) }
+  for name in field_names {
+    if scale.has_ages and rng.chance(0.5) { fields[name] = :number(some_time(edit rng)) }
+  }
+
   if scale.has_long_texts and rng.chance(0.9) { fields["body"] = some_body(edit rng) }
   fields
 }
 
 fn some_test(edit rng: Rng, scale: Scale) -> Test {
+  if scale.has_ages and rng.chance(0.5) { return some_age_test(edit rng) }
   if scale.has_long_texts and rng.chance(0.8) { return some_search(edit rng) }
 
   condition: Condition = match rng.below(9) {

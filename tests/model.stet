@@ -7,9 +7,10 @@ pub data Model {
   rules: List<Rule> = [],
   items: Map<Int, Fields> = Map(),
   pins: Map<Int, Text> = Map(),
+  clock: Int = 0,
 }
 
-pub fn passes(test: Test, fields: Fields) -> Bool {
+pub fn passes(test: Test, fields: Fields, clock: Int) -> Bool {
   value = fields.get(test.field) else return test.is_negated
   holds = match (test.condition, value) {
     (:exists, _) => true
@@ -21,6 +22,8 @@ pub fn passes(test: Test, fields: Fields) -> Bool {
     (:starts_with(part), :text(text)) => text.strip_prefix(part) is not none
     (:ends_with(part), :text(text)) => text.strip_suffix(part) is not none
     (:has_tag(tag), :tags(tags)) => tags.any(other => other == tag)
+    (:age_at_least(bound), :number(time)) => not i128(clock) < i128(time) + bound
+    (:age_at_most(bound), :number(time)) => not i128(clock) > i128(time) + bound
     else => false
   }
 
@@ -33,7 +36,7 @@ pub fn Model.evaluate(self, key: Int) -> (List<Rule>, Rule?) {
   if @items.get(key) is some(fields) and not @pins.has(key) {
     for rule in @rules {
       tried.push(rule)
-      if rule.tests.all(test => passes(test, fields)) { return (tried, rule) }
+      if rule.tests.all(test => passes(test, fields, @clock)) { return (tried, rule) }
     }
   }
 

@@ -49,7 +49,7 @@ fn expect_lasting_evidence(
       == if known is some(was) and settles(was, rule, before.items[key], after.items[key]) {
         was.rejections.first_where(each => each.rule == rule.name)?.failed
       } else {
-        rule.tests.first_where(test => not passes(test, after.items[key]))
+        rule.tests.first_where(test => not passes(test, after.items[key], after.clock))
       }
   }
 }
@@ -67,7 +67,7 @@ fn expect_true_evidence(known: Explanation, model: Model, key: Int) {
   expect known.rejections.size == tried.size - Int(winner is not none)
   for position, rejection in known.rejections {
     expect rejection.rule == tried[position].name and tried[position].tests.has(rejection.failed)
-    expect not passes(rejection.failed, model.items[key])
+    expect not passes(rejection.failed, model.items[key], model.clock)
   }
 }
 
@@ -163,4 +163,14 @@ test "items with many fields follow the model, under rules with many tests" (see
 test "long texts follow the model, under rules that search them for many needles" (seed: u32) {
   set_time_limit(120s)
   run_edits(seed, Scale { keys: 8, edits: 80, has_long_texts: true })
+}
+
+test "a few items follow the model, under rules about their ages" (seed: u32) {
+  set_time_limit(120s)
+  run_edits(seed, Scale { keys: 6, edits: 200, extra_tests: each(0, 50), has_ages: true })
+}
+
+test "thousands of items follow the model, under rules about their ages" {
+  set_time_limit(120s)
+  run_edits(each(u32(1), 2, 3), Scale { keys: 2200, edits: 50, has_ages: true })
 }

@@ -195,7 +195,7 @@ proof fn Heritage.follows_transfer(self, source: Int, target: Int) {
     0 <= target < 1 << 60
   claim @lineage.transfers.carries(source, target)
     == (is_same_test(@lineage.namesakes, @from, @to, source, target) and @to.can_name(target))
-  claim not @from.passes(source, @fields) and @from.owner(source) < @winner
+  claim not @from.passes(source, @fields, @clock) and @from.owner(source) < @winner
 }
 
 proof fn Heritage.remembers_one(self, a: Int, b: Int) {
@@ -207,7 +207,9 @@ proof fn Heritage.remembers_one(self, a: Int, b: Int) {
 // What it inherits is a failure, and the only one of its rule.
 internal proof fn Heritage.inherits_truly(self, target: Int) {
   require @is_valid(), @inherits(target), 0 <= target < 1 << 60
-  claim not @to.passes(target, @fields) and @to.can_name(target) and @rejects(@to.owner(target))
+  claim not @to.passes(target, @fields, @clock)
+    and @to.can_name(target)
+    and @rejects(@to.owner(target))
   claim every earlier in @to.start(@to.owner(target))..target { not @inherits(earlier) }
 
   unfold @inherits(target)
@@ -272,13 +274,13 @@ internal proof fn Heritage.is_rejected(self, position: Int) {
   require @is_valid(), @lineage.always_rejects(@from, @to, position, @winner)
   claim @rejects(position)
 
-  unfold @from.explains(@row, @winner, @fields)
+  unfold @from.explains(@row, @winner, @fields, @clock)
   if @lineage.namesakes[position] is some(was) { @from.has_tests_of(was) }
 }
 
 internal proof fn Heritage.matches_heir(self) {
   require @is_valid()
-  claim if @heir() is some(heir) { @to.can_win(heir, @fields) }
+  claim if @heir() is some(heir) { @to.can_win(heir, @fields, @clock) }
 }
 
 // Whether a route has just what the item inherits.
@@ -291,13 +293,13 @@ internal spec fn Heritage.leaves(self, route: Route) -> Bool {
 
 internal proof fn Heritage.leaves_the_truth(self, route: Route) {
   require @is_valid(), @leaves(route)
-  claim route.is_true_of(@to, @fields)
-  claim route.gaps_up_to(@to, first_match(@to.rules, @fields)) == @cost()
+  claim route.is_true_of(@to, @fields, @clock)
+  claim route.gaps_up_to(@to, first_match(@to.rules, @fields, @clock)) == @cost()
 
   @matches_heir()
   prove every bit in 0..64 * @to.width() {
     if is_set(route.failed, bit) {
-      not @to.passes(bit, @fields)
+      not @to.passes(bit, @fields, @clock)
         and @to.can_name(bit)
         and every earlier in @to.start(@to.owner(bit))..bit { not is_set(route.failed, earlier) }
     }
@@ -305,7 +307,7 @@ internal proof fn Heritage.leaves_the_truth(self, route: Route) {
     @inherits_truly(bit)
   }
 
-  last = first_match(@to.rules, @fields)
+  last = first_match(@to.rules, @fields, @clock)
   prove every position in 0..min(last + 1, route.winner) {
     @to.is_blank(route.failed, position) != @rejects(position)
   } by {
@@ -349,7 +351,7 @@ internal proof fn Heritage.rejection_is_true(self, after: [u64], position: Int) 
     0 <= position < @to.rules.size,
     @keeps_rejection(after, position),
     @row.size <= 1 << 48
-  claim @to.has_failure_of(after, position, @fields)
+  claim @to.has_failure_of(after, position, @fields, @clock)
 
   @inherits_rejection(position)
   (start, end) = (@to.start(position), @to.start(position + 1))
@@ -358,7 +360,7 @@ internal proof fn Heritage.rejection_is_true(self, after: [u64], position: Int) 
   }
 
   prove every bit in start..end {
-    if is_set(after, bit) { @to.is_only_failure(after, bit, @fields) }
+    if is_set(after, bit) { @to.is_only_failure(after, bit, @fields, @clock) }
   } by {
     @inherits_truly(bit)
   }
@@ -369,14 +371,21 @@ internal proof fn Heritage.is_settled(self, heir: Int, open: Int?) {
   require @is_valid(), @heir() == heir
   require every position in 0..heir { @rejects(position) == (open != position) }
   require if open is some(position) { 0 <= position < heir }
-  claim first_match(@to.rules, @fields)
-    == if open is some(position) and @to.rules[position].matches(@fields) { position } else { heir }
+  claim first_match(@to.rules, @fields, @clock)
+    == if open is some(position) and @to.rules[position].matches_at(@fields, @clock) {
+      position
+    } else {
+      heir
+    }
+
   claim @cost() == Int(open is not none)
 
   @matches_heir()
-  prove every position in 0..heir { open == position or not @to.rules[position].matches(@fields) }
+  prove every position in 0..heir {
+    open == position or not @to.rules[position].matches_at(@fields, @clock)
+  }
 
-  tried = range_list(0, tried_count(@to.rules, @fields))
+  tried = range_list(0, tried_count(@to.rules, @fields, @clock))
   if open is some(position) {
     count_differs_at(tried, position, other => false, other => open == other)
   }

@@ -16,8 +16,12 @@ spec fn test_at(tests: [Test?], bit: Int) -> Test? {
 
 spec fn condition_at(tests: [Test?], bit: Int) -> Condition? { test_at(tests, bit)?.condition }
 
-spec fn accepts(tests: [Test?], value: Value?, bit: Int) -> Bool {
-  test_at(tests, bit) is some(test) and test.accepts(value)
+spec fn accepts(tests: [Test?], value: Value?, clock: Int, bit: Int) -> Bool {
+  test_at(tests, bit) is some(test) and test.accepts(value, clock)
+}
+
+spec fn are_timeless(tests: [Test?]) -> Bool {
+  every listed in tests { listed?.is_timed() != true }
 }
 
 // Once some tests have been filed, so have all those below this bit.
@@ -29,7 +33,7 @@ spec fn Method.agrees_with(self, tests: [Test?]) -> Bool {
       and every bit, test in tests {
         test is none or any each in listed { each.0 == bit }
       }
-    :by_tables(tables) => tables.agree_with(tests)
+    :by_tables(tables) => tables.agree_with(tests) and are_timeless(tests)
   }
 }
 
@@ -206,20 +210,20 @@ proof fn Tables.find_in_text(self, tests: [Test?], text: Text, bit: Int) {
   }
 }
 
-proof fn Tables.find_what_is_met(self, tests: [Test?], value: Value, bit: Int) {
-  require @agree_with(tests), 0 <= bit < mask_size
+proof fn Tables.find_what_is_met(self, tests: [Test?], value: Value, bit: Int, clock: Int) {
+  require @agree_with(tests), are_timeless(tests), 0 <= bit < mask_size
   claim @finds(value, bit)
-    == (condition_at(tests, bit) is some(condition) and condition.is_met_by(value))
+    == (condition_at(tests, bit) is some(condition) and condition.is_met_at(value, clock))
 
   if value is :text(text) { @find_in_text(tests, text, bit) }
 }
 
-proof fn Tables.answer_plainly(self, tests: [Test?], found: Value?) {
-  require @agree_with(tests)
+proof fn Tables.answer_plainly(self, tests: [Test?], found: Value?, clock: Int) {
+  require @agree_with(tests), are_timeless(tests)
   claim every bit in 0..mask_size {
-    accepts(tests, found, bit)
+    accepts(tests, found, clock, bit)
       == ((found is some(value) and @finds(value, bit)) != is_set(@lookups.negated, bit))
   } by {
-    if found is some(value) { @find_what_is_met(tests, value, bit) }
+    if found is some(value) { @find_what_is_met(tests, value, bit, clock) }
   }
 }

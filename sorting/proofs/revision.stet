@@ -24,6 +24,7 @@ spec fn Sieve.heritage(self, next: Successor, slot: Size) -> Heritage {
     row: @evidence.row(slot),
     winner: @winner_at(slot),
     fields: @items()[slot],
+    clock: @clock,
   }
 }
 
@@ -49,7 +50,7 @@ proof fn Sieve.has_heritage(self, next: Successor, slot: Size) {
   claim @has_shape() and @winner_at(slot) < @pinned() and heritage.is_valid()
   claim heritage.cost() == @cost_of_rules(slot, next.rules) <= next.rules.size
 
-  tried = range_list(0, tried_count(next.rules, @items()[slot]))
+  tried = range_list(0, tried_count(next.rules, @items()[slot], @clock))
   prove every position in tried {
     @settles(slot, next.rules[position])
       == (heritage.rejects(position) or heritage.heir() == position)
@@ -82,7 +83,7 @@ spec fn Sieve.is_kept(self, rule: Rule, bit: Int) -> Bool {
 
 spec fn Sieve.is_challenger(self, next: Successor, challenger: Challenger) -> Bool {
   rule = next.rules.get(challenger.position) else return false
-  challenger.challenge.is_for(rule, @store)
+  challenger.challenge.is_for(rule, @store, @clock)
     and next.lineage.namesakes.get(challenger.position) == some(challenger.namesake)
     and challenger.kept_tests.size == @router.layout.width()
     and every bit: Int {
@@ -143,14 +144,14 @@ spec fn Sieve.is_shift(self, next: Successor, shift: Shift) -> Bool {
   shift.slot < @items().size
     and @pin_at(shift.slot) is none
     and shift.from == @winner_at(shift.slot)
-    and shift.to == first_match(next.rules, @items()[shift.slot])
+    and shift.to == first_match(next.rules, @items()[shift.slot], @clock)
 }
 
 // Whether an item is pinned, or goes to its winner's heir, which has the same bucket.
 spec fn Sieve.stays(self, next: Successor, slot: Int) -> Bool {
   if not 0 <= slot < @items().size { return false }
 
-  (from, to) = (@winner_at(slot), first_match(next.rules, @items()[slot]))
+  (from, to) = (@winner_at(slot), first_match(next.rules, @items()[slot], @clock))
   @pin_at(slot) is not none
     or next.lineage.heirs.get(from) is some(some(heir))
       and heir == to
@@ -192,10 +193,10 @@ spec fn Sieve.has_challenged(
     })
     and every slot in start..start + count {
       is_challenged = @is_challenged(next, survey, slot)
-      has_slot(met.captured, slot) == (is_challenged and rule.matches(@items()[slot]))
+      has_slot(met.captured, slot) == (is_challenged and rule.matches_at(@items()[slot], @clock))
         and every test in 0..rule.tests.size {
           fails_test(met.failures, test, slot - start)
-            == (is_challenged and fails_first(rule, test, @items()[slot]))
+            == (is_challenged and fails_first(rule, test, @items()[slot], @clock))
         }
     }
 }
@@ -212,6 +213,7 @@ spec fn Sieve.have_routes(self, next: Successor, routed: Rerouted) -> Bool {
         row_among(routed.rows, at, layout.width()),
         shift.to,
         @items()[shift.slot],
+        @clock,
       )
   }
 }
@@ -302,7 +304,7 @@ spec fn Sieve.gets_evidence(
   fields = @items()[slot]
   @pin_at(slot) is not none or every after: List<u64> {
     if next.rewrite(span).makes(planned, slot, @evidence.row(slot), after) {
-      next.router.layout.explains(after, first_match(next.rules, fields), fields)
+      next.router.layout.explains(after, first_match(next.rules, fields, @clock), fields, @clock)
     }
   }
 }
@@ -347,11 +349,12 @@ proof fn Sieve.meets_only_challenger(self, next: Successor, survey: Survey, slot
   heritage = @heritage(next, slot)
   heir = heritage.heir() else 0
   open = if @is_challenged(next, survey, slot) { survey.challenger?.position } else { none }
-  is_captured = open is some(position) and next.rules.get(position)?.matches(@items()[slot]) == true
+  is_captured =
+    open is some(position) and next.rules.get(position)?.matches_at(@items()[slot], @clock) == true
   claim heritage.is_valid() and heritage.heir() == heir and heir <= next.rules.size
   claim every position in 0..heir { heritage.rejects(position) == (open != position) }
   claim if open is some(position) { position < heir }
-  claim first_match(next.rules, @items()[slot]) == if is_captured { open } else { heir }
+  claim first_match(next.rules, @items()[slot], @clock) == if is_captured { open } else { heir }
   claim is_captured or @stays(next, slot)
   claim @cost_of_rules(slot, next.rules) == Int(open is not none)
 
@@ -366,26 +369,34 @@ proof fn Sieve.meets_only_challenger(self, next: Successor, survey: Survey, slot
   heritage.is_settled(heir, open)
 }
 
-proof fn some_test_fails_first(rule: Rule, fields: Fields) {
-  require not rule.matches(fields)
-  claim any test in 0..rule.tests.size { fails_first(rule, test, fields) }
+proof fn some_test_fails_first(rule: Rule, fields: Fields, clock: Int) {
+  require not rule.matches_at(fields, clock)
+  claim any test in 0..rule.tests.size { fails_first(rule, test, fields, clock) }
 }
 
 // The first test of a rule that an item fails is true evidence.
-proof fn first_failure_is_true(layout: Layout, row: [u64], position: Int, fields: Fields) {
+proof fn first_failure_is_true(
+  layout: Layout,
+  row: [u64],
+  position: Int,
+  fields: Fields,
+  clock: Int,
+) {
   require 0 <= position < layout.rules.size
 
   (rule, start, end) = (layout.rules[position], layout.start(position), layout.start(position + 1))
 
-  require not rule.matches(fields)
-  require every bit in start..end { is_set(row, bit) == fails_first(rule, bit - start, fields) }
+  require not rule.matches_at(fields, clock)
+  require every bit in start..end {
+    is_set(row, bit) == fails_first(rule, bit - start, fields, clock)
+  }
 
-  claim layout.has_failure_of(row, position, fields)
+  claim layout.has_failure_of(row, position, fields, clock)
 
   layout.has_tests_of(position)
-  if rule.tests.find_where(test => not test.is_passed_by(fields)) is some(at) {
+  if rule.tests.find_where(test => not test.is_passed_at(fields, clock)) is some(at) {
     prove every bit in start..end { is_set(row, bit) == (bit == start + at) }
-    prove is_set(row, start + at) and layout.is_only_failure(row, start + at, fields)
+    prove is_set(row, start + at) and layout.is_only_failure(row, start + at, fields, clock)
   }
 }
 
@@ -407,27 +418,27 @@ proof fn Sieve.settled_row_is_true(
   require next.rewrite(survey.span).makes(planned, slot, @evidence.row(slot), after)
 
   (layout, fields) = (next.router.layout, @items()[slot])
-  winner = first_match(next.rules, fields)
-  claim layout.explains(after, winner, fields)
+  winner = first_match(next.rules, fields, @clock)
+  claim layout.explains(after, winner, fields, @clock)
 
   @meets_only_challenger(next, survey, slot)
   heritage = @heritage(next, slot)
   prove slot % tile_size == slot - start
   prove fails_any(met.failures, slot - start) == false or @is_challenged(next, survey, slot)
-  prove every position in 0..winner { layout.has_failure_of(after, position, fields) } by {
+  prove every position in 0..winner { layout.has_failure_of(after, position, fields, @clock) } by {
     layout.has_tests_of(position)
     if survey.challenger is some(challenger) { layout.has_tests_of(challenger.position) }
     if heritage.rejects(position) {
       prove heritage.keeps_rejection(after, position)
       heritage.rejection_is_true(after, position)
     } else {
-      some_test_fails_first(next.rules[position], fields)
+      some_test_fails_first(next.rules[position], fields, @clock)
       prove fails_any(met.failures, slot - start)
-      first_failure_is_true(layout, after, position, fields)
+      first_failure_is_true(layout, after, position, fields, @clock)
     }
   }
 
-  layout.explains_by_rules(after, winner, fields)
+  layout.explains_by_rules(after, winner, fields, @clock)
 }
 
 proof fn Sieve.rerouted_row_is_true(
@@ -446,13 +457,14 @@ proof fn Sieve.rerouted_row_is_true(
 
   require next.rewrite(span).makes(planned, shift.slot, @evidence.row(shift.slot), after)
 
-  claim layout.explains(after, shift.to, @items()[shift.slot])
+  claim layout.explains(after, shift.to, @items()[shift.slot], @clock)
 
   layout.explains_alike(
     row_among(routed.rows, at, layout.width()),
     after,
     shift.to,
     @items()[shift.slot],
+    @clock,
   )
 }
 
@@ -539,7 +551,12 @@ proof fn Sieve.plans_tile(
     every after: List<u64> {
       if @pin_at(slot) is none
           and next.rewrite(survey.span).makes(planned, slot, @evidence.row(slot), after) {
-        next.router.layout.explains(after, first_match(next.rules, @items()[slot]), @items()[slot])
+        next.router.layout.explains(
+          after,
+          first_match(next.rules, @items()[slot], @clock),
+          @items()[slot],
+          @clock,
+        )
       }
     }
   } by {
@@ -557,7 +574,8 @@ proof fn Sieve.follows_plan(self, before: Sieve, revision: Revision, slot: Size)
   require before.can_follow(revision), @has_shape(), slot < @items().size
   require identical(@store, before.store),
     identical(@pins, before.pins),
-    identical(@router, next.router)
+    identical(@router, next.router),
+    @clock == before.clock
   require @winners.follow(before.winners, revision.shifts, next.lineage.heirs)
   require revision.tiles.get(slot / tile_size) is some(planned)
     and next.rewrite(revision.challenger)
@@ -568,7 +586,7 @@ proof fn Sieve.follows_plan(self, before: Sieve, revision: Revision, slot: Size)
   unfold before.can_follow(revision)
   before.is_sound_at(slot)
   prove @winner_at(slot)
-    == if @pin_at(slot) is none { first_match(@rules, @items()[slot]) } else { @pinned() }
+    == if @pin_at(slot) is none { first_match(@rules, @items()[slot], @clock) } else { @pinned() }
 }
 
 pub proof fn Sieve.settles_same_tests(self, slot: Size, rules: [Rule]) {
@@ -582,7 +600,9 @@ pub proof fn Sieve.settles_same_tests(self, slot: Size, rules: [Rule]) {
   @is_sound_at(slot)
   (layout, fields) = (@router.layout, @items()[slot])
   if @pin_at(slot) is none {
-    prove every position in 0..tried_count(rules, fields) { @settles(slot, rules[position]) } by {
+    prove every position in 0..tried_count(rules, fields, @clock) {
+      @settles(slot, rules[position])
+    } by {
       layout.has_tests_of(position)
       if position < @winner_at(slot) { prove not layout.is_blank(@evidence.row(slot), position) }
     }

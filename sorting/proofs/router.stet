@@ -36,13 +36,20 @@ spec fn PanelTests.agree_with(self, layout: Layout, first: Int) -> Bool {
     }
 }
 
-proof fn PanelTests.probe_is_right(self, layout: Layout, first: Int, at: Int, fields: Fields) {
+proof fn PanelTests.probe_is_right(
+  self,
+  layout: Layout,
+  first: Int,
+  at: Int,
+  fields: Fields,
+  clock: Int,
+) {
   require @agree_with(layout, first), 0 <= at < @probes.size
 
   probe = @probes[at]
   claim every bit in 0..mask_size {
-    probe.accepts(fields.get(probe.field), bit)
-      == (probe.has_test(bit) and layout.passes(first + bit, fields))
+    probe.accepts(fields.get(probe.field), clock, bit)
+      == (probe.has_test(bit) and layout.passes(first + bit, fields, clock))
   }
 }
 
@@ -58,12 +65,13 @@ internal spec fn Router.is_blank(self) -> Bool {
 
 spec fn Shortcut.agrees_with(self, probes: [Probe], store: Store) -> Bool {
   @probe < probes.size
+    and not probes[@probe].is_timed
     and store.is_column_of(@column, probes[@probe].field)
     and @passed_by.size <= store.columns[@column].code_count()
     and (every bit in 0..mask_size { is_set(@tests, bit) == probes[@probe].has_test(bit) })
     and every code, mask in @passed_by {
       every bit in 0..mask_size {
-        is_set(mask, bit) == probes[@probe].accepts(store.columns[@column].meaning_of(code), bit)
+        is_set(mask, bit) == probes[@probe].accepts(store.columns[@column].meaning_of(code), 0, bit)
       }
     }
 }
@@ -84,13 +92,14 @@ internal proof fn Router.still_agrees(self, before: Store, store: Store) {
 spec fn Shortcut.can_read(self, probes: [Probe], item: Item) -> Bool {
   cell = item.cell_in(@column)
   @probe < probes.size
+    and not probes[@probe].is_timed
     and leads_to(cell, item.fields, probes[@probe].field)
     and (code_of(cell) == uncommon
       or code_of(cell) >= @passed_by.size
       or every bit in 0..mask_size {
         is_set(@tests, bit) == probes[@probe].has_test(bit)
           and is_set(@passed_by[code_of(cell)], bit)
-            == probes[@probe].accepts(item.fields.get(probes[@probe].field), bit)
+            == probes[@probe].accepts(item.fields.get(probes[@probe].field), 0, bit)
       })
 }
 
@@ -115,10 +124,10 @@ internal proof fn Router.reads_stored_item(self, store: Store, slot: Size) {
 
 // Whether the answers that are known, from a bit on, are right for an item. A bit with no test is
 // always known.
-spec fn are_true(answers: Answers, layout: Layout, first: Int, fields: Fields) -> Bool {
+spec fn are_true(answers: Answers, layout: Layout, first: Int, fields: Fields, clock: Int) -> Bool {
   every bit in 0..mask_size {
     is_set(answers.passed, bit)
-        == (is_set(answers.known, bit) and layout.passes(first + bit, fields))
+        == (is_set(answers.known, bit) and layout.passes(first + bit, fields, clock))
       and (is_set(answers.known, bit)
         or first + bit >= layout.bit_count()
         or layout.test_at(first + bit) is not none)
@@ -131,11 +140,12 @@ proof fn answers_are_true_in_word(
   first: Int,
   word: Int,
   fields: Fields,
+  clock: Int,
 ) {
-  require are_true(answers, layout, 64 * first, fields), first <= word < first + mask_width
+  require are_true(answers, layout, 64 * first, fields, clock), first <= word < first + mask_width
   claim every k in 0..64 {
     has_bit(answers.passed[word - first], k)
-      == (has_bit(answers.known[word - first], k) and layout.passes(64 * word + k, fields))
+      == (has_bit(answers.known[word - first], k) and layout.passes(64 * word + k, fields, clock))
   }
 }
 
@@ -155,9 +165,9 @@ proof fn knows_more(before: Mask, after: Mask, learned: Int) {
   prove lost == 0 and was != now
 }
 
-spec fn are_passes(bits: u64, layout: Layout, word: Int, fields: Fields) -> Bool {
+spec fn are_passes(bits: u64, layout: Layout, word: Int, fields: Fields, clock: Int) -> Bool {
   every k in 0..64 {
-    if has_bit(bits, k) { layout.passes(64 * word + k, fields) }
+    if has_bit(bits, k) { layout.passes(64 * word + k, fields, clock) }
   }
 }
 
@@ -171,11 +181,18 @@ spec fn are_starts(carries: u64, layout: Layout, word: Int) -> Bool {
 }
 
 // Whether it's a pass over tests that the item passes, whose failures are all real.
-spec fn Pass.is_settled(self, layout: Layout, word: Int, carries: u64, fields: Fields) -> Bool {
+spec fn Pass.is_settled(
+  self,
+  layout: Layout,
+  word: Int,
+  carries: u64,
+  fields: Fields,
+  clock: Int,
+) -> Bool {
   self == Pass.new(@passed, layout.ends.get(word) else 0, carries)
-    and are_passes(@passed, layout, word, fields)
+    and are_passes(@passed, layout, word, fields, clock)
     and every k in 0..64 {
-      if has_bit(@failures, k) { not layout.passes(64 * word + k, fields) }
+      if has_bit(@failures, k) { not layout.passes(64 * word + k, fields, clock) }
     }
 }
 
@@ -245,9 +262,9 @@ proof fn carries_stay_in_rules(layout: Layout, word: Int, passed: u64, carries: 
 }
 
 // The plain way to complete a route: try each rule that it has no verdict of, a test at a time.
-spec data Walk { layout: Layout, start: Route, fields: Fields }
+spec data Walk { layout: Layout, start: Route, fields: Fields, clock: Int }
 
-spec fn Walk.is_valid(self) -> Bool { @start.is_true_of(@layout, @fields) }
+spec fn Walk.is_valid(self) -> Bool { @start.is_true_of(@layout, @fields, @clock) }
 
 // Whether a bit's rule has to be tried, unless an earlier one matches.
 spec fn Walk.is_open(self, bit: Int) -> Bool {
@@ -263,19 +280,22 @@ spec fn Walk.enters(self, bit: Int) -> Bool {
 spec fn Walk.reaches(self, bit: Int) -> Bool {
   opaque
 
-  @is_open(bit)
-    and every earlier in @layout.start(@layout.owner(bit))..bit { @layout.passes(earlier, @fields) }
+  @is_open(bit) and every earlier in @layout.start(@layout.owner(bit))..bit {
+    @layout.passes(earlier, @fields, @clock)
+  }
 }
 
 spec fn Walk.goes_on(self, bit: Int) -> Bool {
-  @reaches(bit) and @layout.passes(bit, @fields) and not is_set(@layout.ends, bit)
+  @reaches(bit) and @layout.passes(bit, @fields, @clock) and not is_set(@layout.ends, bit)
 }
 
 spec fn Walk.wins(self, bit: Int) -> Bool {
-  @reaches(bit) and @layout.passes(bit, @fields) and is_set(@layout.ends, bit)
+  @reaches(bit) and @layout.passes(bit, @fields, @clock) and is_set(@layout.ends, bit)
 }
 
-spec fn Walk.stops(self, bit: Int) -> Bool { @reaches(bit) and not @layout.passes(bit, @fields) }
+spec fn Walk.stops(self, bit: Int) -> Bool {
+  @reaches(bit) and not @layout.passes(bit, @fields, @clock)
+}
 
 // How many rules it enters before a bit.
 spec fn Walk.tried(self, end: Int) -> Int {
@@ -324,7 +344,7 @@ proof fn Walk.knows_blanks(self, route: Route, carry: u64, word: Int) {
         and bit < @layout.start(@start.winner))
   }
 
-  claim are_passes(route.passed[word], @layout, word, @fields)
+  claim are_passes(route.passed[word], @layout, word, @fields, @clock)
 }
 
 proof fn Walk.counts_entries(self, word: Int, entries: u64, end: Int, done: Int) {
@@ -344,7 +364,8 @@ proof fn ones_are_counted(word: u64) {
 // Up to the first match, the carries come to just the bits that the walk does.
 proof fn Walk.follows_carries(self, word: Int, carries: u64, pass: Pass, k: Int) {
   require @is_valid(), 0 <= word < @layout.width(), 0 <= k < 64, k <= pass.matches.trailing_zeros()
-  require are_starts(carries, @layout, word), pass.is_settled(@layout, word, carries, @fields)
+  require are_starts(carries, @layout, word),
+    pass.is_settled(@layout, word, carries, @fields, @clock)
   require every j in 0..64 {
     has_bit(carries, j) == (@enters(64 * word + j) or j == 0 and @goes_on(64 * word - 1))
   }
@@ -353,7 +374,9 @@ proof fn Walk.follows_carries(self, word: Int, carries: u64, pass: Pass, k: Int)
 
   bit = 64 * word + k
   claim has_bit(visited(pass.passed, @layout.ends[word], carries), k) == @reaches(bit)
-  claim if @reaches(bit) { has_bit(pass.passed, k) == @layout.passes(bit, @fields) }
+  claim if @reaches(bit) {
+    has_bit(pass.passed, k) == @layout.passes(bit, @fields, @clock)
+  }
 
   carries_run_in_word(@layout, word, pass.passed, carries)
   @reaches_in_turn(bit)
@@ -362,7 +385,8 @@ proof fn Walk.follows_carries(self, word: Int, carries: u64, pass: Pass, k: Int)
 
 proof fn Walk.agrees_with_pass(self, word: Int, carries: u64, pass: Pass) {
   require @is_valid(), 0 <= word < @layout.width()
-  require are_starts(carries, @layout, word), pass.is_settled(@layout, word, carries, @fields)
+  require are_starts(carries, @layout, word),
+    pass.is_settled(@layout, word, carries, @fields, @clock)
   require every j in 0..64 {
     has_bit(carries, j) == (@enters(64 * word + j) or j == 0 and @goes_on(64 * word - 1))
   }
@@ -382,7 +406,9 @@ proof fn Walk.agrees_with_pass(self, word: Int, carries: u64, pass: Pass) {
   prove every k in 0..min(stop + 1, 64) {
     bit = 64 * word + k
     has_bit(visited(pass.passed, @layout.ends[word], carries), k) == @reaches(bit)
-      and if @reaches(bit) { has_bit(pass.passed, k) == @layout.passes(bit, @fields) }
+      and if @reaches(bit) {
+        has_bit(pass.passed, k) == @layout.passes(bit, @fields, @clock)
+      }
   } by {
     @follows_carries(word, carries, pass, k)
   }
@@ -400,7 +426,7 @@ proof fn Walk.takes_word(
   require @is_valid(), @has_got_to(before, carry, word), 0 <= word < @layout.width()
   require every k in 0..64 { has_bit(blank, k) == @enters(64 * word + k) }
   require are_starts(blank | carry, @layout, word),
-    pass.is_settled(@layout, word, blank | carry, @fields)
+    pass.is_settled(@layout, word, blank | carry, @fields, @clock)
   require after.failed == before.failed.with_item_at(word, before.failed[word] | pass.failures)
   require after.passed == before.passed, after.winner == before.winner
   require after.rules_evaluated == before.rules_evaluated + (blank & pass.reached).count_ones()
@@ -439,11 +465,11 @@ proof fn Walk.leaves_rule(self, position: Int, bit: Int) {
 
 proof fn Walk.notes_true_failures(self, route: Route, end: Int) {
   require @is_valid(), @has_noted(route, end)
-  claim @layout.has_failures(route.failed, @layout.bit_count(), @fields)
+  claim @layout.has_failures(route.failed, @layout.bit_count(), @fields, @clock)
 
   prove every bit in 0..@layout.bit_count() {
     if is_set(route.failed, bit) {
-      not @layout.passes(bit, @fields)
+      not @layout.passes(bit, @fields, @clock)
         and @layout.can_name(bit)
         and every earlier in @layout.start(@layout.owner(bit))..bit {
           not is_set(route.failed, earlier)
@@ -456,8 +482,8 @@ proof fn Walk.notes_true_failures(self, route: Route, end: Int) {
 
 proof fn Walk.explains(self, route: Route, winner: Int, end: Int) {
   require @is_valid(), @has_noted(route, end), winner <= @start.winner
-  require @layout.can_win(winner, @fields), @layout.start(winner) <= end
-  claim @layout.explains(route.failed, winner, @fields)
+  require @layout.can_win(winner, @fields, @clock), @layout.start(winner) <= end
+  claim @layout.explains(route.failed, winner, @fields, @clock)
 
   @notes_true_failures(route, end)
   prove every position in 0..winner { not @layout.is_blank(route.failed, position) } by {
@@ -465,7 +491,7 @@ proof fn Walk.explains(self, route: Route, winner: Int, end: Int) {
     @leaves_rule(position, first)
   }
 
-  unfold @layout.explains(route.failed, winner, @fields)
+  unfold @layout.explains(route.failed, winner, @fields, @clock)
 }
 
 proof fn Walk.enters_none(self, from: Int, to: Int) {
@@ -494,18 +520,18 @@ proof fn Walk.ends_in_a_win(self, route: Route, bit: Int) {
   require @is_valid(), @has_noted(route, bit), @wins(bit)
 
   winner = @layout.owner(bit)
-  claim 0 <= bit < @layout.bit_count() and @layout.explains(route.failed, winner, @fields)
+  claim 0 <= bit < @layout.bit_count() and @layout.explains(route.failed, winner, @fields, @clock)
   claim @tried(bit + 1) == @start.gaps_up_to(@layout, winner)
 
   unfold @reaches(bit)
-  @layout.matches_by_bits(winner, @fields)
+  @layout.matches_by_bits(winner, @fields, @clock)
   @explains(route, winner, bit)
   @tries_blank_rules(winner + 1)
 }
 
 proof fn Walk.ends_where_known(self, route: Route, end: Int) {
   require @is_valid(), @has_noted(route, end), @layout.start(@start.winner) <= end
-  claim @layout.explains(route.failed, @start.winner, @fields)
+  claim @layout.explains(route.failed, @start.winner, @fields, @clock)
   claim @tried(end) == @start.gaps_up_to(@layout, @start.winner)
 
   @explains(route, @start.winner, end)

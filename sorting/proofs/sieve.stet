@@ -11,6 +11,7 @@ spec fn Sieve.is_sound_but_for(self, slot: Size) -> Bool {
 spec fn Sieve.has_same_contents(self, before: Sieve) -> Bool {
   @rules == before.rules
     and @fallback == before.fallback
+    and @clock == before.clock
     and identical(@store, before.store)
     and identical(@pins, before.pins)
     and identical(@router.layout, before.router.layout)
@@ -20,10 +21,15 @@ proof fn Sieve.is_sound_at(self, slot: Size) {
   require @is_sound(), slot < @items().size
   claim @is_sound_but_for(slot) and @is_explained(slot)
   claim (@winner_at(slot) == @pinned()) == (@pin_at(slot) is not none)
-  claim @pin_at(slot) is not none or @winner_at(slot) == first_match(@rules, @items()[slot])
+  claim @pin_at(slot) is not none or @winner_at(slot) == first_match(@rules, @items()[slot], @clock)
 
   if @pin_at(slot) is none {
-    @router.layout.explains_first_match(@evidence.row(slot), @winner_at(slot), @items()[slot])
+    @router.layout.explains_first_match(
+      @evidence.row(slot),
+      @winner_at(slot),
+      @items()[slot],
+      @clock,
+    )
   }
 }
 
@@ -61,7 +67,7 @@ proof fn Sieve.needs_no_recheck(self, before: Sieve, slot: Size) {
   before.is_sound_at(slot)
   if @pin_at(slot) is none {
     change.leaves_all()
-    @router.layout.explains_first_match(change.row, change.winner, change.after)
+    @router.layout.explains_first_match(change.row, change.winner, change.after, @clock)
   }
 }
 
@@ -69,6 +75,7 @@ spec fn Sieve.is_edit_at(self, change: FieldEdit, slot: Size) -> Bool {
   identical(change.layout, @router.layout)
     and change.row == @evidence.row(slot)
     and change.winner == @winner_at(slot)
+    and change.clock == @clock
 }
 
 // Whether the test at a bit is of one of some fields, which are given by their numbers.
@@ -134,7 +141,7 @@ spec fn Sieve.has_forgotten(
 proof fn Sieve.remembers_truly(self, slot: Size, position: Int, test: Int) {
   require @is_sound(), slot < @items().size, @pin_at(slot) is none
   claim if @remembers(slot, position, test) {
-    not @rules[position].tests[test].is_passed_by(@items()[slot])
+    not @rules[position].tests[test].is_passed_at(@items()[slot], @clock)
       and every other in 0..@rules[position].tests.size {
         other == test or not @remembers(slot, position, other)
       }
@@ -142,7 +149,7 @@ proof fn Sieve.remembers_truly(self, slot: Size, position: Int, test: Int) {
 
   layout = @router.layout
   if @remembers(slot, position, test) {
-    unfold layout.explains(@evidence.row(slot), @winner_at(slot), @items()[slot])
+    unfold layout.explains(@evidence.row(slot), @winner_at(slot), @items()[slot], @clock)
     layout.has_tests_of(position)
   }
 }
@@ -190,7 +197,7 @@ pub proof fn Sieve.same_values_cost_alike(self, slot: Size, a: Fields, b: Fields
 // The evidence mentions the fields of the failed tests, and of the winner's.
 pub proof fn Sieve.rests_on_tests(self, slot: Size, failed: [Size]) {
   require @is_sound(), slot < @items().size, @pin_at(slot) is none
-  require failed.size == first_match(@rules, @items()[slot])
+  require failed.size == first_match(@rules, @items()[slot], @clock)
   require every position, remembered in failed {
     remembered < @rules[position].tests.size and every test in 0..@rules[position].tests.size {
       @remembers(slot, position, test) == (test == remembered)
