@@ -216,6 +216,10 @@ pub fn Sorter.fallback(self) -> Str { @sieve.fallback }
 // The time that ages are measured from, in the caller's own unit. It starts at 0.
 pub fn Sorter.clock(self) -> Int { @sieve.clock }
 
+// The earliest later clock that would overturn some item's evidence, or none if no Int would.
+// Nothing moves before that time, though nothing need move at it.
+pub fn Sorter.wake_time(self) -> Int? { @sieve.wake_time() }
+
 // Returns none if there is no such item.
 pub fn Sorter.bucket_of(self, key: K) -> Str? {
   claim result == @fresh_bucket_of(key)

@@ -99,6 +99,13 @@ internal fn Evidence.read(self, slot: Size, span: Span, edit row: [u64]) {
   }
 }
 
+internal fn Evidence.has(self, slot: Size, bit: Size) -> Bool {
+  proved require slot < @room and bit < 64 * @stride
+  claim result == is_set(@row(slot), bit)
+
+  (@words[@index(slot, bit / 64)] >> (bit % 64)) & 1 != 0
+}
+
 internal fn Evidence.write(edit self, slot: Size, row: [u64]) {
   proved require slot < @room and row.size <= @stride
   claim @keeps_other_rows(old self, slot)

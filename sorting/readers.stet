@@ -1,9 +1,10 @@
-// Which bits of a row are tests of each field.
+// Which bits of a row are tests of each field, and which are tests of age.
 
 import ./layout { Layout }
 import ./matching { Rule }
+import ./slots { is_ascending }
 
-internal type Readers { readings: Map<Text, List<Reading>> }
+internal type Readers { readings: Map<Text, List<Reading>>, internal readonly timed: List<Size> }
 
 // The tests of one field, in one word of a row.
 internal data Reading { word: Size, bits: u64 }
@@ -40,11 +41,12 @@ internal fn Readers.new(layout: Layout, rules: [Rule]) -> Readers {
   proved require layout.rules == rules
   claim result.agree_with(layout)
 
-  var readers = Readers { readings: Map() }
+  var readers = Readers { readings: Map(), timed: [] }
   for bit in 0..layout.span_before(rules.size).to {
     invariant readers.agree_below(layout, bit)
 
     test = layout.test_in(rules, bit) else continue
+    if test.is_timed() { readers.timed.push(bit) }
     add_reading(
       edit readers.readings.get_or_insert(test.field, []),
       bit,

@@ -313,6 +313,12 @@ pub fn Sieve.revise(edit self, take revision: Revision) {
   prove every slot in 0..@items().size { @is_explained(slot) } by {
     @follows_plan(before, planned, slot)
   }
+
+  if @router.readers.timed.is_empty() {
+    @windows = Windows.new()
+  } else {
+    @retime(List.filled_by(@items().size, slot => slot))
+  }
 }
 
 fn Successor.rewrite(self, challenger: Span) -> Rewrite {

@@ -2,9 +2,10 @@
 // until one wins it, and leaves a failed test behind at each of the others. A pinned item meets no
 // rule, and so it has no evidence.
 
-part revision, survey, terms, proofs/revision, proofs/sieve
+part clock, revision, survey, terms, proofs/revision, proofs/sieve
 
 import parallel
+import ./ages { cites, lasts, window_of }
 import ./bits { is_set, lowest_bit, set_bit }
 import ./challenge { Challenge, fails_first }
 import ./evidence { Evidence, Rewrite, count_in }
@@ -27,6 +28,7 @@ import ./router { Router }
 import ./slots { add_slots, count_below, is_ascending, is_in_any, set_bits }
 import ./store { Coded, Store, loose_item }
 import ./transfers { Transfers }
+import ./windows { Window, Windows, any_time }
 import ./winners { Winners, are_heirs }
 
 // An item's *winner* is the position of the rule that it matches. The position after the last rule
@@ -38,6 +40,7 @@ pub type Sieve {
   store: Store,
   winners: Winners,
   evidence: Evidence,
+  windows: Windows,
   pins: Pins,
   router: Router,
 }
@@ -53,7 +56,16 @@ pub fn Sieve.new(take fallback: Text, take rules: List<Rule>) -> Sieve {
   store = Store.new()
   winners = Winners.new(rules.size + 1)
   evidence = Evidence.new(router.layout.width())
-  Sieve { fallback, rules, store, winners, evidence, pins: Pins.new(), router }
+  Sieve {
+    fallback,
+    rules,
+    store,
+    winners,
+    evidence,
+    windows: Windows.new(),
+    pins: Pins.new(),
+    router,
+  }
 }
 
 pub fn Sieve.items(self) -> [Fields] { @store.items }
@@ -510,6 +522,7 @@ fn Sieve.reroute(edit self, slot: Size, take route: Route) -> Recheck {
 
   // Only this item's winner and evidence have changed.
   prove @has_shape()
+  @windows.set(slot, @window_for(slot))
   Recheck { from, to: route.winner, rules_evaluated: route.rules_evaluated }
 }
 
@@ -520,6 +533,7 @@ pub fn Sieve.pin(edit self, slot: Size, take bucket: Text) {
 
   @pins.add(slot, bucket)
   @winners.set(slot, @pinned())
+  @windows.set(slot, any_time)
 }
 
 // Returns the bucket that the item was pinned to, and its way down the rules.
@@ -551,6 +565,8 @@ pub fn Sieve.swap_remove(edit self, slot: Size) {
   if @pins.remove(last) is some(bucket) { @pins.add(slot, bucket) }
   @winners.swap_remove(slot)
   @evidence.copy_row(last, slot)
+  @windows.set(slot, @windows.get(last))
+  @windows.set(last, any_time)
   @store.swap_remove(slot)
   proof @router.still_agrees(old @store, @store)
 

@@ -2,11 +2,12 @@
 
 part of sieve
 
-// Whether all of its parts agree with each other, and each item's evidence is true.
+// Whether all of its parts agree with each other, and each item's evidence is true and has its
+// window.
 pub spec fn Sieve.is_sound(self) -> Bool {
   opaque
 
-  @has_shape() and every slot in 0..@store.items.size { @is_explained(slot) }
+  @has_shape() and every slot in 0..@store.items.size { @is_explained(slot) and @has_window(slot) }
 }
 
 // The router's, the winners' and the pins' own tables agree by the claims on their types.
@@ -19,7 +20,9 @@ spec fn Sieve.has_shape(self) -> Bool {
     and @winners.won.size == @rules.size + 1
     and @evidence.room >= size
     and @evidence.stride >= @router.layout.width()
-    and every slot: Size { slot < size or @pin_at(slot) is none }
+    and every slot: Size {
+      slot < size or @pin_at(slot) is none and @windows.at(slot) == any_time
+    }
 }
 
 spec fn Sieve.is_explained(self, slot: Size) -> Bool {
@@ -27,6 +30,15 @@ spec fn Sieve.is_explained(self, slot: Size) -> Bool {
 
   slot < @store.items.size
     and @router.layout.explains(@evidence.row(slot), @winner_at(slot), @store.items[slot], @clock)
+}
+
+spec fn Sieve.has_window(self, slot: Size) -> Bool { @is_window_of(slot, @windows.at(slot)) }
+
+spec fn Sieve.is_window_of(self, slot: Size, window: Window) -> Bool {
+  if @pin_at(slot) is not none { return window == any_time }
+
+  slot < @store.items.size
+    and lasts(@router.layout, @evidence.row(slot), @winner_at(slot), @store.items[slot], window)
 }
 
 spec fn Sieve.winner_at(self, slot: Int) -> Int { Int(@winners.by_slot.get(slot) else 0) }

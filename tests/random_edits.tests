@@ -1,7 +1,7 @@
 // Makes random edits to a Sorter and to the model, and checks each of the package's rules after
 // every one.
 
-import buckets { Change, Explanation, Fields, Move, Refusal, Rule, Sorter }
+import buckets { Change, Explanation, Fields, Move, Refusal, Rule, Sorter, Test }
 import random
 import ./generate { Scale, bucket_names, some_change, some_fields }
 import ./model { Model, passes }
@@ -71,19 +71,45 @@ fn expect_true_evidence(known: Explanation, model: Model, key: Int) {
   }
 }
 
+// The first clock after now at which a test has another answer, found by bisection.
+fn next_turn(test: Test, fields: Fields, now: Int) -> Int? {
+  answer = passes(test, fields, now)
+  if passes(test, fields, Int.max_value()) == answer { return none }
+
+  var same = now, other = Int.max_value()
+  while same + 1 < other {
+    middle = Int((i128(same) + other) >> 1)
+    if passes(test, fields, middle) == answer { same = middle } else { other = middle }
+  }
+
+  other
+}
+
+fn cited_tests(known: Explanation) -> List<Test> {
+  var tests = known.rejections.map(rejection => rejection.failed)
+  if known.reason is :won_by(rule) { tests.extend(rule.tests) }
+  tests
+}
+
 fn expect_agreement(sorter: Sorter<Int>, model: Model, key_count: Int) {
   expect sorter.rules() == model.rules and sorter.size() == model.items.size
   expect sorter.all_keys().sorted() == model.items.keys().sorted()
 
-  var members = Map<Text, List<Int>>()
+  var members = Map<Text, List<Int>>(), turns = List<Int>()
   for key in 0..key_count {
     expect sorter.bucket_of(key) == model.bucket_of(key)
     expect sorter.fields_of(key) == model.items.get(key)
     expect sorter.pin_of(key) == model.pins.get(key)
     bucket = model.bucket_of(key) else continue
     members.get_or_insert(bucket, []).push(key)
-    expect_true_evidence(sorter.explain(key) else panic("an item has evidence"), model, key)
+    known = sorter.explain(key) else panic("an item has evidence")
+    expect_true_evidence(known, model, key)
+    turns.append(
+      cited_tests(known).filter_map(test => next_turn(test, model.items[key], model.clock))
+    )
   }
+
+  expect sorter.clock() == model.clock and sorter.wake_time() == turns.min()
 
   counts = sorter.counts()
   expect counts.values().sum() == model.items.size
