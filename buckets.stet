@@ -12,7 +12,7 @@ import ./sorting/matching {
 }
 import ./sorting/probe
 import ./sorting/router
-import ./sorting/sieve { Recheck, Revision, Shift, Sieve, bucket_for }
+import ./sorting/sieve { Recheck, Revision, Shift, Sieve, Tick, bucket_among, bucket_for }
 
 // Fewer than this aren't worth waking the other cores for.
 const min_parallel_moves = 1000
@@ -58,6 +58,7 @@ pub type Change<K> =
   | replace_rule(Rule)  // Gives the rule of that name another bucket or other tests.
   | remove_rule(Text)
   | set_rules(List<Rule>)  // Replaces them all. A rule that keeps its name keeps its evidence.
+  | set_clock(Int)         // It may go forward or back, by any amount.
 
 // Where a rule goes among the others, which are named.
 pub type Place = first | last | before(Text) | after(Text)
@@ -151,6 +152,7 @@ pub fn Sorter.preview(self, take change: Change<K>) -> Outcome<K> fails Refusal 
     :replace_rule(rule) => @preview_rules(with_replaced(@rules(), rule))
     :remove_rule(name) => @preview_rules(with_removed(@rules(), name))
     :set_rules(rules) => @preview_rules(rules)
+    :set_clock(clock) => @tick_outcome(@sieve.plan_tick(clock))
   }
 }
 
@@ -161,9 +163,10 @@ pub fn Sorter.apply(edit self, take change: Change<K>) -> ignorable Outcome<K> f
   claim if fails Refusal(refusal) { (old self).is_reason_against(old change, refusal) }
   claim if succeeds { @has_moved(old self, result.moves) }
 
-  // A change edits the rules or the item that it names, and leaves all else alone.
+  // A change edits the rules, the clock or the item that it names, and leaves all else alone.
   claim if succeeds { (old change).revises((old self).rules(), @rules()) }
-  claim @fallback() == (old self).fallback() and @clock() == (old self).clock()
+  claim @clock() == if old change is :set_clock(clock) { clock } else { (old self).clock() }
+  claim @fallback() == (old self).fallback()
   claim every key: K {
     (old change).item_key() == key or identical(@item_of(key), (old self).item_of(key))
   }
@@ -179,9 +182,18 @@ pub fn Sorter.apply(edit self, take change: Change<K>) -> ignorable Outcome<K> f
   // That doesn't rest on the count. It runs no test, whether plainly, by a table or by a shortcut.
   claim before Sieve.reroute { not (old self).is_unmentioned(old change) }
   claim before Sieve.plan_revision { not (old self).is_unmentioned(old change) }
-  claim never uses matching.Test.passes_value except [Sieve.reroute, Sieve.plan_revision]
-  claim never uses probe.Probe.run except [Sieve.reroute, Sieve.plan_revision]
-  claim never uses router.Router.complete except [Sieve.reroute, Sieve.plan_revision]
+  claim before Sieve.plan_tick { not (old self).is_unmentioned(old change) }
+  claim never uses matching.Test.passes_value except [
+    Sieve.reroute,
+    Sieve.plan_revision,
+    Sieve.plan_tick,
+  ]
+  claim never uses probe.Probe.run except [Sieve.reroute, Sieve.plan_revision, Sieve.plan_tick]
+  claim never uses router.Router.complete except [
+    Sieve.reroute,
+    Sieve.plan_revision,
+    Sieve.plan_tick,
+  ]
 
   // It evaluates just the rules that a fresh sort would, less those that the evidence settles.
   claim if succeeds {
@@ -203,6 +215,7 @@ pub fn Sorter.apply(edit self, take change: Change<K>) -> ignorable Outcome<K> f
     :replace_rule(rule) => @set_rules(with_replaced(@rules(), rule))
     :remove_rule(name) => @set_rules(with_removed(@rules(), name))
     :set_rules(rules) => @set_rules(rules)
+    :set_clock(clock) => @set_clock(clock)
   }
 }
 
@@ -459,29 +472,44 @@ fn Sorter.recheck_outcome(self, take key: K, recheck: Recheck?) -> Outcome<K> {
 
 fn Sorter.revision_outcome(self, revision: Revision) -> Outcome<K> {
   proved require @sieve.can_follow(revision)
-  claim @are_moves_under(revision.rules(), result.moves)
+  claim @are_moves_under(revision.rules(), @clock(), result.moves)
   claim result.rules_evaluated == revision.rules_evaluated
 
-  shifts = @sieve.moving(revision)
-  moves = if shifts.size < min_parallel_moves {
-    shifts.map(shift => @move_for(shift, revision))
-  } else {
-    parallel.map(shifts, shift => @move_for(shift, revision))
-  }
-
-  proof @shifts_are_moves(revision.rules(), shifts, moves)
+  moves = @moves_for(@sieve.moving(revision), revision.rules(), @clock())
   Outcome { moves, rules_evaluated: revision.rules_evaluated }
 }
 
+fn Sorter.tick_outcome(self, tick: Tick) -> Outcome<K> {
+  claim @are_moves_under(@rules(), tick.clock, result.moves)
+  claim result.rules_evaluated == tick.rules_evaluated
+
+  moves = @moves_for(@sieve.moving_at(tick), @rules(), tick.clock)
+  Outcome { moves, rules_evaluated: tick.rules_evaluated }
+}
+
+// The rules and the clock are those after the change.
+fn Sorter.moves_for(self, shifts: [Shift], rules: [Rule], clock: Int) -> List<Move<K>> {
+  claim @are_moves_under(rules, clock, result)
+
+  moves = if shifts.size < min_parallel_moves {
+    shifts.map(shift => @move_for(shift, rules, clock))
+  } else {
+    parallel.map(shifts, shift => @move_for(shift, rules, clock))
+  }
+
+  proof @shifts_are_moves(rules, clock, shifts, moves)
+  moves
+}
+
 // This has no `proved require`, since an importer's release can't prove one through `map`.
-fn Sorter.move_for(self, shift: Shift, revision: Revision) -> Move<K> {
-  require shift.slot < @keys.size, shift.from <= @rules().size, shift.to <= revision.rules().size
-  claim if @sieve.is_move(revision.rules(), shift) { @is_move_for(revision.rules(), shift, result) }
+fn Sorter.move_for(self, shift: Shift, rules: [Rule], _clock: Int) -> Move<K> {
+  require shift.slot < @keys.size, shift.from <= @rules().size, shift.to <= rules.size
+  claim if @sieve.is_move(rules, _clock, shift) { @is_move_for(rules, _clock, shift, result) }
 
   Move {
     key: @keys.key_at(shift.slot),
     from: @sieve.bucket_at(shift.from),
-    to: revision.bucket_at(shift.to, @fallback()),
+    to: bucket_among(rules, shift.to, @fallback()),
   }
 }
 
@@ -506,9 +534,23 @@ fn Sorter.set_rules(edit self, take rules: List<Rule>) -> Outcome<K> fails Refus
   moved = @revision_outcome(revision)
   @sieve.revise(revision)
   prove every key: K {
-    @fresh_bucket_of(key) == (old self).bucket_under(@rules(), key)
+    @fresh_bucket_of(key) == (old self).bucket_under(@rules(), @clock(), key)
   }
 
+  moved
+}
+
+fn Sorter.set_clock(edit self, clock: Int) -> Outcome<K> {
+  claim @clock() == clock
+    and @rules() == (old self).rules()
+    and @fallback() == (old self).fallback()
+  claim every key: K { identical(@item_of(key), (old self).item_of(key)) }
+  claim result.rules_evaluated == (old self).sieve.cost_of_clock(clock)
+  claim @has_moved(old self, result.moves)
+
+  tick = @sieve.plan_tick(clock)
+  moved = @tick_outcome(tick)
+  @sieve.set_clock(tick)
   moved
 }
 

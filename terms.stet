@@ -44,12 +44,13 @@ pub spec fn Sorter.has_moved(self, before: Sorter<K>, moves: [Move<K>]) -> Bool 
     }
 }
 
-// The item that a change is about, or none if it's about the rules.
+// The item that a change is about, or none if it's about the rules or the clock.
 pub spec fn Change.item_key(self) -> K? {
   match self {
     :put_item(key, _) | :remove_item(key) | :pin(key, _) | :unpin(key) => key
     :set_field(key, _, _) | :clear_field(key, _) => key
     :add_rule(_, _) | :move_rule(_, _) | :replace_rule(_) | :remove_rule(_) | :set_rules(_) => none
+    :set_clock(_) => none
   }
 }
 
@@ -113,7 +114,7 @@ spec fn without(rules: [Rule], position: Int) -> [Rule] {
 pub spec fn Sorter.accepts(self, change: Change<K>) -> Bool {
   rules = @sieve.rules
   match change {
-    :put_item(_, _) => true
+    :put_item(_, _) | :set_clock(_) => true
     :remove_item(key) | :pin(key, _) | :unpin(key) => @keys.has(key)
     :set_field(key, _, _) | :clear_field(key, _) => @keys.has(key)
     :add_rule(rule, place) => not has_rule(rules, rule.name) and has_place(rules, place)
@@ -214,6 +215,8 @@ spec fn Sorter.remembers(self, key: K, position: Int, failed: Test) -> Bool {
 
 // How many evaluations a change needs, to make one sorter into another.
 pub spec fn Sorter.cost_of(self, change: Change<K>, after: Sorter<K>) -> Int {
+  if change is :set_clock(clock) { return @sieve.cost_of_clock(clock) }
+
   key = change.item_key() else return @cost_of_rules(after.sieve.rules)
   @cost_of_item(key, after.item_of(key))
 }

@@ -85,39 +85,47 @@ spec fn Sorter.has_set_pin(
     and identical(item.fields, was.fields)
 }
 
-spec fn Sorter.bucket_under(self, rules: [Rule], key: K) -> Str? {
-  @sieve.bucket_under(rules, try @keys.position(key))
+spec fn Sorter.bucket_under(self, rules: [Rule], clock: Int, key: K) -> Str? {
+  @sieve.bucket_under(rules, clock, try @keys.position(key))
 }
 
-// Whether these are the items that other rules would put in another bucket, each listed once.
-spec fn Sorter.are_moves_under(self, rules: [Rule], moves: [Move<K>]) -> Bool {
+// Whether these are the items that other rules, or another clock, would put in another bucket, each
+// listed once.
+spec fn Sorter.are_moves_under(self, rules: [Rule], clock: Int, moves: [Move<K>]) -> Bool {
   (every at, move in moves {
     move.from == @fresh_bucket_of(move.key)
-      and move.to == @bucket_under(rules, move.key)
+      and move.to == @bucket_under(rules, clock, move.key)
       and move.from != move.to
       and every earlier in 0..at { moves[earlier].key != move.key }
   })
     and every key: K {
-      @bucket_under(rules, key) == @fresh_bucket_of(key) or any move in moves { move.key == key }
+      @bucket_under(rules, clock, key) == @fresh_bucket_of(key)
+        or any move in moves { move.key == key }
     }
 }
 
-spec fn Sorter.is_move_for(self, rules: [Rule], shift: Shift, move: Move<K>) -> Bool {
+spec fn Sorter.is_move_for(self, rules: [Rule], clock: Int, shift: Shift, move: Move<K>) -> Bool {
   @keys.position(move.key) == shift.slot
     and move.from == @fresh_bucket_of(move.key)
-    and move.to == @bucket_under(rules, move.key)
+    and move.to == @bucket_under(rules, clock, move.key)
     and move.from != move.to
 }
 
-proof fn Sorter.shifts_are_moves(self, rules: [Rule], shifts: [Shift], moves: [Move<K>]) {
+proof fn Sorter.shifts_are_moves(
+  self,
+  rules: [Rule],
+  clock: Int,
+  shifts: [Shift],
+  moves: [Move<K>],
+) {
   require shifts.all_distinct(shift => shift.slot), moves.size == shifts.size
-  require every at, shift in shifts { @is_move_for(rules, shift, moves[at]) }
+  require every at, shift in shifts { @is_move_for(rules, clock, shift, moves[at]) }
   require every slot in 0..@keys.size {
-    @sieve.bucket_under(rules, slot) == @sieve.fresh_bucket(slot)
+    @sieve.bucket_under(rules, clock, slot) == @sieve.fresh_bucket(slot)
       or any shift in shifts { shift.slot == slot }
   }
 
-  claim @are_moves_under(rules, moves)
+  claim @are_moves_under(rules, clock, moves)
 }
 
 proof fn Sorter.counts_by_slot(self, bucket: Text) {

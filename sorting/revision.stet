@@ -22,13 +22,6 @@ pub type Shift = plan.Shift
 
 pub fn Revision.rules(self) -> [Rule] { @next.rules }
 
-pub fn Revision.bucket_at(self, winner: Size, fallback: Str) -> Str {
-  proved require winner <= @rules().size
-  claim result == bucket_for(@rules(), winner, fallback)
-
-  bucket_among(@next.rules, winner, fallback)
-}
-
 pub fn Sieve.plan_revision(self, take rules: List<Rule>) -> Revision {
   proved require @is_sound() and has_unique_names(@rules) and has_unique_names(rules)
   claim result.rules() == rules and @can_follow(result)
@@ -253,9 +246,9 @@ pub fn Sieve.moving(self, revision: Revision) -> List<Shift> {
   spec rules = revision.rules()
   proved require @can_follow(revision)
   claim result.all_distinct(shift => shift.slot)
-    and every shift in result { @is_move(rules, shift) }
+    and every shift in result { @is_move(rules, @clock, shift) }
   claim every slot in 0..@items().size {
-    has_slot(result, slot) or @bucket_under(rules, slot) == @fresh_bucket(slot)
+    has_slot(result, slot) or @bucket_under(rules, @clock, slot) == @fresh_bucket(slot)
   }
 
   proof unfold @can_follow(revision)
@@ -266,7 +259,7 @@ pub fn Sieve.moving(self, revision: Revision) -> List<Shift> {
   }
 
   prove every slot in 0..@items().size {
-    has_slot(revision.shifts, slot) or @bucket_under(rules, slot) == @fresh_bucket(slot)
+    has_slot(revision.shifts, slot) or @bucket_under(rules, @clock, slot) == @fresh_bucket(slot)
   } by {
     @is_sound_at(slot)
   }
@@ -274,12 +267,14 @@ pub fn Sieve.moving(self, revision: Revision) -> List<Shift> {
   var shifts = List<Shift>()
   for done, shift in revision.shifts {
     invariant are_between(shifts, 0, revision.shifts.get(done)?.slot else @items().size)
-    invariant every each in shifts { @is_move(rules, each) }
+    invariant every each in shifts { @is_move(rules, @clock, each) }
     invariant every at in 0..done {
-      has_slot(shifts, revision.shifts[at].slot) or not @is_move(rules, revision.shifts[at])
+      has_slot(shifts, revision.shifts[at].slot) or not @is_move(rules, @clock, revision.shifts[at])
     }
 
-    if @bucket_at(shift.from) != revision.bucket_at(shift.to, @fallback) { shifts.push(shift) }
+    if @bucket_at(shift.from) != bucket_among(revision.rules(), shift.to, @fallback) {
+      shifts.push(shift)
+    }
   }
 
   edited_end = end_of_edit(@rules, revision.rules())

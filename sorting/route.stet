@@ -90,6 +90,25 @@ internal fn Route.forget(edit self, layout: Layout, readers: Readers, field: Siz
   had_failures or had_passes
 }
 
+// Forgets any verdict that rests on the test at a bit.
+internal fn Route.forget_test(edit self, layout: Layout, bit: Size) {
+  proved require @has_shape(layout) and bit < 64 * layout.width()
+  claim @has_shape(layout)
+  claim every other: Int {
+    is_set(@failed, other) == (is_set(old @failed, other) and other != bit)
+  }
+
+  claim every other: Int {
+    is_set(@passed, other) == (is_set(old @passed, other) and other != bit)
+  }
+
+  claim @winner == if is_set(old @passed, bit) { layout.rules.size } else { old @winner }
+
+  test = [Reading { word: bit / 64, bits: u64(1) << (bit % 64) }]
+  _ = clear(edit @failed, test)
+  if clear(edit @passed, test) { @winner = layout.rule_count() }
+}
+
 // Returns whether any of the bits was set.
 inline fn clear(edit row: [u64], readings: [Reading]) -> Bool {
   proved require are_within(readings, row.size)

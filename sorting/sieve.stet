@@ -22,7 +22,7 @@ import ./plan {
   tile_size,
 }
 import ./probe { Probe }
-import ./recheck { FieldEdit, blank_route_is_true }
+import ./recheck { ItemEdit, blank_route_is_true }
 import ./route { Route }
 import ./router { Router }
 import ./slots { add_slots, count_below, is_ascending, is_in_any, set_bits }
@@ -100,7 +100,7 @@ pub fn Sieve.bucket_at(self, winner: Size) -> Str {
   bucket_among(@rules, winner, @fallback)
 }
 
-fn bucket_among(rules: [Rule], winner: Size, fallback: Str) -> Str {
+pub fn bucket_among(rules: [Rule], winner: Size, fallback: Str) -> Str {
   proved require winner <= rules.size
   claim result == bucket_for(rules, winner, fallback)
 
@@ -251,12 +251,7 @@ fn Sieve.complete_loosely(self, edit route: Route, fields: Fields) {
 
 // What's still known about an item once some of the tested fields have changed, or none if its
 // evidence doesn't mention them.
-inline fn Sieve.outdated(
-  self,
-  slot: Size,
-  changed: [Size],
-  change: ProofOnly<FieldEdit>,
-) -> Route? {
+inline fn Sieve.outdated(self, slot: Size, changed: [Size], change: ProofOnly<ItemEdit>) -> Route? {
   proved require @has_shape() and slot < @items().size and @winner_at(slot) != @pinned()
   proved require @is_edit_at(change, slot) and @are_changed(changed, change.before, change.after)
   claim (result is not none) == change.is_mentioned()
@@ -509,21 +504,16 @@ fn Sieve.reroute(edit self, slot: Size, take route: Route) -> Recheck {
   proof @router.reads_stored_item(@store, slot)
   @router.complete(edit route, @store.item(slot), @clock)
   proof @router.layout.explains_first_match(route.failed, route.winner, fields, @clock)
-  @evidence.write(slot, route.failed[..@router.layout.span_before(route.winner).end_word()])
-  proof @router.layout.explains_alike(
-    route.failed,
-    @evidence.row(slot),
-    route.winner,
-    fields,
-    @clock,
-  )
   from = @winner_of(slot)
-  @winners.set(slot, route.winner)
-
-  // Only this item's winner and evidence have changed.
-  prove @has_shape()
+  @remember(slot, route)
   @windows.set(slot, @window_for(slot))
   Recheck { from, to: route.winner, rules_evaluated: route.rules_evaluated }
+}
+
+// Makes a complete route an item's evidence, and leaves its window to the caller.
+inline fn Sieve.remember(edit self, slot: Size, route: Route) {
+  @evidence.write(slot, route.failed[..@router.layout.span_before(route.winner).end_word()])
+  @winners.set(slot, route.winner)
 }
 
 pub fn Sieve.pin(edit self, slot: Size, take bucket: Text) {

@@ -49,23 +49,24 @@ pub spec fn bucket_for(rules: [Rule], winner: Int, fallback: Str) -> Str {
   if 0 <= winner < rules.size { rules[winner].bucket } else { fallback }
 }
 
-// The bucket that a fresh evaluation of some rules gives an item. This looks at no evidence.
-pub spec fn Sieve.bucket_under(self, rules: [Rule], slot: Size) -> Str {
+// The bucket that a fresh evaluation of some rules at some clock gives an item. This looks at no
+// evidence.
+pub spec fn Sieve.bucket_under(self, rules: [Rule], clock: Int, slot: Size) -> Str {
   if slot >= @store.items.size { return @fallback }
 
-  @pin_at(slot) else bucket_for(rules, first_match(rules, @store.items[slot], @clock), @fallback)
+  @pin_at(slot) else bucket_for(rules, first_match(rules, @store.items[slot], clock), @fallback)
 }
 
-pub spec fn Sieve.fresh_bucket(self, slot: Size) -> Str { @bucket_under(@rules, slot) }
+pub spec fn Sieve.fresh_bucket(self, slot: Size) -> Str { @bucket_under(@rules, @clock, slot) }
 
-// Whether a shift is of an item that some other rules put in another bucket.
-pub spec fn Sieve.is_move(self, rules: [Rule], shift: Shift) -> Bool {
+// Whether a shift is of an item that some other rules, or another clock, put in another bucket.
+pub spec fn Sieve.is_move(self, rules: [Rule], clock: Int, shift: Shift) -> Bool {
   shift.slot < @items().size
     and shift.from <= @rules.size
     and shift.to <= rules.size
     and bucket_for(@rules, shift.from, @fallback) == @fresh_bucket(shift.slot)
-    and bucket_for(rules, shift.to, @fallback) == @bucket_under(rules, shift.slot)
-    and @bucket_under(rules, shift.slot) != @fresh_bucket(shift.slot)
+    and bucket_for(rules, shift.to, @fallback) == @bucket_under(rules, clock, shift.slot)
+    and @bucket_under(rules, clock, shift.slot) != @fresh_bucket(shift.slot)
 }
 
 // Whether an item is remembered to fail a test of a rule, by their positions.
@@ -133,13 +134,14 @@ pub spec fn Sieve.is_fresh(self, fields: Fields, recheck: Recheck) -> Bool {
     and recheck.rules_evaluated == tried_count(@rules, fields, @clock)
 }
 
-spec fn Sieve.edit_at(self, slot: Int, after: Fields) -> FieldEdit {
-  FieldEdit {
+spec fn Sieve.edit_at(self, slot: Int, after: Fields) -> ItemEdit {
+  ItemEdit {
     layout: @router.layout,
     row: @evidence.row(slot),
     winner: @winner_at(slot),
     before: @store.items.get(slot) else after,
     after,
+    old_clock: @clock,
     clock: @clock,
   }
 }
@@ -147,6 +149,23 @@ spec fn Sieve.edit_at(self, slot: Int, after: Fields) -> FieldEdit {
 // How many rules an unpinned item needs a new verdict from, once it has other fields.
 pub spec fn Sieve.cost_of_fields(self, slot: Size, after: Fields) -> Int {
   @edit_at(slot, after).cost()
+}
+
+spec fn Sieve.clock_edit_at(self, slot: Size, clock: Int) -> ItemEdit {
+  require slot < @items().size
+
+  ItemEdit { ..@edit_at(slot, @items()[slot]), clock }
+}
+
+// How many rules an item needs a new verdict from at another clock.
+spec fn Sieve.cost_at(self, slot: Int, clock: Int) -> Int {
+  if not 0 <= slot < @items().size or @pin_at(slot) is not none { return 0 }
+
+  @clock_edit_at(slot, clock).cost()
+}
+
+pub spec fn Sieve.cost_of_clock(self, clock: Int) -> Int {
+  range_list(0, @items().size).sum(slot => @cost_at(slot, clock))
 }
 
 // Whether this is what other fields do to an item's winner.

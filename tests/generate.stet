@@ -164,11 +164,15 @@ fn some_rules(edit rng: Rng, scale: Scale, rules: [Rule]) -> List<Rule> {
 }
 
 pub fn some_change(edit rng: Rng, scale: Scale, rules: [Rule]) -> Change<Int> {
+  if scale.has_ages and rng.chance(0.3) { return :set_clock(some_time(edit rng)) }
+
   key = rng.below(scale.keys)
   match rng.below(20) {
     0 | 1 | 2 => :put_item(key, some_fields(edit rng, scale))
     3 => :remove_item(key)
     4 | 5 if scale.has_long_texts => :set_field(key, "body", some_body(edit rng))
+    4 | 5 if scale.has_ages =>
+      :set_field(key, pick(edit rng, field_names), :number(some_time(edit rng)))
     4 | 5 | 6 => :set_field(key, some_field(edit rng, scale), some_value(edit rng))
     7 => :clear_field(key, some_field(edit rng, scale))
     8 => :pin(key, if rng.chance(0.3) { "Aside" } else { pick(edit rng, bucket_names) })

@@ -74,6 +74,7 @@ pub fn Model.after(self, change: Change<Int>) -> Model fails Refusal {
       next.rules.retain(rule => rule != removed)
     }
     :set_rules(rules) => next.rules = rules
+    :set_clock(clock) => next.clock = clock
   }
 
   for position, rule in next.rules {

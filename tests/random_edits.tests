@@ -6,28 +6,32 @@ import random
 import ./generate { Scale, bucket_names, some_change, some_fields }
 import ./model { Model, passes }
 
+// Whether a change leaves alone both the field that a test reads and its answer.
+fn outlasts(test: Test, before: Model, after: Model, key: Int) -> Bool {
+  before.items[key].get(test.field) == after.items[key].get(test.field)
+    and passes(test, before.items[key], before.clock) == passes(test, after.items[key], after.clock)
+}
+
 // Whether the evidence from before a change still says what a rule makes of an item.
-fn settles(known: Explanation, rule: Rule, before: Fields, after: Fields) -> Bool {
+fn settles(known: Explanation, rule: Rule, before: Model, after: Model, key: Int) -> Bool {
   if known.reason is :won_by(winner) and winner.name == rule.name {
-    return rule.tests.all(
-      test => winner.tests.has(test) and before.get(test.field) == after.get(test.field)
-    )
+    return rule.tests.all(test => winner.tests.has(test) and outlasts(test, before, after, key))
   }
 
   known.rejections.any(
     each => each.rule == rule.name
       and rule.tests.has(each.failed)
-      and before.get(each.failed.field) == after.get(each.failed.field)
+      and outlasts(each.failed, before, after, key)
   )
 }
 
 // The evaluations of a fresh sort, less those that the evidence makes needless.
 fn needed_evaluations(sorter: Sorter<Int>, before: Model, after: Model) -> Int {
   var needed = 0
-  for key, fields in after.items {
+  for key, _ in after.items {
     (tried, _) = after.evaluate(key)
     needed += match sorter.explain(key) {
-      some(known) => tried.count(rule => not settles(known, rule, before.items[key], fields))
+      some(known) => tried.count(rule => not settles(known, rule, before, after, key))
       none => tried.size
     }
   }
@@ -46,7 +50,7 @@ fn expect_lasting_evidence(
   for position, rejection in now.rejections {
     rule = after.rules[position]
     expect rejection.failed
-      == if known is some(was) and settles(was, rule, before.items[key], after.items[key]) {
+      == if known is some(was) and settles(was, rule, before, after, key) {
         was.rejections.first_where(each => each.rule == rule.name)?.failed
       } else {
         rule.tests.first_where(test => not passes(test, after.items[key], after.clock))
@@ -150,6 +154,14 @@ fn edit_both(edit sorter: Sorter<Int>, edit model: Model, change: Change<Int>, k
   model = next
 }
 
+// Nothing happens until the wake time, and something is evaluated at it.
+fn expect_quiet_sleep(sorter: Sorter<Int>) {
+  wake = sorter.wake_time()
+  slept = sorter.preview(:set_clock(wake.map(time => time - 1) else Int.max_value()))
+  expect slept.moves.is_empty() and slept.rules_evaluated == 0
+  if wake is some(time) { expect sorter.preview(:set_clock(time)).rules_evaluated > 0 }
+}
+
 fn run_edits(seed: u32, scale: Scale) {
   var rng = random.new(seed), sorter = Sorter<Int>.new("Rest"), model = Model { fallback: "Rest" }
   for key in 0..scale.keys {
@@ -161,6 +173,7 @@ fn run_edits(seed: u32, scale: Scale) {
     change = some_change(edit rng, scale, model.rules)
     edit_both(edit sorter, edit model, change, scale.keys)
     expect_agreement(sorter, model, scale.keys)
+    if scale.has_ages { expect_quiet_sleep(sorter) }
   }
 }
 

@@ -71,11 +71,11 @@ proof fn Sieve.needs_no_recheck(self, before: Sieve, slot: Size) {
   }
 }
 
-spec fn Sieve.is_edit_at(self, change: FieldEdit, slot: Size) -> Bool {
+spec fn Sieve.is_edit_at(self, change: ItemEdit, slot: Size) -> Bool {
   identical(change.layout, @router.layout)
     and change.row == @evidence.row(slot)
     and change.winner == @winner_at(slot)
-    and change.clock == @clock
+    and change.old_clock == change.clock == @clock
 }
 
 // Whether the test at a bit is of one of some fields, which are given by their numbers.
@@ -113,7 +113,7 @@ proof fn Sieve.notes_all_changes(self, fields: [Size], before: Fields, after: Fi
 // Whether a route is an item's remembered one, less what rests on some fields.
 spec fn Sieve.has_forgotten(
   self,
-  change: FieldEdit,
+  change: ItemEdit,
   fields: [Size],
   route: Route,
   is_mentioned: Bool,
