@@ -10,6 +10,12 @@ test "values are equal only if they are of the same kind" {
   expect not passes(:one_of([]), :text(""))
 }
 
+test "tags are equal only with the same order and repeats" {
+  others: List<Value> = [:tags(["b", "a"]), :tags(["a", "b", "b"])]
+  expect passes(:equals(:tags(["a", "b"])), :tags(["a", "b"]))
+  expect not passes(:equals(:tags(["a", "b"])), each(others))
+}
+
 test "a bound includes its own number" {
   expect passes(:at_least(5), :number(each(5, 6, Int.max_value())))
   expect not passes(:at_least(5), :number(each(4, Int.min_value())))
