@@ -1,14 +1,14 @@
 // Compares a large sorter with the model, through random edits. Tests run on one core, so this is
 // a program, which test/cores.sh runs on several.
 
-import buckets { Change, Move, Sorter }
+import buckets { Change, Move, Rule, Sorter, must }
 import parallel
 import random
 import ./generate { Scale, bucket_names, some_change, some_fields }
 import ./model { Model, passes }
 
 // There are enough items for each of the package's parallel loops to have several passes.
-const scale = Scale {
+const large = Scale {
   keys: 70_000,
   edits: 30,
   extra_fields: 2,
@@ -34,7 +34,7 @@ fn check(holds: Bool, what: Str) fails Problem {
 }
 
 fn model_buckets(model: Model) -> List<Text?> {
-  List.filled_by(scale.keys, key => model.bucket_of(key))
+  List.filled_by(large.keys, key => model.bucket_of(key))
 }
 
 fn has_true_evidence(sorter: Sorter<Int>, model: Model, key: Int) -> Bool {
@@ -48,13 +48,13 @@ fn has_true_evidence(sorter: Sorter<Int>, model: Model, key: Int) -> Bool {
 }
 
 fn check_state(sorter: Sorter<Int>, model: Model, expected: [Text?]) fails Problem {
-  for key in 0..scale.keys {
+  for key in 0..large.keys {
     check(sorter.bucket_of(key) == expected[key], "the bucket of {key}")
     check(has_true_evidence(sorter, model, key), "the evidence for {key}")
   }
 
   for bucket in bucket_names + ["Aside"] {
-    keys = List.filled_by(scale.keys, key => key).filter(key => expected[key] == bucket)
+    keys = List.filled_by(large.keys, key => key).filter(key => expected[key] == bucket)
     check(sorter.items_in(bucket).sorted() == keys, "the items in {bucket}")
     check((sorter.counts().get(bucket) else 0) == keys.size, "the count of {bucket}")
   }
@@ -70,7 +70,7 @@ fn edit_both(
   model = model.after(change) catch _ { return 0 }
   before = replace(edit buckets, model_buckets(model))
   moves = List
-    .filled_by(scale.keys, key => Move { key, from: before[key], to: buckets[key] })
+    .filled_by(large.keys, key => Move { key, from: before[key], to: buckets[key] })
     .filter(move => move.from != move.to)
 
   // Several threads may read one sorter at the same time.
@@ -82,10 +82,9 @@ fn edit_both(
   moves.size
 }
 
-fn main() {
-  [given] = Env.args() else fail Problem.bad_arguments
-  var rng = random.new(given.to_u64() else fail Problem.bad_arguments)
-  var sorter = Sorter<Int>.new("Rest"), model = Model { fallback: "Rest" }
+fn run_edits(seed: u64, scale: Scale, rules: List<Rule>) {
+  var rng = random.new(seed)
+  var sorter = Sorter<Int>.new("Rest", rules), model = Model { fallback: "Rest", rules }
   for key in 0..scale.keys {
     model.items[key] = some_fields(edit rng, scale)
     sorter.apply(:put_item(key, model.items[key]))
@@ -98,8 +97,19 @@ fn main() {
   var buckets = model_buckets(model), most_moved = 0
   for _ in 0..scale.edits {
     change = some_change(edit rng, scale, model.rules)
-    most_moved = max(most_moved, edit_both(edit sorter, edit model, edit buckets, change))
+    moved = edit_both(edit sorter, edit model, edit buckets, change)
+
+    // Under rules about ages, it's the clock that has to use the other cores.
+    if not scale.has_ages or change is :set_clock(_) { most_moved = max(most_moved, moved) }
   }
 
   if most_moved < 1000 { panic("some edit moves enough items to use the other cores") }
+}
+
+fn main() {
+  [given] = Env.args() else fail Problem.bad_arguments
+  seed = given.to_u64() else fail Problem.bad_arguments
+  run_edits(seed, large, [])
+  old_rule = Rule { name: "old", bucket: "Red", tests: [must("a", :age_at_least(3))] }
+  run_edits(seed, Scale { keys: large.keys, edits: 40, has_ages: true }, [old_rule])
 }

@@ -207,3 +207,42 @@ test "an edit of one item does no work for the others" {
 
   expect left == 0
 }
+
+fn older_than(age: Int) -> Rule {
+  Rule { name: "old", bucket: "Old", tests: [must("sent", :age_at_least(age))] }
+}
+
+// Each mail was sent at the time that's its key.
+fn dated_inbox(take rules: List<Rule>, count: Int) -> Sorter<Int> {
+  var sorter = Sorter<Int>.new("Inbox", rules)
+  for key in 0..count {
+    sorter.apply(:put_item(key, Map.of_pairs([("from", address(key)), ("sent", :number(key))])))
+  }
+
+  sorter
+}
+
+test "neither a step of the clock nor the wake time does work for the other items" {
+  moved = tasks.isolated(Limits { cpu: :total(1s) }, () => {
+    var sorter = dated_inbox([older_than(1)], 20_000), count = 0
+    while sorter.wake_time() is some(time) {
+      count += sorter.preview(:set_clock(time)).moves.size
+      count += sorter.apply(:set_clock(time)).moves.size
+    }
+
+    for time in reverse 0..20_000 { count += sorter.apply(:set_clock(time)).moves.size }
+    count
+  })
+
+  expect moved == 3 * 20_000
+}
+
+test "a test of age doesn't keep its field's long list of choices from being looked up" {
+  choices = List.filled_by(20_000, at => Value.number(-1 - at))
+  tests = [must_not("sent", :one_of(choices)), must("sent", :age_at_most(0))]
+  won = tasks.isolated(Limits { cpu: :total(100ms) }, () => {
+    dated_inbox([Rule { name: "rule", bucket: "Won", tests }], 3000).counts()["Won"]
+  })
+
+  expect won == 3000
+}
