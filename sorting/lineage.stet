@@ -139,6 +139,75 @@ fn add_tests(
   }
 }
 
+// Whether each timed rule up to a position is linked to one with the same tests, up to another.
+internal spec fn have_twins(
+  rules: [Rule],
+  last: Int,
+  links: [Size?],
+  others: [Rule],
+  other_last: Int,
+) -> Bool {
+  every position in 0..min(last + 1, rules.size) {
+    not rules[position].is_timed()
+      or links.get(position) is some(some(twin))
+        and twin <= other_last
+        and others.get(twin)?.tests == rules[position].tests
+  }
+}
+
+// Whether an old winner's items meet the same timed rules on their way to its heir.
+internal spec fn Lineage.keeps_ages(self, before: [Rule], after: [Rule], winner: Int) -> Bool {
+  @heirs.get(winner) is some(some(heir))
+    and have_twins(before, winner, @heirs, after, heir)
+    and have_twins(after, heir, @namesakes, before, winner)
+}
+
+// For each old winner, whether its items keep all that their evidence says about ages.
+internal fn Lineage.winners_keeping_ages(self, before: [Rule], after: [Rule]) -> List<Bool> {
+  proved require @heirs.size == before.size + 1 and are_heirs(@heirs, after.size + 1)
+  proved require @namesakes.size == after.size
+  claim result.size == @heirs.size
+  claim every winner, keeps in result {
+    if keeps { @keeps_ages(before, after, winner) }
+  }
+
+  new_reach = furthest_twins(before, @heirs, after)
+  old_reach = furthest_twins(after, @namesakes, before)
+  List.filled_by(@heirs.size, winner => {
+    @heirs[winner] is some(heir) and new_reach[winner] <= heir and old_reach[heir] <= winner
+  })
+}
+
+// For each rule and then the fallback, how far down the others the twins of the timed rules up to
+// it go. That's beyond the fallback if one has no twin.
+fn furthest_twins(rules: [Rule], links: [Size?], others: [Rule]) -> List<Int> {
+  proved require rules.size <= links.size
+  claim result.size == rules.size + 1
+  claim every last, reach in result {
+    reach > others.size or have_twins(rules, last, links, others, reach)
+  }
+
+  var reaches = List<Int>(), furthest = 0
+  for position, rule in rules {
+    if rule.is_timed() {
+      reach = if links[position] is some(twin)
+          and others.get(twin) is some(other)
+          and other.tests == rule.tests {
+        twin
+      } else {
+        others.size + 1
+      }
+
+      furthest = max(furthest, reach)
+    }
+
+    reaches.push(furthest)
+  }
+
+  reaches.push(furthest)
+  reaches
+}
+
 // An unpinned item, with its evidence from before the edit.
 internal spec data Heritage {
   lineage: Lineage,

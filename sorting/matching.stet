@@ -71,6 +71,8 @@ fn Condition.is_true_of(self, value: Value, clock: Int) -> Bool {
 // Whether its answer may depend on the clock.
 internal fn Test.is_timed(self) -> Bool { @condition is :age_at_least(_) | :age_at_most(_) }
 
+internal fn Rule.is_timed(self) -> Bool { @tests.any(test => test.is_timed()) }
+
 // No condition is true of a missing field, so an item that lacks it passes only a negated test.
 pub fn Test.passes(self, fields: Fields, clock: Int = 0) -> Bool {
   claim result == @is_passed_at(fields, clock)

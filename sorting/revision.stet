@@ -298,6 +298,7 @@ pub fn Sieve.revise(edit self, take revision: Revision) {
     and every slot: Size { @pin_at(slot) == (old self).pin_at(slot) }
 
   spec (before, planned) = (self, revision)
+  stale = @stale_windows(revision)
   @evidence.revise(revision.next.rewrite(revision.challenger), revision.tiles, @items().size)
   @winners.revise(revision.shifts, revision.next.lineage.heirs, revision.next.rules.size + 1)
   Successor { rules, router, .. } = take revision.next
@@ -309,11 +310,20 @@ pub fn Sieve.revise(edit self, take revision: Revision) {
     @follows_plan(before, planned, slot)
   }
 
-  if @router.readers.timed.is_empty() {
-    @windows = Windows.new()
-  } else {
-    @retime(List.filled_by(@items().size, slot => slot))
+  if @router.readers.timed.is_empty() { @windows = Windows.new() } else { @retime(stale) }
+}
+
+// The items whose windows a plan may change. Rules that test no age need no windows at all.
+fn Sieve.stale_windows(self, revision: Revision) -> List<Size> {
+  if revision.next.router.readers.timed.is_empty() { return [] }
+
+  var stale = List<u64>()
+  for shift in revision.shifts { add_slot(edit stale, shift.slot) }
+  for winner, keeps in revision.next.lineage.winners_keeping_ages(@rules, revision.rules()) {
+    if not keeps { add_slots(edit stale, @winners.won[winner].words) }
   }
+
+  set_bits(stale, Span { from: 0, to: @items().size })
 }
 
 fn Successor.rewrite(self, challenger: Span) -> Rewrite {

@@ -25,7 +25,7 @@ import ./probe { Probe }
 import ./recheck { ItemEdit, blank_route_is_true }
 import ./route { Route }
 import ./router { Router }
-import ./slots { add_slots, count_below, is_ascending, is_in_any, set_bits }
+import ./slots { add_slot, add_slots, count_below, is_ascending, is_in_any, set_bits }
 import ./store { Coded, Store, loose_item }
 import ./transfers { Transfers }
 import ./windows { Window, Windows, any_time }

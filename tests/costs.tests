@@ -246,3 +246,28 @@ test "a test of age doesn't keep its field's long list of choices from being loo
 
   expect won == 3000
 }
+
+test "an edit of the rules reads no ages of the items that it can't affect" {
+  many = Rule { name: "many", bucket: "Many", tests: [must_not("from", :starts_with("user999"))] }
+  few = Rule { name: "few", bucket: "Few", tests: [must("sent", :age_at_most(-9990))] }
+  sorter = dated_inbox([older_than(1), many, few], 20_000)
+  change: Change<Int> = each(
+    :add_rule(Rule { ..few, name: "new" }, :after("many")),
+    :replace_rule(Rule { ..few, tests: [must("sent", :age_at_most(-9995))] }),
+    :move_rule("few", :after("many")),
+    :remove_rule("few"),
+  )
+
+  // This is enough to renumber each item's winner, and not to work out its window.
+  wake = tasks.isolated(Limits { cpu: :total(50ms) }, () => {
+    var revised = copy sorter
+    for _ in 0..20 {
+      revised.apply(change)
+      revised.apply(:set_rules(sorter.rules()))
+    }
+
+    revised.wake_time()
+  })
+
+  expect wake == 1
+}
