@@ -1,10 +1,16 @@
 // A support desk whose tickets stay in the right queues while its staff edit both the tickets and
-// the rules.
+// the rules, and while time passes.
 
 import buckets { Change, Fields, Outcome, Rule, Sorter, must, must_not }
 
-fn ticket(title: Str, priority: Int, take tags: List<Text>) -> Fields {
-  Map.of_pairs([("title", :text(title)), ("priority", :number(priority)), ("tags", :tags(tags))])
+// The desk's clock counts minutes.
+fn ticket(title: Str, priority: Int, take tags: List<Text>, opened: Int) -> Fields {
+  Map.of_pairs([
+    ("title", :text(title)),
+    ("priority", :number(priority)),
+    ("tags", :tags(tags)),
+    ("opened", :number(opened)),
+  ])
 }
 
 fn new_desk() -> Sorter<Int> {
@@ -17,10 +23,11 @@ fn new_desk() -> Sorter<Int> {
     Rule { name: "billing", bucket: "Accounts", tests: [must("tags", :has_tag("billing"))] },
   ])
 
-  desk.apply(:put_item(1, ticket("The site is down", 9, ["web"])))
-  desk.apply(:put_item(2, ticket("A refund is late", 3, ["billing"])))
-  desk.apply(:put_item(3, ticket("Charged twice, need a refund", 8, ["billing"])))
-  desk.apply(:put_item(4, ticket("How do refunds work?", 1, [])))
+  desk.apply(:set_clock(30))
+  desk.apply(:put_item(1, ticket("The site is down", 9, ["web"], opened: 0)))
+  desk.apply(:put_item(2, ticket("A refund is late", 3, ["billing"], opened: 10)))
+  desk.apply(:put_item(3, ticket("Charged twice, need a refund", 8, ["billing"], opened: 20)))
+  desk.apply(:put_item(4, ticket("How do refunds work?", 1, [], opened: 30)))
   desk
 }
 
@@ -59,6 +66,17 @@ fn main() {
   print_outcome("Pin #3", desk.apply(:pin(3, "Accounts")))
   print_outcome("Add the rule", desk.apply(add_refunds))
   print_outcome("Move it to the end", desk.apply(:move_rule("refunds", :last)))
+
+  late = Rule { name: "late", bucket: "Late", tests: [must("opened", :age_at_least(240))] }
+  print_outcome(
+    "Add a rule for tickets four hours old",
+    desk.apply(:add_rule(late, :after("urgent"))),
+  )
+
+  // A real desk would sleep until each wake time, or until the next edit.
+  while desk.wake_time() is some(time) {
+    print_outcome("Wake at minute {time}", desk.apply(:set_clock(time)))
+  }
 
   for bucket, _ in desk.counts() { Console.print("{bucket}: {desk.items_in(bucket).sorted()}") }
 }

@@ -20,9 +20,15 @@ test "the desk's tickets follow its edits" {
       #4: Triage -> Refunds
     Move it to the end (2 evaluations)
       #2: Refunds -> Accounts
+    Add a rule for tickets four hours old (2 evaluations)
+    Wake at minute 250 (1 evaluation)
+      #2: Accounts -> Late
+    Wake at minute 270 (1 evaluation)
+      #4: Refunds -> Late
     On call: [1]
-    Accounts: [2, 3]
-    Refunds: [4]
+    Late: [2, 4]
+    Accounts: [3]
+    Refunds: []
     Triage: []
 
     """
