@@ -195,6 +195,11 @@ pub fn Sorter.apply(edit self, take change: Change<K>) -> ignorable Outcome<K> f
     Sieve.plan_tick,
   ]
 
+  // A clock that overturns no item's evidence does nothing to the items.
+  claim if old change is :set_clock(clock) and not (old self).is_overturned_at(clock) {
+    succeeds and result.rules_evaluated == 0 and result.moves.is_empty()
+  }
+
   // It evaluates just the rules that a fresh sort would, less those that the evidence settles.
   claim if succeeds {
     result.rules_evaluated == (old self).cost_of(old change, self)
@@ -231,7 +236,14 @@ pub fn Sorter.clock(self) -> Int { @sieve.clock }
 
 // The earliest later clock that would overturn some item's evidence, or none if no Int would.
 // Nothing moves before that time, though nothing need move at it.
-pub fn Sorter.wake_time(self) -> Int? { @sieve.wake_time() }
+pub fn Sorter.wake_time(self) -> Int? {
+  claim if result is some(time) { time > @clock() and @is_overturned_at(time) }
+  claim every clock: Int {
+    if clock >= @clock() and @is_overturned_at(clock) { result is some(time) and time <= clock }
+  }
+
+  @sieve.wake_time()
+}
 
 // Returns none if there is no such item.
 pub fn Sorter.bucket_of(self, key: K) -> Str? {
@@ -480,6 +492,8 @@ fn Sorter.revision_outcome(self, revision: Revision) -> Outcome<K> {
 }
 
 fn Sorter.tick_outcome(self, tick: Tick) -> Outcome<K> {
+  proved require @sieve.can_tick(tick)
+  claim @is_overturned_at(tick.clock) or result.moves.is_empty()
   claim @are_moves_under(@rules(), tick.clock, result.moves)
   claim result.rules_evaluated == tick.rules_evaluated
 
@@ -489,7 +503,8 @@ fn Sorter.tick_outcome(self, tick: Tick) -> Outcome<K> {
 
 // The rules and the clock are those after the change.
 fn Sorter.moves_for(self, shifts: [Shift], rules: [Rule], clock: Int) -> List<Move<K>> {
-  claim @are_moves_under(rules, clock, result)
+  proved require @sieve.are_moving(rules, clock, shifts)
+  claim @are_moves_under(rules, clock, result) and result.size == shifts.size
 
   moves = if shifts.size < min_parallel_moves {
     shifts.map(shift => @move_for(shift, rules, clock))
@@ -546,11 +561,16 @@ fn Sorter.set_clock(edit self, clock: Int) -> Outcome<K> {
     and @fallback() == (old self).fallback()
   claim every key: K { identical(@item_of(key), (old self).item_of(key)) }
   claim result.rules_evaluated == (old self).sieve.cost_of_clock(clock)
+  claim (old self).is_overturned_at(clock) or result.is_nothing()
   claim @has_moved(old self, result.moves)
 
   tick = @sieve.plan_tick(clock)
   moved = @tick_outcome(tick)
   @sieve.set_clock(tick)
+  prove every key: K {
+    @fresh_bucket_of(key) == (old self).bucket_under(@rules(), clock, key)
+  }
+
   moved
 }
 

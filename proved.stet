@@ -69,6 +69,27 @@ pub fn edit_rules_around_pin(edit sorter: Sorter<Text>, key: Text, change: Chang
   sorter.bucket_of(key) == bucket and outcome.moves.all(move => move.key != key)
 }
 
+// A caller who sleeps until the wake time misses nothing.
+pub fn sleep_until(edit sorter: Sorter<Text>, clock: Int, key: Text) -> Bool fails Refusal {
+  require clock >= sorter.clock()
+  claim succeeds and result
+
+  if sorter.wake_time() is some(time) and time <= clock { return true }
+  bucket: Text? = sorter.bucket_of(key)
+  outcome = sorter.apply(:set_clock(clock))
+  outcome.moves.is_empty() and outcome.rules_evaluated == 0 and sorter.bucket_of(key) == bucket
+}
+
+// Setting the clock is never refused. It doesn't move a pinned item, or say that it has.
+pub fn set_clock_around_pin(edit sorter: Sorter<Text>, key: Text, clock: Int) -> Bool
+    fails Refusal {
+  claim succeeds and result and sorter.clock() == clock
+
+  pin: Text? = sorter.pin_of(key)
+  outcome = sorter.apply(:set_clock(clock))
+  pin is none or sorter.bucket_of(key) == pin and outcome.moves.all(move => move.key != key)
+}
+
 // Rules that only send their items to other buckets, or that don't change at all, evaluate nothing.
 pub fn rename_buckets(edit sorter: Sorter<Text>, rules: List<Rule>) -> Bool fails Refusal {
   require rules.size == sorter.rules().size and every at, rule in rules {
@@ -99,5 +120,5 @@ fn call_everything<K: Key + Copy + Owned>(change: Change<K>, key: K) fails Refus
   _ = sorter.preview(change)
   sorter.apply(change)
   _ = (sorter.bucket_of(key), sorter.fields_of(key), sorter.pin_of(key), sorter.explain(key))
-  _ = (sorter.items_in(""), sorter.counts(), sorter.all_keys())
+  _ = (sorter.items_in(""), sorter.counts(), sorter.all_keys(), sorter.clock(), sorter.wake_time())
 }

@@ -42,3 +42,22 @@ test "giving a rule another bucket evaluates nothing" {
   expect rename_buckets(edit sorter, sorter.rules().map(rule => Rule { ..rule, bucket: "Big" }))
   expect sorter.bucket_of("a") == "Big"
 }
+
+fn aging_inbox() -> Sorter<Text> {
+  var sorter = inbox()
+  sorter.apply(
+    :add_rule(Rule { name: "old", bucket: "Old", tests: [must("a", :age_at_least(5))] }, :first)
+  )
+  sorter
+}
+
+test "nothing is missed before the wake time" {
+  var sorter = aging_inbox()
+  expect sleep_until(edit sorter, each(0..9), each("a", "b", "c"))
+}
+
+test "the clock leaves a pinned item alone" (clock: Int) {
+  var sorter = aging_inbox()
+  sorter.apply(:pin("a", "Held"))
+  expect set_clock_around_pin(edit sorter, each("a", "b"), clock)
+}

@@ -190,6 +190,9 @@ pub spec fn Sorter.rests_on(self, key: K, field: Str) -> Bool {
   @keys.position(key) is some(slot) and @sieve.rests_on(slot, field)
 }
 
+// Whether at some clock an unpinned item fails a test of its winner, or passes a remembered one.
+pub spec fn Sorter.is_overturned_at(self, clock: Int) -> Bool { @sieve.overturns_any(clock) }
+
 // Whether a change edits only fields that its item's evidence doesn't mention.
 pub spec fn Sorter.is_unmentioned(self, change: Change<K>) -> Bool {
   match change {

@@ -1,9 +1,13 @@
 // How long a test's answer lasts, and how long an item's evidence does. A test of age changes its
 // answer at one clock, if any, so both last for a window of clocks.
 
+part proofs/ages
+
 import ./bits { is_set }
 import ./layout { Layout }
+import ./lineage { Heritage }
 import ./matching { Fields, Test }
+import ./recheck { ItemEdit }
 import ./windows { Window, any_time }
 
 // The clocks at which a test has the same answer for an item as it has now.

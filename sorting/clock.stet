@@ -17,25 +17,46 @@ pub type Tick {
 
 pub fn Sieve.plan_tick(self, clock: Int) -> Tick {
   proved require @is_sound()
+  claim result.clock == clock and @can_tick(result)
+  claim result.rules_evaluated == @cost_of_clock(clock)
+  claim @overturns_any(clock) or result.rules_evaluated == 0
 
   slots = @windows.lacking(clock)
+  prove every slot in slots {
+    slot < @items().size and @pin_at(slot) is none and @is_overturned(slot, clock)
+  } by {
+    @is_overturned_outside_window(slot, clock)
+    unfold @is_overturned(slot, clock)
+  }
+
   routes = if slots.size < min_parallel_items {
     slots.map(slot => @route_at(slot, clock))
   } else {
     parallel.map(slots, slot => @route_at(slot, clock))
   }
 
+  proof @tick_costs_add_up(clock, slots, routes)
   Tick { clock, slots, rules_evaluated: total_evaluated(routes), routes }
 }
 
 // Routes an unpinned item at another clock, from what's still true of its evidence.
 fn Sieve.route_at(self, slot: Size, clock: Int) -> Route {
+  proved require @is_sound() and slot < @items().size and @pin_at(slot) is none
+  claim @is_route_at(slot, clock, result) and result.rules_evaluated == @cost_at(slot, clock)
+
+  proof @is_sound_at(slot)
+  bits = @timed_bits(slot)
   var route = @recall(slot)
-  for bit in @timed_bits(slot) {
+  for done, bit in bits {
+    invariant @has_forgotten_at(slot, clock, bits[..done], route)
+
     if not @window_at(slot, bit).has(clock) { route.forget_test(@router.layout, bit) }
   }
 
+  proof @forgets_what_turns(slot, clock, bits, route)
+  proof @router.reads_stored_item(@store, slot)
   @router.complete(edit route, @store.item(slot), clock)
+  proof @router.layout.explains_first_match(route.failed, route.winner, @items()[slot], clock)
   route
 }
 
@@ -53,8 +74,33 @@ fn total_evaluated(routes: [Route]) -> Size {
 
 // The items that change buckets.
 pub fn Sieve.moving_at(self, tick: Tick) -> List<Shift> {
+  proved require @can_tick(tick)
+  claim @are_moving(@rules, tick.clock, result)
+  claim @overturns_any(tick.clock) or result.is_empty()
+
+  proof unfold @can_tick(tick)
+  prove every slot in 0..@items().size {
+    tick.slots.has(slot) or @bucket_under(@rules, tick.clock, slot) == @fresh_bucket(slot)
+  } by {
+    if not tick.slots.has(slot) { @rests_within_window(slot, tick.clock) }
+  }
+
   var shifts = List<Shift>()
   for at, slot in tick.slots {
+    invariant are_between(shifts, 0, tick.slots.get(at) else @items().size)
+    invariant every each in shifts { @is_move(@rules, tick.clock, each) }
+    invariant every earlier in tick.slots[..at] {
+      has_slot(shifts, earlier)
+        or @bucket_under(@rules, tick.clock, earlier) == @fresh_bucket(earlier)
+    }
+
+    proof @is_sound_at(slot)
+    proof @router.layout.explains_first_match(
+      tick.routes[at].failed,
+      tick.routes[at].winner,
+      @items()[slot],
+      tick.clock,
+    )
     shift = Shift { slot, from: @winner_of(slot), to: tick.routes[at].winner }
     if @bucket_at(shift.from) != @bucket_at(shift.to) { shifts.push(shift) }
   }
@@ -63,14 +109,60 @@ pub fn Sieve.moving_at(self, tick: Tick) -> List<Shift> {
 }
 
 pub fn Sieve.set_clock(edit self, tick: Tick) {
+  proved require @can_tick(tick)
+  claim @is_sound() and @clock == tick.clock and @rules == old @rules and @fallback == old @fallback
+  claim identical(@items(), old @items())
+    and every slot: Size { @pin_at(slot) == (old self).pin_at(slot) }
+
+  spec before = self
+  proof unfold @can_tick(tick)
   @clock = tick.clock
-  for at, slot in tick.slots { @remember(slot, tick.routes[at]) }
+  prove every slot in 0..@items().size {
+    if not tick.slots.has(slot) { @is_explained(slot) and @has_window(slot) }
+  } by {
+    before.is_sound_at(slot)
+    before.rests_within_window(slot, tick.clock)
+  }
+
+  for at, slot in tick.slots {
+    invariant @has_shape() and identical(self, Sieve {
+      ..before,
+      clock: tick.clock,
+      winners: @winners,
+      evidence: @evidence,
+    })
+
+    invariant every earlier in 0..at { @is_explained(tick.slots[earlier]) }
+    invariant every other in 0..@items().size {
+      tick.slots.has(other) or @is_explained(other) and @has_window(other)
+    }
+
+    @remember(slot, tick.routes[at])
+  }
+
   @retime(tick.slots)
 }
 
 // The earliest later clock that overturns some item's evidence.
 pub fn Sieve.wake_time(self) -> Int? {
   proved require @is_sound()
+  claim if result is some(time) { time > @clock and @overturns_any(time) }
+  claim every clock: Int {
+    if clock >= @clock and (result is none or result is some(time) and clock < time) {
+      not @overturns_any(clock)
+    }
+  }
+
+  prove every clock: Int {
+    every slot: Size { @is_overturned(slot, clock) != @windows.at(slot).has(clock) }
+  } by {
+    @is_overturned_outside_window(slot, clock)
+  }
+
+  prove every slot: Size { @windows.at(slot).has(@clock) }
+  prove every slot: Size {
+    every clock: Int { slot < @items().size or not @is_overturned(slot, clock) }
+  }
 
   @windows.shared().latest.checked_add(1)
 }
@@ -80,23 +172,52 @@ fn Sieve.window_for(self, slot: Size) -> Window {
   proved require @has_shape() and slot < @items().size and @is_explained(slot)
   claim @is_window_of(slot, result)
 
+  if @router.readers.timed.is_empty() {
+    proof @lasts_forever(slot)
+    return any_time
+  }
+
   if @winner_of(slot) == @pinned() { return any_time }
 
+  bits = @timed_bits(slot)
   var window = any_time
-  for bit in @timed_bits(slot) { window = window.overlap(@window_at(slot, bit)) }
+  for done, bit in bits {
+    invariant every clock: Int {
+      window.has(clock) == every earlier in 0..done { not @turns(slot, bits[earlier], clock) }
+    }
+
+    window = window.overlap(@window_at(slot, bit))
+  }
+
+  prove every clock: Int {
+    window.has(clock)
+      == @router.layout.explains(@evidence.row(slot), @winner_at(slot), @items()[slot], clock)
+  } by {
+    @turns_only_at(slot, bits, clock)
+  }
 
   window
 }
 
 // The tests of age in the rules that an unpinned item reaches.
 inline fn Sieve.timed_bits(self, slot: Size) -> [Size] {
-  end = @router.layout.span_before(min(@winner_of(slot) + 1, @rules.size)).to
+  proved require @has_shape() and slot < @items().size
+  claim @are_timed_bits(slot, result)
+
+  reached = min(@winner_of(slot) + 1, @rules.size)
+  proof @router.layout.owns_in_order(reached)
+  end = @router.layout.span_before(reached).to
   timed = @router.readers.timed[..]
   timed[..timed.partition_point(bit => bit < end)]
 }
 
 // The clocks that leave alone what an item's evidence says about the test at a bit, if anything.
 inline fn Sieve.window_at(self, slot: Size, bit: Size) -> Window {
+  proved require @has_shape() and slot < @items().size and @winner_at(slot) != @pinned()
+  proved require bit < @router.layout.bit_count() and @router.layout.owner(bit) <= @winner_at(slot)
+  claim every clock: Int { result.has(clock) != @turns(slot, bit, clock) }
+
+  proof @router.layout.owns_in_order(@winner_at(slot))
   if @router.layout.rule_at(bit) != @winner_of(slot) and not @evidence.has(slot, bit) {
     return any_time
   }
@@ -107,5 +228,13 @@ inline fn Sieve.window_at(self, slot: Size, bit: Size) -> Window {
 
 // Works out the windows of some items that have new evidence.
 fn Sieve.retime(edit self, slots: [Size]) {
-  for slot in slots { @windows.set(slot, @window_for(slot)) }
+  proved require @is_sound_but_for_windows(slots)
+  claim @is_sound() and identical(self, Sieve { ..old self, windows: @windows })
+
+  for done, slot in slots {
+    invariant @has_shape() and identical(self, Sieve { ..old self, windows: @windows })
+    invariant every other in 0..@items().size { slots[done..].has(other) or @has_window(other) }
+
+    @windows.set(slot, @window_for(slot))
+  }
 }

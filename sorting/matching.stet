@@ -117,6 +117,10 @@ internal spec fn Test.accepts(self, found: Value?, clock: Int) -> Bool {
   (found is some(value) and @condition.is_met_at(value, clock)) != @is_negated
 }
 
+internal proof fn Test.ignores_clock(self, found: Value?, now: Int, clock: Int) {
+  claim @is_timed() or @accepts(found, clock) == @accepts(found, now)
+}
+
 pub spec fn Test.is_passed_at(self, fields: Fields, clock: Int) -> Bool {
   @accepts(fields.get(@field), clock)
 }

@@ -105,6 +105,13 @@ internal spec fn Probe.accepts(self, value: Value?, clock: Int, bit: Int) -> Boo
   accepts(@tests, value, clock, bit)
 }
 
+internal proof fn Probe.ignores_clock(self, value: Value?, clock: Int) {
+  require not @is_timed
+  claim every bit in 0..mask_size { @accepts(value, clock, bit) == @accepts(value, 0, bit) } by {
+    if test_at(@tests, bit) is some(test) { test.ignores_clock(value, 0, clock) }
+  }
+}
+
 // Adds the answers for an item that has this value, or lacks the field.
 internal inline fn Probe.run(self, value: read Value?, clock: Int, edit answers: Answers) {
   claim every bit in 0..mask_size {

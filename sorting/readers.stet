@@ -37,13 +37,20 @@ internal spec fn Readers.agree_with(self, layout: Layout) -> Bool {
   @agree_below(layout, layout.bit_count())
 }
 
+// Whether it lists the tests of age below a bit, in order, and no others.
+internal spec fn Readers.time_below(self, layout: Layout, end: Int) -> Bool {
+  is_ascending(@timed)
+    and (every bit in @timed { bit < end })
+    and every bit in 0..end { @timed.has(bit) == layout.is_timed(bit) }
+}
+
 internal fn Readers.new(layout: Layout, rules: [Rule]) -> Readers {
   proved require layout.rules == rules
-  claim result.agree_with(layout)
+  claim result.agree_with(layout) and result.time_below(layout, layout.bit_count())
 
   var readers = Readers { readings: Map(), timed: [] }
   for bit in 0..layout.span_before(rules.size).to {
-    invariant readers.agree_below(layout, bit)
+    invariant readers.agree_below(layout, bit) and readers.time_below(layout, bit)
 
     test = layout.test_in(rules, bit) else continue
     if test.is_timed() { readers.timed.push(bit) }

@@ -215,10 +215,17 @@ fn Sieve.all_shifts(
 ) -> List<Shift> {
   proved require @are_planned(next, _span, tiles)
   claim @are_shifts(next, result, 0, @items().size)
+  claim every tile in tiles {
+    every shift in tile.shifts { has_slot(result, shift.slot) }
+  }
 
   var shifts = List<Shift>()
   for done, tile in tiles {
     invariant @are_shifts(next, shifts, 0, min(done * tile_size, @items().size))
+
+    invariant every earlier in 0..done {
+      every shift in tiles[earlier].shifts { has_slot(shifts, shift.slot) }
+    }
 
     shifts.extend(tile.shifts)
   }
@@ -245,11 +252,7 @@ fn Sieve.total_cost(self, next: ProofOnly<Successor>, _span: Span, tiles: [TileP
 pub fn Sieve.moving(self, revision: Revision) -> List<Shift> {
   spec rules = revision.rules()
   proved require @can_follow(revision)
-  claim result.all_distinct(shift => shift.slot)
-    and every shift in result { @is_move(rules, @clock, shift) }
-  claim every slot in 0..@items().size {
-    has_slot(result, slot) or @bucket_under(rules, @clock, slot) == @fresh_bucket(slot)
-  }
+  claim @are_moving(rules, @clock, result)
 
   proof unfold @can_follow(revision)
   prove every shift in revision.shifts {
@@ -310,16 +313,46 @@ pub fn Sieve.revise(edit self, take revision: Revision) {
     @follows_plan(before, planned, slot)
   }
 
-  if @router.readers.timed.is_empty() { @windows = Windows.new() } else { @retime(stale) }
+  if @router.readers.timed.is_empty() {
+    @windows = Windows.new()
+    prove every slot in 0..@items().size { @has_window(slot) } by { @lasts_forever(slot) }
+  } else {
+    prove every slot in 0..@items().size {
+      if not stale.has(slot) { @has_window(slot) }
+    } by {
+      @keeps_window(before, planned, slot)
+    }
+
+    @retime(stale)
+  }
 }
 
 // The items whose windows a plan may change. Rules that test no age need no windows at all.
 fn Sieve.stale_windows(self, revision: Revision) -> List<Size> {
+  proved require @can_follow(revision)
+  claim every slot in result { slot < @items().size }
+  claim revision.next.router.readers.timed.is_empty()
+    or every slot in 0..@items().size { result.has(slot) or @keeps_ages(revision, slot) }
+
+  proof unfold @can_follow(revision)
+  proof unfold @is_sound()
   if revision.next.router.readers.timed.is_empty() { return [] }
 
   var stale = List<u64>()
-  for shift in revision.shifts { add_slot(edit stale, shift.slot) }
+  for done, shift in revision.shifts {
+    invariant every at in 0..done { is_set(stale, revision.shifts[at].slot) }
+
+    add_slot(edit stale, shift.slot)
+  }
+
   for winner, keeps in revision.next.lineage.winners_keeping_ages(@rules, revision.rules()) {
+    invariant every slot in 0..@items().size {
+      is_set(stale, slot)
+        or not has_slot(revision.shifts, slot)
+          and (@winner_at(slot) >= winner
+            or revision.next.lineage.keeps_ages(@rules, revision.rules(), @winner_at(slot)))
+    }
+
     if not keeps { add_slots(edit stale, @winners.won[winner].words) }
   }
 

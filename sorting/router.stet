@@ -22,7 +22,7 @@ internal type Router {
   columns_learned: Size = 0,  // How many columns the store had when it was last looked at.
   codes_learned: Int = 0,     // The same, for its `codes_made`.
 }
-  claim @readers.agree_with(@layout)
+  claim @readers.agree_with(@layout) and @readers.time_below(@layout, @layout.bit_count())
   claim @panels.size == @layout.width().ceil_div(mask_width)
   claim every number, panel in @panels { panel.tests.agree_with(@layout, number * mask_size) }
 
@@ -257,6 +257,10 @@ inline fn Panel.shortcut_answers(
       add_mask(edit answers.known, shortcut.tests)
 
       // A shortcut holds its probe's answers, and those are the tests' own.
+      proof @tests.probes[shortcut.probe].ignores_clock(
+        item.fields.get(@tests.probes[shortcut.probe].field),
+        clock,
+      )
       proof @tests.probe_is_right(layout, 64 * first, shortcut.probe, item.fields, clock)
     }
   }

@@ -2,10 +2,12 @@
 // until one wins it, and leaves a failed test behind at each of the others. A pinned item meets no
 // rule, and so it has no evidence.
 
-part clock, revision, survey, terms, proofs/revision, proofs/sieve
+part clock, revision, survey, terms, proofs/clock, proofs/revision, proofs/sieve
 
 import parallel
-import ./ages { cites, lasts, window_of }
+import ./ages {
+  cites, lasts, only_ages_turn, outlasts_edit, outlasts_revision, stays_true, window_of,
+}
 import ./bits { is_set, lowest_bit, set_bit }
 import ./challenge { Challenge, fails_first }
 import ./evidence { Evidence, Rewrite, count_in }
@@ -512,7 +514,18 @@ fn Sieve.reroute(edit self, slot: Size, take route: Route) -> Recheck {
 
 // Makes a complete route an item's evidence, and leaves its window to the caller.
 inline fn Sieve.remember(edit self, slot: Size, route: Route) {
+  spec fields = (old self).items()[slot]
+  proved require @has_shape() and @is_route_at(slot, @clock, route)
+  claim @has_shape() and @is_explained(slot) and @keeps_other_evidence(old self, slot)
+
   @evidence.write(slot, route.failed[..@router.layout.span_before(route.winner).end_word()])
+  proof @router.layout.explains_alike(
+    route.failed,
+    @evidence.row(slot),
+    route.winner,
+    fields,
+    @clock,
+  )
   @winners.set(slot, route.winner)
 }
 
@@ -561,5 +574,5 @@ pub fn Sieve.swap_remove(edit self, slot: Size) {
   proof @router.still_agrees(old @store, @store)
 
   // Each item has the evidence that it had, though the last has it in another slot.
-  prove every other in 0..last { @is_explained(other) }
+  prove every other in 0..last { @is_explained(other) and @has_window(other) }
 }

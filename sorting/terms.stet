@@ -69,11 +69,40 @@ pub spec fn Sieve.is_move(self, rules: [Rule], clock: Int, shift: Shift) -> Bool
     and @bucket_under(rules, clock, shift.slot) != @fresh_bucket(shift.slot)
 }
 
+// Whether these are the shifts of just those items, each listed once.
+pub spec fn Sieve.are_moving(self, rules: [Rule], clock: Int, shifts: [Shift]) -> Bool {
+  shifts.all_distinct(shift => shift.slot)
+    and (every shift in shifts { @is_move(rules, clock, shift) })
+    and every slot in 0..@items().size {
+      has_slot(shifts, slot) or @bucket_under(rules, clock, slot) == @fresh_bucket(slot)
+    }
+}
+
 // Whether an item is remembered to fail a test of a rule, by their positions.
 pub spec fn Sieve.remembers(self, slot: Size, position: Int, test: Int) -> Bool {
   0 <= position < min(@winner_at(slot), @rules.size)
     and 0 <= test < @rules[position].tests.size
     and is_set(@evidence.row(slot), @router.layout.start(position) + test)
+}
+
+// Whether at some clock an item fails a test of its winner, or passes one that it's remembered to
+// fail.
+pub spec fn Sieve.is_overturned(self, slot: Size, clock: Int) -> Bool {
+  opaque
+
+  slot < @items().size and @pin_at(slot) is none and any position, rule in @rules {
+    any at, test in rule.tests {
+      if test.is_passed_at(@items()[slot], clock) {
+        @remembers(slot, position, at)
+      } else {
+        position == @winner_at(slot)
+      }
+    }
+  }
+}
+
+pub spec fn Sieve.overturns_any(self, clock: Int) -> Bool {
+  any slot in 0..@items().size { @is_overturned(slot, clock) }
 }
 
 // Whether an item's evidence mentions a field.

@@ -31,6 +31,8 @@ internal spec fn Layout.is_in_rule(self, bit: Int, position: Int) -> Bool {
 
 internal spec fn Layout.reads(self, bit: Int, field: Str) -> Bool { @test_at(bit)?.field == field }
 
+internal spec fn Layout.is_timed(self, bit: Int) -> Bool { @test_at(bit)?.is_timed() == true }
+
 internal spec fn Layout.passes(self, bit: Int, fields: Fields, clock: Int) -> Bool {
   test = @test_at(bit) else return true
   test.is_passed_at(fields, clock)

@@ -228,6 +228,22 @@ internal proof fn Heritage.inherits_truly(self, target: Int) {
   }
 }
 
+internal proof fn Heritage.inherits_same_test(self, source: Int, target: Int) {
+  require @is_valid(), @inherits(target), 0 <= target < 1 << 60
+  require 0 <= source < @from.start(@winner), is_set(@row, source)
+  require @lineage.namesakes.get(@to.owner(target)) is some(some(was))
+    and was == @from.owner(source)
+  claim @from.test_at(source) == @to.test_at(target)
+
+  unfold @inherits(target)
+  if range_list(0, @from.start(@winner))
+        .first_where(other => @lineage.transfers.carries(other, target) and is_set(@row, other))
+      is some(other) {
+    @follows_transfer(other, target)
+    @remembers_one(source, other)
+  }
+}
+
 internal proof fn Heritage.inherits_rejection(self, position: Int) {
   require @is_valid(), 0 <= position < @to.rules.size
 
@@ -343,6 +359,15 @@ internal proof fn Heritage.is_brought(self, position: Int, target: Int) {
 internal spec fn Heritage.keeps_rejection(self, after: [u64], position: Int) -> Bool {
   @rejects(position) and every bit in @to.start(position)..@to.start(position + 1) {
     is_set(after, bit) == @lineage.transfers.brings(@row, bit)
+  }
+}
+
+// The same, for each such rule before its heir.
+internal spec fn Heritage.keeps_rejections(self, after: [u64]) -> Bool {
+  opaque
+
+  every position in 0..(@heir() else 0) {
+    if @rejects(position) { @keeps_rejection(after, position) }
   }
 }
 

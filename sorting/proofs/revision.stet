@@ -291,7 +291,8 @@ proof fn count_of_listed(offsets: [u16], start: Int, count: Int, holds: fn(Int) 
   }
 }
 
-// Whether any row that a plan could give an item is true evidence under the new rules.
+// Whether any row that a plan could give an item is true evidence under the new rules. Unless
+// the item is shifted, it keeps the failures that it inherits.
 spec fn Sieve.gets_evidence(
   self,
   next: Successor,
@@ -305,6 +306,7 @@ spec fn Sieve.gets_evidence(
   @pin_at(slot) is not none or every after: List<u64> {
     if next.rewrite(span).makes(planned, slot, @evidence.row(slot), after) {
       next.router.layout.explains(after, first_match(next.rules, fields, @clock), fields, @clock)
+        and (has_slot(planned.shifts, slot) or @heritage(next, slot).keeps_rejections(after))
     }
   }
 }
@@ -332,6 +334,9 @@ pub spec fn Sieve.can_follow(self, revision: Revision) -> Bool {
   @precedes(revision.next)
     and @are_planned(revision.next, revision.challenger, revision.tiles)
     and @are_shifts(revision.next, revision.shifts, 0, @items().size)
+    and every tile in revision.tiles {
+      every shift in tile.shifts { has_slot(revision.shifts, shift.slot) }
+    }
 }
 
 spec fn Sieve.is_settled(self, next: Successor, survey: Survey, slot: Int) -> Bool {
@@ -420,11 +425,19 @@ proof fn Sieve.settled_row_is_true(
   (layout, fields) = (next.router.layout, @items()[slot])
   winner = first_match(next.rules, fields, @clock)
   claim layout.explains(after, winner, fields, @clock)
+  claim has_slot(met.captured, slot) or @heritage(next, slot).keeps_rejections(after)
 
   @meets_only_challenger(next, survey, slot)
   heritage = @heritage(next, slot)
   prove slot % tile_size == slot - start
   prove fails_any(met.failures, slot - start) == false or @is_challenged(next, survey, slot)
+  prove every position in 0..winner {
+    if heritage.rejects(position) { heritage.keeps_rejection(after, position) }
+  } by {
+    layout.has_tests_of(position)
+    if survey.challenger is some(challenger) { layout.has_tests_of(challenger.position) }
+  }
+
   prove every position in 0..winner { layout.has_failure_of(after, position, fields, @clock) } by {
     layout.has_tests_of(position)
     if survey.challenger is some(challenger) { layout.has_tests_of(challenger.position) }
@@ -556,7 +569,7 @@ proof fn Sieve.plans_tile(
           first_match(next.rules, @items()[slot], @clock),
           @items()[slot],
           @clock,
-        )
+        ) and (has_slot(planned.shifts, slot) or @heritage(next, slot).keeps_rejections(after))
       }
     }
   } by {
@@ -568,25 +581,59 @@ proof fn Sieve.plans_tile(
   }
 }
 
-proof fn Sieve.follows_plan(self, before: Sieve, revision: Revision, slot: Size) {
+// Whether an item has been given the winner and the evidence that were planned for it.
+spec fn Sieve.has_followed(self, before: Sieve, revision: Revision, slot: Size) -> Bool {
   next = revision.next
-
-  require before.can_follow(revision), @has_shape(), slot < @items().size
-  require identical(@store, before.store),
-    identical(@pins, before.pins),
-    identical(@router, next.router),
-    @clock == before.clock
-  require @winners.follow(before.winners, revision.shifts, next.lineage.heirs)
-  require revision.tiles.get(slot / tile_size) is some(planned)
+  before.can_follow(revision)
+    and @has_shape()
+    and slot < @items().size
+    and identical(@store, before.store)
+    and identical(@pins, before.pins)
+    and identical(@router, next.router)
+    and @clock == before.clock
+    and @winners.follow(before.winners, revision.shifts, next.lineage.heirs)
+    and revision.tiles.get(slot / tile_size) is some(planned)
     and next.rewrite(revision.challenger)
       .makes(planned, slot, before.evidence.row(slot), @evidence.row(slot))
+}
 
+proof fn Sieve.follows_plan(self, before: Sieve, revision: Revision, slot: Size) {
+  require @has_followed(before, revision, slot)
   claim @is_explained(slot)
 
   unfold before.can_follow(revision)
   before.is_sound_at(slot)
   prove @winner_at(slot)
     == if @pin_at(slot) is none { first_match(@rules, @items()[slot], @clock) } else { @pinned() }
+}
+
+// Whether an item is pinned, or goes to its winner's heir past the same timed rules.
+spec fn Sieve.keeps_ages(self, revision: Revision, slot: Size) -> Bool {
+  @pin_at(slot) is not none
+    or not has_slot(revision.shifts, slot)
+      and revision.next.lineage.keeps_ages(@rules, revision.rules(), @winner_at(slot))
+}
+
+proof fn Sieve.keeps_window(self, before: Sieve, revision: Revision, slot: Size) {
+  next = revision.next
+
+  require @has_followed(before, revision, slot), @is_explained(slot)
+  require before.keeps_ages(revision, slot), identical(@windows, before.windows)
+
+  claim @has_window(slot)
+
+  unfold before.can_follow(revision)
+  before.is_sound_at(slot)
+  if @pin_at(slot) is none {
+    heritage = before.heritage(next, slot)
+    before.has_heritage(next, slot)
+    planned = revision.tiles[slot / tile_size]
+    prove before.gets_evidence(next, revision.challenger, planned, slot)
+      and not has_slot(planned.shifts, slot)
+    prove heritage.keeps_rejections(@evidence.row(slot))
+    prove heritage.heir() == @winner_at(slot)
+    outlasts_revision(heritage, @evidence.row(slot), @winner_at(slot), @windows.at(slot))
+  }
 }
 
 pub proof fn Sieve.settles_same_tests(self, slot: Size, rules: [Rule]) {

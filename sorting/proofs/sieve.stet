@@ -3,9 +3,9 @@
 part of sieve
 
 spec fn Sieve.is_sound_but_for(self, slot: Size) -> Bool {
-  @has_shape()
-    and slot < @items().size
-    and every other in 0..@items().size { other == slot or @is_explained(other) }
+  @has_shape() and slot < @items().size and every other in 0..@items().size {
+    other == slot or @is_explained(other) and @has_window(other)
+  }
 }
 
 spec fn Sieve.has_same_contents(self, before: Sieve) -> Bool {
@@ -17,9 +17,19 @@ spec fn Sieve.has_same_contents(self, before: Sieve) -> Bool {
     and identical(@router.layout, before.router.layout)
 }
 
+// Whether nothing has changed but one item's winner and evidence.
+spec fn Sieve.keeps_other_evidence(self, before: Sieve, slot: Size) -> Bool {
+  identical(self, Sieve { ..before, winners: @winners, evidence: @evidence })
+    and every other in 0..@items().size {
+      other == slot
+        or @winner_at(other) == before.winner_at(other)
+          and @evidence.row(other) == before.evidence.row(other)
+    }
+}
+
 proof fn Sieve.is_sound_at(self, slot: Size) {
   require @is_sound(), slot < @items().size
-  claim @is_sound_but_for(slot) and @is_explained(slot)
+  claim @is_sound_but_for(slot) and @is_explained(slot) and @has_window(slot)
   claim (@winner_at(slot) == @pinned()) == (@pin_at(slot) is not none)
   claim @pin_at(slot) is not none or @winner_at(slot) == first_match(@rules, @items()[slot], @clock)
 
@@ -39,6 +49,8 @@ proof fn Sieve.others_stay_sound(self, before: Sieve, slot: Size) {
   require every other in 0..@items().size {
     other == slot
       or before.is_explained(other)
+        and before.has_window(other)
+        and @windows.at(other) == before.windows.at(other)
         and @winner_at(other) == before.winner_at(other)
         and @evidence.row(other) == before.evidence.row(other)
   }
@@ -67,6 +79,7 @@ proof fn Sieve.needs_no_recheck(self, before: Sieve, slot: Size) {
   before.is_sound_at(slot)
   if @pin_at(slot) is none {
     change.leaves_all()
+    outlasts_edit(change, @windows.at(slot))
     @router.layout.explains_first_match(change.row, change.winner, change.after, @clock)
   }
 }
