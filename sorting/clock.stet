@@ -26,7 +26,6 @@ pub fn Sieve.plan_tick(self, clock: Int) -> Tick {
     slot < @items().size and @pin_at(slot) is none and @is_overturned(slot, clock)
   } by {
     @is_overturned_outside_window(slot, clock)
-    unfold @is_overturned(slot, clock)
   }
 
   routes = if slots.size < min_parallel_items {
@@ -44,7 +43,6 @@ fn Sieve.route_at(self, slot: Size, clock: Int) -> Route {
   proved require @is_sound() and slot < @items().size and @pin_at(slot) is none
   claim @is_route_at(slot, clock, result) and result.rules_evaluated == @cost_at(slot, clock)
 
-  proof @is_sound_at(slot)
   bits = @timed_bits(slot)
   var route = @recall(slot)
   for done, bit in bits {
@@ -78,7 +76,6 @@ pub fn Sieve.moving_at(self, tick: Tick) -> List<Shift> {
   claim @are_moving(@rules, tick.clock, result)
   claim @overturns_any(tick.clock) or result.is_empty()
 
-  proof unfold @can_tick(tick)
   prove every slot in 0..@items().size {
     tick.slots.has(slot) or @bucket_under(@rules, tick.clock, slot) == @fresh_bucket(slot)
   } by {
@@ -114,24 +111,17 @@ pub fn Sieve.set_clock(edit self, tick: Tick) {
   claim identical(@items(), old @items())
     and every slot: Size { @pin_at(slot) == (old self).pin_at(slot) }
 
-  spec before = self
-  proof unfold @can_tick(tick)
   @clock = tick.clock
+
+  // The items that aren't routed again have the new clock in their windows.
   prove every slot in 0..@items().size {
     if not tick.slots.has(slot) { @is_explained(slot) and @has_window(slot) }
   } by {
-    before.is_sound_at(slot)
-    before.rests_within_window(slot, tick.clock)
+    (old self).is_sound_at(slot)
+    (old self).rests_within_window(slot, tick.clock)
   }
 
   for at, slot in tick.slots {
-    invariant @has_shape() and identical(self, Sieve {
-      ..before,
-      clock: tick.clock,
-      winners: @winners,
-      evidence: @evidence,
-    })
-
     invariant every earlier in 0..at { @is_explained(tick.slots[earlier]) }
     invariant every other in 0..@items().size {
       tick.slots.has(other) or @is_explained(other) and @has_window(other)
@@ -160,9 +150,6 @@ pub fn Sieve.wake_time(self) -> Int? {
   }
 
   prove every slot: Size { @windows.at(slot).has(@clock) }
-  prove every slot: Size {
-    every clock: Int { slot < @items().size or not @is_overturned(slot, clock) }
-  }
 
   @windows.shared().latest.checked_add(1)
 }
@@ -205,7 +192,6 @@ inline fn Sieve.timed_bits(self, slot: Size) -> [Size] {
   claim @are_timed_bits(slot, result)
 
   reached = min(@winner_of(slot) + 1, @rules.size)
-  proof @router.layout.owns_in_order(reached)
   end = @router.layout.span_before(reached).to
   timed = @router.readers.timed[..]
   timed[..timed.partition_point(bit => bit < end)]
@@ -217,7 +203,6 @@ inline fn Sieve.window_at(self, slot: Size, bit: Size) -> Window {
   proved require bit < @router.layout.bit_count() and @router.layout.owner(bit) <= @winner_at(slot)
   claim every clock: Int { result.has(clock) != @turns(slot, bit, clock) }
 
-  proof @router.layout.owns_in_order(@winner_at(slot))
   if @router.layout.rule_at(bit) != @winner_of(slot) and not @evidence.has(slot, bit) {
     return any_time
   }
@@ -232,7 +217,6 @@ fn Sieve.retime(edit self, slots: [Size]) {
   claim @is_sound() and identical(self, Sieve { ..old self, windows: @windows })
 
   for done, slot in slots {
-    invariant @has_shape() and identical(self, Sieve { ..old self, windows: @windows })
     invariant every other in 0..@items().size { slots[done..].has(other) or @has_window(other) }
 
     @windows.set(slot, @window_for(slot))

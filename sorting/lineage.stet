@@ -189,12 +189,6 @@ fn furthest_twins(rules: [Rule], links: [Size?], others: [Rule]) -> List<Int> {
 
   var reaches = List<Int>(), furthest = 0
   for position, rule in rules {
-    invariant reaches.size == position
-    invariant furthest > others.size or have_twins(rules, position - 1, links, others, furthest)
-    invariant every last, each in reaches {
-      each > others.size or have_twins(rules, last, links, others, each)
-    }
-
     if rule.is_timed() {
       reach = if links[position] is some(twin)
           and others.get(twin) is some(other)

@@ -223,10 +223,6 @@ fn Sieve.all_shifts(
   for done, tile in tiles {
     invariant @are_shifts(next, shifts, 0, min(done * tile_size, @items().size))
 
-    invariant every earlier in 0..done {
-      every shift in tiles[earlier].shifts { has_slot(shifts, shift.slot) }
-    }
-
     shifts.extend(tile.shifts)
   }
 
@@ -334,8 +330,6 @@ fn Sieve.stale_windows(self, revision: Revision) -> List<Size> {
   claim revision.next.router.readers.timed.is_empty()
     or every slot in 0..@items().size { result.has(slot) or @keeps_ages(revision, slot) }
 
-  proof unfold @can_follow(revision)
-  proof unfold @is_sound()
   if revision.next.router.readers.timed.is_empty() { return [] }
 
   var stale = List<u64>()

@@ -105,6 +105,9 @@ internal fn Route.forget_test(edit self, layout: Layout, bit: Size) {
   claim @winner == if is_set(old @passed, bit) { layout.rules.size } else { old @winner }
 
   test = [Reading { word: bit / 64, bits: u64(1) << (bit % 64) }]
+
+  // It's a reading of just that bit.
+  prove every other: Int { have_bit(test, other) == (other == bit) }
   _ = clear(edit @failed, test)
   if clear(edit @passed, test) { @winner = layout.rule_count() }
 }

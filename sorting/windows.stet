@@ -69,12 +69,7 @@ internal fn Windows.set(edit self, slot: Size, window: Window) {
   if @get(slot) == window { return }
 
   if @levels.is_empty() { @levels.push([any_time]) }
-  while slot >= @levels[0].size {
-    invariant is_tree(@levels) and @levels.size > 0
-    invariant every other: Int { node(@levels, 0, other) == (old self).at(other) }
-
-    double(edit @levels)
-  }
+  while slot >= @levels[0].size { double(edit @levels) }
 
   set_leaf(edit @levels, slot, window)
 }
@@ -86,14 +81,7 @@ fn double(edit levels: List<List<Window>>) {
   claim every slot: Int { node(levels, 0, slot) == node(old levels, 0, slot) }
 
   root = levels[levels.size - 1][0]
-  for level in 0..levels.size {
-    invariant levels.size == old levels.size and every at, nodes in levels {
-      nodes.size == (old levels)[at].size * if at < level { 2 } else { 1 }
-        and every index, window in nodes { window == node(old levels, at, index) }
-    }
-
-    levels[level].grow_by(levels[level].size, any_time)
-  }
+  for level in 0..levels.size { levels[level].grow_by(levels[level].size, any_time) }
 
   levels.push([root])
 }
@@ -133,9 +121,6 @@ internal fn Windows.shared(self) -> Window {
     result.has(clock) == every slot: Size { @at(slot).has(clock) }
   } by {
     root_is_shared(@levels, clock)
-    if @levels.first()?.find_where(window => not window.has(clock)) is some(slot) {
-      prove not @at(slot).has(clock)
-    }
   }
 
   top = @levels.last() else return any_time
@@ -151,7 +136,6 @@ internal fn Windows.lacking(self, clock: Int) -> List<Size> {
 
   var found: List<Size> = [0]
   for level in reverse 0..@levels.size - 1 {
-    invariant is_ascending(found)
     invariant every index: Size { found.has(index) != node(@levels, level, index).has(clock) }
 
     found = children_lacking(@levels[level], found, clock)
@@ -169,15 +153,7 @@ fn children_lacking(nodes: [Window], parents: [Size], clock: Int) -> List<Size> 
   }
 
   var children = List<Size>()
-  for done, parent in parents {
-    invariant is_ascending(children)
-    invariant every index: Size {
-      children.has(index)
-        == (index < nodes.size and parents[..done].has(index / 2) and not nodes[index].has(clock))
-    }
-
-    invariant every child in children { done > 0 and child / 2 <= parents[done - 1] }
-
+  for parent in parents {
     if not nodes[2 * parent].has(clock) { children.push(2 * parent) }
     if not nodes[2 * parent + 1].has(clock) { children.push(2 * parent + 1) }
   }

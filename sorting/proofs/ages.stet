@@ -16,20 +16,12 @@ internal proof fn stays_true(
       or layout.passes(bit, fields, clock) == layout.passes(bit, fields, now)
   }
 
-  unfold layout.explains(row, winner, fields, now)
-  unfold layout.explains(row, winner, fields, clock)
-  layout.owns_in_order(winner)
-  if winner < layout.rules.size {
-    layout.matches_by_bits(winner, fields, now)
-    layout.matches_by_bits(winner, fields, clock)
-  }
+  if winner < layout.rules.size { layout.matches_by_bits(winner, fields, now) }
 }
 
 internal proof fn only_ages_turn(layout: Layout, fields: Fields, now: Int, clock: Int) {
   claim every bit: Int {
     layout.is_timed(bit) or layout.passes(bit, fields, clock) == layout.passes(bit, fields, now)
-  } by {
-    if layout.test_at(bit) is some(test) { test.ignores_clock(fields.get(test.field), now, clock) }
   }
 }
 
@@ -98,7 +90,6 @@ proof fn keeps_failure(heritage: Heritage, after: [u64], was: Int, position: Int
   from.has_tests_of(was)
   from.owns_in_order(heritage.winner)
   to.has_tests_of(position)
-  heritage.is_rejected(position)
   heritage.rejection_is_true(after, position)
 }
 
@@ -124,16 +115,10 @@ proof fn loses_no_age(heritage: Heritage, after: [u64], heir: Int, source: Int) 
   was = from.owner(source)
   from.has_tests_of(was)
   from.owns_in_order(heritage.winner)
-  to.owns_in_order(heir)
   prove was <= heritage.winner and from.rules[was].is_timed()
   if heritage.lineage.heirs[was] is some(position) {
     to.has_tests_of(position)
-    if was == heritage.winner {
-      target = to.start(position) + source - from.start(was)
-      prove cites(to, after, heir, target) and to.test_at(target) == from.test_at(source)
-    } else {
-      keeps_failure(heritage, after, was, position)
-    }
+    if was != heritage.winner { keeps_failure(heritage, after, was, position) }
   }
 }
 
@@ -156,13 +141,7 @@ proof fn gains_no_age(heritage: Heritage, after: [u64], heir: Int, target: Int) 
   if heritage.lineage.namesakes[position] is some(was) {
     from.has_tests_of(was)
     prove heritage.lineage.heirs[was] == position
-    if position == heir {
-      source = from.start(was) + target - to.start(position)
-      prove cites(from, heritage.row, heritage.winner, source)
-        and from.test_at(source) == to.test_at(target)
-    } else {
-      keeps_failure(heritage, after, was, position)
-    }
+    if position != heir { keeps_failure(heritage, after, was, position) }
   }
 }
 
@@ -185,6 +164,9 @@ proof fn is_true_as_long(
   }
 
   unfold cites_ages_of(layout, row, winner, other, other_row, other_winner)
+
+  // Each is true while the tests that it cites keep their answers, and only those of age can
+  // change.
   stays_true(layout, row, winner, fields, now, clock)
   stays_true(other, other_row, other_winner, fields, now, clock)
   only_ages_turn(other, fields, now, clock)

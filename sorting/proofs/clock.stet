@@ -36,7 +36,6 @@ proof fn Sieve.turns_only_at(self, slot: Size, bits: [Size], clock: Int) {
   claim @router.layout.explains(@evidence.row(slot), @winner_at(slot), @items()[slot], clock)
     == every bit in bits { not @turns(slot, bit, clock) }
 
-  @router.layout.owns_in_order(@winner_at(slot))
   only_ages_turn(@router.layout, @items()[slot], @clock, clock)
   stays_true(@router.layout, @evidence.row(slot), @winner_at(slot), @items()[slot], @clock, clock)
 }
@@ -165,7 +164,6 @@ proof fn Sieve.is_overturned_outside_window(self, slot: Size, clock: Int) {
       prove every bit in 0..layout.start(winner) {
         if is_set(row, bit) and layout.passes(bit, fields, clock) { @is_overturned(slot, clock) }
       } by {
-        layout.has_tests_of(layout.owner(bit))
         prove @remembers(slot, layout.owner(bit), bit - layout.start(layout.owner(bit)))
       }
     }
@@ -186,7 +184,6 @@ proof fn Sieve.tick_costs_add_up(self, clock: Int, slots: [Size], routes: [Route
   }
 
   sum_of_listed(slots, 0, @items().size, slot => @cost_at(slot, clock))
-  prove routes.map(route => Int(route.rules_evaluated)) == slots.map(slot => @cost_at(slot, clock))
 }
 
 // Whether all is sound but for the windows of some items.

@@ -626,12 +626,9 @@ proof fn Sieve.keeps_window(self, before: Sieve, revision: Revision, slot: Size)
   before.is_sound_at(slot)
   if @pin_at(slot) is none {
     heritage = before.heritage(next, slot)
-    before.has_heritage(next, slot)
     planned = revision.tiles[slot / tile_size]
     prove before.gets_evidence(next, revision.challenger, planned, slot)
       and not has_slot(planned.shifts, slot)
-    prove heritage.keeps_rejections(@evidence.row(slot))
-    prove heritage.heir() == @winner_at(slot)
     outlasts_revision(heritage, @evidence.row(slot), @winner_at(slot), @windows.at(slot))
   }
 }

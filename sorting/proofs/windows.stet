@@ -12,10 +12,7 @@ proof fn levels_agree(levels: [List<Window>], level: Int, clock: Int) {
   decreases level
   claim all_have(levels, level, clock) == all_have(levels, 0, clock)
 
-  if level > 0 {
-    levels_agree(levels, level - 1, clock)
-    prove every index in 0..levels[level - 1].size { is_overlap(levels, level, index / 2) }
-  }
+  if level > 0 { levels_agree(levels, level - 1, clock) }
 }
 
 proof fn root_is_shared(levels: [List<Window>], clock: Int) {
