@@ -28,14 +28,28 @@ pub fn Sieve.plan_tick(self, clock: Int) -> Tick {
     @is_overturned_outside_window(slot, clock)
   }
 
-  routes = if slots.size < min_parallel_items {
-    slots.map(slot => @route_at(slot, clock))
-  } else {
-    parallel.map(slots, slot => @route_at(slot, clock))
-  }
-
+  routes = @routes_at(slots, clock)
   proof @tick_costs_add_up(clock, slots, routes)
   Tick { clock, slots, rules_evaluated: total_evaluated(routes), routes }
+}
+
+// This doesn't use `map`, since an importer's release can't prove a `proved require` through it.
+fn Sieve.routes_at(self, slots: [Size], clock: Int) -> List<Route> {
+  proved require @is_sound()
+    and every slot in slots { slot < @items().size and @pin_at(slot) is none }
+  claim result.size == slots.size
+  claim every at, route in result {
+    @is_route_at(slots[at], clock, route) and route.rules_evaluated == @cost_at(slots[at], clock)
+  }
+
+  if slots.size >= min_parallel_items {
+    return parallel.filled_by(slots.size, at => @route_at(slots[at], clock))
+  }
+
+  var routes = List<Route>()
+  for slot in slots { routes.push(@route_at(slot, clock)) }
+
+  routes
 }
 
 // Routes an unpinned item at another clock, from what's still true of its evidence.
