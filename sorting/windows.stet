@@ -62,6 +62,7 @@ internal fn Windows.get(self, slot: Size) -> Window {
 }
 
 internal fn Windows.set(edit self, slot: Size, window: Window) {
+  claim terminates
   claim every other: Int {
     @at(other) == if other == slot { window } else { (old self).at(other) }
   }
@@ -69,7 +70,11 @@ internal fn Windows.set(edit self, slot: Size, window: Window) {
   if @get(slot) == window { return }
 
   if @levels.is_empty() { @levels.push([any_time]) }
-  while slot >= @levels[0].size { double(edit @levels) }
+  while slot >= @levels[0].size {
+    decreases slot + 1 - @levels[0].size
+
+    double(edit @levels)
+  }
 
   set_leaf(edit @levels, slot, window)
 }
@@ -77,7 +82,7 @@ internal fn Windows.set(edit self, slot: Size, window: Window) {
 // Makes the tree the left half of a new one.
 fn double(edit levels: List<List<Window>>) {
   proved require is_tree(levels) and levels.size > 0
-  claim is_tree(levels) and levels.size > 0
+  claim is_tree(levels) and levels.size > 0 and levels[0].size == 2 * (old levels)[0].size
   claim every slot: Int { node(levels, 0, slot) == node(old levels, 0, slot) }
 
   root = levels[levels.size - 1][0]
