@@ -1,10 +1,10 @@
 # buckets
-Keeps a large collection sorted into buckets by ordered rules, while both the items and the rules are edited. It's for smart folders and work queues.
+Keeps a large collection sorted into buckets by ordered rules, while the items and the rules are edited and time passes. It's for smart folders and work queues.
 
 An item sits in the bucket that it's pinned to, or else in that of the first rule that it matches, or else in a fallback. The package remembers each item's *evidence*: its winning rule, and one failed test for every earlier rule. So an edit rechecks only what it could affect, and returns just the items that changed buckets.
 
 ## Using it
-Add it to your project with `stet add PATH/TO/THIS/FOLDER local/buckets`. That counts about 200 guards as unproved, because it's the package's claims that prove them. Your first `stet release` proves many of those claims again, which takes about two minutes on four cores.
+Add it to your project with `stet add PATH/TO/THIS/FOLDER local/buckets`. That counts about 220 guards as unproved, because it's the package's claims that prove them. Your first `stet release` proves many of those claims again, which takes about three minutes on four cores.
 
 ```stet
 import local/buckets { Change, Rule, Sorter, must }
@@ -29,12 +29,21 @@ fn main() {
   mail.apply(:pin("memo", "Work"))
   mail.apply(add_large)
   Console.print(mail.bucket_of("memo") else "no such item")
+
+  // This prints 240, which is when the note will be stale.
+  stale = Rule { name: "stale", bucket: "Stale", tests: [must("sent", :age_at_least(240))] }
+  mail.apply(:add_rule(stale, :first))
+  mail.apply(:put_item("note", Map.of_pairs([("sent", :number(mail.clock()))])))
+  if mail.wake_time() is some(time) {
+    Console.print("{time}")
+    mail.apply(:set_clock(time))
+  }
 }
 ```
 
 demo/main.stet is a longer example, of a support desk.
 
-A key can be a Text, an Int or any other key of a Map that borrows nothing. A field holds a `:text`, a `:number` (an Int), a `:flag` or `:tags`. A rule matches an item that passes all of its tests. Each test is `must(field, condition)` or `must_not(field, condition)`, where the condition is `:exists`, `:equals`, `:one_of`, `:at_least`, `:at_most`, `:contains`, `:starts_with`, `:ends_with` or `:has_tag`. For "or", give two rules the same bucket.
+A key can be a Text, an Int or any other key of a Map that borrows nothing. A field holds a `:text`, a `:number` (an Int), a `:flag` or `:tags`. A rule matches an item that passes all of its tests. Each test is `must(field, condition)` or `must_not(field, condition)`, where the condition is `:exists`, `:equals`, `:one_of`, `:at_least`, `:at_most`, `:contains`, `:starts_with`, `:ends_with`, `:has_tag`, `:age_at_least` or `:age_at_most`. For "or", give two rules the same bucket.
 
 `apply(change)` makes a change and returns its moves. `preview(change)` returns the same, and changes nothing.
 
@@ -48,6 +57,7 @@ A key can be a Text, an Int or any other key of a Map that borrows nothing. A fi
 | `:replace_rule(rule)` | Its own items if it gains a test, and those remembered to fail a test that it loses |
 | `:remove_rule(name)` | Its own items |
 | `:set_rules(rules)` | Whatever the evidence for the rules of the same names doesn't settle |
+| `:set_clock(time)` | The items whose evidence it overturns: a test of the winner now fails, or a remembered failed test now passes |
 
 A place is `:first`, `:last`, `:before(name)` or `:after(name)`. A change fails with a `Refusal` if it names an item or a rule that isn't there, or would give two rules one name.
 
@@ -55,9 +65,17 @@ A place is `:first`, `:last`, `:before(name)` or `:after(name)`. A change fails 
 |-|-|
 | An item | `bucket_of(key)`, `fields_of(key)`, `pin_of(key)`, and `explain(key)` for its evidence |
 | The buckets | `items_in(bucket)`, `counts()` |
+| The time | `clock()`, `wake_time()` |
 | The rest | `all_keys()`, `size()`, `rules()`, `fallback()` |
 
-Everything is in memory. To save a sorter, save its rules, fields and pins, and put them in a new one later.
+Everything is in memory. To save a sorter, save its rules, fields, pins and clock, and put them in a new one later.
+
+### Time
+Each sorter has a clock, which is an Int in a unit of your own. It starts at 0, and only `:set_clock` changes it, forward or back by any amount. The package never reads the real time.
+
+A number's *age* is the clock minus that number, so a time in the future has a negative age. "Open for four hours" is `must("opened", :age_at_least(240))` if the clock counts minutes. "Due within the hour" is `must("due", :age_at_least(-60))` with `must("due", :age_at_most(0))`. To try a test on fields of your own, call `test.passes(fields, clock)`.
+
+`wake_time()` is the earliest later clock that would overturn some item's evidence, or none if no Int would. Nothing moves before then, though nothing need move then either. Any change may alter it, so ask again after each.
 
 ## What it costs
 bench/help_desk.stet measured these on four cores, with a million tickets of a dozen fields and 200 rules. The times include making the tickets and reading the answers. The whole run takes 3.7 s, or 5.1 s on one core.
@@ -75,26 +93,30 @@ An edit of the rules evaluates only the items that it could affect, but it renum
 
 The rules are compiled into tables, when a sorter is made and at each edit of them. So a sorter of three rules and five items takes 5 µs to make and fill, and with hundreds of rules, each edit of them takes at least 0.1 ms. A long `:one_of` is one lookup for an item, but each choice takes about 200 bytes of table, and 0.2 µs at every edit of the rules. bench/unusual.stet times such loads, and bench/main.stet times each kind of edit.
 
+bench/large_desk.stet times the clock, with a million items and one rule about time. Asking for the wake time and taking a step that moves one item take 3 µs together, and a jump that moves them all takes 0.3 s. Rules that test ages cost 32 to 64 bytes an item, for a tree of the clocks at which each item's evidence is true, and about 40 ns for each test of age that an item reaches. Editing such a rule works that out again for the items that reach it, which takes 0.1 s a million, or more if they reach many such rules. A sorter with no test of age has no tree.
+
 ## What's proved
 These hold after any changes, for any items and rules.
 
-- Every item sits in exactly one bucket, the one that a fresh evaluation would give, by both `bucket_of` and `items_in`.
+- Every item sits in exactly one bucket, the one that a fresh evaluation at the current clock would give, by both `bucket_of` and `items_in`.
 - A pinned item stays in its bucket through any changes, until it's unpinned, pinned again or removed.
 - Changing fields that an item's explanation doesn't mention evaluates no rules, and moves nothing. That doesn't rest on the count that `apply` reports: it's also proved not to reach the code that runs a test.
 - A change returns just the items that changed buckets, each of them once.
 - A preview returns what the change then does. It can't change the sorter, since it only reads it.
-- An explanation is true: the item matches the winning rule, and fails the test that's named for each earlier one.
+- An explanation is true at the current clock: the item matches the winning rule, and fails the test that's named for each earlier one.
 - `rules_evaluated` is exactly the number of rules that a fresh sort would try, less those that the evidence settles. So an edit that only gives rules other buckets reports none.
-- A change makes the edit that was asked for, to its item or to the rules, and leaves the rest alone. No two rules have one name.
+- A change makes the edit that was asked for, to its item, the rules or the clock, and leaves the rest alone. No two rules have one name.
 - A change is refused only for the reasons above, with a `Refusal` that's true of it, and then it changes nothing. A preview is refused just when the change would be.
+- Setting the clock is never refused, and the rules above hold for it as for any change. So it moves no pinned item.
+- The wake time is exactly the earliest later clock that overturns some item's evidence. Setting the clock forward to an earlier time, or to any time if there's none, moves nothing and reports no evaluations.
 - `counts` has each bucket's true count. `all_keys` lists each key once, and `fields_of` and `pin_of` return what the item was given.
-- A condition has one meaning, whether it's answered plainly, by a table, by a shortcut for a common value or by the search for many needles. An item passes `must` just if it has the field and the condition is true of it, and `must_not` otherwise.
+- A condition has one meaning, whether it's answered plainly, by a table, by a shortcut for a common value or by the search for many needles. An item passes `must` just if it has the field and the condition is true of it, and `must_not` otherwise. Ages are exact for every clock, number and bound.
 - None of the package's own indexes is ever out of range.
 
-The claims are on `Sorter` and its functions in buckets.stet, in the words of terms.stet. Those that span several calls are in proved.stet. They rest on `Sieve.is_sound`, which every edit keeps: the tables, the shortcuts, the pins and each item's evidence all agree with the rules and the items.
+The claims are on `Sorter` and its functions in buckets.stet, in the words of terms.stet. Those that span several calls are in proved.stet. They rest on `Sieve.is_sound`, which every edit keeps: the tables, the shortcuts, the pins, each item's evidence and the window of clocks in which it's true all agree with the rules, the items and the clock.
 
 ### Where the proofs stop
-- They cover the calls that return. The two loops that the compiler can't see an end to are proved to end: the one that takes an item down the rules, and the search for many needles. `apply` as a whole isn't.
+- They cover the calls that return. The three loops that the compiler can't see an end to are proved to end: the one that takes an item down the rules, the search for many needles, and the one that grows the tree of clocks. `apply` as a whole isn't.
 - They're checked for keys of Int, of Text and of one record type.
 - They take the standard library's claims as given, and take work on several cores to give the result of a plain loop.
 - Except for a field that isn't mentioned, it's the reported count of evaluations that's proved. Nothing proves that the code does no other work, or how long it takes.
@@ -103,14 +125,14 @@ The claims are on `Sorter` and its functions in buckets.stet, in the words of te
 The package stops the program if it's given more than 4,294,967,294 rules, if a count or the size of its evidence would overflow, or if memory runs out. It also stops if it finds that a key in use has no slot, or that two slots have one key. The standard library's claims about a Set rule those out.
 
 ## What's only tested
-Random edits are compared with a plain model that remembers nothing, with texts long enough to reach the needles' filter. Besides what's proved, that covers:
+Random edits are compared with a plain model that remembers nothing, with texts long enough to reach the needles' filter, and with clocks, times and ages at both ends of the range. Besides what's proved, that covers:
 
 - Which failed test is remembered: it's the first that the item fails, and it's kept for as long as it settles its rule. The proofs say only that it's a true one.
 - Which `Refusal` a change fails with, if it's wrong in two ways.
 
-tests/costs.tests limits the steps and memory that changes really take: with large conditions, with rules of many tests, and beside many items that they can't affect.
+tests/costs.tests limits the steps and memory that changes really take: with large conditions, with rules of many tests, and beside many items that they can't affect. That includes steps of the clock, and asking for the wake time.
 
-test/cores.sh compares 70,000 items with the model on two, three and four cores, with four previews at once. test/help_desk.sh runs the help desk at full size, and compares a digest of its answers with the untuned package's.
+test/cores.sh compares 70,000 items with the model on two, three and four cores, with four previews at once. test/help_desk.sh runs the help desk at full size, and compares a digest of its answers with the untuned package's. test/large_desk.sh steps the clock of a million tickets 10,000 times, and checks that this is quicker than putting them in.
 
 slow/importer.sh releases the example above in a project of its own, and then a program with other types of key. It takes minutes, so `stet test --scripts` doesn't run it.
 

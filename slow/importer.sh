@@ -16,7 +16,7 @@ stet add "$package" local/buckets
 # README.md's example.
 sed -n '/^```stet$/,/^```$/{/^```/!p;}' "$package/README.md" > src/main.stet
 stet release
-[ "$(stet run)" = "$(printf '0\nmemo would go to Large\nWork')" ]
+[ "$(stet run)" = "$(printf '0\nmemo would go to Large\nWork\n240')" ]
 
 # A program that calls every function, with keys of other types, and relies on the claims.
 cat > src/main.stet <<'END'
@@ -27,13 +27,14 @@ data TicketId { desk: Text, number: u32 }
 fn is_held<K: Key + Copy + Owned>(key: K) -> Bool {
   claim if succeeds { result }
 
-  rule = Rule { name: "a", bucket: "A", tests: [must("a", :exists), must_not("b", :exists)] }
+  rule = Rule { name: "a", bucket: "A", tests: [must("a", :exists), must_not("b", :age_at_most(9))] }
   var sorter = Sorter<K>.new("Inbox", [rule])
   sorter.apply(:put_item(key, Map()))
   _ = sorter.preview(:remove_rule("a"))
   _ = (sorter.fields_of(key), sorter.pin_of(key), sorter.explain(key)?.mentions("a"))
   _ = (sorter.counts(), sorter.all_keys(), sorter.size(), sorter.rules(), sorter.fallback())
   sorter.apply(:pin(key, "Held"))
+  sorter.apply(:set_clock(sorter.wake_time() else sorter.clock()))
   sorter.bucket_of(key) == "Held" and sorter.items_in("Held").has(key)
 }
 
