@@ -1,7 +1,7 @@
 # Notes
 
 ## Open questions about the spec
-There are none.
+- Should closing a bucket release the items that are pinned to it? The ticket says that a closed bucket lists no items and is gone from the counts, but it doesn't mention pins, and SPEC.md says that a pinned item never moves because of a rule. Closing is an edit of the rules, so the pins stay. The bucket then lists and counts just those items, until the last is unpinned, pinned elsewhere or removed.
 
 ## Rules that must always hold
 1. Every item sits in exactly one bucket, the one that a fresh evaluation at the current clock would give.
@@ -14,6 +14,8 @@ There are none.
 8. Setting the clock rechecks only the items whose evidence it overturns: a test of the winning rule now fails, or a remembered failed test now passes.
 9. The wake time is the earliest later clock that would overturn some item's evidence. So setting the clock forward to any earlier time, or to any time if there's none, moves no item and evaluates no rule.
 10. Neither a step of the clock that affects few items nor asking for the wake time visits every item.
+11. Closing a bucket loses no item, and moves none that was in another bucket.
+12. Once a bucket has been closed, no rule sends items to it, and every other rule is as it was, in the same order.
 
 ## Other rules that a user would notice
 - A rule is a list of tests that all have to pass, and each test reads one field, which holds a text, a whole number, a flag or tags. "Or" is two rules with the same bucket.
@@ -35,6 +37,9 @@ There are none.
 - Moves and listed keys come in no particular order.
 - Putting an item whose key is in use replaces all of its fields, and keeps its pin. Removing an item removes its pin.
 - A pin can name any bucket, even one that no rule does. Pinning an item again replaces its pin.
+- Closing a bucket evaluates only the remaining rules, and only for that bucket's unpinned items.
+- The fallback can't be closed, and is refused as the fallback whether or not a rule sends items to it. Nor can a bucket that no rule sends items to, even if items are pinned to it.
+- Nothing is remembered of a closed bucket, so a rule or a pin can use its name again.
 - Unpinning an item that has no pin, clearing a field that it lacks, or moving a rule next to itself does nothing, and isn't refused.
 - The failed test that an explanation names for a rule is the remembered one, which may not be the first that the item fails now.
 - `counts` includes the fallback and every rule's bucket, even when they're empty.
