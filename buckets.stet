@@ -59,12 +59,18 @@ pub type Change<K> =
   | remove_rule(Text)
   | set_rules(List<Rule>)  // Replaces them all. A rule that keeps its name keeps its evidence.
   | set_clock(Int)         // It may go forward or back, by any amount.
+  | close_bucket(Text)     // Removes every rule that sends items to it. Items pinned to it stay.
 
 // Where a rule goes among the others, which are named.
 pub type Place = first | last | before(Text) | after(Text)
 
 // Why a change can't be made.
-pub type Refusal = no_such_item | no_such_rule(Text) | duplicate_rule(Text)
+pub type Refusal =
+  | no_such_item
+  | no_such_rule(Text)
+  | duplicate_rule(Text)
+  | closes_fallback(Text)
+  | no_rule_sends_to(Text)
 
 Refusal is Shown {
   fn text(self) -> Text {
@@ -72,6 +78,8 @@ Refusal is Shown {
       :no_such_item => "there is no item with that key"
       :no_such_rule(name) => "there is no rule named {name}"
       :duplicate_rule(name) => "two rules would be named {name}"
+      :closes_fallback(bucket) => "{bucket} is the fallback, which can't be closed"
+      :no_rule_sends_to(bucket) => "no rule sends items to {bucket}"
     }
   }
 }
@@ -153,6 +161,7 @@ pub fn Sorter.preview(self, take change: Change<K>) -> Outcome<K> fails Refusal 
     :remove_rule(name) => @preview_rules(with_removed(@rules(), name))
     :set_rules(rules) => @preview_rules(rules)
     :set_clock(clock) => @tick_outcome(@sieve.plan_tick(clock))
+    :close_bucket(bucket) => @preview_rules(with_closed(@rules(), bucket, @fallback()))
   }
 }
 
@@ -221,6 +230,7 @@ pub fn Sorter.apply(edit self, take change: Change<K>) -> ignorable Outcome<K> f
     :remove_rule(name) => @set_rules(with_removed(@rules(), name))
     :set_rules(rules) => @set_rules(rules)
     :set_clock(clock) => @set_clock(clock)
+    :close_bucket(bucket) => @set_rules(with_closed(@rules(), bucket, @fallback()))
   }
 }
 
@@ -597,6 +607,12 @@ fn with_replaced(take rules: List<Rule>, take rule: Rule) -> List<Rule> fails Re
 fn with_removed(take rules: List<Rule>, name: Str) -> List<Rule> fails Refusal {
   _ = rules.remove(position_of(rules, name))
   rules
+}
+
+fn with_closed(rules: [Rule], bucket: Str, fallback: Str) -> List<Rule> fails Refusal {
+  if bucket == fallback { fail :closes_fallback(bucket) }
+  if not rules.any(rule => rule.bucket == bucket) { fail :no_rule_sends_to(bucket) }
+  rules.filter(rule => rule.bucket != bucket)
 }
 
 // How many of the rules come before a place.

@@ -50,7 +50,7 @@ pub spec fn Change.item_key(self) -> K? {
     :put_item(key, _) | :remove_item(key) | :pin(key, _) | :unpin(key) => key
     :set_field(key, _, _) | :clear_field(key, _) => key
     :add_rule(_, _) | :move_rule(_, _) | :replace_rule(_) | :remove_rule(_) | :set_rules(_) => none
-    :set_clock(_) => none
+    :set_clock(_) | :close_bucket(_) => none
   }
 }
 
@@ -89,6 +89,7 @@ spec fn Change.revises(self, before: [Rule], after: [Rule]) -> Bool {
       rule.name == name and after == without(before, from)
     }
     :set_rules(given) => after == given
+    :close_bucket(bucket) => after == before.filter(rule => rule.bucket != bucket)
     else => after == before
   }
 }
@@ -109,8 +110,8 @@ spec fn without(rules: [Rule], position: Int) -> [Rule] {
   rules[..position] + rules[position + 1..]
 }
 
-// A change is refused only if it names an item or a rule that isn't there, or repeats a rule's
-// name.
+// A change is refused only if it names an item or a rule that isn't there, repeats a rule's name,
+// or closes the fallback or a bucket that no rule sends items to.
 pub spec fn Sorter.accepts(self, change: Change<K>) -> Bool {
   rules = @sieve.rules
   match change {
@@ -122,6 +123,7 @@ pub spec fn Sorter.accepts(self, change: Change<K>) -> Bool {
     :replace_rule(rule) => has_rule(rules, rule.name)
     :remove_rule(name) => has_rule(rules, name)
     :set_rules(given) => has_unique_names(given)
+    :close_bucket(bucket) => bucket != @sieve.fallback and sends_to(rules, bucket)
   }
 }
 
@@ -135,6 +137,9 @@ pub spec fn Sorter.is_reason_against(self, change: Change<K>, refusal: Refusal) 
       :set_rules(given) => repeats_name(given, name)
       else => false
     }
+    :closes_fallback(bucket) => change.closes(bucket) and bucket == @sieve.fallback
+    :no_rule_sends_to(bucket) =>
+      change.closes(bucket) and bucket != @sieve.fallback and not sends_to(@sieve.rules, bucket)
   }
 }
 
@@ -146,6 +151,14 @@ spec fn Change.needs_rule(self, name: Text) -> Bool {
     :remove_rule(removed) => removed == name
     else => false
   }
+}
+
+spec fn Change.closes(self, bucket: Str) -> Bool {
+  self is :close_bucket(closed) and closed == bucket
+}
+
+spec fn sends_to(rules: [Rule], bucket: Str) -> Bool {
+  any rule in rules { rule.bucket == bucket }
 }
 
 spec fn repeats_name(rules: [Rule], name: Str) -> Bool {

@@ -1,13 +1,9 @@
 import buckets { Explanation, Fields, Outcome, Rejection, Rule, Sorter, Test, must, must_not }
 import ./desk { desk, fresh, late }
-import ./mailbox { moved, outcome }
+import ./mailbox { by_key, moved, outcome }
 
 const least = Int.min_value()
 const most = Int.max_value()
-
-fn by_key(given: Outcome<Text>) -> Outcome<Text> {
-  Outcome { ..given, moves: given.moves.sorted_by(move => move.key[..]) }
-}
 
 fn one_rule(bucket: Str, take tests: List<Test>) -> Sorter<Text> {
   Sorter<Text>.new("Triage", [Rule { name: "rule", bucket, tests }])

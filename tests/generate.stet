@@ -142,6 +142,11 @@ fn some_rule(edit rng: Rng, scale: Scale, rules: [Rule]) -> Rule {
   Rule { name, bucket: pick(edit rng, bucket_names), tests }
 }
 
+// No rule sends items to Aside.
+fn some_bucket(edit rng: Rng) -> Text {
+  if rng.chance(0.3) { "Aside" } else { pick(edit rng, bucket_names) }
+}
+
 fn some_place(edit rng: Rng) -> Place {
   match rng.below(4) {
     0 => :first
@@ -167,7 +172,7 @@ pub fn some_change(edit rng: Rng, scale: Scale, rules: [Rule]) -> Change<Int> {
   if scale.has_ages and rng.chance(0.3) { return :set_clock(some_time(edit rng)) }
 
   key = rng.below(scale.keys)
-  match rng.below(20) {
+  match rng.below(21) {
     0 | 1 | 2 => :put_item(key, some_fields(edit rng, scale))
     3 => :remove_item(key)
     4 | 5 if scale.has_long_texts => :set_field(key, "body", some_body(edit rng))
@@ -175,12 +180,13 @@ pub fn some_change(edit rng: Rng, scale: Scale, rules: [Rule]) -> Change<Int> {
       :set_field(key, pick(edit rng, field_names), :number(some_time(edit rng)))
     4 | 5 | 6 => :set_field(key, some_field(edit rng, scale), some_value(edit rng))
     7 => :clear_field(key, some_field(edit rng, scale))
-    8 => :pin(key, if rng.chance(0.3) { "Aside" } else { pick(edit rng, bucket_names) })
+    8 => :pin(key, some_bucket(edit rng))
     9 => :unpin(key)
     10 | 11 | 12 => :add_rule(some_rule(edit rng, scale, rules), some_place(edit rng))
     13 | 14 | 15 => :move_rule(some_name(edit rng), some_place(edit rng))
     16 | 17 => :replace_rule(some_rule(edit rng, scale, rules))
     18 => :remove_rule(some_name(edit rng))
+    19 => :close_bucket(some_bucket(edit rng))
     else => :set_rules(some_rules(edit rng, scale, rules))
   }
 }

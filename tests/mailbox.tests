@@ -38,3 +38,7 @@ pub fn moved(key: Str, from: Str?, to: Str?) -> Move<Text> { Move { key, from, t
 pub fn outcome(take moves: List<Move<Text>>, evaluated: Size) -> Outcome<Text> {
   Outcome { moves, rules_evaluated: evaluated }
 }
+
+pub fn by_key(given: Outcome<Text>) -> Outcome<Text> {
+  Outcome { ..given, moves: given.moves.sorted_by(move => move.key[..]) }
+}

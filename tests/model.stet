@@ -75,6 +75,14 @@ pub fn Model.after(self, change: Change<Int>) -> Model fails Refusal {
     }
     :set_rules(rules) => next.rules = rules
     :set_clock(clock) => next.clock = clock
+    :close_bucket(bucket) => {
+      if bucket == @fallback { fail :closes_fallback(bucket) }
+      for position, rule in reverse @rules {
+        if rule.bucket == bucket { _ = next.rules.remove(position) }
+      }
+
+      if next.rules == @rules { fail :no_rule_sends_to(bucket) }
+    }
   }
 
   for position, rule in next.rules {

@@ -144,4 +144,6 @@ test "a refusal says what was wrong" {
   expect "{Refusal.no_such_item}" == "there is no item with that key"
   expect "{Refusal.no_such_rule("work")}" == "there is no rule named work"
   expect "{Refusal.duplicate_rule("work")}" == "two rules would be named work"
+  expect "{Refusal.closes_fallback("Inbox")}" == "Inbox is the fallback, which can't be closed"
+  expect "{Refusal.no_rule_sends_to("Work")}" == "no rule sends items to Work"
 }
