@@ -103,6 +103,16 @@ fn time_rule_edits(edit sorter: Sorter<Int>, team_count: Int) {
   time_change(edit sorter, "set them all again", :set_rules(rules))
 }
 
+fn time_closing(edit sorter: Sorter<Int>) {
+  time_change(edit sorter, "close a bucket of one rule", :close_bucket("Queue 0"))
+
+  var rules = copy sorter.rules()
+  rules.insert(0, team_rule(0))
+  for position in 0..rules.size by 2 { rules[position].bucket = "Shared" }
+  time_change(edit sorter, "give every other rule one bucket", :set_rules(rules))
+  time_change(edit sorter, "close it", :close_bucket("Shared"))
+}
+
 // The plain way to sort, which every edit of a rule would otherwise have to repeat.
 fn check_against_fresh_sort(sorter: Sorter<Int>, item_count: Int) {
   start = Clock.monotonic()
@@ -142,5 +152,6 @@ fn main() {
   )
   time_item_edits(edit sorter, edit rng, rule_count)
   time_rule_edits(edit sorter, rule_count)
+  time_closing(edit sorter)
   check_against_fresh_sort(sorter, item_count)
 }

@@ -180,6 +180,7 @@ test "planning an edit of the rules routes none of the items that it can't affec
     (:replace_rule(Rule { ..few, bucket: "Other" }), 2),
     (:remove_rule("few"), 2),
     (:set_rules([many]), 11),
+    (:close_bucket("Few"), 2),
   ]
 
   (change, moved) = each(edits)
@@ -187,6 +188,31 @@ test "planning an edit of the rules routes none of the items that it can't affec
   // This is enough to read each item's winner, and not to route it.
   limits = Limits { memory: 4 * sorter.size(), cpu: :total(2ms) }
   expect tasks.isolated(limits, () => sorter.preview(change).moves.size) == moved
+}
+
+test "closing a bucket routes none of the items that its rules turned down" {
+  var rules = List<Rule>()
+  for key in 0..6 {
+    bucket = if key % 2 == 0 { "Even" } else { "Odd" }
+    rules.push(Rule { name: "rule {key}", bucket, tests: [must("from", :equals(address(key)))] })
+  }
+
+  sorter = inbox(rules, 20_000)
+  limits = Limits { memory: 4 * sorter.size(), cpu: :total(2ms) }
+  expect tasks.isolated(limits, () => sorter.preview(:close_bucket("Even")).moves.size) == 3
+}
+
+test "closing a bucket of many rules takes time in proportion to their number" {
+  var rules = bulky_rules(:many_rules, List.filled_by(5000, number => number))
+  for position in 0..rules.size by 2 { rules[position].bucket = "Closed" }
+  sorter = inbox(rules, 10)
+  left = tasks.isolated(Limits { cpu: :total(100ms) }, () => {
+    var revised = copy sorter
+    revised.apply(:close_bucket("Closed"))
+    revised.rules().size
+  })
+
+  expect left == 2500
 }
 
 test "an edit of one item does no work for the others" {
@@ -256,6 +282,7 @@ test "an edit of the rules reads no ages of the items that it can't affect" {
     :replace_rule(Rule { ..few, tests: [must("sent", :age_at_most(-9995))] }),
     :move_rule("few", :after("many")),
     :remove_rule("few"),
+    :close_bucket("Few"),
   )
 
   // This is enough to renumber each item's winner, and not to work out its window.
