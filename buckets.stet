@@ -8,7 +8,7 @@ part terms, proofs/sorter
 import parallel
 import ./sorting/matching {
   are_alike, differ_in, first_match, has_unique_names, have_same_values, same_values_match_alike,
-  tried_count,
+  closing_keeps_names_unique, tried_count, without_bucket,
 }
 import ./sorting/probe
 import ./sorting/router
@@ -610,6 +610,11 @@ fn with_removed(take rules: List<Rule>, name: Str) -> List<Rule> fails Refusal {
 }
 
 fn with_closed(rules: [Rule], bucket: Str, fallback: Str) -> List<Rule> fails Refusal {
+  claim succeeds == (bucket != fallback and sends_to(rules, bucket))
+  claim if succeeds { result == without_bucket(rules, bucket) }
+  claim if succeeds and has_unique_names(rules) { has_unique_names(result) }
+
+  proof closing_keeps_names_unique(rules, bucket)
   if bucket == fallback { fail :closes_fallback(bucket) }
   if not rules.any(rule => rule.bucket == bucket) { fail :no_rule_sends_to(bucket) }
   rules.filter(rule => rule.bucket != bucket)

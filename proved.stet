@@ -62,6 +62,7 @@ pub fn edit_rules_around_pin(edit sorter: Sorter<Text>, key: Text, change: Chang
     | :replace_rule(_)
     | :remove_rule(_)
     | :set_rules(_)
+    | :close_bucket(_)
   claim if succeeds { result }
 
   bucket: Text = sorter.pin_of(key) else return true
@@ -100,6 +101,66 @@ pub fn rename_buckets(edit sorter: Sorter<Text>, rules: List<Rule>) -> Bool fail
 
   proof sorter.same_tests_cost_nothing(rules)
   sorter.apply(:set_rules(rules)).rules_evaluated == 0
+}
+
+// Closing a bucket loses no item, and moves none that was in another bucket.
+pub fn close_around_item(edit sorter: Sorter<Text>, bucket: Text, key: Text) -> Bool fails Refusal {
+  claim if succeeds { result }
+
+  proof sorter.closing_spares(key, bucket)
+  was: Text = sorter.bucket_of(key) else return true
+  outcome = sorter.apply(:close_bucket(bucket))
+  now = sorter.bucket_of(key) else return false
+  was == bucket or now == was and outcome.moves.all(move => move.key != key)
+}
+
+// No rule sends items to a closed bucket, and the other rules are as they were, in their order.
+pub fn close_among_rules(edit sorter: Sorter<Text>, bucket: Text) fails Refusal {
+  spec rules = (old sorter).rules()
+  claim succeeds == (bucket != sorter.fallback() and any rule in rules { rule.bucket == bucket })
+  claim if succeeds {
+    every rule in sorter.rules() { rule.bucket != bucket }
+  }
+
+  claim if succeeds {
+    sorter.rules() == rules.filter(rule => rule.bucket != bucket)
+  }
+
+  sorter.apply(:close_bucket(bucket))
+}
+
+// A closed bucket lists just the items that were pinned to it.
+pub fn close_then_list(edit sorter: Sorter<Text>, bucket: Text) -> List<Text> fails Refusal {
+  claim if succeeds {
+    every key: Text { result.has(key) == (old sorter).is_pinned_to(key, bucket) }
+  }
+
+  sorter.apply(:close_bucket(bucket))
+  sorter.items_in(bucket)
+}
+
+// If none was, it's gone from the counts.
+pub fn close_then_count(edit sorter: Sorter<Text>, bucket: Text) -> Map<Text, Int> fails Refusal {
+  spec has_no_pins = every key: Text { not (old sorter).is_pinned_to(key, bucket) }
+  claim if succeeds and has_no_pins { not result.has(bucket) }
+
+  sorter.apply(:close_bucket(bucket))
+  prove if has_no_pins {
+    every key: Text { sorter.fresh_bucket_of(key) != bucket }
+  }
+
+  prove if has_no_pins { sorter.fresh_count_of(bucket) == 0 }
+  sorter.counts()
+}
+
+// At worst, closing a bucket tries each remaining rule on each of that bucket's items.
+pub fn close_for_cost(edit sorter: Sorter<Text>, bucket: Text) -> Size fails Refusal {
+  claim if succeeds {
+    result <= (old sorter).fresh_count_of(bucket) * sorter.rules().size
+  }
+
+  proof sorter.closing_costs_little(bucket)
+  sorter.apply(:close_bucket(bucket)).rules_evaluated
 }
 
 // A generic function is proved for the types that it's called with. So these call all of them.

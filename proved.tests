@@ -61,3 +61,31 @@ test "the clock leaves a pinned item alone" (clock: Int) {
   sorter.apply(:pin("a", "Held"))
   expect set_clock_around_pin(edit sorter, each("a", "b"), clock)
 }
+
+test "closing a bucket loses no item, and leaves the other buckets' items alone" {
+  var sorter = aging_inbox()
+  expect close_around_item(edit sorter, each("Old", "Large"), each("a", "b", "c"))
+}
+
+test "closing a bucket leaves the other rules" {
+  var sorter = aging_inbox()
+  close_among_rules(edit sorter, "Old")
+  expect sorter.rules() == inbox().rules()
+}
+
+test "a closed bucket lists only its pinned items" {
+  var sorter = inbox()
+  sorter.apply(:pin("b", "Large"))
+  expect close_then_list(edit sorter, "Large") == ["b"]
+}
+
+test "a closed bucket with no pins isn't counted" {
+  var sorter = inbox()
+  expect close_then_count(edit sorter, "Large") == Map.of_pairs([("Inbox", 2)])
+}
+
+test "closing a bucket evaluates rules only for its items" {
+  var sorter = aging_inbox()
+  sorter.apply(:set_clock(9))
+  expect close_for_cost(edit sorter, "Old") == 1
+}

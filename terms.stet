@@ -89,7 +89,7 @@ spec fn Change.revises(self, before: [Rule], after: [Rule]) -> Bool {
       rule.name == name and after == without(before, from)
     }
     :set_rules(given) => after == given
-    :close_bucket(bucket) => after == before.filter(rule => rule.bucket != bucket)
+    :close_bucket(bucket) => after == without_bucket(before, bucket)
     else => after == before
   }
 }

@@ -148,3 +148,20 @@ pub proof fn Sorter.same_tests_cost_nothing(self, rules: [Rule]) {
     @sieve.settles_same_tests(slot, rules)
   }
 }
+
+pub proof fn Sorter.closing_spares(self, key: K, bucket: Text) {
+  claim @fresh_bucket_of(key) == bucket
+    or @bucket_under(without_bucket(@rules(), bucket), @clock(), key) == @fresh_bucket_of(key)
+
+  if @keys.position(key) is some(slot) and @fresh_bucket_of(key) != bucket {
+    @sieve.closing_spares(slot, bucket)
+  }
+}
+
+pub proof fn Sorter.closing_costs_little(self, bucket: Text) {
+  rules = without_bucket(@rules(), bucket)
+  claim @cost_of_rules(rules) <= @fresh_count_of(bucket) * rules.size
+
+  @counts_by_slot(bucket)
+  @sieve.closing_costs_little(bucket, @keys.size)
+}

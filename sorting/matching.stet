@@ -162,3 +162,30 @@ pub proof fn same_values_match_alike(rules: [Rule], a: Fields, b: Fields, clock:
   require have_same_values(a, b)
   claim first_match(rules, a, clock) == first_match(rules, b, clock)
 }
+
+// The rules that are left once a bucket is closed.
+pub spec fn without_bucket(rules: [Rule], bucket: Str) -> [Rule] {
+  rules.filter(rule => rule.bucket != bucket)
+}
+
+pub proof fn closing_keeps_names_unique(rules: [Rule], bucket: Str) {
+  claim if has_unique_names(rules) { has_unique_names(without_bucket(rules, bucket)) }
+}
+
+// Another bucket's item keeps its winner, and meets no new rule on the way.
+internal proof fn closing_keeps_winner(rules: [Rule], bucket: Str, fields: Fields, clock: Int) {
+  left = without_bucket(rules, bucket)
+  (from, to) = (first_match(rules, fields, clock), first_match(left, fields, clock))
+
+  require from == rules.size or rules[from].bucket != bucket
+
+  claim left.get(to) == rules.get(from)
+  claim every position in 0..to {
+    any earlier in 0..from { rules[earlier] == left[position] }
+  }
+
+  filter_join(rules[..from], rules[from..], rule => rule.bucket != bucket)
+  prove left == without_bucket(rules[..from], bucket) + without_bucket(rules[from..], bucket)
+  prove without_bucket(rules[from..], bucket).first() == rules.get(from)
+  prove to == without_bucket(rules[..from], bucket).size
+}

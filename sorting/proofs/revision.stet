@@ -652,3 +652,42 @@ pub proof fn Sieve.settles_same_tests(self, slot: Size, rules: [Rule]) {
     }
   }
 }
+
+pub proof fn Sieve.closing_spares(self, slot: Size, bucket: Str) {
+  require @is_sound(), slot < @items().size, @fresh_bucket(slot) != bucket
+
+  rules = without_bucket(@rules, bucket)
+  claim @bucket_under(rules, @clock, slot) == @fresh_bucket(slot)
+  claim @cost_of_rules(slot, rules) == 0
+
+  @is_sound_at(slot)
+  (layout, fields) = (@router.layout, @items()[slot])
+  if @pin_at(slot) is none {
+    closing_keeps_winner(@rules, bucket, fields, @clock)
+    prove every position in 0..tried_count(@rules, fields, @clock) {
+      @settles(slot, @rules[position])
+    } by {
+      layout.has_tests_of(position)
+      if position < @winner_at(slot) { prove not layout.is_blank(@evidence.row(slot), position) }
+    }
+
+    prove every position in 0..tried_count(rules, fields, @clock) {
+      @settles(slot, rules[position])
+    }
+  }
+}
+
+pub proof fn Sieve.closing_costs_little(self, bucket: Str, end: Size) {
+  require @is_sound(), end <= @items().size
+  decreases end
+
+  rules = without_bucket(@rules, bucket)
+  claim @cost_of_slots(0, end, rules)
+    <= range_list(0, end).count(slot => @fresh_bucket(slot) == bucket) * rules.size
+
+  if end > 0 {
+    @closing_costs_little(bucket, end - 1)
+    prove @cost_of_rules(end - 1, rules) <= rules.size
+    if @fresh_bucket(end - 1) != bucket { @closing_spares(end - 1, bucket) }
+  }
+}
