@@ -8,7 +8,7 @@ part terms, proofs/sorter
 import parallel
 import ./sorting/matching {
   are_alike, differ_in, first_match, has_unique_names, have_same_values, same_values_match_alike,
-  closing_keeps_names_unique, tried_count, without_bucket,
+  tried_count, without_bucket,
 }
 import ./sorting/probe
 import ./sorting/router
@@ -614,7 +614,6 @@ fn with_closed(rules: [Rule], bucket: Str, fallback: Str) -> List<Rule> fails Re
   claim if succeeds { result == without_bucket(rules, bucket) }
   claim if succeeds and has_unique_names(rules) { has_unique_names(result) }
 
-  proof closing_keeps_names_unique(rules, bucket)
   if bucket == fallback { fail :closes_fallback(bucket) }
   if not rules.any(rule => rule.bucket == bucket) { fail :no_rule_sends_to(bucket) }
   rules.filter(rule => rule.bucket != bucket)

@@ -149,7 +149,6 @@ pub fn close_then_count(edit sorter: Sorter<Text>, bucket: Text) -> Map<Text, In
     every key: Text { sorter.fresh_bucket_of(key) != bucket }
   }
 
-  prove if has_no_pins { sorter.fresh_count_of(bucket) == 0 }
   sorter.counts()
 }
 

@@ -168,10 +168,6 @@ pub spec fn without_bucket(rules: [Rule], bucket: Str) -> [Rule] {
   rules.filter(rule => rule.bucket != bucket)
 }
 
-pub proof fn closing_keeps_names_unique(rules: [Rule], bucket: Str) {
-  claim if has_unique_names(rules) { has_unique_names(without_bucket(rules, bucket)) }
-}
-
 // Another bucket's item keeps its winner, and meets no new rule on the way.
 internal proof fn closing_keeps_winner(rules: [Rule], bucket: Str, fields: Fields, clock: Int) {
   left = without_bucket(rules, bucket)
@@ -184,8 +180,6 @@ internal proof fn closing_keeps_winner(rules: [Rule], bucket: Str, fields: Field
     any earlier in 0..from { rules[earlier] == left[position] }
   }
 
-  filter_join(rules[..from], rules[from..], rule => rule.bucket != bucket)
   prove left == without_bucket(rules[..from], bucket) + without_bucket(rules[from..], bucket)
   prove without_bucket(rules[from..], bucket).first() == rules.get(from)
-  prove to == without_bucket(rules[..from], bucket).size
 }

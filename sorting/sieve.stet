@@ -15,8 +15,8 @@ import ./layout { Layout, Span }
 import ./lineage { Heritage, Lineage, has_all, includes }
 import ./listing { keys_in }
 import ./matching {
-  Fields, Rule, Value, are_alike, differ_in, first_match, has_unique_names, have_same_values,
-  closing_keeps_winner, keeps_others, tried_count, without_bucket,
+  Fields, Rule, Value, are_alike, closing_keeps_winner, differ_in, first_match, has_unique_names,
+  have_same_values, keeps_others, tried_count, without_bucket,
 }
 import ./pins { Pins }
 import ./plan {
