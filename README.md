@@ -56,10 +56,13 @@ A key can be a Text, an Int or any other key of a Map that borrows nothing. A fi
 | `:move_rule(name, place)` | Going up, the items of the rules that it passes. Going down, its own |
 | `:replace_rule(rule)` | Its own items if it gains a test, and those remembered to fail a test that it loses |
 | `:remove_rule(name)` | Its own items |
+| `:close_bucket(bucket)` | That bucket's unpinned items, on the rules that remain |
 | `:set_rules(rules)` | Whatever the evidence for the rules of the same names doesn't settle |
 | `:set_clock(time)` | The items whose evidence it overturns: a test of the winner now fails, or a remembered failed test now passes |
 
-A place is `:first`, `:last`, `:before(name)` or `:after(name)`. A change fails with a `Refusal` if it names an item or a rule that isn't there, or would give two rules one name.
+A place is `:first`, `:last`, `:before(name)` or `:after(name)`. A change fails with a `Refusal` if it names an item or a rule that isn't there, would give two rules one name, or would close the fallback (`:closes_fallback`) or another bucket that no rule sends items to (`:no_rule_sends_to`).
+
+`:close_bucket` removes every rule that sends items to a bucket, so its items go wherever the other rules put them, and it's gone from `counts()`. Its name can be used again. **Items that are pinned to it stay,** and it's listed and counted for as long as it has any. To empty it, `:unpin` each key that `items_in(bucket)` still returns.
 
 | To read | Call |
 |-|-|
@@ -89,7 +92,7 @@ bench/help_desk.stet measured these on four cores, with a million tickets of a d
 
 It peaks at 2.0 GB, of which about 1.8 GB is the tickets' own Maps. For each item, the package adds its key, a bit for each rule and each test, two bytes for each field, and four for the winner. The tests' bits are allocated for up to a thousand items at a time.
 
-An edit of the rules evaluates only the items that it could affect, but it renumbers every item's winner and shifts its evidence, which takes a millisecond or two for a million items. Edits of the rules and `items_in` use all cores once a sorter is large. `counts` visits no items, except those pinned to a bucket that no rule names.
+An edit of the rules evaluates only the items that it could affect, but it renumbers every item's winner and shifts its evidence, which takes a millisecond or two for a million items. Edits of the rules and `items_in` use all cores once a sorter is large. Closing a bucket is one such edit, however many rules it removes. `counts` visits no items, except those pinned to a bucket that no rule names.
 
 The rules are compiled into tables, when a sorter is made and at each edit of them. So a sorter of three rules and five items takes 5 µs to make and fill, and with hundreds of rules, each edit of them takes at least 0.1 ms. A long `:one_of` is one lookup for an item, but each choice takes about 200 bytes of table, and 0.2 µs at every edit of the rules. bench/unusual.stet times such loads, and bench/main.stet times each kind of edit.
 
@@ -109,6 +112,8 @@ These hold after any changes, for any items and rules.
 - A change is refused only for the reasons above, with a `Refusal` that's true of it, and then it changes nothing. A preview is refused just when the change would be.
 - Setting the clock is never refused, and the rules above hold for it as for any change. So it moves no pinned item.
 - The wake time is exactly the earliest later clock that overturns some item's evidence. Setting the clock forward to an earlier time, or to any time if there's none, moves nothing and reports no evaluations.
+- Closing a bucket loses no item, and moves none that was in another bucket. No rule then sends items to it, and the other rules are as they were, in their order.
+- A closed bucket lists just the items that were pinned to it, and is gone from `counts` if there were none. Closing it reports at most one evaluation of each remaining rule for each of its items.
 - `counts` has each bucket's true count. `all_keys` lists each key once, and `fields_of` and `pin_of` return what the item was given.
 - A condition has one meaning, whether it's answered plainly, by a table, by a shortcut for a common value or by the search for many needles. An item passes `must` just if it has the field and the condition is true of it, and `must_not` otherwise. Ages are exact for every clock, number and bound.
 - None of the package's own indexes is ever out of range.

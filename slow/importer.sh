@@ -35,6 +35,8 @@ fn is_held<K: Key + Copy + Owned>(key: K) -> Bool {
   _ = (sorter.counts(), sorter.all_keys(), sorter.size(), sorter.rules(), sorter.fallback())
   sorter.apply(:pin(key, "Held"))
   sorter.apply(:set_clock(sorter.wake_time() else sorter.clock()))
+  _ = sorter.preview(:close_bucket("A"))
+  sorter.apply(:close_bucket("A"))
   sorter.bucket_of(key) == "Held" and sorter.items_in("Held").has(key)
 }
 
