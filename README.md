@@ -99,38 +99,49 @@ The rules are compiled into tables, when a sorter is made and at each edit of th
 bench/large_desk.stet times the clock, with a million items and one rule about time. Asking for the wake time and taking a step that moves one item take 3 µs together, and a jump that moves them all takes 0.3 s. Rules that test ages cost 32 to 64 bytes an item, for a tree of the clocks at which each item's evidence is true, and about 40 ns for each test of age that an item reaches. Editing such a rule works that out again for the items that reach it, which takes 0.1 s a million, or more if they reach many such rules. A sorter with no test of age has no tree.
 
 ## What's proved
-These hold after any changes, for any items and rules.
+These hold after any changes, for any items and rules. A *fresh sort* tries the rules in order at the current clock, and remembers nothing.
 
-- Every item sits in exactly one bucket, the one that a fresh evaluation at the current clock would give, by both `bucket_of` and `items_in`.
-- A pinned item stays in its bucket through any changes, until it's unpinned, pinned again or removed.
-- Changing fields that an item's explanation doesn't mention evaluates no rules, and moves nothing. That doesn't rest on the count that `apply` reports: it's also proved not to reach the code that runs a test.
-- A change returns just the items that changed buckets, each of them once.
-- A preview returns what the change then does. It can't change the sorter, since it only reads it.
+**Buckets**
+- Every item sits in exactly one bucket: its pin's, or else the one that a fresh sort would give. `bucket_of`, `items_in` and `counts` all agree with that.
+- A pinned item stays in its bucket until it's unpinned, pinned again or removed.
 - An explanation is true at the current clock: the item matches the winning rule, and fails the test that's named for each earlier one.
-- `rules_evaluated` is exactly the number of rules that a fresh sort would try, less those that the evidence settles. So an edit that only gives rules other buckets reports none.
-- A change makes the edit that was asked for, to its item, the rules or the clock, and leaves the rest alone. No two rules have one name.
-- A change is refused only for the reasons above, with a `Refusal` that's true of it, and then it changes nothing. A preview is refused just when the change would be.
-- Setting the clock is never refused, and the rules above hold for it as for any change. So it moves no pinned item.
-- The wake time is exactly the earliest later clock that overturns some item's evidence. Setting the clock forward to an earlier time, or to any time if there's none, moves nothing and reports no evaluations.
-- Closing a bucket loses no item, and moves none that was in another bucket. No rule then sends items to it, and the other rules are as they were, in their order.
-- A closed bucket lists just the items that were pinned to it, and is gone from `counts` if there were none. Closing it reports at most one evaluation of each remaining rule for each of its items.
-- `counts` has each bucket's true count. `all_keys` lists each key once, and `fields_of` and `pin_of` return what the item was given.
-- A condition has one meaning, whether it's answered plainly, by a table, by a shortcut for a common value or by the search for many needles. An item passes `must` just if it has the field and the condition is true of it, and `must_not` otherwise. Ages are exact for every clock, number and bound.
+- An item passes `must` just if it has the field and the condition is true of it, and passes `must_not` otherwise. The package's faster ways of running a test give the same answers.
+- `all_keys` lists each key once, and `fields_of` and `pin_of` return what the item was given.
+
+**Changes**
+- A change makes the edit that was asked for, and leaves the rest alone. No two rules have one name.
+- It returns just the items that changed buckets, each of them once.
+- It's refused only for the reasons under "Using it". The `Refusal` is then true of it, and nothing changes.
+- A preview changes nothing. It returns what the change would, and is refused just when the change would be.
 - None of the package's own indexes is ever out of range.
 
-The claims are on `Sorter` and its functions in buckets.stet, in the words of terms.stet. Those that span several calls are in proved.stet. They rest on `Sieve.is_sound`, which every edit keeps: the tables, the shortcuts, the pins, each item's evidence and the window of clocks in which it's true all agree with the rules, the items and the clock.
+**Evaluations**
+- `rules_evaluated` is exactly the number of rules that a fresh sort would try, less those whose answers the evidence still gives. So an edit that only gives rules other buckets reports none.
+- Applying a change to fields that an item's explanation doesn't mention runs no test, and moves nothing.
+
+**Time**
+- Setting the clock is never refused. Ages are exact for every clock, number and bound.
+- The wake time is the earliest later clock that overturns some item's evidence. Moving the clock forward without reaching it moves nothing, and reports no evaluations. If there's no wake time, that's so however far forward it goes.
+
+**Closing a bucket**
+- It loses no item, and moves none that was in another bucket.
+- No rule then sends items to it, and the other rules are as they were, in their order.
+- It then lists just the items that were pinned to it, and is gone from `counts` if there were none.
+- It reports no more evaluations than the bucket's items times the remaining rules.
+
+The claims are on `Sorter` and its functions in buckets.stet, and terms.stet defines their words. Those that span several calls are in proved.stet.
 
 ### Where the proofs stop
-- They cover the calls that return. The three loops that the compiler can't see an end to are proved to end: the one that takes an item down the rules, the search for many needles, and the one that grows the tree of clocks. `apply` as a whole isn't.
-- They're checked for keys of Int, of Text and of one record type.
-- They take the standard library's claims as given, and take work on several cores to give the result of a plain loop.
-- Except for a field that isn't mentioned, it's the reported count of evaluations that's proved. Nothing proves that the code does no other work, or how long it takes.
+- Nothing is proved about time or memory, and a change that reports no evaluations may still do work for every item. Only for applying a change to an unmentioned field is it proved that no test really runs. For everything else, including a preview of that change, just the reported count is proved.
+- They say what a call does if it returns. Each loop that could run forever is proved to end, but `apply` and `preview` as a whole aren't.
+- The claims about one call are proved for keys of Int, of Text and of one record type. Those in proved.stet, which include most of the rules about closing a bucket, are proved for Text keys.
+- They assume that the standard library keeps its claims, and that work on several cores gives the result of a plain loop.
 
 ## What's checked at run time
 The package stops the program if it's given more than 4,294,967,294 rules, if a count or the size of its evidence would overflow, or if memory runs out. It also stops if it finds that a key in use has no slot, or that two slots have one key. The standard library's claims about a Set rule those out.
 
 ## What's only tested
-Random edits are compared with a plain model that remembers nothing, with texts long enough to reach the needles' filter, and with clocks, times and ages at both ends of the range. Besides what's proved, that covers:
+Random edits are compared with a plain model that remembers nothing, with texts long enough to reach the fast search for many `:contains` tests, and with clocks, times and ages at both ends of the range. Besides what's proved, that covers:
 
 - Which failed test is remembered: it's the first that the item fails, and it's kept for as long as it settles its rule. The proofs say only that it's a true one.
 - Which `Refusal` a change fails with, if it's wrong in two ways.
