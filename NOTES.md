@@ -1,7 +1,7 @@
 # Notes
 
 ## Open questions about the spec
-- Should closing a bucket release the items that are pinned to it? The ticket says that a closed bucket lists no items and is gone from the counts, but it doesn't mention pins, and SPEC.md says that a pinned item never moves because of a rule. Closing is an edit of the rules, so the pins stay. The bucket then lists and counts just those items, until the last is unpinned, pinned elsewhere or removed.
+None.
 
 ## Rules that must always hold
 1. Every item sits in exactly one bucket, the one that a fresh evaluation at the current clock would give.
@@ -27,7 +27,7 @@
 - Texts, tags and the names of fields, rules and buckets are compared exactly, with their case.
 - Two values of tags are equal only if they have the same tags in the same order, with the same repeats.
 - `:at_least`, `:at_most`, `:age_at_least` and `:age_at_most` include their bounds.
-- A number's age is the clock minus that number. It's exact, even where it's too large for an Int.
+- A number's age is the clock minus that number. It's exact, even where it's too large for an Int. A number that's given as text has no age.
 - The clock starts at 0, and may be set forward or back by any amount. Buckets that an item would have passed through on the way aren't returned.
 - A test that's tried on a caller's own fields goes by a clock of 0, unless it's given another.
 - Nothing need move at the wake time. It depends on which failed tests are remembered, so two sorters with the same items, rules and clock may have different ones.
@@ -37,6 +37,7 @@
 - Moves and listed keys come in no particular order.
 - Putting an item whose key is in use replaces all of its fields, and keeps its pin. Removing an item removes its pin.
 - A pin can name any bucket, even one that no rule does. Pinning an item again replaces its pin.
+- Closing a bucket keeps its pins. It then lists and counts just those items, until the last is unpinned, pinned elsewhere or removed.
 - Closing a bucket evaluates only the remaining rules, and only for that bucket's unpinned items.
 - The fallback can't be closed, and is refused as the fallback whether or not a rule sends items to it. Nor can a bucket that no rule sends items to, even if items are pinned to it.
 - Nothing is remembered of a closed bucket, so a rule or a pin can use its name again.
