@@ -1,0 +1,60 @@
+// Times some loads that are easily made slow, at their full sizes. It fails if one gives a wrong
+// answer, or takes much longer than a like load that it's compared with.
+
+import buckets { Fields, Rule, Sorter, must }
+
+data WrongAnswer { label: Text }
+data TooSlow { label: Text, ms: Int, limit_ms: Int }
+
+// The work returns whether its answers were right.
+fn time(
+  label: Str,
+  limit: Duration,
+  work: fn() -> Bool fails buckets.Refusal,
+) -> ignorable Duration {
+  start = Clock.monotonic()
+  if not work() { fail WrongAnswer { label } }
+  elapsed = Clock.monotonic() - start
+  Console.print("{label.pad_end(60)}{elapsed}")
+  if elapsed > limit {
+    fail TooSlow { label, ms: elapsed.ms(), limit_ms: limit.ms() }
+  }
+
+  elapsed
+}
+
+// AAA, AAB, AAC and so on.
+fn ticker(number: Int) -> Text {
+  var letters = ""
+  for place in [676, 26, 1] { letters.push_char(Char(u8(65 + number / place % 26))) }
+  letters
+}
+
+// Returns how many of the headlines that are kept no rule wins.
+fn watch_tickers(headlines: Int, kept: Int) -> Int {
+  var news = Sorter<Int>.new("Other")
+  for key in 0..headlines {
+    headline = "Shares of {ticker(7 * key)} rise after a strong quarter"
+    news.apply(:put_item(key, Map.of_pairs([("headline", :text(headline))])))
+  }
+
+  for key in kept..headlines { news.apply(:remove_item(key)) }
+  for number in 0..5000 {
+    name = ticker(number)
+    rule = Rule { name, bucket: name, tests: [must("headline", :contains(name))] }
+    news.apply(:add_rule(rule, :last))
+  }
+
+  news.items_in("Other").size
+}
+
+fn time_keywords() {
+  limit = 4 * time("add 5,000 keywords to 1,024 headlines", forever, () => {
+    watch_tickers(1024, 1024) == 309
+  })
+
+  time("to 1,000", limit, () => watch_tickers(1000, 1000) == 285)
+  time("to none, once 1,000 were removed", limit, () => watch_tickers(1000, 0) == 0)
+}
+
+fn main() { time_keywords() }
