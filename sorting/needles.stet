@@ -9,7 +9,7 @@ part proofs/needles
 import ./bits { Mask, add_mask, is_set, lowest_bit, mask_size }
 import ./matching { occurs_in }
 
-const gram_size = 4
+internal const gram_size = 4
 const block_size = 64
 
 // The filter reads this far from the start of a block.

@@ -6,7 +6,7 @@ part proofs/probe
 
 import ./bits { Mask, add_mask, is_set, mask_size, mask_width, no_tests, set_bit }
 import ./matching { Condition, Test, Value, occurs_in }
-import ./needles { Needles }
+import ./needles { Needles, gram_size }
 
 // Tables aren't worth their making, or their memory, for fewer tests than this.
 const min_tabled = 4
@@ -36,6 +36,7 @@ type Lookups {
   tags: Map<Text, Mask> = Map(),
   prefixes: Affixes = Affixes {},
   suffixes: Affixes = Affixes {},
+  infixes: Affixes = Affixes {},  // The parts that are too short for the needles' filter.
 }
 
 type Affixes { sizes: Set<Size> = Set(), masks: Map<Text, Mask> = Map() }
@@ -194,6 +195,7 @@ fn Lookups.add(edit self, bit: Size, test: Test, tests: ProofOnly<List<Test?>>) 
     :one_of(choices) => file_under_each(edit @values, choices, bit)
     :starts_with(prefix) => @prefixes.add(prefix, bit)
     :ends_with(suffix) => @suffixes.add(suffix, bit)
+    :contains(part) if part.size < gram_size => @infixes.add(part, bit)
     :has_tag(tag) => file_under(edit @tags, tag, bit)
     :at_least(_) | :at_most(_) | :contains(_) | :age_at_least(_) | :age_at_most(_) => {}
   }
@@ -246,19 +248,21 @@ fn parts_of(placed: [PlacedTest]) -> Needles {
     invariant every part: Text {
       every bit in 0..mask_size {
         leads_to(parts, part, bit)
-          == (bit < next_bit(placed, done) and condition_at(tests, bit) == :contains(part))
+          == (bit < next_bit(placed, done) and needle_at(tests, bit) == part)
       }
     }
 
-    if each.test.condition is :contains(part) { file_under(edit parts, part, each.bit) }
+    if each.test.condition is :contains(part) and part.size >= gram_size {
+      file_under(edit parts, part, each.bit)
+    }
   }
 
   needles = Needles.new(parts.keys(), parts.values())
   prove every needle, part in needles.texts { parts.get(part) == needles.masks[needle] }
   prove every bit in 0..mask_size {
-    if condition_at(tests, bit) is some(:contains(part)) { needles.texts.has(part) }
+    if needle_at(tests, bit) is some(part) { needles.texts.has(part) }
   } by {
-    if condition_at(tests, bit) is some(:contains(part)) { prove leads_to(parts, part, bit) }
+    if needle_at(tests, bit) is some(part) { prove leads_to(parts, part, bit) }
   }
 
   needles
@@ -329,6 +333,7 @@ fn Tables.passed_by(self, found: read Value?) -> Mask {
     :text(text) => {
       @lookups.prefixes.add_starts(text, edit met)
       @lookups.suffixes.add_ends(text, edit met)
+      @lookups.infixes.add_within(text, edit met)
       @parts.add_found(text, edit met)
     }
     :number(number) => add_mask(edit met, @bounds.masks[@bounds.steps_up_to(number)])
@@ -394,6 +399,64 @@ inline fn Affixes.add_ends(self, text: Str, edit met: Mask) {
     }
 
     @add_between(text, text.size - @sizes.key_at(done), text.size, edit met)
+  }
+}
+
+// Searches the text for each of them, or looks up each place in it if those are fewer.
+fn Affixes.add_within(self, text: Str, edit met: Mask) {
+  claim every bit in 0..mask_size {
+    is_set(met, bit) == (is_set(old met, bit) or @finds_within(text, bit))
+  }
+
+  if @masks.size > text.size { return @look_up_within(text, edit met) }
+
+  for part, mask in @masks {
+    invariant every bit in 0..mask_size {
+      is_set(met, bit)
+        == (is_set(old met, bit) or any done: Text {
+          not _rest.has(done) and leads_to(@masks, done, bit) and occurs_in(done, text)
+        })
+    }
+
+    if text.contains(part) { add_mask(edit met, mask) }
+  }
+}
+
+fn Affixes.look_up_within(self, text: Str, edit met: Mask) {
+  claim every bit in 0..mask_size {
+    is_set(met, bit) == (is_set(old met, bit) or @finds_within(text, bit))
+  }
+
+  for done in 0..@sizes.size {
+    invariant every bit in 0..mask_size {
+      is_set(met, bit)
+        == (is_set(old met, bit)
+          or any at in 0..done { @finds_sized(text, @sizes.key_at(at), bit) })
+    }
+
+    @add_sized(text, @sizes.key_at(done), edit met)
+  }
+
+  prove every bit in 0..mask_size {
+    @finds_within(text, bit)
+      == any at in 0..@sizes.size { @finds_sized(text, @sizes.key_at(at), bit) }
+  } by {
+    @finds_by_size(text, bit)
+  }
+}
+
+inline fn Affixes.add_sized(self, text: Str, size: Size, edit met: Mask) {
+  claim every bit in 0..mask_size {
+    is_set(met, bit) == (is_set(old met, bit) or @finds_sized(text, size, bit))
+  }
+
+  for from in 0..text.size + 1 {
+    invariant every bit in 0..mask_size {
+      is_set(met, bit)
+        == (is_set(old met, bit) or any at in 0..from { @finds_between(text, at, at + size, bit) })
+    }
+
+    @add_between(text, from, from + size, edit met)
   }
 }
 

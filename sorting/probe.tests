@@ -41,3 +41,12 @@ test "a prefix or a suffix may be empty, longer than the text, or as long as hal
     parts.flat_map(part => [(:starts_with(part), false), (:ends_with(part), true)])
   for text in parts { expect_plain_answers(affixes, :text(text)) }
 }
+
+// The shorter texts are looked up place by place, and the longer ones are searched.
+test "a short part may be empty, at either end of the text, or as long as half a character" {
+  letters: List<Text> = ["", "a", "b", "c", "é"]
+  parts = letters.flat_map(a => letters.flat_map(b => letters[..4].map(c => a + b + c)))
+  tests: List<(Condition, Bool)> = parts.map(part => (:contains(part), part.size == 2))
+  repeats = each(1, 2, 30)
+  for text in parts { expect_plain_answers(tests, :text(text.repeat(repeats))) }
+}

@@ -45,7 +45,7 @@ fn Sieve.successor(self, take rules: List<Rule>) -> Successor {
   claim result.rules == rules and @precedes(result)
 
   var router = Router.new(rules)
-  router.learn(@store)
+  router.learn(@store, @items().size)
   Successor {
     lineage: Lineage.new(@rules, rules, @router.layout, router.layout),
     used: router.layout.span_before(rules.size),

@@ -13,7 +13,13 @@ import ./matching { Fields, Rule, Test }
 import ./probe { Answers, PlacedTest, Probe, are_in_order, are_placed }
 import ./readers { Readers }
 import ./route { Route }
-import ./store { Item, Store, code_of, leads_to, loose_item, prefetch_value, uncommon, value_in }
+import ./store {
+  Item, Store, code_of, leads_to, loose_item, max_common_values, prefetch_value, uncommon, value_in,
+}
+
+// Working out a code's answers costs as much as probing an item, and pays only if several items
+// have that code. So it takes this many items to pay for one more code of each column.
+const items_per_code = 16
 
 internal type Router {
   internal readonly layout: Layout,
@@ -21,6 +27,7 @@ internal type Router {
   panels: List<Panel>,
   columns_learned: Size = 0,  // How many columns the store had when it was last looked at.
   codes_learned: Int = 0,     // The same, for its `codes_made`.
+  items_served: Size = 0,     // This stops once it has paid for every code.
 }
   claim @readers.agree_with(@layout) and @readers.time_below(@layout, @layout.bit_count())
   claim @panels.size == @layout.width().ceil_div(mask_width)
@@ -102,20 +109,23 @@ internal spec fn Router.agrees_with(self, store: Store) -> Bool {
   every panel in @panels { panel.agrees_with(store) }
 }
 
-// Works out the answers for the common values that are new in a store.
-internal fn Router.learn(edit self, store: Store) {
+// Counts some more items as served, and works out the answers for the codes that are paid for.
+internal fn Router.learn(edit self, store: Store, item_count: Size) {
   proved require store.is_sound() and @agrees_with(store)
   claim @agrees_with(store)
   claim identical(@layout, old @layout) and identical(@readers, old @readers)
 
-  if @codes_learned == store.codes_made { return }
+  paid_before = @items_served / items_per_code
+  @items_served = min(@items_served + item_count, items_per_code * max_common_values)
+  paid = @items_served / items_per_code
+  if @codes_learned == store.codes_made and paid == paid_before { return }
 
-  teach(edit @panels, store, @columns_learned != store.columns.size)
+  teach(edit @panels, store, @columns_learned != store.columns.size, paid)
   @columns_learned = store.columns.size
   @codes_learned = store.codes_made
 }
 
-fn teach(edit panels: [Panel], store: Store, has_new_columns: Bool) {
+fn teach(edit panels: [Panel], store: Store, has_new_columns: Bool, paid: Size) {
   proved require store.is_sound() and every panel in panels { panel.agrees_with(store) }
   claim every at, panel in panels {
     panel.agrees_with(store) and identical(panel.tests, (old panels)[at].tests)
@@ -127,7 +137,7 @@ fn teach(edit panels: [Panel], store: Store, has_new_columns: Bool) {
     }
 
     if has_new_columns { panels[number].learn_columns(store) }
-    panels[number].learn_codes(store)
+    panels[number].learn_codes(store, paid)
   }
 }
 
@@ -144,19 +154,19 @@ fn Panel.learn_columns(edit self, store: Store) {
   }
 }
 
-fn Panel.learn_codes(edit self, store: Store) {
+fn Panel.learn_codes(edit self, store: Store, paid: Size) {
   proved require @agrees_with(store)
   claim @agrees_with(store) and identical(@tests, old @tests)
 
-  for at in 0..@shortcuts.size { @shortcuts[at].learn_codes(@tests.probes, store) }
+  for at in 0..@shortcuts.size { @shortcuts[at].learn_codes(@tests.probes, store, paid) }
 }
 
-inline fn Shortcut.learn_codes(edit self, probes: [Probe], store: Store) {
+inline fn Shortcut.learn_codes(edit self, probes: [Probe], store: Store, paid: Size) {
   proved require @agrees_with(probes, store)
   claim @agrees_with(probes, store)
 
   column = store.columns[@column]
-  for code in @passed_by.size..column.useful_codes() {
+  for code in @passed_by.size..column.useful_codes(paid) {
     invariant @passed_by.size == code and @agrees_with(probes, store)
 
     @passed_by.push(probes[@probe].answers_for(column.value_of(code), 0).passed)

@@ -8,7 +8,7 @@ import ./matching { Fields, Value, are_alike, differ_in, keeps_others }
 
 // These only bound the memory for shortcuts. Any other field or value is found in the Map.
 const max_columns = 32
-const max_common_values = 1024
+internal const max_common_values = 1024
 const max_common_size = 64
 
 // The processor fetches the rest of a longer text by itself.
@@ -80,10 +80,10 @@ internal fn Store.column_of(self, name: Str) -> Size? {
 
 internal fn Column.code_count(self) -> Size { first_common + @common.size }
 
-// How many of the codes are worth an answer in advance. Few items have any one value of a field
-// that has had too many.
-internal fn Column.useful_codes(self) -> Size {
-  if @common.size == max_common_values { first_common } else { @code_count() }
+// How many of the codes are worth an answer in advance, with a limit on those of common values. Few
+// items have any one value of a field that has had too many.
+internal fn Column.useful_codes(self, limit: Size) -> Size {
+  first_common + if @common.size == max_common_values { 0 } else { min(@common.size, limit) }
 }
 
 // The value that a code stands for. It's none unless the code is a common value's.

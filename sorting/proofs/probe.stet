@@ -70,18 +70,28 @@ spec fn Lookups.agree_with(self, tests: [Test?], end: Int) -> Bool {
         leads_to(@tags, text, bit) == (condition == :has_tag(text))
           and leads_to(@prefixes.masks, text, bit) == (condition == :starts_with(text))
           and leads_to(@suffixes.masks, text, bit) == (condition == :ends_with(text))
+          and leads_to(@infixes.masks, text, bit)
+            == (condition == :contains(text) and text.size < gram_size)
       }
     }
+}
+
+spec fn needle_at(tests: [Test?], bit: Int) -> Text? {
+  if condition_at(tests, bit) is some(:contains(part)) and part.size >= gram_size {
+    part
+  } else {
+    none
+  }
 }
 
 spec fn needles_agree(needles: Needles, tests: [Test?]) -> Bool {
   (every needle, part in needles.texts {
     every bit in 0..mask_size {
-      is_set(needles.masks[needle], bit) == (condition_at(tests, bit) == :contains(part))
+      is_set(needles.masks[needle], bit) == (needle_at(tests, bit) == part)
     }
   })
     and every bit in 0..mask_size {
-      if condition_at(tests, bit) is some(:contains(part)) { needles.texts.has(part) }
+      if needle_at(tests, bit) is some(part) { needles.texts.has(part) }
     }
 }
 
@@ -160,11 +170,57 @@ spec fn Affixes.finds_end(self, text: Str, bit: Int) -> Bool {
   }
 }
 
+spec fn Affixes.finds_within(self, text: Str, bit: Int) -> Bool {
+  any part: Text { leads_to(@masks, part, bit) and occurs_in(part, text) }
+}
+
+spec fn Affixes.finds_sized(self, text: Str, size: Int, bit: Int) -> Bool {
+  any at in 0..text.size + 1 { @finds_between(text, at, at + size, bit) }
+}
+
+// A part that's in a text is between its characters, and its size is looked for.
+proof fn Affixes.finds_part(self, text: Text, part: Text, bit: Int) {
+  require leads_to(@masks, part, bit), occurs_in(part, text)
+  claim any at in 0..@sizes.size { @finds_sized(text, @sizes.key_at(at), bit) }
+
+  if part.is_empty() {
+    prove @finds_between(text, 0, 0, bit)
+  } else if range_list(0, text.size + 1).first_where(at => appears_at(text, part, at)) is some(at) {
+    utf8_match(text, part, at)
+    prove text.bytes[at..at + part.size] == part
+    prove @finds_between(text, at, at + part.size, bit)
+  }
+
+  prove @finds_sized(text, part.size, bit)
+}
+
+proof fn Affixes.finds_by_size(self, text: Text, bit: Int) {
+  is_found = any at in 0..@sizes.size { @finds_sized(text, @sizes.key_at(at), bit) }
+  claim @finds_within(text, bit) == is_found
+
+  prove every part: Text {
+    if leads_to(@masks, part, bit) and occurs_in(part, text) { is_found }
+  } by {
+    @finds_part(text, part, bit)
+  }
+
+  prove every from in 0..text.size + 1 {
+    every to: Int {
+      if @finds_between(text, from, to, bit) { @finds_within(text, bit) }
+    }
+  } by {
+    if text.slice(from, to) is some(part) {
+      prove appears_at(text, part, from) and leads_to(@masks, part, bit)
+    }
+  }
+}
+
 // Whether some table says that a value meets the condition at a bit.
 spec fn Tables.finds(self, value: Value, bit: Int) -> Bool {
   is_set(@lookups.exists, bit) or leads_to(@lookups.values, value, bit) or match value {
     :text(text) => @lookups.prefixes.finds_start(text, bit)
       or @lookups.suffixes.finds_end(text, bit)
+      or @lookups.infixes.finds_within(text, bit)
       or @parts.finds(text, bit)
     :number(number) =>
       @bounds.masks.get(@bounds.steps_up_to(number)) is some(mask) and is_set(mask, bit)
@@ -187,7 +243,8 @@ proof fn Tables.find_in_text(self, tests: [Test?], text: Text, bit: Int) {
   require @agree_with(tests), 0 <= bit < mask_size
 
   condition = condition_at(tests, bit)
-  claim @parts.finds(text, bit) == (condition is some(:contains(part)) and occurs_in(part, text))
+  claim (@lookups.infixes.finds_within(text, bit) or @parts.finds(text, bit))
+    == (condition is some(:contains(part)) and occurs_in(part, text))
   claim @lookups.prefixes.finds_start(text, bit)
     == (condition is some(:starts_with(part))
       and part.size <= text.size
@@ -196,6 +253,10 @@ proof fn Tables.find_in_text(self, tests: [Test?], text: Text, bit: Int) {
     == (condition is some(:ends_with(part))
       and part.size <= text.size
       and text.bytes[text.size - part.size..] == part)
+
+  if condition is some(:contains(part)) {
+    prove leads_to(@lookups.infixes.masks, part, bit) == (part.size < gram_size)
+  }
 
   if condition is some(:starts_with(part))
       and part.size <= text.size
