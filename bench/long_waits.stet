@@ -1,7 +1,7 @@
 // Times some loads that are easily made slow, at their full sizes. It fails if one gives a wrong
 // answer, or takes much longer than a like load that it's compared with.
 
-import buckets { Fields, Rule, Sorter, must }
+import buckets { Rule, Sorter, Value, must }
 
 data WrongAnswer { label: Text }
 data TooSlow { label: Text, ms: Int, limit_ms: Int }
@@ -57,4 +57,26 @@ fn time_keywords() {
   time("to none, once 1,000 were removed", limit, () => watch_tickers(1000, 0) == 0)
 }
 
-fn main() { time_keywords() }
+fn address(number: Int) -> Value { :text("user{number}@example.org") }
+
+fn time_explanations() {
+  blocked = List.filled_by(20_000, at => address(7 * at))
+  spam = Rule { name: "spam", bucket: "Spam", tests: [must("from", :one_of(blocked))] }
+  var mail = Sorter<Int>.new("Inbox", [spam])
+  putting = time("put in a million mails, beside 20,000 addresses", forever, () => {
+    for key in 0..1_000_000 {
+      mail.apply(:put_item(key, Map.of_pairs([("from", address(key))])))
+    }
+
+    mail.counts()["Spam"] == 20_000
+  })
+
+  time("explain them all", 4 * putting, () => {
+    mail.all_keys().all(key => mail.explain(key)?.mentions("read") == false)
+  })
+}
+
+fn main() {
+  time_keywords()
+  time_explanations()
+}

@@ -9,7 +9,10 @@ test "mail is explained quickly, and with the whole of the list" {
   blocked = List.filled_by(20_000, at => address(7 * at))
   spam = Rule { name: "spam", bucket: "Spam", tests: [must("from", :one_of(blocked))] }
   var mail = Sorter<Int>.new("Inbox", [spam])
-  for key in 0..7000 { mail.apply(:put_item(key, Map.of_pairs([("from", address(key))]))) }
+  for key in 0..7000 {
+    mail.apply(:put_item(key, Map.of_pairs([("from", address(key))])))
+  }
+
   expect mail.counts()["Spam"] == 1000
 
   unread = tasks.isolated(Limits { cpu: :total(100ms) }, () => {

@@ -88,6 +88,24 @@ test "a large condition is paid for once, and not for each item" {
     == 3000
 }
 
+test "an explanation takes no time or memory for the size of the conditions that it names" {
+  condition = each(large_conditions(50_000))
+  sorter = inbox(
+    [
+      Rule { name: "failed", bucket: "Lost", tests: [must("from", condition)] },
+      Rule { name: "winner", bucket: "Won", tests: [must_not("from", condition)] },
+    ],
+    100,
+  )
+
+  explained = tasks.isolated(Limits { cpu: :total(5ms), memory: 200_000 }, () => {
+    explanations = sorter.all_keys().filter_map(key => sorter.explain(key))
+    explanations.count(known => known.mentions("from") and not known.mentions("read"))
+  })
+
+  expect explained == 100
+}
+
 fn inbox(take rules: List<Rule>, count: Int) -> Sorter<Int> {
   var sorter = Sorter<Int>.new("Inbox", rules)
   for key in 0..count { sorter.apply(:put_item(key, mail(key))) }
