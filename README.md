@@ -45,6 +45,8 @@ demo/main.stet is a longer example, of a support desk.
 
 A key can be a Text, an Int or any other key of a Map that borrows nothing. A field holds a `:text`, a `:number` (an Int), a `:flag` or `:tags`. A rule matches an item that passes all of its tests. Each test is `must(field, condition)` or `must_not(field, condition)`, where the condition is `:exists`, `:equals`, `:one_of`, `:at_least`, `:at_most`, `:contains`, `:starts_with`, `:ends_with`, `:has_tag`, `:age_at_least` or `:age_at_most`. For "or", give two rules the same bucket.
 
+A test's condition is `Frozen`, so an explanation or a copy of a rule shares it, however large it is. `must` and `must_not` see to that. To write a test in full, use `Test { field: "size", condition: Frozen.of(:at_least(100)) }`. A pattern reads straight through it, as in `rejection.failed.condition is :one_of(choices)`, and `test.condition.value` is the `Condition` itself, which `==` needs. A `const` can't hold a `Frozen`, so return fixed rules from a function.
+
 `apply(change)` makes a change and returns its moves. `preview(change)` returns the same, and changes nothing.
 
 | Change | What it rechecks |

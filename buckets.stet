@@ -31,7 +31,7 @@ pub fn must(field: Str, take condition: Condition) -> Test {
     }
   }
 
-  Test { field, condition }
+  Test { field, condition: Frozen.of(condition) }
 }
 
 // The opposite of `must`, so an item that lacks the field passes it.
@@ -42,7 +42,7 @@ pub fn must_not(field: Str, take condition: Condition) -> Test {
     }
   }
 
-  Test { field, condition, is_negated: true }
+  Test { field, condition: Frozen.of(condition), is_negated: true }
 }
 
 // An edit, which a Sorter can preview or apply.

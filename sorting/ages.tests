@@ -4,7 +4,7 @@ test "a test keeps its answer just within its window, even at the ends of the ra
   numbers = [Int.min_value(), Int.min_value() + 1, -1, 0, 1, Int.max_value() - 1, Int.max_value()]
   bound = each(numbers)
   condition: Condition = each(:age_at_least(bound), :age_at_most(bound))
-  test = Test { field: "x", condition }
+  test = Test { field: "x", condition: Frozen.of(condition) }
   for time in numbers {
     fields: Fields = Map.of_pairs([("x", :number(time))])
     for now in numbers {

@@ -19,7 +19,7 @@ test "each item matches the rule, or is listed under the first test that it fail
     bucket: "",
     tests: tests.map(((is_far, condition, is_negated)) => Test {
       field: if is_far { "far" } else { "0" },
-      condition,
+      condition: Frozen.of(condition),
       is_negated,
     }),
   }

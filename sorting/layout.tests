@@ -1,7 +1,7 @@
 import ./matching { Test }
 
 fn layout_of(test_counts: [u8]) -> Layout {
-  test = Test { field: "x", condition: :exists }
+  test = Test { field: "x", condition: Frozen.of(:exists) }
   Layout.new(test_counts.map(count => Rule {
     name: "",
     bucket: "",

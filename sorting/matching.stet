@@ -44,8 +44,9 @@ pub type Condition =
   | age_at_least(Int)
   | age_at_most(Int)
 
-// A test reads just one field, which is what lets a failed one outlast edits of all the others.
-pub data Test { field: Text, condition: Condition, is_negated: Bool = false }
+// A test reads just one field, which is what lets a failed one outlast edits of all the others. Its
+// copies share its condition, which may be large.
+pub data Test { field: Text, condition: Frozen<Condition>, is_negated: Bool = false }
 
 // A rule matches an item that passes all of its tests, so one with no tests matches every item.
 pub data Rule { name: Text, bucket: Text, tests: List<Test> }

@@ -1,5 +1,5 @@
 fn passes(condition: Condition, value: Value, clock: Int = 0) -> Bool {
-  Test { field: "x", condition }.passes(Map.of_pairs([("x", value)]), clock)
+  Test { field: "x", condition: Frozen.of(condition) }.passes(Map.of_pairs([("x", value)]), clock)
 }
 
 test "values are equal only if they are of the same kind" {
@@ -39,7 +39,7 @@ test "an age may be too large for an Int" {
 }
 
 test "a test that's given no clock goes by 0" {
-  test = Test { field: "x", condition: each(:age_at_least(5), :age_at_most(5)) }
+  test = Test { field: "x", condition: Frozen.of(each(:age_at_least(5), :age_at_most(5))) }
   expect test.passes(Map.of_pairs([("x", :number(-5))]))
 }
 
@@ -71,10 +71,11 @@ test "a condition is false of a value of another kind" {
 test "any value exists" (value: Value) { expect passes(:exists, value) }
 
 test "a missing field passes only a negated test" (condition: Condition, is_negated: Bool) {
-  expect Test { field: "x", condition, is_negated }.passes(Map()) == is_negated
+  expect Test { field: "x", condition: Frozen.of(condition), is_negated }.passes(Map())
+    == is_negated
 }
 
 test "a negated test passes just what the plain one fails" (condition: Condition, value: Value) {
-  negated = Test { field: "x", condition, is_negated: true }
+  negated = Test { field: "x", condition: Frozen.of(condition), is_negated: true }
   expect negated.passes(Map.of_pairs([("x", value)])) != passes(condition, value)
 }

@@ -1,8 +1,12 @@
 import ./matching { Condition, Fields }
 
 fn expect_plain_answers(conditions: [(Condition, Bool)], value: Value?, clock: Int = 0) {
-  tests = conditions.first_items(100)
-    .map(((condition, is_negated)) => Test { field: "x", condition, is_negated })
+  tests = conditions.first_items(100).map(((condition, is_negated)) => Test {
+    field: "x",
+    condition: Frozen.of(condition),
+    is_negated,
+  })
+
   placed = List.filled_by(tests.size, at => PlacedTest { bit: at * 10, test: tests[at] })
   fields: Fields = if value is some(given) { Map.of_pairs([("x", given)]) } else { Map() }
 

@@ -1,10 +1,10 @@
 // Each rule has this many tests that the items here pass, and then the given ones.
 fn rules_of(padding: Size, tests: [List<Test>]) -> List<Rule> {
-  filler = Test { field: "absent", condition: :exists, is_negated: true }
+  filler = Test { field: "absent", condition: Frozen.of(:exists), is_negated: true }
   tests.map(last => Rule { name: "", bucket: "", tests: List.filled(padding, filler) + last })
 }
 
-fn has(field: Str) -> Test { Test { field, condition: :exists } }
+fn has(field: Str) -> Test { Test { field, condition: Frozen.of(:exists) } }
 
 fn item(names: [Str]) -> Fields { Map.of(names, name => (copy name, :flag(true))) }
 

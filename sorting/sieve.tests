@@ -3,8 +3,8 @@ import ./matching { Test }
 // These three edits are proved to run no test when they return none.
 test "changing a field that the evidence doesn't mention rechecks nothing" (value: Value) {
   tests: List<Test> = [
-    Test { field: "from", condition: :contains("boss") },
-    Test { field: "size", condition: :at_least(9) },
+    Test { field: "from", condition: Frozen.of(:contains("boss")) },
+    Test { field: "size", condition: Frozen.of(:at_least(9)) },
   ]
   var sieve = Sieve.new("Inbox", [Rule { name: "large", bucket: "Large", tests }])
   _ = sieve.push(Map.of_pairs([("size", :number(1))]))

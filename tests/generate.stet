@@ -57,7 +57,7 @@ fn some_search(edit rng: Rng) -> Test {
     else => :contains(some_phrase(edit rng, 1 + rng.below(4)))
   }
 
-  Test { field: "body", condition, is_negated: rng.chance(0.5) }
+  Test { field: "body", condition: Frozen.of(condition), is_negated: rng.chance(0.5) }
 }
 
 // Times and bounds on ages are close together, or else at the ends of the range.
@@ -72,7 +72,11 @@ fn some_time(edit rng: Rng) -> Int {
 fn some_age_test(edit rng: Rng) -> Test {
   bound = some_time(edit rng)
   condition: Condition = if rng.chance(0.5) { :age_at_least(bound) } else { :age_at_most(bound) }
-  Test { field: pick(edit rng, field_names), condition, is_negated: rng.chance(0.4) }
+  Test {
+    field: pick(edit rng, field_names),
+    condition: Frozen.of(condition),
+    is_negated: rng.chance(0.4),
+  }
 }
 
 fn some_field(edit rng: Rng, scale: Scale) -> Text {
@@ -114,7 +118,11 @@ fn some_test(edit rng: Rng, scale: Scale) -> Test {
     else => :has_tag(pick(edit rng, words))
   }
 
-  Test { field: some_field(edit rng, scale), condition, is_negated: rng.chance(0.4) }
+  Test {
+    field: some_field(edit rng, scale),
+    condition: Frozen.of(condition),
+    is_negated: rng.chance(0.4),
+  }
 }
 
 fn some_name(edit rng: Rng) -> Text { "rule {rng.below(9)}" }
@@ -135,7 +143,12 @@ fn some_rule(edit rng: Rng, scale: Scale, rules: [Rule]) -> Rule {
 
   for _ in 0..rng.below(scale.extra_tests + 1) {
     condition: Condition = :at_least(10_000 - rng.below(10_000 / scale.extra_tests))
-    extra = Test { field: some_field(edit rng, scale), condition, is_negated: true }
+    extra = Test {
+      field: some_field(edit rng, scale),
+      condition: Frozen.of(condition),
+      is_negated: true,
+    }
+
     tests.insert(rng.below(tests.size + 1), extra)
   }
 
