@@ -1,0 +1,101 @@
+// Desks that give each customer a rule about time, with its test of age written first.
+
+import buckets { Fields, Rule, Sorter, Test, Value, must }
+import ./mailbox { moved, outcome }
+
+fn open_for(age: Int) -> Test { must("opened", :age_at_least(age)) }
+
+fn from(name: Str) -> Test { must("customer", :equals(:text(name))) }
+
+fn late(name: Str, age: Int) -> Rule {
+  Rule { name, bucket: "Late", tests: [open_for(age), from(name)] }
+}
+
+fn ticket(take customer: Value, opened: Int) -> Fields {
+  Map.of_pairs([("customer", customer), ("opened", :number(opened))])
+}
+
+fn desk() -> Sorter<Text> {
+  var sorter = Sorter<Text>.new("Triage", [late("acme", 60), late("bolt", 240)])
+  sorter.apply(:set_clock(1000))
+  sorter.apply(:put_item("A", ticket(:text("acme"), 990)))
+  sorter.apply(:put_item("B", ticket(:text("bolt"), 980)))
+  sorter.apply(:put_item("C", ticket(:text("core"), 970)))
+  sorter
+}
+
+fn failed_tests(sorter: Sorter<Text>, key: Text) -> List<Test>? {
+  sorter.explain(key)?.rejections.map(rejection => rejection.failed)
+}
+
+test "a test of age is remembered only for a ticket's own customer, though it comes first" {
+  var sorter = desk()
+  expect sorter.items_in("Triage").sorted() == ["A", "B", "C"]
+  expect failed_tests(sorter, "A") == [open_for(60), from("bolt")]
+  expect failed_tests(sorter, "B") == [from("acme"), open_for(240)]
+  expect failed_tests(sorter, "C") == [from("acme"), from("bolt")]
+  expect sorter.rules() == [late("acme", 60), late("bolt", 240)]
+
+  expect sorter.wake_time() == 1050
+  expect sorter.apply(:set_clock(1050)) == outcome([moved("A", "Triage", "Late")], evaluated: 1)
+  expect sorter.explain("A")?.reason == :won_by(late("acme", 60))
+  expect sorter.wake_time() == 1220
+  expect sorter.apply(:set_clock(1220)) == outcome([moved("B", "Triage", "Late")], evaluated: 1)
+  expect sorter.wake_time() is none
+}
+
+test "a remembered test of age is kept for as long as it settles its rule" {
+  var sorter = desk()
+  expect sorter.apply(:set_field("A", "customer", :text("core"))) == outcome([], evaluated: 1)
+  expect failed_tests(sorter, "A") == [open_for(60), from("bolt")]
+  expect sorter.wake_time() == 1050
+
+  expect sorter.apply(:set_clock(1050)) == outcome([], evaluated: 1)
+  expect failed_tests(sorter, "A") == [from("acme"), from("bolt")]
+  expect sorter.wake_time() == 1220
+  expect sorter.apply(:set_field("C", "customer", :text("acme")))
+    == outcome([moved("C", "Triage", "Late")], evaluated: 1)
+}
+
+test "the wake time follows a rule about time that's added and closed" {
+  var sorter = desk()
+  stale = Rule { name: "stale", bucket: "Stale", tests: [open_for(100)] }
+  expect sorter.apply(:add_rule(stale, :first)) == outcome([], evaluated: 3)
+  expect sorter.wake_time() == 1050
+  sorter.apply(:remove_item("A"))
+  expect sorter.wake_time() == 1070
+  expect sorter.apply(:close_bucket("Stale")) == outcome([], evaluated: 0)
+  expect sorter.wake_time() == 1220
+}
+
+fn busy_desk(customers: Int, tickets: Int, is_age_first: Bool) -> Sorter<Int> {
+  rules = List.filled_by(customers, number => {
+    tests: List<Test> = [
+      open_for(60 * (1 + number % 72)),
+      must("customer", :equals(:number(number))),
+    ]
+    Rule {
+      name: "{number}",
+      bucket: "{number}",
+      tests: if is_age_first { tests } else { tests.reversed() },
+    }
+  })
+
+  var sorter = Sorter<Int>.new("Triage", rules)
+  for key in 0..tickets {
+    sorter.apply(:put_item(key, ticket(:number(key % customers), -(key % 59))))
+  }
+
+  sorter
+}
+
+test "following the wake time evaluates each ticket once, whichever test comes first" {
+  var sorter = busy_desk(100, 500, is_age_first: each(false, true)), moves = 0, evaluations = 0
+  while sorter.wake_time() is some(time) {
+    step = sorter.apply(:set_clock(time))
+    moves += step.moves.size
+    evaluations += step.rules_evaluated
+  }
+
+  expect (moves, evaluations) == (500, 500)
+}
