@@ -16,6 +16,7 @@ None.
 10. Neither a step of the clock that affects few items nor asking for the wake time visits every item.
 11. Closing a bucket loses no item, and moves none that was in another bucket.
 12. Once a bucket has been closed, no rule sends items to it, and every other rule is as it was, in the same order.
+13. A test of age is newly remembered as failed only if the item passes all of that rule's tests that aren't of age.
 
 ## Other rules that a user would notice
 - A rule is a list of tests that all have to pass, and each test reads one field, which holds a text, a whole number, a flag or tags. "Or" is two rules with the same bucket.
@@ -42,6 +43,9 @@ None.
 - The fallback can't be closed, and is refused as the fallback whether or not a rule sends items to it. Nor can a bucket that no rule sends items to, even if items are pinned to it.
 - Nothing is remembered of a closed bucket, so a rule or a pin can use its name again.
 - Unpinning an item that has no pin, clearing a field that it lacks, or moving a rule next to itself does nothing, and isn't refused.
+- When a rule is tried and fails, the first failed test that isn't a test of age is remembered. If only tests of age fail, it's the first of those. A negated test of age is a test of age.
+- A remembered test is kept for as long as it settles its rule.
+- Rules read back with their tests in the caller's order, from `rules()` and in explanations.
 - The failed test that an explanation names for a rule is the remembered one, which may not be the first that the item fails now.
 - `counts` includes the fallback and every rule's bucket, even when they're empty.
 - `rules_evaluated` counts the rules that an edit needs a new verdict from. All of a field's tests may be answered by one lookup, including those of rules that aren't counted.

@@ -1,7 +1,7 @@
 // Times some loads that are easily made slow, at their full sizes. It fails if one gives a wrong
 // answer, or takes much longer than a like load that it's compared with.
 
-import buckets { Rule, Sorter, Value, must }
+import buckets { Rule, Sorter, Test, Value, must }
 
 data WrongAnswer { label: Text }
 data TooSlow { label: Text, ms: Int, limit_ms: Int }
@@ -76,7 +76,47 @@ fn time_explanations() {
   })
 }
 
+// Each customer has a rule, "open this long, and theirs".
+fn busy_desk(customers: Int, tickets: Int, is_age_first: Bool) -> Sorter<Int> {
+  rules = List.filled_by(customers, number => {
+    age = must("opened", :age_at_least(60 * (1 + number % 72)))
+    theirs = must("customer", :equals(:number(number)))
+    tests: List<Test> = if is_age_first { [age, theirs] } else { [theirs, age] }
+    Rule { name: "{number}", bucket: "{number}", tests }
+  })
+
+  var desk = Sorter<Int>.new("Triage", rules)
+  for key in 0..tickets {
+    (customer, opened) = (key % customers, -(key % 59))
+    desk.apply(:put_item(key, Map.of_pairs([
+      ("customer", :number(customer)),
+      ("opened", :number(opened)),
+    ])))
+  }
+
+  desk
+}
+
+fn follow_wake_time(is_age_first: Bool) -> Bool {
+  var desk = busy_desk(1000, 20_000, is_age_first), steps = 0, moves = 0, evaluations = 0
+  while desk.wake_time() is some(clock) {
+    step = desk.apply(:set_clock(clock))
+    steps += 1
+    moves += step.moves.size
+    evaluations += step.rules_evaluated
+  }
+
+  (steps, desk.clock(), moves, evaluations) == (4248, 4320, 20_000, 20_000)
+}
+
+// These times are short and uneven, so the evaluations are what's checked.
+fn time_wakes() {
+  time("follow 20,000 tickets under 1,000 customers' rules", forever, () => follow_wake_time(false))
+  time("with the age first", forever, () => follow_wake_time(true))
+}
+
 fn main() {
   time_keywords()
   time_explanations()
+  time_wakes()
 }

@@ -30,6 +30,14 @@ pub fn passes(test: Test, fields: Fields, clock: Int) -> Bool {
   if test.is_negated { not holds } else { holds }
 }
 
+pub fn is_of_age(test: Test) -> Bool { test.condition is :age_at_least(_) | :age_at_most(_) }
+
+// The test to remember when a rule is tried on an item, and fails.
+pub fn Model.test_to_remember(self, rule: Rule, key: Int) -> Test? {
+  failed = rule.tests.filter(test => not passes(test, @items[key], @clock))
+  failed.first_where(test => not is_of_age(test)) else failed.first()
+}
+
 // The rules that a fresh evaluation tries on an item, and the one that wins it.
 pub fn Model.evaluate(self, key: Int) -> (List<Rule>, Rule?) {
   var tried = List<Rule>()

@@ -4,7 +4,7 @@
 import buckets { Change, Explanation, Fields, Move, Refusal, Rule, Sorter, Test }
 import random
 import ./generate { Scale, bucket_names, some_change, some_fields }
-import ./model { Model, passes }
+import ./model { Model, is_of_age, passes }
 
 // Whether a change leaves alone both the field that a test reads and its answer.
 fn outlasts(test: Test, before: Model, after: Model, key: Int) -> Bool {
@@ -39,7 +39,7 @@ fn needed_evaluations(sorter: Sorter<Int>, before: Model, after: Model) -> Int {
   needed
 }
 
-// A failed test is remembered for as long as it settles its rule. Any other is the first to fail.
+// A failed test is remembered for as long as it settles its rule. Any other is the model's choice.
 fn expect_lasting_evidence(
   known: Explanation?,
   now: Explanation,
@@ -53,7 +53,7 @@ fn expect_lasting_evidence(
       == if known is some(was) and settles(was, rule, before, after, key) {
         was.rejections.first_where(each => each.rule == rule.name)?.failed
       } else {
-        rule.tests.first_where(test => not passes(test, after.items[key], after.clock))
+        after.test_to_remember(rule, key)
       }
   }
 }
@@ -212,4 +212,29 @@ test "a few items follow the model, under rules about their ages" (seed: u32) {
 test "thousands of items follow the model, under rules about their ages" {
   set_time_limit(120s)
   run_edits(each(u32(1), 2, 3), Scale { keys: 2200, edits: 50, has_ages: true })
+}
+
+fn ages_first(rule: Rule) -> Rule {
+  Rule { ..rule, tests: rule.tests.sorted_by(test => not is_of_age(test)) }
+}
+
+fn with_ages_first(change: Change<Int>) -> Change<Int> {
+  match change {
+    :add_rule(rule, place) => :add_rule(ages_first(rule), place)
+    :replace_rule(rule) => :replace_rule(ages_first(rule))
+    :set_rules(rules) => :set_rules(rules.map(ages_first))
+    else => change
+  }
+}
+
+test "writing the tests of age first costs no evaluation, and wakes nobody sooner" (seed: u32) {
+  set_time_limit(120s)
+  scale = Scale { keys: 6, edits: 100, has_ages: true }
+  var rng = random.new(seed), sorter = Sorter<Int>.new("Rest"), twin = Sorter<Int>.new("Rest")
+  for _ in 0..scale.edits {
+    change = some_change(edit rng, scale, sorter.rules())
+    outcome = sorter.apply(change) catch _ { continue }
+    expect twin.apply(with_ages_first(change)).rules_evaluated == outcome.rules_evaluated
+    expect twin.wake_time() == sorter.wake_time()
+  }
 }
