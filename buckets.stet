@@ -10,6 +10,7 @@ import ./sorting/matching {
   are_alike, differ_in, first_match, has_unique_names, have_same_values, same_values_match_alike,
   tried_count, without_bucket,
 }
+import ./sorting/order { are_arranged, arranged, as_written }
 import ./sorting/probe
 import ./sorting/router
 import ./sorting/sieve { Recheck, Revision, Shift, Sieve, Tick, bucket_among, bucket_for }
@@ -110,9 +111,13 @@ pub fn Explanation.mentions(self, field: Str) -> Bool {
 
 // Items with keys of type K. Each sits in the bucket that it's pinned to, or else in that of the
 // first rule that it matches. A key's position in `keys` is its item's slot in the sieve.
-pub type Sorter<K: Key + Copy + Owned> { keys: Set<K>, sieve: Sieve }
+pub type Sorter<K: Key + Copy + Owned> {
+  keys: Set<K>,
+  sieve: Sieve,
+  written: List<Rule>?,  // The caller's rules, if the sieve has their tests in another order.
+}
   claim @keys.size == @sieve.items().size
-  claim has_unique_names(@sieve.rules)
+  claim has_unique_names(@rules()) and are_arranged(@sieve.rules, @rules())
   claim @sieve.is_sound()
 
 // Items that match no rule go in the fallback bucket.
@@ -127,7 +132,7 @@ pub fn Sorter.new(fallback: Str, take rules: List<Rule> = []) -> Sorter<K> fails
   }
 
   check_names(rules)
-  Sorter { keys: Set(), sieve: Sieve.new(fallback, rules) }
+  Sorter { keys: Set(), written: as_written(rules), sieve: Sieve.new(fallback, arranged(rules)) }
 }
 
 // Returns what `apply` would, and changes nothing.
@@ -237,7 +242,9 @@ pub fn Sorter.apply(edit self, take change: Change<K>) -> ignorable Outcome<K> f
 // The number of items.
 pub fn Sorter.size(self) -> Size { @keys.size }
 
-pub fn Sorter.rules(self) -> [Rule] { @sieve.rules }
+pub fn Sorter.rules(self) -> [Rule] {
+  if @written is some(rules) { rules } else { @sieve.rules }
+}
 
 pub fn Sorter.fallback(self) -> Str { @sieve.fallback }
 
@@ -312,7 +319,7 @@ pub fn Sorter.counts(self) -> Map<Text, Int> {
 pub fn Sorter.explain(self, key: K) -> Explanation? {
   claim (result is not none) == @keys.has(key)
   claim if result is some(found) and @item_of(key) is some(item) {
-    found.bucket == @fresh_bucket_of(key) and found.is_true_of(item, @sieve.rules, @clock())
+    found.bucket == @fresh_bucket_of(key) and found.is_true_of(item, @rules(), @clock())
   }
 
   claim if result is some(found) {
@@ -340,7 +347,7 @@ pub fn Sorter.explain(self, key: K) -> Explanation? {
     rejections.push(Rejection { rule: rule.name, failed: rule.tests[test] })
   }
 
-  reason: Reason = if @sieve.rules.get(rejections.size) is some(rule) {
+  reason: Reason = if @rules().get(rejections.size) is some(rule) {
     :won_by(rule)
   } else {
     :fallback
@@ -542,7 +549,7 @@ fn Sorter.preview_rules(self, take rules: List<Rule>) -> Outcome<K> fails Refusa
   claim succeeds == has_unique_names(old rules)
 
   check_names(rules)
-  @revision_outcome(@sieve.plan_revision(rules))
+  @revision_outcome(@sieve.plan_revision(arranged(rules)))
 }
 
 fn Sorter.set_rules(edit self, take rules: List<Rule>) -> Outcome<K> fails Refusal {
@@ -555,9 +562,11 @@ fn Sorter.set_rules(edit self, take rules: List<Rule>) -> Outcome<K> fails Refus
   claim if succeeds { @has_moved(old self, result.moves) }
 
   check_names(rules)
-  revision = @sieve.plan_revision(rules)
+  written = as_written(rules)
+  revision = @sieve.plan_revision(arranged(rules))
   moved = @revision_outcome(revision)
   @sieve.revise(revision)
+  @written = written
   prove every key: K {
     @fresh_bucket_of(key) == (old self).bucket_under(@rules(), @clock(), key)
   }
