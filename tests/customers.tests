@@ -1,6 +1,7 @@
 // Desks that give each customer a rule about time, with its test of age written first.
 
-import buckets { Fields, Rule, Sorter, Test, Value, must }
+import buckets { Fields, Outcome, Rule, Sorter, Test, Value, must }
+import tasks { Limits }
 import ./mailbox { moved, outcome }
 
 fn open_for(age: Int) -> Test { must("opened", :age_at_least(age)) }
@@ -98,4 +99,18 @@ test "following the wake time evaluates each ticket once, whichever test comes f
   }
 
   expect (moves, evaluations) == (500, 500)
+}
+
+test "one more rule about time is quick to add and to close, beside many customers' rules" {
+  sorter = busy_desk(500, 5000, is_age_first: each(false, true))
+  ancient = Rule { name: "ancient", bucket: "Ancient", tests: [open_for(100_000)] }
+  wakes = tasks.isolated(Limits { cpu: :total(30ms) }, () => {
+    var revised = copy sorter
+    expect revised.apply(:add_rule(ancient, :first)) == Outcome { moves: [], rules_evaluated: 5000 }
+    between = revised.wake_time()
+    expect revised.apply(:close_bucket("Ancient")) == Outcome { moves: [], rules_evaluated: 0 }
+    [between, revised.wake_time()]
+  })
+
+  expect wakes == [2, 2]
 }
