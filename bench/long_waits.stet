@@ -1,7 +1,7 @@
 // Times some loads that are easily made slow, at their full sizes. It fails if one gives a wrong
 // answer, or takes much longer than a like load that it's compared with.
 
-import buckets { Rule, Sorter, Test, Value, must }
+import buckets { Outcome, Rule, Sorter, Test, Value, must }
 
 data WrongAnswer { label: Text }
 data TooSlow { label: Text, ms: Int, limit_ms: Int }
@@ -115,8 +115,35 @@ fn time_wakes() {
   time("with the age first", forever, () => follow_wake_time(true))
 }
 
+// Loading takes a ticket down all of the rules, so an edit that reads its evidence is far quicker.
+fn time_one_more_rule(is_age_first: Bool) {
+  var desk = Sorter<Int>.new("Triage")
+  label = "put in a million under 2,000, the {if is_age_first { "age" } else { "customer" }} first"
+  limit = time(label, forever, () => {
+    desk = busy_desk(2000, 1_000_000, is_age_first)
+    desk.wake_time() == 2
+  }) / 3
+
+  ancient = Rule {
+    name: "ancient",
+    bucket: "Ancient",
+    tests: [must("opened", :age_at_least(100_000))],
+  }
+
+  time("add one more rule about time", limit, () => {
+    desk.apply(:add_rule(ancient, :first)) == Outcome { moves: [], rules_evaluated: 1_000_000 }
+      and desk.wake_time() == 2
+  })
+
+  time("close its bucket", limit, () => {
+    desk.apply(:close_bucket("Ancient")) == Outcome { moves: [], rules_evaluated: 0 }
+      and desk.wake_time() == 2
+  })
+}
+
 fn main() {
   time_keywords()
   time_explanations()
   time_wakes()
+  for is_age_first in [false, true] { time_one_more_rule(is_age_first) }
 }

@@ -1,6 +1,6 @@
 // Desks that give each customer a rule about time, with its test of age written first.
 
-import buckets { Fields, Outcome, Rule, Sorter, Test, Value, must }
+import buckets { Change, Fields, Outcome, Rule, Sorter, Test, Value, must }
 import tasks { Limits }
 import ./mailbox { moved, outcome }
 
@@ -113,4 +113,28 @@ test "one more rule about time is quick to add and to close, beside many custome
   })
 
   expect wakes == [2, 2]
+}
+
+// Each of these works out every ticket's window again. The limit is enough to read a ticket's
+// evidence a word at a time, and not to visit each rule about time that it reaches.
+test "no edit takes time for the tests of age that an item's evidence doesn't mention" {
+  set_time_limit(120s)
+  sorter = busy_desk(500, 5000, is_age_first: true)
+  (first, last) = (sorter.rules()[0], sorter.rules()[499])
+  change: Change<Int> = each(
+    :add_rule(Rule { ..first, name: "new" }, :first),
+    :add_rule(Rule { ..first, name: "new" }, :last),
+    :replace_rule(Rule { ..last, tests: [open_for(1000), last.tests[1]] }),
+    :remove_rule(first.name),
+    :close_bucket(last.bucket),
+    :set_rules(sorter.rules()[1..499]),
+  )
+
+  wake = tasks.isolated(Limits { cpu: :total(30ms) }, () => {
+    var revised = copy sorter
+    revised.apply(change)
+    revised.wake_time()
+  })
+
+  expect wake is not none
 }
