@@ -57,7 +57,8 @@ fn Sieve.route_at(self, slot: Size, clock: Int) -> Route {
   proved require @is_sound() and slot < @items().size and @pin_at(slot) is none
   claim @is_route_at(slot, clock, result) and result.rules_evaluated == @cost_at(slot, clock)
 
-  bits = @timed_bits(slot)
+  var bits = List<Size>()
+  @list_timed_bits(slot, edit bits)
   var route = @recall(slot)
   for done, bit in bits {
     invariant @has_forgotten_at(slot, clock, bits[..done], route)
@@ -168,8 +169,8 @@ pub fn Sieve.wake_time(self) -> Int? {
   @windows.shared().latest.checked_add(1)
 }
 
-// The clocks at which an item's evidence is true.
-fn Sieve.window_for(self, slot: Size) -> Window {
+// The clocks at which an item's evidence is true. `bits` is only room to work in.
+fn Sieve.window_for(self, slot: Size, edit bits: List<Size>) -> Window {
   proved require @has_shape() and slot < @items().size and @is_explained(slot)
   claim @is_window_of(slot, result)
 
@@ -180,7 +181,7 @@ fn Sieve.window_for(self, slot: Size) -> Window {
 
   if @winner_of(slot) == @pinned() { return any_time }
 
-  bits = @timed_bits(slot)
+  @list_timed_bits(slot, edit bits)
   var window = any_time
   for done, bit in bits {
     invariant every clock: Int {
@@ -200,26 +201,36 @@ fn Sieve.window_for(self, slot: Size) -> Window {
   window
 }
 
-// The tests of age in the rules that an unpinned item reaches.
-inline fn Sieve.timed_bits(self, slot: Size) -> [Size] {
-  proved require @has_shape() and slot < @items().size
-  claim @are_timed_bits(slot, result)
+// The tests of age that an unpinned item's evidence cites. It may reach far more than that, so
+// they're found a word at a time.
+inline fn Sieve.list_timed_bits(self, slot: Size, edit bits: List<Size>) {
+  proved require @has_shape() and slot < @items().size and @winner_at(slot) != @pinned()
+  claim @are_timed_bits(slot, bits)
 
-  reached = min(@winner_of(slot) + 1, @rules.size)
-  end = @router.layout.span_before(reached).to
-  timed = @router.readers.timed[..]
-  timed[..timed.partition_point(bit => bit < end)]
+  won = Span {
+    from: @router.layout.span_before(@winner_of(slot)).to,
+    to: @router.layout.span_before(min(@winner_of(slot) + 1, @rules.size)).to,
+  }
+
+  bits.clear()
+  for reading in @router.readers.timed {
+    word = reading.word
+    if word >= won.end_word() { break }
+
+    var cited = @evidence.word_of(slot, word)
+    if word >= won.first_word() {
+      cited = (cited | won.bits_in(word)) & Span { ..won, from: 0 }.bits_in(word)
+    }
+
+    push_bits(edit bits, reading.bits & cited, word)
+  }
 }
 
-// The clocks that leave alone what an item's evidence says about the test at a bit, if anything.
+// The clocks that leave alone what an item's evidence says about a test that it cites.
 inline fn Sieve.window_at(self, slot: Size, bit: Size) -> Window {
-  proved require @has_shape() and slot < @items().size and @winner_at(slot) != @pinned()
-  proved require bit < @router.layout.bit_count() and @router.layout.owner(bit) <= @winner_at(slot)
+  proved require @has_shape() and slot < @items().size
+  proved require bit < @router.layout.bit_count() and @cites(slot, bit)
   claim every clock: Int { result.has(clock) != @turns(slot, bit, clock) }
-
-  if @router.layout.rule_at(bit) != @winner_of(slot) and not @evidence.has(slot, bit) {
-    return any_time
-  }
 
   test = @router.layout.test_in(@rules, bit) else return any_time
   window_of(test, @items()[slot], @clock)
@@ -230,9 +241,10 @@ fn Sieve.retime(edit self, slots: [Size]) {
   proved require @is_sound_but_for_windows(slots)
   claim @is_sound() and identical(self, Sieve { ..old self, windows: @windows })
 
+  var bits = List<Size>()
   for done, slot in slots {
     invariant every other in 0..@items().size { slots[done..].has(other) or @has_window(other) }
 
-    @windows.set(slot, @window_for(slot))
+    @windows.set(slot, @window_for(slot, edit bits))
   }
 }

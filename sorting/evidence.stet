@@ -99,11 +99,11 @@ internal fn Evidence.read(self, slot: Size, span: Span, edit row: [u64]) {
   }
 }
 
-internal fn Evidence.has(self, slot: Size, bit: Size) -> Bool {
-  proved require slot < @room and bit < 64 * @stride
-  claim result == is_set(@row(slot), bit)
+internal inline fn Evidence.word_of(self, slot: Size, word: Size) -> u64 {
+  proved require slot < @room and word < @stride
+  claim result == @row(slot)[word]
 
-  (@words[@index(slot, bit / 64)] >> (bit % 64)) & 1 != 0
+  @words[@index(slot, word)]
 }
 
 internal fn Evidence.write(edit self, slot: Size, row: [u64]) {

@@ -2,11 +2,10 @@
 
 import ./layout { Layout }
 import ./matching { Rule }
-import ./slots { is_ascending }
 
-internal type Readers { readings: Map<Text, List<Reading>>, internal readonly timed: List<Size> }
+internal type Readers { readings: Map<Text, List<Reading>>, internal readonly timed: List<Reading> }
 
-// The tests of one field, in one word of a row.
+// The tests of one field, or those of age, in one word of a row.
 internal data Reading { word: Size, bits: u64 }
 
 internal spec fn have_bit(readings: [Reading], bit: Int) -> Bool {
@@ -16,6 +15,13 @@ internal spec fn have_bit(readings: [Reading], bit: Int) -> Bool {
 
 internal spec fn are_within(readings: [Reading], width: Int) -> Bool {
   every reading in readings { reading.word < width }
+}
+
+// Whether each word comes once, in order, and none is after that of a bit.
+spec fn rise_to(readings: [Reading], bit: Int) -> Bool {
+  every at, reading in readings {
+    reading.word <= bit / 64 and every earlier in 0..at { readings[earlier].word < reading.word }
+  }
 }
 
 // Whether it has the tests below a bit, and no others.
@@ -39,9 +45,9 @@ internal spec fn Readers.agree_with(self, layout: Layout) -> Bool {
 
 // Whether it lists the tests of age below a bit, in order, and no others.
 internal spec fn Readers.time_below(self, layout: Layout, end: Int) -> Bool {
-  is_ascending(@timed)
-    and (every bit in @timed { bit < end })
-    and every bit in 0..end { @timed.has(bit) == layout.is_timed(bit) }
+  rise_to(@timed, end) and are_within(@timed, layout.width()) and every bit: Int {
+    have_bit(@timed, bit) == (bit < end and layout.is_timed(bit))
+  }
 }
 
 internal fn Readers.new(layout: Layout, rules: [Rule]) -> Readers {
@@ -53,7 +59,10 @@ internal fn Readers.new(layout: Layout, rules: [Rule]) -> Readers {
     invariant readers.agree_below(layout, bit) and readers.time_below(layout, bit)
 
     test = layout.test_in(rules, bit) else continue
-    if test.is_timed() { readers.timed.push(bit) }
+    if test.is_timed() {
+      add_reading(edit readers.timed, bit, proof_only(layout.width()))
+    }
+
     add_reading(
       edit readers.readings.get_or_insert(test.field, []),
       bit,
@@ -67,6 +76,7 @@ internal fn Readers.new(layout: Layout, rules: [Rule]) -> Readers {
 fn add_reading(edit readings: List<Reading>, added: Size, width: ProofOnly<Size>) {
   proved require are_within(readings, width) and added < 64 * width
   claim are_within(readings, width)
+  claim if rise_to(old readings, added) { rise_to(readings, added) }
   claim every bit: Int {
     have_bit(readings, bit) == (bit == added or have_bit(old readings, bit))
   }

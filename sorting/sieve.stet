@@ -27,7 +27,7 @@ import ./probe { Probe }
 import ./recheck { ItemEdit, blank_route_is_true }
 import ./route { Route }
 import ./router { Router }
-import ./slots { add_slot, add_slots, count_below, is_ascending, is_in_any, set_bits }
+import ./slots { add_slot, add_slots, count_below, is_ascending, is_in_any, push_bits, set_bits }
 import ./store { Coded, Store, loose_item }
 import ./transfers { Transfers }
 import ./windows { Window, Windows, any_time }
@@ -508,7 +508,8 @@ fn Sieve.reroute(edit self, slot: Size, take route: Route) -> Recheck {
   proof @router.layout.explains_first_match(route.failed, route.winner, fields, @clock)
   from = @winner_of(slot)
   @remember(slot, route)
-  @windows.set(slot, @window_for(slot))
+  var bits = List<Size>()
+  @windows.set(slot, @window_for(slot, edit bits))
   Recheck { from, to: route.winner, rules_evaluated: route.rules_evaluated }
 }
 

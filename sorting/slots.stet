@@ -128,7 +128,7 @@ internal simd fn slots_in_batch(rows: [[u64]], batch: Size) -> List<Size> {
 }
 
 // Lists the bits of the word at a position in a row.
-inline fn push_bits(edit bits: List<Size>, word: u64, position: Size) {
+internal inline fn push_bits(edit bits: List<Size>, word: u64, position: Size) {
   spec first = 64 * position
   proved require position < 1 << 49 and is_ascending(bits) and every bit in bits { bit < first }
   claim is_ascending(bits) and (old bits).is_prefix_of(bits)

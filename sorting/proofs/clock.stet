@@ -15,14 +15,12 @@ spec fn Sieve.turns(self, slot: Size, bit: Int, clock: Int) -> Bool {
       != @router.layout.passes(bit, @items()[slot], @clock)
 }
 
-// Whether these are the tests of age in the rules up to an item's winner.
+// Whether these are the tests of age that an item's evidence cites.
 spec fn Sieve.are_timed_bits(self, slot: Size, bits: [Size]) -> Bool {
   layout = @router.layout
-  (every bit in bits {
-    bit < layout.bit_count() and layout.owner(bit) <= @winner_at(slot)
-  })
+  (every bit in bits { bit < layout.bit_count() and @cites(slot, bit) })
     and every bit in 0..layout.bit_count() {
-      if layout.is_timed(bit) and layout.owner(bit) <= @winner_at(slot) { bits.has(bit) }
+      if layout.is_timed(bit) and @cites(slot, bit) { bits.has(bit) }
     }
 }
 
