@@ -111,3 +111,8 @@ test "the last clock of all can be a wake time" {
   sorter.apply(:put_item("X", stamped("t", most - 1)))
   expect sorter.wake_time() == most
 }
+
+test "a test that's tried on a caller's own fields goes by the clock that it's given" {
+  (test, fields) = (must("opened", :age_at_least(240)), stamped("opened", 700))
+  expect test.passes(fields, each(1000, 940)) and not test.passes(fields, 939)
+}
