@@ -1,27 +1,31 @@
 #!/bin/sh
-# A program that tries a test has to give the clock, or it doesn't build.
+# A program that tries a test has to give the clock, or it doesn't build. So does a claim.
 set -eu
 
 mkdir -p tmp
+trap 'rm -f tmp/no_clock.stet' EXIT
 
 builds() {
   cat > tmp/no_clock.stet <<END
-import buckets { Fields, Rule }
+import buckets { Condition, Fields, Rule, Test, Value }
 
-pub fn is_met(rule: Rule, fields: Fields) -> Bool {
-  require rule.tests.size == 1
-
-  $1
+pub $1 is_met(rule: Rule, test: Test, condition: Condition, fields: Fields, value: Value) -> Bool {
+  _ = (rule, test, condition, fields, value)
+  $2
 }
 END
   stet check tmp/no_clock.stet > /dev/null 2>&1
 }
 
-# The first is a function's body with a clock, and the second is the same without it.
+# Takes a kind of function, a call with a clock, and one without.
 needs_clock() {
-  builds "$1" || { echo "this doesn't build: $1" >&2; exit 1; }
-  if builds "$2"; then echo "this builds with no clock: $2" >&2; exit 1; fi
+  builds "$1" "$2" || { echo "this doesn't build: $2" >&2; exit 1; }
+  if builds "$1" "$3"; then echo "this builds with no clock: $3" >&2; status=1; fi
 }
 
-trap 'rm -f tmp/no_clock.stet' EXIT
-needs_clock 'rule.tests[0].passes(fields, 1000)' 'rule.tests[0].passes(fields)'
+status=0
+needs_clock fn 'test.passes(fields, 1000)' 'test.passes(fields)'
+needs_clock 'spec fn' 'test.is_passed_at(fields, 1000)' 'test.is_passed_by(fields)'
+needs_clock 'spec fn' 'rule.matches_at(fields, 1000)' 'rule.matches(fields)'
+needs_clock 'spec fn' 'condition.is_met_at(value, 1000)' 'condition.is_met_by(value)'
+exit $status
