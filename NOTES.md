@@ -30,7 +30,7 @@ None.
 - `:at_least`, `:at_most`, `:age_at_least` and `:age_at_most` include their bounds.
 - A number's age is the clock minus that number. It's exact, even where it's too large for an Int. A number that's given as text has no age.
 - The clock starts at 0, and may be set forward or back by any amount. Buckets that an item would have passed through on the way aren't returned.
-- A test that's tried on a caller's own fields goes by a clock of 0, unless it's given another.
+- A test that's tried on a caller's own fields has to be given the clock, in code and in claims.
 - Nothing need move at the wake time. It depends on which failed tests are remembered, so two sorters with the same items, rules and clock may have different ones.
 - A rule with no tests matches every item.
 - An item that another rule wins for the same bucket hasn't moved, and isn't returned.

@@ -78,7 +78,7 @@ Everything is in memory. To save a sorter, save its rules, fields, pins and cloc
 ### Time
 Each sorter has a clock, which is an Int in a unit of your own. It starts at 0, and only `:set_clock` changes it, forward or back by any amount. The package never reads the real time.
 
-A number's *age* is the clock minus that number, so a time in the future has a negative age. "Open for four hours" is `must("opened", :age_at_least(240))` if the clock counts minutes. "Due within the hour" is `must("due", :age_at_least(-60))` with `must("due", :age_at_most(0))`. To try a test on fields of your own, call `test.passes(fields, clock)`.
+A number's *age* is the clock minus that number, so a time in the future has a negative age. "Open for four hours" is `must("opened", :age_at_least(240))` if the clock counts minutes. "Due within the hour" is `must("due", :age_at_least(-60))` with `must("due", :age_at_most(0))`. To try a test on fields of your own, call `test.passes(fields, sorter.clock())`. The clock can't be left out.
 
 `wake_time()` is the earliest later clock that would overturn some item's evidence, or none if no Int would. Nothing moves before then, though nothing need move then either. Any change may alter it, so ask again after each.
 

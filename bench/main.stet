@@ -123,7 +123,7 @@ fn check_against_fresh_sort(sorter: Sorter<Int>, item_count: Int) {
     if sorter.bucket_of(key) == "Held" { continue }
     winner = rules.first_where(rule => {
       evaluated += 1
-      rule.tests.all(test => test.passes(fields))
+      rule.tests.all(test => test.passes(fields, sorter.clock()))
     })
 
     if sorter.bucket_of(key) != (winner?.bucket else "Unsorted") { fail Misplaced { key } }

@@ -75,7 +75,7 @@ internal fn Test.is_timed(self) -> Bool { @condition is :age_at_least(_) | :age_
 internal fn Rule.is_timed(self) -> Bool { @tests.any(test => test.is_timed()) }
 
 // No condition is true of a missing field, so an item that lacks it passes only a negated test.
-pub fn Test.passes(self, fields: Fields, clock: Int = 0) -> Bool {
+pub fn Test.passes(self, fields: Fields, clock: Int) -> Bool {
   claim result == @is_passed_at(fields, clock)
 
   @passes_value(fields.get(@field), clock)
@@ -129,13 +129,6 @@ pub spec fn Test.is_passed_at(self, fields: Fields, clock: Int) -> Bool {
 pub spec fn Rule.matches_at(self, fields: Fields, clock: Int) -> Bool {
   every test in @tests { test.is_passed_at(fields, clock) }
 }
-
-// A spec function can't have a default, so these are for callers' claims that give no clock.
-pub spec fn Condition.is_met_by(self, value: Value) -> Bool { @is_met_at(value, 0) }
-
-pub spec fn Test.is_passed_by(self, fields: Fields) -> Bool { @is_passed_at(fields, 0) }
-
-pub spec fn Rule.matches(self, fields: Fields) -> Bool { @matches_at(fields, 0) }
 
 pub spec fn has_unique_names(rules: [Rule]) -> Bool {
   every at, rule in rules {

@@ -38,11 +38,6 @@ test "an age may be too large for an Int" {
   expect not passes(:age_at_least(least), :number(each(most, 1)), clock: least)
 }
 
-test "a test that's given no clock goes by 0" {
-  test = Test { field: "x", condition: Frozen.of(each(:age_at_least(5), :age_at_most(5))) }
-  expect test.passes(Map.of_pairs([("x", :number(-5))]))
-}
-
 test "a part of a text is matched exactly" {
   expect passes(
     each(:contains("fé m"), :contains(""), :starts_with("Café"), :ends_with("menu")),
@@ -70,12 +65,20 @@ test "a condition is false of a value of another kind" {
 
 test "any value exists" (value: Value) { expect passes(:exists, value) }
 
-test "a missing field passes only a negated test" (condition: Condition, is_negated: Bool) {
-  expect Test { field: "x", condition: Frozen.of(condition), is_negated }.passes(Map())
+test "a missing field passes only a negated test" (
+  condition: Condition,
+  is_negated: Bool,
+  clock: Int,
+) {
+  expect Test { field: "x", condition: Frozen.of(condition), is_negated }.passes(Map(), clock)
     == is_negated
 }
 
-test "a negated test passes just what the plain one fails" (condition: Condition, value: Value) {
+test "a negated test passes just what the plain one fails" (
+  condition: Condition,
+  value: Value,
+  clock: Int,
+) {
   negated = Test { field: "x", condition: Frozen.of(condition), is_negated: true }
-  expect negated.passes(Map.of_pairs([("x", value)])) != passes(condition, value)
+  expect negated.passes(Map.of_pairs([("x", value)]), clock) != passes(condition, value, clock)
 }
