@@ -10,7 +10,10 @@ import ./sorting/matching {
   are_alike, differ_in, first_match, has_unique_names, have_same_values, same_values_match_alike,
   tried_count, without_bucket,
 }
-import ./sorting/order { are_arranged, arranged, as_written }
+import ./sorting/order {
+  are_arranged, arranged, as_written, closing_keeps_order, is_one_arrangement, keeps_tests,
+  keeps_winner,
+}
 import ./sorting/probe
 import ./sorting/router
 import ./sorting/sieve { Recheck, Revision, Shift, Sieve, Tick, bucket_among, bucket_for }
@@ -265,8 +268,11 @@ pub fn Sorter.wake_time(self) -> Int? {
 // Returns none if there is no such item.
 pub fn Sorter.bucket_of(self, key: K) -> Str? {
   claim result == @fresh_bucket_of(key)
+  claim result == @bucket_under(@rules(), @clock(), key)
 
-  @sieve.bucket_of(try @keys.position(key))
+  slot = try @keys.position(key)
+  proof keeps_winner(@sieve.rules, @rules(), @sieve.items()[slot], @clock())
+  @sieve.bucket_of(slot)
 }
 
 pub fn Sorter.fields_of(self, key: K) -> read Fields? {
@@ -355,6 +361,7 @@ pub fn Sorter.explain(self, key: K) -> Explanation? {
 
   explanation = Explanation { bucket: @sieve.bucket_of(slot), reason, rejections }
   proof @sieve.rests_on_tests(slot, tests)
+  proof keeps_tests(@sieve.rules, @rules())
   explanation
 }
 
@@ -511,10 +518,10 @@ fn Sorter.revision_outcome(self, revision: Revision) -> Outcome<K> {
 fn Sorter.tick_outcome(self, tick: Tick) -> Outcome<K> {
   proved require @sieve.can_tick(tick)
   claim @is_overturned_at(tick.clock) or result.moves.is_empty()
-  claim @are_moves_under(@rules(), tick.clock, result.moves)
+  claim @are_moves_under(@sieve.rules, tick.clock, result.moves)
   claim result.rules_evaluated == tick.rules_evaluated
 
-  moves = @moves_for(@sieve.moving_at(tick), @rules(), tick.clock)
+  moves = @moves_for(@sieve.moving_at(tick), @sieve.rules, tick.clock)
   Outcome { moves, rules_evaluated: tick.rules_evaluated }
 }
 
@@ -535,7 +542,7 @@ fn Sorter.moves_for(self, shifts: [Shift], rules: [Rule], clock: Int) -> List<Mo
 
 // This has no `proved require`, since an importer's release can't prove one through `map`.
 fn Sorter.move_for(self, shift: Shift, rules: [Rule], _clock: Int) -> Move<K> {
-  require shift.slot < @keys.size, shift.from <= @rules().size, shift.to <= rules.size
+  require shift.slot < @keys.size, shift.from <= @sieve.rules.size, shift.to <= rules.size
   claim if @sieve.is_move(rules, _clock, shift) { @is_move_for(rules, _clock, shift, result) }
 
   Move {
@@ -557,7 +564,10 @@ fn Sorter.set_rules(edit self, take rules: List<Rule>) -> Outcome<K> fails Refus
   claim if succeeds { @rules() == old rules } else { identical(self, old self) }
   claim @fallback() == (old self).fallback() and @clock() == (old self).clock()
   claim every key: K { identical(@item_of(key), (old self).item_of(key)) }
-  claim if succeeds { result.rules_evaluated == (old self).cost_of_rules(rules) }
+  claim if succeeds {
+    result.rules_evaluated == (old self).cost_of_rules(@sieve.rules)
+  }
+
   claim if succeeds and (old self).preview_rules(rules) returns previewed { result == previewed }
   claim if succeeds { @has_moved(old self, result.moves) }
 
@@ -568,7 +578,7 @@ fn Sorter.set_rules(edit self, take rules: List<Rule>) -> Outcome<K> fails Refus
   @sieve.revise(revision)
   @written = written
   prove every key: K {
-    @fresh_bucket_of(key) == (old self).bucket_under(@rules(), @clock(), key)
+    @fresh_bucket_of(key) == (old self).bucket_under(@sieve.rules, @clock(), key)
   }
 
   moved
@@ -587,7 +597,7 @@ fn Sorter.set_clock(edit self, clock: Int) -> Outcome<K> {
   moved = @tick_outcome(tick)
   @sieve.set_clock(tick)
   prove every key: K {
-    @fresh_bucket_of(key) == (old self).bucket_under(@rules(), clock, key)
+    @fresh_bucket_of(key) == (old self).bucket_under(@sieve.rules, clock, key)
   }
 
   moved

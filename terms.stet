@@ -10,7 +10,8 @@ spec fn meets(fields: Fields, field: Str, condition: Condition, clock: Int) -> B
   fields.get(field) is some(value) and condition.is_met_at(value, clock)
 }
 
-// The bucket that a fresh evaluation gives an item. This looks at no evidence.
+// The bucket that a fresh evaluation gives an item. This looks at no evidence. `bucket_of` claims
+// that the order of a rule's tests makes no difference to it.
 pub spec fn Sorter.fresh_bucket_of(self, key: K) -> Str? {
   slot = try @keys.position(key)
   if @sieve.pin_at(slot) is some(bucket) { return bucket }
@@ -113,7 +114,7 @@ spec fn without(rules: [Rule], position: Int) -> [Rule] {
 // A change is refused only if it names an item or a rule that isn't there, repeats a rule's name,
 // or closes the fallback or a bucket that no rule sends items to.
 pub spec fn Sorter.accepts(self, change: Change<K>) -> Bool {
-  rules = @sieve.rules
+  rules = @rules()
   match change {
     :put_item(_, _) | :set_clock(_) => true
     :remove_item(key) | :pin(key, _) | :unpin(key) => @keys.has(key)
@@ -131,15 +132,15 @@ pub spec fn Sorter.accepts(self, change: Change<K>) -> Bool {
 pub spec fn Sorter.is_reason_against(self, change: Change<K>, refusal: Refusal) -> Bool {
   match refusal {
     :no_such_item => change.item_key() is some(key) and not @keys.has(key)
-    :no_such_rule(name) => change.needs_rule(name) and not has_rule(@sieve.rules, name)
+    :no_such_rule(name) => change.needs_rule(name) and not has_rule(@rules(), name)
     :duplicate_rule(name) => match change {
-      :add_rule(rule, _) => rule.name == name and has_rule(@sieve.rules, name)
+      :add_rule(rule, _) => rule.name == name and has_rule(@rules(), name)
       :set_rules(given) => repeats_name(given, name)
       else => false
     }
     :closes_fallback(bucket) => change.closes(bucket) and bucket == @sieve.fallback
     :no_rule_sends_to(bucket) =>
-      change.closes(bucket) and bucket != @sieve.fallback and not sends_to(@sieve.rules, bucket)
+      change.closes(bucket) and bucket != @sieve.fallback and not sends_to(@rules(), bucket)
   }
 }
 

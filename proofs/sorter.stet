@@ -5,6 +5,7 @@ part of buckets
 // Whether the rules and all of the items but one are as they were.
 spec fn Sorter.keeps_others(self, before: Sorter<K>, key: K) -> Bool {
   @sieve.rules == before.sieve.rules
+    and @written == before.written
     and @sieve.fallback == before.sieve.fallback
     and @sieve.clock == before.sieve.clock
     and every other: K {
@@ -142,26 +143,55 @@ pub proof fn Sorter.same_tests_cost_nothing(self, rules: [Rule]) {
     rule.name == @rules()[at].name and rule.tests == @rules()[at].tests
   }
 
-  claim @cost_of_rules(rules) == 0
+  claim every tried: List<Rule> {
+    if are_arranged(tried, rules) { @cost_of_rules(tried) == 0 }
+  } by {
+    unfold are_arranged(tried, rules)
+    unfold are_arranged(@sieve.rules, @rules())
+    prove every slot in 0..@keys.size { @sieve.cost_of_rules(slot, tried) == 0 } by {
+      @sieve.settles_same_tests(slot, tried)
+    }
+  }
+}
 
-  prove every slot in 0..@keys.size { @sieve.cost_of_rules(slot, rules) == 0 } by {
-    @sieve.settles_same_tests(slot, rules)
+// Whether closing a bucket has to leave the sieve with its own other rules.
+spec fn Sorter.closes_in_order(self, bucket: Text) -> Bool {
+  every tried: List<Rule> {
+    if are_arranged(tried, without_bucket(@rules(), bucket)) {
+      tried == without_bucket(@sieve.rules, bucket)
+    }
+  }
+}
+
+proof fn Sorter.closing_keeps_order(self, bucket: Text) {
+  (left, written) = (without_bucket(@sieve.rules, bucket), without_bucket(@rules(), bucket))
+  claim @closes_in_order(bucket) and left.size == written.size
+
+  closing_keeps_order(@sieve.rules, @rules(), bucket)
+  prove every tried: List<Rule> {
+    if are_arranged(tried, written) { tried == left }
+  } by {
+    is_one_arrangement(tried, left, written)
   }
 }
 
 pub proof fn Sorter.closing_spares(self, key: K, bucket: Text) {
+  claim @closes_in_order(bucket)
   claim @fresh_bucket_of(key) == bucket
-    or @bucket_under(without_bucket(@rules(), bucket), @clock(), key) == @fresh_bucket_of(key)
+    or @bucket_under(without_bucket(@sieve.rules, bucket), @clock(), key) == @fresh_bucket_of(key)
 
+  @closing_keeps_order(bucket)
   if @keys.position(key) is some(slot) and @fresh_bucket_of(key) != bucket {
     @sieve.closing_spares(slot, bucket)
   }
 }
 
 pub proof fn Sorter.closing_costs_little(self, bucket: Text) {
-  rules = without_bucket(@rules(), bucket)
+  rules = without_bucket(@sieve.rules, bucket)
+  claim @closes_in_order(bucket)
   claim @cost_of_rules(rules) <= @fresh_count_of(bucket) * rules.size
 
+  @closing_keeps_order(bucket)
   @counts_by_slot(bucket)
   @sieve.closing_costs_little(bucket, @keys.size)
 }

@@ -213,13 +213,24 @@ inline fn Sieve.list_timed_bits(self, slot: Size, edit bits: List<Size>) {
   }
 
   bits.clear()
-  for reading in @router.readers.timed {
+  for done, reading in @router.readers.timed {
+    invariant is_ascending(bits)
+      and @are_timed_bits_before(
+        slot,
+        bits,
+        @router.readers.timed.get(done)?.word else @router.layout.width(),
+      )
+
     word = reading.word
     if word >= won.end_word() { break }
 
     var cited = @evidence.word_of(slot, word)
     if word >= won.first_word() {
       cited = (cited | won.bits_in(word)) & Span { ..won, from: 0 }.bits_in(word)
+    }
+
+    prove every k in 0..64 {
+      has_bit(reading.bits & cited, k) == @cites_age(slot, 64 * word + k)
     }
 
     push_bits(edit bits, reading.bits & cited, word)

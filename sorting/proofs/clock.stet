@@ -24,6 +24,16 @@ spec fn Sieve.are_timed_bits(self, slot: Size, bits: [Size]) -> Bool {
     }
 }
 
+spec fn Sieve.cites_age(self, slot: Size, bit: Int) -> Bool {
+  @router.layout.is_timed(bit) and @cites(slot, bit)
+}
+
+// The same, for those before a word.
+spec fn Sieve.are_timed_bits_before(self, slot: Size, bits: [Size], word: Int) -> Bool {
+  (every bit in bits { bit < 64 * word and @cites_age(slot, bit) })
+    and every bit in 0..64 * word { bits.has(bit) or not @cites_age(slot, bit) }
+}
+
 proof fn Sieve.turns_only_at(self, slot: Size, bits: [Size], clock: Int) {
   require @has_shape(), slot < @items().size, @pin_at(slot) is none, @is_explained(slot)
   require @are_timed_bits(slot, bits)
