@@ -11,8 +11,7 @@ import ./sorting/matching {
   tried_count, without_bucket,
 }
 import ./sorting/order {
-  are_arranged, arranged, as_written, closing_keeps_order, is_one_arrangement, keeps_tests,
-  keeps_winner,
+  are_arranged, arranged, as_written, closing_keeps_order, keeps_tests, keeps_winner,
 }
 import ./sorting/probe
 import ./sorting/router

@@ -146,8 +146,6 @@ pub proof fn Sorter.same_tests_cost_nothing(self, rules: [Rule]) {
   claim every tried: List<Rule> {
     if are_arranged(tried, rules) { @cost_of_rules(tried) == 0 }
   } by {
-    unfold are_arranged(tried, rules)
-    unfold are_arranged(@sieve.rules, @rules())
     prove every slot in 0..@keys.size { @sieve.cost_of_rules(slot, tried) == 0 } by {
       @sieve.settles_same_tests(slot, tried)
     }
@@ -164,15 +162,10 @@ spec fn Sorter.closes_in_order(self, bucket: Text) -> Bool {
 }
 
 proof fn Sorter.closing_keeps_order(self, bucket: Text) {
-  (left, written) = (without_bucket(@sieve.rules, bucket), without_bucket(@rules(), bucket))
-  claim @closes_in_order(bucket) and left.size == written.size
+  claim @closes_in_order(bucket)
+  claim without_bucket(@sieve.rules, bucket).size == without_bucket(@rules(), bucket).size
 
   closing_keeps_order(@sieve.rules, @rules(), bucket)
-  prove every tried: List<Rule> {
-    if are_arranged(tried, written) { tried == left }
-  } by {
-    is_one_arrangement(tried, left, written)
-  }
 }
 
 pub proof fn Sorter.closing_spares(self, key: K, bucket: Text) {

@@ -450,14 +450,7 @@ inline fn Affixes.add_sized(self, text: Str, size: Size, edit met: Mask) {
     is_set(met, bit) == (is_set(old met, bit) or @finds_sized(text, size, bit))
   }
 
-  for from in 0..text.size + 1 {
-    invariant every bit in 0..mask_size {
-      is_set(met, bit)
-        == (is_set(old met, bit) or any at in 0..from { @finds_between(text, at, at + size, bit) })
-    }
-
-    @add_between(text, from, from + size, edit met)
-  }
+  for from in 0..text.size + 1 { @add_between(text, from, from + size, edit met) }
 }
 
 inline fn Affixes.add_between(self, text: Str, from: Int, to: Int, edit met: Mask) {

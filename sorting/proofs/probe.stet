@@ -188,10 +188,7 @@ proof fn Affixes.finds_part(self, text: Text, part: Text, bit: Int) {
   } else if range_list(0, text.size + 1).first_where(at => appears_at(text, part, at)) is some(at) {
     utf8_match(text, part, at)
     prove text.bytes[at..at + part.size] == part
-    prove @finds_between(text, at, at + part.size, bit)
   }
-
-  prove @finds_sized(text, part.size, bit)
 }
 
 proof fn Affixes.finds_by_size(self, text: Text, bit: Int) {
@@ -202,16 +199,6 @@ proof fn Affixes.finds_by_size(self, text: Text, bit: Int) {
     if leads_to(@masks, part, bit) and occurs_in(part, text) { is_found }
   } by {
     @finds_part(text, part, bit)
-  }
-
-  prove every from in 0..text.size + 1 {
-    every to: Int {
-      if @finds_between(text, from, to, bit) { @finds_within(text, bit) }
-    }
-  } by {
-    if text.slice(from, to) is some(part) {
-      prove appears_at(text, part, from) and leads_to(@masks, part, bit)
-    }
   }
 }
 
@@ -253,10 +240,6 @@ proof fn Tables.find_in_text(self, tests: [Test?], text: Text, bit: Int) {
     == (condition is some(:ends_with(part))
       and part.size <= text.size
       and text.bytes[text.size - part.size..] == part)
-
-  if condition is some(:contains(part)) {
-    prove leads_to(@lookups.infixes.masks, part, bit) == (part.size < gram_size)
-  }
 
   if condition is some(:starts_with(part))
       and part.size <= text.size
