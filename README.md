@@ -80,6 +80,8 @@ Each sorter has a clock, which is an Int in a unit of your own. It starts at 0, 
 
 A number's *age* is the clock minus that number, so a time in the future has a negative age. "Open for four hours" is `must("opened", :age_at_least(240))` if the clock counts minutes. "Due within the hour" is `must("due", :age_at_least(-60))` with `must("due", :age_at_most(0))`. To try a test on fields of your own, call `test.passes(fields, sorter.clock())`. The clock can't be left out.
 
+When a rule turns an item down, the first failed test that isn't of age is remembered, or the first test of age if only those fail. So it makes no difference where you write a rule's tests of age among its others, and rules read back as you wrote them.
+
 `wake_time()` is the earliest later clock that would overturn some item's evidence, or none if no Int would. Nothing moves before then, though nothing need move then either. Any change may alter it, so ask again after each.
 
 ## What it costs
@@ -94,11 +96,16 @@ bench/help_desk.stet measured these on four cores, with a million tickets of a d
 
 It peaks at 2.0 GB, of which about 1.8 GB is the tickets' own Maps. For each item, the package adds its key, a bit for each rule and each test, two bytes for each field, and four for the winner. The tests' bits are allocated for up to a thousand items at a time.
 
-An edit of the rules evaluates only the items that it could affect, but it renumbers every item's winner and shifts its evidence, which takes a millisecond or two for a million items. Edits of the rules and `items_in` use all cores once a sorter is large. Closing a bucket is one such edit, however many rules it removes. `counts` visits no items, except those pinned to a bucket that no rule names.
+An edit of the rules evaluates only the items that it could affect, but it renumbers every item's winner and shifts its evidence, which takes longer the more rules there are. With a million items, closing an empty bucket whose rule is first takes a millisecond or two with 100 rules, 20 ms with 2,000 and 65 ms with 5,000. Edits of the rules and `items_in` use all cores once a sorter is large. Closing a bucket is one such edit, however many rules it removes. `counts` visits no items, except those pinned to a bucket that no rule names.
 
-The rules are compiled into tables, when a sorter is made and at each edit of them. So a sorter of three rules and five items takes 5 µs to make and fill, and with hundreds of rules, each edit of them takes at least 0.1 ms. A long `:one_of` is one lookup for an item, but each choice takes about 200 bytes of table, and 0.2 µs at every edit of the rules. bench/unusual.stet times such loads, and bench/main.stet times each kind of edit.
+The rules are compiled into tables, when a sorter is made and at each edit of them. So a sorter of three rules and five items takes 5 µs to make and fill, and with hundreds of rules, each edit of them takes at least 0.1 ms. A long `:one_of` is one lookup for an item, but each choice takes about 200 bytes of table, and 0.2 µs at every edit of the rules. Adding 5,000 `:contains` rules one by one takes about 6 s, whether there are a thousand headlines or none. bench/unusual.stet and bench/long_waits.stet time such loads, and bench/main.stet times each kind of edit.
 
-bench/large_desk.stet times the clock, with a million items and one rule about time. Asking for the wake time and taking a step that moves one item take 3 µs together, and a jump that moves them all takes 0.3 s. Rules that test ages cost 32 to 64 bytes an item, for a tree of the clocks at which each item's evidence is true, and about 40 ns for each test of age that an item reaches. Editing such a rule works that out again for the items that reach it, which takes 0.1 s a million, or more if they reach many such rules. A sorter with no test of age has no tree.
+Some other costs may surprise you:
+- All of a field's tests are run together. So putting in logs of 100 KB, under 128 rules of "this project, and contains this phrase", can take 25 times as long as trying the rules in order.
+- A preview of a field's edit takes time for the item's other fields: 150 µs beside a text of 1 MB.
+- An explanation takes time for each rule before the winner and each of the winner's tests, but none for the size of their conditions. A million take 0.2 s beside a list of 20,000 addresses.
+
+bench/large_desk.stet times the clock, with a million items and one rule about time. Asking for the wake time and taking a step that moves one item take 3 µs together, and a jump that moves them all takes 0.3 s. Rules that test ages cost 32 to 64 bytes an item, for a tree of the clocks at which each item's evidence is true, and about 40 ns for each test of age in an item's evidence. Editing such a rule works that out again for the items that reach it, which takes 0.1 s a million, or 0.4 s if each has 2,000 rules about time but remembers a test of age for just one. A sorter with no test of age has no tree.
 
 ## What's proved
 These hold after any changes, for any items and rules. A *fresh sort* tries the rules in order at the current clock, and remembers nothing.
@@ -106,7 +113,7 @@ These hold after any changes, for any items and rules. A *fresh sort* tries the 
 **Buckets**
 - Every item sits in exactly one bucket: its pin's, or else the one that a fresh sort would give. `bucket_of`, `items_in` and `counts` all agree with that.
 - A pinned item stays in its bucket until it's unpinned, pinned again or removed.
-- An explanation is true at the current clock: the item matches the winning rule, and fails the test that's named for each earlier one.
+- An explanation is true at the current clock: the item matches the winning rule, which is given as you wrote it, and fails the test that's named for each earlier one.
 - An item passes `must` just if it has the field and the condition is true of it, and passes `must_not` otherwise. The package's faster ways of running a test give the same answers.
 - `all_keys` lists each key once, and `fields_of` and `pin_of` return what the item was given.
 
@@ -145,12 +152,12 @@ The package stops the program if it's given more than 4,294,967,294 rules, if a 
 ## What's only tested
 Random edits are compared with a plain model that remembers nothing, with texts long enough to reach the fast search for many `:contains` tests, and with clocks, times and ages at both ends of the range. Besides what's proved, that covers:
 
-- Which failed test is remembered: it's the first that the item fails, and it's kept for as long as it settles its rule. The proofs say only that it's a true one.
+- Which failed test is remembered: it's a test of age only if the item passed all of the rule's other tests, it's the first of its kind to fail, and it's kept for as long as it settles its rule. The proofs say only that it's a true one.
 - Which `Refusal` a change fails with, if it's wrong in two ways.
 
-tests/costs.tests limits the steps and memory that changes really take: with large conditions, with rules of many tests, and beside many items that they can't affect. That includes steps of the clock, and asking for the wake time.
+tests/costs.tests limits the steps and memory that changes really take: with large conditions, with rules of many tests, and beside many items that they can't affect. That includes steps of the clock, asking for the wake time, and explanations. tests/keywords.tests does the same for small and drained sorters, and tests/customers.tests for many rules about time.
 
-test/cores.sh compares 70,000 items with the model on two, three and four cores, with four previews at once. test/help_desk.sh runs the help desk at full size, and compares a digest of its answers with the untuned package's. test/large_desk.sh steps the clock of a million tickets 10,000 times, and checks that this is quicker than putting them in.
+test/cores.sh compares 70,000 items with the model on two, three and four cores, with four previews at once. test/help_desk.sh runs the help desk at full size, and compares a digest of its answers with the untuned package's. test/large_desk.sh steps the clock of a million tickets 10,000 times, and checks that this is quicker than putting them in. test/long_waits.sh adds 5,000 keyword rules, explains a million mails, and edits a million tickets' 2,000 rules about time. test/no_clock.sh checks that a program can't try a test without a clock.
 
 slow/importer.sh releases the example above in a project of its own, and then a program with other types of key. It takes minutes, so `stet test --scripts` doesn't run it.
 

@@ -1,6 +1,6 @@
 // Explains mail beside a long list of blocked addresses.
 
-import buckets { Rule, Sorter, Value, must }
+import buckets { Rule, Sorter, Test, Value, must }
 import tasks { Limits }
 
 fn address(number: Int) -> Value { :text("user{number}@example.org") }
@@ -24,4 +24,9 @@ test "mail is explained quickly, and with the whole of the list" {
   [rejection] = (try mail.explain(1)).rejections else panic("one rule turned it down")
   expect rejection.rule == "spam"
   expect rejection.failed.condition is :one_of(choices) and choices == blocked
+}
+
+test "a test can be written in full, and its condition read back" {
+  test = Test { field: "size", condition: Frozen.of(:at_least(100)) }
+  expect test == must("size", :at_least(100)) and test.condition.value == :at_least(100)
 }
