@@ -105,7 +105,7 @@ Some other costs may surprise you:
 - A preview of a field's edit takes time for the item's other fields: 150 µs beside a text of 1 MB.
 - An explanation takes time for each rule before the winner and each of the winner's tests, but none for the size of their conditions. A million take 0.2 s beside a list of 20,000 addresses.
 
-bench/large_desk.stet times the clock, with a million items and one rule about time. Asking for the wake time and taking a step that moves one item take 3 µs together, and a jump that moves them all takes 0.3 s. Rules that test ages cost 32 to 64 bytes an item, for a tree of the clocks at which each item's evidence is true, and about 40 ns for each test of age in an item's evidence. Editing such a rule works that out again for the items that reach it, which takes 0.1 s a million, or 0.4 s if each has 2,000 rules about time but remembers a test of age for just one. A sorter with no test of age has no tree.
+bench/large_desk.stet times the clock, with a million items and one rule about time. Asking for the wake time and taking a step that moves one item take 3 µs together, and a jump that moves them all takes 0.3 s. Rules that test ages cost 32 to 64 bytes an item, for a tree of the clocks at which each item's evidence is true, and about 40 ns for each test of age in an item's evidence. Editing such a rule works that out again for the items that reach it, which takes 0.1 s a million, or 0.2 s if each has 2,000 rules about time but remembers a test of age for just one. A sorter with no test of age has no tree.
 
 ## What's proved
 These hold after any changes, for any items and rules. A *fresh sort* tries the rules in order at the current clock, and remembers nothing.

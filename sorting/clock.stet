@@ -57,8 +57,7 @@ fn Sieve.route_at(self, slot: Size, clock: Int) -> Route {
   proved require @is_sound() and slot < @items().size and @pin_at(slot) is none
   claim @is_route_at(slot, clock, result) and result.rules_evaluated == @cost_at(slot, clock)
 
-  var bits = List<Size>()
-  @list_timed_bits(slot, edit bits)
+  bits = @timed_bits(slot)
   var route = @recall(slot)
   for done, bit in bits {
     invariant @has_forgotten_at(slot, clock, bits[..done], route)
@@ -169,8 +168,8 @@ pub fn Sieve.wake_time(self) -> Int? {
   @windows.shared().latest.checked_add(1)
 }
 
-// The clocks at which an item's evidence is true. `bits` is only room to work in.
-fn Sieve.window_for(self, slot: Size, edit bits: List<Size>) -> Window {
+// The clocks at which an item's evidence is true.
+fn Sieve.window_for(self, slot: Size) -> Window {
   proved require @has_shape() and slot < @items().size and @is_explained(slot)
   claim @is_window_of(slot, result)
 
@@ -181,7 +180,7 @@ fn Sieve.window_for(self, slot: Size, edit bits: List<Size>) -> Window {
 
   if @winner_of(slot) == @pinned() { return any_time }
 
-  @list_timed_bits(slot, edit bits)
+  bits = @timed_bits(slot)
   var window = any_time
   for done, bit in bits {
     invariant every clock: Int {
@@ -203,16 +202,16 @@ fn Sieve.window_for(self, slot: Size, edit bits: List<Size>) -> Window {
 
 // The tests of age that an unpinned item's evidence cites. It may reach far more than that, so
 // they're found a word at a time.
-inline fn Sieve.list_timed_bits(self, slot: Size, edit bits: List<Size>) {
+inline fn Sieve.timed_bits(self, slot: Size) -> List<Size> {
   proved require @has_shape() and slot < @items().size and @winner_at(slot) != @pinned()
-  claim @are_timed_bits(slot, bits)
+  claim @are_timed_bits(slot, result)
 
   won = Span {
     from: @router.layout.span_before(@winner_of(slot)).to,
     to: @router.layout.span_before(min(@winner_of(slot) + 1, @rules.size)).to,
   }
 
-  bits.clear()
+  var bits = List<Size>()
   for done, reading in @router.readers.timed {
     invariant is_ascending(bits)
       and @are_timed_bits_before(
@@ -235,6 +234,8 @@ inline fn Sieve.list_timed_bits(self, slot: Size, edit bits: List<Size>) {
 
     push_bits(edit bits, reading.bits & cited, word)
   }
+
+  bits
 }
 
 // The clocks that leave alone what an item's evidence says about a test that it cites.
@@ -252,10 +253,27 @@ fn Sieve.retime(edit self, slots: [Size]) {
   proved require @is_sound_but_for_windows(slots)
   claim @is_sound() and identical(self, Sieve { ..old self, windows: @windows })
 
-  var bits = List<Size>()
+  windows = @windows_for(slots)
   for done, slot in slots {
     invariant every other in 0..@items().size { slots[done..].has(other) or @has_window(other) }
 
-    @windows.set(slot, @window_for(slot, edit bits))
+    @windows.set(slot, windows[done])
   }
+}
+
+// Like `routes_at`, this doesn't use `map`.
+fn Sieve.windows_for(self, slots: [Size]) -> List<Window> {
+  proved require @has_shape()
+    and every slot in slots { slot < @items().size and @is_explained(slot) }
+  claim result.size == slots.size
+    and every at, window in result { @is_window_of(slots[at], window) }
+
+  if slots.size >= min_parallel_items {
+    return parallel.filled_by(slots.size, at => @window_for(slots[at]))
+  }
+
+  var windows = List<Window>()
+  for slot in slots { windows.push(@window_for(slot)) }
+
+  windows
 }

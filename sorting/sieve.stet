@@ -508,8 +508,7 @@ fn Sieve.reroute(edit self, slot: Size, take route: Route) -> Recheck {
   proof @router.layout.explains_first_match(route.failed, route.winner, fields, @clock)
   from = @winner_of(slot)
   @remember(slot, route)
-  var bits = List<Size>()
-  @windows.set(slot, @window_for(slot, edit bits))
+  @windows.set(slot, @window_for(slot))
   Recheck { from, to: route.winner, rules_evaluated: route.rules_evaluated }
 }
 
