@@ -1,6 +1,6 @@
 import buckets { Explanation, Fields, Outcome, Rejection, Rule, Sorter, Test, must, must_not }
-import ./desk { desk, fresh, late }
-import ./mailbox { by_key, moved, outcome }
+import ./support/desk { desk, fresh, late }
+import ./support/outcomes { by_key, moved, outcome }
 
 const least = Int.min_value()
 const most = Int.max_value()

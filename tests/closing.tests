@@ -1,5 +1,5 @@
-import buckets { Explanation, Fields, Refusal, Rejection, Rule, Sorter, must }
-import ./mailbox { by_key, moved, outcome }
+import buckets { Explanation, Fields, Rejection, Rule, Sorter, must }
+import ./support/outcomes { by_key, is_refused, moved, outcome }
 
 fn vip() -> Rule {
   Rule { name: "vip", bucket: "Priority", tests: [must("vip", :equals(:flag(true)))] }
@@ -88,31 +88,20 @@ test "an empty bucket can be closed, but only once" {
   expect sorter.counts()["Web"] == 0
   expect sorter.apply(:close_bucket("Web")) == outcome([], evaluated: 0)
   expect sorter.counts() == Map.of_pairs([("Priority", 3), ("Accounts", 1), ("Triage", 0)])
-  expect_refusal(edit sorter, "Web", :no_rule_sends_to("Web"))
-}
-
-fn expect_refusal(edit sorter: Sorter<Text>, bucket: Str, refusal: Refusal) {
-  before = copy sorter
-  var refusals = List<Refusal>()
-  _ = sorter.preview(:close_bucket(bucket)) catch e { refusals.push(e) }
-  _ = sorter.apply(:close_bucket(bucket)) catch e { refusals.push(e) }
-  expect refusals == [refusal, refusal]
-  expect sorter.rules() == before.rules() and sorter.counts() == before.counts()
-  expect sorter.wake_time() == before.wake_time()
-  expect before.all_keys().all(key => sorter.explain(key) == before.explain(key))
+  expect is_refused(edit sorter, :close_bucket("Web"), :no_rule_sends_to("Web"))
 }
 
 test "a bucket that no rule sends items to can't be closed" {
   var sorter = queues()
   bucket = each("priority", "vip", "Priority ", "")
-  expect_refusal(edit sorter, bucket, :no_rule_sends_to(bucket))
+  expect is_refused(edit sorter, :close_bucket(bucket), :no_rule_sends_to(bucket))
 }
 
 test "the fallback can't be closed, even if a rule sends items to it" {
   var sorter = queues()
-  expect_refusal(edit sorter, "Triage", :closes_fallback("Triage"))
+  expect is_refused(edit sorter, :close_bucket("Triage"), :closes_fallback("Triage"))
   sorter.apply(:add_rule(Rule { name: "rest", bucket: "Triage", tests: [] }, :last))
-  expect_refusal(edit sorter, "Triage", :closes_fallback("Triage"))
+  expect is_refused(edit sorter, :close_bucket("Triage"), :closes_fallback("Triage"))
 }
 
 test "a closed bucket's name can be used again" {
@@ -139,7 +128,7 @@ test "an item that's pinned to a closed bucket stays there until it's unpinned" 
     == outcome([moved("B", "Priority", "Web"), moved("C", "Priority", "Triage")], evaluated: 3)
   expect sorter.rules() == [billing(), web()] and sorter.pin_of("A") == "Priority"
   expect sorter.items_in("Priority") == ["A"] and sorter.counts()["Priority"] == 1
-  expect_refusal(edit sorter, "Priority", :no_rule_sends_to("Priority"))
+  expect is_refused(edit sorter, :close_bucket("Priority"), :no_rule_sends_to("Priority"))
 
   expect sorter.apply(:unpin("A")) == outcome([moved("A", "Priority", "Accounts")], evaluated: 1)
   expect sorter.items_in("Priority") == [] and not sorter.counts().has("Priority")

@@ -4,8 +4,8 @@
 import buckets { Change, Move, Rule, Sorter, must }
 import parallel
 import random
-import ./generate { Scale, bucket_names, some_change, some_fields }
-import ./model { Model, passes }
+import ./support/generate { Scale, bucket_names, some_change, some_fields }
+import ./support/model { Model, passes }
 
 // There are enough items for each of the package's parallel loops to have several passes.
 const large = Scale {

@@ -2,7 +2,7 @@
 
 import buckets { Change, Fields, Outcome, Rule, Sorter, Test, Value, must }
 import tasks { Limits }
-import ./mailbox { moved, outcome }
+import ./support/outcomes { moved, outcome }
 
 fn open_for(age: Int) -> Test { must("opened", :age_at_least(age)) }
 

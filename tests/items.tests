@@ -1,5 +1,6 @@
 import buckets { Sorter }
-import ./mailbox { large, mail, mailbox, moved, outcome, work }
+import ./support/mailbox { large, mail, mailbox, work }
+import ./support/outcomes { moved, outcome }
 
 test "an item goes to the first rule that it matches, or else to the fallback" {
   sorter = mailbox()

@@ -1,5 +1,6 @@
 import buckets { Explanation }
-import ./mailbox { mail, mailbox, moved, outcome }
+import ./support/mailbox { mail, mailbox }
+import ./support/outcomes { moved, outcome }
 
 test "a pin moves an item to any bucket" {
   var sorter = mailbox()

@@ -1,10 +1,11 @@
 // Makes random edits to a Sorter and to the model, and checks each of the package's rules after
 // every one.
 
-import buckets { Change, Explanation, Fields, Move, Refusal, Rule, Sorter, Test }
+import buckets { Change, Explanation, Fields, Move, Rule, Sorter, Test }
 import random
-import ./generate { Scale, bucket_names, some_change, some_fields }
-import ./model { Model, is_of_age, passes }
+import ./support/generate { Scale, bucket_names, some_change, some_fields }
+import ./support/model { Model, is_of_age, passes }
+import ./support/outcomes { is_refused }
 
 // Whether a change leaves alone both the field that a test reads and its answer.
 fn outlasts(test: Test, before: Model, after: Model, key: Int) -> Bool {
@@ -124,15 +125,11 @@ fn expect_agreement(sorter: Sorter<Int>, model: Model, key_count: Int) {
   }
 }
 
-fn expect_refusal(edit sorter: Sorter<Int>, change: Change<Int>, refusal: Refusal) {
-  var refusals = List<Refusal>()
-  _ = sorter.preview(change) catch e { refusals.push(e) }
-  _ = sorter.apply(change) catch e { refusals.push(e) }
-  expect refusals == [refusal, refusal]
-}
-
 fn edit_both(edit sorter: Sorter<Int>, edit model: Model, change: Change<Int>, key_count: Int) {
-  next = model.after(change) catch refusal { return expect_refusal(edit sorter, change, refusal) }
+  next = model.after(change) catch refusal {
+    expect is_refused(edit sorter, change, refusal)
+    return
+  }
 
   var moves = List<Move<Int>>()
   for key in 0..key_count {

@@ -1,5 +1,5 @@
 import buckets { Explanation, Rejection, Rule, Sorter }
-import ./mailbox { large, mail, mailbox, urgent, work }
+import ./support/mailbox { large, mail, mailbox, urgent, work }
 
 test "a bucket lists its items" {
   sorter = mailbox()

@@ -1,5 +1,6 @@
 import buckets { Change, Place, Refusal, Rule, must }
-import ./mailbox { large, mailbox, moved, outcome, urgent, work }
+import ./support/mailbox { large, mailbox, urgent, work }
+import ./support/outcomes { moved, outcome }
 
 fn family() -> Rule {
   Rule { name: "family", bucket: "Family", tests: [must("from", :starts_with("mum@"))] }

@@ -1,6 +1,6 @@
-// A small mailbox, which the other tests edit.
+// A small mailbox, which the tests of items, rules and pins edit.
 
-import buckets { Fields, Move, Outcome, Rule, Sorter, must }
+import buckets { Fields, Rule, Sorter, must }
 
 pub fn mail(from: Str, size: Int, is_read: Bool = false) -> Fields {
   Map.of_pairs([("from", :text(from)), ("size", :number(size)), ("read", :flag(is_read))])
@@ -31,14 +31,4 @@ pub fn mailbox() -> Sorter<Text> {
   sorter.apply(:put_item("photos", mail("mum@home.example", 900)))
   sorter.apply(:put_item("note", mail("mum@home.example", 3)))
   sorter
-}
-
-pub fn moved(key: Str, from: Str?, to: Str?) -> Move<Text> { Move { key, from, to } }
-
-pub fn outcome(take moves: List<Move<Text>>, evaluated: Size) -> Outcome<Text> {
-  Outcome { moves, rules_evaluated: evaluated }
-}
-
-pub fn by_key(given: Outcome<Text>) -> Outcome<Text> {
-  Outcome { ..given, moves: given.moves.sorted_by(move => move.key[..]) }
 }
