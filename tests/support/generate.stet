@@ -17,8 +17,11 @@ pub data Scale {
   edits: Int,
   extra_fields: Int = 0,
   extra_tests: Int = 0,
-  has_long_texts: Bool = false,  // Items then have a body, which most rules search.
-  has_ages: Bool = false,        // Items then have times, whose ages many rules test.
+  has_long_texts: Bool = false,    // Items then have a body, which most rules search.
+  has_ages: Bool = false,          // Items then have times, whose ages many rules test.
+  starts_with_pins: Bool = false,  // About one item in a hundred is then pinned.
+  readers: Int = 1,                // How many previews of each change are made at the same time.
+  is_thorough: Bool = true,        // The model then also works out evaluations and wake times.
 }
 
 fn pick(edit rng: Rng, texts: [Text]) -> Text { texts[rng.below(texts.size)] }

@@ -39,16 +39,17 @@ pub fn Model.test_to_remember(self, rule: Rule, key: Int) -> Test? {
 }
 
 // The rules that a fresh evaluation tries on an item, and the one that wins it.
-pub fn Model.evaluate(self, key: Int) -> (List<Rule>, Rule?) {
-  var tried = List<Rule>()
-  if @items.get(key) is some(fields) and not @pins.has(key) {
-    for rule in @rules {
-      tried.push(rule)
-      if rule.tests.all(test => passes(test, fields, @clock)) { return (tried, rule) }
+pub fn Model.evaluate(self, key: Int) -> ([Rule], read Rule?) {
+  if not @items.has(key) or @pins.has(key) { return (@rules[..0], none) }
+
+  fields = @items[key]
+  for position, rule in @rules {
+    if rule.tests.all(test => passes(test, fields, @clock)) {
+      return (@rules[..position + 1], rule)
     }
   }
 
-  (tried, none)
+  (@rules, none)
 }
 
 pub fn Model.bucket_of(self, key: Int) -> Text? {
