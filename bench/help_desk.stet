@@ -5,6 +5,7 @@
 
 import buckets { Change, Fields, Outcome, Place, Rule, Sorter, Test, Value, must, must_not }
 import random { Rng }
+import ./timer { time_of }
 
 const rule_count = 200
 const queue_count = 50
@@ -189,12 +190,6 @@ fn edit_ticket(edit desk: Sorter<Text>, edit source: Source, edit digest: Digest
 fn edit_rules(edit desk: Sorter<Text>, take change: Change<Text>, edit digest: Digest) {
   digest.add_outcome(desk.preview(change))
   digest.add_outcome(desk.apply(change))
-}
-
-fn time_of(work: fn() fails buckets.Refusal) -> Duration {
-  start = Clock.monotonic()
-  work()
-  Clock.monotonic() - start
 }
 
 fn main() {

@@ -3,33 +3,21 @@
 
 import buckets { Change, Move, Outcome, Rule, Sorter, must }
 import random
+import ./timer { report, time_of, time_within }
 
 const ticket_count = 1_000_000
 const step_count = 10_000
-
-data WrongStep { clock: Int }
-data TooSlow { stepping_ms: Int, putting_ms: Int }
 
 fn late(age: Int) -> Rule {
   Rule { name: "late", bucket: "Late", tests: [must("opened", :age_at_least(age))] }
 }
 
-fn time(label: Str, work: fn() fails buckets.Refusal | WrongStep) -> ignorable Duration {
-  start = Clock.monotonic()
-  work()
-  elapsed = Clock.monotonic() - start
-  Console.print("{label.pad_end(44)}{elapsed}")
-  elapsed
-}
-
 // A ticket's key is the time that it was opened, so the step is known.
-fn step(edit desk: Sorter<Int>) {
+fn steps_rightly(edit desk: Sorter<Int>) -> Bool {
   clock = desk.clock() + 1
   oldest = Move { key: clock - ticket_count, from: "Triage", to: "Late" }
-  if desk.wake_time() != clock
-      or desk.apply(:set_clock(clock)) != Outcome { moves: [oldest], rules_evaluated: 1 } {
-    fail WrongStep { clock }
-  }
+  desk.wake_time() == clock
+    and desk.apply(:set_clock(clock)) == Outcome { moves: [oldest], rules_evaluated: 1 }
 }
 
 fn main() {
@@ -38,20 +26,21 @@ fn main() {
 
   var desk = Sorter<Int>.new("Triage", [late(ticket_count)])
   desk.apply(:set_clock(ticket_count - 1))
-  putting = time("put the tickets in", () => {
+  putting = time_within("put the tickets in", forever, () => {
     for opened in times {
       desk.apply(:put_item(opened, Map.of_pairs([("opened", :number(opened))])))
     }
+
+    desk.counts()["Triage"] == ticket_count
   })
 
-  if desk.counts()["Triage"] != ticket_count { fail WrongStep { clock: desk.clock() } }
-  stepping = time("step to 10,000 wake times", () => {
-    for _ in 0..step_count { step(edit desk) }
-  })
+  time_within("step to 10,000 wake times", putting, () => {
+    for _ in 0..step_count {
+      if not steps_rightly(edit desk) { return false }
+    }
 
-  if stepping >= putting {
-    fail TooSlow { stepping_ms: stepping.ms(), putting_ms: putting.ms() }
-  }
+    true
+  })
 
   owned = Rule { name: "owned", bucket: "Owned", tests: [must("owner", :exists)] }
   changes: List<(Text, Change<Int>)> = [
@@ -63,6 +52,6 @@ fn main() {
   ]
 
   for (label, change) in changes {
-    time(label, () => { desk.apply(change) })
+    report(label, time_of(() => { desk.apply(change) }))
   }
 }

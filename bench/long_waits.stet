@@ -2,26 +2,7 @@
 // answer, or takes much longer than a like load that it's compared with.
 
 import buckets { Outcome, Rule, Sorter, Test, Value, must }
-
-data WrongAnswer { label: Text }
-data TooSlow { label: Text, ms: Int, limit_ms: Int }
-
-// The work returns whether its answers were right.
-fn time(
-  label: Str,
-  limit: Duration,
-  work: fn() -> Bool fails buckets.Refusal,
-) -> ignorable Duration {
-  start = Clock.monotonic()
-  if not work() { fail WrongAnswer { label } }
-  elapsed = Clock.monotonic() - start
-  Console.print("{label.pad_end(60)}{elapsed}")
-  if elapsed > limit {
-    fail TooSlow { label, ms: elapsed.ms(), limit_ms: limit.ms() }
-  }
-
-  elapsed
-}
+import ./timer { time_within }
 
 // AAA, AAB, AAC and so on.
 fn ticker(number: Int) -> Text {
@@ -49,12 +30,12 @@ fn watch_tickers(headlines: Int, kept: Int) -> Int {
 }
 
 fn time_keywords() {
-  limit = 4 * time("add 5,000 keywords to 1,024 headlines", forever, () => {
+  limit = 4 * time_within("add 5,000 keywords to 1,024 headlines", forever, () => {
     watch_tickers(1024, 1024) == 309
   })
 
-  time("to 1,000", limit, () => watch_tickers(1000, 1000) == 285)
-  time("to none, once 1,000 were removed", limit, () => watch_tickers(1000, 0) == 0)
+  time_within("to 1,000", limit, () => watch_tickers(1000, 1000) == 285)
+  time_within("to none, once 1,000 were removed", limit, () => watch_tickers(1000, 0) == 0)
 }
 
 fn address(number: Int) -> Value { :text("user{number}@example.org") }
@@ -63,7 +44,7 @@ fn time_explanations() {
   blocked = List.filled_by(20_000, at => address(7 * at))
   spam = Rule { name: "spam", bucket: "Spam", tests: [must("from", :one_of(blocked))] }
   var mail = Sorter<Int>.new("Inbox", [spam])
-  putting = time("put in a million mails, beside 20,000 addresses", forever, () => {
+  putting = time_within("put in a million mails, beside 20,000 addresses", forever, () => {
     for key in 0..1_000_000 {
       mail.apply(:put_item(key, Map.of_pairs([("from", address(key))])))
     }
@@ -71,7 +52,7 @@ fn time_explanations() {
     mail.counts()["Spam"] == 20_000
   })
 
-  time("explain them all", 4 * putting, () => {
+  time_within("explain them all", 4 * putting, () => {
     mail.all_keys().all(key => mail.explain(key)?.mentions("read") == false)
   })
 }
@@ -111,15 +92,19 @@ fn follow_wake_time(is_age_first: Bool) -> Bool {
 
 // These times are short and uneven, so the evaluations are what's checked.
 fn time_wakes() {
-  time("follow 20,000 tickets under 1,000 customers' rules", forever, () => follow_wake_time(false))
-  time("with the age first", forever, () => follow_wake_time(true))
+  time_within(
+    "follow 20,000 tickets under 1,000 customers' rules",
+    forever,
+    () => follow_wake_time(false),
+  )
+  time_within("with the age first", forever, () => follow_wake_time(true))
 }
 
 // Loading takes a ticket down all of the rules, so an edit that reads its evidence is far quicker.
 fn time_one_more_rule(is_age_first: Bool) {
   var desk = Sorter<Int>.new("Triage")
   label = "put in a million under 2,000, the {if is_age_first { "age" } else { "customer" }} first"
-  limit = time(label, forever, () => {
+  limit = time_within(label, forever, () => {
     desk = busy_desk(2000, 1_000_000, is_age_first)
     desk.wake_time() == 2
   }) / 3
@@ -130,12 +115,12 @@ fn time_one_more_rule(is_age_first: Bool) {
     tests: [must("opened", :age_at_least(100_000))],
   }
 
-  time("add one more rule about time", limit, () => {
+  time_within("add one more rule about time", limit, () => {
     desk.apply(:add_rule(ancient, :first)) == Outcome { moves: [], rules_evaluated: 1_000_000 }
       and desk.wake_time() == 2
   })
 
-  time("close its bucket", limit, () => {
+  time_within("close its bucket", limit, () => {
     desk.apply(:close_bucket("Ancient")) == Outcome { moves: [], rules_evaluated: 0 }
       and desk.wake_time() == 2
   })

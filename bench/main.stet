@@ -3,6 +3,7 @@
 
 import buckets { Change, Fields, Rule, Sorter, must }
 import random { Rng }
+import ./timer { report, time_of }
 
 type BadArguments {}
 
@@ -37,22 +38,21 @@ fn team_rule(team: Int) -> Rule {
   }
 }
 
-fn report(label: Str, time: Duration, moved: Int, evaluated: Int) {
-  Console.print(
-    "{label.pad_end(36)}{"{time}".pad_start(12)}{moved.with_commas().pad_start(11)} moved{evaluated.with_commas().pad_start(13)} evaluated"
-  )
+fn tally(moved: Int, evaluated: Int) -> Text {
+  "{moved.with_commas().pad_start(11)} moved{evaluated.with_commas().pad_start(13)} evaluated"
 }
 
 fn time_changes(edit sorter: Sorter<Int>, label: Str, count: Int, change: fn(Int) -> Change<Int>) {
-  start = Clock.monotonic()
   var moved = 0, evaluated = 0
-  for index in 0..count {
-    outcome = sorter.apply(change(index))
-    moved += outcome.moves.size
-    evaluated += outcome.rules_evaluated
-  }
+  elapsed = time_of(() => {
+    for index in 0..count {
+      outcome = sorter.apply(change(index))
+      moved += outcome.moves.size
+      evaluated += outcome.rules_evaluated
+    }
+  })
 
-  report(label, Clock.monotonic() - start, moved, evaluated)
+  report(label, elapsed, tally(moved, evaluated))
 }
 
 fn time_change(edit sorter: Sorter<Int>, label: Str, change: Change<Int>) {
@@ -113,9 +113,9 @@ fn time_closing(edit sorter: Sorter<Int>) {
   time_change(edit sorter, "close it", :close_bucket("Shared"))
 }
 
-// The plain way to sort, which every edit of a rule would otherwise have to repeat.
-fn check_against_fresh_sort(sorter: Sorter<Int>, item_count: Int) {
-  start = Clock.monotonic()
+// The plain way to sort, which every edit of a rule would otherwise have to repeat. Returns how
+// many rules it evaluated.
+fn check_against_fresh_sort(sorter: Sorter<Int>, item_count: Int) -> Int {
   rules = sorter.rules()
   var evaluated = 0
   for key in 0..item_count {
@@ -129,7 +129,7 @@ fn check_against_fresh_sort(sorter: Sorter<Int>, item_count: Int) {
     if sorter.bucket_of(key) != (winner?.bucket else "Unsorted") { fail Misplaced { key } }
   }
 
-  report("check by a fresh evaluation", Clock.monotonic() - start, 0, evaluated)
+  evaluated
 }
 
 fn main() {
@@ -153,5 +153,8 @@ fn main() {
   time_item_edits(edit sorter, edit rng, rule_count)
   time_rule_edits(edit sorter, rule_count)
   time_closing(edit sorter)
-  check_against_fresh_sort(sorter, item_count)
+
+  var evaluated = 0
+  checking = time_of(() => { evaluated = check_against_fresh_sort(sorter, item_count) })
+  report("check by a fresh evaluation", checking, tally(0, evaluated))
 }

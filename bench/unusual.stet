@@ -1,11 +1,12 @@
 // Times some loads that are unlike a help desk's, so that tuning for that one doesn't ruin them.
 
 import buckets { Fields, Rule, Sorter, must, must_not }
+import ./timer { report, time_of }
 
-fn time(label: Str, work: fn() -> Int fails buckets.Refusal) {
-  start = Clock.monotonic()
-  evaluated = work()
-  Console.print("{label.pad_end(52)}{(Clock.monotonic() - start).ms()} ms, {evaluated} evaluated")
+fn report_load(label: Str, work: fn() -> Int fails buckets.Refusal) {
+  var evaluated = 0
+  elapsed = time_of(() => { evaluated = work() })
+  report(label, elapsed, "  {evaluated} evaluated")
 }
 
 fn numbered(count: Int, first: Int) -> Fields {
@@ -28,7 +29,7 @@ fn load(take rules: List<Rule>, count: Int, item: fn(Int) -> Fields) -> Int {
 }
 
 fn main() {
-  time("100,000 sorters of 3 rules and 5 items", () => {
+  report_load("100,000 sorters of 3 rules and 5 items", () => {
     var evaluated = 0
     for _ in 0..100_000 {
       evaluated += load(List.filled_by(3, own_field_rule), 5, key => numbered(3, key))
@@ -37,16 +38,16 @@ fn main() {
     evaluated
   })
 
-  time(
+  report_load(
     "5,000 rules of a field each, on items of 60 fields",
     () => load(List.filled_by(5000, own_field_rule), 20_000, key => numbered(60, key % 5000)),
   )
-  time(
+  report_load(
     "5,000 rules, of which the first two win it all",
     () => load(List.filled_by(5000, at => own_field_rule(1 + at)), 200_000, _ => numbered(2, 1)),
   )
 
-  time("1,000 rules added one by one to 100 items", () => {
+  report_load("1,000 rules added one by one to 100 items", () => {
     var sorter = Sorter<Int>.new("Rest"), evaluated = 0
     for key in 0..100 { sorter.apply(:put_item(key, numbered(3, key * 10))) }
     for number in 0..1000 {
@@ -56,7 +57,7 @@ fn main() {
     evaluated
   })
 
-  time("100 searches of repetitive texts of 100 KB", () => {
+  report_load("100 searches of repetitive texts of 100 KB", () => {
     rules = List.filled_by(100, number => Rule {
       name: "rule {number}",
       bucket: "Found",
