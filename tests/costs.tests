@@ -1,21 +1,17 @@
 // Limits the work that changes really do, whatever they report. A test measures time by counting
 // steps, so these limits don't depend on the machine.
 
-import buckets { Change, Condition, Fields, Rule, Sorter, Test, Value, must, must_not }
+import buckets { Change, Condition, Rule, Sorter, Test, Value, must, must_not }
 import tasks { Limits }
-
-fn address(number: Int) -> Value { :text("user{number}@example.org") }
-
-fn mail(key: Int) -> Fields { Map.of_pairs([("from", address(key))]) }
+import ./support/bulk_mail { address, inbox, mail, spam }
 
 test "mail isn't compared with every address on a long list" {
-  blocked = List.filled_by(20_000, at => address(7 * at))
-  spam = Rule { name: "spam", bucket: "Spam", tests: [must("from", :one_of(blocked))] }
+  rule = spam()
   is_rule_first = each(true, false)
   caught = tasks.isolated(limits: Limits { cpu: :total(200ms) }, () => {
-    var sorter = Sorter<Int>.new("Inbox", if is_rule_first { [spam] } else { [] })
+    var sorter = Sorter<Int>.new("Inbox", if is_rule_first { [rule] } else { [] })
     for key in 0..3500 { sorter.apply(:put_item(key, mail(key))) }
-    sorter.apply(:set_rules([spam]))
+    sorter.apply(:set_rules([rule]))
     sorter.items_in("Spam").sorted()
   })
 
@@ -104,12 +100,6 @@ test "an explanation takes no time or memory for the size of the conditions that
   })
 
   expect explained == 100
-}
-
-fn inbox(take rules: List<Rule>, count: Int) -> Sorter<Int> {
-  var sorter = Sorter<Int>.new("Inbox", rules)
-  for key in 0..count { sorter.apply(:put_item(key, mail(key))) }
-  sorter
 }
 
 // Every mail passes all of its tests.

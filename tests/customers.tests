@@ -1,19 +1,14 @@
 // Desks that give each customer a rule about time, with its test of age written first.
 
-import buckets { Change, Fields, Outcome, Rule, Sorter, Test, Value, must }
+import buckets { Change, Outcome, Rule, Sorter, Test, must }
 import tasks { Limits }
+import ./support/customers { ancient, busy_desk, follow_wake_time, open_for, ticket }
 import ./support/outcomes { moved, outcome }
-
-fn open_for(age: Int) -> Test { must("opened", :age_at_least(age)) }
 
 fn from(name: Str) -> Test { must("customer", :equals(:text(name))) }
 
 fn late(name: Str, age: Int) -> Rule {
   Rule { name, bucket: "Late", tests: [open_for(age), from(name)] }
-}
-
-fn ticket(take customer: Value, opened: Int) -> Fields {
-  Map.of_pairs([("customer", customer), ("opened", :number(opened))])
 }
 
 fn desk() -> Sorter<Text> {
@@ -69,44 +64,18 @@ test "the wake time follows a rule about time that's added and closed" {
   expect sorter.wake_time() == 1220
 }
 
-fn busy_desk(customers: Int, tickets: Int, is_age_first: Bool) -> Sorter<Int> {
-  rules = List.filled_by(customers, number => {
-    tests: List<Test> = [
-      open_for(60 * (1 + number % 72)),
-      must("customer", :equals(:number(number))),
-    ]
-    Rule {
-      name: "{number}",
-      bucket: "{number}",
-      tests: if is_age_first { tests } else { tests.reversed() },
-    }
-  })
-
-  var sorter = Sorter<Int>.new("Triage", rules)
-  for key in 0..tickets {
-    sorter.apply(:put_item(key, ticket(:number(key % customers), -(key % 59))))
-  }
-
-  sorter
-}
-
 test "following the wake time evaluates each ticket once, whichever test comes first" {
-  var sorter = busy_desk(100, 500, is_age_first: each(false, true)), moves = 0, evaluations = 0
-  while sorter.wake_time() is some(time) {
-    step = sorter.apply(:set_clock(time))
-    moves += step.moves.size
-    evaluations += step.rules_evaluated
-  }
-
-  expect (moves, evaluations) == (500, 500)
+  var sorter = busy_desk(100, 500, is_age_first: each(false, true))
+  totals = follow_wake_time(edit sorter)
+  expect (totals.moves, totals.evaluations) == (500, 500)
 }
 
 test "one more rule about time is quick to add and to close, beside many customers' rules" {
   sorter = busy_desk(500, 5000, is_age_first: each(false, true))
-  ancient = Rule { name: "ancient", bucket: "Ancient", tests: [open_for(100_000)] }
   wakes = tasks.isolated(Limits { cpu: :total(30ms) }, () => {
     var revised = copy sorter
-    expect revised.apply(:add_rule(ancient, :first)) == Outcome { moves: [], rules_evaluated: 5000 }
+    expect revised.apply(:add_rule(ancient(), :first))
+      == Outcome { moves: [], rules_evaluated: 5000 }
     between = revised.wake_time()
     expect revised.apply(:close_bucket("Ancient")) == Outcome { moves: [], rules_evaluated: 0 }
     [between, revised.wake_time()]

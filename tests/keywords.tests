@@ -1,32 +1,15 @@
 // A news desk, whose rules look for tickers in headlines.
 
-import buckets { Change, Condition, Fields, Rule, Sorter, must }
+import buckets { Change, Condition, Rule, must }
 import tasks { Limits }
-
-// AAA, AAB, AAC and so on.
-fn ticker(number: Int) -> Text {
-  var letters = ""
-  for place in [676, 26, 1] { letters.push_char(Char(u8(65 + number / place % 26))) }
-  letters
-}
-
-fn story(number: Int) -> Fields {
-  Map.of_pairs([("headline", :text("Shares of {ticker(7 * number)} rise after a strong quarter"))])
-}
-
-fn watch(number: Int) -> Rule {
-  name = ticker(number)
-  Rule { name, bucket: name, tests: [must("headline", :contains(name))] }
-}
+import ./support/news { news_desk, story, ticker, watch, watch_tickers }
 
 test "keyword rules are added to 1,000 headlines as quickly as to 1,024" {
   set_time_limit(120s)
   (count, unmatched) = each((1000, 857), (1024, 881))
   left = tasks.isolated(Limits { cpu: :total(3s) }, () => {
-    var news = Sorter<Int>.new("Other")
-    for key in 0..count { news.apply(:put_item(key, story(key))) }
-    for number in 0..1000 { news.apply(:add_rule(watch(number), :last)) }
-    news.items_in("Other").size
+    var news = news_desk([], count, count)
+    watch_tickers(edit news, 1000)
   })
 
   expect left == unmatched
@@ -45,14 +28,6 @@ fn search_for(search: Search, number: Int) -> Rule {
   }
 
   Rule { ..watch(number), tests: [must("headline", condition)] }
-}
-
-// It has had some different headlines, and now has some items, which repeat them if need be.
-fn news_desk(take rules: List<Rule>, headlines: Int, items: Int) -> Sorter<Int> {
-  var news = Sorter<Int>.new("Other", rules)
-  for key in 0..max(headlines, items) { news.apply(:put_item(key, story(key % headlines))) }
-  for key in items..headlines { news.apply(:remove_item(key)) }
-  news
 }
 
 test "no edit of the rules is much slower for fewer items or values, and nor is the next put" {
