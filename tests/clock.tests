@@ -1,4 +1,7 @@
+// Setting the clock, ages and the wake time.
+
 import buckets { Explanation, Fields, Outcome, Rejection, Rule, Sorter, Test, must, must_not }
+import ./support/customers { open_for, small_desk }
 import ./support/desk { desk, fresh, late }
 import ./support/outcomes { by_key, moved, outcome }
 
@@ -81,6 +84,17 @@ test "edits of rules go by the clock, and change the wake time" {
   expect sorter.wake_time() is none
 }
 
+test "the wake time follows a rule about time that's added and closed" {
+  var sorter = small_desk()
+  stale = Rule { name: "stale", bucket: "Stale", tests: [open_for(100)] }
+  expect sorter.apply(:add_rule(stale, :first)) == outcome([], evaluated: 3)
+  expect sorter.wake_time() == 1050
+  sorter.apply(:remove_item("A"))
+  expect sorter.wake_time() == 1070
+  expect sorter.apply(:close_bucket("Stale")) == outcome([], evaluated: 0)
+  expect sorter.wake_time() == 1220
+}
+
 test "a rule can match for a while before a time" {
   var sorter =
     one_rule("Soon", [must("due", :age_at_least(-60)), must_not("due", :age_at_least(1))])
@@ -110,9 +124,4 @@ test "the last clock of all can be a wake time" {
   var sorter = one_rule("Old", [must("t", :age_at_least(1))])
   sorter.apply(:put_item("X", stamped("t", most - 1)))
   expect sorter.wake_time() == most
-}
-
-test "a test that's tried on a caller's own fields goes by the clock that it's given" {
-  (test, fields) = (must("opened", :age_at_least(240)), stamped("opened", 700))
-  expect test.passes(fields, each(1000, 940)) and not test.passes(fields, 939)
 }

@@ -1,3 +1,5 @@
+// Closing a bucket.
+
 import buckets { Explanation, Fields, Rejection, Rule, Sorter, must }
 import ./support/outcomes { by_key, is_refused, moved, outcome }
 

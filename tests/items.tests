@@ -1,5 +1,6 @@
-import buckets { Sorter }
-import ./support/mailbox { large, mail, mailbox, work }
+// Putting in, editing and removing items.
+
+import ./support/mailbox { mail, mailbox }
 import ./support/outcomes { moved, outcome }
 
 test "an item goes to the first rule that it matches, or else to the fallback" {
@@ -94,8 +95,4 @@ test "a new item inherits nothing from a removed one" {
   sorter.apply(:remove_item("note"))
   expect sorter.apply(:put_item("note", Map()))
     == outcome([moved("note", none, "Inbox")], evaluated: 3)
-}
-
-test "two rules can't start with the same name" {
-  expect Sorter<Int>.new("Inbox", [work(), large(), work()]) fails :duplicate_rule("work")
 }

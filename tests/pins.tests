@@ -1,3 +1,5 @@
+// Pinning and unpinning items.
+
 import buckets { Explanation }
 import ./support/mailbox { mail, mailbox }
 import ./support/outcomes { moved, outcome }

@@ -1,4 +1,7 @@
+// Reading a sorter: its buckets, its counts and its explanations.
+
 import buckets { Explanation, Rejection, Rule, Sorter }
+import ./support/bulk_mail { blocked, inbox, spam }
 import ./support/mailbox { large, mail, mailbox, urgent, work }
 
 test "a bucket lists its items" {
@@ -45,6 +48,15 @@ test "an explanation mentions the fields of the winner and of the failed tests" 
   slides = sorter.explain("slides") else panic("it's in the mailbox")
   expect memo.mentions(each("from", "read")) and not memo.mentions("size")
   expect slides.mentions("from") and not slides.mentions("read")
+}
+
+test "an explanation gives the whole of a long list of choices" {
+  sorter = inbox([spam()], 7000)
+  expect sorter.counts()["Spam"] == 1000
+  expect sorter.explain(0)?.reason == :won_by(spam())
+  [rejection] = (try sorter.explain(1)).rejections else panic("one rule turned it down")
+  expect rejection.rule == "spam"
+  expect rejection.failed.condition is :one_of(choices) and choices == blocked()
 }
 
 test "a sorter can be built again from what it shows of itself" {

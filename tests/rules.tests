@@ -1,4 +1,6 @@
-import buckets { Change, Place, Refusal, Rule, must }
+// Adding, moving, replacing and removing rules.
+
+import buckets { Change, Place, Refusal, Rule, Sorter, must }
 import ./support/mailbox { large, mailbox, urgent, work }
 import ./support/outcomes { moved, outcome }
 
@@ -133,6 +135,10 @@ test "without rules, all but the pinned items go to the fallback, and they come 
   for key in ["order", "memo", "slides", "photos", "note"] {
     expect sorter.explain(key) == before.explain(key)
   }
+}
+
+test "two rules can't start with the same name" {
+  expect Sorter<Int>.new("Inbox", [work(), large(), work()]) fails :duplicate_rule("work")
 }
 
 test "new rules with the same name twice are refused" {

@@ -4,8 +4,24 @@ import buckets { Fields, Rule, Sorter, Test, Value, must }
 
 pub fn open_for(age: Int) -> Test { must("opened", :age_at_least(age)) }
 
+pub fn from_customer(name: Str) -> Test { must("customer", :equals(:text(name))) }
+
+pub fn late_for(name: Str, age: Int) -> Rule {
+  Rule { name, bucket: "Late", tests: [open_for(age), from_customer(name)] }
+}
+
 pub fn ticket(take customer: Value, opened: Int) -> Fields {
   Map.of_pairs([("customer", customer), ("opened", :number(opened))])
+}
+
+// Its rules have their tests of age first, and at 1000 its tickets are all in Triage.
+pub fn small_desk() -> Sorter<Text> {
+  var sorter = Sorter<Text>.new("Triage", [late_for("acme", 60), late_for("bolt", 240)])
+  sorter.apply(:set_clock(1000))
+  sorter.apply(:put_item("A", ticket(:text("acme"), 990)))
+  sorter.apply(:put_item("B", ticket(:text("bolt"), 980)))
+  sorter.apply(:put_item("C", ticket(:text("core"), 970)))
+  sorter
 }
 
 pub fn busy_desk(customers: Int, tickets: Int, is_age_first: Bool) -> Sorter<Int> {
