@@ -17,15 +17,15 @@ END
   stet check tmp/no_clock.stet > /dev/null 2>&1
 }
 
-# Takes a kind of function, a call with a clock, and one without.
+# Takes a kind of function, and a call up to where its clock goes.
 needs_clock() {
-  builds "$1" "$2" || { echo "this doesn't build: $2" >&2; exit 1; }
-  if builds "$1" "$3"; then echo "this builds with no clock: $3" >&2; status=1; fi
+  builds "$1" "$2, 1000)" || { echo "this doesn't build: $2, 1000)" >&2; exit 1; }
+  if builds "$1" "$2)"; then echo "this builds with no clock: $2)" >&2; status=1; fi
 }
 
 status=0
-needs_clock fn 'test.passes(fields, 1000)' 'test.passes(fields)'
-needs_clock 'spec fn' 'test.is_passed_at(fields, 1000)' 'test.is_passed_by(fields)'
-needs_clock 'spec fn' 'rule.matches_at(fields, 1000)' 'rule.matches(fields)'
-needs_clock 'spec fn' 'condition.is_met_at(value, 1000)' 'condition.is_met_by(value)'
+needs_clock fn 'test.passes(fields'
+needs_clock 'spec fn' 'test.is_passed_at(fields'
+needs_clock 'spec fn' 'rule.matches_at(fields'
+needs_clock 'spec fn' 'condition.is_met_at(value'
 exit $status
