@@ -2,6 +2,7 @@
 
 import buckets { Explanation, Fields, Outcome, Rejection, Rule, Sorter, Test, must, must_not }
 import ./support/customers { open_for, small_desk }
+import ./support/deadlines { deadlines }
 import ./support/desk { desk, fresh, late }
 import ./support/outcomes { by_key, moved, outcome }
 
@@ -59,6 +60,13 @@ test "a pinned item stays as time passes, and wakes nobody" {
   expect sorter.wake_time() == 1240
   expect sorter.apply(:set_clock(1240)) == outcome([moved("A", "Triage", "Late")], evaluated: 1)
   expect sorter.apply(:unpin("B")) == outcome([moved("B", "Held", "Late")], evaluated: 1)
+}
+
+test "a preview of the clock reserves nothing" {
+  var sorter = deadlines()
+  expect sorter.preview(:set_clock(1100)) == outcome([moved("A", "Food", "Late")], evaluated: 1)
+  sorter.apply(:pin("A", "Held"))
+  expect sorter.apply(:set_clock(1100)) == outcome([], evaluated: 0)
 }
 
 test "edits of items go by the clock, and change the wake time" {

@@ -1,6 +1,7 @@
 // Pinning and unpinning items.
 
 import buckets { Explanation }
+import ./support/deadlines { deadlines }
 import ./support/mailbox { mail, mailbox }
 import ./support/outcomes { moved, outcome }
 
@@ -30,6 +31,19 @@ test "a pinned item's fields can change, and count once it's unpinned" {
   expect sorter.apply(:put_item("order", mail("mum@home.example", 100)))
     == outcome([], evaluated: 0)
   expect sorter.apply(:unpin("order")) == outcome([moved("order", "Done", "Large")], evaluated: 3)
+}
+
+test "a pin is replaced, and goes with its item" {
+  var sorter = deadlines()
+  fields = copy try sorter.fields_of("A")
+  sorter.apply(:pin("A", "Held"))
+  expect sorter.apply(:pin("A", "Done")).moves == [moved("A", "Held", "Done")]
+  expect not sorter.counts().has("Held") and sorter.counts()["Done"] == 1
+  sorter.apply(:remove_item("A"))
+  expect not sorter.counts().has("Done")
+
+  expect sorter.apply(:put_item("A", fields)) == outcome([moved("A", none, "Food")], evaluated: 2)
+  expect sorter.pin_of("A") is none and sorter.wake_time() == 1021
 }
 
 test "an unknown item can't be pinned or unpinned" {

@@ -2,7 +2,9 @@
 
 import buckets { Explanation, Rejection, Rule, Sorter }
 import ./support/bulk_mail { blocked, inbox, spam }
+import ./support/deadlines { deadlines, food, overdue }
 import ./support/mailbox { large, mail, mailbox, urgent, work }
+import ./support/outcomes { moved, outcome }
 
 test "a bucket lists its items" {
   sorter = mailbox()
@@ -57,6 +59,18 @@ test "an explanation gives the whole of a long list of choices" {
   [rejection] = (try sorter.explain(1)).rejections else panic("one rule turned it down")
   expect rejection.rule == "spam"
   expect rejection.failed.condition is :one_of(choices) and choices == blocked()
+}
+
+test "an explanation and a copy outlast an edit" {
+  var sorter = deadlines()
+  explanation = sorter.explain("C")
+  kept = copy sorter
+  expect sorter.apply(:close_bucket("Late")) == outcome([moved("C", "Late", "Food")], evaluated: 1)
+  expect sorter.wake_time() is none
+
+  expect explanation?.reason == :won_by(overdue())
+  expect kept.rules() == [overdue(), food()]
+  expect kept.bucket_of("C") == "Late" and kept.wake_time() == 1021
 }
 
 test "a sorter can be built again from what it shows of itself" {

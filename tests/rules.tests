@@ -1,6 +1,7 @@
 // Adding, moving, replacing and removing rules.
 
 import buckets { Change, Place, Refusal, Rule, Sorter, must }
+import ./support/deadlines { deadlines }
 import ./support/mailbox { large, mailbox, urgent, work }
 import ./support/outcomes { moved, outcome }
 
@@ -145,6 +146,15 @@ test "new rules with the same name twice are refused" {
   var sorter = mailbox()
   expect sorter.apply(:set_rules([large(), large()])) fails :duplicate_rule("large")
   expect sorter.rules() == [urgent(), work(), large()]
+}
+
+test "the empty text can name a rule, a bucket and a field" {
+  var sorter = deadlines()
+  nameless = Rule { name: "", bucket: "", tests: [must("", :exists)] }
+  expect sorter.apply(:add_rule(nameless, :first)) == outcome([], evaluated: 3)
+  expect sorter.apply(:set_field("B", "", :text("")))
+    == outcome([moved("B", "Triage", "")], evaluated: 1)
+  expect sorter.apply(:close_bucket("")) == outcome([moved("B", "", "Triage")], evaluated: 2)
 }
 
 test "a refusal says what was wrong" {
