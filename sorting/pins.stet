@@ -99,7 +99,9 @@ internal fn Pins.add_counts(self, edit counts: Map<Text, Int>) {
   }
 }
 
-// The buckets that have pins and no count, in the order of their first slots.
+// The buckets that have pins and no count, in the order of their first slots. Callers are promised
+// no order, but this is the one that the counts had before the package was tuned. That of `slots`
+// is shuffled whenever a bucket loses its last pin, and so a screen's list of buckets would be too.
 fn Pins.new_buckets(self, counts: Map<Text, Int>) -> List<(Size, Str)> {
   from self
   claim every each in result { @slots.has(each.1) and not counts.has(each.1) }

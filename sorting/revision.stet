@@ -45,7 +45,7 @@ fn Sieve.successor(self, take rules: List<Rule>) -> Successor {
   claim result.rules == rules and @precedes(result)
 
   var router = Router.new(rules)
-  router.learn(@store, @items().size)
+  router.learn(@store, items_to_route: @items().size)
   Successor {
     lineage: Lineage.new(@rules, rules, @router.layout, router.layout),
     used: router.layout.span_before(rules.size),
@@ -276,6 +276,8 @@ pub fn Sieve.moving(self, revision: Revision) -> List<Shift> {
     }
   }
 
+  // Callers are promised no order. This is the one that the package gave before it was tuned, and
+  // it's kept so that test/help_desk.sh can compare a digest of the answers with that version's.
   edited_end = end_of_edit(@rules, revision.rules())
   shifts.sort_by_int(shift => min(shift.to, edited_end))
   shifts

@@ -17,8 +17,8 @@ import ./store {
   Item, Store, code_of, leads_to, loose_item, max_common_values, prefetch_value, uncommon, value_in,
 }
 
-// Working out a code's answers costs as much as probing an item, and pays only if several items
-// have that code. So it takes this many items to pay for one more code of each column.
+// Working out a code's answers costs as much as probing an item, and saves time only if several
+// items have that code. So a router learns one code of each column for this many items.
 const items_per_code = 16
 
 internal type Router {
@@ -27,7 +27,7 @@ internal type Router {
   panels: List<Panel>,
   columns_learned: Size = 0,  // How many columns the store had when it was last looked at.
   codes_learned: Int = 0,     // The same, for its `codes_made`.
-  items_served: Size = 0,     // This stops once it has paid for every code.
+  items_expected: Size = 0,   // How many it has been told of, until that's enough for every code.
 }
   claim @readers.agree_with(@layout) and @readers.time_below(@layout, @layout.bit_count())
   claim @panels.size == @layout.width().ceil_div(mask_width)
@@ -109,23 +109,24 @@ internal spec fn Router.agrees_with(self, store: Store) -> Bool {
   every panel in @panels { panel.agrees_with(store) }
 }
 
-// Counts some more items as served, and works out the answers for the codes that are paid for.
-internal fn Router.learn(edit self, store: Store, item_count: Size) {
+// Gets ready to route some more items. It works out the answers for a store's codes in advance, but
+// only for as many as it has items to use them on.
+internal fn Router.learn(edit self, store: Store, items_to_route: Size) {
   proved require store.is_sound() and @agrees_with(store)
   claim @agrees_with(store)
   claim identical(@layout, old @layout) and identical(@readers, old @readers)
 
-  paid_before = @items_served / items_per_code
-  @items_served = min(@items_served + item_count, items_per_code * max_common_values)
-  paid = @items_served / items_per_code
-  if @codes_learned == store.codes_made and paid == paid_before { return }
+  old_limit = @items_expected / items_per_code
+  @items_expected = min(@items_expected + items_to_route, items_per_code * max_common_values)
+  code_limit = @items_expected / items_per_code
+  if @codes_learned == store.codes_made and code_limit == old_limit { return }
 
-  teach(edit @panels, store, @columns_learned != store.columns.size, paid)
+  teach(edit @panels, store, @columns_learned != store.columns.size, code_limit)
   @columns_learned = store.columns.size
   @codes_learned = store.codes_made
 }
 
-fn teach(edit panels: [Panel], store: Store, has_new_columns: Bool, paid: Size) {
+fn teach(edit panels: [Panel], store: Store, has_new_columns: Bool, code_limit: Size) {
   proved require store.is_sound() and every panel in panels { panel.agrees_with(store) }
   claim every at, panel in panels {
     panel.agrees_with(store) and identical(panel.tests, (old panels)[at].tests)
@@ -137,7 +138,7 @@ fn teach(edit panels: [Panel], store: Store, has_new_columns: Bool, paid: Size) 
     }
 
     if has_new_columns { panels[number].learn_columns(store) }
-    panels[number].learn_codes(store, paid)
+    panels[number].learn_codes(store, code_limit)
   }
 }
 
@@ -154,19 +155,19 @@ fn Panel.learn_columns(edit self, store: Store) {
   }
 }
 
-fn Panel.learn_codes(edit self, store: Store, paid: Size) {
+fn Panel.learn_codes(edit self, store: Store, code_limit: Size) {
   proved require @agrees_with(store)
   claim @agrees_with(store) and identical(@tests, old @tests)
 
-  for at in 0..@shortcuts.size { @shortcuts[at].learn_codes(@tests.probes, store, paid) }
+  for at in 0..@shortcuts.size { @shortcuts[at].learn_codes(@tests.probes, store, code_limit) }
 }
 
-inline fn Shortcut.learn_codes(edit self, probes: [Probe], store: Store, paid: Size) {
+inline fn Shortcut.learn_codes(edit self, probes: [Probe], store: Store, code_limit: Size) {
   proved require @agrees_with(probes, store)
   claim @agrees_with(probes, store)
 
   column = store.columns[@column]
-  for code in @passed_by.size..column.useful_codes(paid) {
+  for code in @passed_by.size..column.useful_codes(code_limit) {
     invariant @passed_by.size == code and @agrees_with(probes, store)
 
     @passed_by.push(probes[@probe].answers_for(column.value_of(code), 0).passed)

@@ -502,7 +502,7 @@ fn Sieve.reroute(edit self, slot: Size, take route: Route) -> Recheck {
     and result.to == first_match(@rules, fields, @clock)
   claim result.rules_evaluated == route.gaps_up_to(@router.layout, result.to)
 
-  @router.learn(@store, 1)
+  @router.learn(@store, items_to_route: 1)
   proof @router.reads_stored_item(@store, slot)
   @router.complete(edit route, @store.item(slot), @clock)
   proof @router.layout.explains_first_match(route.failed, route.winner, fields, @clock)

@@ -1,7 +1,7 @@
 #!/bin/sh
 # Runs the help desk at full size, on several cores, which the other tests don't use. The answers are
 # those that the package gave before it was tuned. The digest also covers the order of moves and of
-# keys, which callers aren't promised.
+# keys, which callers aren't promised. `Sieve.moving` sorts the moves to keep it.
 set -eu
 
 stet build bench/help_desk.stet -o tmp/help_desk

@@ -46,6 +46,24 @@ test "a pin is replaced, and goes with its item" {
   expect sorter.pin_of("A") is none and sorter.wake_time() == 1021
 }
 
+// Callers aren't promised this order, but `Pins.new_buckets` keeps it.
+test "buckets that only pins name are counted last, in the order of their first items" {
+  var sorter = mailbox()
+  for (key, bucket) in [
+    ("photos", "Gone"),
+    ("note", "Held"),
+    ("slides", "Done"),
+    ("memo", "Late"),
+  ] {
+    sorter.apply(:pin(key, bucket))
+  }
+
+  sorter.apply(:unpin("photos"))
+  expect sorter.counts().keys() == ["Urgent", "Work", "Large", "Inbox", "Late", "Done", "Held"]
+  sorter.apply(:pin("order", "Held"))
+  expect sorter.counts().keys()[4..] == ["Held", "Late", "Done"]
+}
+
 test "an unknown item can't be pinned or unpinned" {
   var sorter = mailbox()
   expect sorter.apply(each(:pin("x", "Done"), :unpin("x"))) fails :no_such_item

@@ -170,11 +170,6 @@ proof fn Store.setting_keeps_soundness(self, before: Store, slot: Int, name: Str
 }
 
 // What the rest of the package needs to know of a sound store.
-internal proof fn Store.describes_field(self, slot: Int, column: Int, name: Str) {
-  require @is_sound(), 0 <= slot < @items.size, @is_column_of(column, name)
-  claim @columns[column].describes(slot, @items[slot], name)
-}
-
 internal proof fn Store.has_all_cells(self) {
   require @is_sound()
   claim every column in @columns { column.cells.size == @items.size }
