@@ -510,7 +510,7 @@ fn Sorter.revision_outcome(self, revision: Revision) -> Outcome<K> {
   claim @are_moves_under(revision.rules(), @clock(), result.moves)
   claim result.rules_evaluated == revision.rules_evaluated
 
-  moves = @moves_for(@sieve.moving(revision), revision.rules(), @clock())
+  moves = @moves_for(@sieve.moving(revision), revision.rules(), proof_only(@clock()))
   Outcome { moves, rules_evaluated: revision.rules_evaluated }
 }
 
@@ -520,12 +520,12 @@ fn Sorter.tick_outcome(self, tick: Tick) -> Outcome<K> {
   claim @are_moves_under(@sieve.rules, tick.clock, result.moves)
   claim result.rules_evaluated == tick.rules_evaluated
 
-  moves = @moves_for(@sieve.moving_at(tick), @sieve.rules, tick.clock)
+  moves = @moves_for(@sieve.moving_at(tick), @sieve.rules, proof_only(tick.clock))
   Outcome { moves, rules_evaluated: tick.rules_evaluated }
 }
 
 // The rules and the clock are those after the change.
-fn Sorter.moves_for(self, shifts: [Shift], rules: [Rule], clock: Int) -> List<Move<K>> {
+fn Sorter.moves_for(self, shifts: [Shift], rules: [Rule], clock: ProofOnly<Int>) -> List<Move<K>> {
   proved require @sieve.are_moving(rules, clock, shifts)
   claim @are_moves_under(rules, clock, result) and result.size == shifts.size
 
@@ -540,9 +540,9 @@ fn Sorter.moves_for(self, shifts: [Shift], rules: [Rule], clock: Int) -> List<Mo
 }
 
 // This has no `proved require`, since an importer's release can't prove one through `map`.
-fn Sorter.move_for(self, shift: Shift, rules: [Rule], _clock: Int) -> Move<K> {
+fn Sorter.move_for(self, shift: Shift, rules: [Rule], clock: ProofOnly<Int>) -> Move<K> {
   require shift.slot < @keys.size, shift.from <= @sieve.rules.size, shift.to <= rules.size
-  claim if @sieve.is_move(rules, _clock, shift) { @is_move_for(rules, _clock, shift, result) }
+  claim if @sieve.is_move(rules, clock, shift) { @is_move_for(rules, clock, shift, result) }
 
   Move {
     key: @keys.key_at(shift.slot),

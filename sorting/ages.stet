@@ -4,10 +4,10 @@
 part proofs/ages
 
 import ./bits { is_set }
+import ./item_edit { ItemEdit }
 import ./layout { Layout }
 import ./lineage { Heritage }
 import ./matching { Fields, Test }
-import ./recheck { ItemEdit }
 import ./windows { Window, any_time }
 
 // The clocks at which a test has the same answer for an item as it has now.

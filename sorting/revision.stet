@@ -33,8 +33,8 @@ pub fn Sieve.plan_revision(self, take rules: List<Rule>) -> Revision {
     parallel.filled_by(@items().size.ceil_div(tile_size), tile => @plan_tile(next, survey, tile))
   Revision {
     challenger: survey.span,
-    shifts: @all_shifts(proof_only(next), survey.span, tiles),
-    rules_evaluated: @total_cost(proof_only(next), survey.span, tiles),
+    shifts: @all_shifts(proof_only(next), proof_only(survey.span), tiles),
+    rules_evaluated: @total_cost(proof_only(next), proof_only(survey.span), tiles),
     next,
     tiles,
   }
@@ -66,7 +66,7 @@ fn Sieve.plan_tile(self, next: Successor, survey: Survey, tile: Size) -> TilePla
   routed = @reroute_unsettled(next, survey, start, end)
   spec (challenged, rerouted) = (met, routed)
   planned = TilePlan {
-    shifts: merged(met.captured, routed.shifts, start, end),
+    shifts: merged(met.captured, routed.shifts, proof_only(start), proof_only(end)),
     failures: take met.failures,
     rerouted: take routed.shifts,
     rows: take routed.rows,
@@ -193,10 +193,15 @@ fn Sieve.new_route(self, next: Successor, transfers: Transfers, slot: Size) -> R
   route
 }
 
-fn merged(first: [Shift], second: [Shift], _start: Size, _end: Size) -> List<Shift> {
-  proved require are_between(first, _start, _end) and are_between(second, _start, _end)
+fn merged(
+  first: [Shift],
+  second: [Shift],
+  start: ProofOnly<Int>,
+  end: ProofOnly<Int>,
+) -> List<Shift> {
+  proved require are_between(first, start, end) and are_between(second, start, end)
   proved require every shift in first { not has_slot(second, shift.slot) }
-  claim are_between(result, _start, _end) and is_union(result, first, second)
+  claim are_between(result, start, end) and is_union(result, first, second)
 
   if second.is_empty() { return copy first }
   if first.is_empty() { return copy second }
@@ -210,10 +215,10 @@ fn merged(first: [Shift], second: [Shift], _start: Size, _end: Size) -> List<Shi
 fn Sieve.all_shifts(
   self,
   next: ProofOnly<Successor>,
-  _span: Span,
+  span: ProofOnly<Span>,
   tiles: [TilePlan],
 ) -> List<Shift> {
-  proved require @are_planned(next, _span, tiles)
+  proved require @are_planned(next, span, tiles)
   claim @are_shifts(next, result, 0, @items().size)
   claim every tile in tiles {
     every shift in tile.shifts { has_slot(result, shift.slot) }
@@ -229,8 +234,13 @@ fn Sieve.all_shifts(
   shifts
 }
 
-fn Sieve.total_cost(self, next: ProofOnly<Successor>, _span: Span, tiles: [TilePlan]) -> Size {
-  proved require @are_planned(next, _span, tiles)
+fn Sieve.total_cost(
+  self,
+  next: ProofOnly<Successor>,
+  span: ProofOnly<Span>,
+  tiles: [TilePlan],
+) -> Size {
+  proved require @are_planned(next, span, tiles)
   claim result == @cost_of_slots(0, @items().size, next.rules)
 
   var total: Size = 0

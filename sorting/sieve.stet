@@ -11,6 +11,7 @@ import ./ages {
 import ./bits { is_set, lowest_bit, set_bit }
 import ./challenge { Challenge, fails_first }
 import ./evidence { Evidence, Rewrite, count_in }
+import ./item_edit { ItemEdit, blank_route_is_true }
 import ./layout { Layout, Span }
 import ./lineage { Heritage, Lineage, has_all, includes }
 import ./listing { keys_in }
@@ -24,7 +25,6 @@ import ./plan {
   tile_size,
 }
 import ./probe { Probe }
-import ./recheck { ItemEdit, blank_route_is_true }
 import ./route { Route }
 import ./router { Router }
 import ./slots { add_slot, add_slots, count_below, is_ascending, is_in_any, push_bits, set_bits }
@@ -392,7 +392,12 @@ pub inline fn Sieve.set_field(
   @prefetch_for(slot, field)
   is_changed = @store.set(slot, name, value, field.coded)
   proof @router.still_agrees(old @store, @store)
-  @recheck_field(slot, if is_changed { field.tested } else { none }, name, proof_only(old self))
+  @recheck_field(
+    slot,
+    if is_changed { field.tested } else { none },
+    proof_only(name),
+    proof_only(old self),
+  )
 }
 
 pub fn Sieve.clear_field(edit self, slot: Size, field: Field, name: Str) -> Recheck? {
@@ -404,7 +409,12 @@ pub fn Sieve.clear_field(edit self, slot: Size, field: Field, name: Str) -> Rech
   @prefetch_for(slot, field)
   is_changed = @store.clear(slot, name)
   proof @router.still_agrees(old @store, @store)
-  @recheck_field(slot, if is_changed { field.tested } else { none }, name, proof_only(old self))
+  @recheck_field(
+    slot,
+    if is_changed { field.tested } else { none },
+    proof_only(name),
+    proof_only(old self),
+  )
 }
 
 inline fn Sieve.prefetch_for(self, slot: Size, field: Field) {
@@ -433,18 +443,18 @@ inline fn Sieve.recheck_field(
   edit self,
   slot: Size,
   changed: Size?,
-  _name: Str,
+  name: ProofOnly<Text>,
   before: ProofOnly<Sieve>,
 ) -> Recheck? {
   spec was = before.items()[slot]
   spec now = (old self).items()[slot]
-  proved require @has_new_fields(before, slot) and differ_in(was, now, _name, now.get(_name))
+  proved require @has_new_fields(before, slot) and differ_in(was, now, name, now.get(name))
   proved require changed
-    == if was.get(_name) == now.get(_name) { none } else { @router.readers.position_of(_name) }
+    == if was.get(name) == now.get(name) { none } else { @router.readers.position_of(name) }
   claim @has_edited(before, slot, result) and identical(@items(), old @items())
   claim if result is none { Probe.run never called }
 
-  proof @router.readers.know_field(@router.layout, _name)
+  proof @router.readers.know_field(@router.layout, name)
   field = changed else {
     proof @needs_no_recheck(before, slot)
     return none
