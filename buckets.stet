@@ -5,7 +5,6 @@ pub module
 
 part terms, proofs/sorter
 
-import parallel
 import ./sorting/matching {
   are_alike, differ_in, first_match, has_unique_names, have_same_values, same_values_match_alike,
   tried_count, without_bucket,
@@ -16,9 +15,7 @@ import ./sorting/order {
 import ./sorting/probe
 import ./sorting/router
 import ./sorting/sieve { Recheck, Revision, Shift, Sieve, Tick, bucket_among, bucket_for }
-
-// Fewer than this aren't worth waking the other cores for.
-const min_parallel_moves = 1000
+import ./sorting/spread { spread }
 
 pub type Value = matching.Value
 pub type Fields = matching.Fields
@@ -529,20 +526,14 @@ fn Sorter.moves_for(self, shifts: [Shift], rules: [Rule], clock: ProofOnly<Int>)
   proved require @sieve.are_moving(rules, clock, shifts)
   claim @are_moves_under(rules, clock, result) and result.size == shifts.size
 
-  moves = if shifts.size < min_parallel_moves {
-    shifts.map(shift => @move_for(shift, rules, clock))
-  } else {
-    parallel.map(shifts, shift => @move_for(shift, rules, clock))
-  }
-
+  moves = spread(shifts.size, at => @move_for(shifts[at], rules, clock))
   proof @shifts_are_moves(rules, clock, shifts, moves)
   moves
 }
 
-// This has no `proved require`, since an importer's release can't prove one through `map`.
 fn Sorter.move_for(self, shift: Shift, rules: [Rule], clock: ProofOnly<Int>) -> Move<K> {
-  require shift.slot < @keys.size, shift.from <= @sieve.rules.size, shift.to <= rules.size
-  claim if @sieve.is_move(rules, clock, shift) { @is_move_for(rules, clock, shift, result) }
+  proved require @sieve.is_move(rules, clock, shift)
+  claim @is_move_for(rules, clock, shift, result)
 
   Move {
     key: @keys.key_at(shift.slot),

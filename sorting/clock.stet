@@ -4,9 +4,6 @@
 
 part of sieve
 
-// Fewer than this aren't worth waking the other cores for.
-const min_parallel_items = 1000
-
 // The plan for setting the clock: the items whose evidence it overturns, and their new routes.
 pub type Tick {
   pub readonly clock: Int,
@@ -33,7 +30,6 @@ pub fn Sieve.plan_tick(self, clock: Int) -> Tick {
   Tick { clock, slots, rules_evaluated: total_evaluated(routes), routes }
 }
 
-// This doesn't use `map`, since an importer's release can't prove a `proved require` through it.
 fn Sieve.routes_at(self, slots: [Size], clock: Int) -> List<Route> {
   proved require @is_sound()
     and every slot in slots { slot < @items().size and @pin_at(slot) is none }
@@ -42,14 +38,7 @@ fn Sieve.routes_at(self, slots: [Size], clock: Int) -> List<Route> {
     @is_route_at(slots[at], clock, route) and route.rules_evaluated == @cost_at(slots[at], clock)
   }
 
-  if slots.size >= min_parallel_items {
-    return parallel.filled_by(slots.size, at => @route_at(slots[at], clock))
-  }
-
-  var routes = List<Route>()
-  for slot in slots { routes.push(@route_at(slot, clock)) }
-
-  routes
+  spread(slots.size, at => @route_at(slots[at], clock))
 }
 
 // Routes an unpinned item at another clock, from what's still true of its evidence.
@@ -261,19 +250,11 @@ fn Sieve.retime(edit self, slots: [Size]) {
   }
 }
 
-// Like `routes_at`, this doesn't use `map`.
 fn Sieve.windows_for(self, slots: [Size]) -> List<Window> {
   proved require @has_shape()
     and every slot in slots { slot < @items().size and @is_explained(slot) }
   claim result.size == slots.size
     and every at, window in result { @is_window_of(slots[at], window) }
 
-  if slots.size >= min_parallel_items {
-    return parallel.filled_by(slots.size, at => @window_for(slots[at]))
-  }
-
-  var windows = List<Window>()
-  for slot in slots { windows.push(@window_for(slot)) }
-
-  windows
+  spread(slots.size, at => @window_for(slots[at]))
 }

@@ -28,6 +28,7 @@ import ./probe { Probe }
 import ./route { Route }
 import ./router { Router }
 import ./slots { add_slot, add_slots, count_below, is_ascending, is_in_any, push_bits, set_bits }
+import ./spread { spread }
 import ./store { Coded, Store, loose_item }
 import ./transfers { Transfers }
 import ./windows { Window, Windows, any_time }
@@ -448,6 +449,7 @@ inline fn Sieve.recheck_field(
 ) -> Recheck? {
   spec was = before.items()[slot]
   spec now = (old self).items()[slot]
+  proved require name.size <= Size.max_items()
   proved require @has_new_fields(before, slot) and differ_in(was, now, name, now.get(name))
   proved require changed
     == if was.get(name) == now.get(name) { none } else { @router.readers.position_of(name) }
