@@ -216,15 +216,15 @@ fn narrow(edit words: List<u64>, tile_count: Size, old_size: Size, new_size: Siz
 // What an edit of the rules does to all of the tiles.
 internal data Rewrite {
   transfers: read Transfers,
-  used: Span,        // The bits of a new row.
-  challenger: Span,  // Those of the rule that the plans' failures are of.
+  used: Span,             // The bits of a new row.
+  challenger_bits: Span,  // Those of the rule that the plans' failures are of.
 }
 
 internal spec fn Rewrite.suits(self, plan: TilePlan, start: Int, count: Int) -> Bool {
   @used.from == 0
     and @transfers.columns.size == @used.end_word()
-    and @challenger.to <= @used.to
-    and @challenger.from + plan.failures.size <= @challenger.to
+    and @challenger_bits.to <= @used.to
+    and @challenger_bits.from + plan.failures.size <= @challenger_bits.to
     and plan.is_well_formed(start, count, @used.end_word())
 }
 
@@ -249,11 +249,12 @@ internal spec fn Rewrite.makes(
 
   every bit in 0..@used.to {
     is_set(after, bit)
-      == if @challenger.from <= bit < @challenger.to and fails_any(plan.failures, offset) {
-        fails_test(plan.failures, bit - @challenger.from, offset)
-      } else {
-        @transfers.brings(before, bit)
-      }
+      == if @challenger_bits.from <= bit < @challenger_bits.to
+          and fails_any(plan.failures, offset) {
+            fails_test(plan.failures, bit - @challenger_bits.from, offset)
+          } else {
+            @transfers.brings(before, bit)
+          }
   }
 }
 
@@ -380,8 +381,8 @@ fn rewrite_tile(edit tile: [u64], number: Size, count: Size, rewrite: Rewrite, p
 
   rearrange(edit tile, count, rewrite.transfers, rewrite.used)
   spec rearranged = tile
-  write_failures(edit tile, count, plan.failures, rewrite.challenger)
-  spec challenged = tile
+  write_failures(edit tile, count, plan.failures, rewrite.challenger_bits)
+  spec with_failures = tile
   write_rows(edit tile, number, count, plan, rewrite.used.end_word())
   prove every offset in 0..count {
     rewrite.makes(plan, number * tile_size + offset, row_in(old tile, offset), row_in(tile, offset))

@@ -38,7 +38,7 @@ test "two columns can trade places" {
   rewrite = Rewrite {
     transfers,
     used: Span { from: 0, to: 128 },
-    challenger: Span { from: 0, to: 0 },
+    challenger_bits: Span { from: 0, to: 0 },
   }
 
   evidence.rewrite(rewrite, List.filled(3, TilePlan {}), slot_count)

@@ -1,8 +1,12 @@
 // Editing the rules. Planning an edit only reads, and does all of the evaluating. Committing the
 // plan only writes. So a preview is just a plan that's thrown away.
 //
-// A rule inherits what's still true of the evidence for its namesake (lineage.stet). That settles
-// most items just by their old winner, and only the rest are looked at (survey.stet).
+// A plan is made in these steps:
+// 1. Each new rule inherits what's still true of the evidence for its namesake (lineage.stet).
+// 2. That settles most items just by their old winner (survey.stet).
+// 3. A settled item may still have one rule to meet, which is tried in batches (challenger.stet).
+// 4. The unsettled items are routed one by one.
+// The last two are done a tile at a time, on all cores.
 
 part of sieve
 
@@ -12,7 +16,7 @@ type Successor { rules: List<Rule>, router: Router, lineage: Lineage, used: Span
 // The plan for replacing the rules.
 pub type Revision {
   next: Successor,
-  challenger: Span,  // It's empty if there is none.
+  challenger_bits: Span,  // It's empty if there is no challenger.
   tiles: List<TilePlan>,
   shifts: List<Shift>,  // Those of all the tiles.
   pub readonly rules_evaluated: Size,
@@ -32,9 +36,9 @@ pub fn Sieve.plan_revision(self, take rules: List<Rule>) -> Revision {
   tiles =
     parallel.filled_by(@items().size.ceil_div(tile_size), tile => @plan_tile(next, survey, tile))
   Revision {
-    challenger: survey.span,
-    shifts: @all_shifts(proof_only(next), proof_only(survey.span), tiles),
-    rules_evaluated: @total_cost(proof_only(next), proof_only(survey.span), tiles),
+    challenger_bits: survey.challenger_bits,
+    shifts: @all_shifts(proof_only(next), proof_only(survey.challenger_bits), tiles),
+    rules_evaluated: @total_cost(proof_only(next), proof_only(survey.challenger_bits), tiles),
     next,
     tiles,
   }
@@ -58,13 +62,13 @@ fn Sieve.plan_tile(self, next: Successor, survey: Survey, tile: Size) -> TilePla
   proved require @precedes(next)
     and @has_surveyed(next, survey)
     and tile * tile_size < @items().size
-  claim @is_planned(next, survey.span, tile, result)
+  claim @is_planned(next, survey.challenger_bits, tile, result)
 
   start = tile * tile_size
   end = min(start + tile_size, @items().size)
-  met = @challenge(next, survey, tile, end - start)
+  met = @try_challenger(next, survey, tile, end - start)
   routed = @reroute_unsettled(next, survey, start, end)
-  spec (challenged, rerouted) = (met, routed)
+  spec (results, rerouted) = (met, routed)
   planned = TilePlan {
     shifts: merged(met.captured, routed.shifts, proof_only(start), proof_only(end)),
     failures: take met.failures,
@@ -73,54 +77,8 @@ fn Sieve.plan_tile(self, next: Successor, survey: Survey, tile: Size) -> TilePla
     rules_evaluated: met.count + routed.rules_evaluated,
   }
 
-  proof @plans_tile(next, survey, tile, challenged, rerouted, planned)
+  proof @plans_tile(next, survey, tile, results, rerouted, planned)
   planned
-}
-
-// What the challenger makes of a tile's items, and how many it was tried on.
-type Challenged { captured: List<Shift> = [], failures: List<List<u16>> = [], count: Size = 0 }
-
-fn Sieve.challenge(self, next: Successor, survey: Survey, tile: Size, count: Size) -> Challenged {
-  spec start = tile * tile_size
-  proved require @precedes(next)
-    and @has_surveyed(next, survey)
-    and 0 < count == count_in(tile, @items().size)
-  claim @has_challenged(next, survey, start, count, result) and result.count <= count
-
-  challenger = survey.challenger else return Challenged {}
-  var offsets = @challenged(proof_only(next), survey, challenger, tile, count)
-  spec given = offsets
-  tried = offsets.size
-  proof count_of_listed(offsets, start, count, slot => @is_challenged(next, survey, slot))
-  spec rule = next.rules[challenger.position]
-  failures = challenger.challenge.run(
-    proof_only(rule),
-    proof_only(@clock),
-    @store,
-    tile * tile_size,
-    edit offsets,
-  )
-  prove every offset in offsets { is_listed(given, offset) and offset < count }
-  captured = offsets.map(offset => Shift {
-    slot: tile * tile_size + offset,
-    from: @winner_of(tile * tile_size + offset),
-    to: challenger.position,
-  })
-
-  prove every slot in start..start + count {
-    has_slot(captured, slot) == is_listed(offsets, slot - start)
-  }
-
-  prove every test, listed in failures {
-    every offset in listed {
-      offset < count and every earlier in 0..test { not failures[earlier].has(offset) }
-    }
-  } by {
-    prove fails_test(failures, test, offset)
-    prove every earlier in 0..test { not fails_test(failures, earlier, offset) }
-  }
-
-  Challenged { captured, failures, count: tried }
 }
 
 // The items of a tile that are routed one by one, and their new evidence.
@@ -215,10 +173,10 @@ fn merged(
 fn Sieve.all_shifts(
   self,
   next: ProofOnly<Successor>,
-  span: ProofOnly<Span>,
+  challenger_bits: ProofOnly<Span>,
   tiles: [TilePlan],
 ) -> List<Shift> {
-  proved require @are_planned(next, span, tiles)
+  proved require @are_planned(next, challenger_bits, tiles)
   claim @are_shifts(next, result, 0, @items().size)
   claim every tile in tiles {
     every shift in tile.shifts { has_slot(result, shift.slot) }
@@ -237,10 +195,10 @@ fn Sieve.all_shifts(
 fn Sieve.total_cost(
   self,
   next: ProofOnly<Successor>,
-  span: ProofOnly<Span>,
+  challenger_bits: ProofOnly<Span>,
   tiles: [TilePlan],
 ) -> Size {
-  proved require @are_planned(next, span, tiles)
+  proved require @are_planned(next, challenger_bits, tiles)
   claim result == @cost_of_slots(0, @items().size, next.rules)
 
   var total: Size = 0
@@ -310,7 +268,7 @@ pub fn Sieve.revise(edit self, take revision: Revision) {
 
   spec (before, planned) = (self, revision)
   stale = @stale_windows(revision)
-  @evidence.revise(revision.next.rewrite(revision.challenger), revision.tiles, @items().size)
+  @evidence.revise(revision.next.rewrite(revision.challenger_bits), revision.tiles, @items().size)
   @winners.revise(revision.shifts, revision.next.lineage.heirs, revision.next.rules.size + 1)
   Successor { rules, router, .. } = take revision.next
   @router = router
@@ -365,6 +323,6 @@ fn Sieve.stale_windows(self, revision: Revision) -> List<Size> {
   set_bits(stale, Span { from: 0, to: @items().size })
 }
 
-fn Successor.rewrite(self, challenger: Span) -> Rewrite {
-  Rewrite { transfers: @lineage.transfers, used: @used, challenger }
+fn Successor.rewrite(self, challenger_bits: Span) -> Rewrite {
+  Rewrite { transfers: @lineage.transfers, used: @used, challenger_bits }
 }

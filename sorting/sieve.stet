@@ -2,14 +2,14 @@
 // until one wins it, and leaves a failed test behind at each of the others. A pinned item meets no
 // rule, and so it has no evidence.
 
-part clock, revision, survey, terms, proofs/clock, proofs/revision, proofs/sieve
+part challenger, clock, revision, survey, terms, proofs/clock, proofs/revision, proofs/sieve
 
 import parallel
 import ./ages {
   cites, lasts, only_ages_turn, outlasts_edit, outlasts_revision, stays_true, window_of,
 }
+import ./batch { BatchRule, fails_first }
 import ./bits { is_set, lowest_bit, set_bit }
-import ./challenge { Challenge, fails_first }
 import ./evidence { Evidence, Rewrite, count_in }
 import ./item_edit { ItemEdit, blank_route_is_true }
 import ./layout { Layout, Span }

@@ -59,20 +59,21 @@ proof fn Sieve.has_heritage(self, next: Successor, slot: Size) {
   }
 }
 
-// Whether all the items of an old winner go to its heir, unless they're challenged.
+// Whether all the items of an old winner go to its heir, unless they're called up to meet the
+// challenger.
 spec fn Sieve.settles_winner(
   self,
   next: Successor,
   chosen: Size?,
-  is_challenged: Bool,
+  is_called_up: Bool,
   winner: Int,
 ) -> Bool {
   listed = next.lineage.heirs.get(winner) else return false
   heir = listed else return false
   bucket_for(@rules, winner, @fallback) == bucket_for(next.rules, heir, @fallback)
-    and (not is_challenged or chosen is some(position) and position < heir)
+    and (not is_called_up or chosen is some(position) and position < heir)
     and every position in 0..heir {
-      is_challenged and chosen == position
+      is_called_up and chosen == position
         or next.lineage.always_rejects(@router.layout, next.router.layout, position, winner)
     }
 }
@@ -83,7 +84,7 @@ spec fn Sieve.is_kept(self, rule: Rule, bit: Int) -> Bool {
 
 spec fn Sieve.is_challenger(self, next: Successor, challenger: Challenger) -> Bool {
   rule = next.rules.get(challenger.position) else return false
-  challenger.challenge.is_for(rule, @store, @clock)
+  challenger.rule.is_for(rule, @store, @clock)
     and next.lineage.namesakes.get(challenger.position) == some(challenger.namesake)
     and challenger.kept_tests.size == @router.layout.width()
     and every bit: Int {
@@ -94,17 +95,17 @@ spec fn Sieve.is_challenger(self, next: Successor, challenger: Challenger) -> Bo
     }
 }
 
-spec fn Survey.calls_up(self, winner: Int) -> Bool { @challenges.get(winner) == true }
+spec fn Survey.calls_up(self, winner: Int) -> Bool { @called_up.get(winner) == true }
 
 spec fn Sieve.has_surveyed(self, next: Successor, survey: Survey) -> Bool {
   layout = next.router.layout
-  survey.challenges.size == @pinned() + 1
+  survey.called_up.size == @pinned() + 1
     and not survey.calls_up(@pinned())
     and match survey.challenger {
       some(challenger) => @is_challenger(next, challenger)
-        and survey.span.from == layout.start(challenger.position)
-        and survey.span.to == layout.start(challenger.position + 1)
-      none => survey.span.from == 0 and survey.span.to == 0
+        and survey.challenger_bits.from == layout.start(challenger.position)
+        and survey.challenger_bits.to == layout.start(challenger.position + 1)
+      none => survey.challenger_bits.from == 0 and survey.challenger_bits.to == 0
     }
     and every slot in 0..@items().size {
       winner = @winner_at(slot)
@@ -118,7 +119,7 @@ spec fn Sieve.has_surveyed(self, next: Successor, survey: Survey) -> Bool {
 }
 
 // Whether the challenger has to be tried on an item.
-spec fn Sieve.is_challenged(self, next: Successor, survey: Survey, slot: Int) -> Bool {
+spec fn Sieve.meets_challenger(self, next: Successor, survey: Survey, slot: Int) -> Bool {
   challenger = survey.challenger else return false
   0 <= slot < @items().size
     and survey.calls_up(@winner_at(slot))
@@ -171,20 +172,20 @@ spec fn is_union(all: [Shift], first: [Shift], second: [Shift]) -> Bool {
     and every shift in second { all.has(shift) }
 }
 
-spec fn Sieve.has_challenged(
+spec fn Sieve.are_challenger_results(
   self,
   next: Successor,
   survey: Survey,
   start: Int,
   count: Int,
-  met: Challenged,
+  met: ChallengerResults,
 ) -> Bool {
   challenger = survey.challenger
     else return met.captured.is_empty() and met.failures.is_empty() and met.count == 0
   rule = next.rules.get(challenger.position) else return false
   0 <= start <= start + count <= @items().size
     and met.count
-      == range_list(start, start + count).count(slot => @is_challenged(next, survey, slot))
+      == range_list(start, start + count).count(slot => @meets_challenger(next, survey, slot))
     and are_between(met.captured, start, start + count)
     and are_apart(met.failures, count)
     and met.failures.size == rule.tests.size
@@ -192,11 +193,11 @@ spec fn Sieve.has_challenged(
       shift.from == @winner_at(shift.slot) and shift.to == challenger.position
     })
     and every slot in start..start + count {
-      is_challenged = @is_challenged(next, survey, slot)
-      has_slot(met.captured, slot) == (is_challenged and rule.matches_at(@items()[slot], @clock))
+      is_met = @meets_challenger(next, survey, slot)
+      has_slot(met.captured, slot) == (is_met and rule.matches_at(@items()[slot], @clock))
         and every test in 0..rule.tests.size {
           fails_test(met.failures, test, slot - start)
-            == (is_challenged and fails_first(rule, test, @items()[slot], @clock))
+            == (is_met and fails_first(rule, test, @items()[slot], @clock))
         }
     }
 }
@@ -296,7 +297,7 @@ proof fn count_of_listed(offsets: [u16], start: Int, count: Int, holds: fn(Int) 
 spec fn Sieve.gets_evidence(
   self,
   next: Successor,
-  span: Span,
+  challenger_bits: Span,
   planned: TilePlan,
   slot: Int,
 ) -> Bool {
@@ -304,25 +305,31 @@ spec fn Sieve.gets_evidence(
 
   fields = @items()[slot]
   @pin_at(slot) is not none or every after: List<u64> {
-    if next.rewrite(span).makes(planned, slot, @evidence.row(slot), after) {
+    if next.rewrite(challenger_bits).makes(planned, slot, @evidence.row(slot), after) {
       next.router.layout.explains(after, first_match(next.rules, fields, @clock), fields, @clock)
         and (has_slot(planned.shifts, slot) or @heritage(next, slot).keeps_rejections(after))
     }
   }
 }
 
-spec fn Sieve.is_planned(self, next: Successor, span: Span, tile: Int, planned: TilePlan) -> Bool {
+spec fn Sieve.is_planned(
+  self,
+  next: Successor,
+  challenger_bits: Span,
+  tile: Int,
+  planned: TilePlan,
+) -> Bool {
   (start, count) = (tile * tile_size, count_in(tile, @items().size))
-  next.rewrite(span).suits(planned, start, count)
+  next.rewrite(challenger_bits).suits(planned, start, count)
     and @are_shifts(next, planned.shifts, start, start + count)
     and planned.rules_evaluated == @cost_of_slots(start, start + count, next.rules)
     and 0 <= planned.rules_evaluated <= 1 << 50
-    and every slot in start..start + count { @gets_evidence(next, span, planned, slot) }
+    and every slot in start..start + count { @gets_evidence(next, challenger_bits, planned, slot) }
 }
 
-spec fn Sieve.are_planned(self, next: Successor, span: Span, tiles: [TilePlan]) -> Bool {
+spec fn Sieve.are_planned(self, next: Successor, challenger_bits: Span, tiles: [TilePlan]) -> Bool {
   tiles.size == @items().size.ceil_div(tile_size)
-    and every tile, planned in tiles { @is_planned(next, span, tile, planned) }
+    and every tile, planned in tiles { @is_planned(next, challenger_bits, tile, planned) }
 }
 
 // Whether a plan is right for the sieve as it is.
@@ -332,7 +339,7 @@ pub spec fn Sieve.can_follow(self, revision: Revision) -> Bool {
   claim if result { @is_sound() }
 
   @precedes(revision.next)
-    and @are_planned(revision.next, revision.challenger, revision.tiles)
+    and @are_planned(revision.next, revision.challenger_bits, revision.tiles)
     and @are_shifts(revision.next, revision.shifts, 0, @items().size)
     and every tile in revision.tiles {
       every shift in tile.shifts { has_slot(revision.shifts, shift.slot) }
@@ -353,7 +360,7 @@ proof fn Sieve.meets_only_challenger(self, next: Successor, survey: Survey, slot
 
   heritage = @heritage(next, slot)
   heir = heritage.heir() else 0
-  open = if @is_challenged(next, survey, slot) { survey.challenger?.position } else { none }
+  open = if @meets_challenger(next, survey, slot) { survey.challenger?.position } else { none }
   is_captured =
     open is some(position) and next.rules.get(position)?.matches_at(@items()[slot], @clock) == true
   claim heritage.is_valid() and heritage.heir() == heir and heir <= next.rules.size
@@ -410,7 +417,7 @@ proof fn Sieve.settled_row_is_true(
   next: Successor,
   survey: Survey,
   tile: Int,
-  met: Challenged,
+  met: ChallengerResults,
   planned: TilePlan,
   slot: Int,
   after: [u64],
@@ -418,9 +425,9 @@ proof fn Sieve.settled_row_is_true(
   (start, count) = (tile * tile_size, count_in(tile, @items().size))
 
   require @is_settled(next, survey, slot), start <= slot < start + count
-  require @has_challenged(next, survey, start, count, met)
+  require @are_challenger_results(next, survey, start, count, met)
   require planned.failures == met.failures, not has_slot(planned.rerouted, slot)
-  require next.rewrite(survey.span).makes(planned, slot, @evidence.row(slot), after)
+  require next.rewrite(survey.challenger_bits).makes(planned, slot, @evidence.row(slot), after)
 
   (layout, fields) = (next.router.layout, @items()[slot])
   winner = first_match(next.rules, fields, @clock)
@@ -430,7 +437,7 @@ proof fn Sieve.settled_row_is_true(
   @meets_only_challenger(next, survey, slot)
   heritage = @heritage(next, slot)
   prove slot % tile_size == slot - start
-  prove fails_any(met.failures, slot - start) == false or @is_challenged(next, survey, slot)
+  prove fails_any(met.failures, slot - start) == false or @meets_challenger(next, survey, slot)
   prove every position in 0..winner {
     if heritage.rejects(position) { heritage.keeps_rejection(after, position) }
   } by {
@@ -457,7 +464,7 @@ proof fn Sieve.settled_row_is_true(
 proof fn Sieve.rerouted_row_is_true(
   self,
   next: Successor,
-  span: Span,
+  challenger_bits: Span,
   routed: Rerouted,
   planned: TilePlan,
   at: Int,
@@ -468,7 +475,7 @@ proof fn Sieve.rerouted_row_is_true(
 
   (layout, shift) = (next.router.layout, routed.shifts[at])
 
-  require next.rewrite(span).makes(planned, shift.slot, @evidence.row(shift.slot), after)
+  require next.rewrite(challenger_bits).makes(planned, shift.slot, @evidence.row(shift.slot), after)
 
   claim layout.explains(after, shift.to, @items()[shift.slot], @clock)
 
@@ -487,7 +494,7 @@ proof fn Sieve.costs_add_up(self, next: Successor, survey: Survey, start: Int, e
 
   slots = range_list(start, end)
   claim @cost_of_slots(start, end, next.rules)
-    == slots.count(slot => @is_challenged(next, survey, slot))
+    == slots.count(slot => @meets_challenger(next, survey, slot))
       + slots.sum(slot => @rerouting_cost(next, survey, slot))
 
   if start < end {
@@ -499,8 +506,8 @@ proof fn Sieve.costs_add_up(self, next: Successor, survey: Survey, start: Int, e
 proof fn Sieve.cost_splits(self, next: Successor, survey: Survey, slot: Int) {
   require @precedes(next), @has_surveyed(next, survey), 0 <= slot < @items().size
   claim @cost_of_rules(slot, next.rules)
-    == Int(@is_challenged(next, survey, slot)) + @rerouting_cost(next, survey, slot)
-  claim if @is_challenged(next, survey, slot) { @is_settled(next, survey, slot) }
+    == Int(@meets_challenger(next, survey, slot)) + @rerouting_cost(next, survey, slot)
+  claim if @meets_challenger(next, survey, slot) { @is_settled(next, survey, slot) }
 
   if @is_settled(next, survey, slot) { @meets_only_challenger(next, survey, slot) }
 }
@@ -511,11 +518,11 @@ proof fn Sieve.captures_truly(
   survey: Survey,
   start: Int,
   count: Int,
-  met: Challenged,
+  met: ChallengerResults,
 ) {
   require @precedes(next),
     @has_surveyed(next, survey),
-    @has_challenged(next, survey, start, count, met)
+    @are_challenger_results(next, survey, start, count, met)
   require 0 <= start <= start + count <= @items().size
   claim every shift in met.captured {
     @is_shift(next, shift) and not is_set(survey.unsettled, shift.slot)
@@ -535,14 +542,14 @@ proof fn Sieve.plans_tile(
   next: Successor,
   survey: Survey,
   tile: Size,
-  met: Challenged,
+  met: ChallengerResults,
   routed: Rerouted,
   planned: TilePlan,
 ) {
   (start, count) = (tile * tile_size, count_in(tile, @items().size))
 
   require @precedes(next), @has_surveyed(next, survey), count > 0
-  require @has_challenged(next, survey, start, count, met),
+  require @are_challenger_results(next, survey, start, count, met),
     @has_rerouted(next, survey, start, start + count, routed)
   require are_between(planned.shifts, start, start + count),
     is_union(planned.shifts, met.captured, routed.shifts)
@@ -552,10 +559,10 @@ proof fn Sieve.plans_tile(
   require planned.rules_evaluated == met.count + routed.rules_evaluated
   require 0 <= planned.rules_evaluated <= 1 << 50
 
-  claim @is_planned(next, survey.span, tile, planned)
+  claim @is_planned(next, survey.challenger_bits, tile, planned)
 
   if survey.challenger is some(challenger) { next.router.layout.has_tests_of(challenger.position) }
-  prove next.rewrite(survey.span).suits(planned, start, count)
+  prove next.rewrite(survey.challenger_bits).suits(planned, start, count)
   @captures_truly(next, survey, start, count, met)
   prove @are_shifts(next, planned.shifts, start, start + count)
   @costs_add_up(next, survey, start, start + count)
@@ -563,7 +570,8 @@ proof fn Sieve.plans_tile(
   prove every slot in start..start + count {
     every after: List<u64> {
       if @pin_at(slot) is none
-          and next.rewrite(survey.span).makes(planned, slot, @evidence.row(slot), after) {
+          and next.rewrite(survey.challenger_bits)
+            .makes(planned, slot, @evidence.row(slot), after) {
         next.router.layout.explains(
           after,
           first_match(next.rules, @items()[slot], @clock),
@@ -574,7 +582,7 @@ proof fn Sieve.plans_tile(
     }
   } by {
     if routed.shifts.find_where(shift => shift.slot == slot) is some(at) {
-      @rerouted_row_is_true(next, survey.span, routed, planned, at, after)
+      @rerouted_row_is_true(next, survey.challenger_bits, routed, planned, at, after)
     } else {
       @settled_row_is_true(next, survey, tile, met, planned, slot, after)
     }
@@ -593,7 +601,7 @@ spec fn Sieve.has_followed(self, before: Sieve, revision: Revision, slot: Size) 
     and @clock == before.clock
     and @winners.follow(before.winners, revision.shifts, next.lineage.heirs)
     and revision.tiles.get(slot / tile_size) is some(planned)
-    and next.rewrite(revision.challenger)
+    and next.rewrite(revision.challenger_bits)
       .makes(planned, slot, before.evidence.row(slot), @evidence.row(slot))
 }
 
@@ -627,7 +635,7 @@ proof fn Sieve.keeps_window(self, before: Sieve, revision: Revision, slot: Size)
   if @pin_at(slot) is none {
     heritage = before.heritage(next, slot)
     planned = revision.tiles[slot / tile_size]
-    prove before.gets_evidence(next, revision.challenger, planned, slot)
+    prove before.gets_evidence(next, revision.challenger_bits, planned, slot)
       and not has_slot(planned.shifts, slot)
     outlasts_revision(heritage, @evidence.row(slot), @winner_at(slot), @windows.at(slot))
   }

@@ -25,7 +25,7 @@ test "each item matches the rule, or is listed under the first test that it fail
   }
 
   var matched = List.filled_by(values.size, offset => u16(offset))
-  failed = Challenge.new(rule, store, clock)
+  failed = BatchRule.new(rule, store, clock)
     .run(proof_only(rule), proof_only(clock), store, 1, edit matched)
   expect matched.size + failed.sum(offsets => offsets.size) == values.size
   for offset in 0..values.size {

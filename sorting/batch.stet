@@ -7,25 +7,26 @@ import ./probe { Probe }
 import ./slots { is_ascending }
 import ./store { Cell, Store, code_of, leads_to, prefetch_value, uncommon, value_in }
 
-internal type Challenge { trials: List<Trial> }
+// A rule that's ready to be tried on a store's items, at one clock.
+internal type BatchRule { tests: List<BatchTest> }
 
 // A test, the probe that runs it, and its answer for each code of its field's column.
-type Trial { test: ProofOnly<Test>, probe: Probe, clock: Int, column: Size?, answers: List<u8> }
+type BatchTest { test: ProofOnly<Test>, probe: Probe, clock: Int, column: Size?, answers: List<u8> }
   claim @probe.starts_with(@test)
 
 const failing: u8 = 0
 const passing: u8 = 1
 const undecided: u8 = 2
 
-internal spec fn Challenge.is_for(self, rule: Rule, store: Store, clock: Int) -> Bool {
+internal spec fn BatchRule.is_for(self, rule: Rule, store: Store, clock: Int) -> Bool {
   opaque
 
-  @trials.size == rule.tests.size and every at, trial in @trials {
-    trial.test == rule.tests[at] and trial.clock == clock and trial.agrees_with(store)
+  @tests.size == rule.tests.size and every at, each in @tests {
+    each.test == rule.tests[at] and each.clock == clock and each.agrees_with(store)
   }
 }
 
-spec fn Trial.agrees_with(self, store: Store) -> Bool {
+spec fn BatchTest.agrees_with(self, store: Store) -> Bool {
   at = @column else return true
   store.is_column_of(at, @test.field)
     and @answers.size == store.columns[at].code_count()
@@ -39,20 +40,20 @@ spec fn Trial.agrees_with(self, store: Store) -> Bool {
     }
 }
 
-internal fn Challenge.new(rule: Rule, store: Store, clock: Int) -> Challenge {
+internal fn BatchRule.new(rule: Rule, store: Store, clock: Int) -> BatchRule {
   proved require store.is_sound()
   claim result.is_for(rule, store, clock)
 
-  Challenge { trials: rule.tests.map(test => Trial.new(test, store, clock)) }
+  BatchRule { tests: rule.tests.map(test => BatchTest.new(test, store, clock)) }
 }
 
-fn Trial.new(test: Test, store: Store, clock: Int) -> Trial {
+fn BatchTest.new(test: Test, store: Store, clock: Int) -> BatchTest {
   proved require store.is_sound()
   claim result.test == test and result.clock == clock and result.agrees_with(store)
 
   probe = Probe.for_test(test)
   at = store.column_of(test.field)
-    else return Trial { test: proof_only(test), probe, clock, column: none, answers: [] }
+    else return BatchTest { test: proof_only(test), probe, clock, column: none, answers: [] }
   column = store.columns[at]
   answers = List.filled_by(column.code_count(), code => {
     if code == uncommon {
@@ -62,7 +63,7 @@ fn Trial.new(test: Test, store: Store, clock: Int) -> Trial {
     }
   })
 
-  Trial { test: proof_only(test), probe, clock, column: at, answers }
+  BatchTest { test: proof_only(test), probe, clock, column: at, answers }
 }
 
 fn answer(passes: Bool) -> u8 {
@@ -81,7 +82,7 @@ internal spec fn fails_first(rule: Rule, test: Int, fields: Fields, clock: Int) 
 }
 
 // Leaves the items that match the rule, and returns those for which each test is the first to fail.
-internal fn Challenge.run(
+internal fn BatchRule.run(
   self,
   rule: ProofOnly<Rule>,
   clock: ProofOnly<Int>,
@@ -107,7 +108,7 @@ internal fn Challenge.run(
   }
 
   var failures = List<List<u16>>()
-  for done, trial in @trials {
+  for done, test in @tests {
     invariant is_ascending(offsets) and failures.size == done
 
     // The items that are left have passed every test so far.
@@ -117,14 +118,14 @@ internal fn Challenge.run(
           and passes_first(rule, done, store.items[start + offset], clock))
     }
 
-    failures.push(trial.run(store, start, edit offsets))
+    failures.push(test.run(store, start, edit offsets))
   }
 
   failures
 }
 
 // Leaves the items that pass the test, and returns the others.
-fn Trial.run(self, store: Store, start: Size, edit offsets: List<u16>) -> List<u16> {
+fn BatchTest.run(self, store: Store, start: Size, edit offsets: List<u16>) -> List<u16> {
   proved require store.is_sound() and @agrees_with(store) and is_ascending(offsets)
   proved require start <= store.items.size
     and every offset in offsets { start + offset < store.items.size }
@@ -144,7 +145,7 @@ fn Trial.run(self, store: Store, start: Size, edit offsets: List<u16>) -> List<u
   split_off_failing(edit offsets, @answers_for(store, start, offsets))
 }
 
-fn Trial.answers_for(self, store: Store, start: Size, offsets: [u16]) -> List<u8> {
+fn BatchTest.answers_for(self, store: Store, start: Size, offsets: [u16]) -> List<u8> {
   proved require store.is_sound() and @agrees_with(store)
   proved require start <= store.items.size
     and every offset in offsets { start + offset < store.items.size }
@@ -177,7 +178,13 @@ fn Trial.answers_for(self, store: Store, start: Size, offsets: [u16]) -> List<u8
 }
 
 // Runs a test on the values that have no code.
-inline fn Trial.decide(self, items: [Fields], cells: [Cell], offsets: [u16], edit answers: [u8]) {
+inline fn BatchTest.decide(
+  self,
+  items: [Fields],
+  cells: [Cell],
+  offsets: [u16],
+  edit answers: [u8],
+) {
   proved require answers.size == offsets.size and every at, offset in offsets {
     offset < min(items.size, cells.size)
       and leads_to(cells[offset], items[offset], @test.field)
