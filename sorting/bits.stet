@@ -39,3 +39,20 @@ internal inline fn add_mask(edit mask: Mask, more: Mask) {
 
   for word in 0..mask_width { mask[word] |= more[word] }
 }
+
+// Whether a table has a key, whose mask has a bit.
+internal spec fn leads_to<K: Key>(table: Map<K, Mask>, key: K, bit: Int) -> Bool {
+  table.get(key) is some(mask) and is_set(mask, bit)
+}
+
+internal fn file_under<K: Key + Copy + Owned>(edit table: Map<K, Mask>, key: K, bit: Size) {
+  proved require bit < mask_size
+  claim every other: K { table.has(other) == (other == key or (old table).has(other)) }
+  claim every other: K {
+    every at in 0..mask_size {
+      leads_to(table, other, at) == (other == key and at == bit or leads_to(old table, other, at))
+    }
+  }
+
+  set_bit(edit table.get_or_insert(key, no_tests), bit)
+}

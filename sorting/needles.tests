@@ -2,13 +2,13 @@ import random { Rng }
 import ./bits { no_tests, set_bit }
 
 fn expect_plain_answer(parts: [Text], text: Str) {
-  var masks = List.filled(parts.size, no_tests), expected = no_tests, found = no_tests
-  for needle, part in parts {
-    set_bit(edit masks[needle], needle)
-    if text.contains(part) { set_bit(edit expected, needle) }
+  var expected = no_tests, found = no_tests
+  for bit, part in parts {
+    if text.contains(part) { set_bit(edit expected, bit) }
   }
 
-  Needles.new(parts, masks).add_found(text, edit found)
+  needles = List.filled_by(parts.size, bit => Needle { text: parts[bit], bit })
+  Needles.new(needles).add_found(text, edit found)
   expect found == expected
 }
 

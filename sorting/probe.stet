@@ -4,9 +4,12 @@
 
 part proofs/probe
 
-import ./bits { Mask, add_mask, is_set, mask_size, mask_width, no_tests, set_bit }
+import ./bits {
+  Mask, add_mask, file_under, is_set, leads_to, mask_size, mask_width, no_tests, set_bit,
+}
 import ./matching { Condition, Test, Value, occurs_in }
-import ./needles { Needles, gram_size }
+import ./needles { Needle, Needles }
+import ./text_table { TextTable }
 
 // Tables aren't worth their making, or their memory, for fewer tests than this.
 const min_tabled = 4
@@ -26,7 +29,7 @@ internal type Probe {
 type Method = one_by_one(List<(Size, Test)>) | by_tables(Box<Tables>)
 
 // Each table leads from what's looked for to the tests whose condition is true if it's found.
-type Tables { lookups: Lookups, parts: Needles, bounds: Bounds }
+type Tables { lookups: Lookups, needles: Needles, bounds: Bounds }
 
 type Lookups {
   tests: Mask = no_tests,
@@ -34,13 +37,9 @@ type Lookups {
   exists: Mask = no_tests,
   values: Map<Value, Mask> = Map(),
   tags: Map<Text, Mask> = Map(),
-  prefixes: Affixes = Affixes {},
-  suffixes: Affixes = Affixes {},
-  infixes: Affixes = Affixes {},  // The parts that are too short for the needles' filter.
+  prefixes: TextTable,
+  suffixes: TextTable,
 }
-
-type Affixes { sizes: Set<Size> = Set(), masks: Map<Text, Mask> = Map() }
-  claim every affix: Text { not @masks.has(affix) or @sizes.has(affix.size) }
 
 type Bounds {
   steps: List<Int>,   // The numbers at which a bound becomes true or false, in order.
@@ -165,7 +164,7 @@ fn Tables.new(placed: [PlacedTest]) -> Tables {
   proved require are_in_order(placed)
   claim result.agree_with(tests_of(placed))
 
-  Tables { lookups: Lookups.new(placed), parts: parts_of(placed), bounds: Bounds.new(placed) }
+  Tables { lookups: Lookups.new(placed), needles: needles_of(placed), bounds: Bounds.new(placed) }
 }
 
 fn Lookups.new(placed: [PlacedTest]) -> Lookups {
@@ -173,7 +172,7 @@ fn Lookups.new(placed: [PlacedTest]) -> Lookups {
   claim result.agree_with(tests_of(placed), mask_size)
 
   spec tests = tests_of(placed)
-  var lookups = Lookups {}
+  var lookups = Lookups { prefixes: TextTable.new(), suffixes: TextTable.new() }
   for done, each in placed {
     invariant lookups.agree_with(tests, next_bit(placed, done))
 
@@ -195,22 +194,9 @@ fn Lookups.add(edit self, bit: Size, test: Test, tests: ProofOnly<List<Test?>>) 
     :one_of(choices) => file_under_each(edit @values, choices, bit)
     :starts_with(prefix) => @prefixes.add(prefix, bit)
     :ends_with(suffix) => @suffixes.add(suffix, bit)
-    :contains(part) if part.size < gram_size => @infixes.add(part, bit)
     :has_tag(tag) => file_under(edit @tags, tag, bit)
     :at_least(_) | :at_most(_) | :contains(_) | :age_at_least(_) | :age_at_most(_) => {}
   }
-}
-
-fn file_under<K: Key + Copy + Owned>(edit table: Map<K, Mask>, key: K, bit: Size) {
-  proved require bit < mask_size
-  claim every other: K { table.has(other) == (other == key or (old table).has(other)) }
-  claim every other: K {
-    every at in 0..mask_size {
-      leads_to(table, other, at) == (other == key and at == bit or leads_to(old table, other, at))
-    }
-  }
-
-  set_bit(edit table.get_or_insert(key, no_tests), bit)
 }
 
 fn file_under_each(edit table: Map<Value, Mask>, values: [Value], bit: Size) {
@@ -225,47 +211,25 @@ fn file_under_each(edit table: Map<Value, Mask>, values: [Value], bit: Size) {
   for each in values { file_under(edit table, each, bit) }
 }
 
-fn Affixes.add(edit self, affix: Text, bit: Size) {
-  proved require bit < mask_size
-  claim every other: Text {
-    every at in 0..mask_size {
-      leads_to(@masks, other, at)
-        == (other == affix and at == bit or leads_to(old @masks, other, at))
-    }
-  }
-
-  @sizes.add(affix.size)
-  file_under(edit @masks, affix, bit)
-}
-
-fn parts_of(placed: [PlacedTest]) -> Needles {
+fn needles_of(placed: [PlacedTest]) -> Needles {
   proved require are_in_order(placed)
   claim needles_agree(result, tests_of(placed))
 
   spec tests = tests_of(placed)
-  var parts = Map<Text, Mask>()
+  var needles = List<Needle>()
   for done, each in placed {
-    invariant every part: Text {
-      every bit in 0..mask_size {
-        leads_to(parts, part, bit)
-          == (bit < next_bit(placed, done) and needle_at(tests, bit) == part)
-      }
+    invariant every needle in needles {
+      needle.bit < mask_size and needle_at(tests, needle.bit) == needle.text
     }
 
-    if each.test.condition is :contains(part) and part.size >= gram_size {
-      file_under(edit parts, part, each.bit)
+    invariant every bit in 0..next_bit(placed, done) {
+      needle_at(tests, bit) is none or any needle in needles { needle.bit == bit }
     }
+
+    if each.test.condition is :contains(text) { needles.push(Needle { text, bit: each.bit }) }
   }
 
-  needles = Needles.new(parts.keys(), parts.values())
-  prove every needle, part in needles.texts { parts.get(part) == needles.masks[needle] }
-  prove every bit in 0..mask_size {
-    if needle_at(tests, bit) is some(part) { needles.texts.has(part) }
-  } by {
-    if needle_at(tests, bit) is some(part) { prove leads_to(parts, part, bit) }
-  }
-
-  needles
+  Needles.new(needles)
 }
 
 fn Bounds.new(placed: [PlacedTest]) -> Bounds {
@@ -333,8 +297,7 @@ fn Tables.passed_by(self, found: read Value?) -> Mask {
     :text(text) => {
       @lookups.prefixes.add_starts(text, edit met)
       @lookups.suffixes.add_ends(text, edit met)
-      @lookups.infixes.add_within(text, edit met)
-      @parts.add_found(text, edit met)
+      @needles.add_found(text, edit met)
     }
     :number(number) => add_mask(edit met, @bounds.masks[@bounds.steps_up_to(number)])
     :flag(_) => {}
@@ -366,99 +329,5 @@ inline fn add_tags(table: Map<Text, Mask>, tags: [Text], edit met: Mask) {
 
   for tag in tags {
     if table.get(tag) is some(mask) { add_mask(edit met, mask) }
-  }
-}
-
-inline fn Affixes.add_starts(self, text: Str, edit met: Mask) {
-  claim every bit in 0..mask_size {
-    is_set(met, bit) == (is_set(old met, bit) or @finds_start(text, bit))
-  }
-
-  for done in 0..@sizes.size {
-    invariant every bit in 0..mask_size {
-      is_set(met, bit)
-        == (is_set(old met, bit)
-          or any at in 0..done { @finds_between(text, 0, @sizes.key_at(at), bit) })
-    }
-
-    @add_between(text, 0, @sizes.key_at(done), edit met)
-  }
-}
-
-inline fn Affixes.add_ends(self, text: Str, edit met: Mask) {
-  claim every bit in 0..mask_size {
-    is_set(met, bit) == (is_set(old met, bit) or @finds_end(text, bit))
-  }
-
-  for done in 0..@sizes.size {
-    invariant every bit in 0..mask_size {
-      is_set(met, bit)
-        == (is_set(old met, bit) or any at in 0..done {
-          @finds_between(text, text.size - @sizes.key_at(at), text.size, bit)
-        })
-    }
-
-    @add_between(text, text.size - @sizes.key_at(done), text.size, edit met)
-  }
-}
-
-// Searches the text for each of them, or looks up each place in it if those are fewer.
-fn Affixes.add_within(self, text: Str, edit met: Mask) {
-  claim every bit in 0..mask_size {
-    is_set(met, bit) == (is_set(old met, bit) or @finds_within(text, bit))
-  }
-
-  if @masks.size > text.size { return @look_up_within(text, edit met) }
-
-  for part, mask in @masks {
-    invariant every bit in 0..mask_size {
-      is_set(met, bit)
-        == (is_set(old met, bit) or any done: Text {
-          not _rest.has(done) and leads_to(@masks, done, bit) and occurs_in(done, text)
-        })
-    }
-
-    if text.contains(part) { add_mask(edit met, mask) }
-  }
-}
-
-fn Affixes.look_up_within(self, text: Str, edit met: Mask) {
-  claim every bit in 0..mask_size {
-    is_set(met, bit) == (is_set(old met, bit) or @finds_within(text, bit))
-  }
-
-  for done in 0..@sizes.size {
-    invariant every bit in 0..mask_size {
-      is_set(met, bit)
-        == (is_set(old met, bit)
-          or any at in 0..done { @finds_sized(text, @sizes.key_at(at), bit) })
-    }
-
-    @add_sized(text, @sizes.key_at(done), edit met)
-  }
-
-  prove every bit in 0..mask_size {
-    @finds_within(text, bit)
-      == any at in 0..@sizes.size { @finds_sized(text, @sizes.key_at(at), bit) }
-  } by {
-    @finds_by_size(text, bit)
-  }
-}
-
-inline fn Affixes.add_sized(self, text: Str, size: Size, edit met: Mask) {
-  claim every bit in 0..mask_size {
-    is_set(met, bit) == (is_set(old met, bit) or @finds_sized(text, size, bit))
-  }
-
-  for from in 0..text.size + 1 { @add_between(text, from, from + size, edit met) }
-}
-
-inline fn Affixes.add_between(self, text: Str, from: Int, to: Int, edit met: Mask) {
-  claim every bit in 0..mask_size {
-    is_set(met, bit) == (is_set(old met, bit) or @finds_between(text, from, to, bit))
-  }
-
-  if text.slice(from, to) is some(part) and @masks.get(part) is some(mask) {
-    add_mask(edit met, mask)
   }
 }

@@ -39,12 +39,8 @@ spec fn Method.agrees_with(self, tests: [Test?]) -> Bool {
 
 spec fn Tables.agree_with(self, tests: [Test?]) -> Bool {
   @lookups.agree_with(tests, mask_size)
-    and needles_agree(@parts, tests)
+    and needles_agree(@needles, tests)
     and @bounds.agree_with(tests)
-}
-
-spec fn leads_to<K: Key>(table: Map<K, Mask>, key: K, bit: Int) -> Bool {
-  table.get(key) is some(mask) and is_set(mask, bit)
 }
 
 spec fn names_value(condition: Condition?, value: Value) -> Bool {
@@ -70,29 +66,18 @@ spec fn Lookups.agree_with(self, tests: [Test?], end: Int) -> Bool {
         leads_to(@tags, text, bit) == (condition == :has_tag(text))
           and leads_to(@prefixes.masks, text, bit) == (condition == :starts_with(text))
           and leads_to(@suffixes.masks, text, bit) == (condition == :ends_with(text))
-          and leads_to(@infixes.masks, text, bit)
-            == (condition == :contains(text) and text.size < gram_size)
       }
     }
 }
 
 spec fn needle_at(tests: [Test?], bit: Int) -> Text? {
-  if condition_at(tests, bit) is some(:contains(part)) and part.size >= gram_size {
-    part
-  } else {
-    none
-  }
+  if condition_at(tests, bit) is some(:contains(part)) { part } else { none }
 }
 
 spec fn needles_agree(needles: Needles, tests: [Test?]) -> Bool {
-  (every needle, part in needles.texts {
-    every bit in 0..mask_size {
-      is_set(needles.masks[needle], bit) == (needle_at(tests, bit) == part)
-    }
-  })
-    and every bit in 0..mask_size {
-      if needle_at(tests, bit) is some(part) { needles.texts.has(part) }
-    }
+  every part: Text {
+    every bit in 0..mask_size { needles.has(part, bit) == (needle_at(tests, bit) == part) }
+  }
 }
 
 spec fn is_upper_bound(tests: [Test?], bit: Int) -> Bool {
@@ -156,59 +141,12 @@ proof fn Bounds.follow_steps(self, lowest: Mask, steps: [(Int, Size)], tests: [T
   claim @agree_with(tests)
 }
 
-spec fn Affixes.finds_between(self, text: Str, from: Int, to: Int, bit: Int) -> Bool {
-  text.slice(from, to) is some(part) and @masks.get(part) is some(mask) and is_set(mask, bit)
-}
-
-spec fn Affixes.finds_start(self, text: Str, bit: Int) -> Bool {
-  any at in 0..@sizes.size { @finds_between(text, 0, @sizes.key_at(at), bit) }
-}
-
-spec fn Affixes.finds_end(self, text: Str, bit: Int) -> Bool {
-  any at in 0..@sizes.size {
-    @finds_between(text, text.size - @sizes.key_at(at), text.size, bit)
-  }
-}
-
-spec fn Affixes.finds_within(self, text: Str, bit: Int) -> Bool {
-  any part: Text { leads_to(@masks, part, bit) and occurs_in(part, text) }
-}
-
-spec fn Affixes.finds_sized(self, text: Str, size: Int, bit: Int) -> Bool {
-  any at in 0..text.size + 1 { @finds_between(text, at, at + size, bit) }
-}
-
-// A part that's in a text is between its characters, and its size is looked for.
-proof fn Affixes.finds_part(self, text: Text, part: Text, bit: Int) {
-  require leads_to(@masks, part, bit), occurs_in(part, text)
-  claim any at in 0..@sizes.size { @finds_sized(text, @sizes.key_at(at), bit) }
-
-  if part.is_empty() {
-    prove @finds_between(text, 0, 0, bit)
-  } else if range_list(0, text.size + 1).first_where(at => appears_at(text, part, at)) is some(at) {
-    utf8_match(text, part, at)
-    prove text.bytes[at..at + part.size] == part
-  }
-}
-
-proof fn Affixes.finds_by_size(self, text: Text, bit: Int) {
-  is_found = any at in 0..@sizes.size { @finds_sized(text, @sizes.key_at(at), bit) }
-  claim @finds_within(text, bit) == is_found
-
-  prove every part: Text {
-    if leads_to(@masks, part, bit) and occurs_in(part, text) { is_found }
-  } by {
-    @finds_part(text, part, bit)
-  }
-}
-
 // Whether some table says that a value meets the condition at a bit.
 spec fn Tables.finds(self, value: Value, bit: Int) -> Bool {
   is_set(@lookups.exists, bit) or leads_to(@lookups.values, value, bit) or match value {
     :text(text) => @lookups.prefixes.finds_start(text, bit)
       or @lookups.suffixes.finds_end(text, bit)
-      or @lookups.infixes.finds_within(text, bit)
-      or @parts.finds(text, bit)
+      or @needles.finds(text, bit)
     :number(number) =>
       @bounds.masks.get(@bounds.steps_up_to(number)) is some(mask) and is_set(mask, bit)
     :flag(_) => false
@@ -216,22 +154,11 @@ spec fn Tables.finds(self, value: Value, bit: Int) -> Bool {
   }
 }
 
-// An affix that's in a text starts and ends between its characters, and its size is looked for.
-proof fn Affixes.finds_affix(self, text: Text, affix: Text, from: Int, bit: Int) {
-  require leads_to(@masks, affix, bit), from == 0 or from == text.size - affix.size
-  require affix.size <= text.size, text.bytes[from..from + affix.size] == affix
-  claim if from == 0 { @finds_start(text, bit) }
-  claim if from == text.size - affix.size { @finds_end(text, bit) }
-
-  utf8_match(text, affix, from)
-}
-
 proof fn Tables.find_in_text(self, tests: [Test?], text: Text, bit: Int) {
   require @agree_with(tests), 0 <= bit < mask_size
 
   condition = condition_at(tests, bit)
-  claim (@lookups.infixes.finds_within(text, bit) or @parts.finds(text, bit))
-    == (condition is some(:contains(part)) and occurs_in(part, text))
+  claim @needles.finds(text, bit) == (condition is some(:contains(part)) and occurs_in(part, text))
   claim @lookups.prefixes.finds_start(text, bit)
     == (condition is some(:starts_with(part))
       and part.size <= text.size

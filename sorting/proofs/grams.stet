@@ -1,6 +1,6 @@
 // Why the search misses no needle.
 
-part of needles
+part of grams
 
 // The groups that a gram of these bytes may belong to.
 spec fn groups_of(filter: Filter, a: u8, b: u8, c: u8, d: u8) -> u8 {
@@ -47,53 +47,40 @@ spec fn is_filed(
 }
 
 // Whether each of the first few needles can be found, and no others are named.
-spec fn is_index(
-  texts: [Text],
-  count: Int,
-  unfiltered: [Size],
-  filter: Filter,
-  chains: [List<Gram>],
-) -> Bool {
-  count <= texts.size
-    and (every needle in unfiltered { needle < count })
+spec fn is_index(masks: Map<Text, Mask>, count: Int, filter: Filter, chains: [List<Gram>]) -> Bool {
+  count <= masks.size
     and (every chain in chains {
       every gram in chain { gram.needle < count }
     })
     and every needle in 0..count {
-      unfiltered.has(needle) or any offset in 0..texts[needle].size {
-        is_filed(texts[needle], needle, offset, filter, chains)
+      any offset in 0..masks.key_at(needle).size {
+        is_filed(masks.key_at(needle), needle, offset, filter, chains)
       }
     }
 }
 
-spec fn Needles.has_found(self, text: [u8], needle: Int, bit: Int) -> Bool {
-  0 <= needle < @texts.size and occurs_in(@texts[needle], text) and is_set(@masks[needle], bit)
-}
-
-spec fn Needles.finds_among(self, needles: [Size], text: [u8], bit: Int) -> Bool {
-  any needle in needles { @has_found(text, needle, bit) }
-}
-
-spec fn Needles.adds_only_found(self, text: [u8], before: Mask, after: Mask) -> Bool {
+internal spec fn GramIndex.adds_only_found(self, text: [u8], before: Mask, after: Mask) -> Bool {
   every bit in 0..mask_size {
     if is_set(before, bit) {
       is_set(after, bit)
     } else {
-      not is_set(after, bit) or @finds(text, bit)
+      not is_set(after, bit) or finds_within(@masks, text, bit)
     }
   }
 }
 
 // Whether a needle's mask has been added, if the needle has its gram at a place.
-spec fn Needles.has_compared(self, text: [u8], place: Int, gram: Gram, met: Mask) -> Bool {
-  not (gram.needle < @texts.size
+spec fn GramIndex.has_compared(self, text: [u8], place: Int, gram: Gram, met: Mask) -> Bool {
+  not (gram.needle < @masks.size
       and 0 <= place <= text.size - gram_size
       and gram.bytes == text.load_le32(place)
-      and appears_at(text, @texts[gram.needle], place - gram.offset))
-    or every bit in 0..mask_size { is_set(met, bit) or not is_set(@masks[gram.needle], bit) }
+      and appears_at(text, @masks.key_at(gram.needle), place - gram.offset))
+    or every bit in 0..mask_size {
+      is_set(met, bit) or not is_set(@masks.value_at(gram.needle), bit)
+    }
 }
 
-spec fn Needles.has_searched(self, text: [u8], place: Int, met: Mask) -> Bool {
+spec fn GramIndex.has_searched(self, text: [u8], place: Int, met: Mask) -> Bool {
   @chains.size == 0
     or not admits(@filter, text, place)
     or every gram in @chains[chain_of(text.load_le32(place), @chains.size)] {
@@ -108,21 +95,26 @@ proof fn gram_occurs(filter: Filter, text: [u8], part: [u8], at: Int, offset: In
   claim text.load_le32(at + offset) == part.load_le32(offset)
 }
 
-proof fn Needles.search_is_complete(self, text: [u8], met: Mask) {
-  require @chains.size == 0 or every place in 0..text.size { @has_searched(text, place, met) }
-  claim every bit in 0..mask_size {
-    if @finds(text, bit) { is_set(met, bit) or @finds_among(@unfiltered, text, bit) }
-  }
+proof fn GramIndex.search_is_complete(self, text: [u8], met: Mask) {
+  require @chains.size > 0, every place in 0..text.size { @has_searched(text, place, met) }
+  claim every bit in 0..mask_size { is_set(met, bit) or not finds_within(@masks, text, bit) }
 
-  prove every needle, part in @texts {
-    every offset in 0..part.size {
+  prove every needle in 0..@masks.size {
+    every offset in 0..@masks.key_at(needle).size {
       every at in 0..=text.size {
-        if appears_at(text, part, at) and is_filed(part, needle, offset, @filter, @chains) {
-          every bit in 0..mask_size { is_set(met, bit) or not is_set(@masks[needle], bit) }
+        if appears_at(text, @masks.key_at(needle), at)
+            and is_filed(@masks.key_at(needle), needle, offset, @filter, @chains) {
+          every bit in 0..mask_size { is_set(met, bit) or not is_set(@masks.value_at(needle), bit) }
         }
       }
     }
   } by {
-    gram_occurs(@filter, text, part, at, offset)
+    gram_occurs(@filter, text, @masks.key_at(needle), at, offset)
+  }
+
+  prove every part: Text {
+    if @masks.position(part) is some(needle) {
+      @masks.key_at(needle) == part and @masks.get(part) == @masks.value_at(needle)
+    }
   }
 }
