@@ -9,9 +9,6 @@ import ./sorting/matching {
   are_alike, differ_in, first_match, has_unique_names, have_same_values, same_values_match_alike,
   tried_count, without_bucket,
 }
-import ./sorting/order {
-  are_arranged, arranged, as_written, closing_keeps_order, keeps_tests, keeps_winner,
-}
 import ./sorting/probe
 import ./sorting/router
 import ./sorting/sieve { Recheck, Revision, Shift, Sieve, Tick, bucket_among, bucket_for }
@@ -110,14 +107,10 @@ pub fn Explanation.mentions(self, field: Str) -> Bool {
 
 // Items with keys of type K. Each sits in the bucket that it's pinned to, or else in that of the
 // first rule that it matches. A key's position in `keys` is its item's slot in the sieve.
-pub type Sorter<K: Key + Copy + Owned> {
-  keys: Set<K>,
-  sieve: Sieve,
-  written: List<Rule>?,  // The caller's rules, if the sieve has their tests in another order.
-}
+pub type Sorter<K: Key + Copy + Owned> { keys: Set<K>, sieve: Sieve }
   claim @keys.size == @sieve.items().size
-  claim has_unique_names(@rules()) and are_arranged(@sieve.rules, @rules())
-  claim @sieve.is_sound()
+  claim has_unique_names(@rules())
+  claim @sieve.is_sound() and @sieve.follows_written()
 
 // Items that match no rule go in the fallback bucket.
 pub fn Sorter.new(fallback: Str, take rules: List<Rule> = []) -> Sorter<K> fails Refusal {
@@ -131,7 +124,7 @@ pub fn Sorter.new(fallback: Str, take rules: List<Rule> = []) -> Sorter<K> fails
   }
 
   check_names(rules)
-  Sorter { keys: Set(), written: as_written(rules), sieve: Sieve.new(fallback, arranged(rules)) }
+  Sorter { keys: Set(), sieve: Sieve.new(fallback, rules) }
 }
 
 // Returns what `apply` would, and changes nothing.
@@ -241,9 +234,7 @@ pub fn Sorter.apply(edit self, take change: Change<K>) -> ignorable Outcome<K> f
 // The number of items.
 pub fn Sorter.size(self) -> Size { @keys.size }
 
-pub fn Sorter.rules(self) -> [Rule] {
-  if @written is some(rules) { rules } else { @sieve.rules }
-}
+pub fn Sorter.rules(self) -> [Rule] { @sieve.written() }
 
 pub fn Sorter.fallback(self) -> Str { @sieve.fallback }
 
@@ -264,11 +255,8 @@ pub fn Sorter.wake_time(self) -> Int? {
 // Returns none if there is no such item.
 pub fn Sorter.bucket_of(self, key: K) -> Str? {
   claim result == @fresh_bucket_of(key)
-  claim result == @bucket_under(@rules(), @clock(), key)
 
-  slot = try @keys.position(key)
-  proof keeps_winner(@sieve.rules, @rules(), @sieve.items()[slot], @clock())
-  @sieve.bucket_of(slot)
+  @sieve.bucket_of(try @keys.position(key))
 }
 
 pub fn Sorter.fields_of(self, key: K) -> read Fields? {
@@ -338,27 +326,15 @@ pub fn Sorter.explain(self, key: K) -> Explanation? {
   }
 
   tests = @sieve.failed_tests(slot)
-  var rejections = List<Rejection>()
-  for position, test in tests {
-    invariant rejections.size == position and every at, rejection in rejections {
-      rejection.rule == @sieve.rules[at].name
-        and rejection.failed == @sieve.rules[at].tests[tests[at]]
-    }
-
-    rule = @sieve.rules[position]
-    rejections.push(Rejection { rule: rule.name, failed: rule.tests[test] })
-  }
-
+  rejections =
+    List.filled_by(tests.size, at => Rejection { rule: @rules()[at].name, failed: tests[at] })
   reason: Reason = if @rules().get(rejections.size) is some(rule) {
     :won_by(rule)
   } else {
     :fallback
   }
 
-  explanation = Explanation { bucket: @sieve.bucket_of(slot), reason, rejections }
-  proof @sieve.rests_on_tests(slot, tests)
-  proof keeps_tests(@sieve.rules, @rules())
-  explanation
+  Explanation { bucket: @sieve.bucket_of(slot), reason, rejections }
 }
 
 fn Sorter.slot_of(self, key: K) -> Size fails Refusal {
@@ -496,7 +472,7 @@ fn outcome<K>(take key: K, from: Str?, to: Str?, rules_evaluated: Size = 0) -> O
 }
 
 fn Sorter.recheck_outcome(self, take key: K, recheck: Recheck?) -> Outcome<K> {
-  proved require if recheck is some(known) { max(known.from, known.to) <= @sieve.rules.size }
+  proved require if recheck is some(known) { max(known.from, known.to) <= @rules().size }
 
   Recheck { from, to, rules_evaluated } = recheck else return unchanged()
   outcome(key, @sieve.bucket_at(from), @sieve.bucket_at(to), rules_evaluated)
@@ -504,20 +480,20 @@ fn Sorter.recheck_outcome(self, take key: K, recheck: Recheck?) -> Outcome<K> {
 
 fn Sorter.revision_outcome(self, revision: Revision) -> Outcome<K> {
   proved require @sieve.can_follow(revision)
-  claim @are_moves_under(revision.rules(), @clock(), result.moves)
+  claim @are_moves_under(revision.written(), @clock(), result.moves)
   claim result.rules_evaluated == revision.rules_evaluated
 
-  moves = @moves_for(@sieve.moving(revision), revision.rules(), proof_only(@clock()))
+  moves = @moves_for(@sieve.moving(revision), revision.written(), proof_only(@clock()))
   Outcome { moves, rules_evaluated: revision.rules_evaluated }
 }
 
 fn Sorter.tick_outcome(self, tick: Tick) -> Outcome<K> {
   proved require @sieve.can_tick(tick)
   claim @is_overturned_at(tick.clock) or result.moves.is_empty()
-  claim @are_moves_under(@sieve.rules, tick.clock, result.moves)
+  claim @are_moves_under(@rules(), tick.clock, result.moves)
   claim result.rules_evaluated == tick.rules_evaluated
 
-  moves = @moves_for(@sieve.moving_at(tick), @sieve.rules, proof_only(tick.clock))
+  moves = @moves_for(@sieve.moving_at(tick), @rules(), proof_only(tick.clock))
   Outcome { moves, rules_evaluated: tick.rules_evaluated }
 }
 
@@ -546,7 +522,7 @@ fn Sorter.preview_rules(self, take rules: List<Rule>) -> Outcome<K> fails Refusa
   claim succeeds == has_unique_names(old rules)
 
   check_names(rules)
-  @revision_outcome(@sieve.plan_revision(arranged(rules)))
+  @revision_outcome(@sieve.plan_revision(rules))
 }
 
 fn Sorter.set_rules(edit self, take rules: List<Rule>) -> Outcome<K> fails Refusal {
@@ -554,21 +530,17 @@ fn Sorter.set_rules(edit self, take rules: List<Rule>) -> Outcome<K> fails Refus
   claim if succeeds { @rules() == old rules } else { identical(self, old self) }
   claim @fallback() == (old self).fallback() and @clock() == (old self).clock()
   claim every key: K { identical(@item_of(key), (old self).item_of(key)) }
-  claim if succeeds {
-    result.rules_evaluated == (old self).cost_of_rules(@sieve.rules)
-  }
+  claim if succeeds { result.rules_evaluated == (old self).cost_of_rules(@rules()) }
 
   claim if succeeds and (old self).preview_rules(rules) returns previewed { result == previewed }
   claim if succeeds { @has_moved(old self, result.moves) }
 
   check_names(rules)
-  written = as_written(rules)
-  revision = @sieve.plan_revision(arranged(rules))
+  revision = @sieve.plan_revision(rules)
   moved = @revision_outcome(revision)
   @sieve.revise(revision)
-  @written = written
   prove every key: K {
-    @fresh_bucket_of(key) == (old self).bucket_under(@sieve.rules, @clock(), key)
+    @fresh_bucket_of(key) == (old self).bucket_under(@rules(), @clock(), key)
   }
 
   moved
@@ -587,7 +559,7 @@ fn Sorter.set_clock(edit self, clock: Int) -> Outcome<K> {
   moved = @tick_outcome(tick)
   @sieve.set_clock(tick)
   prove every key: K {
-    @fresh_bucket_of(key) == (old self).bucket_under(@sieve.rules, clock, key)
+    @fresh_bucket_of(key) == (old self).bucket_under(@rules(), clock, key)
   }
 
   moved

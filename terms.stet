@@ -10,13 +10,12 @@ spec fn meets(fields: Fields, field: Str, condition: Condition, clock: Int) -> B
   fields.get(field) is some(value) and condition.is_met_at(value, clock)
 }
 
-// The bucket that a fresh evaluation gives an item. This looks at no evidence. `bucket_of` claims
-// that the order of a rule's tests makes no difference to it.
+// The bucket that a fresh evaluation gives an item. This looks at no evidence.
 pub spec fn Sorter.fresh_bucket_of(self, key: K) -> Str? {
   slot = try @keys.position(key)
   if @sieve.pin_at(slot) is some(bucket) { return bucket }
-  winner = first_match(@sieve.rules, @sieve.items()[slot], @sieve.clock)
-  if winner < @sieve.rules.size { @sieve.rules[winner].bucket } else { @sieve.fallback }
+  winner = first_match(@rules(), @sieve.items()[slot], @sieve.clock)
+  if winner < @rules().size { @rules()[winner].bucket } else { @sieve.fallback }
 }
 
 // How many items a fresh evaluation would put in a bucket.
@@ -224,17 +223,14 @@ spec fn Sorter.is_unmentioned_put(self, key: K, fields: Fields) -> Bool {
 
 // Whether this is the one test that an item is remembered to fail, of the rule at a position.
 spec fn Sorter.remembers(self, key: K, position: Int, failed: Test) -> Bool {
-  slot = @keys.position(key) else return false
-  rule = @sieve.rules.get(position) else return false
-  (any at in 0..rule.tests.size { @sieve.remembers(slot, position, at) })
-    and every at, test in rule.tests { test == failed or not @sieve.remembers(slot, position, at) }
+  @keys.position(key) is some(slot) and @sieve.remembers_only(slot, position, failed)
 }
 
 // How many evaluations a change needs, to make one sorter into another.
 pub spec fn Sorter.cost_of(self, change: Change<K>, after: Sorter<K>) -> Int {
   if change is :set_clock(clock) { return @sieve.cost_of_clock(clock) }
 
-  key = change.item_key() else return @cost_of_rules(after.sieve.rules)
+  key = change.item_key() else return @cost_of_rules(after.rules())
   @cost_of_item(key, after.item_of(key))
 }
 
@@ -251,6 +247,6 @@ spec fn Sorter.cost_of_item(self, key: K, after: Item?) -> Int {
   if @keys.position(key) is some(slot) and @sieve.pin_at(slot) is none {
     @sieve.cost_of_fields(slot, item.fields)
   } else {
-    tried_count(@sieve.rules, item.fields, @sieve.clock)
+    tried_count(@rules(), item.fields, @sieve.clock)
   }
 }

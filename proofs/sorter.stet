@@ -4,8 +4,7 @@ part of buckets
 
 // Whether the rules and all of the items but one are as they were.
 spec fn Sorter.keeps_others(self, before: Sorter<K>, key: K) -> Bool {
-  @sieve.rules == before.sieve.rules
-    and @written == before.written
+  @rules() == before.rules()
     and @sieve.fallback == before.sieve.fallback
     and @sieve.clock == before.sieve.clock
     and every other: K {
@@ -36,11 +35,11 @@ spec fn Sorter.foresees(self, key: K, after: Item?, outcome: Outcome<K>) -> Bool
 spec fn Sorter.bucket_for_item(self, given: Item?) -> Str? {
   item = try given
   if item.pin is some(bucket) { return bucket }
-  bucket_for(@sieve.rules, first_match(@sieve.rules, item.fields, @sieve.clock), @sieve.fallback)
+  bucket_for(@rules(), first_match(@rules(), item.fields, @sieve.clock), @sieve.fallback)
 }
 
 spec fn Sorter.fares_alike(self, key: K, a: Fields, b: Fields) -> Bool {
-  first_match(@sieve.rules, a, @sieve.clock) == first_match(@sieve.rules, b, @sieve.clock)
+  first_match(@rules(), a, @sieve.clock) == first_match(@rules(), b, @sieve.clock)
     and if @keys.position(key) is some(slot) {
       @sieve.cost_of_fields(slot, a) == @sieve.cost_of_fields(slot, b)
     }
@@ -50,7 +49,7 @@ proof fn Sorter.same_values_fare_alike(self, key: K, a: Fields, b: Fields) {
   require have_same_values(a, b)
   claim @fares_alike(key, a, b)
 
-  same_values_match_alike(@sieve.rules, a, b, @sieve.clock)
+  same_values_match_alike(@rules(), a, b, @sieve.clock)
   if @keys.position(key) is some(slot) { @sieve.same_values_cost_alike(slot, a, b) }
 }
 
@@ -143,48 +142,26 @@ pub proof fn Sorter.same_tests_cost_nothing(self, rules: [Rule]) {
     rule.name == @rules()[at].name and rule.tests == @rules()[at].tests
   }
 
-  claim every tried: List<Rule> {
-    if are_arranged(tried, rules) { @cost_of_rules(tried) == 0 }
-  } by {
-    prove every slot in 0..@keys.size { @sieve.cost_of_rules(slot, tried) == 0 } by {
-      @sieve.settles_same_tests(slot, tried)
-    }
+  claim @cost_of_rules(rules) == 0
+
+  prove every slot in 0..@keys.size { @sieve.cost_of_rules(slot, rules) == 0 } by {
+    @sieve.settles_same_tests(slot, rules)
   }
-}
-
-// Whether closing a bucket has to leave the sieve with its own other rules.
-spec fn Sorter.closes_in_order(self, bucket: Text) -> Bool {
-  every tried: List<Rule> {
-    if are_arranged(tried, without_bucket(@rules(), bucket)) {
-      tried == without_bucket(@sieve.rules, bucket)
-    }
-  }
-}
-
-proof fn Sorter.closing_keeps_order(self, bucket: Text) {
-  claim @closes_in_order(bucket)
-  claim without_bucket(@sieve.rules, bucket).size == without_bucket(@rules(), bucket).size
-
-  closing_keeps_order(@sieve.rules, @rules(), bucket)
 }
 
 pub proof fn Sorter.closing_spares(self, key: K, bucket: Text) {
-  claim @closes_in_order(bucket)
   claim @fresh_bucket_of(key) == bucket
-    or @bucket_under(without_bucket(@sieve.rules, bucket), @clock(), key) == @fresh_bucket_of(key)
+    or @bucket_under(without_bucket(@rules(), bucket), @clock(), key) == @fresh_bucket_of(key)
 
-  @closing_keeps_order(bucket)
   if @keys.position(key) is some(slot) and @fresh_bucket_of(key) != bucket {
     @sieve.closing_spares(slot, bucket)
   }
 }
 
 pub proof fn Sorter.closing_costs_little(self, bucket: Text) {
-  rules = without_bucket(@sieve.rules, bucket)
-  claim @closes_in_order(bucket)
+  rules = without_bucket(@rules(), bucket)
   claim @cost_of_rules(rules) <= @fresh_count_of(bucket) * rules.size
 
-  @closing_keeps_order(bucket)
   @counts_by_slot(bucket)
   @sieve.closing_costs_little(bucket, @keys.size)
 }

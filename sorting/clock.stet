@@ -110,7 +110,7 @@ pub fn Sieve.moving_at(self, tick: Tick) -> List<Shift> {
 
 pub fn Sieve.set_clock(edit self, tick: Tick) {
   proved require @can_tick(tick)
-  claim @is_sound() and @clock == tick.clock and @rules == old @rules and @fallback == old @fallback
+  claim @is_sound() and @clock == tick.clock and @keeps_rules(old self)
   claim identical(@items(), old @items())
     and every slot: Size { @pin_at(slot) == (old self).pin_at(slot) }
 

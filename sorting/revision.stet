@@ -16,6 +16,7 @@ type Successor { rules: List<Rule>, router: Router, lineage: Lineage, used: Span
 // The plan for replacing the rules.
 pub type Revision {
   next: Successor,
+  original: Original,
   challenger_bits: Span,  // It's empty if there is no challenger.
   tiles: List<TilePlan>,
   shifts: List<Shift>,  // Those of all the tiles.
@@ -24,18 +25,20 @@ pub type Revision {
 
 pub type Shift = plan.Shift
 
-pub fn Revision.rules(self) -> [Rule] { @next.rules }
-
 pub fn Sieve.plan_revision(self, take rules: List<Rule>) -> Revision {
-  proved require @is_sound() and has_unique_names(@rules) and has_unique_names(rules)
-  claim result.rules() == rules and @can_follow(result)
-  claim result.rules_evaluated == @cost_of_slots(0, @items().size, rules)
+  proved require @is_sound() and @follows_written()
+  proved require has_unique_names(@written()) and has_unique_names(rules)
+  claim result.written() == old rules and @can_follow(result)
+  claim result.rules_evaluated == @cost_of_slots(0, @items().size, old rules)
 
+  original = put_ages_last(edit rules)
+  proof @keeps_cost(rules, old rules)
   next = @successor(rules)
   survey = @survey(next)
   tiles =
     parallel.filled_by(@items().size.ceil_div(tile_size), tile => @plan_tile(next, survey, tile))
   Revision {
+    original,
     challenger_bits: survey.challenger_bits,
     shifts: @all_shifts(proof_only(next), proof_only(survey.challenger_bits), tiles),
     rules_evaluated: @total_cost(proof_only(next), proof_only(survey.challenger_bits), tiles),
@@ -214,10 +217,10 @@ fn Sieve.total_cost(
 
 // The items that change buckets. Those that the edited rules win come first, by their winners.
 pub fn Sieve.moving(self, revision: Revision) -> List<Shift> {
-  spec rules = revision.rules()
   proved require @can_follow(revision)
-  claim @are_moving(rules, @clock, result)
+  claim @are_moving(revision.written(), @clock, result)
 
+  rules = revision.next.rules
   proof unfold @can_follow(revision)
   prove every shift in revision.shifts {
     shift.from == first_match(@rules, @items()[shift.slot], @clock)
@@ -239,15 +242,14 @@ pub fn Sieve.moving(self, revision: Revision) -> List<Shift> {
       has_slot(shifts, revision.shifts[at].slot) or not @is_move(rules, @clock, revision.shifts[at])
     }
 
-    if @bucket_at(shift.from) != bucket_among(revision.rules(), shift.to, @fallback) {
-      shifts.push(shift)
-    }
+    if @bucket_at(shift.from) != bucket_among(rules, shift.to, @fallback) { shifts.push(shift) }
   }
 
   // Callers are promised no order. This is the one that the package gave before it was tuned, and
   // it's kept so that test/help_desk.sh can compare a digest of the answers with that version's.
-  edited_end = end_of_edit(@rules, revision.rules())
+  edited_end = end_of_edit(@rules, rules)
   shifts.sort_by_int(shift => min(shift.to, edited_end))
+  proof @keeps_moves(rules, revision.written(), shifts)
   shifts
 }
 
@@ -260,7 +262,8 @@ fn end_of_edit(before: [Rule], after: [Rule]) -> Int {
 pub fn Sieve.revise(edit self, take revision: Revision) {
   proved require @can_follow(revision)
   claim @is_sound()
-    and @rules == revision.rules()
+    and @follows_written()
+    and @written() == revision.written()
     and @fallback == old @fallback
     and @clock == old @clock
   claim identical(@items(), old @items())
@@ -273,6 +276,7 @@ pub fn Sieve.revise(edit self, take revision: Revision) {
   Successor { rules, router, .. } = take revision.next
   @router = router
   @rules = rules
+  @original = take revision.original
 
   // Each item now has the winner and the evidence that were planned for it, which are true.
   prove every slot in 0..@items().size { @is_explained(slot) } by {
@@ -309,12 +313,12 @@ fn Sieve.stale_windows(self, revision: Revision) -> List<Size> {
     add_slot(edit stale, shift.slot)
   }
 
-  for winner, keeps in revision.next.lineage.winners_keeping_ages(@rules, revision.rules()) {
+  for winner, keeps in revision.next.lineage.winners_keeping_ages(@rules, revision.next.rules) {
     invariant every slot in 0..@items().size {
       is_set(stale, slot)
         or not has_slot(revision.shifts, slot)
           and (@winner_at(slot) >= winner
-            or revision.next.lineage.keeps_ages(@rules, revision.rules(), @winner_at(slot)))
+            or revision.next.lineage.keeps_ages(@rules, revision.next.rules, @winner_at(slot)))
     }
 
     if not keeps { add_slots(edit stale, @winners.won[winner].words) }

@@ -2,7 +2,16 @@
 // until one wins it, and leaves a failed test behind at each of the others. A pinned item meets no
 // rule, and so it has no evidence.
 
-part challenger, clock, revision, survey, terms, proofs/clock, proofs/revision, proofs/sieve
+part ages_last
+part challenger
+part clock
+part revision
+part survey
+part terms
+part proofs/ages_last
+part proofs/clock
+part proofs/revision
+part proofs/sieve
 
 import parallel
 import ./ages {
@@ -16,8 +25,8 @@ import ./layout { Layout, Span }
 import ./lineage { Heritage, Lineage, has_all, includes }
 import ./listing { keys_in }
 import ./matching {
-  Fields, Rule, Value, are_alike, closing_keeps_winner, differ_in, first_match, has_unique_names,
-  have_same_values, keeps_others, tried_count, without_bucket,
+  Fields, Rule, Test, Value, are_alike, closing_keeps_winner, differ_in, first_match,
+  has_unique_names, have_same_values, keeps_others, tried_count, without_bucket,
 }
 import ./pins { Pins }
 import ./plan {
@@ -38,8 +47,9 @@ import ./winners { Winners, are_heirs }
 // stands for the fallback, and the one after that for a pin.
 pub type Sieve {
   pub readonly fallback: Text,
-  pub readonly rules: List<Rule>,
   pub readonly clock: Int = 0,
+  rules: List<Rule>,  // The written rules, with their ages last (ages_last.stet).
+  original: Original,
   store: Store,
   winners: Winners,
   evidence: Evidence,
@@ -52,9 +62,10 @@ pub type Sieve {
 pub data Recheck { from: Size, to: Size, rules_evaluated: Size }
 
 pub fn Sieve.new(take fallback: Text, take rules: List<Rule>) -> Sieve {
-  claim result.fallback == fallback and result.rules == rules and result.items().is_empty()
-  claim result.clock == 0 and result.is_sound()
+  claim result.fallback == fallback and result.written() == old rules and result.items().is_empty()
+  claim result.clock == 0 and result.is_sound() and result.follows_written()
 
+  original = put_ages_last(edit rules)
   router = Router.new(rules)
   store = Store.new()
   winners = Winners.new(rules.size + 1)
@@ -62,6 +73,7 @@ pub fn Sieve.new(take fallback: Text, take rules: List<Rule>) -> Sieve {
   Sieve {
     fallback,
     rules,
+    original,
     store,
     winners,
     evidence,
@@ -179,8 +191,42 @@ pub fn Sieve.counts(self) -> Map<Text, Int> {
   counts
 }
 
-// The position of the test that an item is remembered to fail, for each rule before its winner.
-pub fn Sieve.failed_tests(self, slot: Size) -> List<Size> {
+// The test that an item is remembered to fail, for each rule before its winner.
+pub fn Sieve.failed_tests(self, slot: Size) -> List<read Test> {
+  spec fields = @items()[slot]
+  proved require @is_sound() and @follows_written()
+  proved require slot < @items().size and @pin_at(slot) is none
+  claim result.size == first_match(@written(), fields, @clock)
+  claim every position, test in result {
+    @written()[position].tests.has(test)
+      and not test.is_passed_at(fields, @clock)
+      and @remembers_only(slot, position, test)
+  }
+
+  claim every field: Text {
+    @rests_on(slot, field)
+      == ((any test in result { test.field == field })
+        or @written().get(result.size) is some(winner)
+          and any test in winner.tests { test.field == field })
+  }
+
+  places = @failed_places(slot)
+  var tests = List<read Test>()
+  tests.reserve(places.size)
+  for position, place in places {
+    invariant tests.size == position
+      and every at, test in tests { test == @rules[at].tests[places[at]] }
+
+    tests.push(@rules[position].tests[place])
+  }
+
+  proof @rests_on_tests(slot, places)
+  proof keeps_tests(@rules, @written())
+  tests
+}
+
+// Where each of those is among its rule's tests.
+fn Sieve.failed_places(self, slot: Size) -> List<Size> {
   spec fields = @items()[slot]
   proved require @is_sound() and slot < @items().size and @pin_at(slot) is none
   claim result.size == first_match(@rules, fields, @clock)
@@ -566,7 +612,7 @@ pub fn Sieve.unpin(edit self, slot: Size) -> (Text, Recheck)? {
 // Removes an item. The last one takes over its slot, along with its own evidence.
 pub fn Sieve.swap_remove(edit self, slot: Size) {
   proved require @is_sound() and slot < @items().size
-  claim @is_sound() and @rules == old @rules and @fallback == old @fallback and @clock == old @clock
+  claim @is_sound() and @keeps_rules(old self) and @clock == old @clock
   claim identical(@items(), (old @items()).swap_removed(slot))
   claim every other in 0..@items().size {
     @pin_at(other) == (old self).pin_at(if other == slot { @items().size } else { other })

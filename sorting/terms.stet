@@ -79,10 +79,17 @@ pub spec fn Sieve.are_moving(self, rules: [Rule], clock: Int, shifts: [Shift]) -
 }
 
 // Whether an item is remembered to fail a test of a rule, by their positions.
-pub spec fn Sieve.remembers(self, slot: Size, position: Int, test: Int) -> Bool {
+spec fn Sieve.remembers(self, slot: Size, position: Int, test: Int) -> Bool {
   0 <= position < min(@winner_at(slot), @rules.size)
     and 0 <= test < @rules[position].tests.size
     and is_set(@evidence.row(slot), @router.layout.start(position) + test)
+}
+
+// Whether this is the one test that an item is remembered to fail, of the rule at a position.
+pub spec fn Sieve.remembers_only(self, slot: Size, position: Int, failed: Test) -> Bool {
+  rule = @rules.get(position) else return false
+  (any at in 0..rule.tests.size { @remembers(slot, position, at) })
+    and every at, test in rule.tests { test == failed or not @remembers(slot, position, at) }
 }
 
 // Whether at some clock an item fails a test of its winner, or passes one that it's remembered to
@@ -148,10 +155,14 @@ pub spec fn Sieve.cost_of_slots(self, start: Int, end: Int, rules: [Rule]) -> In
   range_list(start, end).sum(slot => @cost_of_rules(slot, rules))
 }
 
+// Whether an edit has left the rules and the fallback alone.
+pub spec fn Sieve.keeps_rules(self, before: Sieve) -> Bool {
+  @rules == before.rules and @original == before.original and @fallback == before.fallback
+}
+
 // Whether an edit of one item has left the rules and the other items alone.
 pub spec fn Sieve.keeps_other_items(self, before: Sieve, slot: Size) -> Bool {
-  @rules == before.rules
-    and @fallback == before.fallback
+  @keeps_rules(before)
     and @clock == before.clock
     and keeps_others(before.items(), @items(), slot)
     and every other: Size { other == slot or @pin_at(other) == before.pin_at(other) }

@@ -33,6 +33,18 @@ test "with no rules, everything is in the fallback" {
   expect sorter.explain(7) == Explanation { bucket: "Inbox", reason: :fallback, rejections: [] }
 }
 
+fn new_inbox() -> Sorter<Int> {
+  Sorter<Int>.new("Inbox") catch _ { panic("it has no rules to refuse") }
+}
+
+const empty_inbox = new_inbox()
+
+test "a sorter with no tests can be a constant" {
+  var sorter = copy empty_inbox
+  sorter.apply(:put_item(7, Map()))
+  expect sorter.size() == 1 and empty_inbox.size() == 0
+}
+
 test "an explanation has the winner, and a failed test for each earlier rule" {
   expect mailbox().explain("memo") == Explanation {
     bucket: "Work",

@@ -339,6 +339,7 @@ pub spec fn Sieve.can_follow(self, revision: Revision) -> Bool {
   claim if result { @is_sound() }
 
   @precedes(revision.next)
+    and are_ages_last(revision.next.rules, revision.written())
     and @are_planned(revision.next, revision.challenger_bits, revision.tiles)
     and @are_shifts(revision.next, revision.shifts, 0, @items().size)
     and every tile in revision.tiles {
@@ -619,7 +620,7 @@ proof fn Sieve.follows_plan(self, before: Sieve, revision: Revision, slot: Size)
 spec fn Sieve.keeps_ages(self, revision: Revision, slot: Size) -> Bool {
   @pin_at(slot) is not none
     or not has_slot(revision.shifts, slot)
-      and revision.next.lineage.keeps_ages(@rules, revision.rules(), @winner_at(slot))
+      and revision.next.lineage.keeps_ages(@rules, revision.next.rules, @winner_at(slot))
 }
 
 proof fn Sieve.keeps_window(self, before: Sieve, revision: Revision, slot: Size) {
@@ -642,43 +643,32 @@ proof fn Sieve.keeps_window(self, before: Sieve, revision: Revision, slot: Size)
 }
 
 pub proof fn Sieve.settles_same_tests(self, slot: Size, rules: [Rule]) {
-  require @is_sound(), slot < @items().size, rules.size == @rules.size
+  require @is_sound(), @follows_written(), slot < @items().size, rules.size == @written().size
   require every at, rule in rules {
-    rule.name == @rules[at].name and rule.tests == @rules[at].tests
+    rule.name == @written()[at].name and rule.tests == @written()[at].tests
   }
 
   claim @cost_of_rules(slot, rules) == 0
 
-  @is_sound_at(slot)
-  (layout, fields) = (@router.layout, @items()[slot])
   if @pin_at(slot) is none {
-    prove every position in 0..tried_count(rules, fields, @clock) {
+    @settles_written(slot)
+    prove every position in 0..tried_count(rules, @items()[slot], @clock) {
       @settles(slot, rules[position])
-    } by {
-      layout.has_tests_of(position)
-      if position < @winner_at(slot) { prove not layout.is_blank(@evidence.row(slot), position) }
     }
   }
 }
 
 pub proof fn Sieve.closing_spares(self, slot: Size, bucket: Str) {
-  require @is_sound(), slot < @items().size, @fresh_bucket(slot) != bucket
+  require @is_sound(), @follows_written(), slot < @items().size, @fresh_bucket(slot) != bucket
 
-  rules = without_bucket(@rules, bucket)
+  rules = without_bucket(@written(), bucket)
   claim @bucket_under(rules, @clock, slot) == @fresh_bucket(slot)
   claim @cost_of_rules(slot, rules) == 0
 
-  @is_sound_at(slot)
-  (layout, fields) = (@router.layout, @items()[slot])
+  fields = @items()[slot]
   if @pin_at(slot) is none {
-    closing_keeps_winner(@rules, bucket, fields, @clock)
-    prove every position in 0..tried_count(@rules, fields, @clock) {
-      @settles(slot, @rules[position])
-    } by {
-      layout.has_tests_of(position)
-      if position < @winner_at(slot) { prove not layout.is_blank(@evidence.row(slot), position) }
-    }
-
+    closing_keeps_winner(@written(), bucket, fields, @clock)
+    @settles_written(slot)
     prove every position in 0..tried_count(rules, fields, @clock) {
       @settles(slot, rules[position])
     }
@@ -686,10 +676,10 @@ pub proof fn Sieve.closing_spares(self, slot: Size, bucket: Str) {
 }
 
 pub proof fn Sieve.closing_costs_little(self, bucket: Str, end: Size) {
-  require @is_sound(), end <= @items().size
+  require @is_sound(), @follows_written(), end <= @items().size
   decreases end
 
-  rules = without_bucket(@rules, bucket)
+  rules = without_bucket(@written(), bucket)
   claim @cost_of_slots(0, end, rules)
     <= range_list(0, end).count(slot => @fresh_bucket(slot) == bucket) * rules.size
 

@@ -9,8 +9,7 @@ spec fn Sieve.is_sound_but_for(self, slot: Size) -> Bool {
 }
 
 spec fn Sieve.has_same_contents(self, before: Sieve) -> Bool {
-  @rules == before.rules
-    and @fallback == before.fallback
+  @keeps_rules(before)
     and @clock == before.clock
     and identical(@store, before.store)
     and identical(@pins, before.pins)
@@ -208,7 +207,7 @@ pub proof fn Sieve.same_values_cost_alike(self, slot: Size, a: Fields, b: Fields
 }
 
 // The evidence mentions the fields of the failed tests, and of the winner's.
-pub proof fn Sieve.rests_on_tests(self, slot: Size, failed: [Size]) {
+proof fn Sieve.rests_on_tests(self, slot: Size, failed: [Size]) {
   require @is_sound(), slot < @items().size, @pin_at(slot) is none
   require failed.size == first_match(@rules, @items()[slot], @clock)
   require every position, remembered in failed {

@@ -71,9 +71,9 @@ pub fn Model.after(self, change: Change<Int>) -> Model fails Refusal {
     :clear_field(key, name) => next.items[@known_key(key)].swap_remove(name)
     :pin(key, bucket) => next.pins[@known_key(key)] = bucket
     :unpin(key) => next.pins.swap_remove(@known_key(key))
-    :add_rule(rule, place) => next.rules = @arranged(rule, place, keep: _ => true)
+    :add_rule(rule, place) => next.rules = @with_placed(rule, place, keep: _ => true)
     :move_rule(name, place) =>
-      next.rules = @arranged(@named(name), place, keep: rule => rule.name != name)
+      next.rules = @with_placed(@named(name), place, keep: rule => rule.name != name)
     :replace_rule(new) => {
       replaced = @named(new.name)
       next.rules = @rules.map(rule => if rule == replaced { new } else { rule })
@@ -112,7 +112,7 @@ fn Model.named(self, name: Str) -> Rule fails Refusal {
   @rules.first_where(rule => rule.name == name) else fail :no_such_rule(name)
 }
 
-fn Model.arranged(self, placed: Rule, place: Place, keep: fn(Rule) -> Bool) -> List<Rule>
+fn Model.with_placed(self, placed: Rule, place: Place, keep: fn(Rule) -> Bool) -> List<Rule>
     fails Refusal {
   if place is :before(name) | :after(name) { _ = @named(name) }
 
