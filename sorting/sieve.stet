@@ -222,6 +222,9 @@ pub fn Sieve.failed_tests(self, slot: Size) -> List<read Test> {
 
   proof @rests_on_tests(slot, places)
   proof keeps_tests(@rules, @written())
+
+  // Each is one of its rule's own tests, and so one of the written rule's.
+  prove every position, test in tests { @rules[position].tests.has(test) }
   tests
 }
 

@@ -53,9 +53,8 @@ spec fn is_index(masks: Map<Text, Mask>, count: Int, filter: Filter, chains: [Li
       every gram in chain { gram.needle < count }
     })
     and every needle in 0..count {
-      any offset in 0..masks.key_at(needle).size {
-        is_filed(masks.key_at(needle), needle, offset, filter, chains)
-      }
+      text = masks.entry_list()[needle].key
+      any offset in 0..text.size { is_filed(text, needle, offset, filter, chains) }
     }
 }
 
