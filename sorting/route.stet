@@ -141,22 +141,23 @@ inline fn clear(edit row: [u64], readings: [Reading]) -> Bool {
   cleared != 0
 }
 
-// The position among its rule's tests of each failure before the winner.
-internal fn Route.failed_tests(
-  self,
+// The position among its rule's tests of each failure that a row has before its winner.
+internal fn places_of_failures(
   layout: Layout,
+  row: [u64],
+  winner: Size,
   fields: ProofOnly<Fields>,
   clock: ProofOnly<Int>,
 ) -> List<Size> {
-  proved require layout.explains(@failed, @winner, fields, clock)
-  claim result.size == @winner
+  proved require layout.explains(row, winner, fields, clock)
+  claim result.size == winner
   claim every position, test in result {
-    test < layout.rules[position].tests.size and is_set(@failed, layout.start(position) + test)
+    test < layout.rules[position].tests.size and is_set(row, layout.start(position) + test)
   }
 
-  var tests = set_bits(@failed, layout.span_before(@winner))
+  var tests = set_bits(row, layout.span_before(winner))
   spec bits = tests
-  proof bits_follow_rules(layout, @failed, @winner, fields, bits, clock)
+  proof bits_follow_rules(layout, row, winner, fields, bits, clock)
   for position in 0..tests.size { tests[position] -= layout.span_of(position).from }
 
   tests

@@ -1,3 +1,5 @@
+import ./route { places_of_failures }
+
 // Each rule has this many tests that the items here pass, and then the given ones.
 fn rules_of(padding: Size, tests: [List<Test>]) -> List<Rule> {
   filler = Test { field: "absent", condition: Frozen.of(:exists), is_negated: true }
@@ -14,6 +16,10 @@ fn fresh_route(router: Router, fields: Fields) -> Route {
   route
 }
 
+fn failures(router: Router, route: Route) -> List<Size> {
+  places_of_failures(router.layout, route.failed, route.winner, proof_only(Map()), proof_only(0))
+}
+
 test "an item fails the first test that it can of each rule, until one matches" {
   padding = each(0, 1, 30, 62, 63, 64, 700)
   router =
@@ -21,8 +27,7 @@ test "an item fails the first test that it can of each rule, until one matches" 
 
   route = fresh_route(router, item(["a"]))
   expect (route.winner, route.rules_evaluated) == (3, 4)
-  expect route.failed_tests(router.layout, proof_only(Map()), proof_only(0))
-    == [padding + 1, padding, padding]
+  expect failures(router, route) == [padding + 1, padding, padding]
   expect fresh_route(router, item(["a", "c"])).winner == 1
   expect fresh_route(router, item(["a", "b", "c"])).rules_evaluated == 1
 }
@@ -41,6 +46,5 @@ test "only the rules whose verdicts were forgotten are evaluated again" {
 
   // It now fails the first rule's "a" too, but is remembered to fail its "b".
   expect (route.winner, route.rules_evaluated) == (4, 2)
-  expect route.failed_tests(router.layout, proof_only(Map()), proof_only(0))
-    == [padding + 1, padding, padding, padding]
+  expect failures(router, route) == [padding + 1, padding, padding, padding]
 }

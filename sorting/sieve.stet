@@ -34,7 +34,7 @@ import ./plan {
   tile_size,
 }
 import ./probe { Probe }
-import ./route { Route }
+import ./route { Route, places_of_failures }
 import ./router { Router }
 import ./slots { add_slot, add_slots, count_below, is_ascending, is_in_any, push_bits, set_bits }
 import ./spread { spread }
@@ -245,15 +245,12 @@ fn Sieve.failed_places(self, slot: Size) -> List<Size> {
   }
 
   proof @is_sound_at(slot)
-  route = @recall(slot)
-  proof @router.layout.explains_alike(
-    @evidence.row(slot),
-    route.failed,
-    route.winner,
-    fields,
-    @clock,
-  )
-  tests = route.failed_tests(@router.layout, proof_only(fields), proof_only(@clock))
+  layout = @router.layout
+  winner = @winner_of(slot)
+  var row = List.filled(layout.width(), u64(0))
+  @evidence.read(slot, layout.span_before(winner), edit row)
+  proof layout.explains_alike(@evidence.row(slot), row, winner, fields, @clock)
+  tests = places_of_failures(layout, row, winner, proof_only(fields), proof_only(@clock))
   prove every position, test in tests { @remembers(slot, position, test) } by {
     @remembers_truly(slot, position, test)
   }
