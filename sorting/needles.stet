@@ -37,7 +37,6 @@ internal fn Needles.new(needles: [Needle]) -> Needles {
 
   var short = TextTable.new(), long = Map<Text, Mask>()
   for done, needle in needles {
-    invariant every part: Text { not long.has(part) or part.size >= gram_size }
     invariant every part: Text {
       every bit in 0..mask_size {
         (leads_to(short.masks, part, bit) or leads_to(long, part, bit))

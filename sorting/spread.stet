@@ -7,8 +7,8 @@ const min_parallel_items = 1000
 
 // Returns `work(0)` to `work(count - 1)`.
 //
-// An importer's release proves the package's claims again, and can't prove a `proved require`
-// through `map`. So this takes positions in place of a list, and has a loop of its own.
+// An importer's release proves the package's claims again, and can't prove a `proved require` about
+// each item through `map`. So this takes positions in place of a list, and has a loop of its own.
 pub inline fn spread<T: Owned>(count: Size, work: pure fn(Int) -> T) -> List<T> {
   if count >= min_parallel_items { return parallel.filled_by(count, work) }
 

@@ -57,11 +57,6 @@ proof fn Sieve.keeps_cost_at(self, slot: Size, rules: [Rule], written: [Rule]) {
   keeps_tests(rules, written)
   keeps_winner(rules, written, @items()[slot], @clock)
   prove every at, rule in written { @settles(slot, rules[at]) == @settles(slot, rule) }
-  count_same(
-    range_list(0, tried_count(written, @items()[slot], @clock)),
-    position => rules.get(position) is some(rule) and not @settles(slot, rule),
-    position => written.get(position) is some(rule) and not @settles(slot, rule),
-  )
 }
 
 // An item's evidence settles each of the written rules that it reaches.

@@ -110,10 +110,4 @@ proof fn GramIndex.search_is_complete(self, text: [u8], met: Mask) {
   } by {
     gram_occurs(@filter, text, @masks.key_at(needle), at, offset)
   }
-
-  prove every part: Text {
-    if @masks.position(part) is some(needle) {
-      @masks.key_at(needle) == part and @masks.get(part) == @masks.value_at(needle)
-    }
-  }
 }
